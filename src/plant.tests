@@ -1,0 +1,42 @@
+// Checks the response to a unit step against a formula, at every moment that's observed.
+fn expect_response(process: Process, period: F64, tolerance: F64, formula: fn(F64) -> F64) {
+  var plant = Plant(process, period, 0.0)
+  while plant.time < 10.0 * process.response_time() {
+    plant.advance(1.0, (time, output) => {
+      since_arrival = time - process.delay
+      expected = if since_arrival < 1e-9 { 0.0 } else { process.gain * formula(since_arrival) }
+      expect (output - expected).abs() <= tolerance
+    })
+  }
+}
+
+test "one lag is exact, whether or not the delay is a whole number of periods" {
+  process = Process(-2.0, [5.0], each(0.0, 0.3, 1.0, 1.37))
+  expect_response(process, each(0.1, 0.7, 20.0), 1e-9, t => 1.0 - (-t / 5.0).exp())
+}
+
+test "a pure delay passes its input on unchanged" {
+  expect_response(Process(3.0, [], each(0.3, 1.0, 1.37)), each(0.1, 0.7), 0.0, _ => 1.0)
+}
+
+test "two lags match their formula, however far apart they are" {
+  short = each(1e-6, 0.1, 4.0)
+  expect_response(Process(1.0, [short, 10.0], 2.0), each(0.2, 3.0), 3e-4, t => {
+    1.0 - (10.0 * (-t / 10.0).exp() - short * (-t / short).exp()) / (10.0 - short)
+  })
+}
+
+test "three equal lags match their formula" {
+  expect_response(Process(1.0, [1.0, 1.0, 1.0], 0.0), each(0.1, 2.0), 2e-3, t => {
+    1.0 - (-t).exp() * (1.0 + t + t * t / 2.0)
+  })
+}
+
+test "a steady state stays steady" {
+  var plant = Plant(Process(2.0, [3.0, 1.0], 0.75), 0.5, 4.0)
+  for _ in 0..100 {
+    plant.advance(4.0, (_, output) => { expect output == 8.0 })
+  }
+
+  expect plant.time.is_near(50.0, 1e-9)
+}

@@ -1,0 +1,39 @@
+// The machine that's being controlled, as the engineer describes it. All times are in seconds.
+
+// The order of a chain's gains, lags and delay doesn't change its response. So the gains are
+// multiplied into one, and the lags are kept longest first.
+pub type Process { pub readonly gain: F64, pub readonly lags: List<F64>, pub readonly delay: F64 }
+
+pub fn Process.new(gain: F64, lags: [F64], delay: F64) -> Process {
+  Process { gain, lags: lags.sorted_by(lag => -lag), delay }
+}
+
+// The mean time that a change at the input takes to reach the output.
+pub fn Process.response_time(self) -> F64 { @delay + @lags.sum() }
+
+// The longest lag, and half of the next. With `apparent_delay`, this is Skogestad's half rule,
+// which stands in for the whole chain with one lag and one delay.
+pub fn Process.apparent_lag(self) -> F64 {
+  match @lags[..] {
+    [] => 0.0
+    [only] => only
+    [longest, next, ..] => longest + next / 2.0
+  }
+}
+
+// The delay, and all of the lags that `apparent_lag` leaves out.
+pub fn Process.apparent_delay(self) -> F64 {
+  if @lags.size < 2 { @delay } else { @delay + @lags[1] / 2.0 + @lags[2..].sum() }
+}
+
+test "the half rule splits the second longest lag" {
+  process = Process(2.0, [1.0, 10.0, 4.0], 3.0)
+  expect process.apparent_lag() == 12.0
+  expect process.apparent_delay() == 6.0
+  expect process.response_time() == 18.0
+}
+
+test "a pure delay has no lag, and a single lag has no delay" {
+  expect Process(1.0, [], 3.0).apparent_lag() == 0.0
+  expect Process(1.0, [5.0], 0.0).apparent_delay() == 0.0
+}

@@ -1,0 +1,48 @@
+// A sampled PID controller.
+import ./actuator { Actuator }
+import ./numbers
+
+// The gains in parallel form, which multiply the error, its integral and its derivative. They're
+// rounded before anything is simulated, so that the gains in the report are the ones tested.
+pub type Gains { pub readonly kp: F64, pub readonly ki: F64, pub readonly kd: F64 }
+
+pub fn Gains.new(kp: F64, ki: F64, kd: F64) -> Gains {
+  Gains { kp: numbers.rounded(kp), ki: numbers.rounded(ki), kd: numbers.rounded(kd) }
+}
+
+// The lag of the filter on the derivative, which is the customary tenth of the derivative time.
+pub fn Gains.filter_time(self) -> F64 {
+  if @kd == 0.0 { 0.0 } else { @kd / @kp / 10.0 }
+}
+
+pub type Controller {
+  gains: Gains,
+  period: F64,
+  smoothing: F64,  // The weight of a new sample in the derivative's filter.
+  bias: F64,       // The actuator's position when the controller took over.
+  last_measured: F64,
+  integral: F64 = 0.0,
+  slope: F64 = 0.0,
+}
+
+// Takes over a loop that's at rest, without a bump.
+pub fn Controller.new(gains: Gains, period: F64, position: F64, measured: F64) -> Controller {
+  smoothing = period / (gains.filter_time() + period)
+  Controller { gains, period, smoothing, bias: position, last_measured: measured }
+}
+
+// Takes one sample, and moves the actuator.
+pub fn Controller.act(edit self, edit actuator: Actuator, target: F64, measured: F64) {
+  // The derivative is of the measurement, so that a change of target doesn't kick the actuator.
+  @slope += @smoothing * ((measured - @last_measured) / @period - @slope)
+  @last_measured = measured
+
+  error = target - measured
+  growth = @gains.ki * error * @period
+  wanted = @bias + (@gains.kp * error + @integral + growth - @gains.kd * @slope)
+  actuator.move_toward(wanted, @period)
+
+  // To prevent windup, the integral grows only as far as the actuator followed it.
+  shortfall = wanted - actuator.position
+  @integral += (growth - shortfall).clamp(min(growth, 0.0), max(growth, 0.0))
+}

@@ -1,0 +1,37 @@
+import ./actuator { Limits }
+
+// Returns the actuator's position after each (target, measurement), with a sample each half second.
+fn positions(gains: Gains, samples: [(F64, F64)]) -> List<F64> {
+  var valve = Actuator(Limits { low: 0.0, high: 20.0, slew: F64.infinity() }, 10.0)
+  var controller = Controller(gains, 0.5, valve.position, 0.0)
+  samples.map(((target, measured)) => {
+    controller.act(edit valve, target, measured)
+    valve.position
+  })
+}
+
+test "a loop at rest stays at rest" {
+  expect positions(Gains(2.0, 1.0, 3.0), [(0.0, 0.0), (0.0, 0.0)]) == [10.0, 10.0]
+}
+
+test "the proportional and integral terms add up, and a new target gives no derivative kick" {
+  expect positions(Gains(2.0, 1.0, 3.0), [(1.0, 0.0), (1.0, 0.0)]) == [12.5, 13.0]
+}
+
+test "the derivative opposes a moving measurement, and fades through its filter" {
+  // The filter's lag equals the period, so it passes half of the slope of 2.
+  expect positions(Gains(1.0, 0.0, 5.0), [(1.0, 1.0), (1.0, 1.0)]) == [5.0, 7.5]
+}
+
+test "the integral doesn't wind up at either limit" {
+  sign = each(1.0, -1.0)
+  samples = List.filled(100, (4.0 * sign, 0.0)) + [(-sign, 0.0)]
+  moves = positions(Gains(1.0, 1.0, 0.0), samples)
+  expect moves[99] == 10.0 + 10.0 * sign
+  expect moves[100] == 10.0 + 4.5 * sign
+}
+
+test "gains are rounded to what the report prints" {
+  gains = Gains(1.23456, 0.000987654, 45678.0)
+  expect (gains.kp, gains.ki, gains.kd) == (1.23, 0.000988, 45700.0)
+}

@@ -1,0 +1,146 @@
+// Runs a controller against a process, and measures what happens.
+import random
+import ./actuator { Actuator, Limits }
+import ./controller { Controller, Gains }
+import ./plant { Plant }
+import ./process { Process }
+
+// What every candidate is put through. The output is measured from where it rests.
+pub data Bench {
+  process: Process,  // As the engineer described it.
+  limits: Limits,
+  rest: F64,         // The actuator's position before the target changes.
+  step: F64,         // The change of target.
+  disturbance: F64,  // A load that's added to the actuator's effect, in the actuator's units.
+  noise: F64,        // The standard deviation of the sensor's noise.
+  band: F64,         // How near the target counts as settled, as a percentage of the change.
+  period: F64,       // The time between the controller's samples.
+} where limits.low <= rest <= limits.high
+
+// A saturated actuator can hide an overshoot, so a small step is tried as well as the full one.
+// The last three scenarios start from the steady state that follows the step.
+pub table Scenario | title: Str        | is_target_change: Bool {
+  step             | "the step"        | true
+  small_step       | "a small step"    | true
+  step_back        | "the step back"   | true
+  disturbance      | "the disturbance" | false
+  noise            | "sensor noise"    | false
+}
+
+// Errors and overshoot are percentages of the change of target.
+pub data Outcome {
+  overshoot: F64,
+  settling: F64?,  // When the output entered the band for good. It's none if it didn't settle.
+  mean_error: F64,
+  actuator: Actuator,
+}
+
+const small_step_share = 0.01
+
+// Being in the band isn't enough to end a run, since the loop may be creeping toward an overshoot,
+// or a long lag may be hiding an actuator that swings from limit to limit. Both the output and the
+// actuator's effect have to stay within this percentage of the target.
+const at_rest_error = 0.01
+
+// How long runs last, in multiples of the bench's time scale.
+const deadline_scales = 50.0
+const noise_scales = 5.0
+
+// Every candidate meets the same noise, on every run of the program.
+pub const noise_seed = 1
+
+// How long the process takes to respond, and the actuator to make the move that's asked of it.
+pub fn response_time(process: Process, limits: Limits, step: F64, disturbance: F64) -> F64 {
+  move = min(max((step / process.gain).abs(), disturbance.abs()), limits.high - limits.low)
+  process.response_time() + move / limits.slew
+}
+
+pub fn Bench.time_scale(self) -> F64 {
+  response_time(@process, @limits, @step, @disturbance) + @period
+}
+
+pub fn Bench.noise_duration(self) -> F64 { noise_scales * @time_scale() }
+
+// The position that holds this process at the new target, which may be beyond the limits.
+pub fn Bench.holding_position(self, process: Process) -> F64 { @rest + @step / process.gain }
+
+// How a run starts. `size` is the change that its percentages are of, with its sign.
+data Setup { position: F64, target: F64, size: F64, load: F64 = 0.0, noise: F64 = 0.0 }
+
+fn Bench.setup(self, process: Process, scenario: Scenario) -> Setup {
+  small = @step * small_step_share
+
+  // If the new target is out of reach, the step ends with the actuator at its limit.
+  held = @holding_position(process).clamp(@limits.low, @limits.high)
+  match scenario {
+    :step => Setup { position: @rest, target: @step, size: @step }
+    :small_step => Setup { position: @rest, target: small, size: small }
+    :step_back => Setup { position: held, target: 0.0, size: -@step }
+    :disturbance => Setup { position: held, target: @step, size: @step, load: @disturbance }
+    :noise => Setup { position: held, target: @step, size: @step, noise: @noise }
+  }
+}
+
+// Watches the error, which is a percentage that's positive beyond the target.
+type Meter {
+  band: F64,
+  error: F64,
+  time: F64 = 0.0,
+  peak: F64 = 0.0,
+  area: F64 = 0.0,
+  entered_band: F64 = 0.0,
+  last_unrest: F64 = 0.0,
+}
+
+fn Meter.observe(edit self, time: F64, error: F64) {
+  if not (error.abs() <= @band) {
+    @entered_band = time
+  } else if @error.abs() > @band {
+    edge = @band.copysign(@error)
+    @entered_band = @time + (time - @time) * (@error - edge) / (@error - error)
+  }
+
+  if not (error.abs() <= at_rest_error) { @last_unrest = time }
+  @peak = max(@peak, error)
+  @area += error.abs() * (time - @time)
+  @time = time
+  @error = error
+}
+
+// Simulates one scenario on `process`, which may differ from the one that was described.
+pub fn Bench.run(self, process: Process, scenario: Scenario, gains: Gains) -> Outcome {
+  // The actuator stayed within the bench's limits from the start of the run to its end.
+  claim @limits.low <= result.actuator.lowest and result.actuator.highest <= @limits.high
+
+  setup = @setup(process, scenario)
+  percent = 100.0 / setup.size
+  var actuator = Actuator(@limits, setup.position)
+  var plant = Plant(process, @period, setup.position - @rest)
+  var controller = Controller(gains, @period, setup.position, plant.output)
+  var meter = Meter { band: @band, error: (plant.output - setup.target) * percent }
+  var rng = random.new(noise_seed)
+
+  is_noisy = scenario is :noise
+  deadline = if is_noisy { @noise_duration() } else { deadline_scales * @time_scale() }
+  rest_time = process.response_time() + @period
+  var is_at_rest = false
+  while plant.time < deadline and not is_at_rest {
+    measured = if is_noisy { plant.output + setup.noise * rng.normal() } else { plant.output }
+    controller.act(edit actuator, setup.target, measured)
+    input = actuator.position - @rest + setup.load
+    plant.advance(input, (time, output) => meter.observe(time, (output - setup.target) * percent))
+
+    input_error = (process.gain * input - setup.target) * percent
+    if not (input_error.abs() <= at_rest_error) { meter.last_unrest = plant.time }
+    is_at_rest = not is_noisy and plant.time - meter.last_unrest >= rest_time
+  }
+
+  // A noisy loop is never at rest. It starts settled, and has to stay in the band.
+  is_settled = if is_noisy { meter.entered_band == 0.0 } else { is_at_rest }
+  Outcome {
+    overshoot: if scenario.is_target_change { meter.peak } else { 0.0 },
+    settling: if is_settled { meter.entered_band } else { none },
+    mean_error: meter.area / meter.time,
+    actuator,
+  }
+}

@@ -1,0 +1,20 @@
+// Benches that several modules' tests use.
+import ./actuator { Limits }
+import ./bench { Bench }
+import ./process { Process }
+
+// A step of 10, with an actuator that rests in the middle of 0 to 100.
+pub fn bench_for(process: Process, period: F64) -> Bench {
+  Bench {
+    process,
+    limits: Limits { low: 0.0, high: 100.0, slew: F64.infinity() },
+    rest: 50.0,
+    step: 10.0,
+    disturbance: 2.5,
+    noise: 0.05,
+    band: 2.0,
+    period,
+  }
+}
+
+pub fn oven() -> Bench { bench_for(Process(2.0, [60.0, 10.0], 15.0), 2.0) }

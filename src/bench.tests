@@ -1,4 +1,5 @@
 import math { pi }
+import ./model
 import ./samples { bench_for, oven }
 
 fn Bench.nominal(self, scenario: Scenario, gains: Gains) -> Outcome {
@@ -56,4 +57,82 @@ test "noise wears the actuator more with a derivative, and loud noise unsettles 
   expect Bench { ..oven(), noise: 5.0 }.nominal(:noise, Gains(0.5, 0.008, 0.0)).settling is none
   expect Bench { ..oven(), noise: 0.0 }.nominal(:noise, Gains(0.5, 0.008, 5.0)).actuator.travel
     == 0.0
+}
+
+// Compares each scenario but the noise with the plain model.
+fn expect_as_modeled(plain: model.Loop, step: F64) {
+  bench = Bench {
+    ..bench_for(Process(plain.gain, plain.lags, plain.delay), plain.period),
+    limits: Limits { low: plain.low, high: plain.high, slew: plain.slew },
+    rest: plain.rest,
+    step,
+  }
+
+  seconds = 20.0 * bench.time_scale()
+  scenario: Scenario = each(:step, :small_step, :step_back, :disturbance)
+  expected = match scenario {
+    :step => plain.respond(0.0, step, step, 0.0, seconds)
+    :small_step => plain.respond(0.0, step / 100.0, step / 100.0, 0.0, seconds)
+    :step_back => plain.respond(step, 0.0, -step, 0.0, seconds)
+    else => model.Response { ..plain.respond(step, step, step, 2.5, seconds), overshoot: 0.0 }
+  }
+
+  outcome = bench.nominal(scenario, Gains(plain.kp, plain.ki, plain.kd))
+  expect outcome.overshoot.is_near(expected.overshoot, 0.1)
+  expect outcome.settling is some(time) and time.is_near(expected.settling, plain.period)
+  expect outcome.actuator.travel.is_near(expected.travel, 0.01 * expected.travel)
+}
+
+test "a saturating PID loop matches the model" {
+  expect_as_modeled(
+    model.Loop {
+      gain: 2.0,
+      lags: [10.0, 60.0],
+      delay: 15.0,
+      period: 2.0,
+      kp: 1.3,
+      ki: 0.02,
+      kd: 12.0,
+    },
+    each(10.0, 80.0, -80.0),
+  )
+}
+
+test "a slow, reverse-acting actuator that rests at its limit matches the model" {
+  expect_as_modeled(
+    model.Loop {
+      gain: -0.5,
+      lags: [2.0, 3.0, 2.0, 1.0],
+      delay: 1.3,
+      period: 0.5,
+      kp: -1.5,
+      ki: -0.3,
+      kd: -2.0,
+      slew: 3.0,
+      rest: 0.0,
+    },
+    -20.0,
+  )
+}
+
+test "a pure delay matches the model" {
+  expect_as_modeled(
+    model.Loop {
+      gain: 1.0,
+      lags: [],
+      delay: each(10.0, 10.25),
+      period: 1.0,
+      kp: 0.2,
+      ki: 0.06,
+      kd: 0.0,
+    },
+    10.0,
+  )
+}
+
+test "a peak between two slow samples is found" {
+  expect_as_modeled(
+    model.Loop { gain: 1.0, lags: [3.0, 2.0], delay: 0.7, period: 5.0, kp: 0.6, ki: 0.2, kd: 0.0 },
+    10.0,
+  )
 }

@@ -1,0 +1,48 @@
+// The trials that each candidate faces: every scenario, on the described process and on
+// deliberately misestimated ones.
+import ./bench { Bench, Outcome, Scenario }
+import ./controller { Gains }
+import ./process { Process }
+
+// How far the real process is from its description, in percent.
+pub data Misestimate { gain: F64 = 0.0, lags: F64 = 0.0, delay: F64 = 0.0 }
+
+pub data Trial { misestimate: Misestimate, scenario: Scenario }
+
+pub fn Misestimate.apply(self, process: Process) -> Process {
+  Process(
+    process.gain * (1.0 + @gain / 100.0),
+    process.lags.map(lag => lag * (1.0 + @lags / 100.0)),
+    process.delay * (1.0 + @delay / 100.0),
+  )
+}
+
+// The described process, and then every combination of too low and too high for the parts that it
+// has.
+pub fn misestimates(process: Process, percent: F64) -> List<Misestimate> {
+  var found: List<Misestimate> = [Misestimate {}]
+  if percent == 0.0 { return found }
+
+  both_ways: List<F64> = [-percent, percent]
+  exact: List<F64> = [0.0]
+  lag_errors = if process.lags.is_empty() { exact } else { both_ways }
+  delay_errors = if process.delay == 0.0 { exact } else { both_ways }
+  for gain in both_ways {
+    for lags in lag_errors {
+      for delay in delay_errors { found.push(Misestimate { gain, lags, delay }) }
+    }
+  }
+
+  found
+}
+
+pub fn all_trials(process: Process, percent: F64) -> List<Trial> {
+  misestimates(process, percent)
+    .flat_map(misestimate => Scenario.all.map(scenario => Trial { misestimate, scenario }))
+}
+
+pub fn Trial.is_as_described(self) -> Bool { @misestimate == Misestimate {} }
+
+pub fn Trial.run(self, bench: Bench, gains: Gains) -> Outcome {
+  bench.run(@misestimate.apply(bench.process), @scenario, gains)
+}

@@ -1,0 +1,50 @@
+// Judges runs by the engineer's limits.
+import ./bench { Outcome }
+
+// The overshoot is a percentage, and the wear is the actuator's travel in one run.
+pub data Goals { max_overshoot: F64, max_wear: F64 = F64.infinity() }
+
+// From best to worst.
+pub type Verdict = acceptable | worn | overshot | unsettled
+
+// `amount` orders scores with the same verdict. For an acceptable run, it's the settling time.
+pub data Score { verdict: Verdict, amount: F64 }
+
+pub fn Score.is_better_than(self, other: Score) -> Bool {
+  Int(@verdict) < Int(other.verdict) or (@verdict == other.verdict and @amount < other.amount)
+}
+
+pub spec fn settles(outcome: Outcome) -> Bool { outcome.settling is some(time) and time >= 0.0 }
+
+pub spec fn meets(outcome: Outcome, goals: Goals) -> Bool {
+  settles(outcome)
+    and outcome.overshoot <= goals.max_overshoot
+    and outcome.actuator.travel <= goals.max_wear
+}
+
+// The verdict says something true about this run.
+pub spec fn is_true_of(verdict: Verdict, outcome: Outcome, goals: Goals) -> Bool {
+  match verdict {
+    :acceptable => meets(outcome, goals)
+    :worn => not (outcome.actuator.travel <= goals.max_wear)
+    :overshot => not (outcome.overshoot <= goals.max_overshoot)
+    :unsettled => not settles(outcome)
+  }
+}
+
+// Each test is written so that a NaN fails it.
+pub fn Goals.score(self, outcome: Outcome) -> Score {
+  claim is_true_of(result.verdict, outcome, self)
+  claim if result.verdict is :acceptable { outcome.settling == result.amount }
+
+  match outcome.settling {
+    some(time) if time >= 0.0 => if not (outcome.overshoot <= @max_overshoot) {
+      Score { verdict: :overshot, amount: outcome.overshoot }
+    } else if not (outcome.actuator.travel <= @max_wear) {
+      Score { verdict: :worn, amount: outcome.actuator.travel }
+    } else {
+      Score { verdict: :acceptable, amount: time }
+    }
+    else => Score { verdict: :unsettled, amount: outcome.mean_error }
+  }
+}

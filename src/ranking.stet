@@ -1,0 +1,148 @@
+// Puts candidates through every trial, and decides which are ranked and which are rejected.
+import parallel
+import ./bench { Bench, Outcome }
+import ./controller { Gains }
+import ./goals { Goals, Score, is_true_of, meets }
+import ./textbook { Rule }
+import ./trials { Trial }
+
+// Where a candidate came from, which is also its name.
+pub data Origin { rule: Rule, is_refined: Bool }
+
+pub data Candidate { origin: Origin, gains: Gains }
+pub data Run { trial: Trial, outcome: Outcome }
+
+// A candidate is only as good as its worst run, which `score` is the score of.
+pub data Entry { candidate: Candidate, runs: List<Run>, worst: Run, score: Score }
+
+pub data Ranking { ranked: List<Entry>, rejected: List<Entry> }
+
+// The entry holds the real outcome of each trial, in order.
+pub spec fn was_tested(entry: Entry, bench: Bench, trials: [Trial]) -> Bool {
+  entry.runs.size == trials.size and every at, run in entry.runs {
+    identical(run.trial, trials[at])
+      and identical(run.outcome, trials[at].run(bench, entry.candidate.gains))
+  }
+}
+
+// The verdict is true of one of the entry's runs. If it's acceptable, so is every run, and the
+// score is the longest settling time.
+pub spec fn is_fair(entry: Entry, goals: Goals) -> Bool {
+  (any run in entry.runs { identical(run, entry.worst) })
+    and is_true_of(entry.score.verdict, entry.worst.outcome, goals)
+    and if entry.score.verdict is :acceptable {
+      entry.worst.outcome.settling == entry.score.amount and every run in entry.runs {
+        meets(run.outcome, goals)
+          and run.outcome.settling is some(time)
+          and time <= entry.score.amount
+      }
+    }
+}
+
+fn judge(candidate: Candidate, take runs: List<Run>, goals: Goals) -> Entry {
+  require not runs.is_empty()
+  claim is_fair(result, goals)
+  claim identical(result.candidate, candidate) and identical(result.runs, old runs)
+
+  var worst = 0, score = goals.score(runs[0].outcome)
+  for at, run in runs {
+    invariant 0 <= worst < runs.size and identical(score, goals.score(runs[worst].outcome))
+    invariant if score.verdict is :acceptable {
+      every done in runs[..at] {
+        meets(done.outcome, goals) and done.outcome.settling is some(time) and time <= score.amount
+      }
+    }
+
+    next = goals.score(run.outcome)
+    if score.is_better_than(next) {
+      worst = at
+      score = next
+    }
+  }
+
+  Entry { candidate, worst: runs[worst], runs, score }
+}
+
+fn assess(candidate: Candidate, bench: Bench, trials: [Trial], goals: Goals) -> Entry {
+  claim identical(result.candidate, candidate)
+  claim was_tested(result, bench, trials) and is_fair(result, goals)
+
+  judge(
+    candidate,
+    trials.map(trial => Run { trial, outcome: trial.run(bench, candidate.gains) }),
+    goals,
+  )
+}
+
+pub fn Entry.wear(self) -> F64 {
+  @runs.map(run => run.outcome.actuator.travel).max() else panic("every entry has runs")
+}
+
+pub spec fn times_listed(entries: [Entry], origin: Origin) -> Int {
+  entries.count(entry => entry.candidate.origin == origin)
+}
+
+// Ties in speed go to the candidate with less wear, and then to the earlier one.
+fn sort_out(entries: [Entry]) -> Ranking {
+  claim every entry in result.ranked {
+    entry.score.verdict is :acceptable and any given in entries { identical(entry, given) }
+  }
+
+  claim every entry in result.rejected {
+    entry.score.verdict is not :acceptable and any given in entries { identical(entry, given) }
+  }
+
+  claim every origin: Origin {
+    times_listed(result.ranked, origin) + times_listed(result.rejected, origin)
+      == times_listed(entries, origin)
+  }
+
+  claim every i in 0..result.ranked.size {
+    every j in 0..i {
+      not (result.ranked[i].score.amount < result.ranked[j].score.amount)
+    }
+  }
+
+  Ranking {
+    ranked: entries
+      .filter(entry => entry.score.verdict is :acceptable)
+      .sorted_by(entry => entry.wear())
+      .sorted_by(entry => entry.score.amount),
+    rejected: entries.filter(entry => entry.score.verdict is not :acceptable),
+  }
+}
+
+pub fn rank(candidates: [Candidate], bench: Bench, trials: [Trial], goals: Goals) -> Ranking {
+  // A ranked candidate settles, and keeps to the overshoot limit, in every trial.
+  claim every entry in result.ranked {
+    every trial in trials {
+      trial.run(bench, entry.candidate.gains).settling is not none
+        and trial.run(bench, entry.candidate.gains).overshoot <= goals.max_overshoot
+    }
+  }
+
+  // Every entry's runs are real, and its verdict is true of them.
+  claim every entry in result.ranked + result.rejected {
+    was_tested(entry, bench, trials) and is_fair(entry, goals)
+  }
+
+  claim every entry in result.ranked { entry.score.verdict is :acceptable }
+  claim every entry in result.rejected { entry.score.verdict is not :acceptable }
+
+  // No candidate is lost or listed twice.
+  claim every origin: Origin {
+    times_listed(result.ranked, origin) + times_listed(result.rejected, origin)
+      == candidates.count(candidate => candidate.origin == origin)
+  }
+
+  // No candidate is ranked above a faster one.
+  claim every i in 0..result.ranked.size {
+    every j in 0..i {
+      result.ranked[j].score.amount <= result.ranked[i].score.amount
+    }
+  }
+
+  sort_out(parallel.map(candidates, candidate => assess(candidate, bench, trials, goals)))
+}
+
+pub fn Ranking.recommended(self) -> read Entry? { @ranked.first() }

@@ -11,3 +11,15 @@ pub fn rounded(number: F64) -> F64 {
 expect rounded(1234.5) == 1230.0
 expect rounded(-0.00012351) == -0.000124
 expect rounded(0.0) == 0.0
+
+// The largest of 1, 2 or 5 times a power of ten that isn't above `number`, give or take rounding.
+pub fn round_number_below(number: F64) -> F64 {
+  require number > 0.0 and number.is_finite()
+
+  power = (10.0).pow(rounded(number).log10().floor())
+  digits = rounded(rounded(number) / power)
+  rounded(power * if digits >= 5.0 { 5.0 } else if digits >= 2.0 { 2.0 } else { 1.0 })
+}
+
+expect [0.001, 0.0199, 0.2, 4.9, 5.0, 999.0, 1000.0].map(number => round_number_below(number))
+  == [0.001, 0.01, 0.2, 2.0, 5.0, 500.0, 1000.0]

@@ -1,0 +1,116 @@
+// The command line, and the bench that it describes.
+import cli
+import ./actuator { Limits }
+import ./bench { Bench, response_time }
+import ./goals { Goals }
+import ./numbers
+import ./process { Process }
+
+// These ranges are far wider than any machine's, and keep the arithmetic from overflowing.
+type Signed = F64 where it.abs() <= 1e12, "must be from -1e12 to 1e12"
+
+type NonZero = F64
+  where 1e-12 <= it.abs() <= 1e12, "must be from 1e-12 to 1e12, or the negative of that"
+
+type Positive = F64 where 1e-12 <= it <= 1e12, "must be from 1e-12 to 1e12"
+type ZeroOrPositive = F64 where it == 0.0 or 1e-12 <= it <= 1e12, "must be 0, or from 1e-12 to 1e12"
+type Uncertainty = F64 where 0.0 <= it < 100.0, "must be at least 0 and less than 100"
+type Band = F64 where 0.01 <= it < 100.0, "must be at least 0.01 and less than 100"
+
+// Tries textbook and searched PID gains on a delayed, saturating process, and recommends the
+// fastest setting that keeps to an overshoot limit. All times are in seconds.
+pub data Options {
+  gain: List<NonZero>,  // a gain in the chain, in output per unit of the actuator; repeat for more
+  lag: List<Positive>,  // a first-order lag's time constant; repeat for more
+  delay: ZeroOrPositive = 0.0,  // the pure delay
+  min: Signed,  // the actuator's lowest position
+  max: Signed,  // the actuator's highest position
+  rest: Signed?,  // its position before the step (default: midway)
+  slew: Positive?,  // the furthest that it can move in a second (default: no limit)
+  step: NonZero,  // the change of target, in the output's units
+  overshoot: ZeroOrPositive,  // the most overshoot to accept, as a percentage of the change
+  band: Band = 2.0,  // how near the target counts as settled, as a percentage of the change
+  max_wear: Positive?,  // the most actuator travel to accept in one run (default: no limit)
+  uncertainty: Uncertainty = 20.0,  // how far to misestimate the gain, lags and delay
+  disturbance: Signed?,  // a load, in the actuator's units (default: worth half of the step)
+  noise: ZeroOrPositive?,  // the sensor's standard deviation (default: 0.2% of the step)
+  sample: Positive?,  // the controller's sample period (default: to suit the process)
+}
+
+pub Options is cli.Cli {
+  gain as "--gain GAIN"
+  lag as "--lag SECONDS"
+  delay as "--delay SECONDS"
+  min as "--min POSITION"
+  max as "--max POSITION"
+  rest as "--rest POSITION"
+  slew as "--slew RATE"
+  step as "--step CHANGE"
+  overshoot as "--overshoot PERCENT"
+  band as "--band PERCENT"
+  max_wear as "--max-wear TRAVEL"
+  uncertainty as "--uncertainty PERCENT"
+  disturbance as "--disturbance LOAD"
+  noise as "--noise DEVIATION"
+  sample as "--sample SECONDS"
+}
+
+// The ways that options which are each valid can fail to make sense together.
+pub table Problem   | message: LogLine {
+  no_gain           | "--gain is needed"
+  gain_out_of_range | "the gains must multiply to a size from 1e-12 to 1e12"
+  no_dynamics       | "the process needs a --lag or a --delay"
+  empty_range       | "--min must be below --max"
+  rest_out_of_range | "--rest must be from --min to --max"
+  step_too_small    | "--step moves the actuator by under a billionth of --rest, which is too little to simulate"
+  sample_too_short  | "--sample is under a millionth of the response time, which is too short to simulate"
+}
+
+fn Options.process(self) -> Process {
+  if @gain.is_empty() { fail Problem.no_gain }
+  if @lag.is_empty() and @delay == 0.0 { fail Problem.no_dynamics }
+
+  var gain = 1.0
+  for factor in @gain { gain *= factor }
+  if NonZero.of(gain) is none { fail Problem.gain_out_of_range }
+
+  Process(gain, @lag.map(lag => F64(lag)), @delay)
+}
+
+// A tenth of the apparent delay is the usual advice. A process with hardly any delay is sampled by
+// its response time instead.
+fn default_period(process: Process, response: F64) -> F64 {
+  numbers.round_number_below(max(process.apparent_delay() / 10.0, response / 200.0))
+}
+
+pub fn Options.bench(self) -> Bench {
+  // The bench has the engineer's own limits.
+  claim if succeeds { result.limits.low == @min and result.limits.high == @max }
+  claim if succeeds and @slew is some(slew) { result.limits.slew == slew }
+
+  process = @process()
+  if not (@min < @max) { fail Problem.empty_range }
+  limits = Limits { low: @min, high: @max, slew: @slew else F64.infinity() }
+
+  rest: F64 = @rest else ((@min + @max) / 2.0)
+  if not (@min <= rest <= @max) { fail Problem.rest_out_of_range }
+
+  move = @step / process.gain
+  if move.abs() < 1e-9 * rest.abs() { fail Problem.step_too_small }
+
+  // This load sends the actuator halfway back to where it rested, so it's never out of reach.
+  disturbance: F64 = @disturbance else (move / 2.0)
+
+  response = response_time(process, limits, @step, disturbance)
+  period: F64 = @sample else default_period(process, response)
+  if period < 1e-6 * response { fail Problem.sample_too_short }
+
+  noise: F64 = @noise else (0.002 * @step.abs())
+  Bench { process, limits, rest, step: @step, disturbance, noise, band: @band, period }
+}
+
+pub fn Options.goals(self) -> Goals {
+  claim result.max_overshoot == @overshoot
+
+  Goals { max_overshoot: @overshoot, max_wear: @max_wear else F64.infinity() }
+}

@@ -23,3 +23,10 @@ pub fn round_number_below(number: F64) -> F64 {
 
 expect [0.001, 0.0199, 0.2, 4.9, 5.0, 999.0, 1000.0].map(number => round_number_below(number))
   == [0.001, 0.01, 0.2, 2.0, 5.0, 500.0, 1000.0]
+
+// Prints up to six significant digits, so a rounded number is printed exactly. Adding 0 turns a
+// negative zero into a plain one.
+pub fn text(number: F64) -> Text { printf.format_double(number + 0.0, 'g', 6) }
+
+expect [0.1 * 3.0, -0.0, 45700.0, 1.23e-7].map(number => text(number))
+  == ["0.3", "0", "45700", "1.23e-07"]

@@ -20,8 +20,8 @@ type Band = F64 where 0.01 <= it < 100.0, "must be at least 0.01 and less than 1
 // Tries textbook and searched PID gains on a delayed, saturating process, and recommends the
 // fastest setting that keeps to an overshoot limit. All times are in seconds.
 pub data Options {
-  gain: List<NonZero>,  // a gain in the chain, in output per unit of the actuator; repeat for more
-  lag: List<Positive>,  // a first-order lag's time constant; repeat for more
+  gain: List<NonZero>,  // a gain in the chain, in output per unit of the actuator
+  lag: List<Positive>,  // a first-order lag's time constant
   delay: ZeroOrPositive = 0.0,  // the pure delay
   min: Signed,  // the actuator's lowest position
   max: Signed,  // the actuator's highest position

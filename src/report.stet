@@ -1,0 +1,173 @@
+// Writes the report.
+import unicode
+import ./bench { Bench }
+import ./goals { Goals }
+import ./numbers { rounded, text }
+import ./ranking { Entry, Origin, Ranking, Run }
+import ./trials { Misestimate, misestimates }
+
+pub data Report { bench: Bench, uncertainty: F64, goals: Goals, ranking: Ranking }
+
+fn name(origin: Origin) -> Text {
+  "{origin.rule.title}{if origin.is_refined { ", refined" } else { "" }}"
+}
+
+// A run that never settled counts as taking forever.
+fn figure(number: F64) -> Text {
+  if number.is_finite() { text(rounded(number)) } else { "never" }
+}
+
+// Rounds up, so that an overshoot never looks smaller than it was.
+fn percentage(number: F64) -> Text { ((number * 100.0).ceil() / 100.0).to_fixed(2) }
+
+fn process_name(misestimate: Misestimate) -> Text {
+  parts = [("gain", misestimate.gain), ("lags", misestimate.lags), ("delay", misestimate.delay)]
+    .filter(((_, error)) => error != 0.0)
+    .map(((part, error)) => "{part} {if error > 0.0 { "+" } else { "" }}{text(error)}%")
+  if parts.is_empty() { "the process as described" } else { parts.join(", ") }
+}
+
+// The worst of each figure over some runs.
+data Figures { overshoot: F64 = 0.0, settling: F64 = 0.0, wear: F64 = 0.0 }
+
+fn worst_figures(runs: [Run]) -> Figures {
+  var worst = Figures {}
+  for run in runs {
+    worst.overshoot = max(worst.overshoot, run.outcome.overshoot)
+    worst.settling = max(worst.settling, run.outcome.settling else F64.infinity())
+    worst.wear = max(worst.wear, run.outcome.actuator.travel)
+  }
+
+  worst
+}
+
+fn Report.setup(self) -> Text {
+  process = @bench.process
+  limits = @bench.limits
+  lags = process.lags.map(lag => ", lag {text(lag)} s").join("")
+  slew = if limits.slew.is_finite() { ", moving at most {text(limits.slew)} a second" } else { "" }
+  wear = if @goals.max_wear.is_finite() { ", wear at most {text(@goals.max_wear)}" } else { "" }
+  others = misestimates(process, @uncertainty).size - 1
+  tested = if others == 0 { "" } else { " and {others} misestimates by {text(@uncertainty)}%" }
+
+  """
+    Process   gain {text(process.gain)}{lags}, delay {text(process.delay)} s
+    Actuator  {text(limits.low)} to {text(limits.high)}, resting at {text(@bench.rest)}{slew}
+    Tests     step {text(@bench.step)}, disturbance {text(@bench.disturbance)}, noise {text(@bench.noise)}, on the process as described{tested}
+    Limits    overshoot at most {text(@goals.max_overshoot)}%, settling within {text(@bench.band)}%{wear}
+
+    """
+}
+
+fn Report.recommendation(self, entry: Entry) -> Text {
+  gains = entry.candidate.gains
+  worst = worst_figures(entry.runs)
+  lowest = entry.runs.map(run => run.outcome.actuator.lowest).min() else panic("it has runs")
+  highest = entry.runs.map(run => run.outcome.actuator.highest).max() else panic("it has runs")
+  filter = if gains.kd == 0.0 {
+    ""
+  } else {
+    ", with the derivative of the measurement filtered over {figure(gains.filter_time())} s"
+  }
+
+  """
+    Recommended: {name(entry.candidate.origin)}
+      Kp {text(gains.kp)}, Ki {text(gains.ki)}, Kd {text(gains.kd)}
+      Sampled every {text(@bench.period)} s{filter}.
+      At worst it overshoots by {percentage(worst.overshoot)}% and settles in {figure(worst.settling)} s.
+      The actuator stays between {text(lowest)} and {text(highest)}.
+
+    """
+}
+
+// Says so if no controller could succeed, because the actuator can't go where it's needed.
+fn Report.out_of_reach(self) -> Text? {
+  for misestimate in misestimates(@bench.process, @uncertainty) {
+    holding = @bench.holding_position(misestimate.apply(@bench.process))
+    for (task, position) in [
+      ("hold the new target", holding),
+      ("cancel the disturbance", holding - @bench.disturbance),
+    ] {
+      if not (@bench.limits.low <= position <= @bench.limits.high) {
+        return "With {process_name(misestimate)}, the actuator would need to reach {text(position)} to {task}."
+      }
+    }
+  }
+
+  none
+}
+
+fn Report.verdict(self) -> Text {
+  if @ranking.recommended() is some(entry) { return @recommendation(entry) }
+
+  cause = if @out_of_reach() is some(sentence) { "  {sentence}\n" } else { "" }
+  "Nothing is recommended, since every candidate was rejected.\n{cause}"
+}
+
+fn reason(entry: Entry) -> Text {
+  outcome = entry.worst.outcome
+  scenario = entry.worst.trial.scenario
+  fault = match entry.score.verdict {
+    :unsettled if scenario is :noise => "is shaken out of the settling band by"
+    :unsettled => "fails to settle after"
+    :overshot => "overshoots by {percentage(outcome.overshoot)}% on"
+    :worn => "passes the wear limit, with {text(outcome.actuator.travel)}, on"
+    :acceptable => panic("a rejected candidate has a fault")
+  }
+
+  "{fault} {scenario.title}, with {process_name(entry.worst.trial.misestimate)}"
+}
+
+fn row(place: Str, entry: Entry) -> List<Text> {
+  gains = entry.candidate.gains
+  described = worst_figures(entry.runs.filter(run => run.trial.is_as_described()))
+  worst = worst_figures(entry.runs)
+  [
+    place,
+    name(entry.candidate.origin),
+    text(gains.kp),
+    text(gains.ki),
+    text(gains.kd),
+    percentage(described.overshoot),
+    percentage(worst.overshoot),
+    figure(described.settling),
+    figure(worst.settling),
+    figure(described.wear),
+    figure(worst.wear),
+  ]
+}
+
+// One table holds both lists, so that their columns line up.
+fn Report.candidates(self) -> Text {
+  var rows: List<List<Text>> = [
+    [
+      "", "Candidate", "Kp", "Ki", "Kd", "Overshoot %", "worst", "Settling s", "worst", "Wear",
+      "worst",
+    ],
+  ]
+  for at, entry in @ranking.ranked { rows.push(row("{at + 1}", entry)) }
+  for entry in @ranking.rejected { rows.push(row("-", entry)) }
+
+  alignments =
+    List.filled_by(rows[0].size, column => if column == 1 { unicode.Align.left } else { :right })
+  grid = unicode.format_table(rows, alignments)
+  lines = grid.lines()
+  first_rejected = 1 + @ranking.ranked.size
+
+  var output = "{lines[0]}\n"
+  for line in lines[1..first_rejected] { output.add("{line}\n") }
+  if not @ranking.rejected.is_empty() { output.add("\nRejected\n") }
+  for at, entry in @ranking.rejected {
+    output.add("{lines[first_rejected + at]}\n      {reason(entry)}\n")
+  }
+
+  output
+}
+
+const legend = """
+  Each figure is for the process as described, and is followed by the worst on any tested process.
+  Wear is the furthest that the actuator travels in one run.
+
+  """
+
+pub fn Report.summary(self) -> Text { [@setup(), @verdict(), @candidates(), legend].join("\n") }

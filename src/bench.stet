@@ -29,9 +29,12 @@ pub table Scenario | title: Str        | is_target_change: Bool {
 
 // Errors and overshoot are percentages of the change of target.
 pub data Outcome {
+  is_noisy: Bool = false,
   overshoot: F64,
   settling: F64?,  // When the output entered the band for good. It's none if it didn't settle.
-  mean_error: F64,
+  largest_error: F64,
+  // The mean error of the actuator's effect, which tells a bad failure from a near one.
+  unrest: F64,
   actuator: Actuator,
 }
 
@@ -43,11 +46,11 @@ const small_step_share = 0.01
 const at_rest_error = 0.01
 
 // How long runs last, in multiples of the bench's time scale.
-const deadline_scales = 50.0
+const deadline_scales = 200.0
 const noise_scales = 5.0
 
 // Every candidate meets the same noise, on every run of the program.
-pub const noise_seed = 1
+const noise_seed = 1
 
 // How long the process takes to respond, and the actuator to make the move that's asked of it.
 pub fn response_time(process: Process, limits: Limits, step: F64, disturbance: F64) -> F64 {
@@ -87,7 +90,7 @@ type Meter {
   error: F64,
   time: F64 = 0.0,
   peak: F64 = 0.0,
-  area: F64 = 0.0,
+  largest: F64 = 0.0,
   entered_band: F64 = 0.0,
   last_unrest: F64 = 0.0,
 }
@@ -102,7 +105,7 @@ fn Meter.observe(edit self, time: F64, error: F64) {
 
   if not (error.abs() <= at_rest_error) { @last_unrest = time }
   @peak = max(@peak, error)
-  @area += error.abs() * (time - @time)
+  @largest = max(@largest, error.abs())
   @time = time
   @error = error
 }
@@ -123,7 +126,7 @@ pub fn Bench.run(self, process: Process, scenario: Scenario, gains: Gains) -> Ou
   is_noisy = scenario is :noise
   deadline = if is_noisy { @noise_duration() } else { deadline_scales * @time_scale() }
   rest_time = process.response_time() + @period
-  var is_at_rest = false
+  var is_at_rest = false, total_unrest = 0.0
   while plant.time < deadline and not is_at_rest {
     measured = if is_noisy { plant.output + setup.noise * rng.normal() } else { plant.output }
     controller.act(edit actuator, setup.target, measured)
@@ -131,6 +134,7 @@ pub fn Bench.run(self, process: Process, scenario: Scenario, gains: Gains) -> Ou
     plant.advance(input, (time, output) => meter.observe(time, (output - setup.target) * percent))
 
     input_error = (process.gain * input - setup.target) * percent
+    total_unrest += input_error.abs() * @period
     if not (input_error.abs() <= at_rest_error) { meter.last_unrest = plant.time }
     is_at_rest = not is_noisy and plant.time - meter.last_unrest >= rest_time
   }
@@ -138,9 +142,11 @@ pub fn Bench.run(self, process: Process, scenario: Scenario, gains: Gains) -> Ou
   // A noisy loop is never at rest. It starts settled, and has to stay in the band.
   is_settled = if is_noisy { meter.entered_band == 0.0 } else { is_at_rest }
   Outcome {
+    is_noisy,
     overshoot: if scenario.is_target_change { meter.peak } else { 0.0 },
     settling: if is_settled { meter.entered_band } else { none },
-    mean_error: meter.area / meter.time,
+    largest_error: meter.largest,
+    unrest: total_unrest / plant.time,
     actuator,
   }
 }

@@ -31,7 +31,7 @@ test "an unstable loop doesn't settle, and its actuator stops at the limits" {
 test "a loop doesn't settle if a long lag hides its swinging actuator" {
   bench = bench_for(Process(1.0, [1000.0], 1.0), 0.5)
   outcome = bench.nominal(:disturbance, Gains(5000.0, 5.0, 0.0))
-  expect outcome.mean_error < 1.0
+  expect outcome.largest_error < 1.0
   expect outcome.settling is none
 }
 

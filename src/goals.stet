@@ -4,8 +4,9 @@ import ./bench { Outcome }
 // The overshoot is a percentage, and the wear is the actuator's travel in one run.
 pub data Goals { max_overshoot: F64, max_wear: F64 = F64.infinity() }
 
-// From best to worst.
-pub type Verdict = acceptable | worn | overshot | unsettled
+// From best to worst. `shaken` is a failure to stay settled under noise. It comes before
+// `unsettled`, so that noise isn't blamed for a loop that wouldn't settle anyway.
+pub type Verdict = acceptable | worn | overshot | shaken | unsettled
 
 // `amount` orders scores with the same verdict. For an acceptable run, it's the settling time.
 pub data Score { verdict: Verdict, amount: F64 }
@@ -28,7 +29,8 @@ pub spec fn is_true_of(verdict: Verdict, outcome: Outcome, goals: Goals) -> Bool
     :acceptable => meets(outcome, goals)
     :worn => not (outcome.actuator.travel <= goals.max_wear)
     :overshot => not (outcome.overshoot <= goals.max_overshoot)
-    :unsettled => not settles(outcome)
+    :shaken => not settles(outcome) and outcome.is_noisy
+    :unsettled => not settles(outcome) and not outcome.is_noisy
   }
 }
 
@@ -45,6 +47,9 @@ pub fn Goals.score(self, outcome: Outcome) -> Score {
     } else {
       Score { verdict: :acceptable, amount: time }
     }
-    else => Score { verdict: :unsettled, amount: outcome.mean_error }
+    else => Score {
+      verdict: if outcome.is_noisy { :shaken } else { :unsettled },
+      amount: outcome.unrest,
+    }
   }
 }

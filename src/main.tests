@@ -15,7 +15,7 @@ fn cells(line: Str) -> List<Text> {
 // Each candidate has one row, which has either a rank or a reason below it.
 fn expect_each_candidate_once(report: Str) {
   lines = report.lines()
-  for name in Rule.all.map(rule => rule.title) {
+  for name in Rule.all.flat_map(rule => [Text(rule.title), "{rule.title}, refined"]) {
     expect lines.count(line => cells(line).get(1) == name) == 1
     at = lines.find_where(line => cells(line).get(1) == name) else panic("it was counted")
     is_ranked = cells(lines[at])[0].to_int() is not none
@@ -48,7 +48,7 @@ test "the printed gains keep to the limit in the plain model, on every misestima
       }
 
       response = plain.respond(0.0, 10.0, 10.0, 0.0, 1500.0)
-      expect response.overshoot <= 5.0 and response.settling < 500.0
+      expect response.overshoot <= 5.0 and response.settling < 310.0
     }
   })
 }
@@ -64,6 +64,7 @@ test "a rejected candidate's figures and reason are reported" with scenarios {
 }
 
 test "nothing is recommended if the actuator can't go far enough" with scenarios {
+  set_time_limit(120s)
   (options, cause) = each(
     ("--step 90", "106.25 to hold the new target"),
     ("--disturbance 60", "-5 to cancel the disturbance"),
@@ -72,18 +73,21 @@ test "nothing is recommended if the actuator can't go far enough" with scenarios
     result = run_command("{oven} {options}")
     expect result.exit_code == 1
     expect not result.stdout.contains("Recommended:")
+    expect result.stdout.count("fails to settle after") == 16
     expect result.stdout.contains("the actuator would need to reach {cause}.")
     expect_each_candidate_once(result.stdout)
   })
 }
 
 test "wear and noise are reasons too" with scenarios {
+  set_time_limit(120s)
   (options, reason) = each(
     ("--max-wear 1", "passes the wear limit, with "),
     ("--noise 1000", "is shaken out of the settling band by sensor noise"),
   )
   with_tool(() => {
-    result = run_command("{oven} {options}")
+    // The search backs off to gains that barely settle, whose runs are long, so use few samples.
+    result = run_command("{oven} {options} --sample 30")
     expect result.exit_code == 1 and result.stdout.contains(reason)
   })
 }

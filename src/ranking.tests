@@ -14,7 +14,7 @@ fn run_with(overshoot: F64, settling: F64?, travel: F64) -> Run {
   actuator.move_toward(travel, 1.0)
   Run {
     trial: Trial { misestimate: Misestimate {}, scenario: :step },
-    outcome: Outcome { overshoot, settling, mean_error: 1.0, actuator },
+    outcome: Outcome { overshoot, settling, largest_error: 100.0, unrest: 1.0, actuator },
   }
 }
 

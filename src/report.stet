@@ -108,7 +108,7 @@ fn reason(entry: Entry) -> Text {
   outcome = entry.worst.outcome
   scenario = entry.worst.trial.scenario
   fault = match entry.score.verdict {
-    :unsettled if scenario is :noise => "is shaken out of the settling band by"
+    :shaken => "is shaken out of the settling band by"
     :unsettled => "fails to settle after"
     :overshot => "overshoots by {percentage(outcome.overshoot)}% on"
     :worn => "passes the wear limit, with {text(outcome.actuator.travel)}, on"

@@ -1,0 +1,87 @@
+// Refines gains by simulation. The search only proposes: what it finds is ranked or rejected like
+// any other candidate.
+import random
+import ./bench { Bench }
+import ./controller { Gains }
+import ./goals { Goals, Score }
+import ./trials { Trial }
+
+const max_halvings = 8
+const attempts = 1000
+
+// A move multiplies each gain by e to the power of a random number. Its typical size is anywhere
+// in this range, since settling time has cliffs that only a long move crosses, and the best gains
+// are at an edge that only a short one finds.
+const shortest_move = 0.01
+const longest_move = 1.0
+
+data Move { kp: F64, ki: F64, kd: F64 }
+
+// The gains also share a factor, since it often helps to raise or lower them together.
+fn random_move(edit rng: random.Rng) -> Move {
+  size = shortest_move * (longest_move / shortest_move).pow(rng.float())
+  together = rng.normal()
+  Move {
+    kp: (size * (together + rng.normal())).exp(),
+    ki: (size * (together + rng.normal())).exp(),
+    kd: (size * (together + rng.normal())).exp(),
+  }
+}
+
+// A term that has shrunk to under a hundredth of the next one's effect in a sample is dropped, so
+// that nobody is told to enter a gain of 1e-16.
+fn Move.apply(self, gains: Gains, period: F64) -> Gains {
+  (kp, ki, kd) = (gains.kp * @kp, gains.ki * @ki, gains.kd * @kd)
+  if kp.abs() < ki.abs() * period / 100.0 { return Gains(0.0, ki, 0.0) }
+  Gains(kp, ki, if kd.abs() < kp.abs() * period / 100.0 { 0.0 } else { kd })
+}
+
+// The best gains so far, and the score of their worst trial.
+type Search { trials: List<Trial>, best: Gains, score: Score }
+
+// Keeps the gains and returns true if they're better. Most aren't, so it stops at the first trial
+// that shows that. This trial moves to the front, since it's likely to stop the next gains too.
+fn Search.offer(edit self, gains: Gains, bench: Bench, goals: Goals) -> Bool {
+  var worst = Score { verdict: :acceptable, amount: 0.0 }
+  for at in 0..@trials.size {
+    score = goals.score(@trials[at].run(bench, gains))
+    if not score.is_better_than(@score) {
+      @trials.insert(0, @trials.remove(at))
+      return false
+    }
+
+    if worst.is_better_than(score) { worst = score }
+  }
+
+  @best = gains
+  @score = worst
+  true
+}
+
+// Returns gains whose worst trial is at least as good as `start`'s. A gain of 0 stays 0, so a PI
+// controller stays one. The same seed always gives the same answer.
+pub fn refine(start: Gains, seed: Int, bench: Bench, trials: [Trial], goals: Goals) -> Gains {
+  var search = Search {
+    trials,
+    best: start,
+    score: Score { verdict: :unsettled, amount: F64.infinity() },
+  }
+
+  // Where the actuator swings from limit to limit, nearby gains all look alike, and small moves
+  // have nothing to follow. So the search begins by backing off, a half at a time.
+  for halvings in 0..=max_halvings {
+    share = (0.5).powi(halvings)
+    _ = search.offer(Gains(start.kp * share, start.ki * share, start.kd * share), bench, goals)
+  }
+
+  var rng = random.new(seed)
+  var move = random_move(edit rng)
+  for _ in 0..attempts {
+    // A move that helps is tried again.
+    if not search.offer(move.apply(search.best, bench.period), bench, goals) {
+      move = random_move(edit rng)
+    }
+  }
+
+  search.best
+}

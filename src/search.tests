@@ -1,0 +1,62 @@
+import ./process { Process }
+import ./samples { bench_for, oven }
+import ./trials { all_trials }
+
+const limits = Goals { max_overshoot: 5.0 }
+
+// Runs every trial, with none of the search's shortcuts. It's none if any breaks a limit.
+fn settling(gains: Gains, bench: Bench, uncertainty: F64) -> F64? {
+  var longest = 0.0
+  for trial in all_trials(bench.process, uncertainty) {
+    outcome = trial.run(bench, gains)
+    if outcome.overshoot > 5.0 { return none }
+    longest = max(longest, try outcome.settling)
+  }
+
+  longest
+}
+
+fn refined(start: Gains, bench: Bench, uncertainty: F64) -> Gains {
+  refine(start, 0, bench, all_trials(bench.process, uncertainty), limits)
+}
+
+test "from timid or wild gains, the search does as well as a fine grid of PI settings" {
+  var best_on_grid = F64.infinity()
+  for p in 1..=30 {
+    for i in 1..=30 {
+      if settling(Gains(0.04 * F64(p), 0.0005 * F64(i), 0.0), oven(), 20.0) is some(time) {
+        best_on_grid = min(best_on_grid, time)
+      }
+    }
+  }
+
+  found = refined(each(Gains(0.05, 0.001, 0.0), Gains(20.0, 1.0, 0.0)), oven(), 20.0)
+  expect found.kd == 0.0 and best_on_grid.is_finite()
+  expect settling(found, oven(), 20.0) is some(time) and time <= best_on_grid
+}
+
+test "the search gets away from an actuator that swings from limit to limit" {
+  bench = bench_for(Process(1.0, [100.0], 1.0), 2.0)
+  start = Gains(400.0, 100.0, 200.0)
+  expect settling(start, bench, 0.0) is none
+  expect settling(refined(start, bench, 0.0), bench, 0.0) is not none
+}
+
+test "refining again never makes gains slower" {
+  once = refined(Gains(1.2, 0.016, 11.0), oven(), 20.0)
+  before = settling(once, oven(), 20.0) else panic("the oven can be tuned")
+  expect settling(refined(once, oven(), 20.0), oven(), 20.0) is some(after) and after <= before
+}
+
+test "the search keeps to a limit on wear" {
+  trials = all_trials(oven().process, 20.0)
+  found = refine(Gains(1.2, 0.016, 11.0), 0, oven(), trials, Goals { ..limits, max_wear: 10.0 })
+  expect settling(found, oven(), 20.0) is not none
+  expect trials.all(trial => trial.run(oven(), found).actuator.travel <= 10.0)
+}
+
+test "a term that's too small to matter is dropped" {
+  stay = Move { kp: 1.0, ki: 1.0, kd: 1.0 }
+  expect stay.apply(Gains(-2.0, -1.0, -0.001), 1.0) == Gains(-2.0, -1.0, 0.0)
+  expect stay.apply(Gains(0.001, 1.0, 0.5), 1.0) == Gains(0.0, 1.0, 0.0)
+}

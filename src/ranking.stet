@@ -145,4 +145,8 @@ pub fn rank(candidates: [Candidate], bench: Bench, trials: [Trial], goals: Goals
   sort_out(parallel.map(candidates, candidate => assess(candidate, bench, trials, goals)))
 }
 
-pub fn Ranking.recommended(self) -> read Entry? { @ranked.first() }
+pub fn Ranking.recommended(self) -> read Entry? {
+  claim (result is none) == @ranked.is_empty()
+
+  @ranked.first()
+}

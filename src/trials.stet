@@ -20,6 +20,8 @@ pub fn Misestimate.apply(self, process: Process) -> Process {
 // The described process, and then every combination of too low and too high for the parts that it
 // has.
 pub fn misestimates(process: Process, percent: F64) -> List<Misestimate> {
+  claim result.first() == Misestimate {}
+
   var found: List<Misestimate> = [Misestimate {}]
   if percent == 0.0 { return found }
 
@@ -37,6 +39,12 @@ pub fn misestimates(process: Process, percent: F64) -> List<Misestimate> {
 }
 
 pub fn all_trials(process: Process, percent: F64) -> List<Trial> {
+  claim every misestimate in misestimates(process, percent) {
+    every scenario: Scenario {
+      any trial in result { identical(trial, Trial { misestimate, scenario }) }
+    }
+  }
+
   misestimates(process, percent)
     .flat_map(misestimate => Scenario.all.map(scenario => Trial { misestimate, scenario }))
 }

@@ -1,13 +1,21 @@
 // Proposes the candidates, and ranks them.
 import parallel
-import ./bench { Bench }
+import ./bench { Bench, Scenario }
 import ./goals { Goals }
-import ./ranking { Candidate, Origin, Ranking, rank }
+import ./ranking { Candidate, Origin, Ranking, rank, times_listed }
 import ./search
 import ./textbook { Rule }
-import ./trials { Trial, all_trials }
+import ./trials { Trial, all_trials, misestimates }
+
+fn all_origins() -> List<Origin> {
+  claim every origin: Origin { result.count(listed => listed == origin) == 1 }
+
+  Rule.all.flat_map(rule => [Origin { rule, is_refined: false }, Origin { rule, is_refined: true }])
+}
 
 fn propose(origin: Origin, bench: Bench, trials: [Trial], goals: Goals) -> Candidate {
+  claim result.origin == origin
+
   textbook = origin.rule.gains(bench.process, bench.period)
   gains = if origin.is_refined {
     search.refine(textbook, Int(origin.rule), bench, trials, goals)
@@ -19,11 +27,29 @@ fn propose(origin: Origin, bench: Bench, trials: [Trial], goals: Goals) -> Candi
 }
 
 pub fn tune(bench: Bench, uncertainty: F64, goals: Goals) -> Ranking {
+  // What's recommended settles, and keeps to the overshoot limit, in every scenario on every tested
+  // process. No ranked candidate is faster.
+  claim if result.recommended() is some(best) {
+    every misestimate in misestimates(bench.process, uncertainty) {
+      every scenario: Scenario {
+        Trial { misestimate, scenario }.run(bench, best.candidate.gains).settling is not none
+          and Trial { misestimate, scenario }.run(bench, best.candidate.gains).overshoot
+            <= goals.max_overshoot
+      }
+    }
+  }
+
+  claim if result.recommended() is some(best) {
+    every entry in result.ranked { best.score.amount <= entry.score.amount }
+  }
+
+  // Each rule's textbook and refined candidates appear exactly once.
+  claim every origin: Origin {
+    times_listed(result.ranked, origin) + times_listed(result.rejected, origin) == 1
+  }
+
   trials = all_trials(bench.process, uncertainty)
-  origins = Rule.all.flat_map(rule => [
-    Origin { rule, is_refined: false },
-    Origin { rule, is_refined: true },
-  ])
+  origins = all_origins()
   candidates = parallel.map(origins, origin => propose(origin, bench, trials, goals))
   rank(candidates, bench, trials, goals)
 }

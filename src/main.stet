@@ -13,7 +13,8 @@ fn main() -> u8 {
   goals = options.goals()
   ranking = tuner.tune(bench, options.uncertainty, goals)
   report = Report { bench, uncertainty: options.uncertainty, goals, ranking }
-  io.with_stdout(add => add(report.summary())) catch e {
+  text = if options.runs { "{report.summary()}\n{report.every_run()}" } else { report.summary() }
+  io.with_stdout(add => add(text)) catch e {
     return io.report(3, "tuner: the report is incomplete: {e}")
   }
 

@@ -104,3 +104,18 @@ test "a wrong command line gets a message and no report" with scenarios {
     expect run_command("--help").stdout.contains("usage: tuner")
   })
 }
+
+test "--runs lists every run, and the actuator is within its limits in each" with scenarios {
+  with_tool(() => {
+    summary = run_command("{oven} --sample 10").stdout
+    listing = run_command("{oven} --sample 10 --runs").stdout.strip_prefix(summary)
+      else panic("the summary comes first")
+    expect listing.count("Runs of ") == 16
+
+    rows =
+      listing.lines().map(line => cells(line)).filter(row => row.size == 8 and row[0] != "Process")
+    expect rows.size == 16 * 9 * 5
+    expect rows.filter_map(row => row[6].to_float()).min() == 0.0
+    expect rows.filter_map(row => row[7].to_float()).max() == 100.0
+  })
+}

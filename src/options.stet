@@ -35,6 +35,7 @@ pub data Options {
   disturbance: Signed?,  // a load, in the actuator's units (default: worth half of the step)
   noise: ZeroOrPositive?,  // the sensor's standard deviation (default: 0.2% of the step)
   sample: Positive?,  // the controller's sample period (default: to suit the process)
+  runs: Bool,  // also list every run of every candidate
 }
 
 pub Options is cli.Cli {

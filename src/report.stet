@@ -171,3 +171,32 @@ const legend = """
   """
 
 pub fn Report.summary(self) -> Text { [@setup(), @verdict(), @candidates(), legend].join("\n") }
+
+fn run_row(run: Run) -> List<Text> {
+  outcome = run.outcome
+  [
+    process_name(run.trial.misestimate),
+    run.trial.scenario.title,
+    if run.trial.scenario.is_target_change { percentage(outcome.overshoot) } else { "-" },
+    percentage(outcome.largest_error),
+    figure(outcome.settling else F64.infinity()),
+    figure(outcome.actuator.travel),
+    text(outcome.actuator.lowest),
+    text(outcome.actuator.highest),
+  ]
+}
+
+fn runs_table(entry: Entry) -> Text {
+  heading: List<Text> = [
+    "Process", "Scenario", "Overshoot %", "Largest error %", "Settling s", "Wear", "Lowest",
+    "Highest",
+  ]
+  alignments =
+    List.filled_by(heading.size, column => if column < 2 { unicode.Align.left } else { :right })
+  grid = unicode.format_table([heading] + entry.runs.map(run => run_row(run)), alignments)
+  "Runs of {name(entry.candidate.origin)}\n{grid}"
+}
+
+pub fn Report.every_run(self) -> Text {
+  (@ranking.ranked + @ranking.rejected).map(entry => runs_table(entry)).join("\n")
+}

@@ -136,3 +136,19 @@ test "a peak between two slow samples is found" {
     10.0,
   )
 }
+
+// With one stride for each period, this overshoot came out too low.
+test "several lags that are short beside the period match the model" {
+  expect_as_modeled(
+    model.Loop {
+      gain: 1.0,
+      lags: [4.7, 1.0, 1.1, 3.0, 1.4],
+      delay: 53.0,
+      period: 5.0,
+      kp: 0.45,
+      ki: 0.012,
+      kd: 3.0,
+    },
+    10.0,
+  )
+}

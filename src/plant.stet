@@ -20,9 +20,14 @@ pub type Plant {
   pub readonly time: F64 = 0.0,
 }
 
-// The output is observed at least this often in each apparent delay, so that a peak between two
-// samples isn't missed.
-const strides_per_delay = 10.0
+// A stride is short beside the apparent delay, so that a peak between two samples isn't missed. If
+// one lag feeds another, it's also short beside the first, so that the input is nearly straight. A
+// twentieth of the period is always short enough.
+fn longest_stride(process: Process, period: F64) -> F64 {
+  for_peaks = (process.apparent_delay() + period / 2.0) / 10.0
+  if process.lags.size < 2 { return for_peaks }
+  min(for_peaks, max(process.lags[0] / 10.0, period / 20.0))
+}
 
 fn Weights.new(lag: F64, stride_time: F64) -> Weights {
   ratio = stride_time / lag
@@ -33,8 +38,7 @@ fn Weights.new(lag: F64, stride_time: F64) -> Weights {
 fn Stretch.new(process: Process, period: F64, share: F64) -> Stretch {
   if share == 0.0 { return Stretch { strides: 0, stride_time: 0.0, weights: [] } }
 
-  longest_stride = (process.apparent_delay() + period / 2.0) / strides_per_delay
-  strides = (share * period / longest_stride).ceil().to_int(1, 1000)
+  strides = (share * period / longest_stride(process, period)).ceil().to_int(1, 1000)
     else panic("a stride is at least a twentieth of the period")
   stride_time = share * period / F64(strides)
   Stretch { strides, stride_time, weights: process.lags.map(lag => Weights(lag, stride_time)) }

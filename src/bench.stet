@@ -62,10 +62,7 @@ pub fn Bench.time_scale(self) -> F64 {
   response_time(@process, @limits, @step, @disturbance) + @period
 }
 
-pub fn Bench.noise_duration(self) -> F64 { noise_scales * @time_scale() }
-
-// The position that holds this process at the new target, which may be beyond the limits.
-pub fn Bench.holding_position(self, process: Process) -> F64 { @rest + @step / process.gain }
+fn Bench.noise_duration(self) -> F64 { noise_scales * @time_scale() }
 
 // How a run starts. `size` is the change that its percentages are of, with its sign.
 data Setup { position: F64, target: F64, size: F64, load: F64 = 0.0, noise: F64 = 0.0 }
@@ -74,7 +71,7 @@ fn Bench.setup(self, process: Process, scenario: Scenario) -> Setup {
   small = @step * small_step_share
 
   // If the new target is out of reach, the step ends with the actuator at its limit.
-  held = @holding_position(process).clamp(@limits.low, @limits.high)
+  held = (@rest + @step / process.gain).clamp(@limits.low, @limits.high)
   match scenario {
     :step => Setup { position: @rest, target: @step, size: @step }
     :small_step => Setup { position: @rest, target: small, size: small }
@@ -82,6 +79,12 @@ fn Bench.setup(self, process: Process, scenario: Scenario) -> Setup {
     :disturbance => Setup { position: held, target: @step, size: @step, load: @disturbance }
     :noise => Setup { position: held, target: @step, size: @step, noise: @noise }
   }
+}
+
+// Where the actuator has to end up for the run to settle, which may be beyond its limits.
+pub fn Bench.needed_position(self, process: Process, scenario: Scenario) -> F64 {
+  setup = @setup(process, scenario)
+  @rest + setup.target / process.gain - setup.load
 }
 
 // Watches the error, which is a percentage that's positive beyond the target.

@@ -64,7 +64,6 @@ test "a rejected candidate's figures and reason are reported" with scenarios {
 }
 
 test "nothing is recommended if the actuator can't go far enough" with scenarios {
-  set_time_limit(120s)
   (options, cause) = each(
     ("--step 90", "106.25 to hold the new target"),
     ("--disturbance 60", "-5 to cancel the disturbance"),

@@ -4,7 +4,7 @@ import ./bench { Bench }
 import ./goals { Goals }
 import ./numbers { rounded, text }
 import ./ranking { Entry, Origin, Ranking, Run }
-import ./trials { Misestimate, misestimates }
+import ./trials { Misestimate, all_trials, misestimates }
 
 pub data Report { bench: Bench, uncertainty: F64, goals: Goals, ranking: Ranking }
 
@@ -82,19 +82,16 @@ fn Report.recommendation(self, entry: Entry) -> Text {
 
 // Says so if no controller could succeed, because the actuator can't go where it's needed.
 fn Report.out_of_reach(self) -> Text? {
-  for misestimate in misestimates(@bench.process, @uncertainty) {
-    holding = @bench.holding_position(misestimate.apply(@bench.process))
-    for (task, position) in [
-      ("hold the new target", holding),
-      ("cancel the disturbance", holding - @bench.disturbance),
-    ] {
-      if not (@bench.limits.low <= position <= @bench.limits.high) {
-        return "With {process_name(misestimate)}, the actuator would need to reach {text(position)} to {task}."
-      }
-    }
+  trial =
+    try all_trials(@bench.process, @uncertainty).first_where(trial => trial.is_out_of_reach(@bench))
+  task = if trial.scenario is :disturbance {
+    "cancel the disturbance"
+  } else {
+    "hold the new target"
   }
 
-  none
+  position = text(trial.needed_position(@bench))
+  "With {process_name(trial.misestimate)}, the actuator would need to reach {position} to {task}."
 }
 
 fn Report.verdict(self) -> Text {

@@ -61,6 +61,8 @@ fn Search.offer(edit self, gains: Gains, bench: Bench, goals: Goals) -> Bool {
 // Returns gains whose worst trial is at least as good as `start`'s. A gain of 0 stays 0, so a PI
 // controller stays one. The same seed always gives the same answer.
 pub fn refine(start: Gains, seed: Int, bench: Bench, trials: [Trial], goals: Goals) -> Gains {
+  if trials.any(trial => trial.is_out_of_reach(bench)) { return start }
+
   var search = Search {
     trials,
     best: start,

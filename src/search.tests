@@ -60,3 +60,13 @@ test "a term that's too small to matter is dropped" {
   expect stay.apply(Gains(-2.0, -1.0, -0.001), 1.0) == Gains(-2.0, -1.0, 0.0)
   expect stay.apply(Gains(0.001, 1.0, 0.5), 1.0) == Gains(0.0, 1.0, 0.0)
 }
+
+test "there's no search for a target that's out of reach" {
+  start = Gains(1.2, 0.016, 11.0)
+  expect refined(start, Bench { ..oven(), step: 81.0 }, 20.0) == start
+  expect settling(
+    refined(start, Bench { ..oven(), step: 79.0 }, 20.0),
+    Bench { ..oven(), step: 79.0 },
+    20.0,
+  ) is not none
+}

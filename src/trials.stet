@@ -54,3 +54,12 @@ pub fn Trial.is_as_described(self) -> Bool { @misestimate == Misestimate {} }
 pub fn Trial.run(self, bench: Bench, gains: Gains) -> Outcome {
   bench.run(@misestimate.apply(bench.process), @scenario, gains)
 }
+
+pub fn Trial.needed_position(self, bench: Bench) -> F64 {
+  bench.needed_position(@misestimate.apply(bench.process), @scenario)
+}
+
+// No gains can pass a trial that needs the actuator to go beyond its limits.
+pub fn Trial.is_out_of_reach(self, bench: Bench) -> Bool {
+  not (bench.limits.low <= @needed_position(bench) <= bench.limits.high)
+}

@@ -1,3 +1,6 @@
+import ./textbook { Rule }
+import ./trials { all_trials }
+
 fn parse(line: Str) -> Options { cli.parse<Options>("tuner", line.words().list()) }
 
 const oven = "--gain 2 --lag 10 --lag 60 --delay 15 --min 0 --max 100 --step 10 --overshoot 5"
@@ -66,4 +69,49 @@ test "options that don't make sense together are refused" {
   expect parse("{oven} --rest 101").bench() fails :rest_out_of_range
   expect parse("{oven} --step 1e-9").bench() fails :step_too_small
   expect parse("{oven} --sample 1e-5").bench() fails :sample_too_short
+}
+
+table Magnitude | text: Str {
+  least         | "1e-12"
+  small         | "0.03"
+  one           | "1"
+  large         | "700"
+  most          | "1e12"
+}
+
+data Machine {
+  gain: Magnitude,
+  lags: [Magnitude?; 3],
+  delay: Magnitude?,
+  range: Magnitude,
+  slew: Magnitude?,
+  step: Magnitude,
+  noise: Magnitude?,
+  is_reversed: Bool,
+}
+
+fn Machine.command_line(self) -> Text {
+  var line = "--gain {if @is_reversed { "-" } else { "" }}{@gain.text} --step {@step.text}"
+  line.add(" --min -{@range.text} --max {@range.text} --overshoot 5")
+  for (option, given) in [
+    ("lag", @lags[0]),
+    ("lag", @lags[1]),
+    ("lag", @lags[2]),
+    ("delay", @delay),
+    ("slew", @slew),
+    ("noise", @noise),
+  ] {
+    if given is some(magnitude) { line.add(" --{option} {magnitude.text}") }
+  }
+
+  line
+}
+
+test "any mix of extreme numbers gives finite figures" (machine: Machine, rule: Rule, pick: u8) {
+  set_time_limit(120s)
+  bench = parse(machine.command_line()).bench() catch Problem(:no_dynamics) { return }
+  trials = all_trials(bench.process, 99.0)
+  outcome = trials[Int(pick) % trials.size].run(bench, rule.gains(bench.process, bench.period))
+  figures = [outcome.overshoot, outcome.largest_error, outcome.unrest, outcome.actuator.travel]
+  expect figures.all(figure => figure.is_finite() and figure >= 0.0)
 }

@@ -17,3 +17,26 @@
 5. No acceptable candidate is faster than the one that I'm recommended.
 6. The gains that I read are exactly the gains that were tested, and the figures beside them are what
    the process that I described would do.
+
+## Other rules
+- A run's settling time is when the output enters the band for good. It only counts as settled once
+  the output and the actuator's effect have both stayed within 0.01% of the target for a whole
+  response time (the delay, the lags and a sample period).
+- A run that hasn't settled in 200 response times has failed. For that deadline, the response time
+  includes the time that a slew-limited actuator needs to move.
+- The disturbance and the noise arrive while the loop holds the new target, and their band is a
+  percentage of `--step`. The disturbance is added at the process's input.
+- The noise is Gaussian, lasts five response times, and is the same for every candidate. The same
+  command always gives the same report.
+- A run may reach a limit exactly. Overshoot is printed rounded up.
+- Of two equally fast candidates, the one with less wear ranks higher.
+- A rejection gives the gravest fault: not settling, then noise, then overshoot, then wear.
+- Gains are rounded to three significant digits before they're tested. They're negative for a process
+  whose gain is negative.
+- Candidates that end up with the same gains are still listed separately.
+- Refining never adds a term, so a PI rule stays PI. It may drop one that's too small to matter.
+- If the actuator can't reach the position that some run needs, nothing is refined, and the report
+  says how far it would have to go.
+- A process needs a lag or a delay. Numbers are limited to 1e12 in size, and sizes and times that
+  aren't 0 to at least 1e-12. A sample period under a millionth of the response time, or a step that
+  moves the actuator by under a billionth of its resting position, is refused as too small to simulate.

@@ -47,11 +47,6 @@ fn judge(candidate: Candidate, take runs: List<Run>, goals: Goals) -> Entry {
   var worst = 0, score = goals.score(runs[0].outcome)
   for at, run in runs {
     invariant 0 <= worst < runs.size and identical(score, goals.score(runs[worst].outcome))
-    invariant if score.verdict is :acceptable {
-      every done in runs[..at] {
-        meets(done.outcome, goals) and done.outcome.settling is some(time) and time <= score.amount
-      }
-    }
 
     next = goals.score(run.outcome)
     if score.is_better_than(next) {

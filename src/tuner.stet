@@ -2,7 +2,7 @@
 import parallel
 import ./bench { Bench, Scenario }
 import ./goals { Goals }
-import ./ranking { Candidate, Origin, Ranking, rank, times_listed }
+import ./ranking { Candidate, Origin, Ranking, is_fair, rank, times_listed, was_tested }
 import ./search
 import ./textbook { Rule }
 import ./trials { Trial, all_trials, misestimates }
@@ -41,6 +41,13 @@ pub fn tune(bench: Bench, uncertainty: F64, goals: Goals) -> Ranking {
 
   claim if result.recommended() is some(best) {
     every entry in result.ranked { best.score.amount <= entry.score.amount }
+  }
+
+  // The other ranked candidates are just as safe, and each rejection is true of a real run.
+  claim every entry in result.ranked { entry.score.verdict is :acceptable }
+  claim every entry in result.rejected { entry.score.verdict is not :acceptable }
+  claim every entry in result.ranked + result.rejected {
+    was_tested(entry, bench, all_trials(bench.process, uncertainty)) and is_fair(entry, goals)
   }
 
   // Each rule's textbook and refined candidates appear exactly once.

@@ -1,0 +1,75 @@
+// Checks figures against ones that were found by solving the lags exactly.
+import cli
+import ./controller { Gains }
+import ./numbers { rounded }
+import ./options { Options }
+import ./trials { Misestimate }
+
+table Machine  | options: Str {
+  slow_sampled | "--gain 1 --lag 200 --lag 10 --lag 2 --delay 1 --step 10 --overshoot 10 --sample 5"
+  undelayed    | "--gain 1 --lag 200 --lag 10 --lag 2 --step 10 --overshoot 5"
+  five_lags    | "--gain -0.397 --lag 1.05 --lag 183 --lag 77.9 --lag 199 --lag 4.04 --delay 0.568 --step 5.34 --overshoot 10 --uncertainty 35 --disturbance -12.71 --sample 58"
+  close_lags   | "--gain 1 --lag 100 --lag 20 --lag 5 --step 10 --overshoot 10"
+  equal_lags   | "--gain 1 --lag 10 --lag 10 --lag 10 --delay 60 --step 10 --overshoot 10"
+  oven         | "--gain 2 --lag 60 --lag 10 --delay 15 --step 10 --overshoot 5"
+}
+
+fn Machine.parsed(self) -> Options {
+  line = "{@options} --min 0 --max 100"
+  cli.parse<Options>("tuner", line.words().list())
+}
+
+fn Machine.trial(self, errors: [F64; 3], scenario: Scenario) -> Trial {
+  Trial {
+    misestimate: Misestimate { gain: errors[0], lags: errors[1], delay: errors[2] },
+    scenario,
+  }
+}
+
+test "overshoot on a chain of lags is the true one" {
+  (machine, gains, errors, overshoot) = each(
+    (Machine.slow_sampled, Gains(18.1, 0.0782, 165.0), [20.0, -20.0, 20.0], 10.036),
+    (Machine.undelayed, Gains(88.0, 0.0766, 592.0), [20.0, -20.0, 0.0], 5.036),
+    (Machine.five_lags, Gains(-3.92, -0.00795, -759.0), [35.0, -35.0, 35.0], 10.266),
+    (Machine.close_lags, Gains(32.0, 0.0824, 431.0), [20.0, -20.0, 0.0], 6.804),
+    (Machine.oven, Gains(0.774, 0.0119, 0.0), [0.0, 0.0, 0.0], 11.589),
+    (Machine.oven, Gains(0.774, 0.0119, 0.0), [20.0, -20.0, 20.0], 30.969),
+  )
+  outcome = machine.trial(errors, :small_step).run(machine.parsed().bench(), gains)
+  expect outcome.overshoot.is_near(overshoot, 0.001)
+}
+
+test "settling time on a chain of lags is the true one" {
+  (machine, gains, errors, scenario, settling) = each(
+    (
+      Machine.close_lags,
+      Gains(32.0, 0.0824, 431.0),
+      [20.0, -20.0, 0.0],
+      Scenario.small_step,
+      170.0,
+    ),
+    (
+      Machine.equal_lags,
+      Gains(0.332, 0.0077, 11.6),
+      [20.0, -20.0, 20.0],
+      Scenario.disturbance,
+      546.0,
+    ),
+  )
+  outcome = machine.trial(errors, scenario).run(machine.parsed().bench(), gains)
+  expect outcome.settling.map(time => rounded(time)) == settling
+}
+
+test "gains that truly pass the limit by a little aren't ranked" {
+  (machine, gains) = each(
+    (Machine.slow_sampled, Gains(18.1, 0.0782, 165.0)),
+    (Machine.undelayed, Gains(88.0, 0.0766, 592.0)),
+    (Machine.five_lags, Gains(-3.92, -0.00795, -759.0)),
+  )
+  options = machine.parsed()
+  bench = options.bench()
+  candidate = Candidate { origin: Origin { rule: :imc_pid, is_refined: true }, gains }
+  ranking =
+    rank([candidate], bench, all_trials(bench.process, options.uncertainty), options.goals())
+  expect ranking.rejected.map(entry => entry.score.verdict) == [:overshot]
+}

@@ -1,6 +1,7 @@
 import math { pi }
 import ./model
 import ./samples { bench_for, oven }
+import ./textbook { Rule }
 
 fn Bench.nominal(self, scenario: Scenario, gains: Gains) -> Outcome {
   @run(@process, scenario, gains)
@@ -59,28 +60,93 @@ test "noise wears the actuator more with a derivative, and loud noise unsettles 
     == 0.0
 }
 
-// Compares each scenario but the noise with the plain model.
-fn expect_as_modeled(plain: model.Loop, step: F64) {
-  bench = Bench {
+fn bench_like(plain: model.Loop, step: F64) -> Bench {
+  Bench {
     ..bench_for(Process(plain.gain, plain.lags, plain.delay), plain.period),
     limits: Limits { low: plain.low, high: plain.high, slew: plain.slew },
     rest: plain.rest,
     step,
+    band: plain.band,
   }
+}
 
-  seconds = 20.0 * bench.time_scale()
-  scenario: Scenario = each(:step, :small_step, :step_back, :disturbance)
-  expected = match scenario {
-    :step => plain.respond(0.0, step, step, 0.0, seconds)
-    :small_step => plain.respond(0.0, step / 100.0, step / 100.0, 0.0, seconds)
-    :step_back => plain.respond(step, 0.0, -step, 0.0, seconds)
-    else => model.Response { ..plain.respond(step, step, step, 2.5, seconds), overshoot: 0.0 }
+fn Bench.modeled(self, plain: model.Loop, scenario: Scenario, seconds: F64) -> model.Response {
+  match scenario {
+    :step => plain.respond(0.0, @step, @step, 0.0, seconds)
+    :small_step => plain.respond(0.0, @step / 100.0, @step / 100.0, 0.0, seconds)
+    :step_back => plain.respond(@step, 0.0, -@step, 0.0, seconds)
+    :disturbance => plain.respond(@step, @step, @step, @disturbance, seconds)
+    :noise => {
+      var noisy = plain, rng = random.new(noise_seed)
+      duration = 5.0 * @time_scale()
+      while F64(noisy.noise.size) * @period < duration { noisy.noise.push(@noise * rng.normal()) }
+      noisy.respond(@step, @step, @step, 0.0, duration)
+    }
   }
+}
 
-  outcome = bench.nominal(scenario, Gains(plain.kp, plain.ki, plain.kd))
-  expect outcome.overshoot.is_near(expected.overshoot, 0.1)
-  expect outcome.settling is some(time) and time.is_near(expected.settling, plain.period)
-  expect outcome.actuator.travel.is_near(expected.travel, 0.01 * expected.travel)
+// The run settles, and its figures are those of the plain model, which runs on long afterward.
+fn Bench.expect_true_figures(self, plain: model.Loop, scenario: Scenario) {
+  outcome = @nominal(scenario, Gains(plain.kp, plain.ki, plain.kd))
+  settling = outcome.settling else panic("the run didn't settle")
+  truth = @modeled(plain, scenario, 20.0 * @time_scale() + 5.0 * settling)
+
+  overshoot = if scenario.is_target_change { truth.overshoot } else { 0.0 }
+  expect outcome.overshoot.is_near(overshoot, model.allowance)
+  expect outcome.largest_error.is_near(truth.largest_error, model.allowance)
+  expect truth.earliest - 1e-6 <= settling <= truth.latest + 1e-6
+  expect outcome.actuator.travel.is_near(truth.travel, 0.001 * truth.travel)
+}
+
+fn expect_as_modeled(plain: model.Loop, step: F64) {
+  bench_like(plain, step).expect_true_figures(plain, each(Scenario.all))
+}
+
+// A place in a range, whose notches are a constant ratio apart.
+type Notch = Int where 0 <= it <= 12
+
+fn between(low: F64, high: F64, notch: Notch) -> F64 { low * (high / low).pow(F64(notch) / 12.0) }
+
+data Draw {
+  lags: [Notch?; 6],
+  delay: Notch?,
+  period: Notch,
+  slew: Notch?,
+  step: Notch,
+  band: Notch,
+  rule: Rule,
+  boldness: Notch,
+  is_reversed: Bool,
+}
+
+// The gains are a textbook's, for a process whose gain was misjudged.
+fn Draw.plain_loop(self) -> model.Loop {
+  gain = if @is_reversed { -2.0 } else { 2.0 }
+  lags = @lags.filter_map(lag => lag.map(notch => between(1.0, 30.0, notch)))
+  delay = @delay.map(notch => between(0.3, 40.0, notch)) else 0.0
+  response = 1.0 + delay + lags.sum()
+  period = response * between(0.01, 2.0, @period)
+  gains = @rule.gains(Process(gain / between(0.4, 1.3, @boldness), lags, delay), period)
+  model.Loop {
+    gain,
+    lags,
+    delay,
+    period,
+    kp: gains.kp,
+    ki: gains.ki,
+    kd: gains.kd,
+    slew: @slew.map(notch => between(20.0, 500.0, notch) / response) else 1e9,
+    band: between(0.01, 20.0, @band),
+  }
+}
+
+test "the figures of any run that settles are the true ones" (draw: Draw, scenario: Scenario) {
+  set_time_limit(120s)
+  plain = draw.plain_loop()
+  bench = bench_like(plain, between(2.0, 80.0, draw.step))
+  if bench.nominal(scenario, Gains(plain.kp, plain.ki, plain.kd)).settling is not none {
+    bench.expect_true_figures(plain, scenario)
+  }
 }
 
 test "a saturating PID loop matches the model" {
@@ -137,7 +203,6 @@ test "a peak between two slow samples is found" {
   )
 }
 
-// With one stride for each period, this overshoot came out too low.
 test "several lags that are short beside the period match the model" {
   expect_as_modeled(
     model.Loop {

@@ -48,7 +48,7 @@ test "the printed gains keep to the limit in the plain model, on every misestima
       }
 
       response = plain.respond(0.0, 10.0, 10.0, 0.0, 1500.0)
-      expect response.overshoot <= 5.0 and response.settling < 310.0
+      expect response.overshoot <= 5.0 and response.latest < 310.0
     }
   })
 }

@@ -13,58 +13,98 @@ pub data Loop {
   high: F64 = 100.0,
   slew: F64 = 1e9,
   rest: F64 = 50.0,
+  band: F64 = 2.0,
+  noise: List<F64> = [],  // What's added to each sample, for as long as it lasts.
 }
 
-pub data Response { overshoot: F64, settling: F64, travel: F64 }
+// An error of under this many percentage points, at a peak or at the band's edge, doesn't count.
+pub const allowance = 0.001
 
-pub const ticks_per_period = 100
-
-fn slopes(lags: [F64], levels: [F64], input: F64) -> List<F64> {
-  List.filled_by(
-    lags.size,
-    i => ((if i == 0 { input } else { levels[i - 1] }) - levels[i]) / lags[i],
-  )
+// With the band's edge moved out by the allowance, the loop settles no sooner than `earliest`. With
+// it moved in, it settles no later than `latest`.
+pub data Response {
+  overshoot: F64 = 0.0,
+  largest_error: F64 = 0.0,
+  earliest: F64 = 0.0,
+  latest: F64 = 0.0,
+  travel: F64 = 0.0,
 }
 
-// One step of the midpoint method.
+// One step of the classic Runge-Kutta method. Each lag's four stages feed the next lag's.
 fn integrate(lags: [F64], edit levels: [F64], input: F64, tick: F64) {
-  first = slopes(lags, levels, input)
-  halfway = List.filled_by(lags.size, i => levels[i] + first[i] * tick / 2.0)
-  for i, slope in slopes(lags, halfway, input) { levels[i] += slope * tick }
+  var feed = [input; 4]
+  for i, lag in lags {
+    level = levels[i]
+    a = (feed[0] - level) * tick / lag
+    b = (feed[1] - level - a / 2.0) * tick / lag
+    c = (feed[2] - level - b / 2.0) * tick / lag
+    d = (feed[3] - level - c) * tick / lag
+    feed = [level, level + a / 2.0, level + b / 2.0, level + c]
+    levels[i] += (a + 2.0 * b + 2.0 * c + d) / 6.0
+  }
 }
 
-// Starts steady at the output `start`. The overshoot and the band of 2% are shares of `size`.
-pub fn Loop.respond(self, start: F64, target: F64, size: F64, load: F64, seconds: F64) -> Response {
-  tick = @period / F64(ticks_per_period)
-  delay_ticks = (@delay / tick).round().to_int() else panic("the delay is small")
-  var position = @rest + start / @gain
-  var inputs = List.filled(delay_ticks, start), levels = List.filled(@lags.size, start)
-  var output = start, last_output = start, integral = position, derivative = 0.0
-  var response = Response { overshoot: 0.0, settling: 0.0, travel: 0.0 }
+// The lags' levels, and the output's `error`, are percentages beyond the target.
+data State { levels: List<F64>, error: F64, time: F64 = 0.0, response: Response = Response {} }
 
-  for now in 0..((seconds / tick).to_int() else panic("the run is short")) {
-    if now % ticks_per_period == 0 {
-      filter = if @kd == 0.0 { 0.0 } else { 0.1 * @kd / @kp }
-      derivative = (filter * derivative + @kd * (output - last_output)) / (filter + @period)
-      last_output = output
+fn Loop.hold(self, edit state: State, input: F64, seconds: F64) {
+  var left = seconds
+  while left > 0.0 {
+    tick = min(left, @longest_tick(state.levels, input))
+    before = state.levels.last() else input
+    integrate(@lags, edit state.levels, input, tick)
+    state.error = state.levels.last() else input
+    state.time += tick
+    left -= tick
 
-      direct = @kp * (target - output) - derivative
-      grown = integral + @ki * (target - output) * @period
-      reachable = (direct + grown).clamp(position - @slew * @period, position + @slew * @period)
-      next = reachable.clamp(@low, @high)
-      integral = (next - direct).clamp(min(integral, grown), max(integral, grown))
-      response.travel += (next - position).abs()
-      position = next
-    }
+    edit response = state.response
+    furthest = max(before.abs(), state.error.abs())
+    response.overshoot = max(response.overshoot, state.error)
+    response.largest_error = max(response.largest_error, furthest)
+    if state.error.abs() > @band + allowance { response.earliest = state.time }
+    if furthest > @band - allowance { response.latest = state.time }
+  }
+}
 
-    inputs.push(@gain * (position - @rest + load))
-    integrate(@lags, edit levels, inputs[now], tick)
-    output = levels.last() else inputs[now]
-
-    error = 100.0 * (output - target) / size
-    response.overshoot = max(response.overshoot, error)
-    if error.abs() > 2.0 { response.settling = F64(now + 1) * tick }
+// A tick is short beside every lag, and so short that the output hardly bends in it.
+fn Loop.longest_tick(self, levels: [F64], input: F64) -> F64 {
+  var tick = @period, feed = input, feed_slope = 0.0, bend = 0.0
+  for i, lag in @lags {
+    slope = (feed - levels[i]) / lag
+    bend = (feed_slope - slope) / lag
+    (tick, feed, feed_slope) = (min(tick, lag / 20.0), levels[i], slope)
   }
 
-  response
+  min(tick, (allowance / bend.abs()).sqrt())
+}
+
+// Starts steady at the output `start`. The errors and the band are percentages of `size`.
+pub fn Loop.respond(self, start: F64, target: F64, size: F64, load: F64, seconds: F64) -> Response {
+  first_error = 100.0 * (start - target) / size
+  whole = (@delay / @period).floor().to_int() else panic("the delay is small")
+  arrival = @delay - F64(whole) * @period
+  var state = State { levels: List.filled(@lags.size, first_error), error: first_error }
+  var inputs = List.filled(whole + 1, first_error), position = @rest + start / @gain
+  var last_output = start, integral = position, derivative = 0.0
+
+  for sample in 0..((seconds / @period).ceil().to_int() else panic("the run is short")) {
+    output = target + state.error * size / 100.0 + (@noise.get(sample) else 0.0)
+    filter = if @kd == 0.0 { 0.0 } else { 0.1 * @kd / @kp }
+    derivative = (filter * derivative + @kd * (output - last_output)) / (filter + @period)
+    last_output = output
+
+    direct = @kp * (target - output) - derivative
+    grown = integral + @ki * (target - output) * @period
+    reachable = (direct + grown).clamp(position - @slew * @period, position + @slew * @period)
+    next = reachable.clamp(@low, @high)
+    integral = (next - direct).clamp(min(integral, grown), max(integral, grown))
+    state.response.travel += (next - position).abs()
+    position = next
+
+    inputs.push(100.0 * (@gain * (position - @rest + load) - target) / size)
+    @hold(edit state, inputs[sample], arrival)
+    @hold(edit state, inputs[sample + 1], @period - arrival)
+  }
+
+  state.response
 }

@@ -2,7 +2,7 @@
 import random
 import ./actuator { Actuator, Limits }
 import ./controller { Controller, Gains }
-import ./plant { Plant }
+import ./plant { Plant, SampledProcess }
 import ./process { Process }
 
 // What every candidate is put through. The output is measured from where it rests.
@@ -113,15 +113,18 @@ fn Meter.observe(edit self, time: F64, error: F64) {
   @error = error
 }
 
-// Simulates one scenario on `process`, which may differ from the one that was described.
-pub fn Bench.run(self, process: Process, scenario: Scenario, gains: Gains) -> Outcome {
+// Simulates one scenario on a process that may differ from the one that was described.
+pub fn Bench.run(self, sampled: SampledProcess, scenario: Scenario, gains: Gains) -> Outcome {
+  require sampled.period == @period
+
   // The actuator stayed within the bench's limits from the start of the run to its end.
   claim @limits.low <= result.actuator.lowest and result.actuator.highest <= @limits.high
 
+  process = sampled.process
   setup = @setup(process, scenario)
   percent = 100.0 / setup.size
   var actuator = Actuator(@limits, setup.position)
-  var plant = Plant(process, @period, setup.position - @rest)
+  var plant = Plant(sampled, setup.position - @rest)
   var controller = Controller(gains, @period, setup.position, plant.output)
   var meter = Meter { band: @band, error: (plant.output - setup.target) * percent }
   var rng = random.new(noise_seed)

@@ -4,7 +4,7 @@ import ./samples { bench_for, oven }
 import ./textbook { Rule }
 
 fn Bench.nominal(self, scenario: Scenario, gains: Gains) -> Outcome {
-  @run(@process, scenario, gains)
+  @run(SampledProcess(@process, @period), scenario, gains)
 }
 
 test "cancelling a lag gives a first-order response" {

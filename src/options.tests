@@ -110,7 +110,7 @@ fn Machine.command_line(self) -> Text {
 test "any mix of extreme numbers gives finite figures" (machine: Machine, rule: Rule, pick: u8) {
   set_time_limit(120s)
   bench = parse(machine.command_line()).bench() catch Problem(:no_dynamics) { return }
-  trials = all_trials(bench.process, 99.0)
+  trials = all_trials(bench, 99.0)
   outcome = trials[Int(pick) % trials.size].run(bench, rule.gains(bench.process, bench.period))
   figures = [outcome.overshoot, outcome.largest_error, outcome.unrest, outcome.actuator.travel]
   expect figures.all(figure => figure.is_finite() and figure >= 0.0)

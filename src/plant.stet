@@ -8,13 +8,21 @@ type Weights { catch_up: F64, follow: F64 }
 // A part of the sample period in which the delayed input is constant, cut into equal strides.
 type Stretch { strides: Size, stride_time: F64, weights: List<Weights> }
 
+// A process that's driven once each period, with what all of its runs share worked out beforehand.
+//
 // A delay that isn't a whole number of periods makes each input arrive partway through one. So a
 // period has a stretch before that moment and a stretch after it, and the delay is never rounded.
-pub type Plant {
-  gain: F64,
-  in_transit: Deque<F64>,
+pub type SampledProcess {
+  pub readonly process: Process,
+  pub readonly period: F64,
+  delay_periods: Size,  // Rounded down.
   before_arrival: Stretch,
   after_arrival: Stretch,
+}
+
+pub type Plant {
+  sampled: read SampledProcess,
+  in_transit: Deque<F64>,
   levels: List<F64>,  // Each lag's output.
   pub readonly output: F64,
   pub readonly time: F64 = 0.0,
@@ -44,8 +52,7 @@ fn Stretch.new(process: Process, period: F64, share: F64) -> Stretch {
   Stretch { strides, stride_time, weights: process.lags.map(lag => Weights(lag, stride_time)) }
 }
 
-// Starts in the steady state that `input` leads to.
-pub fn Plant.new(process: Process, period: F64, input: F64) -> Plant {
+pub fn SampledProcess.new(process: Process, period: F64) -> SampledProcess {
   // Without this, 0.3 / 0.1 would come to just under three periods.
   ratio = process.delay / period
   periods = if ratio.is_near(ratio.round(), 1e-9) { ratio.round() } else { ratio }
@@ -53,18 +60,22 @@ pub fn Plant.new(process: Process, period: F64, input: F64) -> Plant {
     periods.floor().to_int(0, 1 << 40) else panic("the delay is a countable number of periods")
   share = periods - periods.floor()
 
-  output = process.gain * input
-  var in_transit = Deque<F64>()
-  for _ in 0..=whole { in_transit.push_back(output) }
-
-  Plant {
-    gain: process.gain,
-    in_transit,
+  SampledProcess {
+    process,
+    period,
+    delay_periods: whole,
     before_arrival: Stretch(process, period, share),
     after_arrival: Stretch(process, period, 1.0 - share),
-    levels: List.filled(process.lags.size, output),
-    output,
   }
+}
+
+// Starts in the steady state that `input` leads to.
+pub fn Plant.new(sampled: SampledProcess, input: F64) -> Plant {
+  output = sampled.process.gain * input
+  var in_transit = Deque<F64>()
+  for _ in 0..=sampled.delay_periods { in_transit.push_back(output) }
+
+  Plant { sampled, in_transit, levels: List.filled(sampled.process.lags.size, output), output }
 }
 
 // Moves the lags on by one stride, and returns the last one's output. The first lag's input is
@@ -83,19 +94,19 @@ fn take_stride(edit levels: [F64], weights: [Weights], input: F64) -> F64 {
 
 // Holds `input` for one period, and passes the time and the output to `observe` after each stride.
 pub fn Plant.advance(edit self, input: F64, observe: fn(F64, F64)) {
-  @in_transit.push_back(@gain * input)
+  @in_transit.push_back(@sampled.process.gain * input)
   leaving = @in_transit.pop_front() else panic("an input was just added")
   arriving = @in_transit[0]
 
-  for _ in 0..@before_arrival.strides {
-    @output = take_stride(edit @levels, @before_arrival.weights, leaving)
-    @time += @before_arrival.stride_time
+  for _ in 0..@sampled.before_arrival.strides {
+    @output = take_stride(edit @levels, @sampled.before_arrival.weights, leaving)
+    @time += @sampled.before_arrival.stride_time
     observe(@time, @output)
   }
 
-  for _ in 0..@after_arrival.strides {
-    @output = take_stride(edit @levels, @after_arrival.weights, arriving)
-    @time += @after_arrival.stride_time
+  for _ in 0..@sampled.after_arrival.strides {
+    @output = take_stride(edit @levels, @sampled.after_arrival.weights, arriving)
+    @time += @sampled.after_arrival.stride_time
     observe(@time, @output)
   }
 }

@@ -1,6 +1,7 @@
 // Checks the response to a unit step against a formula, at every moment that's observed.
 fn expect_response(process: Process, period: F64, tolerance: F64, formula: fn(F64) -> F64) {
-  var plant = Plant(process, period, 0.0)
+  sampled = SampledProcess(process, period)
+  var plant = Plant(sampled, 0.0)
   while plant.time < 10.0 * process.response_time() {
     plant.advance(1.0, (time, output) => {
       since_arrival = time - process.delay
@@ -33,7 +34,8 @@ test "three equal lags match their formula" {
 }
 
 test "a steady state stays steady" {
-  var plant = Plant(Process(2.0, [3.0, 1.0], 0.75), 0.5, 4.0)
+  sampled = SampledProcess(Process(2.0, [3.0, 1.0], 0.75), 0.5)
+  var plant = Plant(sampled, 4.0)
   for _ in 0..100 {
     plant.advance(4.0, (_, output) => { expect output == 8.0 })
   }

@@ -13,7 +13,7 @@ fn run_with(overshoot: F64, settling: F64?, travel: F64) -> Run {
   var actuator = Actuator(oven().limits, 0.0)
   actuator.move_toward(travel, 1.0)
   Run {
-    trial: Trial { misestimate: Misestimate {}, scenario: :step },
+    trial: Trial(oven(), Misestimate {}, :step),
     outcome: Outcome { overshoot, settling, largest_error: 100.0, unrest: 1.0, actuator },
   }
 }
@@ -56,15 +56,15 @@ test "the slowest run sets the rank, and less wear breaks a tie" {
 
 test "a candidate that only overshoots on a misestimated process isn't recommended" {
   candidates = [candidate_with(:simc_pi, 0.5, 0.008), candidate_with(:lambda_pi, 0.4, 0.005)]
-  exact = rank(candidates, oven(), all_trials(oven().process, 0.0), limits)
+  exact = rank(candidates, oven(), all_trials(oven(), 0.0), limits)
   expect rules_of(exact.ranked) == [:simc_pi, :lambda_pi]
 
-  doubtful = rank(candidates, oven(), all_trials(oven().process, 20.0), limits)
+  doubtful = rank(candidates, oven(), all_trials(oven(), 20.0), limits)
   expect doubtful.recommended()?.candidate.origin.rule == :lambda_pi
   expect rules_of(doubtful.rejected) == [:simc_pi]
   expect not doubtful.rejected[0].worst.trial.is_as_described()
 }
 
 test "with no candidates, nothing is recommended" {
-  expect rank([], oven(), all_trials(oven().process, 20.0), limits).recommended() is none
+  expect rank([], oven(), all_trials(oven(), 20.0), limits).recommended() is none
 }

@@ -82,8 +82,7 @@ fn Report.recommendation(self, entry: Entry) -> Text {
 
 // Says so if no controller could succeed, because the actuator can't go where it's needed.
 fn Report.out_of_reach(self) -> Text? {
-  trial =
-    try all_trials(@bench.process, @uncertainty).first_where(trial => trial.is_out_of_reach(@bench))
+  trial = try all_trials(@bench, @uncertainty).first_where(trial => trial.is_out_of_reach(@bench))
   task = if trial.scenario is :disturbance {
     "cancel the disturbance"
   } else {

@@ -7,7 +7,7 @@ const limits = Goals { max_overshoot: 5.0 }
 // Runs every trial, with none of the search's shortcuts. It's none if any breaks a limit.
 fn settling(gains: Gains, bench: Bench, uncertainty: F64) -> F64? {
   var longest = 0.0
-  for trial in all_trials(bench.process, uncertainty) {
+  for trial in all_trials(bench, uncertainty) {
     outcome = trial.run(bench, gains)
     if outcome.overshoot > 5.0 { return none }
     longest = max(longest, try outcome.settling)
@@ -17,7 +17,7 @@ fn settling(gains: Gains, bench: Bench, uncertainty: F64) -> F64? {
 }
 
 fn refined(start: Gains, bench: Bench, uncertainty: F64) -> Gains {
-  refine(start, 0, bench, all_trials(bench.process, uncertainty), limits)
+  refine(start, 0, bench, all_trials(bench, uncertainty), limits)
 }
 
 test "from timid or wild gains, the search does as well as a fine grid of PI settings" {
@@ -49,7 +49,7 @@ test "refining again never makes gains slower" {
 }
 
 test "the search keeps to a limit on wear" {
-  trials = all_trials(oven().process, 20.0)
+  trials = all_trials(oven(), 20.0)
   found = refine(Gains(1.2, 0.016, 11.0), 0, oven(), trials, Goals { ..limits, max_wear: 10.0 })
   expect settling(found, oven(), 20.0) is not none
   expect trials.all(trial => trial.run(oven(), found).actuator.travel <= 10.0)

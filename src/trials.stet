@@ -2,12 +2,23 @@
 // deliberately misestimated ones.
 import ./bench { Bench, Outcome, Scenario }
 import ./controller { Gains }
+import ./plant { SampledProcess }
 import ./process { Process }
 
 // How far the real process is from its description, in percent.
 pub data Misestimate { gain: F64 = 0.0, lags: F64 = 0.0, delay: F64 = 0.0 }
 
-pub data Trial { misestimate: Misestimate, scenario: Scenario }
+// `sampled` is the misestimated process. It takes longer to prepare than to run, so it's kept.
+pub type Trial {
+  pub readonly misestimate: Misestimate,
+  pub readonly scenario: Scenario,
+  sampled: Frozen<SampledProcess>,
+}
+
+pub fn Trial.new(bench: Bench, misestimate: Misestimate, scenario: Scenario) -> Trial {
+  sampled = Frozen.of(SampledProcess(misestimate.apply(bench.process), bench.period))
+  Trial { misestimate, scenario, sampled }
+}
 
 pub fn Misestimate.apply(self, process: Process) -> Process {
   Process(
@@ -38,25 +49,27 @@ pub fn misestimates(process: Process, percent: F64) -> List<Misestimate> {
   found
 }
 
-pub fn all_trials(process: Process, percent: F64) -> List<Trial> {
-  claim every misestimate in misestimates(process, percent) {
+pub fn all_trials(bench: Bench, percent: F64) -> List<Trial> {
+  claim every misestimate in misestimates(bench.process, percent) {
     every scenario: Scenario {
-      any trial in result { identical(trial, Trial { misestimate, scenario }) }
+      any trial in result { identical(trial, Trial(bench, misestimate, scenario)) }
     }
   }
 
-  misestimates(process, percent)
-    .flat_map(misestimate => Scenario.all.map(scenario => Trial { misestimate, scenario }))
+  misestimates(bench.process, percent).flat_map(misestimate => {
+    first = Trial(bench, misestimate, :step)
+    Scenario.all.map(scenario => Trial { ..first, scenario })
+  })
 }
 
 pub fn Trial.is_as_described(self) -> Bool { @misestimate == Misestimate {} }
 
 pub fn Trial.run(self, bench: Bench, gains: Gains) -> Outcome {
-  bench.run(@misestimate.apply(bench.process), @scenario, gains)
+  bench.run(@sampled.value, @scenario, gains)
 }
 
 pub fn Trial.needed_position(self, bench: Bench) -> F64 {
-  bench.needed_position(@misestimate.apply(bench.process), @scenario)
+  bench.needed_position(@sampled.process, @scenario)
 }
 
 // No gains can pass a trial that needs the actuator to go beyond its limits.

@@ -1,7 +1,7 @@
 import ./samples { oven }
 
 test "every scenario is tried once on the described process, and once on each of eight corners" {
-  trials = all_trials(oven().process, 20.0)
+  trials = all_trials(oven(), 20.0)
   expect trials.size == 45
 
   corner = Misestimate {
@@ -11,7 +11,7 @@ test "every scenario is tried once on the described process, and once on each of
   }
 
   scenario = each(Scenario.all)
-  expect trials.count(trial => trial == Trial { misestimate: corner, scenario }) == 1
+  expect trials.count(trial => trial.misestimate == corner and trial.scenario == scenario) == 1
   expect trials.count(trial => trial.is_as_described() and trial.scenario == scenario) == 1
 }
 
@@ -30,6 +30,6 @@ test "a misestimate scales each part of the process" {
 test "gains that suit the described process can overshoot on a misestimated one" {
   gains = Gains(0.5, 0.008, 0.0)
   worse = Misestimate { gain: 20.0, lags: 20.0, delay: 20.0 }
-  expect Trial { misestimate: Misestimate {}, scenario: :step }.run(oven(), gains).overshoot < 1.0
-  expect Trial { misestimate: worse, scenario: :step }.run(oven(), gains).overshoot > 10.0
+  expect Trial(oven(), Misestimate {}, :step).run(oven(), gains).overshoot < 1.0
+  expect Trial(oven(), worse, :step).run(oven(), gains).overshoot > 10.0
 }

@@ -32,8 +32,8 @@ pub fn tune(bench: Bench, uncertainty: F64, goals: Goals) -> Ranking {
   claim if result.recommended() is some(best) {
     every misestimate in misestimates(bench.process, uncertainty) {
       every scenario: Scenario {
-        Trial { misestimate, scenario }.run(bench, best.candidate.gains).settling is not none
-          and Trial { misestimate, scenario }.run(bench, best.candidate.gains).overshoot
+        Trial(bench, misestimate, scenario).run(bench, best.candidate.gains).settling is not none
+          and Trial(bench, misestimate, scenario).run(bench, best.candidate.gains).overshoot
             <= goals.max_overshoot
       }
     }
@@ -47,7 +47,7 @@ pub fn tune(bench: Bench, uncertainty: F64, goals: Goals) -> Ranking {
   claim every entry in result.ranked { entry.score.verdict is :acceptable }
   claim every entry in result.rejected { entry.score.verdict is not :acceptable }
   claim every entry in result.ranked + result.rejected {
-    was_tested(entry, bench, all_trials(bench.process, uncertainty)) and is_fair(entry, goals)
+    was_tested(entry, bench, all_trials(bench, uncertainty)) and is_fair(entry, goals)
   }
 
   // Each rule's textbook and refined candidates appear exactly once.
@@ -55,7 +55,7 @@ pub fn tune(bench: Bench, uncertainty: F64, goals: Goals) -> Ranking {
     times_listed(result.ranked, origin) + times_listed(result.rejected, origin) == 1
   }
 
-  trials = all_trials(bench.process, uncertainty)
+  trials = all_trials(bench, uncertainty)
   origins = all_origins()
   candidates = parallel.map(origins, origin => propose(origin, bench, trials, goals))
   rank(candidates, bench, trials, goals)

@@ -20,10 +20,11 @@ fn Machine.parsed(self) -> Options {
 }
 
 fn Machine.trial(self, errors: [F64; 3], scenario: Scenario) -> Trial {
-  Trial {
-    misestimate: Misestimate { gain: errors[0], lags: errors[1], delay: errors[2] },
+  Trial(
+    @parsed().bench(),
+    Misestimate { gain: errors[0], lags: errors[1], delay: errors[2] },
     scenario,
-  }
+  )
 }
 
 test "overshoot on a chain of lags is the true one" {
@@ -69,7 +70,6 @@ test "gains that truly pass the limit by a little aren't ranked" {
   options = machine.parsed()
   bench = options.bench()
   candidate = Candidate { origin: Origin { rule: :imc_pid, is_refined: true }, gains }
-  ranking =
-    rank([candidate], bench, all_trials(bench.process, options.uncertainty), options.goals())
+  ranking = rank([candidate], bench, all_trials(bench, options.uncertainty), options.goals())
   expect ranking.rejected.map(entry => entry.score.verdict) == [:overshot]
 }

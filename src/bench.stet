@@ -2,8 +2,9 @@
 import random
 import ./actuator { Actuator, Limits }
 import ./controller { Controller, Gains }
-import ./plant { Plant, SampledProcess }
+import ./plant { Look, Plant, SampledProcess }
 import ./process { Process }
+import ./stride { Course }
 
 // What every candidate is put through. The output is measured from where it rests.
 pub data Bench {
@@ -44,6 +45,9 @@ const small_step_share = 0.01
 // or a long lag may be hiding an actuator that swings from limit to limit. Both the output and the
 // actuator's effect have to stay within this percentage of the target.
 const at_rest_error = 0.01
+
+// Peaks and the band's edge are found to within this many percentage points.
+const resolution = 1e-4
 
 // How long runs last, in multiples of the bench's time scale.
 const deadline_scales = 200.0
@@ -90,27 +94,33 @@ pub fn Bench.needed_position(self, process: Process, scenario: Scenario) -> F64 
 // Watches the error, which is a percentage that's positive beyond the target.
 type Meter {
   band: F64,
-  error: F64,
-  time: F64 = 0.0,
+  target: F64,
+  percent: F64,  // The error for each unit of output.
   peak: F64 = 0.0,
-  largest: F64 = 0.0,
+  largest: F64,
   entered_band: F64 = 0.0,
   last_unrest: F64 = 0.0,
 }
 
-fn Meter.observe(edit self, time: F64, error: F64) {
-  if not (error.abs() <= @band) {
-    @entered_band = time
-  } else if @error.abs() > @band {
-    edge = @band.copysign(@error)
-    @entered_band = @time + (time - @time) * (@error - edge) / (@error - error)
+// Notes where a stride ends, and asks for a closer look if a figure could depend on the way there.
+fn Meter.observe(edit self, end_time: F64, output: Course) -> Look {
+  error = Course {
+    start: (output.start - @target) * @percent,
+    end: (output.end - @target) * @percent,
+    distance: output.distance * @percent.abs(),
   }
 
-  if not (error.abs() <= at_rest_error) { @last_unrest = time }
-  @peak = max(@peak, error)
-  @largest = max(@largest, error.abs())
-  @time = time
-  @error = error
+  ends_in_band = error.end.abs() <= @band
+  if not ends_in_band { @entered_band = end_time }
+  if not (error.end.abs() <= at_rest_error) { @last_unrest = end_time }
+  if error.end > @peak { @peak = error.end }
+  if error.end.abs() > @largest { @largest = error.end.abs() }
+
+  // A huge error's rounding is coarser than the resolution, and no closer look would get past it.
+  slack = resolution + 1e-12 * @largest
+  may_hide_peak = error.ceiling() > @peak + slack or error.extent() > @largest + slack
+  may_enter_band = ends_in_band and error.extent() > @band and error.distance > slack
+  if may_hide_peak or may_enter_band { :closer } else { :enough }
 }
 
 // Simulates one scenario on a process that may differ from the one that was described.
@@ -126,7 +136,13 @@ pub fn Bench.run(self, sampled: SampledProcess, scenario: Scenario, gains: Gains
   var actuator = Actuator(@limits, setup.position)
   var plant = Plant(sampled, setup.position - @rest)
   var controller = Controller(gains, @period, setup.position, plant.output)
-  var meter = Meter { band: @band, error: (plant.output - setup.target) * percent }
+  var meter = Meter {
+    band: @band,
+    target: setup.target,
+    percent,
+    largest: ((plant.output - setup.target) * percent).abs(),
+  }
+
   var rng = random.new(noise_seed)
 
   is_noisy = scenario is :noise
@@ -137,7 +153,7 @@ pub fn Bench.run(self, sampled: SampledProcess, scenario: Scenario, gains: Gains
     measured = if is_noisy { plant.output + setup.noise * rng.normal() } else { plant.output }
     controller.act(edit actuator, setup.target, measured)
     input = actuator.position - @rest + setup.load
-    plant.advance(input, (time, output) => meter.observe(time, (output - setup.target) * percent))
+    plant.advance(input, (time, output) => meter.observe(time, output))
 
     input_error = (process.gain * input - setup.target) * percent
     total_unrest += input_error.abs() * @period

@@ -1,55 +1,30 @@
 // Simulates a process whose input is held for one sample period at a time.
 import ./process { Process }
-
-// A lag's exact response to an input that moves in a straight line for one stride. It closes the
-// share `catch_up` of its gap to the input, and follows the share `follow` of the input's move.
-type Weights { catch_up: F64, follow: F64 }
-
-// A part of the sample period in which the delayed input is constant, cut into equal strides.
-type Stretch { strides: Size, stride_time: F64, weights: List<Weights> }
+import ./stride { Course, Stride, strides_up_to }
 
 // A process that's driven once each period, with what all of its runs share worked out beforehand.
 //
 // A delay that isn't a whole number of periods makes each input arrive partway through one. So a
 // period has a stretch before that moment and a stretch after it, and the delay is never rounded.
+// Each has a list of strides, of which the last crosses the whole stretch.
 pub type SampledProcess {
   pub readonly process: Process,
   pub readonly period: F64,
   delay_periods: Size,  // Rounded down.
-  before_arrival: Stretch,
-  after_arrival: Stretch,
+  before_arrival: List<Stride>,
+  after_arrival: List<Stride>,
 }
+
+// Whether an observer has seen enough of a stride, or needs to see each of its halves.
+pub type Look = enough | closer
 
 pub type Plant {
   sampled: read SampledProcess,
   in_transit: Deque<F64>,
   levels: List<F64>,  // Each lag's output.
+  periods: Size = 0,
   pub readonly output: F64,
   pub readonly time: F64 = 0.0,
-}
-
-// A stride is short beside the apparent delay, so that a peak between two samples isn't missed. If
-// one lag feeds another, it's also short beside the first, so that the input is nearly straight. A
-// twentieth of the period is always short enough.
-fn longest_stride(process: Process, period: F64) -> F64 {
-  for_peaks = (process.apparent_delay() + period / 2.0) / 10.0
-  if process.lags.size < 2 { return for_peaks }
-  min(for_peaks, max(process.lags[0] / 10.0, period / 20.0))
-}
-
-fn Weights.new(lag: F64, stride_time: F64) -> Weights {
-  ratio = stride_time / lag
-  catch_up = -(-ratio).expm1()
-  Weights { catch_up, follow: 1.0 - catch_up / ratio }
-}
-
-fn Stretch.new(process: Process, period: F64, share: F64) -> Stretch {
-  if share == 0.0 { return Stretch { strides: 0, stride_time: 0.0, weights: [] } }
-
-  strides = (share * period / longest_stride(process, period)).ceil().to_int(1, 1000)
-    else panic("a stride is at least a twentieth of the period")
-  stride_time = share * period / F64(strides)
-  Stretch { strides, stride_time, weights: process.lags.map(lag => Weights(lag, stride_time)) }
 }
 
 pub fn SampledProcess.new(process: Process, period: F64) -> SampledProcess {
@@ -64,8 +39,8 @@ pub fn SampledProcess.new(process: Process, period: F64) -> SampledProcess {
     process,
     period,
     delay_periods: whole,
-    before_arrival: Stretch(process, period, share),
-    after_arrival: Stretch(process, period, 1.0 - share),
+    before_arrival: if share == 0.0 { [] } else { strides_up_to(share * period, process.lags) },
+    after_arrival: strides_up_to((1.0 - share) * period, process.lags),
   }
 }
 
@@ -78,35 +53,32 @@ pub fn Plant.new(sampled: SampledProcess, input: F64) -> Plant {
   Plant { sampled, in_transit, levels: List.filled(sampled.process.lags.size, output), output }
 }
 
-// Moves the lags on by one stride, and returns the last one's output. The first lag's input is
-// constant, so it's exact. It's also the longest, so the inputs of the others are nearly straight.
-fn take_stride(edit levels: [F64], weights: [Weights], input: F64) -> F64 {
-  var start = input, end = input
-  for at, weight in weights {
-    level = levels[at]
-    end = level + weight.catch_up * (start - level) + weight.follow * (end - start)
-    start = level
-    levels[at] = end
+// Takes the last of `strides`, or two of the one before it if `observe` asks for a closer look.
+simd fn Plant.cross(edit self, strides: [Stride], input: F64, observe: fn(F64, Course) -> Look) {
+  stride = strides.last() else return
+  course = stride.course(@levels, input)
+  if observe(@time + stride.seconds, course) is :closer and strides.size > 1 {
+    for _ in 0..2 { @cross(strides[..strides.size - 1], input, observe) }
+    return
   }
 
-  end
+  stride.advance(edit @levels, input)
+  @output = course.end
+  @time += stride.seconds
 }
 
-// Holds `input` for one period, and passes the time and the output to `observe` after each stride.
-pub fn Plant.advance(edit self, input: F64, observe: fn(F64, F64)) {
-  @in_transit.push_back(@sampled.process.gain * input)
+// Holds `input` for one period. Before each stride, `observe` gets the time at which it will end,
+// and the output's course until then.
+pub fn Plant.advance(edit self, input: F64, observe: fn(F64, Course) -> Look) {
+  sampled = @sampled
+  @in_transit.push_back(sampled.process.gain * input)
   leaving = @in_transit.pop_front() else panic("an input was just added")
   arriving = @in_transit[0]
 
-  for _ in 0..@sampled.before_arrival.strides {
-    @output = take_stride(edit @levels, @sampled.before_arrival.weights, leaving)
-    @time += @sampled.before_arrival.stride_time
-    observe(@time, @output)
-  }
+  @cross(sampled.before_arrival, leaving, observe)
+  @cross(sampled.after_arrival, arriving, observe)
 
-  for _ in 0..@sampled.after_arrival.strides {
-    @output = take_stride(edit @levels, @sampled.after_arrival.weights, arriving)
-    @time += @sampled.after_arrival.stride_time
-    observe(@time, @output)
-  }
+  // The clock counts periods, so that its rounding doesn't depend on which strides were halved.
+  @periods += 1
+  @time = F64(@periods) * sampled.period
 }

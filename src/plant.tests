@@ -2,11 +2,13 @@
 fn expect_response(process: Process, period: F64, tolerance: F64, formula: fn(F64) -> F64) {
   sampled = SampledProcess(process, period)
   var plant = Plant(sampled, 0.0)
+  longest_move = each(F64.infinity(), 0.001)
   while plant.time < 10.0 * process.response_time() {
     plant.advance(1.0, (time, output) => {
       since_arrival = time - process.delay
       expected = if since_arrival < 1e-9 { 0.0 } else { process.gain * formula(since_arrival) }
-      expect (output - expected).abs() <= tolerance
+      expect (output.end - expected).abs() <= tolerance
+      if output.distance > longest_move { :closer } else { :enough }
     })
   }
 }
@@ -22,13 +24,13 @@ test "a pure delay passes its input on unchanged" {
 
 test "two lags match their formula, however far apart they are" {
   short = each(1e-6, 0.1, 4.0)
-  expect_response(Process(1.0, [short, 10.0], 2.0), each(0.2, 3.0), 3e-4, t => {
+  expect_response(Process(1.0, [short, 10.0], 2.0), each(0.2, 3.0), 1e-12, t => {
     1.0 - (10.0 * (-t / 10.0).exp() - short * (-t / short).exp()) / (10.0 - short)
   })
 }
 
 test "three equal lags match their formula" {
-  expect_response(Process(1.0, [1.0, 1.0, 1.0], 0.0), each(0.1, 2.0), 2e-3, t => {
+  expect_response(Process(1.0, [1.0, 1.0, 1.0], 0.0), each(0.1, 2.0), 1e-12, t => {
     1.0 - (-t).exp() * (1.0 + t + t * t / 2.0)
   })
 }
@@ -37,7 +39,10 @@ test "a steady state stays steady" {
   sampled = SampledProcess(Process(2.0, [3.0, 1.0], 0.75), 0.5)
   var plant = Plant(sampled, 4.0)
   for _ in 0..100 {
-    plant.advance(4.0, (_, output) => { expect output == 8.0 })
+    plant.advance(4.0, (_, output) => {
+      expect output == Course { start: 8.0, end: 8.0, distance: 0.0 }
+      :enough
+    })
   }
 
   expect plant.time.is_near(50.0, 1e-9)

@@ -3,37 +3,73 @@
 // A lag's gap is how far its level is short of what feeds it. The chain is linear, so each gap acts
 // like a step into that lag, and every level moves by a fixed share of each gap at or before it.
 
-// `shares[i][k]` is the response of lag i + k to a unit step into lag i, after `seconds`.
-pub type Stride { pub readonly seconds: F64, shares: List<List<F64>> }
-
-// A share that's this small beside the lag's own is lost in rounding, so it's left out.
-const negligible = 1e-16
-
-// For a time so short that the effect of each lag's move on the next is negligible.
-fn Stride.instant(lags: [F64], seconds: F64) -> Stride {
-  Stride { seconds, shares: lags.map(lag => [seconds / lag]) }
+pub type Stride {
+  pub readonly seconds: F64,
+  groups: List<Group>,
+  output_shares: List<F64>,  // The last lag's share of each gap.
 }
 
-// Carries each step response on for a second stride. Unlike the formula for a chain's response,
-// this works for lags that are equal, or nearly so.
-fn Stride.doubled(self) -> Stride {
-  shares = List.filled_by(@shares.size, first => {
-    var levels = @shares[first]
-    levels.grow_to(@shares.size - first, 0.0)
-    close_gaps(edit levels, @shares[first..], 1.0)
-    levels.truncate(levels.count(level => level >= negligible * levels[0]))
+// Neighboring lags are moved together, since a long chain needs the speed of vector instructions.
+const group_size = 8
+
+// `shares[k]` has each of the group's shares of the gap at `first_gap + k`.
+type Group { first_gap: Size, shares: List<[F64; group_size]> }
+
+// The output goes from `start` to `end`, and travels at most `distance` on the way, up and down.
+pub data Course { start: F64, end: F64, distance: F64 }
+
+// The output is never above its `ceiling`, or further from 0 than its `extent`.
+pub fn Course.ceiling(self) -> F64 { (@start + @end + @distance) / 2.0 }
+pub fn Course.extent(self) -> F64 { ((@start + @end).abs() + @distance) / 2.0 }
+
+// A share that's this small beside that of the gap's own lag is lost in rounding, so it's left out.
+const negligible = 1e-16
+
+fn Group.new(first_lag: Size, shares: [List<F64>]) -> Group {
+  end = min(first_lag + group_size, shares.size)
+  var first_gap = 0
+  while shares[first_gap][first_lag] < negligible * shares[first_gap][first_gap] { first_gap += 1 }
+
+  var group = Group { first_gap, shares: List.filled(end - first_gap, [0.0; group_size]) }
+  for gap in first_gap..end {
+    for lag in max(gap, first_lag)..end {
+      group.shares[gap - first_gap][lag - first_lag] = shares[gap][lag]
+    }
+  }
+
+  group
+}
+
+// Finds the shares by having `respond` move levels whose only gap is one of 1, at the given lag.
+fn Stride.new(seconds: F64, count: Size, respond: fn(edit [F64], Size)) -> Stride {
+  shares = List.filled_by(count, gap => {
+    var levels = List.filled_by(count, lag => if lag < gap { 1.0 } else { 0.0 })
+    respond(edit levels, gap)
     levels
   })
 
-  Stride { seconds: 2.0 * @seconds, shares }
+  Stride {
+    seconds,
+    groups: List.filled_by(count.ceil_div(group_size), at => Group(at * group_size, shares)),
+    output_shares: shares.map(levels => levels[count - 1]),
+  }
 }
 
-// Returns strides that are each twice as long as the one before, from an instant up to `seconds`.
+// Unlike the formula for a chain's response, this works for lags that are equal, or nearly so.
+fn Stride.doubled(self) -> Stride {
+  Stride(2.0 * @seconds, @output_shares.size, (edit levels, _) => {
+    for _ in 0..2 { @advance(edit levels, 1.0) }
+  })
+}
+
+// Returns strides that are each twice as long as the one before, up to `seconds`. The first is so
+// short that a gap's effect on any lag but its own is negligible.
 pub fn strides_up_to(seconds: F64, lags: [F64]) -> List<Stride> {
   var instant = seconds
   while lags.any(lag => instant > negligible * lag) { instant /= 2.0 }
 
-  var strides: List<Stride> = [Stride.instant(lags, instant)]
+  shortest = Stride(instant, lags.size, (edit levels, gap) => { levels[gap] = instant / lags[gap] })
+  var strides: List<Stride> = [shortest]
   while strides.last() is some(longest) and longest.seconds < seconds {
     strides.push(longest.doubled())
   }
@@ -41,14 +77,34 @@ pub fn strides_up_to(seconds: F64, lags: [F64]) -> List<Stride> {
   strides
 }
 
-// Goes from the last lag to the first, so that each gap is read before its levels move.
-fn close_gaps(edit levels: [F64], shares: [List<F64>], input: F64) {
-  for first, response in reverse shares {
-    gap = (if first == 0 { input } else { levels[first - 1] }) - levels[first]
-    for k, edit level in levels[first..first + response.size] { level += response[k] * gap }
+// What the output would do in this stride. A chain's step response never falls, so each gap moves
+// the output only one way, and the sizes of those moves add up to a bound on its travel.
+pub inline fn Stride.course(self, levels: [F64], input: F64) -> Course {
+  var feed = input, change = 0.0, distance = 0.0
+  for at, level in levels {
+    move = @output_shares[at] * (feed - level)
+    change += move
+    distance += move.abs()
+    feed = level
   }
+
+  Course { start: feed, end: feed + change, distance }
 }
 
-pub fn Stride.advance(self, edit levels: [F64], input: F64) {
-  close_gaps(edit levels, @shares, input)
+// Goes from the last group to the first, so that each gap is read before its levels move.
+pub inline fn Stride.advance(self, edit levels: [F64], input: F64) {
+  for at, group in reverse @groups {
+    var moves = [0.0; group_size]
+    var feed = if group.first_gap == 0 { input } else { levels[group.first_gap - 1] }
+    for k, level in levels[group.first_gap..][..group.shares.size] {
+      shares = group.shares[k]
+      for lag in 0..group_size { moves[lag] += shares[lag] * (feed - level) }
+      feed = level
+    }
+
+    edit moved = levels[at * group_size..]
+    for lag in 0..group_size {
+      if lag < moved.size { moved[lag] += moves[lag] }
+    }
+  }
 }

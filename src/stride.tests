@@ -26,3 +26,20 @@ test "lags that are equal, or nearly so, match their formula" {
   expect step_response(List.filled_by(count, k => 1.0 - spread * F64(k)), t)
     .is_near(expected, 1e-12)
 }
+
+test "the output stays within its course's bounds" (chain: [(u8, i8); 5], count: u8, input: i8) {
+  links = chain[..Int(count) % 6]
+  lags = links.map(((size, _)) => (1.05).powi(Int(size)) / 100.0).sorted_by(lag => -lag)
+  var levels = links.map(((_, level)) => F64(level))
+  whole = strides_up_to(10.0, lags)
+  course = whole[whole.size - 1].course(levels, F64(input))
+
+  parts = strides_up_to(0.01, lags)
+  for _ in 0..1000 {
+    parts[parts.size - 1].advance(edit levels, F64(input))
+    output = levels.last() else F64(input)
+    expect output <= course.ceiling() + 1e-9 and output.abs() <= course.extent() + 1e-9
+  }
+
+  expect course.end.is_near(levels.last() else F64(input), 1e-9)
+}

@@ -39,6 +39,9 @@ pub data Outcome {
   actuator: Actuator,
 }
 
+// A run that passes either of these is abandoned, and doesn't settle.
+pub data Cutoff { overshoot: F64 = F64.infinity(), settling: F64 = F64.infinity() }
+
 const small_step_share = 0.01
 
 // Being in the band isn't enough to end a run, since the loop may be creeping toward an overshoot,
@@ -124,7 +127,13 @@ fn Meter.observe(edit self, end_time: F64, output: Course) -> Look {
 }
 
 // Simulates one scenario on a process that may differ from the one that was described.
-pub fn Bench.run(self, sampled: SampledProcess, scenario: Scenario, gains: Gains) -> Outcome {
+pub fn Bench.run(
+  self,
+  sampled: SampledProcess,
+  scenario: Scenario,
+  gains: Gains,
+  cutoff: Cutoff = Cutoff {},
+) -> Outcome {
   require sampled.period == @period
 
   // The actuator stayed within the bench's limits from the start of the run to its end.
@@ -159,6 +168,9 @@ pub fn Bench.run(self, sampled: SampledProcess, scenario: Scenario, gains: Gains
     total_unrest += input_error.abs() * @period
     if not (input_error.abs() <= at_rest_error) { meter.last_unrest = plant.time }
     is_at_rest = not is_noisy and plant.time - meter.last_unrest >= rest_time
+
+    if meter.entered_band > cutoff.settling { break }
+    if scenario.is_target_change and meter.peak > cutoff.overshoot { break }
   }
 
   // A noisy loop is never at rest. It starts settled, and has to stay in the band.

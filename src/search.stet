@@ -1,7 +1,7 @@
 // Refines gains by simulation. The search only proposes: what it finds is ranked or rejected like
 // any other candidate.
 import random
-import ./bench { Bench }
+import ./bench { Bench, Cutoff }
 import ./controller { Gains }
 import ./goals { Goals, Score }
 import ./trials { Trial }
@@ -39,12 +39,23 @@ fn Move.apply(self, gains: Gains, period: F64) -> Gains {
 // The best gains so far, and the score of their worst trial.
 type Search { trials: List<Trial>, best: Gains, score: Score }
 
+// A run that passes this can't be better than `score`, however it goes on.
+fn cutoff_to_beat(score: Score, goals: Goals) -> Cutoff {
+  match score.verdict {
+    :acceptable => Cutoff { overshoot: goals.max_overshoot, settling: score.amount }
+    :worn => Cutoff { overshoot: goals.max_overshoot }
+    :overshot => Cutoff { overshoot: score.amount }
+    :shaken | :unsettled => Cutoff {}
+  }
+}
+
 // Keeps the gains and returns true if they're better. Most aren't, so it stops at the first trial
 // that shows that. This trial moves to the front, since it's likely to stop the next gains too.
 fn Search.offer(edit self, gains: Gains, bench: Bench, goals: Goals) -> Bool {
+  cutoff = cutoff_to_beat(@score, goals)
   var worst = Score { verdict: :acceptable, amount: 0.0 }
   for at in 0..@trials.size {
-    score = goals.score(@trials[at].run(bench, gains))
+    score = goals.score(@trials[at].run(bench, gains, cutoff))
     if not score.is_better_than(@score) {
       @trials.insert(0, @trials.remove(at))
       return false

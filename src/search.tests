@@ -1,6 +1,8 @@
+import ./bench { Scenario }
+import ./goals { Verdict }
 import ./process { Process }
 import ./samples { bench_for, oven }
-import ./trials { all_trials }
+import ./trials { Misestimate, all_trials }
 
 const limits = Goals { max_overshoot: 5.0 }
 
@@ -53,6 +55,16 @@ test "the search keeps to a limit on wear" {
   found = refine(Gains(1.2, 0.016, 11.0), 0, oven(), trials, Goals { ..limits, max_wear: 10.0 })
   expect settling(found, oven(), 20.0) is not none
   expect trials.all(trial => trial.run(oven(), found).actuator.travel <= 10.0)
+}
+
+test "cutting a run off doesn't change whether it beats a score" (p: u8, i: u8, amount: u8) {
+  gains = Gains(F64(p) / 100.0, (1.0 + F64(i)) / 5000.0, 0.0)
+  goals = Goals { ..limits, max_wear: 12.0 }
+  trial = Trial(oven(), Misestimate {}, each(Scenario.all))
+  best = Score { verdict: each(Verdict.all), amount: 2.0 * F64(amount) + goals.max_overshoot }
+  whole = goals.score(trial.run(oven(), gains))
+  cut = goals.score(trial.run(oven(), gains, cutoff_to_beat(best, goals)))
+  expect if whole.is_better_than(best) { cut == whole } else { not cut.is_better_than(best) }
 }
 
 test "a term that's too small to matter is dropped" {

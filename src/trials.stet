@@ -1,6 +1,6 @@
 // The trials that each candidate faces: every scenario, on the described process and on
 // deliberately misestimated ones.
-import ./bench { Bench, Outcome, Scenario }
+import ./bench { Bench, Cutoff, Outcome, Scenario }
 import ./controller { Gains }
 import ./plant { SampledProcess }
 import ./process { Process }
@@ -64,8 +64,8 @@ pub fn all_trials(bench: Bench, percent: F64) -> List<Trial> {
 
 pub fn Trial.is_as_described(self) -> Bool { @misestimate == Misestimate {} }
 
-pub fn Trial.run(self, bench: Bench, gains: Gains) -> Outcome {
-  bench.run(@sampled.value, @scenario, gains)
+pub fn Trial.run(self, bench: Bench, gains: Gains, cutoff: Cutoff = Cutoff {}) -> Outcome {
+  bench.run(@sampled.value, @scenario, gains, cutoff)
 }
 
 pub fn Trial.needed_position(self, bench: Bench) -> F64 {

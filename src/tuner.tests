@@ -73,3 +73,19 @@ test "gains that truly pass the limit by a little aren't ranked" {
   ranking = rank([candidate], bench, all_trials(bench, options.uncertainty), options.goals())
   expect ranking.rejected.map(entry => entry.score.verdict) == [:overshot]
 }
+
+test "an overshoot that comes after the loop seems to be at rest counts" {
+  machine = Machine.slow_sampled
+  outcome = machine.trial([20.0, 20.0, -20.0], :step)
+    .run(machine.parsed().bench(), Gains(0.0199, 0.00095, 0.0))
+  expect outcome.overshoot.is_near(0.00142, 0.0002)
+}
+
+test "wear that comes after the loop seems to be at rest counts" {
+  (disturbance, gains, errors, wear) = each(
+    (2.5, Gains(0.898, 0.0103, 12.0), [20.0, -20.0, 20.0], 5.28),
+    (0.001, Gains(0.897, 0.0104, 12.1), [0.0, 0.0, 0.0], 0.001),
+  )
+  bench = Bench { ..Machine.oven.parsed().bench(), disturbance }
+  expect rounded(Machine.oven.trial(errors, :disturbance).run(bench, gains).actuator.travel) == wear
+}

@@ -85,17 +85,27 @@ fn Bench.modeled(self, plain: model.Loop, scenario: Scenario, seconds: F64) -> m
   }
 }
 
-// The run settles, and its figures are those of the plain model, which runs on long afterward.
+// Runs the model for so long that running it twice as long adds no wear.
+fn Bench.modeled_to_the_end(self, plain: model.Loop, scenario: Scenario) -> model.Response {
+  var seconds = 20.0 * @time_scale(), travel = 0.0
+  loop {
+    response = @modeled(plain, scenario, seconds)
+    if response.travel <= travel * (1.0 + 1e-6) { return response }
+    (seconds, travel) = (2.0 * seconds, response.travel)
+  }
+}
+
+// The run settles, and its figures are those of the plain model.
 fn Bench.expect_true_figures(self, plain: model.Loop, scenario: Scenario) {
   outcome = @nominal(scenario, Gains(plain.kp, plain.ki, plain.kd))
   settling = outcome.settling else panic("the run didn't settle")
-  truth = @modeled(plain, scenario, 20.0 * @time_scale() + 5.0 * settling)
+  truth = @modeled_to_the_end(plain, scenario)
 
   overshoot = if scenario.is_target_change { truth.overshoot } else { 0.0 }
   expect outcome.overshoot.is_near(overshoot, model.allowance)
   expect outcome.largest_error.is_near(truth.largest_error, model.allowance)
   expect truth.earliest - 1e-6 <= settling <= truth.latest + 1e-6
-  expect outcome.actuator.travel.is_near(truth.travel, 0.001 * truth.travel)
+  expect outcome.actuator.travel.is_near(truth.travel, 1e-6 * truth.travel)
 }
 
 fn expect_as_modeled(plain: model.Loop, step: F64) {
@@ -113,6 +123,7 @@ data Draw {
   period: Notch,
   slew: Notch?,
   step: Notch,
+  disturbance: Notch,
   band: Notch,
   rule: Rule,
   boldness: Notch,
@@ -143,7 +154,11 @@ fn Draw.plain_loop(self) -> model.Loop {
 test "the figures of any run that settles are the true ones" (draw: Draw, scenario: Scenario) {
   set_time_limit(120s)
   plain = draw.plain_loop()
-  bench = bench_like(plain, between(2.0, 80.0, draw.step))
+  bench = Bench {
+    ..bench_like(plain, between(2.0, 80.0, draw.step)),
+    disturbance: between(30.0, 0.001, draw.disturbance),
+  }
+
   if bench.nominal(scenario, Gains(plain.kp, plain.ki, plain.kd)).settling is not none {
     bench.expect_true_figures(plain, scenario)
   }

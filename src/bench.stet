@@ -39,15 +39,25 @@ pub data Outcome {
   actuator: Actuator,
 }
 
-// A run that passes either of these is abandoned, and doesn't settle.
-pub data Cutoff { overshoot: F64 = F64.infinity(), settling: F64 = F64.infinity() }
+// Ways to end a run early. One that passes `overshoot` or `settling` is abandoned, and doesn't
+// settle. A rough one ends as soon as it has settled, so its overshoot and wear may be a little
+// low.
+pub data Cutoff {
+  overshoot: F64 = F64.infinity(),
+  settling: F64 = F64.infinity(),
+  is_rough: Bool = false,
+}
 
 const small_step_share = 0.01
 
-// Being in the band isn't enough to end a run, since the loop may be creeping toward an overshoot,
+// Being in the band isn't enough to settle, since the loop may be creeping toward an overshoot,
 // or a long lag may be hiding an actuator that swings from limit to limit. Both the output and the
 // actuator's effect have to stay within this percentage of the target.
 const at_rest_error = 0.01
+
+// A loop that's at rest can still add to its overshoot and its wear. So its run goes on until the
+// actuator stays this near to where it's needed, as a share of the whole move that was needed.
+const final_share = 1e-8
 
 // Peaks and the band's edge are found to within this many percentage points.
 const resolution = 1e-4
@@ -126,8 +136,18 @@ fn Meter.observe(edit self, end_time: F64, output: Course) -> Look {
   if may_hide_peak or may_enter_band { :closer } else { :enough }
 }
 
+// `wear` is the run's wear at the last deadline, and `growth` is what that added to the one before.
+type Deadline { time: F64, wear: F64 = 0.0, growth: F64 = F64.infinity() }
+
+// A loop that's at rest gets more time while its swings add to its wear, if they're dying away.
+fn Deadline.extend(edit self, seconds: F64, wear: F64) {
+  growth = wear - @wear
+  if final_share * wear < growth < 0.99 * @growth { @time += seconds }
+  (@wear, @growth) = (wear, growth)
+}
+
 // Simulates one scenario on a process that may differ from the one that was described.
-pub fn Bench.run(
+pub simd fn Bench.run(
   self,
   sampled: SampledProcess,
   scenario: Scenario,
@@ -154,11 +174,16 @@ pub fn Bench.run(
 
   var rng = random.new(noise_seed)
 
+  needed = @needed_position(process, scenario)
+  rounding = F64.epsilon() * max(needed.abs(), @rest.abs())
+  final_distance = max(final_share * (needed - setup.position).abs(), rounding)
+
   is_noisy = scenario is :noise
-  deadline = if is_noisy { @noise_duration() } else { deadline_scales * @time_scale() }
+  duration = if is_noisy { @noise_duration() } else { deadline_scales * @time_scale() }
   rest_time = process.response_time() + @period
-  var is_at_rest = false, total_unrest = 0.0
-  while plant.time < deadline and not is_at_rest {
+  var deadline = Deadline { time: duration }
+  var is_at_rest = false, last_astray = 0.0, total_unrest = 0.0
+  while plant.time < deadline.time {
     measured = if is_noisy { plant.output + setup.noise * rng.normal() } else { plant.output }
     controller.act(edit actuator, setup.target, measured)
     input = actuator.position - @rest + setup.load
@@ -169,9 +194,19 @@ pub fn Bench.run(
     if not (input_error.abs() <= at_rest_error) { meter.last_unrest = plant.time }
     is_at_rest = not is_noisy and plant.time - meter.last_unrest >= rest_time
 
+    to_go = (needed - actuator.position).abs()
+    if to_go > final_distance { last_astray = plant.time }
+    if is_at_rest {
+      if cutoff.is_rough or plant.time - last_astray >= rest_time { break }
+      if plant.time >= deadline.time { deadline.extend(duration, actuator.travel + to_go) }
+    }
+
     if meter.entered_band > cutoff.settling { break }
     if scenario.is_target_change and meter.peak > cutoff.overshoot { break }
   }
+
+  // However slowly the integral creeps, it takes the actuator the rest of the way.
+  if is_at_rest { actuator.move_toward(needed, F64.infinity()) }
 
   // A noisy loop is never at rest. It starts settled, and has to stay in the band.
   is_settled = if is_noisy { meter.entered_band == 0.0 } else { is_at_rest }

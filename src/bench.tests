@@ -60,6 +60,12 @@ test "noise wears the actuator more with a derivative, and loud noise unsettles 
     == 0.0
 }
 
+test "wear counts swings that are too small to unsettle the loop, and outlast the deadline" {
+  bench = Bench { ..bench_for(Process(1.508, [7.865], 0.80325), 1.69), disturbance: 0.000102 }
+  outcome = bench.nominal(:disturbance, Gains(4.94, 1.46, 2.53))
+  expect outcome.settling == 0.0 and outcome.actuator.travel.is_near(0.118021, 1e-6)
+}
+
 fn bench_like(plain: model.Loop, step: F64) -> Bench {
   Bench {
     ..bench_for(Process(plain.gain, plain.lags, plain.delay), plain.period),

@@ -7,7 +7,8 @@ import ./goals { Goals, Score }
 import ./trials { Trial }
 
 const max_halvings = 8
-const attempts = 1000
+const rough_attempts = 1000
+const exact_attempts = 100
 
 // A move multiplies each gain by e to the power of a random number. Its typical size is anywhere
 // in this range, since settling time has cliffs that only a long move crosses, and the best gains
@@ -37,7 +38,7 @@ fn Move.apply(self, gains: Gains, period: F64) -> Gains {
 }
 
 // The best gains so far, and the score of their worst trial.
-type Search { trials: List<Trial>, best: Gains, score: Score }
+type Search { trials: List<Trial>, is_rough: Bool, best: Gains, score: Score }
 
 // A run that passes this can't be better than `score`, however it goes on.
 fn cutoff_to_beat(score: Score, goals: Goals) -> Cutoff {
@@ -52,7 +53,7 @@ fn cutoff_to_beat(score: Score, goals: Goals) -> Cutoff {
 // Keeps the gains and returns true if they're better. Most aren't, so it stops at the first trial
 // that shows that. This trial moves to the front, since it's likely to stop the next gains too.
 fn Search.offer(edit self, gains: Gains, bench: Bench, goals: Goals) -> Bool {
-  cutoff = cutoff_to_beat(@score, goals)
+  cutoff = Cutoff { ..cutoff_to_beat(@score, goals), is_rough: @is_rough }
   var worst = Score { verdict: :acceptable, amount: 0.0 }
   for at in 0..@trials.size {
     score = goals.score(@trials[at].run(bench, gains, cutoff))
@@ -69,32 +70,55 @@ fn Search.offer(edit self, gains: Gains, bench: Bench, goals: Goals) -> Bool {
   true
 }
 
-// Returns gains whose worst trial is at least as good as `start`'s. A gain of 0 stays 0, so a PI
-// controller stays one. The same seed always gives the same answer.
-pub fn refine(start: Gains, seed: Int, bench: Bench, trials: [Trial], goals: Goals) -> Gains {
-  if trials.any(trial => trial.is_out_of_reach(bench)) { return start }
-
+fn Search.new(
+  start: Gains,
+  bench: Bench,
+  trials: [Trial],
+  goals: Goals,
+  is_rough: Bool = false,
+) -> Search {
   var search = Search {
     trials,
+    is_rough,
     best: start,
     score: Score { verdict: :unsettled, amount: F64.infinity() },
   }
 
+  _ = search.offer(start, bench, goals)
+  search
+}
+
+fn Search.improve(edit self, attempts: Size, edit rng: random.Rng, bench: Bench, goals: Goals) {
   // Where the actuator swings from limit to limit, nearby gains all look alike, and small moves
   // have nothing to follow. So the search begins by backing off, a half at a time.
-  for halvings in 0..=max_halvings {
+  start = @best
+  for halvings in 1..=max_halvings {
     share = (0.5).powi(halvings)
-    _ = search.offer(Gains(start.kp * share, start.ki * share, start.kd * share), bench, goals)
+    _ = @offer(Gains(start.kp * share, start.ki * share, start.kd * share), bench, goals)
   }
 
-  var rng = random.new(seed)
   var move = random_move(edit rng)
   for _ in 0..attempts {
     // A move that helps is tried again.
-    if not search.offer(move.apply(search.best, bench.period), bench, goals) {
-      move = random_move(edit rng)
-    }
+    if not @offer(move.apply(@best, bench.period), bench, goals) { move = random_move(edit rng) }
+  }
+}
+
+// Looks for gains whose worst trial is better than `start`'s. A gain of 0 stays 0, so a PI
+// controller stays one. The same seed always gives the same answer.
+pub fn refine(start: Gains, seed: Int, bench: Bench, trials: [Trial], goals: Goals) -> Gains {
+  if trials.any(trial => trial.is_out_of_reach(bench)) { return start }
+
+  var rng = random.new(seed)
+  var rough = Search(start, bench, trials, goals, is_rough: true)
+  rough.improve(rough_attempts, edit rng, bench, goals)
+
+  // Rough runs take half the time or less. But the search ends right at a limit, so the little that
+  // they leave out can break it, and then the search has to go on with whole runs.
+  var exact = Search(rough.best, bench, rough.trials, goals)
+  if rough.score.verdict is :acceptable and exact.score.verdict is not :acceptable {
+    exact.improve(exact_attempts, edit rng, bench, goals)
   }
 
-  search.best
+  exact.best
 }

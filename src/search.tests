@@ -57,6 +57,16 @@ test "the search keeps to a limit on wear" {
   expect trials.all(trial => trial.run(oven(), found).actuator.travel <= 10.0)
 }
 
+test "the search keeps to a limit that's finer than a rough run shows" {
+  bench = bench_for(Process(1.15, [102.0, 10.0], 0.0), 20.0)
+  trials = all_trials(bench, 0.0)
+  found = refine(Gains(0.0, 0.001, 0.0), 0, bench, trials, Goals { max_overshoot: 0.0 })
+  for trial in trials {
+    outcome = trial.run(bench, found)
+    expect outcome.settling is not none and outcome.overshoot == 0.0
+  }
+}
+
 test "cutting a run off doesn't change whether it beats a score" (p: u8, i: u8, amount: u8) {
   gains = Gains(F64(p) / 100.0, (1.0 + F64(i)) / 5000.0, 0.0)
   goals = Goals { ..limits, max_wear: 12.0 }

@@ -103,8 +103,6 @@ pub inline fn Stride.advance(self, edit levels: [F64], input: F64) {
     }
 
     edit moved = levels[at * group_size..]
-    for lag in 0..group_size {
-      if lag < moved.size { moved[lag] += moves[lag] }
-    }
+    for lag in 0..min(group_size, moved.size) { moved[lag] += moves[lag] }
   }
 }

@@ -66,6 +66,13 @@ test "wear counts swings that are too small to unsettle the loop, and outlast th
   expect outcome.settling == 0.0 and outcome.actuator.travel.is_near(0.118021, 1e-6)
 }
 
+test "rounding isn't reported as wear, or as an error of over 100%" {
+  gains = Gains(0.897, 0.0104, 12.1)
+  quiet = Bench { ..bench_for(Process(2.4, [48.0, 8.0], 12.0), 2.0), disturbance: 0.0 }
+  expect quiet.nominal(:disturbance, gains).actuator.travel == 0.0
+  expect Bench { ..quiet, step: -1.2 }.nominal(:step, gains).largest_error <= 100.0
+}
+
 fn bench_like(plain: model.Loop, step: F64) -> Bench {
   Bench {
     ..bench_for(Process(plain.gain, plain.lags, plain.delay), plain.period),

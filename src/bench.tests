@@ -177,6 +177,22 @@ test "the figures of any run that settles are the true ones" (draw: Draw, scenar
   }
 }
 
+test "a loop that nothing disturbs doesn't move" (draw: Draw) {
+  plain = draw.plain_loop()
+  bench = Bench { ..bench_like(plain, between(2.0, 80.0, draw.step)), disturbance: 0.0, noise: 0.0 }
+  outcome = bench.nominal(each(:disturbance, :noise), Gains(plain.kp, plain.ki, plain.kd))
+  expect outcome.settling == 0.0
+  expect (outcome.largest_error, outcome.actuator.travel) == (0.0, 0.0)
+}
+
+test "a loop that goes straight to its target has no error beyond that" (step: Notch, gain: Notch) {
+  process = Process(between(0.9, 1.0, gain), [], 0.5)
+  bench = Bench { ..bench_for(process, 1.0), step: between(0.01, 40.0, step) }
+  outcome = bench.nominal(each(:step, :small_step, :step_back), Gains(0.0, 1.0, 0.0))
+  expect outcome.overshoot == 0.0
+  expect 100.0 - model.allowance <= outcome.largest_error <= 100.0
+}
+
 test "a saturating PID loop matches the model" {
   expect_as_modeled(
     model.Loop {

@@ -62,6 +62,10 @@ const final_share = 1e-8
 // Peaks and the band's edge are found to within this many percentage points.
 const resolution = 1e-4
 
+// Percentages are printed rounded up, and a limit may be 0. So a rounding error mustn't leave one
+// just above its true value.
+fn without_dust(percentage: F64) -> F64 { max(percentage - 1e-5, 0.0) }
+
 // How long runs last, in multiples of the bench's time scale.
 const deadline_scales = 200.0
 const noise_scales = 5.0
@@ -82,19 +86,28 @@ pub fn Bench.time_scale(self) -> F64 {
 fn Bench.noise_duration(self) -> F64 { noise_scales * @time_scale() }
 
 // How a run starts. `size` is the change that its percentages are of, with its sign.
-data Setup { position: F64, target: F64, size: F64, load: F64 = 0.0, noise: F64 = 0.0 }
+data Setup {
+  position: F64,
+  output: F64 = 0.0,
+  target: F64,
+  size: F64,
+  load: F64 = 0.0,
+  noise: F64 = 0.0,
+}
 
 fn Bench.setup(self, process: Process, scenario: Scenario) -> Setup {
   small = @step * small_step_share
 
   // If the new target is out of reach, the step ends with the actuator at its limit.
-  held = (@rest + @step / process.gain).clamp(@limits.low, @limits.high)
+  wanted = @rest + @step / process.gain
+  held = wanted.clamp(@limits.low, @limits.high)
+  output = if held == wanted { @step } else { process.gain * (held - @rest) }
   match scenario {
     :step => Setup { position: @rest, target: @step, size: @step }
     :small_step => Setup { position: @rest, target: small, size: small }
-    :step_back => Setup { position: held, target: 0.0, size: -@step }
-    :disturbance => Setup { position: held, target: @step, size: @step, load: @disturbance }
-    :noise => Setup { position: held, target: @step, size: @step, noise: @noise }
+    :step_back => Setup { position: held, output, target: 0.0, size: -@step }
+    :disturbance => Setup { position: held, output, target: @step, size: @step, load: @disturbance }
+    :noise => Setup { position: held, output, target: @step, size: @step, noise: @noise }
   }
 }
 
@@ -162,16 +175,13 @@ pub simd fn Bench.run(
   process = sampled.process
   setup = @setup(process, scenario)
   percent = 100.0 / setup.size
-  var actuator = Actuator(@limits, setup.position)
-  var plant = Plant(sampled, setup.position - @rest)
-  var controller = Controller(gains, @period, setup.position, plant.output)
-  var meter = Meter {
-    band: @band,
-    target: setup.target,
-    percent,
-    largest: ((plant.output - setup.target) * percent).abs(),
-  }
 
+  // The plant is measured from where it starts, so that rounding can't disturb a steady loop.
+  target = setup.target - setup.output
+  var actuator = Actuator(@limits, setup.position)
+  var plant = Plant(sampled)
+  var controller = Controller(gains, @period, setup.position, plant.output)
+  var meter = Meter { band: @band, target, percent, largest: (target * percent).abs() }
   var rng = random.new(noise_seed)
 
   needed = @needed_position(process, scenario)
@@ -185,11 +195,11 @@ pub simd fn Bench.run(
   var is_at_rest = false, last_astray = 0.0, total_unrest = 0.0
   while plant.time < deadline.time {
     measured = if is_noisy { plant.output + setup.noise * rng.normal() } else { plant.output }
-    controller.act(edit actuator, setup.target, measured)
-    input = actuator.position - @rest + setup.load
+    controller.act(edit actuator, target, measured)
+    input = actuator.position - setup.position + setup.load
     plant.advance(input, (time, output) => meter.observe(time, output))
 
-    input_error = (process.gain * input - setup.target) * percent
+    input_error = (process.gain * input - target) * percent
     total_unrest += input_error.abs() * @period
     if not (input_error.abs() <= at_rest_error) { meter.last_unrest = plant.time }
     is_at_rest = not is_noisy and plant.time - meter.last_unrest >= rest_time
@@ -202,7 +212,7 @@ pub simd fn Bench.run(
     }
 
     if meter.entered_band > cutoff.settling { break }
-    if scenario.is_target_change and meter.peak > cutoff.overshoot { break }
+    if scenario.is_target_change and without_dust(meter.peak) > cutoff.overshoot { break }
   }
 
   // However slowly the integral creeps, it takes the actuator the rest of the way.
@@ -212,9 +222,9 @@ pub simd fn Bench.run(
   is_settled = if is_noisy { meter.entered_band == 0.0 } else { is_at_rest }
   Outcome {
     is_noisy,
-    overshoot: if scenario.is_target_change { meter.peak } else { 0.0 },
+    overshoot: if scenario.is_target_change { without_dust(meter.peak) } else { 0.0 },
     settling: if is_settled { meter.entered_band } else { none },
-    largest_error: meter.largest,
+    largest_error: without_dust(meter.largest),
     unrest: total_unrest / plant.time,
     actuator,
   }

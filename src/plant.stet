@@ -23,7 +23,7 @@ pub type Plant {
   in_transit: Deque<F64>,
   levels: List<F64>,  // Each lag's output.
   periods: Size = 0,
-  pub readonly output: F64,
+  pub readonly output: F64 = 0.0,
   pub readonly time: F64 = 0.0,
 }
 
@@ -44,13 +44,12 @@ pub fn SampledProcess.new(process: Process, period: F64) -> SampledProcess {
   }
 }
 
-// Starts in the steady state that `input` leads to.
-pub fn Plant.new(sampled: SampledProcess, input: F64) -> Plant {
-  output = sampled.process.gain * input
+// Starts in a steady state, from which the input and the output are measured.
+pub fn Plant.new(sampled: SampledProcess) -> Plant {
   var in_transit = Deque<F64>()
-  for _ in 0..=sampled.delay_periods { in_transit.push_back(output) }
+  for _ in 0..=sampled.delay_periods { in_transit.push_back(0.0) }
 
-  Plant { sampled, in_transit, levels: List.filled(sampled.process.lags.size, output), output }
+  Plant { sampled, in_transit, levels: List.filled(sampled.process.lags.size, 0.0) }
 }
 
 // Takes the last of `strides`, or two of the one before it if `observe` asks for a closer look.

@@ -1,7 +1,7 @@
 // Checks the response to a unit step against a formula, at every moment that's observed.
 fn expect_response(process: Process, period: F64, tolerance: F64, formula: fn(F64) -> F64) {
   sampled = SampledProcess(process, period)
-  var plant = Plant(sampled, 0.0)
+  var plant = Plant(sampled)
   longest_move = each(F64.infinity(), 0.001)
   while plant.time < 10.0 * process.response_time() {
     plant.advance(1.0, (time, output) => {
@@ -37,10 +37,10 @@ test "three equal lags match their formula" {
 
 test "a steady state stays steady" {
   sampled = SampledProcess(Process(2.0, [3.0, 1.0], 0.75), 0.5)
-  var plant = Plant(sampled, 4.0)
+  var plant = Plant(sampled)
   for _ in 0..100 {
-    plant.advance(4.0, (_, output) => {
-      expect output == Course { start: 8.0, end: 8.0, distance: 0.0 }
+    plant.advance(0.0, (_, output) => {
+      expect output == Course { start: 0.0, end: 0.0, distance: 0.0 }
       :enough
     })
   }

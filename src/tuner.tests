@@ -1,6 +1,7 @@
 // Checks figures against ones that were found by solving the lags exactly.
 import cli
 import ./controller { Gains }
+import ./model
 import ./numbers { rounded }
 import ./options { Options }
 import ./trials { Misestimate }
@@ -72,6 +73,33 @@ test "gains that truly pass the limit by a little aren't ranked" {
   candidate = Candidate { origin: Origin { rule: :imc_pid, is_refined: true }, gains }
   ranking = rank([candidate], bench, all_trials(bench, options.uncertainty), options.goals())
   expect ranking.rejected.map(entry => entry.score.verdict) == [:overshot]
+}
+
+test "refined gains are ranked, and keep to the limit in the plain model on every process" {
+  set_time_limit(120s)
+  options = each(Machine.all).parsed()
+  (bench, goals) = (options.bench(), options.goals())
+  trials = all_trials(bench, options.uncertainty)
+  candidate = propose(Origin { rule: :cohen_coon_pid, is_refined: true }, bench, trials, goals)
+  expect rank([candidate], bench, trials, goals).recommended() is not none
+
+  for misestimate in misestimates(bench.process, options.uncertainty) {
+    process = misestimate.apply(bench.process)
+    plain = model.Loop {
+      gain: process.gain,
+      lags: process.lags,
+      delay: process.delay,
+      period: bench.period,
+      kp: candidate.gains.kp,
+      ki: candidate.gains.ki,
+      kd: candidate.gains.kd,
+    }
+
+    for (start, target) in [(0.0, bench.step), (0.0, bench.step / 100.0), (bench.step, 0.0)] {
+      truth = plain.respond(start, target, target - start, 0.0, 10.0 * bench.time_scale())
+      expect truth.overshoot < goals.max_overshoot + model.allowance
+    }
+  }
 }
 
 test "an overshoot that comes after the loop seems to be at rest counts" {

@@ -1,0 +1,16 @@
+#!/bin/sh
+# The built program, $PROGRAM, finds a setting for each of these chains of lags.
+set -e
+
+expect_recommendation() {
+  "$PROGRAM" "$@" --min 0 --max 100 > out
+  grep -q '^Recommended: ' out
+}
+
+expect_recommendation --gain 1 --lag 200 --lag 10 --lag 2 --delay 1 --step 10 --overshoot 10 --sample 5
+expect_recommendation --gain 1 --lag 200 --lag 10 --lag 2 --step 10 --overshoot 5
+expect_recommendation --gain -0.397 --lag 1.05 --lag 183 --lag 77.9 --lag 199 --lag 4.04 --delay 0.568 \
+  --step 5.34 --overshoot 10 --uncertainty 35 --disturbance -12.71 --sample 58
+expect_recommendation --gain 1 --lag 100 --lag 20 --lag 5 --step 10 --overshoot 10
+expect_recommendation --gain 1 --lag 10 --lag 10 --lag 10 --delay 60 --step 10 --overshoot 10
+expect_recommendation --gain 2 --lag 60 --lag 10 --delay 15 --step 10 --overshoot 5

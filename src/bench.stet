@@ -129,7 +129,7 @@ type Meter {
 }
 
 // Notes where a stride ends, and asks for a closer look if a figure could depend on the way there.
-fn Meter.observe(edit self, end_time: F64, output: Course) -> Look {
+inline fn Meter.observe(edit self, end_time: F64, output: Course) -> Look {
   error = Course {
     start: (output.start - @target) * @percent,
     end: (output.end - @target) * @percent,

@@ -1,6 +1,6 @@
 // Simulates a process whose input is held for one sample period at a time.
 import ./process { Process }
-import ./stride { Course, Stride, strides_up_to }
+import ./stride { Course, Stride, stride_of, strides_up_to }
 
 // A process that's driven once each period, with what all of its runs share worked out beforehand.
 //
@@ -13,6 +13,11 @@ pub type SampledProcess {
   delay_periods: Size,  // Rounded down.
   before_arrival: List<Stride>,
   after_arrival: List<Stride>,
+
+  // Most periods need no closer look, and are crossed in one stride. The arrival is then a step
+  // that's added to it, and this is each lag's share of that step.
+  whole_period: Stride,
+  arrival_shares: List<F64>,
 }
 
 // Whether an observer has seen enough of a stride, or needs to see each of its halves.
@@ -35,12 +40,17 @@ pub fn SampledProcess.new(process: Process, period: F64) -> SampledProcess {
     periods.floor().to_int(0, 1 << 40) else panic("the delay is a countable number of periods")
   share = periods - periods.floor()
 
+  var arrival_shares = List.filled(process.lags.size, 0.0)
+  stride_of((1.0 - share) * period, process.lags).advance(edit arrival_shares, 1.0)
+
   SampledProcess {
     process,
     period,
     delay_periods: whole,
     before_arrival: if share == 0.0 { [] } else { strides_up_to(share * period, process.lags) },
     after_arrival: strides_up_to((1.0 - share) * period, process.lags),
+    whole_period: stride_of(period, process.lags),
+    arrival_shares,
   }
 }
 
@@ -68,16 +78,27 @@ simd fn Plant.cross(edit self, strides: [Stride], input: F64, observe: fn(F64, C
 
 // Holds `input` for one period. Before each stride, `observe` gets the time at which it will end,
 // and the output's course until then.
-pub fn Plant.advance(edit self, input: F64, observe: fn(F64, Course) -> Look) {
+pub inline fn Plant.advance(edit self, input: F64, observe: fn(F64, Course) -> Look) {
   sampled = @sampled
   @in_transit.push_back(sampled.process.gain * input)
   leaving = @in_transit.pop_front() else panic("an input was just added")
   arriving = @in_transit[0]
 
-  @cross(sampled.before_arrival, leaving, observe)
-  @cross(sampled.after_arrival, arriving, observe)
-
   // The clock counts periods, so that its rounding doesn't depend on which strides were halved.
   @periods += 1
-  @time = F64(@periods) * sampled.period
+  end_time = F64(@periods) * sampled.period
+
+  step = arriving - leaving
+  output_share = sampled.arrival_shares.last() else 1.0
+  course = sampled.whole_period.course(@levels, leaving).with_move(output_share * step)
+  if observe(end_time, course) is :closer {
+    @cross(sampled.before_arrival, leaving, observe)
+    @cross(sampled.after_arrival, arriving, observe)
+  } else {
+    sampled.whole_period.advance(edit @levels, leaving)
+    for at, share in sampled.arrival_shares { @levels[at] += share * step }
+    @output = course.end
+  }
+
+  @time = end_time
 }

@@ -22,6 +22,11 @@ pub data Course { start: F64, end: F64, distance: F64 }
 pub fn Course.ceiling(self) -> F64 { (@start + @end + @distance) / 2.0 }
 pub fn Course.extent(self) -> F64 { ((@start + @end).abs() + @distance) / 2.0 }
 
+// Adds the effect of something that moves the output only one way.
+pub fn Course.with_move(self, move: F64) -> Course {
+  Course { start: @start, end: @end + move, distance: @distance + move.abs() }
+}
+
 // A share that's this small beside that of the gap's own lag is lost in rounding, so it's left out.
 const negligible = 1e-16
 
@@ -75,6 +80,11 @@ pub fn strides_up_to(seconds: F64, lags: [F64]) -> List<Stride> {
   }
 
   strides
+}
+
+pub fn stride_of(seconds: F64, lags: [F64]) -> Stride {
+  var strides = strides_up_to(seconds, lags)
+  strides.pop() else panic("there's always a shortest stride")
 }
 
 // What the output would do in this stride. A chain's step response never falls, so each gap moves

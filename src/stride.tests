@@ -1,8 +1,7 @@
 // The last lag's level after one stride, from rest, with an input of 1.
 fn step_response(lags: [F64], seconds: F64) -> F64 {
-  strides = strides_up_to(seconds, lags)
   var levels = List.filled(lags.size, 0.0)
-  strides[strides.size - 1].advance(edit levels, 1.0)
+  stride_of(seconds, lags).advance(edit levels, 1.0)
   levels[lags.size - 1]
 }
 
@@ -31,12 +30,11 @@ test "the output stays within its course's bounds" (chain: [(u8, i8); 5], count:
   links = chain[..Int(count) % 6]
   lags = links.map(((size, _)) => (1.05).powi(Int(size)) / 100.0).sorted_by(lag => -lag)
   var levels = links.map(((_, level)) => F64(level))
-  whole = strides_up_to(10.0, lags)
-  course = whole[whole.size - 1].course(levels, F64(input))
+  course = stride_of(10.0, lags).course(levels, F64(input))
 
-  parts = strides_up_to(0.01, lags)
+  short = stride_of(0.01, lags)
   for _ in 0..1000 {
-    parts[parts.size - 1].advance(edit levels, F64(input))
+    short.advance(edit levels, F64(input))
     output = levels.last() else F64(input)
     expect output <= course.ceiling() + 1e-9 and output.abs() <= course.extent() + 1e-9
   }

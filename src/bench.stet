@@ -40,8 +40,8 @@ pub data Outcome {
 }
 
 // Ways to end a run early. One that passes `overshoot` or `settling` is abandoned, and doesn't
-// settle. A rough one ends as soon as it has settled, so its overshoot and wear may be a little
-// low.
+// settle. A rough one ends as soon as it has settled, and doesn't look for its largest error
+// between samples. So that, its overshoot and its wear may be a little low.
 pub data Cutoff {
   overshoot: F64 = F64.infinity(),
   settling: F64 = F64.infinity(),
@@ -57,7 +57,7 @@ const at_rest_error = 0.01
 
 // A loop that's at rest can still add to its overshoot and its wear. So its run goes on until the
 // actuator stays this near to where it's needed, as a share of the whole move that was needed.
-const final_share = 1e-8
+const final_share = 1e-7
 
 // Peaks and the band's edge are found to within this many percentage points.
 const resolution = 1e-4
@@ -122,6 +122,7 @@ type Meter {
   band: F64,
   target: F64,
   percent: F64,  // The error for each unit of output.
+  seeks_peaks: Bool,
   peak: F64 = 0.0,
   largest: F64,
   entered_band: F64 = 0.0,
@@ -146,7 +147,7 @@ inline fn Meter.observe(edit self, end_time: F64, output: Course) -> Look {
   slack = resolution + 1e-12 * @largest
   may_hide_peak = error.ceiling() > @peak + slack or error.extent() > @largest + slack
   may_enter_band = ends_in_band and error.extent() > @band and error.distance > slack
-  if may_hide_peak or may_enter_band { :closer } else { :enough }
+  if (@seeks_peaks and may_hide_peak) or may_enter_band { :closer } else { :enough }
 }
 
 // `wear` is the run's wear at the last deadline, and `growth` is what that added to the one before.
@@ -181,7 +182,14 @@ pub simd fn Bench.run(
   var actuator = Actuator(@limits, setup.position)
   var plant = Plant(sampled)
   var controller = Controller(gains, @period, setup.position, plant.output)
-  var meter = Meter { band: @band, target, percent, largest: (target * percent).abs() }
+  var meter = Meter {
+    band: @band,
+    target,
+    percent,
+    seeks_peaks: scenario.is_target_change or not cutoff.is_rough,
+    largest: (target * percent).abs(),
+  }
+
   var rng = random.new(noise_seed)
 
   needed = @needed_position(process, scenario)

@@ -7,8 +7,7 @@ import ./goals { Goals, Score }
 import ./trials { Trial }
 
 const max_halvings = 8
-const rough_attempts = 1000
-const exact_attempts = 100
+const attempts = 1000
 
 // A move multiplies each gain by e to the power of a random number. Its typical size is anywhere
 // in this range, since settling time has cliffs that only a long move crosses, and the best gains
@@ -70,38 +69,24 @@ fn Search.offer(edit self, gains: Gains, bench: Bench, goals: Goals) -> Bool {
   true
 }
 
-fn Search.new(
-  start: Gains,
-  bench: Bench,
-  trials: [Trial],
-  goals: Goals,
-  is_rough: Bool = false,
-) -> Search {
+// Rough runs take half the time or less. But the search ends right at a limit, so the little that
+// they leave out can break it. This eases the gains off, if need be, until whole runs pass too.
+fn confirm(gains: Gains, bench: Bench, trials: [Trial], goals: Goals) -> Gains {
   var search = Search {
     trials,
-    is_rough,
-    best: start,
-    score: Score { verdict: :unsettled, amount: F64.infinity() },
+    is_rough: false,
+    best: gains,
+    score: Score { verdict: :acceptable, amount: F64.infinity() },
   }
 
-  _ = search.offer(start, bench, goals)
-  search
-}
-
-fn Search.improve(edit self, attempts: Size, edit rng: random.Rng, bench: Bench, goals: Goals) {
-  // Where the actuator swings from limit to limit, nearby gains all look alike, and small moves
-  // have nothing to follow. So the search begins by backing off, a half at a time.
-  start = @best
-  for halvings in 1..=max_halvings {
-    share = (0.5).powi(halvings)
-    _ = @offer(Gains(start.kp * share, start.ki * share, start.kd * share), bench, goals)
+  for share in [1.0, 0.99, 0.98, 0.96, 0.93, 0.9, 0.85, 0.8, 0.7, 0.6, 0.5, 0.35, 0.25, 0.1] {
+    // A late overshoot is usually the integral's doing, and any term can cause wear.
+    for move in [Move { kp: 1.0, ki: share, kd: 1.0 }, Move { kp: share, ki: share, kd: share }] {
+      if search.offer(move.apply(gains, bench.period), bench, goals) { return search.best }
+    }
   }
 
-  var move = random_move(edit rng)
-  for _ in 0..attempts {
-    // A move that helps is tried again.
-    if not @offer(move.apply(@best, bench.period), bench, goals) { move = random_move(edit rng) }
-  }
+  gains
 }
 
 // Looks for gains whose worst trial is better than `start`'s. A gain of 0 stays 0, so a PI
@@ -109,16 +94,29 @@ fn Search.improve(edit self, attempts: Size, edit rng: random.Rng, bench: Bench,
 pub fn refine(start: Gains, seed: Int, bench: Bench, trials: [Trial], goals: Goals) -> Gains {
   if trials.any(trial => trial.is_out_of_reach(bench)) { return start }
 
-  var rng = random.new(seed)
-  var rough = Search(start, bench, trials, goals, is_rough: true)
-  rough.improve(rough_attempts, edit rng, bench, goals)
-
-  // Rough runs take half the time or less. But the search ends right at a limit, so the little that
-  // they leave out can break it, and then the search has to go on with whole runs.
-  var exact = Search(rough.best, bench, rough.trials, goals)
-  if rough.score.verdict is :acceptable and exact.score.verdict is not :acceptable {
-    exact.improve(exact_attempts, edit rng, bench, goals)
+  var search = Search {
+    trials,
+    is_rough: true,
+    best: start,
+    score: Score { verdict: :unsettled, amount: F64.infinity() },
   }
 
-  exact.best
+  // Where the actuator swings from limit to limit, nearby gains all look alike, and small moves
+  // have nothing to follow. So the search begins by backing off, a half at a time.
+  for halvings in 0..=max_halvings {
+    share = (0.5).powi(halvings)
+    _ = search.offer(Gains(start.kp * share, start.ki * share, start.kd * share), bench, goals)
+  }
+
+  var rng = random.new(seed)
+  var move = random_move(edit rng)
+  for _ in 0..attempts {
+    // A move that helps is tried again.
+    if not search.offer(move.apply(search.best, bench.period), bench, goals) {
+      move = random_move(edit rng)
+    }
+  }
+
+  if search.score.verdict is not :acceptable { return search.best }
+  confirm(search.best, bench, search.trials, goals)
 }

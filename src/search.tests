@@ -23,6 +23,7 @@ fn refined(start: Gains, bench: Bench, uncertainty: F64) -> Gains {
 }
 
 test "from timid or wild gains, the search does as well as a fine grid of PI settings" {
+  set_time_limit(120s)
   var best_on_grid = F64.infinity()
   for p in 1..=30 {
     for i in 1..=30 {

@@ -153,10 +153,13 @@ inline fn Meter.observe(edit self, end_time: F64, output: Course) -> Look {
 // `wear` is the run's wear at the last deadline, and `growth` is what that added to the one before.
 type Deadline { time: F64, wear: F64 = 0.0, growth: F64 = F64.infinity() }
 
-// A loop that's at rest gets more time while its swings add to its wear, if they're dying away.
+// A loop that's at rest gets more time while its swings add to its wear, if they're dying away
+// or building up. Steady ones would never end, and rounding alone can cause those.
 fn Deadline.extend(edit self, seconds: F64, wear: F64) {
   growth = wear - @wear
-  if final_share * wear < growth < 0.99 * @growth { @time += seconds }
+  is_dying_away = final_share * wear < growth < 0.99 * @growth
+  is_building_up = growth > @wear
+  if is_dying_away or is_building_up { @time += seconds }
   (@wear, @growth) = (wear, growth)
 }
 

@@ -66,6 +66,11 @@ test "wear counts swings that are too small to unsettle the loop, and outlast th
   expect outcome.settling == 0.0 and outcome.actuator.travel.is_near(0.118021, 1e-6)
 }
 
+test "an unstable loop doesn't settle, even if its swings are still tiny at the deadline" {
+  bench = Bench { ..bench_for(Process(1.2, [8.0, 8.0, 8.0], 72.0), 5.0), disturbance: 1e-9 }
+  expect bench.nominal(:disturbance, Gains(0.709, 0.00776, 16.2)).settling is none
+}
+
 test "rounding isn't reported as wear, or as an error of over 100%" {
   gains = Gains(0.897, 0.0104, 12.1)
   quiet = Bench { ..bench_for(Process(2.4, [48.0, 8.0], 12.0), 2.0), disturbance: 0.0 }

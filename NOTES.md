@@ -8,20 +8,25 @@
   controller can stop a disturbance from moving a delayed process. A disturbance still has to settle.
 - **Can sensor noise reject a candidate?** Here it can. If noise drives the real output out of the
   settling band, the loop never stays settled, so that counts as failing to settle.
+- **Does what happens after a loop has come to rest count?** Here it does, since the figures have to
+  be the true ones. They're those of a run that goes on forever, apart from the noise, which ends.
 
 ## Rules that must always hold
-1. I'm never recommended a setting that broke my overshoot limit on any tested process.
+1. No ranked setting truly breaks my overshoot limit on any tested process, at any moment of a run.
 2. I'm never recommended a setting that failed to settle on any tested process.
 3. The actuator never goes past its limits, or moves faster than it can.
 4. Every candidate appears exactly once, either ranked or rejected with a reason that's true.
 5. No acceptable candidate is faster than the one that I'm recommended.
-6. The gains that I read are exactly the gains that were tested, and the figures beside them are what
-   the process that I described would do.
+6. The gains that I read are exactly the gains that were tested.
+7. The overshoot, settling time and wear of a run that settles are the true ones, to the digits printed.
+
+In rules 1 and 7, an error under 0.001 of a percentage point, at a peak or at the band's edge, doesn't
+count.
 
 ## Other rules
 - A run's settling time is when the output enters the band for good. It only counts as settled once
   the output and the actuator's effect have both stayed within 0.01% of the target for a whole
-  response time (the delay, the lags and a sample period).
+  response time (the delay, the lags and a sample period). If they then stray, it has to settle again.
 - A run that hasn't settled in 200 response times has failed. For that deadline, the response time
   includes the time that a slew-limited actuator needs to move.
 - The disturbance and the noise arrive while the loop holds the new target, and their band is a
@@ -29,6 +34,8 @@
 - The noise is Gaussian, lasts five response times, and is the same for every candidate. The same
   command always gives the same report.
 - A run may reach a limit exactly. Overshoot is printed rounded up.
+- A figure that's exactly halfway between two printed ones may be rounded either way. Moves under about
+  1e-16 of the actuator's position are lost in rounding.
 - Of two equally fast candidates, the one with less wear ranks higher.
 - A rejection gives the gravest fault: not settling, then noise, then overshoot, then wear.
 - Gains are rounded to three significant digits before they're tested. They're negative for a process

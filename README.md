@@ -12,10 +12,10 @@ delay of 15 s and a heater that goes from 0 to 100:
 The report has a recommendation, and then every candidate's overshoot, settling time and wear:
 
     Recommended: Cohen-Coon PID, refined
-      Kp 0.883, Ki 0.0103, Kd 11.6
+      Kp 0.885, Ki 0.0103, Kd 11.6
       Sampled every 2 s, with the derivative of the measurement filtered over 1.31 s.
-      At worst it overshoots by 4.97% and settles in 302 s.
-      The actuator stays between 43.2767 and 60.9584.
+      At worst it overshoots by 4.96% and settles in 302 s.
+      The actuator stays between 43.2567 and 60.9773.
 
 Give `--sample` your controller's real period, and `--noise` your sensor's real noise. `--slew` limits
 the actuator's speed, `--max-wear` trades speed for a calmer actuator, and `--runs` lists every run.
@@ -23,7 +23,7 @@ the actuator's speed, `--max-wear` trades speed for a calmer actuator, and `--ru
 2 for a wrong command line, and 3 if the report couldn't be written.
 
 It usually takes from under a second to a few seconds. A short `--sample` takes longer in
-proportion: on four cores, the oven takes 2.5 s at 0.1, 25 s at 0.01 and 4 minutes at 0.001.
+proportion: on four cores, the oven takes about 4 s at 0.1 and 45 s at 0.01.
 
 ## What it tries
 - **The controller** adds `Kp × error + Ki × ∫error − Kd × d(measurement)/dt` to the actuator's
@@ -38,6 +38,12 @@ proportion: on four cores, the oven takes 2.5 s at 0.1, 25 s at 0.01 and 4 minut
 
 Candidates are ranked by their slowest run. Wear is the furthest that the actuator travels in a run.
 
+## How accurate it is
+The lags are solved exactly, and the output counts at every moment, also between samples. The
+overshoot, settling time and wear of a run that settles are the true ones, to the digits printed.
+An error under 0.001 of a percentage point, at a peak or at the band's edge, doesn't count. A run
+that never settles has only the figures that it had reached when it was stopped.
+
 ## What's proved, and what's only tested
 Proved, of the simulated runs:
 - The recommended gains settle, and keep to the overshoot limit, in every run on every tested
@@ -47,9 +53,9 @@ Proved, of the simulated runs:
 - The actuator is always within its limits, and no move exceeds its slew rate for the time it's given.
 
 Only tested:
-- That the simulation, and its measures of overshoot and settling, are right. They're compared with
-  formulas and with a separate, slow simulation, and overshoot has to agree to 0.1 of a percentage
-  point. So a setting that's right at your limit may be that far over it.
+- That the simulated runs are the true ones, and so that ranked gains truly keep to your limit.
+  They're compared with formulas, and with a separate, slow simulation of chosen and generated loops.
+  Peaks and the band's edge have to agree to 0.001 of a percentage point, and wear to a millionth.
 - The textbook formulas, the choice of misestimates, and the printed report.
 - That the search finds good gains. It may miss faster ones, or miss the only acceptable ones.
 

@@ -45,7 +45,7 @@ fn integrate(lags: [F64], edit levels: [F64], input: F64, tick: F64) {
 }
 
 // The lags' levels, and the output's `error`, are percentages beyond the target.
-data State { levels: List<F64>, error: F64, time: F64 = 0.0, response: Response = Response {} }
+data State { levels: List<F64>, error: F64, time: F64 = 0.0, response: Response }
 
 fn Loop.hold(self, edit state: State, input: F64, seconds: F64) {
   var left = seconds
@@ -83,7 +83,7 @@ pub fn Loop.respond(self, start: F64, target: F64, size: F64, load: F64, seconds
   first_error = 100.0 * (start - target) / size
   whole = (@delay / @period).floor().to_int() else panic("the delay is small")
   arrival = @delay - F64(whole) * @period
-  var state = State { levels: List.filled(@lags.size, first_error), error: first_error }
+  var state = State { levels: List.filled(@lags.size, first_error), error: first_error, response: Response { largest_error: first_error.abs() } }
   var inputs = List.filled(whole + 1, first_error), position = @rest + start / @gain
   var last_output = start, integral = position, derivative = 0.0
 

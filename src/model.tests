@@ -83,7 +83,12 @@ pub fn Loop.respond(self, start: F64, target: F64, size: F64, load: F64, seconds
   first_error = 100.0 * (start - target) / size
   whole = (@delay / @period).floor().to_int() else panic("the delay is small")
   arrival = @delay - F64(whole) * @period
-  var state = State { levels: List.filled(@lags.size, first_error), error: first_error, response: Response { largest_error: first_error.abs() } }
+  var state = State {
+    levels: List.filled(@lags.size, first_error),
+    error: first_error,
+    response: Response { largest_error: first_error.abs() },
+  }
+
   var inputs = List.filled(whole + 1, first_error), position = @rest + start / @gain
   var last_output = start, integral = position, derivative = 0.0
 

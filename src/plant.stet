@@ -40,15 +40,16 @@ pub fn SampledProcess.new(process: Process, period: F64) -> SampledProcess {
     periods.floor().to_int(0, 1 << 40) else panic("the delay is a countable number of periods")
   share = periods - periods.floor()
 
+  after_arrival = strides_up_to((1.0 - share) * period, process.lags)
   var arrival_shares = List.filled(process.lags.size, 0.0)
-  stride_of((1.0 - share) * period, process.lags).advance(edit arrival_shares, 1.0)
+  after_arrival[after_arrival.size - 1].advance(edit arrival_shares, 1.0)
 
   SampledProcess {
     process,
     period,
     delay_periods: whole,
     before_arrival: if share == 0.0 { [] } else { strides_up_to(share * period, process.lags) },
-    after_arrival: strides_up_to((1.0 - share) * period, process.lags),
+    after_arrival,
     whole_period: stride_of(period, process.lags),
     arrival_shares,
   }

@@ -4,7 +4,7 @@ import ./bench { Bench }
 import ./goals { Goals }
 import ./numbers { rounded, text }
 import ./ranking { Entry, Origin, Ranking, Run }
-import ./trials { Misestimate, all_trials, misestimates }
+import ./trials { Misestimate, misestimates }
 
 pub data Report { bench: Bench, uncertainty: F64, goals: Goals, ranking: Ranking }
 
@@ -82,7 +82,8 @@ fn Report.recommendation(self, entry: Entry) -> Text {
 
 // Says so if no controller could succeed, because the actuator can't go where it's needed.
 fn Report.out_of_reach(self) -> Text? {
-  trial = try all_trials(@bench, @uncertainty).first_where(trial => trial.is_out_of_reach(@bench))
+  entry = try @ranking.rejected.first()
+  trial = (try entry.runs.first_where(run => run.trial.is_out_of_reach(@bench))).trial
   task = if trial.scenario is :disturbance {
     "cancel the disturbance"
   } else {

@@ -56,8 +56,9 @@ const small_step_share = 0.01
 const at_rest_error = 0.01
 
 // A loop that's at rest can still add to its overshoot and its wear. So its run goes on until the
-// actuator stays this near to where it's needed, as a share of the whole move that was needed.
-const final_share = 1e-7
+// actuator stays this near to where it's needed, and swings no further than this in all, as a share
+// of the whole move that was needed.
+const final_share = 1e-8
 
 // Peaks and the band's edge are found to within this many percentage points.
 const resolution = 1e-4
@@ -203,7 +204,7 @@ pub simd fn Bench.run(
   duration = if is_noisy { @noise_duration() } else { deadline_scales * @time_scale() }
   rest_time = process.response_time() + @period
   var deadline = Deadline { time: duration }
-  var is_at_rest = false, last_astray = 0.0, total_unrest = 0.0
+  var is_at_rest = false, last_astray = 0.0, wear_then = 0.0, total_unrest = 0.0
   while plant.time < deadline.time {
     measured = if is_noisy { plant.output + setup.noise * rng.normal() } else { plant.output }
     controller.act(edit actuator, target, measured)
@@ -216,10 +217,14 @@ pub simd fn Bench.run(
     is_at_rest = not is_noisy and plant.time - meter.last_unrest >= rest_time
 
     to_go = (needed - actuator.position).abs()
-    if to_go > final_distance { last_astray = plant.time }
+    wear = actuator.travel + to_go
+    if to_go > final_distance or wear > wear_then + final_distance {
+      (last_astray, wear_then) = (plant.time, wear)
+    }
+
     if is_at_rest {
       if cutoff.is_rough or plant.time - last_astray >= rest_time { break }
-      if plant.time >= deadline.time { deadline.extend(duration, actuator.travel + to_go) }
+      if plant.time >= deadline.time { deadline.extend(duration, wear) }
     }
 
     if meter.entered_band > cutoff.settling { break }

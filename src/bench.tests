@@ -245,6 +245,23 @@ test "a pure delay matches the model" {
   )
 }
 
+test "a fast swing that's slow to fade matches the model" {
+  plain = Draw {
+    lags: [none; 6],
+    delay: 10,
+    period: 7,
+    slew: none,
+    step: 0,
+    disturbance: 0,
+    band: 0,
+    rule: :ziegler_nichols_pid,
+    boldness: 1,
+    is_reversed: false,
+  }.plain_loop()
+
+  bench_like(plain, 2.0).expect_true_figures(plain, :step)
+}
+
 test "a peak between two slow samples is found" {
   expect_as_modeled(
     model.Loop { gain: 1.0, lags: [3.0, 2.0], delay: 0.7, period: 5.0, kp: 0.6, ki: 0.2, kd: 0.0 },

@@ -283,3 +283,18 @@ test "several lags that are short beside the period match the model" {
     10.0,
   )
 }
+
+test "a long chain of long and short lags matches the model" {
+  lags = List.filled_by(19, at => if at % 7 == 0 { 3.0 + F64(at) } else { 0.2 + 0.01 * F64(at) })
+  plain = model.Loop {
+    gain: 1.0,
+    lags,
+    delay: 1.7,
+    period: each(1.0, 30.0),
+    kp: 0.6,
+    ki: 0.025,
+    kd: 2.0,
+  }
+
+  bench_like(plain, 10.0).expect_true_figures(plain, each(:step, :noise))
+}

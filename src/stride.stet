@@ -12,8 +12,12 @@ pub type Stride {
 // Neighboring lags are moved together, since a long chain needs the speed of vector instructions.
 const group_size = 8
 
-// `shares[k]` has each of the group's shares of the gap at `first_gap + k`.
-type Group { first_gap: Size, shares: List<[F64; group_size]> }
+type Group { terms: List<Term> }
+
+// The group's shares of the gaps after the last term's, up to that of `last_lag`. Gaps with the
+// same shares need only one term, since they add up to the difference of two levels. In a long
+// chain, most shares are 0 or 1.
+type Term { last_lag: Size, shares: [F64; group_size] }
 
 // The output goes from `start` to `end`, and travels at most `distance` on the way, up and down.
 pub data Course { start: F64, end: F64, distance: F64 }
@@ -30,19 +34,29 @@ pub fn Course.with_move(self, move: F64) -> Course {
 // A share that's this small beside that of the gap's own lag is lost in rounding, so it's left out.
 const negligible = 1e-16
 
-fn Group.new(first_lag: Size, shares: [List<F64>]) -> Group {
-  end = min(first_lag + group_size, shares.size)
-  var first_gap = 0
-  while shares[first_gap][first_lag] < negligible * shares[first_gap][first_gap] { first_gap += 1 }
-
-  var group = Group { first_gap, shares: List.filled(end - first_gap, [0.0; group_size]) }
-  for gap in first_gap..end {
+fn Group.new(first_lag: Size, responses: [List<F64>]) -> Group {
+  end = min(first_lag + group_size, responses.size)
+  var terms = List<Term>()
+  for gap, response in responses[..end] {
+    var shares = [0.0; group_size]
     for lag in max(gap, first_lag)..end {
-      group.shares[gap - first_gap][lag - first_lag] = shares[gap][lag]
+      if response[lag] >= negligible * response[gap] { shares[lag - first_lag] = response[lag] }
     }
+
+    if terms.last() is some(term) and are_alike(term.shares, shares) { _ = terms.pop() }
+    terms.push(Term { last_lag: gap, shares })
   }
 
-  group
+  Group { terms }
+}
+
+// The shares differ only by rounding.
+fn are_alike(first: [F64; group_size], second: [F64; group_size]) -> Bool {
+  for at, share in first {
+    if not share.is_near(second[at], 1e-15 * share) { return false }
+  }
+
+  true
 }
 
 // Finds the shares by having `respond` move levels whose only gap is one of 1, at the given lag.
@@ -105,10 +119,10 @@ pub inline fn Stride.course(self, levels: [F64], input: F64) -> Course {
 pub inline fn Stride.advance(self, edit levels: [F64], input: F64) {
   for at, group in reverse @groups {
     var moves = [0.0; group_size]
-    var feed = if group.first_gap == 0 { input } else { levels[group.first_gap - 1] }
-    for k, level in levels[group.first_gap..][..group.shares.size] {
-      shares = group.shares[k]
-      for lag in 0..group_size { moves[lag] += shares[lag] * (feed - level) }
+    var feed = input
+    for term in group.terms {
+      level = levels[term.last_lag]
+      for lag in 0..group_size { moves[lag] += term.shares[lag] * (feed - level) }
       feed = level
     }
 

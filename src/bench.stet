@@ -207,8 +207,7 @@ pub simd fn Bench.run(
   var is_at_rest = false, last_astray = 0.0, wear_then = 0.0, total_unrest = 0.0
   while plant.time < deadline.time {
     measured = if is_noisy { plant.output + setup.noise * rng.normal() } else { plant.output }
-    controller.act(edit actuator, target, measured)
-    input = actuator.position - setup.position + setup.load
+    input = controller.act(edit actuator, target, measured) + setup.load
     plant.advance(input, (time, output) => meter.observe(time, output))
 
     input_error = (process.gain * input - target) * percent

@@ -78,6 +78,14 @@ test "rounding isn't reported as wear, or as an error of over 100%" {
   expect Bench { ..quiet, step: -1.2 }.nominal(:step, gains).largest_error <= 100.0
 }
 
+test "a tiny disturbance causes wear in proportion" {
+  bench = bench_for(Process(1.0, [200.0, 10.0, 2.0], 1.0), 5.0)
+  gains = Gains(17.5, 0.0747, 170.0)
+  usual = Bench { ..bench, disturbance: 1.0 }.nominal(:disturbance, gains)
+  tiny = Bench { ..bench, disturbance: 1e-9 }.nominal(:disturbance, gains)
+  expect (1e9 * tiny.actuator.travel).is_near(usual.actuator.travel, 1e-4)
+}
+
 fn bench_like(plain: model.Loop, step: F64) -> Bench {
   Bench {
     ..bench_for(Process(plain.gain, plain.lags, plain.delay), plain.period),

@@ -31,18 +31,22 @@ pub fn Controller.new(gains: Gains, period: F64, position: F64, measured: F64) -
   Controller { gains, period, smoothing, bias: position, last_measured: measured }
 }
 
-// Takes one sample, and moves the actuator.
-pub fn Controller.act(edit self, edit actuator: Actuator, target: F64, measured: F64) {
+// Takes one sample, moves the actuator, and returns its offset from where it started. That's free of
+// the position's rounding, which would keep a loop hunting forever.
+pub fn Controller.act(edit self, edit actuator: Actuator, target: F64, measured: F64) -> F64 {
   // The derivative is of the measurement, so that a change of target doesn't kick the actuator.
   @slope += @smoothing * ((measured - @last_measured) / @period - @slope)
   @last_measured = measured
 
   error = target - measured
   growth = @gains.ki * error * @period
-  wanted = @bias + (@gains.kp * error + @integral + growth - @gains.kd * @slope)
+  offset = @gains.kp * error + @integral + growth - @gains.kd * @slope
+  wanted = @bias + offset
   actuator.move_toward(wanted, @period)
 
   // To prevent windup, the integral grows only as far as the actuator followed it.
   shortfall = wanted - actuator.position
   @integral += (growth - shortfall).clamp(min(growth, 0.0), max(growth, 0.0))
+
+  if shortfall == 0.0 { offset } else { actuator.position - @bias }
 }

@@ -31,8 +31,8 @@ pub fn Controller.new(gains: Gains, period: F64, position: F64, measured: F64) -
   Controller { gains, period, smoothing, bias: position, last_measured: measured }
 }
 
-// Takes one sample, moves the actuator, and returns its offset from where it started. That's free of
-// the position's rounding, which would keep a loop hunting forever.
+// Takes one sample, moves the actuator, and returns its offset from where it started. That's free
+// of the position's rounding, which would keep a loop hunting forever.
 pub fn Controller.act(edit self, edit actuator: Actuator, target: F64, measured: F64) -> F64 {
   // The derivative is of the measurement, so that a change of target doesn't kick the actuator.
   @slope += @smoothing * ((measured - @last_measured) / @period - @slope)

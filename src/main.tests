@@ -57,8 +57,10 @@ test "a rejected candidate's figures and reason are reported" with scenarios {
   with_tool(() => {
     lines = run_command(oven).stdout.lines().map(line => cells(line).join("|"))
     at = lines.find("-|SIMC PI|0.774|0.0119|0|11.59|30.97|218|279|17.2|25") else panic("no row")
+
+    // Nothing saturates, so the three target changes tie, and rounding picks which one is named.
     expect lines[at + 1]
-      == "overshoots by 30.97% on a small step, with gain +20%, lags -20%, delay +20%"
+      == "overshoots by 30.97% on the step, with gain +20%, lags -20%, delay +20%"
     expect lines.any(line => line.starts_with("fails to settle after "))
   })
 }

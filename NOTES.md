@@ -34,8 +34,8 @@ count.
 - The noise is Gaussian, lasts five response times, and is the same for every candidate. The same
   command always gives the same report.
 - A run may reach a limit exactly. Overshoot is printed rounded up.
-- A figure that's exactly halfway between two printed ones may be rounded either way. Moves under about
-  1e-16 of the actuator's position are lost in rounding.
+- A figure that's exactly halfway between two printed ones may be rounded either way.
+- Wear is measured on the actuator's position, so a wear under about 1e-10 of that loses digits.
 - Of two equally fast candidates, the one with less wear ranks higher.
 - A rejection gives the gravest fault: not settling, then noise, then overshoot, then wear.
 - Gains are rounded to three significant digits before they're tested. They're negative for a process

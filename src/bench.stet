@@ -60,6 +60,10 @@ const at_rest_error = 0.01
 // of the whole move that was needed.
 const final_share = 1e-8
 
+// That takes a response time and this many more periods, since a few samples can miss a faint
+// swing.
+const final_periods = 20.0
+
 // Peaks and the band's edge are found to within this many percentage points.
 const resolution = 1e-4
 
@@ -203,6 +207,7 @@ pub simd fn Bench.run(
   is_noisy = scenario is :noise
   duration = if is_noisy { @noise_duration() } else { deadline_scales * @time_scale() }
   rest_time = process.response_time() + @period
+  final_time = rest_time + final_periods * @period
   var deadline = Deadline { time: duration }
   var is_at_rest = false, last_astray = 0.0, wear_then = 0.0, total_unrest = 0.0
   while plant.time < deadline.time {
@@ -222,7 +227,7 @@ pub simd fn Bench.run(
     }
 
     if is_at_rest {
-      if cutoff.is_rough or plant.time - last_astray >= rest_time { break }
+      if cutoff.is_rough or plant.time - last_astray >= final_time { break }
       if plant.time >= deadline.time { deadline.extend(duration, wear) }
     }
 

@@ -270,6 +270,20 @@ test "a fast swing that's slow to fade matches the model" {
   bench_like(plain, 2.0).expect_true_figures(plain, :step)
 }
 
+test "a faint swing from sample to sample matches the model" {
+  plain = model.Loop {
+    gain: 2.0,
+    lags: [],
+    delay: each(0.0, 1e-4),
+    period: 0.01,
+    kp: 0.146,
+    ki: 29.2,
+    kd: 0.000183,
+  }
+
+  bench_like(plain, 2.0).expect_true_figures(plain, :small_step)
+}
+
 test "a peak between two slow samples is found" {
   expect_as_modeled(
     model.Loop { gain: 1.0, lags: [3.0, 2.0], delay: 0.7, period: 5.0, kp: 0.6, ki: 0.2, kd: 0.0 },

@@ -72,7 +72,7 @@ fn Loop.longest_tick(self, levels: [F64], input: F64) -> F64 {
   for i, lag in @lags {
     slope = (feed - levels[i]) / lag
     bend = (feed_slope - slope) / lag
-    (tick, feed, feed_slope) = (min(tick, lag / 20.0), levels[i], slope)
+    (tick, feed, feed_slope) = (min(tick, lag / 50.0), levels[i], slope)
   }
 
   min(tick, (allowance / bend.abs()).sqrt())

@@ -52,11 +52,13 @@ fn cutoff_to_beat(score: Score, goals: Goals) -> Cutoff {
 // Keeps the gains and returns true if they're better. Most aren't, so it stops at the first trial
 // that shows that. This trial moves to the front, since it's likely to stop the next gains too.
 fn Search.offer(edit self, gains: Gains, bench: Bench, goals: Goals) -> Bool {
+  // With no lag the output jumps, so settling time is a staircase, whose treads have to be crossed.
+  may_tie = bench.process.lags.is_empty() and @score.verdict is :acceptable and gains != @best
   cutoff = Cutoff { ..cutoff_to_beat(@score, goals), is_rough: @is_rough }
   var worst = Score { verdict: :acceptable, amount: 0.0 }
   for at in 0..@trials.size {
     score = goals.score(@trials[at].run(bench, gains, cutoff))
-    if not score.is_better_than(@score) {
+    if not (score.is_better_than(@score) or (may_tie and score == @score)) {
       @trials.insert(0, @trials.remove(at))
       return false
     }

@@ -68,6 +68,19 @@ test "the search keeps to a limit that's finer than a rough run shows" {
   }
 }
 
+test "on a pure delay, the search moves to other gains that are just as fast" {
+  bench = bench_for(Process(1.0, [], 0.5), 1.0)
+  var search = Search {
+    trials: all_trials(bench, 0.0),
+    is_rough: true,
+    best: Gains(0.0, 1.0, 0.0),
+    score: Score { verdict: :acceptable, amount: 1.5 },
+  }
+
+  expect search.offer(Gains(0.0, 0.99, 0.0), bench, limits) and search.score.amount == 1.5
+  expect not search.offer(Gains(0.0, 0.99, 0.0), bench, limits)
+}
+
 test "cutting a run off doesn't change whether it beats a score" (p: u8, i: u8, amount: u8) {
   gains = Gains(F64(p) / 100.0, (1.0 + F64(i)) / 5000.0, 0.0)
   goals = Goals { ..limits, max_wear: 12.0 }

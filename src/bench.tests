@@ -320,3 +320,18 @@ test "a long chain of long and short lags matches the model" {
 
   bench_like(plain, 10.0).expect_true_figures(plain, each(:step, :noise))
 }
+
+test "a loop that keeps meeting its slew limit matches the model" {
+  plain = model.Loop {
+    gain: 2.0,
+    lags: [30.0, 1.0],
+    delay: 0.0,
+    period: 0.7738467760390263,
+    kp: 22.4,
+    ki: 11.0,
+    kd: 11.4,
+    slew: 0.625,
+  }
+
+  bench_like(plain, 2.0).expect_true_figures(plain, :step)
+}

@@ -68,11 +68,13 @@ fn Loop.hold(self, edit state: State, input: F64, seconds: F64) {
 
 // A tick is short beside every lag, and so short that the output hardly bends in it.
 fn Loop.longest_tick(self, levels: [F64], input: F64) -> F64 {
+  // A loop that keeps meeting its slew limit can magnify an error many thousands of times.
+  ticks_per_lag = if @slew < 1e9 { 250.0 } else { 50.0 }
   var tick = @period, feed = input, feed_slope = 0.0, bend = 0.0
   for i, lag in @lags {
     slope = (feed - levels[i]) / lag
     bend = (feed_slope - slope) / lag
-    (tick, feed, feed_slope) = (min(tick, lag / 50.0), levels[i], slope)
+    (tick, feed, feed_slope) = (min(tick, lag / ticks_per_lag), levels[i], slope)
   }
 
   min(tick, (allowance / bend.abs()).sqrt())

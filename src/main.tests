@@ -58,10 +58,23 @@ test "a rejected candidate's figures and reason are reported" with scenarios {
     lines = run_command(oven).stdout.lines().map(line => cells(line).join("|"))
     at = lines.find("-|SIMC PI|0.774|0.0119|0|11.59|30.97|218|279|17.2|25") else panic("no row")
 
-    // Nothing saturates, so the three target changes tie, and rounding picks which one is named.
-    expect lines[at + 1]
-      == "overshoots by 30.97% on the step, with gain +20%, lags -20%, delay +20%"
+    // Nothing saturates, so the three target changes tie, and the reason is true of each.
+    expect ["the step", "a small step", "the step back"].any(tied => {
+      lines[at + 1] == "overshoots by 30.97% on {tied}, with gain +20%, lags -20%, delay +20%"
+    })
+
     expect lines.any(line => line.starts_with("fails to settle after "))
+  })
+}
+
+test "a reason names the one run that's clearly the worst" with scenarios {
+  with_tool(() => {
+    // Both full steps saturate this actuator, which hides most of their overshoot.
+    lines =
+      run_command("{oven} --min 48 --rest 50 --max 57").stdout.lines().map(line => cells(line))
+    at = lines.find_where(line => line.get(1) == "SIMC PI") else panic("no row")
+    expect lines[at + 1]
+      == ["overshoots by 30.97% on a small step, with gain +20%, lags -20%, delay +20%"]
   })
 }
 

@@ -33,6 +33,8 @@ pub type Plant {
 }
 
 pub fn SampledProcess.new(process: Process, period: F64) -> SampledProcess {
+  claim identical(result.process, process) and identical(result.period, period)
+
   // Without this, 0.3 / 0.1 would come to just under three periods.
   ratio = process.delay / period
   periods = if ratio.is_near(ratio.round(), 1e-9) { ratio.round() } else { ratio }

@@ -5,6 +5,9 @@
 pub type Process { pub readonly gain: F64, pub readonly lags: List<F64>, pub readonly delay: F64 }
 
 pub fn Process.new(gain: F64, lags: [F64], delay: F64) -> Process {
+  claim identical(result.gain, gain) and identical(result.delay, delay)
+  claim is_permutation(result.lags, lags)
+
   Process { gain, lags: lags.sorted_by(lag => -lag), delay }
 }
 

@@ -16,11 +16,19 @@ pub type Trial {
 }
 
 pub fn Trial.new(bench: Bench, misestimate: Misestimate, scenario: Scenario) -> Trial {
+  claim identical(result.misestimate, misestimate) and result.scenario == scenario
+
   sampled = Frozen.of(SampledProcess(misestimate.apply(bench.process), bench.period))
   Trial { misestimate, scenario, sampled }
 }
 
+spec fn off_by(percent: F64, value: F64) -> F64 { value * (1.0 + percent / 100.0) }
+
 pub fn Misestimate.apply(self, process: Process) -> Process {
+  claim identical(result.gain, off_by(@gain, process.gain))
+  claim is_permutation(result.lags, process.lags.map(lag => off_by(@lags, lag)))
+  claim identical(result.delay, off_by(@delay, process.delay))
+
   Process(
     process.gain * (1.0 + @gain / 100.0),
     process.lags.map(lag => lag * (1.0 + @lags / 100.0)),
@@ -28,10 +36,32 @@ pub fn Misestimate.apply(self, process: Process) -> Process {
   )
 }
 
+// A part that the process doesn't have can't be misestimated.
+spec fn is_extreme(error: F64, percent: F64, has_part: Bool) -> Bool {
+  if has_part { error == percent or error == -percent } else { error == 0.0 }
+}
+
+spec fn is_corner(misestimate: Misestimate, process: Process, percent: F64) -> Bool {
+  is_extreme(misestimate.gain, percent, true)
+    and is_extreme(misestimate.lags, percent, process.lags.size > 0)
+    and is_extreme(misestimate.delay, percent, process.delay != 0.0)
+}
+
 // The described process, and then every combination of too low and too high for the parts that it
 // has.
 pub fn misestimates(process: Process, percent: F64) -> List<Misestimate> {
   claim result.first() == Misestimate {}
+
+  // No mix of too low and too high is left out, and nothing else is added.
+  claim every corner: Misestimate {
+    if is_corner(corner, process, percent) {
+      any listed in result { listed == corner }
+    }
+  }
+
+  claim if percent >= 0.0 {
+    every at in 1..result.size { is_corner(result[at], process, percent) }
+  }
 
   var found: List<Misestimate> = [Misestimate {}]
   if percent == 0.0 { return found }
@@ -56,6 +86,11 @@ pub fn all_trials(bench: Bench, percent: F64) -> List<Trial> {
     }
   }
 
+  // Each trial is the one that its misestimate and scenario name.
+  claim every trial in result {
+    identical(trial, Trial(bench, trial.misestimate, trial.scenario))
+  }
+
   misestimates(bench.process, percent).flat_map(misestimate => {
     first = Trial(bench, misestimate, :step)
     Scenario.all.map(scenario => Trial { ..first, scenario })
@@ -66,6 +101,24 @@ pub fn Trial.is_as_described(self) -> Bool { @misestimate == Misestimate {} }
 
 pub fn Trial.run(self, bench: Bench, gains: Gains, cutoff: Cutoff = Cutoff {}) -> Outcome {
   bench.run(@sampled.value, @scenario, gains, cutoff)
+}
+
+// A trial runs the given gains in its own scenario, on the process that its misestimate names, and
+// by default to the very end.
+pub proof fn runs_as_named(
+  bench: Bench,
+  misestimate: Misestimate,
+  scenario: Scenario,
+  gains: Gains,
+) {
+  require bench.period > 0.0
+  claim if Trial(bench, misestimate, scenario) returns trial
+      and SampledProcess(misestimate.apply(bench.process), bench.period) returns sampled {
+    whole = Cutoff { overshoot: F64.infinity(), settling: F64.infinity(), is_rough: false }
+    if trial.run(bench, gains) returns outcome {
+      identical(outcome, bench.run(sampled, scenario, gains, whole))
+    }
+  }
 }
 
 pub fn Trial.needed_position(self, bench: Bench) -> F64 {

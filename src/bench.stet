@@ -1,6 +1,6 @@
 // Runs a controller against a process, and measures what happens.
 import random
-import ./actuator { Actuator, Limits }
+import ./actuator { Actuator, Limits, keeps_to }
 import ./controller { Controller, Gains }
 import ./plant { Look, Plant, SampledProcess }
 import ./process { Process }
@@ -180,6 +180,10 @@ pub simd fn Bench.run(
 
   // The actuator stayed within the bench's limits from the start of the run to its end.
   claim @limits.low <= result.actuator.lowest and result.actuator.highest <= @limits.high
+  claim keeps_to(result.actuator.path, @limits, @period)
+
+  // It made one move for each period that the process went through.
+  claim result.actuator.path.size == 1 + Plant.advance.calls.size
 
   process = sampled.process
   setup = @setup(process, scenario)
@@ -187,7 +191,7 @@ pub simd fn Bench.run(
 
   // The plant is measured from where it starts, so that rounding can't disturb a steady loop.
   target = setup.target - setup.output
-  var actuator = Actuator(@limits, setup.position)
+  var actuator = Actuator(@limits, @period, setup.position)
   var plant = Plant(sampled)
   var controller = Controller(gains, @period, setup.position, plant.output)
   var meter = Meter {
@@ -211,6 +215,9 @@ pub simd fn Bench.run(
   var deadline = Deadline { time: duration }
   var is_at_rest = false, last_astray = 0.0, wear_then = 0.0, total_unrest = 0.0
   while plant.time < deadline.time {
+    invariant identical(actuator.limits, @limits) and identical(actuator.period, @period)
+    invariant actuator.path.size == 1 + Plant.advance.calls.size
+
     measured = if is_noisy { plant.output + setup.noise * rng.normal() } else { plant.output }
     input = controller.act(edit actuator, target, measured) + setup.load
     plant.advance(input, (time, output) => meter.observe(time, output))
@@ -236,7 +243,7 @@ pub simd fn Bench.run(
   }
 
   // However slowly the integral creeps, it takes the actuator the rest of the way.
-  if is_at_rest { actuator.move_toward(needed, F64.infinity()) }
+  if is_at_rest { actuator.count_creep(needed) }
 
   // A noisy loop is never at rest. It starts settled, and has to stay in the band.
   is_settled = if is_noisy { meter.entered_band == 0.0 } else { is_at_rest }

@@ -42,7 +42,7 @@ pub fn Controller.act(edit self, edit actuator: Actuator, target: F64, measured:
   growth = @gains.ki * error * @period
   offset = @gains.kp * error + @integral + growth - @gains.kd * @slope
   wanted = @bias + offset
-  actuator.move_toward(wanted, @period)
+  actuator.move_toward(wanted)
 
   // To prevent windup, the integral grows only as far as the actuator followed it.
   shortfall = wanted - actuator.position

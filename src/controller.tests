@@ -2,7 +2,7 @@ import ./actuator { Limits }
 
 // Returns the actuator's position after each (target, measurement), with a sample each half second.
 fn positions(gains: Gains, samples: [(F64, F64)]) -> List<F64> {
-  var valve = Actuator(Limits { low: 0.0, high: 20.0, slew: F64.infinity() }, 10.0)
+  var valve = Actuator(Limits { low: 0.0, high: 20.0, slew: F64.infinity() }, 0.5, 10.0)
   var controller = Controller(gains, 0.5, valve.position, 0.0)
   samples.map(((target, measured)) => {
     _ = controller.act(edit valve, target, measured)

@@ -1,5 +1,6 @@
 // Puts candidates through every trial, and decides which are ranked and which are rejected.
 import parallel
+import ./actuator { keeps_to }
 import ./bench { Bench, Outcome }
 import ./controller { Gains }
 import ./goals { Goals, Score, is_true_of, meets }
@@ -22,6 +23,15 @@ pub spec fn was_tested(entry: Entry, bench: Bench, trials: [Trial]) -> Bool {
   entry.runs.size == trials.size and every at, run in entry.runs {
     identical(run.trial, trials[at])
       and identical(run.outcome, trials[at].run(bench, entry.candidate.gains))
+  }
+}
+
+// The actuator keeps to its limits and its slew rate all through each of the entry's runs.
+pub spec fn spares_actuator(entry: Entry, bench: Bench) -> Bool {
+  every run in entry.runs {
+    keeps_to(run.outcome.actuator.path, bench.limits, bench.period)
+      and bench.limits.low <= run.outcome.actuator.lowest
+      and run.outcome.actuator.highest <= bench.limits.high
   }
 }
 
@@ -61,6 +71,7 @@ fn judge(candidate: Candidate, take runs: List<Run>, goals: Goals) -> Entry {
 fn assess(candidate: Candidate, bench: Bench, trials: [Trial], goals: Goals) -> Entry {
   claim identical(result.candidate, candidate)
   claim was_tested(result, bench, trials) and is_fair(result, goals)
+  claim spares_actuator(result, bench)
 
   judge(
     candidate,
@@ -121,6 +132,7 @@ pub fn rank(candidates: [Candidate], bench: Bench, trials: [Trial], goals: Goals
     was_tested(entry, bench, trials) and is_fair(entry, goals)
   }
 
+  claim every entry in result.ranked + result.rejected { spares_actuator(entry, bench) }
   claim every entry in result.ranked { entry.score.verdict is :acceptable }
   claim every entry in result.rejected { entry.score.verdict is not :acceptable }
 

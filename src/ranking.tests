@@ -10,8 +10,8 @@ fn candidate_with(rule: Rule, kp: F64, ki: F64) -> Candidate {
 }
 
 fn run_with(overshoot: F64, settling: F64?, travel: F64) -> Run {
-  var actuator = Actuator(oven().limits, 0.0)
-  actuator.move_toward(travel, 1.0)
+  var actuator = Actuator(oven().limits, 1.0, 0.0)
+  actuator.move_toward(travel)
   Run {
     trial: Trial(oven(), Misestimate {}, :step),
     outcome: Outcome { overshoot, settling, largest_error: 100.0, unrest: 1.0, actuator },

@@ -2,7 +2,9 @@
 import parallel
 import ./bench { Bench, Scenario }
 import ./goals { Goals }
-import ./ranking { Candidate, Origin, Ranking, is_fair, rank, times_listed, was_tested }
+import ./ranking {
+  Candidate, Origin, Ranking, is_fair, rank, spares_actuator, times_listed, was_tested,
+}
 import ./search
 import ./textbook { Rule }
 import ./trials { Trial, all_trials, misestimates }
@@ -49,6 +51,9 @@ pub fn tune(bench: Bench, uncertainty: F64, goals: Goals) -> Ranking {
   claim every entry in result.ranked + result.rejected {
     was_tested(entry, bench, all_trials(bench, uncertainty)) and is_fair(entry, goals)
   }
+
+  // In every run of every candidate, the actuator keeps to its limits and its slew rate.
+  claim every entry in result.ranked + result.rejected { spares_actuator(entry, bench) }
 
   // Each rule's textbook and refined candidates appear exactly once.
   claim every origin: Origin {

@@ -35,10 +35,16 @@ pub spec fn keeps_to(path: [F64], limits: Limits, period: F64) -> Bool {
     and every position in path { limits.low <= position <= limits.high }
 }
 
+// The actuator is `offset` away from where it started, give or take one rounding.
+pub spec fn is_offset_by(actuator: Actuator, offset: F64) -> Bool {
+  start = actuator.path[0]
+  start + offset == actuator.position or identical(offset, actuator.position - start)
+}
+
 pub fn Actuator.new(limits: Limits, period: F64, position: F64) -> Actuator {
   require limits.low <= position <= limits.high
   claim result.position == position and identical(result.limits, limits)
-  claim identical(result.period, period)
+  claim identical(result.period, period) and identical(result.path, [position])
 
   Actuator {
     limits,

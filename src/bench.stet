@@ -1,6 +1,6 @@
 // Runs a controller against a process, and measures what happens.
 import random
-import ./actuator { Actuator, Limits, keeps_to }
+import ./actuator { Actuator, Limits, is_offset_by, keeps_to }
 import ./controller { Controller, Gains }
 import ./plant { Look, Plant, SampledProcess }
 import ./process { Process }
@@ -185,6 +185,22 @@ pub simd fn Bench.run(
   // It made one move for each period that the process went through.
   claim result.actuator.path.size == 1 + Plant.advance.calls.size
 
+  // The given process is driven by where the actuator has just got to, and by nothing else but the
+  // disturbance.
+  claim before Plant.advance(driven, drive) {
+    load = if scenario is :disturbance { @disturbance } else { 0.0 }
+    identical(driven.sampled, sampled)
+      and last Controller.act(_, moved) returned offset
+      and is_offset_by(moved, offset)
+      and keeps_to(moved.path, @limits, @period)
+      and identical(drive, offset + load)
+  }
+
+  // Every move is made by a controller that has the given gains.
+  claim before Controller.act(acting) {
+    identical(acting.gains, gains) and identical(acting.period, @period)
+  }
+
   process = sampled.process
   setup = @setup(process, scenario)
   percent = 100.0 / setup.size
@@ -217,6 +233,9 @@ pub simd fn Bench.run(
   while plant.time < deadline.time {
     invariant identical(actuator.limits, @limits) and identical(actuator.period, @period)
     invariant actuator.path.size == 1 + Plant.advance.calls.size
+    invariant identical(controller.bias, actuator.path[0])
+    invariant identical(controller.gains, gains) and identical(controller.period, @period)
+    invariant identical(plant.sampled, sampled)
 
     measured = if is_noisy { plant.output + setup.noise * rng.normal() } else { plant.output }
     input = controller.act(edit actuator, target, measured) + setup.load

@@ -1,5 +1,5 @@
 // A sampled PID controller.
-import ./actuator { Actuator }
+import ./actuator { Actuator, is_offset_by }
 import ./numbers
 
 // The gains in parallel form, which multiply the error, its integral and its derivative. They're
@@ -16,10 +16,10 @@ pub fn Gains.filter_time(self) -> F64 {
 }
 
 pub type Controller {
-  gains: Gains,
-  period: F64,
-  smoothing: F64,  // The weight of a new sample in the derivative's filter.
-  bias: F64,       // The actuator's position when the controller took over.
+  pub readonly gains: Gains,
+  pub readonly period: F64,
+  smoothing: F64,          // The weight of a new sample in the derivative's filter.
+  pub readonly bias: F64,  // The actuator's position when the controller took over.
   last_measured: F64,
   integral: F64 = 0.0,
   slope: F64 = 0.0,
@@ -34,6 +34,10 @@ pub fn Controller.new(gains: Gains, period: F64, position: F64, measured: F64) -
 // Takes one sample, moves the actuator, and returns its offset from where it started. That's free
 // of the position's rounding, which would keep a loop hunting forever.
 pub fn Controller.act(edit self, edit actuator: Actuator, target: F64, measured: F64) -> F64 {
+  proved require identical(@bias, actuator.path[0])
+  claim is_offset_by(actuator, result)
+  claim identical(actuator.path, old actuator.path + [actuator.position])
+
   // The derivative is of the measurement, so that a change of target doesn't kick the actuator.
   @slope += @smoothing * ((measured - @last_measured) / @period - @slope)
   @last_measured = measured
@@ -48,5 +52,5 @@ pub fn Controller.act(edit self, edit actuator: Actuator, target: F64, measured:
   shortfall = wanted - actuator.position
   @integral += (growth - shortfall).clamp(min(growth, 0.0), max(growth, 0.0))
 
-  if shortfall == 0.0 { offset } else { actuator.position - @bias }
+  if actuator.position == wanted { offset } else { actuator.position - @bias }
 }

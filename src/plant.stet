@@ -24,7 +24,7 @@ pub type SampledProcess {
 pub type Look = enough | closer
 
 pub type Plant {
-  sampled: read SampledProcess,
+  pub readonly sampled: read SampledProcess,
   in_transit: Deque<F64>,
   levels: List<F64>,  // Each lag's output.
   periods: Size = 0,

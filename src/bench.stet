@@ -37,7 +37,12 @@ pub data Outcome {
   // The mean error of the actuator's effect, which tells a bad failure from a near one.
   unrest: F64,
   actuator: Actuator,
+  seen: ProofOnly<List<Reading>> = proof_only([]),
+  end_time: ProofOnly<F64> = proof_only(0.0),
 }
+
+// An output that a run looked at, measured from where it was when the run began.
+pub data Reading { time: F64, output: F64 }
 
 // Ways to end a run early. One that passes `overshoot` or `settling` is abandoned, and doesn't
 // settle. A rough one ends as soon as it has settled, and doesn't look for its largest error
@@ -122,6 +127,12 @@ pub fn Bench.needed_position(self, process: Process, scenario: Scenario) -> F64 
   @rest + setup.target / process.gain - setup.load
 }
 
+// How far a reading is beyond the run's target, as a percentage of the change.
+pub spec fn Bench.error_of(self, reading: Reading, process: Process, scenario: Scenario) -> F64 {
+  setup = @setup(process, scenario)
+  (reading.output - (setup.target - setup.output)) * (100.0 / setup.size)
+}
+
 // Watches the error, which is a percentage that's positive beyond the target.
 type Meter {
   band: F64,
@@ -132,10 +143,21 @@ type Meter {
   largest: F64,
   entered_band: F64 = 0.0,
   last_unrest: F64 = 0.0,
+  seen: ProofOnly<List<Reading>> = proof_only([]),
 }
+  claim @peak >= 0.0 and @entered_band >= 0.0 and @last_unrest >= 0.0
+  claim every reading in @seen {
+    error = (reading.output - @target) * @percent
+    not (error > @peak)
+      and (if reading.time > @entered_band { error.abs() <= @band })
+      and (if reading.time > @last_unrest { error.abs() <= at_rest_error })
+  }
 
 // Notes where a stride ends, and asks for a closer look if a figure could depend on the way there.
 inline fn Meter.observe(edit self, end_time: F64, output: Course) -> Look {
+  claim identical(@seen, old @seen + [Reading { time: end_time, output: output.end }])
+
+  @seen = proof_only(@seen + [Reading { time: end_time, output: output.end }])
   error = Course {
     start: (output.start - @target) * @percent,
     end: (output.end - @target) * @percent,
@@ -143,8 +165,8 @@ inline fn Meter.observe(edit self, end_time: F64, output: Course) -> Look {
   }
 
   ends_in_band = error.end.abs() <= @band
-  if not ends_in_band { @entered_band = end_time }
-  if not (error.end.abs() <= at_rest_error) { @last_unrest = end_time }
+  if not ends_in_band and end_time > @entered_band { @entered_band = end_time }
+  if not (error.end.abs() <= at_rest_error) and end_time > @last_unrest { @last_unrest = end_time }
   if error.end > @peak { @peak = error.end }
   if error.end.abs() > @largest { @largest = error.end.abs() }
 
@@ -153,6 +175,16 @@ inline fn Meter.observe(edit self, end_time: F64, output: Course) -> Look {
   may_hide_peak = error.ceiling() > @peak + slack or error.extent() > @largest + slack
   may_enter_band = ends_in_band and error.extent() > @band and error.distance > slack
   if (@seeks_peaks and may_hide_peak) or may_enter_band { :closer } else { :enough }
+}
+
+// Rounding can't make an earlier moment seem more recent than a later one.
+proof fn is_longer_ago(now: F64, earlier: F64, later: F64) {
+  claim if earlier <= later { not (now - earlier < now - later) }
+}
+
+proof fn dust_keeps_order(error: F64, peak: F64) {
+  require peak >= 0.0, not (error > peak)
+  claim not (error - 1e-5 > without_dust(peak))
 }
 
 // `wear` is the run's wear at the last deadline, and `growth` is what that added to the one before.
@@ -177,6 +209,34 @@ pub simd fn Bench.run(
   cutoff: Cutoff = Cutoff {},
 ) -> Outcome {
   require sampled.period == @period
+
+  // No output that it saw went further past the target than the overshoot, but for dust.
+  claim if scenario.is_target_change {
+    every reading in result.seen {
+      not (@error_of(reading, sampled.process, scenario) - 1e-5 > result.overshoot)
+    }
+  }
+
+  // Every output that it saw after the settling time was in the band.
+  claim if result.settling is some(settled) {
+    every reading in result.seen {
+      if reading.time > settled { @error_of(reading, sampled.process, scenario).abs() <= @band }
+    }
+  }
+
+  // To settle, a noisy run can never leave the band. Any other has to end at rest for a response
+  // time.
+  claim if result.settling is some(settled) and scenario is :noise { settled == 0.0 }
+  claim if result.settling is not none and scenario is not :noise {
+    every reading in result.seen {
+      if result.end_time - reading.time < sampled.process.response_time() + @period {
+        @error_of(reading, sampled.process, scenario).abs() <= 0.01
+      }
+    }
+  }
+
+  // It saw an output for each period, at least.
+  claim result.seen.size >= result.actuator.path.size - 1
 
   // The actuator stayed within the bench's limits from the start of the run to its end.
   claim @limits.low <= result.actuator.lowest and result.actuator.highest <= @limits.high
@@ -236,6 +296,9 @@ pub simd fn Bench.run(
     invariant identical(controller.bias, actuator.path[0])
     invariant identical(controller.gains, gains) and identical(controller.period, @period)
     invariant identical(plant.sampled, sampled)
+    invariant identical((meter.band, meter.target, meter.percent), (@band, target, percent))
+    invariant if is_at_rest { plant.time - meter.last_unrest >= rest_time }
+    invariant meter.seen.size >= actuator.path.size - 1
 
     measured = if is_noisy { plant.output + setup.noise * rng.normal() } else { plant.output }
     input = controller.act(edit actuator, target, measured) + setup.load
@@ -243,7 +306,10 @@ pub simd fn Bench.run(
 
     input_error = (process.gain * input - target) * percent
     total_unrest += input_error.abs() * @period
-    if not (input_error.abs() <= at_rest_error) { meter.last_unrest = plant.time }
+    if not (input_error.abs() <= at_rest_error) and plant.time > meter.last_unrest {
+      meter.last_unrest = plant.time
+    }
+
     is_at_rest = not is_noisy and plant.time - meter.last_unrest >= rest_time
 
     to_go = (needed - actuator.position).abs()
@@ -264,6 +330,18 @@ pub simd fn Bench.run(
   // However slowly the integral creeps, it takes the actuator the rest of the way.
   if is_at_rest { actuator.count_creep(needed) }
 
+  prove every reading in meter.seen {
+    not ((reading.output - target) * percent - 1e-5 > without_dust(meter.peak))
+  } by {
+    dust_keeps_order((reading.output - target) * percent, meter.peak)
+  }
+
+  prove every reading in meter.seen {
+    if is_at_rest and plant.time - reading.time < rest_time { reading.time > meter.last_unrest }
+  } by {
+    is_longer_ago(plant.time, reading.time, meter.last_unrest)
+  }
+
   // A noisy loop is never at rest. It starts settled, and has to stay in the band.
   is_settled = if is_noisy { meter.entered_band == 0.0 } else { is_at_rest }
   Outcome {
@@ -273,5 +351,7 @@ pub simd fn Bench.run(
     largest_error: without_dust(meter.largest),
     unrest: total_unrest / plant.time,
     actuator,
+    seen: meter.seen,
+    end_time: proof_only(plant.time),
   }
 }

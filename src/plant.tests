@@ -47,3 +47,28 @@ test "a steady state stays steady" {
 
   expect plant.time.is_near(50.0, 1e-9)
 }
+
+// A run's figures are proved to cover what its observer is shown, so nothing may be kept from that.
+test "the observer is shown all of each period, however closely it looks" (looks: List<Look>) {
+  lags: List<F64> = each([], [3.0], [3.0, 1.0, 0.2])
+  sampled = SampledProcess(Process(2.0, lags, each(0.0, 0.5, 0.7)), 0.5)
+  var plant = Plant(sampled), left = looks
+  for input in [1.0, -2.0, 0.0, 3.0, 3.0] {
+    var time = plant.time, output = plant.output, closer_looks = 0
+    plant.advance(input, (end_time, course) => {
+      // The shortest stride can't be halved. It's some fifty looks down, or it's flat, with no
+      // lags.
+      if course.distance > 0.0 and closer_looks < 30 and left.pop() == :closer {
+        closer_looks += 1
+        return :closer
+      }
+
+      expect end_time >= time
+      expect lags.is_empty() or course.start.is_near(output, 1e-12)
+      (time, output) = (end_time, course.end)
+      :enough
+    })
+
+    expect time.is_near(plant.time, 1e-12) and output == plant.output
+  }
+}

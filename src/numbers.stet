@@ -30,3 +30,23 @@ pub fn text(number: F64) -> Text { printf.format_double(number + 0.0, 'g', 6) }
 
 expect [0.1 * 3.0, -0.0, 45700.0, 1.23e-7].map(number => text(number))
   == ["0.3", "0", "45700", "1.23e-07"]
+
+// Prints a rounded number for someone to type in.
+pub fn exact_text(number: F64) -> Text {
+  claim result.to_float() == number
+
+  printed = text(number)
+  if printed.to_float() != number { panic("a rounded number is printed exactly") }
+  printed
+}
+
+test "every rounded number from 1e-60 to 1e60 is printed exactly" {
+  sign = each("", "-")
+  for exponent in -62..=58 {
+    for digits in 100..1000 {
+      number = "{sign}{digits}e{exponent}".to_float() else panic("it's a number")
+      expect rounded(number * 1.0001) == number
+      expect exact_text(number).to_float() == number
+    }
+  }
+}

@@ -2,7 +2,7 @@
 import unicode
 import ./bench { Bench }
 import ./goals { Goals }
-import ./numbers { rounded, text }
+import ./numbers { exact_text, rounded, text }
 import ./ranking { Entry, Origin, Ranking, Run }
 import ./trials { Misestimate, misestimates }
 
@@ -72,7 +72,7 @@ fn Report.recommendation(self, entry: Entry) -> Text {
 
   """
     Recommended: {name(entry.candidate.origin)}
-      Kp {text(gains.kp)}, Ki {text(gains.ki)}, Kd {text(gains.kd)}
+      Kp {exact_text(gains.kp)}, Ki {exact_text(gains.ki)}, Kd {exact_text(gains.kd)}
       Sampled every {text(@bench.period)} s{filter}.
       At worst it overshoots by {percentage(worst.overshoot)}% and settles in {figure(worst.settling)} s.
       The actuator stays between {text(lowest)} and {text(highest)}.
@@ -122,9 +122,9 @@ fn row(place: Str, entry: Entry) -> List<Text> {
   [
     place,
     name(entry.candidate.origin),
-    text(gains.kp),
-    text(gains.ki),
-    text(gains.kd),
+    exact_text(gains.kp),
+    exact_text(gains.ki),
+    exact_text(gains.kd),
     percentage(described.overshoot),
     percentage(worst.overshoot),
     figure(described.settling),

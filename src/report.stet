@@ -3,7 +3,7 @@ import unicode
 import ./bench { Bench }
 import ./goals { Goals }
 import ./numbers { exact_text, rounded, text }
-import ./ranking { Entry, Origin, Ranking, Run }
+import ./ranking { Candidate, Entry, Origin, Ranking, Run }
 import ./trials { Misestimate, misestimates }
 
 pub data Report { bench: Bench, uncertainty: F64, goals: Goals, ranking: Ranking }
@@ -31,6 +31,13 @@ fn process_name(misestimate: Misestimate) -> Text {
 data Figures { overshoot: F64 = 0.0, settling: F64 = 0.0, wear: F64 = 0.0 }
 
 fn worst_figures(runs: [Run]) -> Figures {
+  // No run is worse than these figures say.
+  claim every run in runs {
+    not (run.outcome.overshoot > result.overshoot)
+      and not ((run.outcome.settling else F64.infinity()) > result.settling)
+      and not (run.outcome.actuator.travel > result.wear)
+  }
+
   var worst = Figures {}
   for run in runs {
     worst.overshoot = max(worst.overshoot, run.outcome.overshoot)
@@ -59,7 +66,22 @@ fn Report.setup(self) -> Text {
     """
 }
 
+fn headline(candidate: Candidate) -> Text {
+  claim result.starts_with("Recommended: {name(candidate.origin)}\n")
+  claim result.ends_with(
+    "Kp {exact_text(candidate.gains.kp)}, Ki {exact_text(candidate.gains.ki)}, Kd {exact_text(candidate.gains.kd)}"
+  )
+
+  gains = candidate.gains
+  """
+    Recommended: {name(candidate.origin)}
+      Kp {exact_text(gains.kp)}, Ki {exact_text(gains.ki)}, Kd {exact_text(gains.kd)}
+    """
+}
+
 fn Report.recommendation(self, entry: Entry) -> Text {
+  claim result.starts_with(headline(entry.candidate))
+
   gains = entry.candidate.gains
   worst = worst_figures(entry.runs)
   lowest = entry.runs.map(run => run.outcome.actuator.lowest).min() else panic("it has runs")
@@ -71,8 +93,7 @@ fn Report.recommendation(self, entry: Entry) -> Text {
   }
 
   """
-    Recommended: {name(entry.candidate.origin)}
-      Kp {exact_text(gains.kp)}, Ki {exact_text(gains.ki)}, Kd {exact_text(gains.kd)}
+    {headline(entry.candidate)}
       Sampled every {text(@bench.period)} s{filter}.
       At worst it overshoots by {percentage(worst.overshoot)}% and settles in {figure(worst.settling)} s.
       The actuator stays between {text(lowest)} and {text(highest)}.
@@ -95,6 +116,13 @@ fn Report.out_of_reach(self) -> Text? {
 }
 
 fn Report.verdict(self) -> Text {
+  // It recommends the first of the ranked candidates, or else nothing.
+  claim if @ranking.ranked.is_empty() {
+    result.starts_with("Nothing is recommended")
+  } else {
+    result.starts_with(headline(@ranking.ranked[0].candidate))
+  }
+
   if @ranking.recommended() is some(entry) { return @recommendation(entry) }
 
   cause = if @out_of_reach() is some(sentence) { "  {sentence}\n" } else { "" }
@@ -102,6 +130,11 @@ fn Report.verdict(self) -> Text {
 }
 
 fn reason(entry: Entry) -> Text {
+  // It names the run that the verdict is true of.
+  claim result.ends_with(
+    " {entry.worst.trial.scenario.title}, with {process_name(entry.worst.trial.misestimate)}"
+  )
+
   outcome = entry.worst.outcome
   scenario = entry.worst.trial.scenario
   fault = match entry.score.verdict {
@@ -116,6 +149,19 @@ fn reason(entry: Entry) -> Text {
 }
 
 fn row(place: Str, entry: Entry) -> List<Text> {
+  claim result.size == headings.size
+  claim result[0] == place and result[1] == name(entry.candidate.origin)
+
+  // The gains that are read are exactly the candidate's.
+  claim result[2].to_float() == entry.candidate.gains.kp
+    and result[3].to_float() == entry.candidate.gains.ki
+    and result[4].to_float() == entry.candidate.gains.kd
+
+  // The worst figures are those of all its runs.
+  claim result[6] == percentage(worst_figures(entry.runs).overshoot)
+    and result[8] == figure(worst_figures(entry.runs).settling)
+    and result[10] == figure(worst_figures(entry.runs).wear)
+
   gains = entry.candidate.gains
   described = worst_figures(entry.runs.filter(run => run.trial.is_as_described()))
   worst = worst_figures(entry.runs)
@@ -134,31 +180,48 @@ fn row(place: Str, entry: Entry) -> List<Text> {
   ]
 }
 
+const headings: List<Text> = [
+  "", "Candidate", "Kp", "Ki", "Kd", "Overshoot %", "worst", "Settling s", "worst", "Wear", "worst",
+]
+
 // One table holds both lists, so that their columns line up.
-fn Report.candidates(self) -> Text {
-  var rows: List<List<Text>> = [
-    [
-      "", "Candidate", "Kp", "Ki", "Kd", "Overshoot %", "worst", "Settling s", "worst", "Wear",
-      "worst",
-    ],
-  ]
-  for at, entry in @ranking.ranked { rows.push(row("{at + 1}", entry)) }
-  for entry in @ranking.rejected { rows.push(row("-", entry)) }
-
-  alignments =
-    List.filled_by(rows[0].size, column => if column == 1 { unicode.Align.left } else { :right })
-  grid = unicode.format_table(rows, alignments)
-  lines = grid.lines()
-  first_rejected = 1 + @ranking.ranked.size
-
-  var output = "{lines[0]}\n"
-  for line in lines[1..first_rejected] { output.add("{line}\n") }
-  if not @ranking.rejected.is_empty() { output.add("\nRejected\n") }
-  for at, entry in @ranking.rejected {
-    output.add("{lines[first_rejected + at]}\n      {reason(entry)}\n")
+fn rows_of(ranking: Ranking) -> List<List<Text>> {
+  // Below the headings, each entry has one row, in order. Only the ranked ones are numbered.
+  claim result.size == 1 + ranking.ranked.size + ranking.rejected.size
+  claim every at, entry in ranking.ranked { result[1 + at] == row("{at + 1}", entry) }
+  claim every at, entry in ranking.rejected {
+    result[1 + ranking.ranked.size + at] == row("-", entry)
   }
 
-  output
+  var rows: List<List<Text>> = [headings]
+  for at, entry in ranking.ranked { rows.push(row("{at + 1}", entry)) }
+  for entry in ranking.rejected { rows.push(row("-", entry)) }
+  rows
+}
+
+fn table_lines(ranking: Ranking) -> List<Text> {
+  alignments =
+    List.filled_by(headings.size, column => if column == 1 { unicode.Align.left } else { :right })
+  grid = unicode.format_table(rows_of(ranking), alignments)
+  grid.lines().map(line => "{line}\n")
+}
+
+fn with_reasons(lines: [Text], rejected: [Entry]) -> List<Text> {
+  require lines.size == rejected.size
+
+  // Each line is followed by its own entry's reason.
+  claim result.size == rejected.size
+  claim every at, entry in rejected { result[at] == "{lines[at]}      {reason(entry)}\n" }
+
+  List.filled_by(lines.size, at => "{lines[at]}      {reason(rejected[at])}\n")
+}
+
+fn Report.candidates(self) -> Text {
+  lines = table_lines(@ranking)
+  first_rejected = 1 + @ranking.ranked.size
+  rejected = with_reasons(lines[first_rejected..], @ranking.rejected)
+  title = if rejected.is_empty() { "" } else { "\nRejected\n" }
+  "{lines[..first_rejected].join("")}{title}{rejected.join("")}"
 }
 
 const legend = """
@@ -167,7 +230,11 @@ const legend = """
 
   """
 
-pub fn Report.summary(self) -> Text { [@setup(), @verdict(), @candidates(), legend].join("\n") }
+pub fn Report.summary(self) -> Text {
+  claim result.contains(@verdict()) and result.contains(@candidates())
+
+  "{@setup()}\n{@verdict()}\n{@candidates()}\n{legend}"
+}
 
 fn run_row(run: Run) -> List<Text> {
   outcome = run.outcome

@@ -8,12 +8,30 @@ import ./tuner
 
 fn main() -> u8 {
   options = cli.read<Options>("tuner") catch e { return cli.report(e) }
+  tune_and_print(options)
+}
+
+fn tune_and_print(options: Options) -> u8 {
+  // What's tuned is what the options describe.
+  claim before tuner.tune(given, uncertainty, limits) {
+    options.bench() returns described
+      and identical((given, uncertainty, limits), (described, options.uncertainty, options.goals()))
+  }
+
+  // It prints that ranking's report and nothing else, and exits with 0 only if something is ranked.
+  claim every tuner.tune(given, uncertainty, limits) returned tuned {
+    expected = Report { bench: given, uncertainty, goals: limits, ranking: tuned }
+    result == 3
+      or (io.printed() == expected.full_text(options.runs).bytes
+        and result == if tuned.ranked.is_empty() { 1 } else { 0 })
+  }
+
   bench = options.bench() catch problem { return cli.report(cli.invalid("tuner", problem.message)) }
 
   goals = options.goals()
   ranking = tuner.tune(bench, options.uncertainty, goals)
   report = Report { bench, uncertainty: options.uncertainty, goals, ranking }
-  text = if options.runs { "{report.summary()}\n{report.every_run()}" } else { report.summary() }
+  text = report.full_text(options.runs)
   io.with_stdout(add => add(text)) catch e {
     return io.report(3, "tuner: the report is incomplete: {e}")
   }

@@ -88,6 +88,8 @@ pub fn Options.bench(self) -> Bench {
   // The bench has the engineer's own limits.
   claim if succeeds { result.limits.low == @min and result.limits.high == @max }
   claim if succeeds and @slew is some(slew) { result.limits.slew == slew }
+  claim if succeeds { result.band == @band and result.step == @step }
+  claim if succeeds and @sample is some(sample) { result.period == sample }
 
   process = @process()
   if not (@min < @max) { fail Problem.empty_range }
@@ -112,6 +114,7 @@ pub fn Options.bench(self) -> Bench {
 
 pub fn Options.goals(self) -> Goals {
   claim result.max_overshoot == @overshoot
+  claim if @max_wear is some(wear) { result.max_wear == wear }
 
   Goals { max_overshoot: @overshoot, max_wear: @max_wear else F64.infinity() }
 }

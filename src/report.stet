@@ -230,7 +230,7 @@ const legend = """
 
   """
 
-pub fn Report.summary(self) -> Text {
+fn Report.summary(self) -> Text {
   claim result.contains(@verdict()) and result.contains(@candidates())
 
   "{@setup()}\n{@verdict()}\n{@candidates()}\n{legend}"
@@ -261,6 +261,12 @@ fn runs_table(entry: Entry) -> Text {
   "Runs of {name(entry.candidate.origin)}\n{grid}"
 }
 
-pub fn Report.every_run(self) -> Text {
+fn Report.every_run(self) -> Text {
   (@ranking.ranked + @ranking.rejected).map(entry => runs_table(entry)).join("\n")
+}
+
+pub fn Report.full_text(self, lists_runs: Bool) -> Text {
+  claim result.starts_with(@summary())
+
+  if lists_runs { "{@summary()}\n{@every_run()}" } else { @summary() }
 }

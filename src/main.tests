@@ -1,16 +1,12 @@
 // These tests run the real main on a simulated machine.
 import server/scenarios { CommandResult, run_command }
 import ./model
+import ./samples { cells }
 import ./textbook { Rule }
 
 const oven = "--gain 2 --lag 60 --lag 10 --delay 15 --min 0 --max 100 --step 10 --overshoot 5"
 
 fn with_tool(scene: fn()) { scenarios.run(main, autostart: false, scene) }
-
-// Splits a line of a table at its gaps.
-fn cells(line: Str) -> List<Text> {
-  line.split_text("  ").map(cell => Text(cell.trim())).filter(cell => not cell.is_empty())
-}
 
 // Each candidate has one row, which has either a rank or a reason below it.
 fn expect_each_candidate_once(report: Str) {

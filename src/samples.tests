@@ -1,4 +1,4 @@
-// Benches that several modules' tests use.
+// Benches and helpers that several modules' tests use.
 import ./actuator { Limits }
 import ./bench { Bench }
 import ./process { Process }
@@ -18,3 +18,8 @@ pub fn bench_for(process: Process, period: F64) -> Bench {
 }
 
 pub fn oven() -> Bench { bench_for(Process(2.0, [60.0, 10.0], 15.0), 2.0) }
+
+// Splits a line of a table at its gaps.
+pub fn cells(line: Str) -> List<Text> {
+  line.split_text("  ").map(cell => Text(cell.trim())).filter(cell => not cell.is_empty())
+}

@@ -1,0 +1,188 @@
+// Reads back the reports of made-up rankings. Their figures are whole numbers, so what should be
+// printed is plain. An overshoot is 0.121 more, which has to be rounded up.
+import ./actuator { Actuator }
+import ./bench { Outcome, Scenario }
+import ./controller { Gains }
+import ./goals { Score, Verdict }
+import ./samples { cells, oven }
+import ./trials { Trial }
+
+type Whole = Int where 0 <= it <= 50
+
+table Variation | gain: F64 | lags: F64 | delay: F64 | title: Str {
+  described     | 0.0       | 0.0       | 0.0        | "the process as described"
+  strong        | 20.0      | -20.0     | 20.0       | "gain +20%, lags -20%, delay +20%"
+  late          | -7.5      | 0.0       | 7.5        | "gain -7.5%, delay +7.5%"
+}
+
+// The actuator goes from `start` up by `wear`.
+data MadeRun {
+  variation: Variation,
+  scenario: Scenario,
+  overshoot: Whole,
+  largest_error: Whole,
+  settling: Whole?,
+  start: Whole,
+  wear: Whole,
+}
+
+data MadeEntry {
+  origin: Origin,
+  gains: [Whole; 3],
+  verdict: Verdict,
+  first: MadeRun,
+  worst: MadeRun,
+  last: MadeRun,
+}
+
+fn MadeRun.run(self) -> Run {
+  var actuator = Actuator(oven().limits, 1.0, F64(@start))
+  actuator.move_toward(F64(@start + @wear))
+  misestimate = Misestimate {
+    gain: @variation.gain,
+    lags: @variation.lags,
+    delay: @variation.delay,
+  }
+
+  Run {
+    trial: Trial(oven(), misestimate, @scenario),
+    outcome: Outcome {
+      overshoot: F64(@overshoot) + 0.121,
+      settling: @settling.map(time => F64(time)),
+      largest_error: F64(@largest_error),
+      unrest: 0.0,
+      actuator,
+    },
+  }
+}
+
+fn MadeEntry.runs(self) -> List<MadeRun> { [@first, @worst, @last] }
+
+fn MadeEntry.entry(self) -> Entry {
+  gains = Gains(1.0 + F64(@gains[0]), -F64(@gains[1]), F64(@gains[2]))
+  Entry {
+    candidate: Candidate { origin: @origin, gains },
+    runs: @runs().map(made => made.run()),
+    worst: @worst.run(),
+    score: Score { verdict: @verdict, amount: 0.0 },
+  }
+}
+
+fn report_of(ranked: [MadeEntry], rejected: [MadeEntry]) -> Report {
+  ranking = Ranking {
+    ranked: ranked.map(made => made.entry()),
+    rejected: rejected.map(made => made.entry()),
+  }
+
+  Report { bench: oven(), uncertainty: 20.0, goals: Goals { max_overshoot: 5.0 }, ranking }
+}
+
+fn split(entries: [MadeEntry]) -> (List<MadeEntry>, List<MadeEntry>) {
+  (
+    entries.filter(made => made.verdict is :acceptable),
+    entries.filter(made => made.verdict is not :acceptable),
+  )
+}
+
+fn read_back(printed: Str) -> List<Text> { printed.lines().map(line => cells(line).join("|")) }
+
+fn overshoot_of(runs: [MadeRun]) -> Text {
+  if runs.map(run => run.overshoot).max() is some(most) { "{most}.13" } else { "0.00" }
+}
+
+fn settling_of(runs: [MadeRun]) -> Text {
+  if runs.any(run => run.settling is none) { return "never" }
+  "{runs.filter_map(run => run.settling).max() else 0}"
+}
+
+fn wear_of(runs: [MadeRun]) -> Text { "{runs.map(run => run.wear).max() else 0}" }
+
+fn MadeEntry.title(self) -> Text {
+  if @origin.is_refined { "{@origin.rule.title}, refined" } else { @origin.rule.title }
+}
+
+fn MadeEntry.expected_row(self) -> Text {
+  every_one = @runs()
+  described = every_one.filter(run => run.variation is :described)
+  [
+    "{@title()}|{1 + @gains[0]}|{-@gains[1]}|{@gains[2]}",
+    "{overshoot_of(described)}|{overshoot_of(every_one)}",
+    "{settling_of(described)}|{settling_of(every_one)}",
+    "{wear_of(described)}|{wear_of(every_one)}",
+  ].join("|")
+}
+
+fn MadeEntry.expected_reason(self) -> Text {
+  fault = match @verdict {
+    :worn => "passes the wear limit, with {@worst.wear}, on"
+    :overshot => "overshoots by {@worst.overshoot}.13% on"
+    :shaken => "is shaken out of the settling band by"
+    :unsettled => "fails to settle after"
+    :acceptable => panic("it was rejected")
+  }
+
+  "{fault} {@worst.scenario.title}, with {@worst.variation.title}"
+}
+
+test "the table has each entry once and in order, with its own figures and reason" (
+  entries: List<MadeEntry>,
+) {
+  (ranked, rejected) = split(entries)
+  var expected: List<Text> = ["Candidate|Kp|Ki|Kd|Overshoot %|worst|Settling s|worst|Wear|worst"]
+  for at, made in ranked { expected.push("{at + 1}|{made.expected_row()}") }
+  if not rejected.is_empty() { expected += ["", "Rejected"] }
+  for made in rejected {
+    expected += ["-|{made.expected_row()}", made.expected_reason()]
+  }
+
+  expect read_back(report_of(ranked, rejected).candidates()) == expected
+}
+
+test "the recommendation has the first ranked entry's gains and figures" (
+  entries: List<MadeEntry>,
+) {
+  (ranked, rejected) = split(entries)
+  lines = read_back(report_of(ranked, rejected).verdict())
+  best = ranked.first() else {
+    expect lines == ["Nothing is recommended, since every candidate was rejected."]
+    return
+  }
+
+  runs = best.runs()
+  positions = runs.flat_map(run => [Int(run.start), run.start + run.wear]).sorted()
+  expect lines.size == 5 and lines[0] == "Recommended: {best.title()}"
+  expect lines[1] == "Kp {1 + best.gains[0]}, Ki {-best.gains[1]}, Kd {best.gains[2]}"
+  expect lines[3]
+    == "At worst it overshoots by {overshoot_of(runs)}% and settles in {settling_of(runs)} s."
+  expect lines[4] == "The actuator stays between {positions[0]} and {positions[5]}."
+
+  if best.gains[2] == 0 {
+    expect lines[2] == "Sampled every 2 s."
+  } else {
+    filter = F64(best.gains[2]) / F64(10 + 10 * best.gains[0])
+    times = lines[2].words().filter_map(word => word.to_float())
+    expect times.size == 2 and times[0] == 2.0 and times[1].is_near(filter, 0.005 * filter)
+  }
+}
+
+test "each entry's runs are listed under its name" (entries: List<MadeEntry>) {
+  (ranked, rejected) = split(entries)
+  var expected = List<Text>()
+  for made in ranked + rejected {
+    if not expected.is_empty() { expected.push("") }
+    expected.push("Runs of {made.title()}")
+    expected.push("Process|Scenario|Overshoot %|Largest error %|Settling s|Wear|Lowest|Highest")
+    for run in made.runs() {
+      overshoot = if run.scenario is :disturbance | :noise { "-" } else { overshoot_of([run]) }
+      expected.push(
+        [
+          "{run.variation.title}|{run.scenario.title}",
+          "{overshoot}|{run.largest_error}.00|{settling_of([run])}",
+          "{run.wear}|{run.start}|{run.start + run.wear}",
+        ].join("|")
+      )
+    }
+  }
+
+  expect read_back(report_of(ranked, rejected).every_run()) == expected
+}

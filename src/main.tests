@@ -1,6 +1,7 @@
 // These tests run the real main on a simulated machine.
 import server/scenarios { CommandResult, run_command }
 import ./model
+import ./numbers { rounded }
 import ./samples { cells }
 import ./textbook { Rule }
 
@@ -45,6 +46,79 @@ test "the printed gains keep to the limit in the plain model, on every misestima
 
       response = plain.respond(0.0, 10.0, 10.0, 0.0, 1500.0)
       expect response.overshoot <= 5.0 and response.latest < 310.0
+    }
+  })
+}
+
+fn machine_with(gain: F64, lags: [F64], delay: F64, period: F64) -> model.Loop {
+  model.Loop { gain, lags, delay, period, kp: 0.0, ki: 0.0, kd: 0.0 }
+}
+
+fn command_for(machine: model.Loop) -> Text {
+  var line = "--gain {machine.gain} --delay {machine.delay} --sample {machine.period}"
+  for lag in machine.lags { line.add(" --lag {lag}") }
+  line.add(" --min {machine.low} --max {machine.high} --rest {machine.rest} --slew {machine.slew}")
+  "{line} --band {machine.band} --step 10 --disturbance 3 --uncertainty 25 --overshoot 8"
+}
+
+// The plain model's worst overshoot and settling time, over the runs that `command_for` asks for.
+// Noise adds to neither.
+fn worst_response(machine: model.Loop, seconds: F64) -> model.Response {
+  var worst = model.Response {}
+  for corner in 0..=8 {
+    error = if corner == 8 { 0.0 } else { 0.25 }
+    factors = [1, 2, 4].map(bit => if (corner & bit) == 0 { 1.0 - error } else { 1.0 + error })
+    plain = model.Loop {
+      ..machine,
+      gain: machine.gain * factors[0],
+      lags: machine.lags.map(lag => lag * factors[1]),
+      delay: machine.delay * factors[2],
+    }
+
+    changes = [(0.0, 10.0), (0.0, 0.1), (10.0, 0.0)].map(
+      ((start, target)) => plain.respond(start, target, target - start, 0.0, seconds)
+    )
+    for response in changes { worst.overshoot = max(worst.overshoot, response.overshoot) }
+    for response in changes + [plain.respond(10.0, 10.0, 10.0, 3.0, seconds)] {
+      worst.earliest = max(worst.earliest, response.earliest)
+      worst.latest = max(worst.latest, response.latest)
+    }
+  }
+
+  worst
+}
+
+test "the gains in each ranked row give its figures in the plain model" with scenarios {
+  set_time_limit(120s)
+  machine = each(
+    machine_with(0.5, [], 7.0, 2.0),
+    machine_with(4000.0, [20.0], 0.0, 4.0),
+    model.Loop { ..machine_with(-3.0, [6.0, 9.0, 6.0], 2.5, 4.0), band: 5.0 },
+    model.Loop {
+      ..machine_with(1.0, [30.0], 5.0, 5.0),
+      low: -4.0,
+      high: 16.0,
+      rest: 0.0,
+      slew: 0.5,
+    },
+  )
+  with_tool(() => {
+    report = run_command(command_for(machine)).stdout
+    expect_each_candidate_once(report)
+    rows = report.lines().map(line => cells(line)).filter(row => row.size == 11 and row[0] != "-")
+    expect report.contains(
+      "Recommended: {rows[0][1]}\n  Kp {rows[0][2]}, Ki {rows[0][3]}, Kd {rows[0][4]}\n"
+    )
+
+    var faster = 0.0
+    for row in rows {
+      [_, kp, ki, kd, _, overshoot, _, settling, _, _] =
+        row.filter_map(cell => cell.to_float())[..] else panic("a ranked row has ten numbers")
+      truth = worst_response(model.Loop { ..machine, kp, ki, kd }, 4.0 * settling)
+      expect overshoot <= 8.0 and faster <= settling
+      expect -model.allowance <= overshoot - truth.overshoot <= 0.01 + model.allowance
+      expect rounded(truth.earliest) <= settling <= rounded(truth.latest)
+      faster = settling
     }
   })
 }

@@ -1,6 +1,6 @@
 // Reads back the reports of made-up rankings. Their figures are whole numbers, so what should be
 // printed is plain. An overshoot is 0.121 more, which has to be rounded up.
-import ./actuator { Actuator }
+import ./actuator { Actuator, Limits }
 import ./bench { Outcome, Scenario }
 import ./controller { Gains }
 import ./goals { Score, Verdict }
@@ -185,4 +185,21 @@ test "each entry's runs are listed under its name" (entries: List<MadeEntry>) {
   }
 
   expect read_back(report_of(ranked, rejected).every_run()) == expected
+}
+
+test "the report begins with what was tested" {
+  (uncertainty, others) = each((0.0, ""), (15.0, " and 8 misestimates by 15%"))
+  report = Report {
+    ..report_of([], []),
+    bench: Bench { ..oven(), limits: Limits { low: -1.0, high: 90.0, slew: 4.0 } },
+    uncertainty,
+    goals: Goals { max_overshoot: 5.0, max_wear: 70.0 },
+  }
+
+  expect read_back(report.summary())[..4] == [
+    "Process|gain 2, lag 60 s, lag 10 s, delay 15 s",
+    "Actuator|-1 to 90, resting at 50, moving at most 4 a second",
+    "Tests|step 10, disturbance 2.5, noise 0.05, on the process as described{others}",
+    "Limits|overshoot at most 5%, settling within 2%, wear at most 70",
+  ]
 }

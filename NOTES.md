@@ -33,6 +33,9 @@ count.
   percentage of `--step`. The disturbance is added at the process's input.
 - The noise is Gaussian, lasts five response times, and is the same for every candidate. The same
   command always gives the same report.
+- The actuator moves once a sample, by at most `--slew` times the period, and the process feels the
+  whole move at once. When a run ends at rest, the little that the actuator still has to go counts in
+  its wear and its range.
 - A run may reach a limit exactly. Overshoot is printed rounded up.
 - A figure that's exactly halfway between two printed ones may be rounded either way.
 - Wear is measured on the actuator's position, so a wear under about 1e-10 of that loses digits.

@@ -49,14 +49,37 @@ Proved, of the simulated runs:
 - The recommended gains settle, and keep to the overshoot limit, in every run on every tested
   process. So do all the other ranked gains, and none of them is faster.
 - Each of the 16 candidates is in the ranked list or the rejected list exactly once. A rejected one
-  has a run with the fault that it's rejected for.
-- The actuator is always within its limits, and no move exceeds its slew rate for the time it's given.
+  has a run whose figures show the fault that it's rejected for.
+- The tested processes include yours, and every mix of too low and too high. Each run is on the
+  process that it's named for, with its candidate's gains.
+- In every run, the actuator stays within your limits. It moves once a sample, by no more than its
+  slew rate allows in a sample period. The process's input is how far the actuator has moved from
+  its start, give or take one rounding, plus any disturbance.
+- No output that a target change's run saw is further past the target than its overshoot, by over
+  0.00001 of a percentage point. Every output that a run saw after its settling time is in the band.
+  To count as settled, a noisy run has to stay in the band, and any other has to end with a response
+  time in which all that it saw was within 0.01% of the target.
+
+Proved, of the report:
+- It's the report of the ranking for your limits. Once it's written, the exit code is 0 if something
+  is ranked, and 1 if not.
+- It recommends the first ranked candidate, by its name and gains, or nothing if none is ranked.
+- The table is made from one row for each candidate, in the ranking's order, with that candidate's
+  name and gains. Before they're rounded, a row's worst figures are no better than any of its runs.
+  A rejection's reason names a run that has the fault.
+
+Checked each time that a gain is printed: that it reads back as exactly the number that was tested.
 
 Only tested:
-- That the simulated runs are the true ones, and so that ranked gains truly keep to your limit.
-  They're compared with formulas, and with a separate, slow simulation of chosen and generated loops.
+- That the simulated runs are the true ones, and so that ranked gains truly keep to your limit. That
+  takes in how each run starts, the controller's formula, how the process responds to its input, that
+  a run looks closely enough between samples, its wear, and that no figure is too high.
+  Runs are compared with formulas, and with a separate, slow simulation of chosen and generated loops.
   Peaks and the band's edge have to agree to 0.001 of a percentage point, and wear to a millionth.
-- The textbook formulas, the choice of misestimates, and the printed report.
+- The rest of the report: its wording, rounding, layout and other figures, and `--runs`. Reports of
+  generated rankings are read back, and five machines' printed gains are tried in the slow simulation.
+- The textbook formulas, and how the command line becomes a process and its defaults.
 - That the search finds good gains. It may miss faster ones, or miss the only acceptable ones.
+- That the command finishes without crashing. The proofs are about the runs that finish.
 
 Nothing is checked about processes or step sizes between the tested ones.

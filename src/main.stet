@@ -12,7 +12,8 @@ fn main() -> u8 {
 }
 
 fn tune_and_print(options: Options) -> u8 {
-  // What's tuned is what the options describe.
+  // Unless it refuses the options, it tunes what they describe.
+  claim result == 2 or tuner.tune called
   claim before tuner.tune(given, uncertainty, limits) {
     options.bench() returns described
       and identical((given, uncertainty, limits), (described, options.uncertainty, options.goals()))

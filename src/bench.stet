@@ -145,6 +145,7 @@ type Meter {
   last_unrest: F64 = 0.0,
   seen: ProofOnly<List<Reading>> = proof_only([]),
 }
+  // Its figures cover every reading that it has been shown.
   claim @peak >= 0.0 and @entered_band >= 0.0 and @last_unrest >= 0.0
   claim every reading in @seen {
     error = (reading.output - @target) * @percent
@@ -164,6 +165,7 @@ inline fn Meter.observe(edit self, end_time: F64, output: Course) -> Look {
     distance: output.distance * @percent.abs(),
   }
 
+  // A closer look goes back in time, which mustn't undo what's been seen.
   ends_in_band = error.end.abs() <= @band
   if not ends_in_band and end_time > @entered_band { @entered_band = end_time }
   if not (error.end.abs() <= at_rest_error) and end_time > @last_unrest { @last_unrest = end_time }
@@ -330,6 +332,7 @@ pub simd fn Bench.run(
   // However slowly the integral creeps, it takes the actuator the rest of the way.
   if is_at_rest { actuator.count_creep(needed) }
 
+  // The meter's claims still hold once the dust is taken off, and times are counted from the end.
   prove every reading in meter.seen {
     not ((reading.output - target) * percent - 1e-5 > without_dust(meter.peak))
   } by {

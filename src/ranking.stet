@@ -56,6 +56,7 @@ fn judge(candidate: Candidate, take runs: List<Run>, goals: Goals) -> Entry {
 
   var worst = 0, score = goals.score(runs[0].outcome)
   for at, run in runs {
+    // The score is always that of the worst run so far.
     invariant 0 <= worst < runs.size and identical(score, goals.score(runs[worst].outcome))
 
     next = goals.score(run.outcome)

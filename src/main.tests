@@ -163,6 +163,14 @@ test "nothing is recommended if the actuator can't go far enough" with scenarios
   })
 }
 
+test "a step that needs exactly the actuator's whole range is tuned" with scenarios {
+  with_tool(() => {
+    // With the gain 20% low, the actuator has to move by 56 / (0.7 * 0.8), which is 100.
+    result = run_command("{oven} --gain 0.35 --rest 0 --step 56 --overshoot 1")
+    expect result.exit_code == 0
+  })
+}
+
 test "wear and noise are reasons too" with scenarios {
   set_time_limit(120s)
   (options, reason) = each(

@@ -33,3 +33,30 @@ test "gains that suit the described process can overshoot on a misestimated one"
   expect Trial(oven(), Misestimate {}, :step).run(oven(), gains).overshoot < 1.0
   expect Trial(oven(), worse, :step).run(oven(), gains).overshoot > 10.0
 }
+
+test "near a limit, a bench is out of reach only if gentle gains can't settle on it" (
+  gain: u8,
+  rest: u8,
+  is_upward: Bool,
+) {
+  process = Process(0.1 * (1.0 + F64(gain)), [], 1.0)
+  start = 1.0 + 0.3 * F64(rest)
+  room = if is_upward { 100.0 - start } else { -start }
+  asked = room * (1.0 + each(-0.01, 0.0, 1e-15, 1e-9, 2e-5, 2e-4, 0.01))
+
+  // The step asks for all of that, or else the disturbance asks for half.
+  move = each(asked, asked / 2.0)
+  bench = Bench {
+    ..oven(),
+    process,
+    rest: start,
+    step: move * process.gain,
+    disturbance: move - asked,
+    noise: 0.0,
+  }
+
+  gentle = Gains(0.0, 0.2 / process.gain, 0.0)
+  trials = all_trials(bench, 0.0)
+  expect trials.any(trial => trial.is_out_of_reach(bench))
+    == trials.any(trial => trial.run(bench, gentle).settling is none)
+}

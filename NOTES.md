@@ -45,8 +45,8 @@ count.
   whose gain is negative.
 - Candidates that end up with the same gains are still listed separately.
 - Refining never adds a term, so a PI rule stays PI. It may drop one that's too small to matter.
-- If the actuator can't reach the position that some run needs, nothing is refined, and the report
-  says how far it would have to go.
+- If the actuator can't bring some run to within 0.01% of its target, nothing is refined, and the
+  report says how far it would have to go.
 - A process needs a lag or a delay. Numbers are limited to 1e12 in size, and sizes and times that
   aren't 0 to at least 1e-12. A sample period under a millionth of the response time, or a step that
   moves the actuator by under a billionth of its resting position, is refused as too small to simulate.

@@ -127,6 +127,13 @@ pub fn Bench.needed_position(self, process: Process, scenario: Scenario) -> F64 
   @rest + setup.target / process.gain - setup.load
 }
 
+// No gains can settle if the actuator's limits keep it from where the loop would count as at rest.
+pub fn Bench.is_out_of_reach(self, process: Process, scenario: Scenario) -> Bool {
+  needed = @needed_position(process, scenario)
+  shortfall = needed - needed.clamp(@limits.low, @limits.high)
+  (100.0 * process.gain * shortfall / @setup(process, scenario).size).abs() > at_rest_error
+}
+
 // How far a reading is beyond the run's target, as a percentage of the change.
 pub spec fn Bench.error_of(self, reading: Reading, process: Process, scenario: Scenario) -> F64 {
   setup = @setup(process, scenario)

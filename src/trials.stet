@@ -125,7 +125,6 @@ pub fn Trial.needed_position(self, bench: Bench) -> F64 {
   bench.needed_position(@sampled.process, @scenario)
 }
 
-// No gains can pass a trial that needs the actuator to go beyond its limits.
 pub fn Trial.is_out_of_reach(self, bench: Bench) -> Bool {
-  not (bench.limits.low <= @needed_position(bench) <= bench.limits.high)
+  bench.is_out_of_reach(@sampled.process, @scenario)
 }

@@ -171,6 +171,14 @@ test "a step that needs exactly the actuator's whole range is tuned" with scenar
   })
 }
 
+test "a wear limit of exactly the move that's needed can be met" with scenarios {
+  with_tool(() => {
+    // With the gain 20% low, the actuator has to move by 5.92 / (2 * 0.8), which is 3.7.
+    result = run_command("{oven} --step 5.92 --noise 0 --max-wear 3.7")
+    expect result.exit_code == 0
+  })
+}
+
 test "wear and noise are reasons too" with scenarios {
   set_time_limit(120s)
   (options, reason) = each(

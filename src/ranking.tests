@@ -1,5 +1,6 @@
 import ./actuator { Actuator }
 import ./goals { Verdict }
+import ./process { Process }
 import ./samples { oven }
 import ./trials { Misestimate, all_trials }
 
@@ -30,6 +31,28 @@ test "a run may reach a limit, but not pass it" {
   expect verdict_on([run_with(5.0, 9.0, 20.0)]) == :acceptable
   expect verdict_on([run_with(5.000001, 9.0, 20.0)]) == :overshot
   expect verdict_on([run_with(5.0, 9.0, 20.000001)]) == :worn
+}
+
+test "an actuator that never turns back meets a wear limit of its move, and none that's lower" (
+  gain: u8,
+  rest: u8,
+  distance: u8,
+) {
+  process = Process(0.1 * (1.0 + F64(gain)), [], 1.0)
+  move = each(0.001, 0.1) * (1.0 + F64(distance))
+  bench = Bench {
+    ..oven(),
+    process,
+    rest: 0.2 * F64(rest),
+    step: move * process.gain,
+    disturbance: move,
+    noise: 0.0,
+  }
+
+  gentle = [candidate_with(:lambda_pi, 0.0, 0.2 / process.gain)]
+  (max_wear, ranked) = each((move, 1), (0.9999999 * move, 0))
+  expect rank(gentle, bench, all_trials(bench, 0.0), Goals { ..limits, max_wear }).ranked.size
+    == ranked
 }
 
 test "one bad run rejects a candidate, and the gravest is the reason" {

@@ -36,7 +36,8 @@ count.
 - The actuator moves once a sample, by at most `--slew` times the period, and the process feels the
   whole move at once. When a run ends at rest, the little that the actuator still has to go counts in
   its wear and its range.
-- A run may reach a limit exactly. Overshoot is printed rounded up.
+- A run may reach a limit exactly. To allow for rounding, wear may pass its limit by 1e-8 of it.
+- Overshoot is printed rounded up.
 - A figure that's exactly halfway between two printed ones may be rounded either way.
 - Wear is measured on the actuator's position, so a wear under about 1e-10 of that loses digits.
 - Of two equally fast candidates, the one with less wear ranks higher.

@@ -17,22 +17,27 @@ pub fn Score.is_better_than(self, other: Score) -> Bool {
 
 pub spec fn settles(outcome: Outcome) -> Bool { outcome.settling is some(time) and time >= 0.0 }
 
+spec fn meets_wear_limit(outcome: Outcome, goals: Goals) -> Bool {
+  outcome.actuator.travel <= goals.max_wear * 1.00000001
+}
+
 pub spec fn meets(outcome: Outcome, goals: Goals) -> Bool {
-  settles(outcome)
-    and outcome.overshoot <= goals.max_overshoot
-    and outcome.actuator.travel <= goals.max_wear
+  settles(outcome) and outcome.overshoot <= goals.max_overshoot and meets_wear_limit(outcome, goals)
 }
 
 // The verdict says something true about this run.
 pub spec fn is_true_of(verdict: Verdict, outcome: Outcome, goals: Goals) -> Bool {
   match verdict {
     :acceptable => meets(outcome, goals)
-    :worn => not (outcome.actuator.travel <= goals.max_wear)
+    :worn => not meets_wear_limit(outcome, goals)
     :overshot => not (outcome.overshoot <= goals.max_overshoot)
     :shaken => not settles(outcome) and outcome.is_noisy
     :unsettled => not settles(outcome) and not outcome.is_noisy
   }
 }
+
+// A run may reach the wear limit exactly, and rounding can then leave its wear just above that.
+const wear_leeway = 1.00000001
 
 // Each test is written so that a NaN fails it.
 pub fn Goals.score(self, outcome: Outcome) -> Score {
@@ -42,7 +47,7 @@ pub fn Goals.score(self, outcome: Outcome) -> Score {
   match outcome.settling {
     some(time) if time >= 0.0 => if not (outcome.overshoot <= @max_overshoot) {
       Score { verdict: :overshot, amount: outcome.overshoot }
-    } else if not (outcome.actuator.travel <= @max_wear) {
+    } else if not (outcome.actuator.travel <= @max_wear * wear_leeway) {
       Score { verdict: :worn, amount: outcome.actuator.travel }
     } else {
       Score { verdict: :acceptable, amount: time }

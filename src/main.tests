@@ -179,6 +179,16 @@ test "a wear limit of exactly the move that's needed can be met" with scenarios 
   })
 }
 
+test "a position beside a limit isn't printed as if it were on the other side" with scenarios {
+  (options, words) = each(
+    ("--rest 99.9 --step 0.160048", "would need to reach 100.00003 to hold"),
+    ("--min 1000000 --max 1000096 --step 76", " and 1000096.\n"),
+  )
+  with_tool(() => {
+    expect run_command("{oven} {options}").stdout.contains(words)
+  })
+}
+
 test "wear and noise are reasons too" with scenarios {
   set_time_limit(120s)
   (options, reason) = each(

@@ -187,6 +187,52 @@ test "each entry's runs are listed under its name" (entries: List<MadeEntry>) {
   expect read_back(report_of(ranked, rejected).every_run()) == expected
 }
 
+fn numbers_in(line: Str) -> List<F64> {
+  line.words().filter_map(word => word.trim_suffix(",").trim_suffix(".").to_float())
+}
+
+test "however near a limit it is, a position or a fault is printed on its own side" (
+  whole: Whole,
+  sevenths: Whole,
+) {
+  high = 1.0 + F64(whole).powi(5) + F64(sevenths) / 7.0
+  excess = 1.0 + each(1e-3, 1e-6, 1e-9)
+  limits = Limits { low: -high, high, slew: F64.infinity() }
+  bench = Bench { ..oven(), limits, rest: high, step: 2.0 * high * (excess - 1.0) }
+  goals = Goals { max_overshoot: 5.0, max_wear: 2.0 * high / excess }
+
+  // The only run takes the actuator from limit to limit.
+  var actuator = Actuator(limits, 1.0, -high)
+  actuator.move_toward(high)
+  run = Run {
+    trial: Trial(bench, Misestimate {}, :step),
+    outcome: Outcome { overshoot: 0.0, settling: 1.0, largest_error: 0.0, unrest: 0.0, actuator },
+  }
+
+  origin = Origin { rule: :lambda_pi, is_refined: false }
+  entry = Entry {
+    candidate: Candidate { origin, gains: Gains(1.0, 1.0, 0.0) },
+    runs: [run],
+    worst: run,
+    score: Score { verdict: :worn, amount: 0.0 },
+  }
+
+  rankings = [Ranking { ranked: [entry], rejected: [] }, Ranking { ranked: [], rejected: [entry] }]
+  printed =
+    rankings.map(ranking => Report { bench, uncertainty: 0.0, goals, ranking }.full_text(true))
+  lines = printed.flat_map(report => read_back(report))
+  [given, stays, listed, needed, worn] = [
+    "Actuator|", "stays between", "|the step|", "need to reach", "passes the wear",
+  ].map(words => {
+    numbers_in(
+      (lines.first_where(line => line.contains(words)) else panic("no line")).replace("|", " ")
+    )
+  })[..] else panic("there are five")
+
+  expect (given + stays + listed[4..]).count(position => position.abs() <= high) == 7
+  expect needed[0] > high and worn[0] > goals.max_wear
+}
+
 test "the report begins with what was tested" {
   (uncertainty, others) = each((0.0, ""), (15.0, " and 8 misestimates by 15%"))
   report = Report {

@@ -37,7 +37,8 @@ count.
   whole move at once. When a run ends at rest, the little that the actuator still has to go counts in
   its wear and its range.
 - A run may reach a limit exactly. To allow for rounding, wear may pass its limit by 1e-8 of it.
-- Overshoot is printed rounded up.
+- Overshoot is printed rounded up. A position, or the wear in a reason, has six digits, or more if
+  rounding would put it on the other side of a limit.
 - A figure that's exactly halfway between two printed ones may be rounded either way.
 - Wear is measured on the actuator's position, so a wear under about 1e-10 of that loses digits.
 - Of two equally fast candidates, the one with less wear ranks higher.

@@ -31,6 +31,17 @@ pub fn text(number: F64) -> Text { printf.format_double(number + 0.0, 'g', 6) }
 expect [0.1 * 3.0, -0.0, 45700.0, 1.23e-7].map(number => text(number))
   == ["0.3", "0", "45700", "1.23e-07"]
 
+// Like `text`, with more digits if rounding would take the number into the range or out of it.
+pub fn text_beside(number: F64, low: F64, high: F64) -> Text {
+  for digits in 6..=17 {
+    printed = printf.format_double(number + 0.0, 'g', digits)
+    shown = printed.to_float() else panic("a finite number reads back")
+    if (low <= shown <= high) == (low <= number <= high) { return printed }
+  }
+
+  panic("17 digits are exact")
+}
+
 // Prints a rounded number for someone to type in.
 pub fn exact_text(number: F64) -> Text {
   claim result.to_float() == number

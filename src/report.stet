@@ -1,8 +1,9 @@
 // Writes the report.
 import unicode
+import ./actuator { Limits }
 import ./bench { Bench }
 import ./goals { Goals }
-import ./numbers { exact_text, rounded, text }
+import ./numbers { exact_text, rounded, text, text_beside }
 import ./ranking { Candidate, Entry, Origin, Ranking, Run }
 import ./trials { Misestimate, misestimates }
 
@@ -19,6 +20,8 @@ fn figure(number: F64) -> Text {
 
 // Rounds up, so that an overshoot never looks smaller than it was.
 fn percentage(number: F64) -> Text { ((number * 100.0).ceil() / 100.0).to_fixed(2) }
+
+fn position(number: F64, limits: Limits) -> Text { text_beside(number, limits.low, limits.high) }
 
 fn process_name(misestimate: Misestimate) -> Text {
   parts = [("gain", misestimate.gain), ("lags", misestimate.lags), ("delay", misestimate.delay)]
@@ -59,7 +62,7 @@ fn Report.setup(self) -> Text {
 
   """
     Process   gain {text(process.gain)}{lags}, delay {text(process.delay)} s
-    Actuator  {text(limits.low)} to {text(limits.high)}, resting at {text(@bench.rest)}{slew}
+    Actuator  {position(limits.low, limits)} to {position(limits.high, limits)}, resting at {position(@bench.rest, limits)}{slew}
     Tests     step {text(@bench.step)}, disturbance {text(@bench.disturbance)}, noise {text(@bench.noise)}, on the process as described{tested}
     Limits    overshoot at most {text(@goals.max_overshoot)}%, settling within {text(@bench.band)}%{wear}
 
@@ -96,7 +99,7 @@ fn Report.recommendation(self, entry: Entry) -> Text {
     {headline(entry.candidate)}
       Sampled every {text(@bench.period)} s{filter}.
       At worst it overshoots by {percentage(worst.overshoot)}% and settles in {figure(worst.settling)} s.
-      The actuator stays between {text(lowest)} and {text(highest)}.
+      The actuator stays between {position(lowest, @bench.limits)} and {position(highest, @bench.limits)}.
 
     """
 }
@@ -111,8 +114,8 @@ fn Report.out_of_reach(self) -> Text? {
     "hold the new target"
   }
 
-  position = text(trial.needed_position(@bench))
-  "With {process_name(trial.misestimate)}, the actuator would need to reach {position} to {task}."
+  needed = position(trial.needed_position(@bench), @bench.limits)
+  "With {process_name(trial.misestimate)}, the actuator would need to reach {needed} to {task}."
 }
 
 fn Report.verdict(self) -> Text {
@@ -129,7 +132,7 @@ fn Report.verdict(self) -> Text {
   "Nothing is recommended, since every candidate was rejected.\n{cause}"
 }
 
-fn reason(entry: Entry) -> Text {
+fn reason(entry: Entry, goals: Goals) -> Text {
   // It names the run that the verdict is true of.
   claim result.ends_with(
     " {entry.worst.trial.scenario.title}, with {process_name(entry.worst.trial.misestimate)}"
@@ -141,7 +144,8 @@ fn reason(entry: Entry) -> Text {
     :shaken => "is shaken out of the settling band by"
     :unsettled => "fails to settle after"
     :overshot => "overshoots by {percentage(outcome.overshoot)}% on"
-    :worn => "passes the wear limit, with {text(outcome.actuator.travel)}, on"
+    :worn =>
+      "passes the wear limit, with {text_beside(outcome.actuator.travel, 0.0, goals.max_wear)}, on"
     :acceptable => panic("a rejected candidate has a fault")
   }
 
@@ -206,20 +210,20 @@ fn table_lines(ranking: Ranking) -> List<Text> {
   grid.lines().map(line => "{line}\n")
 }
 
-fn with_reasons(lines: [Text], rejected: [Entry]) -> List<Text> {
+fn with_reasons(lines: [Text], rejected: [Entry], goals: Goals) -> List<Text> {
   require lines.size == rejected.size
 
   // Each line is followed by its own entry's reason.
   claim result.size == rejected.size
-  claim every at, entry in rejected { result[at] == "{lines[at]}      {reason(entry)}\n" }
+  claim every at, entry in rejected { result[at] == "{lines[at]}      {reason(entry, goals)}\n" }
 
-  List.filled_by(lines.size, at => "{lines[at]}      {reason(rejected[at])}\n")
+  List.filled_by(lines.size, at => "{lines[at]}      {reason(rejected[at], goals)}\n")
 }
 
 fn Report.candidates(self) -> Text {
   lines = table_lines(@ranking)
   first_rejected = 1 + @ranking.ranked.size
-  rejected = with_reasons(lines[first_rejected..], @ranking.rejected)
+  rejected = with_reasons(lines[first_rejected..], @ranking.rejected, @goals)
   title = if rejected.is_empty() { "" } else { "\nRejected\n" }
   "{lines[..first_rejected].join("")}{title}{rejected.join("")}"
 }
@@ -245,8 +249,8 @@ fn run_row(run: Run) -> List<Text> {
     percentage(outcome.largest_error),
     figure(outcome.settling else F64.infinity()),
     figure(outcome.actuator.travel),
-    text(outcome.actuator.lowest),
-    text(outcome.actuator.highest),
+    position(outcome.actuator.lowest, outcome.actuator.limits),
+    position(outcome.actuator.highest, outcome.actuator.limits),
   ]
 }
 

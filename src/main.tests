@@ -50,6 +50,20 @@ test "the printed gains keep to the limit in the plain model, on every misestima
   })
 }
 
+test "the recommendation keeps to the limit with its filter set as printed" with scenarios {
+  with_tool(() => {
+    report = run_command(
+      "--gain 2 --lag 60 --lag 30 --delay 5 --min 0 --max 100 --step 10 --overshoot 13"
+    ).stdout
+    [kp, ki, kd] = recommended_gains(report)[..] else panic("there are three gains")
+    line = report.lines().first_where(line => line.starts_with("  Sampled ")) else panic("no times")
+    [period, filter] = line.words().filter_map(word => word.to_float())[..] else panic("no filter")
+
+    plain = model.Loop { gain: 2.4, lags: [48.0, 24.0], delay: 6.0, period, kp, ki, kd, filter }
+    expect plain.respond(0.0, 10.0, 10.0, 0.0, 1500.0).overshoot <= 13.0 + model.allowance
+  })
+}
+
 fn machine_with(gain: F64, lags: [F64], delay: F64, period: F64) -> model.Loop {
   model.Loop { gain, lags, delay, period, kp: 0.0, ki: 0.0, kd: 0.0 }
 }

@@ -9,6 +9,7 @@ pub data Loop {
   kp: F64,
   ki: F64,
   kd: F64,
+  filter: F64? = none,  // The derivative's lag, if it isn't the usual one.
   low: F64 = 0.0,
   high: F64 = 100.0,
   slew: F64 = 1e9,
@@ -96,7 +97,7 @@ pub fn Loop.respond(self, start: F64, target: F64, size: F64, load: F64, seconds
 
   for sample in 0..((seconds / @period).ceil().to_int() else panic("the run is short")) {
     output = target + state.error * size / 100.0 + (@noise.get(sample) else 0.0)
-    filter = if @kd == 0.0 { 0.0 } else { 0.1 * @kd / @kp }
+    filter = if @kd == 0.0 { 0.0 } else { @filter else (0.1 * @kd / @kp) }
     derivative = (filter * derivative + @kd * (output - last_output)) / (filter + @period)
     last_output = output
 

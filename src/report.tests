@@ -161,7 +161,7 @@ test "the recommendation has the first ranked entry's gains and figures" (
   } else {
     filter = F64(best.gains[2]) / F64(10 + 10 * best.gains[0])
     times = lines[2].words().filter_map(word => word.to_float())
-    expect times.size == 2 and times[0] == 2.0 and times[1].is_near(filter, 0.005 * filter)
+    expect times.size == 2 and times[0] == 2.0 and times[1].is_near(filter, 5e-6 * filter)
   }
 }
 

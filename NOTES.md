@@ -44,7 +44,7 @@ count.
 - Of two equally fast candidates, the one with less wear ranks higher.
 - A rejection gives the gravest fault: not settling, then noise, then overshoot, then wear.
 - Gains are rounded to three significant digits before they're tested. They're negative for a process
-  whose gain is negative.
+  whose gain is negative. The filter's time follows from them, and is printed to six digits.
 - Candidates that end up with the same gains are still listed separately.
 - Refining never adds a term, so a PI rule stays PI. It may drop one that's too small to matter.
 - If the actuator can't bring some run to within 0.01% of its target, nothing is refined, and the

@@ -13,7 +13,7 @@ The report has a recommendation, and then every candidate's overshoot, settling 
 
     Recommended: Cohen-Coon PID, refined
       Kp 0.885, Ki 0.0103, Kd 11.6
-      Sampled every 2 s, with the derivative of the measurement filtered over 1.31 s.
+      Sampled every 2 s, with the derivative of the measurement filtered over 1.31073 s.
       At worst it overshoots by 4.96% and settles in 302 s.
       The actuator stays between 43.2567 and 60.9773.
 

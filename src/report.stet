@@ -92,7 +92,7 @@ fn Report.recommendation(self, entry: Entry) -> Text {
   filter = if gains.kd == 0.0 {
     ""
   } else {
-    ", with the derivative of the measurement filtered over {figure(gains.filter_time())} s"
+    ", with the derivative of the measurement filtered over {text(gains.filter_time())} s"
   }
 
   """

@@ -71,6 +71,11 @@ test "an unstable loop doesn't settle, even if its swings are still tiny at the 
   expect bench.nominal(:disturbance, Gains(0.709, 0.00776, 16.2)).settling is none
 }
 
+test "an unstable loop doesn't settle, even if its tiny swings grow slowly" {
+  bench = Bench { ..bench_for(Process(1.46, [5.4], 14.6), 10.0), disturbance: 1e-7 }
+  expect bench.nominal(:disturbance, Gains(0.793, 0.0219, 0.0)).settling is none
+}
+
 test "rounding isn't reported as wear, or as an error of over 100%" {
   gains = Gains(0.897, 0.0104, 12.1)
   quiet = Bench { ..bench_for(Process(2.4, [48.0, 8.0], 12.0), 2.0), disturbance: 0.0 }

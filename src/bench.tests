@@ -211,6 +211,22 @@ test "a loop that goes straight to its target has no error beyond that" (step: N
   expect 100.0 - model.allowance <= outcome.largest_error <= 100.0
 }
 
+// With a Ki of 1 and no other gain, each sample multiplies this loop's error by `ratio`. Its 200
+// response times are 300 samples.
+fn geometric_bench(ratio: F64) -> Bench {
+  Bench { ..bench_for(Process(1.0 - ratio, [], 0.5), 1.0), step: 1.0 - ratio }
+}
+
+test "swings that keep growing never settle" (speed: Notch, size: Notch) {
+  growth = 1.0 + between(0.02, 50.0, speed)  // In 200 response times.
+  bench = Bench {
+    ..geometric_bench(-growth.pow(1.0 / 300.0)),
+    disturbance: between(1e-9, 1.0, size),
+  }
+
+  expect bench.nominal(:disturbance, Gains(0.0, 1.0, 0.0)).settling is none
+}
+
 test "a saturating PID loop matches the model" {
   expect_as_modeled(
     model.Loop {

@@ -204,7 +204,7 @@ type Deadline { time: F64, wear: F64 = 0.0, growth: F64 = F64.infinity() }
 fn Deadline.extend(edit self, seconds: F64, wear: F64) {
   growth = wear - @wear
   is_dying_away = final_share * wear < growth < 0.99 * @growth
-  is_building_up = growth > @wear
+  is_building_up = growth > 1.01 * @growth
   if is_dying_away or is_building_up { @time += seconds }
   (@wear, @growth) = (wear, growth)
 }

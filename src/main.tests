@@ -203,6 +203,18 @@ test "a position beside a limit isn't printed as if it were on the other side" w
   })
 }
 
+test "a slow loop that settles in time isn't rejected for failing to" with scenarios {
+  (uncertainty, candidate) = each((30, "Tyreus-Luyben PI"), (85, "Tyreus-Luyben PI, refined"))
+  with_tool(() => {
+    report = run_command(
+      "--gain 1 --delay 10 --min 0 --max 100 --step 1 --overshoot 5 --uncertainty {uncertainty}"
+    ).stdout
+    expect report.lines()
+      .map(line => cells(line))
+      .any(row => row.get(1) == candidate and row[0] != "-")
+  })
+}
+
 test "wear and noise are reasons too" with scenarios {
   set_time_limit(120s)
   (options, reason) = each(

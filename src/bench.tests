@@ -227,6 +227,17 @@ test "swings that keep growing never settle" (speed: Notch, size: Notch) {
   expect bench.nominal(:disturbance, Gains(0.0, 1.0, 0.0)).settling is none
 }
 
+test "a stable loop settles if it enters the band in time, whether it creeps or swings" (
+  speed: Notch,
+  width: Notch,
+) {
+  band = between(0.02, 50.0, width)
+  samples = between(20.0, 380.0, speed).round()
+  ratio = each(1.0, -1.0) * (band / 100.0).pow(1.0 / (samples - 0.5))
+  outcome = Bench { ..geometric_bench(ratio), band }.nominal(:step, Gains(0.0, 1.0, 0.0))
+  expect outcome.settling == if samples <= 300.0 { some(samples - 0.5) } else { none }
+}
+
 test "a saturating PID loop matches the model" {
   expect_as_modeled(
     model.Loop {

@@ -27,8 +27,10 @@ count.
 - A run's settling time is when the output enters the band for good. It only counts as settled once
   the output and the actuator's effect have both stayed within 0.01% of the target for a whole
   response time (the delay, the lags and a sample period). If they then stray, it has to settle again.
-- A run that hasn't settled in 200 response times has failed. For that deadline, the response time
-  includes the time that a slew-limited actuator needs to move.
+- A run that hasn't entered the band for good in 200 response times has failed. For that deadline,
+  the response time includes the time that a slew-limited actuator needs to move. One that's in the
+  band gets 200 more to come to rest, again and again, while its error shrinks by over 1% each time.
+- Swings within 0.01% of the target that change by under 1% in 200 response times count as rest.
 - The disturbance and the noise arrive while the loop holds the new target, and their band is a
   percentage of `--step`. The disturbance is added at the process's input.
 - The noise is Gaussian, lasts five response times, and is the same for every candidate. The same

@@ -46,7 +46,8 @@ pub data Reading { time: F64, output: F64 }
 
 // Ways to end a run early. One that passes `overshoot` or `settling` is abandoned, and doesn't
 // settle. A rough one ends as soon as it has settled, and doesn't look for its largest error
-// between samples. So that, its overshoot and its wear may be a little low.
+// between samples. So that, its overshoot and its wear may be a little low. It also gives up on a
+// loop that isn't at rest by the first deadline.
 pub data Cutoff {
   overshoot: F64 = F64.infinity(),
   settling: F64 = F64.infinity(),
@@ -196,17 +197,16 @@ proof fn dust_keeps_order(error: F64, peak: F64) {
   claim not (error - 1e-5 > without_dust(peak))
 }
 
-// `wear` is the run's wear at the last deadline, and `growth` is what that added to the one before.
-type Deadline { time: F64, wear: F64 = 0.0, growth: F64 = F64.infinity() }
+// Follows a running total from one deadline to the next. `growth` is what it gained last time.
+type Tally { total: F64 = 0.0, growth: F64 = F64.infinity() }
 
-// A loop that's at rest gets more time while its swings add to its wear, if they're dying away
-// or building up. Steady ones would never end, and rounding alone can cause those.
-fn Deadline.extend(edit self, seconds: F64, wear: F64) {
-  growth = wear - @wear
-  is_dying_away = final_share * wear < growth < 0.99 * @growth
-  is_building_up = growth > 1.01 * @growth
-  if is_dying_away or is_building_up { @time += seconds }
-  (@wear, @growth) = (wear, growth)
+type Trend = dying_away | steady | building_up
+
+fn Tally.update(edit self, total: F64) -> Trend {
+  (growth, previous) = (total - @total, @growth)
+  (@total, @growth) = (total, growth)
+  if growth > 1.01 * previous { return :building_up }
+  if final_share * total < growth < 0.99 * previous { :dying_away } else { :steady }
 }
 
 // Simulates one scenario on a process that may differ from the one that was described.
@@ -297,9 +297,9 @@ pub simd fn Bench.run(
   duration = if is_noisy { @noise_duration() } else { deadline_scales * @time_scale() }
   rest_time = process.response_time() + @period
   final_time = rest_time + final_periods * @period
-  var deadline = Deadline { time: duration }
+  var deadline = duration, wear_tally = Tally {}, unrest_tally = Tally {}
   var is_at_rest = false, last_astray = 0.0, wear_then = 0.0, total_unrest = 0.0
-  while plant.time < deadline.time {
+  while plant.time < deadline {
     invariant identical(actuator.limits, @limits) and identical(actuator.period, @period)
     invariant actuator.path.size == 1 + Plant.advance.calls.size
     invariant identical(controller.bias, actuator.path[0])
@@ -327,9 +327,18 @@ pub simd fn Bench.run(
       (last_astray, wear_then) = (plant.time, wear)
     }
 
-    if is_at_rest {
-      if cutoff.is_rough or plant.time - last_astray >= final_time { break }
-      if plant.time >= deadline.time { deadline.extend(duration, wear) }
+    if is_at_rest and (cutoff.is_rough or plant.time - last_astray >= final_time) { break }
+
+    // A loop that entered the band in time is followed while it's coming to rest, and then while
+    // its swings add to its wear. Steady ones would never end, and rounding alone can cause those.
+    if plant.time >= deadline and not is_noisy and not cutoff.is_rough {
+      needs_time = if is_at_rest {
+        wear_tally.update(wear) is not :steady
+      } else {
+        meter.entered_band < duration and unrest_tally.update(total_unrest) is :dying_away
+      }
+
+      if needs_time { deadline += duration }
     }
 
     if meter.entered_band > cutoff.settling { break }

@@ -73,6 +73,7 @@ fn Search.offer(edit self, gains: Gains, bench: Bench, goals: Goals) -> Bool {
 
 // Rough runs take half the time or less. But the search ends right at a limit, so the little that
 // they leave out can break it. This eases the gains off, if need be, until whole runs pass too.
+// That also finds gains that are too slow for a rough run to see settle.
 fn confirm(gains: Gains, bench: Bench, trials: [Trial], goals: Goals) -> Gains {
   var search = Search {
     trials,
@@ -119,6 +120,5 @@ pub fn refine(start: Gains, seed: Int, bench: Bench, trials: [Trial], goals: Goa
     }
   }
 
-  if search.score.verdict is not :acceptable { return search.best }
   confirm(search.best, bench, search.trials, goals)
 }

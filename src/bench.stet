@@ -244,6 +244,9 @@ pub simd fn Bench.run(
     }
   }
 
+  // Only a run that had noise can have its failure blamed on that.
+  claim result.is_noisy == (scenario is :noise)
+
   // It saw an output for each period, at least.
   claim result.seen.size >= result.actuator.path.size - 1
 

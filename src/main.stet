@@ -27,6 +27,9 @@ fn tune_and_print(options: Options) -> u8 {
         and result == if tuned.ranked.is_empty() { 1 } else { 0 })
   }
 
+  // A report that was written is never said to be lost.
+  claim if io.with_stdout returned _ { result != 3 }
+
   bench = options.bench() catch problem { return cli.report(cli.invalid("tuner", problem.message)) }
 
   goals = options.goals()

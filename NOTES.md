@@ -1,13 +1,27 @@
 # Notes
 
 ## Open questions
+- **Should a slew-limited actuator ramp between samples?** Here it makes a period's whole move at
+  once. A real one that ramps acts a little later, and the search leaves no margin for that. With
+  `--slew 0.05`, the oven's recommendation would overshoot by 5.32% against a limit of 5. About half of
+  the recommendations for random machines with a slew would break their limit, some by over 10 points.
+- **Is staying in the band enough to settle?** Here it isn't. A loop that swings forever inside the
+  band "fails to settle", and so does one whose actuator stops just short, as the oven's does with
+  `--step 80.5`. So does a stable loop that needs over 200 response times to enter the band.
+- **What's the wear of a chaotic run?** A wild loop that keeps meeting its slew limit can settle with
+  a wear that moves by 6% if the process's gain changes in its 15th digit. Here the wear that was
+  simulated is printed, so rule 7 fails for it. It could be marked as rough instead. This has only
+  been seen in rejected candidates.
+- **Should a second `--delay` add to the first?** Here it replaces it, as for any option but `--gain`
+  and `--lag`. Someone who lists a chain's parts in order might expect the sum, or a refusal.
 - **What does "fastest" measure?** Here it's the longest settling time of any run, whether a target
   change or a disturbance, on any tested process. A setting that's quick only on the process as
   described, or only for target changes, doesn't win.
 - **Does the overshoot limit cover disturbances?** Here it covers target changes alone, since no
   controller can stop a disturbance from moving a delayed process. A disturbance still has to settle.
 - **Can sensor noise reject a candidate?** Here it can. If noise drives the real output out of the
-  settling band, the loop never stays settled, so that counts as failing to settle.
+  settling band, the loop never stays settled, so that counts as failing to settle. Only one short
+  stretch of noise is tried, and its run ends with it, so other noise may shake ranked gains out.
 - **Does what happens after a loop has come to rest count?** Here it does, since the figures have to
   be the true ones. They're those of a run that goes on forever, apart from the noise, which ends.
 

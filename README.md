@@ -20,10 +20,11 @@ The report has a recommendation, and then every candidate's overshoot, settling 
 Give `--sample` your controller's real period, and `--noise` your sensor's real noise. `--slew` limits
 the actuator's speed, `--max-wear` trades speed for a calmer actuator, and `--runs` lists every run.
 `--help` has the rest. It exits with 0 if it recommends a setting, 1 if it rejects every candidate,
-2 for a wrong command line, and 3 if the report couldn't be written.
+2 for a wrong command line, and 3 if the report couldn't be written. A closed pipe ends it with 141.
 
 It usually takes from under a second to a few seconds. A short `--sample` takes longer in
-proportion: on four cores, the oven takes about 4 s at 0.1 and 45 s at 0.01.
+proportion: on four cores, the oven takes about 4 s at 0.1 and 45 s at 0.01. Noise that's too loud for any
+gains can keep the search going for a minute or two.
 
 ## What it tries
 - **The controller** adds `Kp × error + Ki × ∫error − Kd × d(measurement)/dt` to the actuator's
@@ -37,12 +38,18 @@ proportion: on four cores, the oven takes about 4 s at 0.1 and 45 s at 0.01.
   hide overshoot), a load disturbance, and sensor noise.
 
 Candidates are ranked by their slowest run. Wear is the furthest that the actuator travels in a run.
+To settle, a run has to enter the band for good within 200 response times (the delay, the lags, a
+sample period and the actuator's move), and then come to rest. Otherwise its time is "never".
 
 ## How accurate it is
 The lags are solved exactly, and the output counts at every moment, also between samples. The
 overshoot, settling time and wear of a run that settles are the true ones, to the digits printed.
 An error under 0.001 of a percentage point, at a peak or at the band's edge, doesn't count. A run
 that never settles has only the figures that it had reached when it was stopped.
+
+There are two cautions with `--slew`. The simulated actuator makes each sample's move at once, and a
+real one that ramps between samples can overshoot more, so leave a margin. And a wild loop that keeps
+meeting its slew limit can be chaotic, so that rounding alone changes its wear by several percent.
 
 ## What's proved, and what's only tested
 Proved, of the simulated runs:
@@ -72,8 +79,9 @@ Checked each time that a gain is printed: that it reads back as exactly the numb
 
 Only tested:
 - That the simulated runs are the true ones, and so that ranked gains truly keep to your limit. That
-  takes in how each run starts, the controller's formula, how the process responds to its input, that
-  a run looks closely enough between samples, its wear, and that no figure is too high.
+  takes in how each run starts, its noise, the controller's formula, how the process responds to its
+  input, that a run looks closely enough between samples, its wear, and that no figure is too high.
+  It also takes in that a run goes on for long enough to tell whether it settles.
   Runs are compared with formulas, and with a separate, slow simulation of chosen and generated loops.
   Peaks and the band's edge have to agree to 0.001 of a percentage point, and wear to a millionth.
 - The rest of the report: its wording, rounding, layout and other figures, and `--runs`. Reports of

@@ -228,6 +228,32 @@ test "wear and noise are reasons too" with scenarios {
   })
 }
 
+test "repeated delays give the report of one delay of their sum" with scenarios {
+  (parts, whole) = each(
+    ("--lag 60 --delay 15 --lag 10 --delay 5", "--lag 60 --lag 10 --delay 20"),
+    ("--delay 15 --delay 0", "--delay 15"),
+
+    // As floats, these add up to 0.7999999999999999, whose report differs.
+    ("--lag 0.6 --lag 0.1 --delay 0.7 --delay 0.1", "--lag 0.6 --lag 0.1 --delay 0.8"),
+  )
+  with_tool(() => {
+    others = "--gain 2 --min 0 --max 100 --step 10 --overshoot 5"
+    result = run_command("{parts} {others}")
+    expect result.exit_code == 0 and result == run_command("{whole} {others}")
+  })
+}
+
+test "each delay has to be valid, and so does their sum" with scenarios {
+  (delays, message) = each(
+    ("--delay -5 --delay 20", "--delay: must be 0, or from 1e-12 to 1e12"),
+    ("--delay 6e11 --delay 6e11", "the delays must add up to at most 1e12"),
+  )
+  with_tool(() => {
+    expect run_command("--gain 2 --lag 60 {delays} --min 0 --max 100 --step 10 --overshoot 5")
+      == CommandResult { exit_code: 2, stderr: "tuner: {message} (see --help)\n" }
+  })
+}
+
 test "a wrong command line gets a message and no report" with scenarios {
   with_tool(() => {
     expect run_command("{oven} --min 200")

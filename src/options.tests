@@ -37,6 +37,35 @@ test "every option reaches the bench, and gains multiply" {
   }
 }
 
+type Part = gain(u8) | lag(u8) | delay(u32)
+
+// Delays are drawn as whole numbers of a decimal unit, so that their true sum is known.
+test "every part of a chain counts, in any order" (parts: List<Part>, places: u8) {
+  unit = "e-{places % 10}"
+  var line = "--gain 1 --lag 1", gain = 1.0, lags: List<F64> = [1.0], delay = 0
+  for part in parts {
+    match part {
+      :gain(size) => {
+        factor = 0.875 + F64(size) / 1024.0
+        line.add(" --gain {factor}")
+        gain *= factor
+      }
+      :lag(size) => {
+        line.add(" --lag {Int(size) + 1}")
+        lags.push(F64(size) + 1.0)
+      }
+      :delay(units) => {
+        line.add(" --delay {units}{unit}")
+        delay += units
+      }
+    }
+  }
+
+  sum = "{delay}{unit}".to_float() else panic("it's a number")
+  expect parse("{line} --min 0 --max 100 --step 10 --overshoot 5").bench().process
+    == Process(gain, lags, sum)
+}
+
 test "a process with no delay is sampled by its response time" {
   expect parse("--gain 1 --lag 50 --min 0 --max 9 --step 1 --overshoot 5").bench().period == 0.2
 }

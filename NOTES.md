@@ -12,8 +12,6 @@
   a wear that moves by 6% if the process's gain changes in its 15th digit. Here the wear that was
   simulated is printed, so rule 7 fails for it. It could be marked as rough instead. This has only
   been seen in rejected candidates.
-- **Should a second `--delay` add to the first?** Here it replaces it, as for any option but `--gain`
-  and `--lag`. Someone who lists a chain's parts in order might expect the sum, or a refusal.
 - **What does "fastest" measure?** Here it's the longest settling time of any run, whether a target
   change or a disturbance, on any tested process. A setting that's quick only on the process as
   described, or only for target changes, doesn't win.
@@ -33,6 +31,7 @@
 5. No acceptable candidate is faster than the one that I'm recommended.
 6. The gains that I read are exactly the gains that were tested.
 7. The overshoot, settling time and wear of a run that settles are the true ones, to the digits printed.
+8. Every delay that I give counts.
 
 In rules 1 and 7, an error under 0.001 of a percentage point, at a peak or at the band's edge, doesn't
 count.
@@ -65,6 +64,8 @@ count.
 - Refining never adds a term, so a PI rule stays PI. It may drop one that's too small to matter.
 - If the actuator can't bring some run to within 0.01% of its target, nothing is refined, and the
   report says how far it would have to go.
+- Delays add up as decimals, so 0.7 and 0.1 give exactly the report of 0.8. If an option other than
+  `--gain`, `--lag` or `--delay` is repeated, its last value counts.
 - A process needs a lag or a delay. Numbers are limited to 1e12 in size, and sizes and times that
   aren't 0 to at least 1e-12. A sample period under a millionth of the response time, or a step that
   moves the actuator by under a billionth of its resting position, is refused as too small to simulate.

@@ -17,6 +17,9 @@ The report has a recommendation, and then every candidate's overshoot, settling 
       At worst it overshoots by 4.96% and settles in 302 s.
       The actuator stays between 43.2567 and 60.9773.
 
+Repeat `--gain`, `--lag` and `--delay` for each part of your chain, in any order. Gains multiply, and
+delays add up. Each delay has to be 0 or from 1e-12 to 1e12, and so does their sum.
+
 Give `--sample` your controller's real period, and `--noise` your sensor's real noise. `--slew` limits
 the actuator's speed, `--max-wear` trades speed for a calmer actuator, and `--runs` lists every run.
 `--help` has the rest. It exits with 0 if it recommends a setting, 1 if it rejects every candidate,

@@ -263,7 +263,8 @@ test "a wrong command line gets a message and no report" with scenarios {
       stderr: "tuner: --lag: must be from 1e-12 to 1e12 (see --help)\n",
     }
 
-    expect run_command("--help").stdout.contains("usage: tuner")
+    help = run_command("--help").stdout
+    expect help.contains("usage: tuner") and help.contains("delays add up")
   })
 }
 

@@ -1,4 +1,5 @@
-// Rounding numbers for people to read and type.
+// Numbers as people read and type them.
+import decimal
 import printf
 
 // Rounds to three significant digits.
@@ -23,6 +24,41 @@ pub fn round_number_below(number: F64) -> F64 {
 
 expect [0.001, 0.0199, 0.2, 4.9, 5.0, 999.0, 1000.0].map(number => round_number_below(number))
   == [0.001, 0.01, 0.2, 2.0, 5.0, 500.0, 1000.0]
+
+// Adds numbers digit by digit, as they're written, so that 0.7 and 0.1 come to exactly 0.8.
+pub fn written_sum(numbers: [F64]) -> F64 {
+  require numbers.all(number => number.is_finite() and number >= 0.0)
+
+  terms = numbers.map(number => {
+    (decimal.split("{number}") else panic("a finite number reads back")).significant()
+  })
+
+  lowest_power = terms.map(((_, power)) => power).min() else return 0.0
+
+  var columns = List<Int>()
+  for (digits, power) in terms {
+    first = power - lowest_power
+    columns.grow_to(first + digits.size, 0)
+    for at, digit in digits.bytes.reversed() { columns[first + at] += digit - '0' }
+  }
+
+  var sum = "", carry = 0
+  for column in columns {
+    carry += column
+    sum = "{carry % 10}{sum}"
+    carry /= 10
+  }
+
+  "{carry}{sum}e{lowest_power}".to_float() else panic("the sum is finite")
+}
+
+expect written_sum([0.7, 0.1]) == 0.8 and written_sum(List.filled(1000, 0.1)) == 100.0
+expect written_sum([]) == 0.0 and written_sum([-0.0, 0.0]) == 0.0
+expect written_sum([1e12, 1e-12, 0.0, 0.25]) == 1000000000000.25
+
+test "a number is its own sum" (number: F64) {
+  if number.is_finite() { expect written_sum([number.abs()]) == number.abs() }
+}
 
 // Prints up to six significant digits, so a rounded number is printed exactly. Adding 0 turns a
 // negative zero into a plain one.

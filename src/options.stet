@@ -22,7 +22,7 @@ type Band = F64 where 0.01 <= it < 100.0, "must be at least 0.01 and less than 1
 pub data Options {
   gain: List<NonZero>,  // a gain in the chain, in output per unit of the actuator
   lag: List<Positive>,  // a first-order lag's time constant
-  delay: ZeroOrPositive = 0.0,  // the pure delay
+  delay: List<ZeroOrPositive>,  // a pure delay; delays add up, to at most 1e12
   min: Signed,  // the actuator's lowest position
   max: Signed,  // the actuator's highest position
   rest: Signed?,  // its position before the step (default: midway)
@@ -57,25 +57,29 @@ pub Options is cli.Cli {
 }
 
 // The ways that options which are each valid can fail to make sense together.
-pub table Problem   | message: LogLine {
-  no_gain           | "--gain is needed"
-  gain_out_of_range | "the gains must multiply to a size from 1e-12 to 1e12"
-  no_dynamics       | "the process needs a --lag or a --delay"
-  empty_range       | "--min must be below --max"
-  rest_out_of_range | "--rest must be from --min to --max"
-  step_too_small    | "--step moves the actuator by under a billionth of --rest, which is too little to simulate"
-  sample_too_short  | "--sample is under a millionth of the response time, which is too short to simulate"
+pub table Problem    | message: LogLine {
+  no_gain            | "--gain is needed"
+  gain_out_of_range  | "the gains must multiply to a size from 1e-12 to 1e12"
+  delay_out_of_range | "the delays must add up to at most 1e12"
+  no_dynamics        | "the process needs a --lag or a --delay"
+  empty_range        | "--min must be below --max"
+  rest_out_of_range  | "--rest must be from --min to --max"
+  step_too_small     | "--step moves the actuator by under a billionth of --rest, which is too little to simulate"
+  sample_too_short   | "--sample is under a millionth of the response time, which is too short to simulate"
 }
 
 fn Options.process(self) -> Process {
   if @gain.is_empty() { fail Problem.no_gain }
-  if @lag.is_empty() and @delay == 0.0 { fail Problem.no_dynamics }
+
+  delay = numbers.written_sum(@delay.map(part => F64(part)))
+  if ZeroOrPositive.of(delay) is none { fail Problem.delay_out_of_range }
+  if @lag.is_empty() and delay == 0.0 { fail Problem.no_dynamics }
 
   var gain = 1.0
   for factor in @gain { gain *= factor }
   if NonZero.of(gain) is none { fail Problem.gain_out_of_range }
 
-  Process(gain, @lag.map(lag => F64(lag)), @delay)
+  Process(gain, @lag.map(lag => F64(lag)), delay)
 }
 
 // A tenth of the apparent delay is the usual advice. A process with hardly any delay is sampled by

@@ -66,6 +66,11 @@ test "every part of a chain counts, in any order" (parts: List<Part>, places: u8
     == Process(gain, lags, sum)
 }
 
+test "delays may add up to exactly the limit, and any other option's last value counts" {
+  expect parse("{oven} --delay 999999999984.9 --delay 0.1").bench().process.delay == 1e12
+  expect parse("{oven} --slew 1 --slew 2").bench().limits.slew == 2.0
+}
+
 test "a process with no delay is sampled by its response time" {
   expect parse("--gain 1 --lag 50 --min 0 --max 9 --step 1 --overshoot 5").bench().period == 0.2
 }
@@ -94,6 +99,7 @@ test "options that don't make sense together are refused" {
   expect parse("--lag 1 --min 0 --max 1 --step 1 --overshoot 5").bench() fails :no_gain
   expect parse("--gain 1 --min 0 --max 1 --step 1 --overshoot 5").bench() fails :no_dynamics
   expect parse("{oven} --gain 1e12").bench() fails :gain_out_of_range
+  expect parse("{oven} --delay 1e12").bench() fails :delay_out_of_range
   expect parse("{oven} --min 100").bench() fails :empty_range
   expect parse("{oven} --rest 101").bench() fails :rest_out_of_range
   expect parse("{oven} --step 1e-9").bench() fails :step_too_small

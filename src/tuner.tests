@@ -13,6 +13,11 @@ table Machine  | options: Str {
   close_lags   | "--gain 1 --lag 100 --lag 20 --lag 5 --step 10 --overshoot 10"
   equal_lags   | "--gain 1 --lag 10 --lag 10 --lag 10 --delay 60 --step 10 --overshoot 10"
   oven         | "--gain 2 --lag 60 --lag 10 --delay 15 --step 10 --overshoot 5"
+  tank_valve   | "--gain 1 --lag 200 --delay 2 --step 10 --overshoot 5 --slew 1 --sample 10"
+  oven_valve   | "--gain 2 --lag 60 --lag 10 --delay 15 --step 10 --overshoot 5 --slew 1 --sample 10"
+  slow_valve   | "--gain 2 --lag 60 --lag 10 --delay 15 --step 10 --overshoot 5 --slew 0.05"
+  strict_valve | "--gain 1 --lag 10 --lag 10 --lag 10 --delay 5 --step 20 --overshoot 0 --slew 0.5 --sample 5"
+  fast_valve   | "--gain 2 --lag 60 --lag 10 --delay 15 --step 10 --overshoot 5 --slew 1000000"
 }
 
 fn Machine.parsed(self) -> Options {
@@ -75,6 +80,42 @@ test "gains that truly pass the limit by a little aren't ranked" {
   expect ranking.rejected.map(entry => entry.score.verdict) == [:overshot]
 }
 
+test "gains that break the limit on a valve that travels aren't ranked" {
+  (machine, gains, errors, scenario, overshoot) = each(
+    (Machine.tank_valve, Gains(13.6, 0.0771, 82.3), [20.0, -20.0, 20.0], Scenario.step, 43.53),
+    (Machine.oven_valve, Gains(0.661, 0.00856, 9.32), [20.0, -20.0, 20.0], Scenario.step, 9.814),
+    (Machine.slow_valve, Gains(0.865, 0.0101, 11.5), [20.0; 3], Scenario.small_step, 5.315),
+    (Machine.strict_valve, Gains(0.622, 0.0202, 4.99), [20.0; 3], Scenario.small_step, 0.099),
+  )
+  options = machine.parsed()
+  bench = options.bench()
+
+  // The first loop swings forever, and its overshoot is known to one place fewer.
+  settles = machine is not :tank_valve
+  outcome = machine.trial(errors, scenario).run(bench, gains)
+  expect outcome.overshoot.is_near(overshoot, if settles { 0.001 } else { 0.005 })
+  expect (outcome.settling is not none) == settles
+
+  candidate = Candidate { origin: Origin { rule: :imc_pid, is_refined: true }, gains }
+  ranking = rank([candidate], bench, all_trials(bench, options.uncertainty), options.goals())
+  expect ranking.rejected.map(entry => entry.score.verdict)
+    == [if settles { :overshot } else { :unsettled }]
+}
+
+test "SIMC PI's overshoot on a valve that travels is the true one" {
+  (machine, gains, described, worst) = each(
+    (Machine.oven_valve, Gains(0.65, 0.01, 0.0), 13.893, 35.058),
+    (Machine.slow_valve, Gains(0.774, 0.0119, 0.0), 12.277, 32.016),
+    (Machine.fast_valve, Gains(0.774, 0.0119, 0.0), 11.589, 30.969),
+  )
+  bench = machine.parsed().bench()
+  expect Rule.simc_pi.gains(bench.process, bench.period) == gains
+
+  (uncertainty, overshoot) = each((0.0, described), (20.0, worst))
+  highest = all_trials(bench, uncertainty).map(trial => trial.run(bench, gains).overshoot).max()
+  expect highest is some(found) and found.is_near(overshoot, 0.001)
+}
+
 test "refined gains are ranked, and keep to the limit in the plain model on every process" {
   set_time_limit(120s)
   options = each(Machine.all).parsed()
@@ -93,6 +134,7 @@ test "refined gains are ranked, and keep to the limit in the plain model on ever
       kp: candidate.gains.kp,
       ki: candidate.gains.ki,
       kd: candidate.gains.kd,
+      slew: bench.limits.slew,
     }
 
     for (start, target) in [(0.0, bench.step), (0.0, bench.step / 100.0), (bench.step, 0.0)] {

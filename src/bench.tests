@@ -177,7 +177,7 @@ fn Draw.plain_loop(self) -> model.Loop {
     kp: gains.kp,
     ki: gains.ki,
     kd: gains.kd,
-    slew: @slew.map(notch => between(20.0, 500.0, notch) / response) else 1e9,
+    slew: @slew.map(notch => between(20.0, 500.0, notch) / response) else F64.infinity(),
     band: between(0.01, 20.0, @band),
   }
 }
@@ -190,6 +190,23 @@ test "the figures of any run that settles are the true ones" (draw: Draw, scenar
     disturbance: between(30.0, 0.001, draw.disturbance),
   }
 
+  if bench.nominal(scenario, Gains(plain.kp, plain.ki, plain.kd)).settling is not none {
+    bench.expect_true_figures(plain, scenario)
+  }
+}
+
+// Few of the draws above have a slew, and fewer still have no lags, or a delay of whole periods.
+test "the figures are true however fast the actuator travels" (draw: Draw, scenario: Scenario) {
+  set_time_limit(120s)
+  drawn = Draw { ..draw, lags: each([none; 6], draw.lags) }.plain_loop()
+  step = between(2.0, 80.0, draw.step)
+  plain = model.Loop {
+    ..drawn,
+    delay: each(drawn.delay, (drawn.delay / drawn.period).ceil() * drawn.period),
+    slew: step / drawn.period * between(0.01, 1e4, draw.slew else 0),
+  }
+
+  bench = Bench { ..bench_like(plain, step), disturbance: between(30.0, 0.001, draw.disturbance) }
   if bench.nominal(scenario, Gains(plain.kp, plain.ki, plain.kd)).settling is not none {
     bench.expect_true_figures(plain, scenario)
   }

@@ -71,7 +71,8 @@ fn machine_with(gain: F64, lags: [F64], delay: F64, period: F64) -> model.Loop {
 fn command_for(machine: model.Loop) -> Text {
   var line = "--gain {machine.gain} --delay {machine.delay} --sample {machine.period}"
   for lag in machine.lags { line.add(" --lag {lag}") }
-  line.add(" --min {machine.low} --max {machine.high} --rest {machine.rest} --slew {machine.slew}")
+  line.add(" --min {machine.low} --max {machine.high} --rest {machine.rest}")
+  if machine.slew.is_finite() { line.add(" --slew {machine.slew}") }
   "{line} --band {machine.band} --step 10 --disturbance 3 --uncertainty 25 --overshoot 8"
 }
 
@@ -115,6 +116,7 @@ test "the gains in each ranked row give its figures in the plain model" with sce
       rest: 0.0,
       slew: 0.5,
     },
+    model.Loop { ..machine_with(0.5, [], 7.0, 2.0), slew: 1.5 },
   )
   with_tool(() => {
     report = run_command(command_for(machine)).stdout

@@ -12,7 +12,7 @@ pub data Loop {
   filter: F64? = none,  // The derivative's lag, if it isn't the usual one.
   low: F64 = 0.0,
   high: F64 = 100.0,
-  slew: F64 = 1e9,
+  slew: F64 = F64.infinity(),
   rest: F64 = 50.0,
   band: F64 = 2.0,
   noise: List<F64> = [],  // What's added to each sample, for as long as it lasts.
@@ -32,8 +32,8 @@ pub data Response {
 }
 
 // One step of the classic Runge-Kutta method. Each lag's four stages feed the next lag's.
-fn integrate(lags: [F64], edit levels: [F64], input: F64, tick: F64) {
-  var feed = [input; 4]
+fn integrate(lags: [F64], edit levels: [F64], input: F64, rate: F64, tick: F64) {
+  var feed = [input, input + rate * tick / 2.0, input + rate * tick / 2.0, input + rate * tick]
   for i, lag in lags {
     level = levels[i]
     a = (feed[0] - level) * tick / lag
@@ -48,12 +48,26 @@ fn integrate(lags: [F64], edit levels: [F64], input: F64, tick: F64) {
 // The lags' levels, and the output's `error`, are percentages beyond the target.
 data State { levels: List<F64>, error: F64, time: F64 = 0.0, response: Response }
 
-fn Loop.hold(self, edit state: State, input: F64, seconds: F64) {
-  var left = seconds
+// The input sets off at a sample, goes steadily for `seconds`, and stays where it arrives.
+data Trip { from: F64, to: F64, seconds: F64 }
+
+// Drives the process with the part of a trip between two times.
+fn Loop.follow(self, edit state: State, trip: Trip, since: F64, until: F64) {
+  if trip.seconds > since {
+    rate = (trip.to - trip.from) / trip.seconds
+    @drive(edit state, trip.from + rate * since, rate, min(trip.seconds, until) - since)
+  }
+
+  @drive(edit state, trip.to, 0.0, until - max(trip.seconds, since))
+}
+
+fn Loop.drive(self, edit state: State, start: F64, rate: F64, seconds: F64) {
+  var left = seconds, input = start
   while left > 0.0 {
-    tick = min(left, @longest_tick(state.levels, input))
+    tick = min(left, @longest_tick(state.levels, input, rate))
     before = state.levels.last() else input
-    integrate(@lags, edit state.levels, input, tick)
+    integrate(@lags, edit state.levels, input, rate, tick)
+    input += rate * tick
     state.error = state.levels.last() else input
     state.time += tick
     left -= tick
@@ -68,10 +82,15 @@ fn Loop.hold(self, edit state: State, input: F64, seconds: F64) {
 }
 
 // A tick is short beside every lag, and so short that the output hardly bends in it.
-fn Loop.longest_tick(self, levels: [F64], input: F64) -> F64 {
+fn Loop.longest_tick(self, levels: [F64], input: F64, rate: F64) -> F64 {
+  // With no lags it never bends, and a tick only has to show closely when it enters the band.
+  if @lags.is_empty() {
+    return max((input.abs() - @band) / 2.0, 10.0 * allowance) / rate.abs()
+  }
+
   // A loop that keeps meeting its slew limit can magnify an error many thousands of times.
-  ticks_per_lag = if @slew < 1e9 { 250.0 } else { 50.0 }
-  var tick = @period, feed = input, feed_slope = 0.0, bend = 0.0
+  ticks_per_lag = if @slew.is_finite() { 250.0 } else { 50.0 }
+  var tick = @period, feed = input, feed_slope = rate, bend = 0.0
   for i, lag in @lags {
     slope = (feed - levels[i]) / lag
     bend = (feed_slope - slope) / lag
@@ -92,7 +111,8 @@ pub fn Loop.respond(self, start: F64, target: F64, size: F64, load: F64, seconds
     response: Response { largest_error: first_error.abs() },
   }
 
-  var inputs = List.filled(whole + 1, first_error), position = @rest + start / @gain
+  var trips = List.filled(whole + 1, Trip { from: first_error, to: first_error, seconds: 0.0 })
+  var position = @rest + start / @gain
   var last_output = start, integral = position, derivative = 0.0
 
   for sample in 0..((seconds / @period).ceil().to_int() else panic("the run is short")) {
@@ -107,11 +127,14 @@ pub fn Loop.respond(self, start: F64, target: F64, size: F64, load: F64, seconds
     next = reachable.clamp(@low, @high)
     integral = (next - direct).clamp(min(integral, grown), max(integral, grown))
     state.response.travel += (next - position).abs()
+
+    // The load is in both ends of even the first trip, so it arrives all at once.
+    ends = [position, next].map(end => 100.0 * (@gain * (end - @rest + load) - target) / size)
+    trips.push(Trip { from: ends[0], to: ends[1], seconds: (next - position).abs() / @slew })
     position = next
 
-    inputs.push(100.0 * (@gain * (position - @rest + load) - target) / size)
-    @hold(edit state, inputs[sample], arrival)
-    @hold(edit state, inputs[sample + 1], @period - arrival)
+    @follow(edit state, trips[sample], @period - arrival, @period)
+    @follow(edit state, trips[sample + 1], 0.0, @period - arrival)
   }
 
   state.response

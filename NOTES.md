@@ -1,10 +1,6 @@
 # Notes
 
 ## Open questions
-- **Should a slew-limited actuator ramp between samples?** Here it makes a period's whole move at
-  once. A real one that ramps acts a little later, and the search leaves no margin for that. With
-  `--slew 0.05`, the oven's recommendation would overshoot by 5.32% against a limit of 5. About half of
-  the recommendations for random machines with a slew would break their limit, some by over 10 points.
 - **Is staying in the band enough to settle?** Here it isn't. A loop that swings forever inside the
   band "fails to settle", and so does one whose actuator stops just short, as the oven's does with
   `--step 80.5`. So does a stable loop that needs over 200 response times to enter the band.
@@ -26,15 +22,15 @@
 ## Rules that must always hold
 1. No ranked setting truly breaks my overshoot limit on any tested process, at any moment of a run.
 2. I'm never recommended a setting that failed to settle on any tested process.
-3. The actuator never goes past its limits, or moves faster than it can.
+3. At no moment does the process feel the actuator pass its limits, or move faster than its slew rate.
 4. Every candidate appears exactly once, either ranked or rejected with a reason that's true.
 5. No acceptable candidate is faster than the one that I'm recommended.
 6. The gains that I read are exactly the gains that were tested.
 7. The overshoot, settling time and wear of a run that settles are the true ones, to the digits printed.
 8. Every delay that I give counts.
 
-In rules 1 and 7, an error under 0.001 of a percentage point, at a peak or at the band's edge, doesn't
-count.
+With `--slew`, these are about an actuator that travels at that rate. In rules 1 and 7, an error under
+0.001 of a percentage point, at a peak or at the band's edge, doesn't count.
 
 ## Other rules
 - A run's settling time is when the output enters the band for good. It only counts as settled once
@@ -48,9 +44,8 @@ count.
   percentage of `--step`. The disturbance is added at the process's input.
 - The noise is Gaussian, lasts five response times, and is the same for every candidate. The same
   command always gives the same report.
-- The actuator moves once a sample, by at most `--slew` times the period, and the process feels the
-  whole move at once. When a run ends at rest, the little that the actuator still has to go counts in
-  its wear and its range.
+- When a run ends at rest, the little that the actuator still has to go counts in its wear and its
+  range.
 - A run may reach a limit exactly. To allow for rounding, wear may pass its limit by 1e-8 of it.
 - Overshoot is printed rounded up. A position, or the wear in a reason, has six digits, or more if
   rounding would put it on the other side of a limit.

@@ -20,19 +20,24 @@ The report has a recommendation, and then every candidate's overshoot, settling 
 Repeat `--gain`, `--lag` and `--delay` for each part of your chain, in any order. Gains multiply, and
 delays add up. Each delay has to be 0 or from 1e-12 to 1e12, and so does their sum.
 
-Give `--sample` your controller's real period, and `--noise` your sensor's real noise. `--slew` limits
+Give `--sample` your controller's real period, and `--noise` your sensor's real noise. `--slew` gives
 the actuator's speed, `--max-wear` trades speed for a calmer actuator, and `--runs` lists every run.
 `--help` has the rest. It exits with 0 if it recommends a setting, 1 if it rejects every candidate,
 2 for a wrong command line, and 3 if the report couldn't be written. A closed pipe ends it with 141.
 
 It usually takes from under a second to a few seconds. A short `--sample` takes longer in
 proportion: on four cores, the oven takes about 4 s at 0.1 and 45 s at 0.01. Noise that's too loud for any
-gains can keep the search going for a minute or two.
+gains can keep the search going for a minute or two. With `--slew`, a command takes up to about twice
+as long, and now and then longer.
 
 ## What it tries
 - **The controller** adds `Kp × error + Ki × ∫error − Kd × d(measurement)/dt` to the actuator's
   position. The derivative is filtered over `Kd / Kp / 10`, and the integral stops growing while the
   actuator can't follow. If yours takes times, `Ti = Kp / Ki` and `Td = Kd / Kp`.
+- **The actuator** jumps to its new position at each sample. With `--slew`, it sets off at exactly that
+  rate, goes no further than it can in a period, and stays where it arrives. So a move of 3 at a slew
+  of 1 takes 3 s of a 10 s period. The process feels that travel after its delay. A disturbance
+  arrives all at once.
 - **16 candidates:** Ziegler-Nichols PI and PID, Tyreus-Luyben PI, Cohen-Coon PID, AMIGO PID, IMC PID,
   SIMC PI and Lambda PI, each as the textbook gives it and as a search refines it.
 - **Up to 9 processes:** yours, and each mix of its gain, lags and delay being 20% too low or too
@@ -45,14 +50,14 @@ To settle, a run has to enter the band for good within 200 response times (the d
 sample period and the actuator's move), and then come to rest. Otherwise its time is "never".
 
 ## How accurate it is
-The lags are solved exactly, and the output counts at every moment, also between samples. The
+The lags are solved exactly, but for rounding, also while the actuator travels. The output counts at
+every moment, also between samples. The
 overshoot, settling time and wear of a run that settles are the true ones, to the digits printed.
 An error under 0.001 of a percentage point, at a peak or at the band's edge, doesn't count. A run
 that never settles has only the figures that it had reached when it was stopped.
 
-There are two cautions with `--slew`. The simulated actuator makes each sample's move at once, and a
-real one that ramps between samples can overshoot more, so leave a margin. And a wild loop that keeps
-meeting its slew limit can be chaotic, so that rounding alone changes its wear by several percent.
+A wild loop that keeps meeting its slew limit can be chaotic, so that rounding alone changes its wear
+by several percent.
 
 ## What's proved, and what's only tested
 Proved, of the simulated runs:

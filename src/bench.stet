@@ -217,7 +217,7 @@ pub simd fn Bench.run(
   gains: Gains,
   cutoff: Cutoff = Cutoff {},
 ) -> Outcome {
-  require sampled.period == @period
+  require sampled.period == @period and sampled.slew == @limits.slew
 
   // No output that it saw went further past the target than the overshoot, but for dust.
   claim if scenario.is_target_change {
@@ -280,7 +280,7 @@ pub simd fn Bench.run(
   // The plant is measured from where it starts, so that rounding can't disturb a steady loop.
   target = setup.target - setup.output
   var actuator = Actuator(@limits, @period, setup.position)
-  var plant = Plant(sampled)
+  var plant = Plant(sampled, setup.load)
   var controller = Controller(gains, @period, setup.position, plant.output)
   var meter = Meter {
     band: @band,

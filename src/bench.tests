@@ -4,7 +4,7 @@ import ./samples { bench_for, oven }
 import ./textbook { Rule }
 
 fn Bench.nominal(self, scenario: Scenario, gains: Gains) -> Outcome {
-  @run(SampledProcess(@process, @period), scenario, gains)
+  @run(SampledProcess(@process, @period, @limits.slew), scenario, gains)
 }
 
 test "cancelling a lag gives a first-order response" {
@@ -376,11 +376,18 @@ test "a loop that keeps meeting its slew limit matches the model" {
     lags: [30.0, 1.0],
     delay: 0.0,
     period: 0.7738467760390263,
-    kp: 22.4,
-    ki: 11.0,
+    kp: 18.0,
+    ki: 7.0,
     kd: 11.4,
     slew: 0.625,
   }
 
-  bench_like(plain, 2.0).expect_true_figures(plain, :step)
+  bench = bench_like(plain, 2.0)
+  bench.expect_true_figures(plain, :step)
+
+  // These gains would settle if the actuator jumped, but they swing forever.
+  wilder = model.Loop { ..plain, kp: 22.4, ki: 11.0 }
+  deadline = 200.0 * bench.time_scale()
+  expect bench.nominal(:step, Gains(wilder.kp, wilder.ki, wilder.kd)).settling is none
+  expect bench.modeled(wilder, :step, deadline).earliest > deadline - bench.time_scale()
 }

@@ -1,7 +1,7 @@
 // Checks the response to a unit step against a formula, at every moment that's observed.
 fn expect_response(process: Process, period: F64, tolerance: F64, formula: fn(F64) -> F64) {
-  sampled = SampledProcess(process, period)
-  var plant = Plant(sampled)
+  sampled = SampledProcess(process, period, F64.infinity())
+  var plant = Plant(sampled, 0.0)
   longest_move = each(F64.infinity(), 0.001)
   while plant.time < 10.0 * process.response_time() {
     plant.advance(1.0, (time, output) => {
@@ -36,8 +36,8 @@ test "three equal lags match their formula" {
 }
 
 test "a steady state stays steady" {
-  sampled = SampledProcess(Process(2.0, [3.0, 1.0], 0.75), 0.5)
-  var plant = Plant(sampled)
+  sampled = SampledProcess(Process(2.0, [3.0, 1.0], 0.75), 0.5, F64.infinity())
+  var plant = Plant(sampled, 0.0)
   for _ in 0..100 {
     plant.advance(0.0, (_, output) => {
       expect output == Course { start: 0.0, end: 0.0, distance: 0.0 }
@@ -51,8 +51,8 @@ test "a steady state stays steady" {
 // A run's figures are proved to cover what its observer is shown, so nothing may be kept from that.
 test "the observer is shown all of each period, however closely it looks" (looks: List<Look>) {
   lags: List<F64> = each([], [3.0], [3.0, 1.0, 0.2])
-  sampled = SampledProcess(Process(2.0, lags, each(0.0, 0.5, 0.7)), 0.5)
-  var plant = Plant(sampled), left = looks
+  sampled = SampledProcess(Process(2.0, lags, each(0.0, 0.5, 0.7)), 0.5, F64.infinity())
+  var plant = Plant(sampled, 0.0), left = looks
   for input in [1.0, -2.0, 0.0, 3.0, 3.0] {
     var time = plant.time, output = plant.output, closer_looks = 0
     plant.advance(input, (end_time, course) => {

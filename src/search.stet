@@ -15,7 +15,17 @@ const attempts = 1000
 const shortest_move = 0.01
 const longest_move = 1.0
 
+// Gains that help cost a run of every trial, and a traveling actuator's runs cost about twice as
+// much. So with a slew, a move that has helped this many times in a row is doubled.
+const long_streak = 5
+
 data Move { kp: F64, ki: F64, kd: F64 }
+
+// Twice as far the same way, unless it's a long move already.
+fn Move.lengthened(self) -> Move {
+  if [@kp, @ki, @kd].any(factor => factor.ln().abs() > longest_move) { return self }
+  Move { kp: @kp * @kp, ki: @ki * @ki, kd: @kd * @kd }
+}
 
 // The gains also share a factor, since it often helps to raise or lower them together.
 fn random_move(edit rng: random.Rng) -> Move {
@@ -112,11 +122,14 @@ pub fn refine(start: Gains, seed: Int, bench: Bench, trials: [Trial], goals: Goa
   }
 
   var rng = random.new(seed)
-  var move = random_move(edit rng)
+  var move = random_move(edit rng), streak = 0
   for _ in 0..attempts {
     // A move that helps is tried again.
-    if not search.offer(move.apply(search.best, bench.period), bench, goals) {
-      move = random_move(edit rng)
+    if search.offer(move.apply(search.best, bench.period), bench, goals) {
+      streak += 1
+      if bench.limits.slew.is_finite() and streak % long_streak == 0 { move = move.lengthened() }
+    } else {
+      (move, streak) = (random_move(edit rng), 0)
     }
   }
 

@@ -82,10 +82,11 @@ fn Stride.doubled(self) -> Stride {
 }
 
 // Returns strides that are each twice as long as the one before, up to `seconds`. The first is so
-// short that a gap's effect on any lag but its own is negligible.
+// short that a gap's effect on any lag but its own is negligible. With no lags, it's a negligible
+// part of the whole.
 pub fn strides_up_to(seconds: F64, lags: [F64]) -> List<Stride> {
   var instant = seconds
-  while lags.any(lag => instant > negligible * lag) { instant /= 2.0 }
+  while instant > negligible * (lags.min() else seconds) { instant /= 2.0 }
 
   shortest = Stride(instant, lags.size, (edit levels, gap) => { levels[gap] = instant / lags[gap] })
   var strides: List<Stride> = [shortest]
@@ -94,11 +95,6 @@ pub fn strides_up_to(seconds: F64, lags: [F64]) -> List<Stride> {
   }
 
   strides
-}
-
-pub fn stride_of(seconds: F64, lags: [F64]) -> Stride {
-  var strides = strides_up_to(seconds, lags)
-  strides.pop() else panic("there's always a shortest stride")
 }
 
 // What the output would do in this stride. A chain's step response never falls, so each gap moves

@@ -1,3 +1,8 @@
+fn stride_of(seconds: F64, lags: [F64]) -> Stride {
+  var strides = strides_up_to(seconds, lags)
+  strides.pop() else panic("there's always a shortest stride")
+}
+
 // The last lag's level after one stride, from rest, with an input of 1.
 fn step_response(lags: [F64], seconds: F64) -> F64 {
   var levels = List.filled(lags.size, 0.0)

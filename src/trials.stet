@@ -18,7 +18,8 @@ pub type Trial {
 pub fn Trial.new(bench: Bench, misestimate: Misestimate, scenario: Scenario) -> Trial {
   claim identical(result.misestimate, misestimate) and result.scenario == scenario
 
-  sampled = Frozen.of(SampledProcess(misestimate.apply(bench.process), bench.period))
+  sampled =
+    Frozen.of(SampledProcess(misestimate.apply(bench.process), bench.period, bench.limits.slew))
   Trial { misestimate, scenario, sampled }
 }
 
@@ -113,7 +114,11 @@ pub proof fn runs_as_named(
 ) {
   require bench.period > 0.0
   claim if Trial(bench, misestimate, scenario) returns trial
-      and SampledProcess(misestimate.apply(bench.process), bench.period) returns sampled {
+      and SampledProcess(
+        misestimate.apply(bench.process),
+        bench.period,
+        bench.limits.slew,
+      ) returns sampled {
     whole = Cutoff { overshoot: F64.infinity(), settling: F64.infinity(), is_rough: false }
     if trial.run(bench, gains) returns outcome {
       identical(outcome, bench.run(sampled, scenario, gains, whole))

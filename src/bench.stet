@@ -258,10 +258,13 @@ pub simd fn Bench.run(
   claim result.actuator.path.size == 1 + Plant.advance.calls.size
 
   // The given process is driven by where the actuator has just got to, and by nothing else but the
-  // disturbance.
+  // disturbance. It's told the actuator's slew rate, and that only the disturbance comes all at
+  // once.
   claim before Plant.advance(driven, drive) {
     load = if scenario is :disturbance { @disturbance } else { 0.0 }
     identical(driven.sampled, sampled)
+      and driven.sampled.slew == @limits.slew
+      and identical(driven.load, load)
       and last Controller.act(_, moved) returned offset
       and is_offset_by(moved, offset)
       and keeps_to(moved.path, @limits, @period)
@@ -307,7 +310,7 @@ pub simd fn Bench.run(
     invariant actuator.path.size == 1 + Plant.advance.calls.size
     invariant identical(controller.bias, actuator.path[0])
     invariant identical(controller.gains, gains) and identical(controller.period, @period)
-    invariant identical(plant.sampled, sampled)
+    invariant identical(plant.sampled, sampled) and identical(plant.load, setup.load)
     invariant identical((meter.band, meter.target, meter.percent), (@band, target, percent))
     invariant if is_at_rest { plant.time - meter.last_unrest >= rest_time }
     invariant meter.seen.size >= actuator.path.size - 1

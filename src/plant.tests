@@ -1,3 +1,5 @@
+import ./actuator { Actuator, Limits }
+
 // Checks the response to a unit step against a formula, at every moment that's observed.
 fn expect_response(process: Process, period: F64, tolerance: F64, formula: fn(F64) -> F64) {
   sampled = SampledProcess(process, period, F64.infinity())
@@ -36,7 +38,7 @@ test "three equal lags match their formula" {
 }
 
 test "a steady state stays steady" {
-  sampled = SampledProcess(Process(2.0, [3.0, 1.0], 0.75), 0.5, F64.infinity())
+  sampled = SampledProcess(Process(2.0, [3.0, 1.0], 0.75), 0.5, each(F64.infinity(), 1.0))
   var plant = Plant(sampled, 0.0)
   for _ in 0..100 {
     plant.advance(0.0, (_, output) => {
@@ -48,16 +50,53 @@ test "a steady state stays steady" {
   expect plant.time.is_near(50.0, 1e-9)
 }
 
+test "a move of 3 at a slew of 1 takes 3 s of a 10 s period, and a load comes all at once" {
+  delay = each(0.0, 4.0, 8.5, 10.0, 29.0)
+  load = each(0.0, 5.0, -3.0)
+  sampled = SampledProcess(Process(-2.0, [], delay), 10.0, 1.0)
+  var plant = Plant(sampled, load)
+  longest_move = each(F64.infinity(), 0.01)
+  for _ in 0..5 {
+    plant.advance(3.0 + load, (time, output) => {
+      expected = if time < delay + 1e-9 { 0.0 } else { -2.0 * (load + min(time - delay, 3.0)) }
+      expect output.end.is_near(expected, 1e-9)
+      if output.distance > longest_move { :closer } else { :enough }
+    })
+  }
+}
+
+// With no lags, the output is what the process feels.
+test "the process never feels the actuator pass its limits or its slew rate" (
+  commands: List<i8>,
+  speed: u8,
+  tenths: u8,
+) {
+  limits = Limits { low: -40.0, high: 70.0, slew: (1.05).powi(Int(speed)) / 10.0 }
+  sampled = SampledProcess(Process(1.0, [], F64(tenths) / 10.0), 5.0, limits.slew)
+  var valve = Actuator(limits, 5.0, 0.0), plant = Plant(sampled, 0.0), then = 0.0, felt = 0.0
+  for command in commands + List.filled(6, i8(0)) {
+    valve.move_toward(F64(command))
+    plant.advance(valve.position, (time, output) => {
+      if output.distance > 1.0 { return :closer }
+
+      expect limits.low - 1e-9 <= output.end <= limits.high + 1e-9
+      expect (output.end - felt).abs() <= limits.slew * (time - then + 1e-9)
+      (then, felt) = (time, output.end)
+      :enough
+    })
+  }
+}
+
 // A run's figures are proved to cover what its observer is shown, so nothing may be kept from that.
 test "the observer is shown all of each period, however closely it looks" (looks: List<Look>) {
   lags: List<F64> = each([], [3.0], [3.0, 1.0, 0.2])
-  sampled = SampledProcess(Process(2.0, lags, each(0.0, 0.5, 0.7)), 0.5, F64.infinity())
+  slew = each(F64.infinity(), 6.0, 1e6)
+  sampled = SampledProcess(Process(2.0, lags, each(0.0, 0.5, 0.7)), 0.5, slew)
   var plant = Plant(sampled, 0.0), left = looks
   for input in [1.0, -2.0, 0.0, 3.0, 3.0] {
     var time = plant.time, output = plant.output, closer_looks = 0
     plant.advance(input, (end_time, course) => {
-      // The shortest stride can't be halved. It's some fifty looks down, or it's flat, with no
-      // lags.
+      // The shortest stride can't be halved. It's some fifty looks down.
       if course.distance > 0.0 and closer_looks < 30 and left.pop() == :closer {
         closer_looks += 1
         return :closer

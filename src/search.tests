@@ -97,6 +97,11 @@ test "a term that's too small to matter is dropped" {
   expect stay.apply(Gains(0.001, 1.0, 0.5), 1.0) == Gains(0.0, 1.0, 0.0)
 }
 
+test "a move is lengthened only until it's long, so that it can't overflow" {
+  move = Move { kp: 0.5, ki: 1.0, kd: 1.25 }.lengthened()
+  expect move == Move { kp: 0.25, ki: 1.0, kd: 1.5625 } and move.lengthened() == move
+}
+
 test "there's no search for a target that's out of reach" {
   start = Gains(1.2, 0.016, 11.0)
   expect refined(start, Bench { ..oven(), step: 81.0 }, 20.0) == start

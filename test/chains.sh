@@ -14,3 +14,11 @@ expect_recommendation --gain -0.397 --lag 1.05 --lag 183 --lag 77.9 --lag 199 --
 expect_recommendation --gain 1 --lag 100 --lag 20 --lag 5 --step 10 --overshoot 10
 expect_recommendation --gain 1 --lag 10 --lag 10 --lag 10 --delay 60 --step 10 --overshoot 10
 expect_recommendation --gain 2 --lag 60 --lag 10 --delay 15 --step 10 --overshoot 5
+
+# These have a valve that travels.
+oven="--gain 2 --lag 60 --lag 10 --delay 15 --step 10 --overshoot 5"
+expect_recommendation --gain 1 --lag 200 --delay 2 --step 10 --overshoot 5 --slew 1 --sample 10
+expect_recommendation $oven --slew 1 --sample 10
+expect_recommendation $oven --slew 0.05
+expect_recommendation $oven --slew 1000000
+expect_recommendation --gain 1 --lag 10 --lag 10 --lag 10 --delay 5 --step 20 --overshoot 0 --slew 0.5 --sample 5

@@ -10,3 +10,6 @@ grep -q '^Recommended: .*, refined$' out
 
 "$PROGRAM" --gain 2 --lag 60 --lag 10 --delay 15 --sample 0.1 $limits > out
 grep -q '^Recommended: .*, refined$' out
+
+"$PROGRAM" --gain 2 $lags --delay 15 --slew 0.5 $limits > out
+grep -q '^Recommended: .*, refined$' out

@@ -209,6 +209,10 @@ fn Tally.update(edit self, total: F64) -> Trend {
   if final_share * total < growth < 0.99 * previous { :dying_away } else { :steady }
 }
 
+// All that a loop's future depends on, if there's no noise. One that comes back to exactly this
+// without having rested will go round forever.
+type Snapshot { position: F64, controller: Controller, plant: Plant }
+
 // Simulates one scenario on a process that may differ from the one that was described.
 pub simd fn Bench.run(
   self,
@@ -218,6 +222,26 @@ pub simd fn Bench.run(
   cutoff: Cutoff = Cutoff {},
 ) -> Outcome {
   require sampled.period == @period and sampled.slew == @limits.slew
+
+  // Each call is compiled separately, with `travels` as a constant all the way down. So an actuator
+  // that jumps doesn't pay for one that travels.
+  if sampled.slew.is_finite() {
+    @simulate(sampled, scenario, gains, cutoff, travels: true)
+  } else {
+    @simulate(sampled, scenario, gains, cutoff, travels: false)
+  }
+}
+
+inline fn Bench.simulate(
+  self,
+  sampled: SampledProcess,
+  scenario: Scenario,
+  gains: Gains,
+  cutoff: Cutoff,
+  travels: Bool,
+) -> Outcome {
+  require sampled.period == @period and sampled.slew == @limits.slew
+  proved require travels == sampled.slew.is_finite()
 
   // No output that it saw went further past the target than the overshoot, but for dust.
   claim if scenario.is_target_change {
@@ -305,6 +329,12 @@ pub simd fn Bench.run(
   final_time = rest_time + final_periods * @period
   var deadline = duration, wear_tally = Tally {}, unrest_tally = Tally {}
   var is_at_rest = false, last_astray = 0.0, wear_then = 0.0, total_unrest = 0.0
+
+  // An actuator that travels can swing forever with a peak between every two samples, and looking
+  // closely at each would take most of the command's time. Most runs end before this is worth
+  // asking.
+  repeats_from = 4.0 * @time_scale()
+  var snapshot: Snapshot? = none, swings_forever = false
   while plant.time < deadline {
     invariant identical(actuator.limits, @limits) and identical(actuator.period, @period)
     invariant actuator.path.size == 1 + Plant.advance.calls.size
@@ -317,7 +347,10 @@ pub simd fn Bench.run(
 
     measured = if is_noisy { plant.output + setup.noise * rng.normal() } else { plant.output }
     input = controller.act(edit actuator, target, measured) + setup.load
-    plant.advance(input, (time, output) => meter.observe(time, output))
+    plant.advance(input, travels, (time, output) => {
+      look = meter.observe(time, output)
+      if travels and swings_forever { :enough } else { look }
+    })
 
     input_error = (process.gain * input - target) * percent
     total_unrest += input_error.abs() * @period
@@ -326,6 +359,27 @@ pub simd fn Bench.run(
     }
 
     is_at_rest = not is_noisy and plant.time - meter.last_unrest >= rest_time
+    if travels and not is_noisy and plant.time >= repeats_from {
+      if swings_forever {
+        is_at_rest = false
+      } else if snapshot is some(then) and plant.time < 2.0 * then.plant.time {
+        swings_forever = meter.last_unrest > then.plant.time
+          and actuator.position == then.position
+          and controller == then.controller
+          and plant.is_like(then.plant)
+      } else {
+        snapshot = Snapshot { position: actuator.position, controller, plant }
+      }
+    }
+
+    if meter.entered_band > cutoff.settling { break }
+    if scenario.is_target_change and without_dust(meter.peak) > cutoff.overshoot { break }
+
+    // The rest is for whole runs.
+    if cutoff.is_rough {
+      if is_at_rest { break }
+      continue
+    }
 
     to_go = (needed - actuator.position).abs()
     wear = actuator.travel + to_go
@@ -333,11 +387,11 @@ pub simd fn Bench.run(
       (last_astray, wear_then) = (plant.time, wear)
     }
 
-    if is_at_rest and (cutoff.is_rough or plant.time - last_astray >= final_time) { break }
+    if is_at_rest and plant.time - last_astray >= final_time { break }
 
     // A loop that entered the band in time is followed while it's coming to rest, and then while
     // its swings add to its wear. Steady ones would never end, and rounding alone can cause those.
-    if plant.time >= deadline and not is_noisy and not cutoff.is_rough {
+    if plant.time >= deadline and not is_noisy {
       needs_time = if is_at_rest {
         wear_tally.update(wear) is not :steady
       } else {
@@ -346,9 +400,6 @@ pub simd fn Bench.run(
 
       if needs_time { deadline += duration }
     }
-
-    if meter.entered_band > cutoff.settling { break }
-    if scenario.is_target_change and without_dust(meter.peak) > cutoff.overshoot { break }
   }
 
   // However slowly the integral creeps, it takes the actuator the rest of the way.

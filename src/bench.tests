@@ -391,3 +391,26 @@ test "a loop that keeps meeting its slew limit matches the model" {
   expect bench.nominal(:step, Gains(wilder.kp, wilder.ki, wilder.kd)).settling is none
   expect bench.modeled(wilder, :step, deadline).earliest > deadline - bench.time_scale()
 }
+
+test "a slow valve that swings forever on a quick process has its true peak, and wears to the end" {
+  plain = model.Loop {
+    gain: 1.0,
+    lags: [1.0],
+    delay: each(0.0, 0.3),
+    period: 4.0,
+    kp: each(1.5, 3.0),
+    ki: 0.3,
+    kd: 0.0,
+    slew: 0.05,
+  }
+
+  bench = bench_like(plain, 1.0)
+  outcome = bench.nominal(:step, Gains(plain.kp, plain.ki, plain.kd))
+  truth = bench.modeled(plain, :step, 200.0 * bench.time_scale())
+  expect outcome.settling is none and truth.earliest > 199.0 * bench.time_scale()
+  expect outcome.overshoot.is_near(truth.overshoot, model.allowance)
+
+  // This one never repeats itself. Its wear, and the model's, changes with the gain's 14th digit.
+  is_chaotic = plain.delay == 0.3 and plain.kp == 1.5
+  expect is_chaotic or outcome.actuator.travel >= truth.travel * (1.0 - 1e-6)
+}

@@ -89,6 +89,14 @@ pub fn Plant.new(sampled: SampledProcess, load: F64) -> Plant {
   Plant { sampled, load, in_transit, levels: zeros, moves: zeros }
 }
 
+// From here on, the same inputs would give both of them the same outputs.
+pub fn Plant.is_like(self, other: Plant) -> Bool {
+  @levels == other.levels
+    and @unfinished == other.unfinished
+    and @in_transit == other.in_transit
+    and @output == other.output
+}
+
 inline fn Plant.clear_moves(edit self) {
   for edit move in @moves { move = 0.0 }
 }
@@ -164,15 +172,21 @@ inline fn Plant.cross_period(
 
 // Sends the input to a value that it can reach in a period, and goes through that period. Before
 // each stride, `observe` gets the time at which it will end, and the output's course until then.
-pub inline fn Plant.advance(edit self, input: F64, observe: fn(F64, Course) -> Look) {
+pub inline fn Plant.advance(
+  edit self,
+  input: F64,
+  travels: Bool,
+  observe: fn(F64, Course) -> Look,
+) {
+  proved require travels == @sampled.slew.is_finite()
+
   sampled = @sampled
   gain = sampled.process.gain
   @in_transit.push_back(gain * input)
   leaving = @in_transit.pop_front() else panic("an input was just added")
   arriving = @in_transit[0]
 
-  // Each call is compiled separately, so an actuator that jumps doesn't pay for ramps.
-  if sampled.slew.is_finite() {
+  if travels {
     start = if @periods == sampled.delay_periods { gain * @load } else { leaving }
     ramp = Ramp(start, arriving, gain.abs() * sampled.slew)
     earlier = replace(edit @unfinished, ramp.after(sampled.after_arrival.seconds))

@@ -1,12 +1,16 @@
 import ./actuator { Actuator, Limits }
 
+fn Plant.drive(edit self, input: F64, observe: fn(F64, Course) -> Look) {
+  @advance(input, @sampled.slew.is_finite(), observe)
+}
+
 // Checks the response to a unit step against a formula, at every moment that's observed.
 fn expect_response(process: Process, period: F64, tolerance: F64, formula: fn(F64) -> F64) {
   sampled = SampledProcess(process, period, F64.infinity())
   var plant = Plant(sampled, 0.0)
   longest_move = each(F64.infinity(), 0.001)
   while plant.time < 10.0 * process.response_time() {
-    plant.advance(1.0, (time, output) => {
+    plant.drive(1.0, (time, output) => {
       since_arrival = time - process.delay
       expected = if since_arrival < 1e-9 { 0.0 } else { process.gain * formula(since_arrival) }
       expect (output.end - expected).abs() <= tolerance
@@ -41,7 +45,7 @@ test "a steady state stays steady" {
   sampled = SampledProcess(Process(2.0, [3.0, 1.0], 0.75), 0.5, each(F64.infinity(), 1.0))
   var plant = Plant(sampled, 0.0)
   for _ in 0..100 {
-    plant.advance(0.0, (_, output) => {
+    plant.drive(0.0, (_, output) => {
       expect output == Course { start: 0.0, end: 0.0, distance: 0.0 }
       :enough
     })
@@ -57,7 +61,7 @@ test "a move of 3 at a slew of 1 takes 3 s of a 10 s period, and a load comes al
   var plant = Plant(sampled, load)
   longest_move = each(F64.infinity(), 0.01)
   for _ in 0..5 {
-    plant.advance(3.0 + load, (time, output) => {
+    plant.drive(3.0 + load, (time, output) => {
       expected = if time < delay + 1e-9 { 0.0 } else { -2.0 * (load + min(time - delay, 3.0)) }
       expect output.end.is_near(expected, 1e-9)
       if output.distance > longest_move { :closer } else { :enough }
@@ -76,7 +80,7 @@ test "the process never feels the actuator pass its limits or its slew rate" (
   var valve = Actuator(limits, 5.0, 0.0), plant = Plant(sampled, 0.0), then = 0.0, felt = 0.0
   for command in commands + List.filled(6, i8(0)) {
     valve.move_toward(F64(command))
-    plant.advance(valve.position, (time, output) => {
+    plant.drive(valve.position, (time, output) => {
       if output.distance > 1.0 { return :closer }
 
       expect limits.low - 1e-9 <= output.end <= limits.high + 1e-9
@@ -84,6 +88,29 @@ test "the process never feels the actuator pass its limits or its slew rate" (
       (then, felt) = (time, output.end)
       :enough
     })
+  }
+}
+
+test "plants that are alike give the same outputs from then on" (
+  first: [Bool; 4],
+  second: [Bool; 4],
+) {
+  lags: List<F64> = each([], [1e-3], [3.0])
+  sampled = SampledProcess(Process(1.0, lags, each(0.0, 0.5, 2.5)), 1.0, 1.0)
+  var plants = [first, second].map(inputs => {
+    var plant = Plant(sampled, 0.0)
+    for is_on in inputs {
+      plant.drive(if is_on { 1.0 } else { 0.0 }, (_, _) => :enough)
+    }
+
+    plant
+  })
+
+  are_alike = plants[0].is_like(plants[1])
+  expect are_alike or first != second
+  for _ in 0..5 {
+    for edit plant in plants { plant.drive(0.5, (_, _) => :enough) }
+    expect not are_alike or plants[0].output == plants[1].output
   }
 }
 
@@ -95,7 +122,7 @@ test "the observer is shown all of each period, however closely it looks" (looks
   var plant = Plant(sampled, 0.0), left = looks
   for input in [1.0, -2.0, 0.0, 3.0, 3.0] {
     var time = plant.time, output = plant.output, closer_looks = 0
-    plant.advance(input, (end_time, course) => {
+    plant.drive(input, (end_time, course) => {
       // The shortest stride can't be halved. It's some fifty looks down.
       if course.distance > 0.0 and closer_looks < 30 and left.pop() == :closer {
         closer_looks += 1

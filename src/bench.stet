@@ -223,6 +223,9 @@ pub simd fn Bench.run(
 ) -> Outcome {
   require sampled.period == @period and sampled.slew == @limits.slew
 
+  // So all that's claimed of a simulation holds of a run.
+  claim identical(result, @simulate(sampled, scenario, gains, cutoff, sampled.slew.is_finite()))
+
   // Each call is compiled separately, with `travels` as a constant all the way down. So an actuator
   // that jumps doesn't pay for one that travels.
   if sampled.slew.is_finite() {

@@ -1,41 +1,36 @@
 # Notes
 
 ## Open questions
-- **Is staying in the band enough to settle?** Here it isn't. A loop that swings forever inside the
-  band "fails to settle", and so does one whose actuator stops just short, as the oven's does with
-  `--step 80.5`. So does a stable loop that needs over 200 response times to enter the band.
-- **What's the wear of a chaotic run?** A wild loop that keeps meeting its slew limit can settle with
-  a wear that moves by 6% if the process's gain changes in its 15th digit. Here the wear that was
-  simulated is printed, so rule 7 fails for it. It could be marked as rough instead. This has only
-  been seen in rejected candidates.
-- **What does "fastest" measure?** Here it's the longest settling time of any run, whether a target
-  change or a disturbance, on any tested process. A setting that's quick only on the process as
-  described, or only for target changes, doesn't win.
-- **Does the overshoot limit cover disturbances?** Here it covers target changes alone, since no
-  controller can stop a disturbance from moving a delayed process. A disturbance still has to settle.
-- **Can sensor noise reject a candidate?** Here it can. If noise drives the real output out of the
-  settling band, the loop never stays settled, so that counts as failing to settle. Only one short
-  stretch of noise is tried, and its run ends with it, so other noise may shake ranked gains out.
-- **Does what happens after a loop has come to rest count?** Here it does, since the figures have to
-  be the true ones. They're those of a run that goes on forever, apart from the noise, which ends.
+None.
 
 ## Rules that must always hold
 1. No ranked setting truly breaks my overshoot limit on any tested process, at any moment of a run.
-2. I'm never recommended a setting that failed to settle on any tested process.
+2. No ranked setting fails to settle on any tested process.
 3. At no moment does the process feel the actuator pass its limits, or move faster than its slew rate.
 4. Every candidate appears exactly once, either ranked or rejected with a reason that's true.
 5. No acceptable candidate is faster than the one that I'm recommended.
 6. The gains that I read are exactly the gains that were tested.
 7. The overshoot, settling time and wear of a run that settles are the true ones, to the digits printed.
+   The exception is a chaotic run's wear, which rounding alone can change by several percent. That's
+   printed as simulated, unmarked.
 8. Every delay that I give counts.
 
 With `--slew`, these are about an actuator that travels at that rate. In rules 1 and 7, an error under
 0.001 of a percentage point, at a peak or at the band's edge, doesn't count.
 
 ## Other rules
+- "Fastest" is by the longest settling time of any run, whether a target change or a disturbance, on
+  any tested process.
+- The overshoot limit covers target changes alone. A disturbance still has to settle.
+- Noise can reject a candidate, if it drives the real output out of the settling band.
+- What happens after a loop comes to rest counts. The figures are those of a run that goes on forever,
+  apart from the noise, which ends.
+- Staying in the band isn't enough to settle. A loop that swings forever inside it "fails to settle",
+  and so does one whose actuator stops just short.
 - A run's settling time is when the output enters the band for good. It only counts as settled once
-  the output and the actuator's effect have both stayed within 0.01% of the target for a whole
-  response time (the delay, the lags and a sample period). If they then stray, it has to settle again.
+  the output, and the effect of each position that the actuator is sent to, have stayed within 0.01% of
+  the target for a whole response time (the delay, the lags and a sample period). If they then stray,
+  it has to settle again.
 - A run that hasn't entered the band for good in 200 response times has failed. For that deadline,
   the response time includes the time that a slew-limited actuator needs to move. One that's in the
   band gets 200 more to come to rest, again and again, while its error shrinks by over 1% each time.

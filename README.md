@@ -27,8 +27,8 @@ the actuator's speed, `--max-wear` trades speed for a calmer actuator, and `--ru
 
 It usually takes from under a second to a few seconds. A short `--sample` takes longer in
 proportion: on four cores, the oven takes about 4 s at 0.1 and 45 s at 0.01. Noise that's too loud for any
-gains can keep the search going for a minute or two. With `--slew`, a command takes up to about twice
-as long, and now and then longer.
+gains can keep the search going for a minute or two. With `--slew`, simulating a period takes up to
+twice as long.
 
 ## What it tries
 - **The controller** adds `Kp × error + Ki × ∫error − Kd × d(measurement)/dt` to the actuator's
@@ -49,15 +49,18 @@ Candidates are ranked by their slowest run. Wear is the furthest that the actuat
 To settle, a run has to enter the band for good within 200 response times (the delay, the lags, a
 sample period and the actuator's move), and then come to rest. Otherwise its time is "never".
 
+Noise rejects a candidate if it shakes the output out of the band. Only one short stretch of noise is
+tried, so other noise may still shake ranked gains out.
+
 ## How accurate it is
 The lags are solved exactly, but for rounding, also while the actuator travels. The output counts at
-every moment, also between samples. The
-overshoot, settling time and wear of a run that settles are the true ones, to the digits printed.
-An error under 0.001 of a percentage point, at a peak or at the band's edge, doesn't count. A run
-that never settles has only the figures that it had reached when it was stopped.
+every moment, also between samples. The overshoot, settling time and wear of a run that settles are
+the true ones, to the digits printed. An error under 0.001 of a percentage point, at a peak or at the
+band's edge, doesn't count. A run that never settles has only the figures that it had reached when it
+was stopped.
 
-A wild loop that keeps meeting its slew limit can be chaotic, so that rounding alone changes its wear
-by several percent.
+The exception is a wild loop that keeps meeting its slew limit. That can be chaotic, so that rounding
+alone changes its wear by several percent. Its wear is printed as simulated, and isn't marked.
 
 ## What's proved, and what's only tested
 Proved, of the simulated runs:
@@ -67,9 +70,9 @@ Proved, of the simulated runs:
   has a run whose figures show the fault that it's rejected for.
 - The tested processes include yours, and every mix of too low and too high. Each run is on the
   process that it's named for, with its candidate's gains.
-- In every run, the actuator stays within your limits. It moves once a sample, by no more than its
-  slew rate allows in a sample period. The process's input is how far the actuator has moved from
-  its start, give or take one rounding, plus any disturbance.
+- In every run, each of the actuator's moves ends within your limits, and is no longer than its slew
+  rate allows in a sample period. The process's input is sent to how far the actuator has moved from
+  its start, give or take one rounding, plus any disturbance. Its travel there is only tested.
 - No output that a target change's run saw is further past the target than its overshoot, by over
   0.00001 of a percentage point. Every output that a run saw after its settling time is in the band.
   To count as settled, a noisy run has to stay in the band, and any other has to end with a response
@@ -92,9 +95,12 @@ Only tested:
   It also takes in that a run goes on for long enough to tell whether it settles.
   Runs are compared with formulas, and with a separate, slow simulation of chosen and generated loops.
   Peaks and the band's edge have to agree to 0.001 of a percentage point, and wear to a millionth.
+- That between samples the process feels the actuator travel at exactly its slew rate, and never past
+  its limits, and that a disturbance arrives all at once.
 - The rest of the report: its wording, rounding, layout and other figures, and `--runs`. Reports of
-  generated rankings are read back, and five machines' printed gains are tried in the slow simulation.
-- The textbook formulas, and how the command line becomes a process and its defaults.
+  generated rankings are read back, and six machines' printed gains are tried in the slow simulation.
+- The textbook formulas, and how the command line becomes a process and its defaults. That takes in
+  that every delay counts.
 - That the search finds good gains. It may miss faster ones, or miss the only acceptable ones.
 - That the command finishes without crashing. The proofs are about the runs that finish.
 

@@ -196,17 +196,27 @@ test "the figures of any run that settles are the true ones" (draw: Draw, scenar
 }
 
 // Few of the draws above have a slew, and fewer still have no lags, or a delay of whole periods.
-test "the figures are true however fast the actuator travels" (draw: Draw, scenario: Scenario) {
+test "the figures are true however fast the actuator travels" (
+  draw: Draw,
+  scenario: Scenario,
+  lags: [Notch?; 2],
+  is_delay_whole: Bool,
+) {
   set_time_limit(120s)
-  drawn = Draw { ..draw, lags: each([none; 6], draw.lags) }.plain_loop()
+  drawn = Draw { ..draw, lags: [lags[0], lags[1], none, none, none, none] }.plain_loop()
   step = between(2.0, 80.0, draw.step)
   plain = model.Loop {
     ..drawn,
-    delay: each(drawn.delay, (drawn.delay / drawn.period).ceil() * drawn.period),
+    delay: if is_delay_whole {
+      (drawn.delay / drawn.period).ceil() * drawn.period
+    } else {
+      drawn.delay
+    },
     slew: step / drawn.period * between(0.01, 1e4, draw.slew else 0),
   }
 
-  bench = Bench { ..bench_like(plain, step), disturbance: between(30.0, 0.001, draw.disturbance) }
+  disturbance = step * between(0.4, 1e-4, draw.disturbance)
+  bench = Bench { ..bench_like(plain, step), disturbance }
   if bench.nominal(scenario, Gains(plain.kp, plain.ki, plain.kd)).settling is not none {
     bench.expect_true_figures(plain, scenario)
   }

@@ -41,7 +41,7 @@ type Part = gain(u8) | lag(u8) | delay(u32)
 
 // Delays are drawn as whole numbers of a decimal unit, so that their true sum is known.
 test "every part of a chain counts, in any order" (parts: List<Part>, places: u8) {
-  unit = "e-{places % 10}"
+  unit = "e{2 - Int(places) % 12}"
   var line = "--gain 1 --lag 1", gain = 1.0, lags: List<F64> = [1.0], delay = 0
   for part in parts {
     match part {
@@ -62,8 +62,18 @@ test "every part of a chain counts, in any order" (parts: List<Part>, places: u8
   }
 
   sum = "{delay}{unit}".to_float() else panic("it's a number")
-  expect parse("{line} --min 0 --max 100 --step 10 --overshoot 5").bench().process
-    == Process(gain, lags, sum)
+  options = parse("{line} --min 0 --max 100 --step 10 --overshoot 5")
+  if sum > 1e12 {
+    expect options.process() fails :delay_out_of_range
+  } else if 1e-12 <= gain <= 1e12 {
+    expect options.process() == Process(gain, lags, sum)
+  } else {
+    expect options.process() fails :gain_out_of_range
+  }
+}
+
+test "many gains that are each in range can multiply to one that isn't" {
+  expect parse("{oven}{" --gain 0.875".repeat(220)}").bench() fails :gain_out_of_range
 }
 
 test "delays may add up to exactly the limit, and any other option's last value counts" {

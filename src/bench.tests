@@ -312,6 +312,14 @@ test "a pure delay matches the model" {
   )
 }
 
+test "a pure delay that's whole but for rounding matches the model" {
+  slew = each(F64.infinity(), 20.0)
+  expect_as_modeled(
+    model.Loop { gain: 1.0, lags: [], delay: 0.3, period: 0.1, kp: 0.2, ki: 1.5, kd: 0.0, slew },
+    10.0,
+  )
+}
+
 test "a fast swing that's slow to fade matches the model" {
   plain = Draw {
     lags: [none; 6],

@@ -103,8 +103,10 @@ fn Loop.longest_tick(self, levels: [F64], input: F64, rate: F64) -> F64 {
 // Starts steady at the output `start`. The errors and the band are percentages of `size`.
 pub fn Loop.respond(self, start: F64, target: F64, size: F64, load: F64, seconds: F64) -> Response {
   first_error = 100.0 * (start - target) / size
-  whole = (@delay / @period).floor().to_int() else panic("the delay is small")
-  arrival = @delay - F64(whole) * @period
+
+  // A delay of 0.3 is three whole periods of 0.1, though the floats' quotient is just under that.
+  whole = (@delay / @period + 1e-12).floor().to_int() else panic("the delay is small")
+  arrival = max(@delay - F64(whole) * @period, 0.0)
   var state = State {
     levels: List.filled(@lags.size, first_error),
     error: first_error,

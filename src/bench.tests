@@ -126,8 +126,21 @@ fn Bench.modeled_to_the_end(self, plain: model.Loop, scenario: Scenario) -> mode
   }
 }
 
+// The plain model's own wear changes by a millionth if the gain does in its 11th digit. That's as
+// close as the model gets, so it can't say when such a run settles, or with what wear.
+fn Bench.is_chaotic(self, plain: model.Loop, scenario: Scenario, truth: model.Response) -> Bool {
+  nudged = model.Loop { ..plain, gain: plain.gain * (1.0 + 1e-11) }
+  plain.slew.is_finite()
+    and not @modeled_to_the_end(nudged, scenario).travel.is_near(truth.travel, 1e-6 * truth.travel)
+}
+
 // The run settles, and its figures are those of the plain model.
-fn Bench.expect_true_figures(self, plain: model.Loop, scenario: Scenario) {
+fn Bench.expect_true_figures(
+  self,
+  plain: model.Loop,
+  scenario: Scenario,
+  allows_chaos: Bool = false,
+) {
   outcome = @nominal(scenario, Gains(plain.kp, plain.ki, plain.kd))
   settling = outcome.settling else panic("the run didn't settle")
   truth = @modeled_to_the_end(plain, scenario)
@@ -135,6 +148,9 @@ fn Bench.expect_true_figures(self, plain: model.Loop, scenario: Scenario) {
   overshoot = if scenario.is_target_change { truth.overshoot } else { 0.0 }
   expect outcome.overshoot.is_near(overshoot, model.allowance)
   expect outcome.largest_error.is_near(truth.largest_error, model.allowance)
+
+  has_true_wear = outcome.actuator.travel.is_near(truth.travel, 1e-6 * truth.travel)
+  if allows_chaos and not has_true_wear and @is_chaotic(plain, scenario, truth) { return }
   expect truth.earliest - 1e-6 <= settling <= truth.latest + 1e-6
   expect outcome.actuator.travel.is_near(truth.travel, 1e-6 * truth.travel)
 }
@@ -191,7 +207,7 @@ test "the figures of any run that settles are the true ones" (draw: Draw, scenar
   }
 
   if bench.nominal(scenario, Gains(plain.kp, plain.ki, plain.kd)).settling is not none {
-    bench.expect_true_figures(plain, scenario)
+    bench.expect_true_figures(plain, scenario, allows_chaos: true)
   }
 }
 
@@ -218,7 +234,7 @@ test "the figures are true however fast the actuator travels" (
   disturbance = step * between(0.4, 1e-4, draw.disturbance)
   bench = Bench { ..bench_like(plain, step), disturbance }
   if bench.nominal(scenario, Gains(plain.kp, plain.ki, plain.kd)).settling is not none {
-    bench.expect_true_figures(plain, scenario)
+    bench.expect_true_figures(plain, scenario, allows_chaos: true)
   }
 }
 
@@ -408,6 +424,24 @@ test "a loop that keeps meeting its slew limit matches the model" {
   deadline = 200.0 * bench.time_scale()
   expect bench.nominal(:step, Gains(wilder.kp, wilder.ki, wilder.kd)).settling is none
   expect bench.modeled(wilder, :step, deadline).earliest > deadline - bench.time_scale()
+}
+
+test "a chaotic run that settles has its true overshoot" {
+  plain = model.Loop {
+    gain: 2.0,
+    lags: [12.818610191887021],
+    delay: 0.0,
+    period: 0.3341714670728688,
+    kp: 19.7,
+    ki: 35.5,
+    kd: 0.0,
+    slew: 1.8926078206903396,
+    band: 0.01,
+  }
+
+  bench = bench_like(plain, 2.0)
+  expect bench.is_chaotic(plain, :step_back, bench.modeled_to_the_end(plain, :step_back))
+  bench.expect_true_figures(plain, :step_back, allows_chaos: true)
 }
 
 test "a slow valve that swings forever on a quick process has its true peak, and wears to the end" {

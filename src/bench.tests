@@ -111,7 +111,10 @@ fn Bench.modeled(self, plain: model.Loop, scenario: Scenario, seconds: F64) -> m
       var noisy = plain, rng = random.new(noise_seed)
       duration = 5.0 * @time_scale()
       while F64(noisy.noise.size) * @period < duration { noisy.noise.push(@noise * rng.normal()) }
-      noisy.respond(@step, @step, @step, 0.0, duration)
+
+      // The run ends with the noise, even if the duration is a whole number of periods but for
+      // rounding.
+      noisy.respond(@step, @step, @step, 0.0, (F64(noisy.noise.size) - 0.5) * @period)
     }
   }
 }

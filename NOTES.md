@@ -1,10 +1,10 @@
 # Notes
 
 ## Open questions
-- **Does the exception for a chaotic run cover its settling time too?** The answer given was about
+- **Does the exception for a chaotic run cover its other figures too?** The answer given was about
   wear, but the same runs' settling times move as well: one goes from 76.7 s to 73.7 s if the process's
-  gain changes in its 12th digit. No simulation can pin that down, so here it's also printed as
-  simulated, unmarked. It has only been seen in gains that overshoot by over 50%.
+  gain changes in its 12th digit. So does the largest error under noise. No simulation can pin those
+  down, so here they're also printed as simulated, unmarked. It has only been seen with wild gains.
 
 ## Rules that must always hold
 1. No ranked setting truly breaks my overshoot limit on any tested process, at any moment of a run.

@@ -60,8 +60,8 @@ band's edge, doesn't count. A run that never settles has only the figures that i
 was stopped.
 
 The exception is a wild loop that keeps meeting its slew limit. That can be chaotic, so that rounding
-alone changes its wear, and its settling time, by several percent. Both are printed as simulated, and
-aren't marked.
+alone changes its wear, its settling time or its largest error under noise by several percent. They're
+printed as simulated, and aren't marked.
 
 ## What's proved, and what's only tested
 Proved, of the simulated runs:
@@ -96,7 +96,7 @@ Only tested:
   It also takes in that a run goes on for long enough to tell whether it settles.
   Runs are compared with formulas, and with a separate, slow simulation of chosen and generated loops.
   Peaks and the band's edge have to agree to 0.001 of a percentage point, and wear to a millionth.
-  Of a chaotic run, only the peaks are compared.
+  Of a chaotic run, only the overshoot is compared.
 - That between samples the process feels the actuator travel at exactly its slew rate, and never past
   its limits, and that a disturbance arrives all at once.
 - The rest of the report: its wording, rounding, layout and other figures, and `--runs`. Reports of

@@ -130,7 +130,7 @@ fn Bench.modeled_to_the_end(self, plain: model.Loop, scenario: Scenario) -> mode
 }
 
 // The plain model's own wear changes by a millionth if the gain does in its 11th digit. That's as
-// close as the model gets, so it can't say when such a run settles, or with what wear.
+// close as the model gets, so it can't say how such a run goes on after its first swings.
 fn Bench.is_chaotic(self, plain: model.Loop, scenario: Scenario, truth: model.Response) -> Bool {
   nudged = model.Loop { ..plain, gain: plain.gain * (1.0 + 1e-11) }
   plain.slew.is_finite()
@@ -150,10 +150,10 @@ fn Bench.expect_true_figures(
 
   overshoot = if scenario.is_target_change { truth.overshoot } else { 0.0 }
   expect outcome.overshoot.is_near(overshoot, model.allowance)
-  expect outcome.largest_error.is_near(truth.largest_error, model.allowance)
 
   has_true_wear = outcome.actuator.travel.is_near(truth.travel, 1e-6 * truth.travel)
   if allows_chaos and not has_true_wear and @is_chaotic(plain, scenario, truth) { return }
+  expect outcome.largest_error.is_near(truth.largest_error, model.allowance)
   expect truth.earliest - 1e-6 <= settling <= truth.latest + 1e-6
   expect outcome.actuator.travel.is_near(truth.travel, 1e-6 * truth.travel)
 }
@@ -445,6 +445,26 @@ test "a chaotic run that settles has its true overshoot" {
   bench = bench_like(plain, 2.0)
   expect bench.is_chaotic(plain, :step_back, bench.modeled_to_the_end(plain, :step_back))
   bench.expect_true_figures(plain, :step_back, allows_chaos: true)
+}
+
+test "a run that noise makes chaotic is told apart" {
+  step = between(2.0, 80.0, 2)
+  gains = Rule.ziegler_nichols_pid.gains(Process(5.0, [1.0], 0.0), 0.02)
+  plain = model.Loop {
+    gain: 2.0,
+    lags: [1.0],
+    delay: 0.0,
+    period: 0.02,
+    kp: gains.kp,
+    ki: gains.ki,
+    kd: gains.kd,
+    slew: step / 2.0,
+    band: between(0.01, 20.0, 9),
+  }
+
+  bench = Bench { ..bench_like(plain, step), disturbance: 0.4 * step }
+  expect bench.is_chaotic(plain, :noise, bench.modeled_to_the_end(plain, :noise))
+  bench.expect_true_figures(plain, :noise, allows_chaos: true)
 }
 
 test "a slow valve that swings forever on a quick process has its true peak, and wears to the end" {

@@ -1,10 +1,7 @@
 # Notes
 
 ## Open questions
-- **Does the exception for a chaotic run cover its other figures too?** The answer given was about
-  wear, but the same runs' settling times move as well: one goes from 76.7 s to 73.7 s if the process's
-  gain changes in its 12th digit. So does the largest error under noise. No simulation can pin those
-  down, so here they're also printed as simulated, unmarked. It has only been seen with wild gains.
+None.
 
 ## Rules that must always hold
 1. No ranked setting truly breaks my overshoot limit on any tested process, at any moment of a run.
@@ -14,12 +11,16 @@
 5. No acceptable candidate is faster than the one that I'm recommended.
 6. The gains that I read are exactly the gains that were tested.
 7. The overshoot, settling time and wear of a run that settles are the true ones, to the digits printed.
-   The exception is a chaotic run's wear, which rounding alone can change by several percent. That's
-   printed as simulated, unmarked.
+   The exception is a chaotic run, whose wear, settling time and largest error rounding alone can
+   change by several percent. They're printed as simulated, unmarked.
 8. Every delay that I give counts.
+9. An integrator never leaks, and a run whose output is drifting away never counts as settled.
+10. The weight affects only target changes: the same gains meet a disturbance or noise exactly as they
+    do without it.
 
-With `--slew`, these are about an actuator that travels at that rate. In rules 1 and 7, an error under
-0.001 of a percentage point, at a peak or at the band's edge, doesn't count.
+These hold with an integrator, and with any weight. With `--slew`, they're about an actuator that
+travels at that rate. In rules 1 and 7, an error under 0.001 of a percentage point, at a peak or at
+the band's edge, doesn't count.
 
 ## Other rules
 - "Fastest" is by the longest settling time of any run, whether a target change or a disturbance, on
@@ -57,8 +58,28 @@ With `--slew`, these are about an actuator that travels at that rate. In rules 1
 - Refining never adds a term, so a PI rule stays PI. It may drop one that's too small to matter.
 - If the actuator can't bring some run to within 0.01% of its target, nothing is refined, and the
   report says how far it would have to go.
-- Delays add up as decimals, so 0.7 and 0.1 give exactly the report of 0.8. If an option other than
-  `--gain`, `--lag` or `--delay` is repeated, its last value counts.
-- A process needs a lag or a delay. Numbers are limited to 1e12 in size, and sizes and times that
-  aren't 0 to at least 1e-12. A sample period under a millionth of the response time, or a step that
-  moves the actuator by under a billionth of its resting position, is refused as too small to simulate.
+- Delays add up as decimals, so 0.7 and 0.1 give exactly the report of 0.8. A second `--integrator`
+  is refused. If any other option but `--gain` or `--lag` is repeated, its last value counts.
+- A process needs a lag, a delay or an integrator. Numbers are limited to 1e12 in size, and sizes and
+  times that aren't 0 to at least 1e-12. A sample period under a millionth of the response time, or a
+  step that moves the actuator by under a billionth of its resting position, is refused as too small to
+  simulate.
+- A weight isn't rounded. If the step is out of reach, the step back's change of target is counted
+  from where the output got to.
+
+### With an integrator
+- `--rest` has to be at least 1e-12 inside each limit, like any other size.
+- Every response time above also counts how long the step takes with the actuator at the limit nearer
+  to `--rest`. That goes for coming to rest, the deadline, the noise and the default sample period.
+- The effect of a position is where it would take the output in a response time. So to be at rest, the
+  output has to be both near the target and nearly still.
+- However near the target it is, an output that's moving steadily away isn't at rest. It's followed
+  while it slows by over 1% in 200 response times, and has failed if it doesn't. A noisy run is still
+  judged only by the band, since it ends with its noise.
+- The actuator has to be able to go past the position that cancels the disturbance. Otherwise that run
+  never settles, however small the disturbance, and nothing is refined. A position that's at a limit
+  but for rounding, as 0.4 − 0.3 is at 0.1, is at that limit.
+- With `--slew`, the move that counts in the deadline is to the nearer limit, or as far as the actuator
+  gets before it has to turn back to end the step, or the disturbance if that's more.
+- A step is too small if the move that would make it in one response time is under a billionth of
+  `--rest`.

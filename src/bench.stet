@@ -10,12 +10,13 @@ import ./stride { Course }
 pub data Bench {
   process: Process,  // As the engineer described it.
   limits: Limits,
-  rest: F64,         // The actuator's position before the target changes.
-  step: F64,         // The change of target.
-  disturbance: F64,  // A load that's added to the actuator's effect, in the actuator's units.
-  noise: F64,        // The standard deviation of the sensor's noise.
-  band: F64,         // How near the target counts as settled, as a percentage of the change.
-  period: F64,       // The time between the controller's samples.
+  rest: F64,          // The actuator's position before the target changes.
+  step: F64,          // The change of target.
+  disturbance: F64,   // A load that's added to the actuator's effect, in the actuator's units.
+  noise: F64,         // The standard deviation of the sensor's noise.
+  band: F64,          // How near the target counts as settled, as a percentage of the change.
+  period: F64,        // The time between the controller's samples.
+  weight: F64 = 1.0,  // The controller's setpoint weight.
 } where limits.low <= rest <= limits.high
 
 // A saturated actuator can hide an overshoot, so a small step is tried as well as the full one.
@@ -298,9 +299,12 @@ inline fn Bench.simulate(
       and identical(drive, offset + load)
   }
 
-  // Every move is made by a controller that has the given gains.
+  // Every move is made by a controller that has the given gains. It has the bench's weight in a
+  // target change, and meets a disturbance or noise with none.
   claim before Controller.act(acting) {
-    identical(acting.gains, gains) and identical(acting.period, @period)
+    identical(acting.gains, gains)
+      and identical(acting.period, @period)
+      and identical(acting.weight, if scenario is :disturbance | :noise { 1.0 } else { @weight })
   }
 
   process = sampled.process
@@ -311,7 +315,10 @@ inline fn Bench.simulate(
   target = setup.target - setup.output
   var actuator = Actuator(@limits, @period, setup.position)
   var plant = Plant(sampled, setup.load)
-  var controller = Controller(gains, @period, setup.position, plant.output)
+
+  // A loop that couldn't reach the step starts off target, but that isn't a change of target.
+  weight = if scenario.is_target_change { @weight } else { 1.0 }
+  var controller = Controller(gains, weight, @period, setup.position)
   var meter = Meter {
     band: @band,
     target,
@@ -343,6 +350,7 @@ inline fn Bench.simulate(
     invariant actuator.path.size == 1 + Plant.advance.calls.size
     invariant identical(controller.bias, actuator.path[0])
     invariant identical(controller.gains, gains) and identical(controller.period, @period)
+    invariant identical(controller.weight, weight)
     invariant identical(plant.sampled, sampled) and identical(plant.load, setup.load)
     invariant identical((meter.band, meter.target, meter.percent), (@band, target, percent))
     invariant if is_at_rest { plant.time - meter.last_unrest >= rest_time }

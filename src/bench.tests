@@ -98,6 +98,7 @@ fn bench_like(plain: model.Loop, step: F64) -> Bench {
     rest: plain.rest,
     step,
     band: plain.band,
+    weight: plain.weight,
   }
 }
 
@@ -241,6 +242,30 @@ test "the figures are true however fast the actuator travels" (
   }
 }
 
+test "the figures are true with any weight" (draw: Draw, scenario: Scenario, twelfths: Notch) {
+  set_time_limit(120s)
+  drawn = Draw { ..draw, lags: [draw.lags[0], draw.lags[1], none, none, none, none] }.plain_loop()
+  plain = model.Loop { ..drawn, weight: F64(twelfths) / 12.0 }
+  bench = bench_like(plain, between(2.0, 80.0, draw.step))
+  if bench.nominal(scenario, Gains(plain.kp, plain.ki, plain.kd)).settling is not none {
+    bench.expect_true_figures(plain, scenario, allows_chaos: true)
+  }
+}
+
+fn Outcome.figures(self) -> List<F64?> {
+  [@settling, @largest_error, @unrest, @actuator.travel, @actuator.lowest, @actuator.highest]
+}
+
+// The largest steps are out of reach, so that these runs start off target.
+test "a weight changes nothing about a disturbance or noise" (draw: Draw, twelfths: Notch) {
+  plain = draw.plain_loop()
+  bench = bench_like(plain, between(2.0, 300.0, draw.step))
+  scenario = each(Scenario.disturbance, Scenario.noise)
+  gains = Gains(plain.kp, plain.ki, plain.kd)
+  expect Bench { ..bench, weight: F64(twelfths) / 12.0 }.nominal(scenario, gains).figures()
+    == bench.nominal(scenario, gains).figures()
+}
+
 test "a loop that nothing disturbs doesn't move" (draw: Draw) {
   plain = draw.plain_loop()
   bench = Bench { ..bench_like(plain, between(2.0, 80.0, draw.step)), disturbance: 0.0, noise: 0.0 }
@@ -294,6 +319,7 @@ test "a saturating PID loop matches the model" {
       kp: 1.3,
       ki: 0.02,
       kd: 12.0,
+      weight: each(1.0, 0.4, 0.0),
     },
     each(10.0, 80.0, -80.0),
   )

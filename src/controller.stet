@@ -17,18 +17,19 @@ pub fn Gains.filter_time(self) -> F64 {
 
 pub type Controller {
   pub readonly gains: Gains,
+  pub readonly weight: F64,  // The share of the target's change that the proportional term sees.
   pub readonly period: F64,
-  smoothing: F64,          // The weight of a new sample in the derivative's filter.
+  smoothing: F64,          // A new sample's share in the derivative's filter.
   pub readonly bias: F64,  // The actuator's position when the controller took over.
-  last_measured: F64,
+  last_measured: F64 = 0.0,
   integral: F64 = 0.0,
   slope: F64 = 0.0,
 }
 
-// Takes over a loop that's at rest, without a bump.
-pub fn Controller.new(gains: Gains, period: F64, position: F64, measured: F64) -> Controller {
+// Takes over a loop that's at rest, without a bump. Targets and measurements count from there.
+pub fn Controller.new(gains: Gains, weight: F64, period: F64, position: F64) -> Controller {
   smoothing = period / (gains.filter_time() + period)
-  Controller { gains, period, smoothing, bias: position, last_measured: measured }
+  Controller { gains, weight, period, smoothing, bias: position }
 }
 
 // Takes one sample, moves the actuator, and returns its offset from where it started. That's free
@@ -42,9 +43,8 @@ pub fn Controller.act(edit self, edit actuator: Actuator, target: F64, measured:
   @slope += @smoothing * ((measured - @last_measured) / @period - @slope)
   @last_measured = measured
 
-  error = target - measured
-  growth = @gains.ki * error * @period
-  offset = @gains.kp * error + @integral + growth - @gains.kd * @slope
+  growth = @gains.ki * (target - measured) * @period
+  offset = @gains.kp * (@weight * target - measured) + @integral + growth - @gains.kd * @slope
   wanted = @bias + offset
   actuator.move_toward(wanted)
 

@@ -1,9 +1,9 @@
 import ./actuator { Limits }
 
 // Returns the actuator's position after each (target, measurement), with a sample each half second.
-fn positions(gains: Gains, samples: [(F64, F64)]) -> List<F64> {
+fn positions(gains: Gains, samples: [(F64, F64)], weight: F64 = 1.0) -> List<F64> {
   var valve = Actuator(Limits { low: 0.0, high: 20.0, slew: F64.infinity() }, 0.5, 10.0)
-  var controller = Controller(gains, 0.5, valve.position, 0.0)
+  var controller = Controller(gains, weight, 0.5, valve.position)
   samples.map(((target, measured)) => {
     _ = controller.act(edit valve, target, measured)
     valve.position
@@ -16,6 +16,12 @@ test "a loop at rest stays at rest" {
 
 test "the proportional and integral terms add up, and a new target gives no derivative kick" {
   expect positions(Gains(2.0, 1.0, 3.0), [(1.0, 0.0), (1.0, 0.0)]) == [12.5, 13.0]
+}
+
+test "a weight scales the target in the proportional term alone" {
+  samples = [(2.0, 0.0), (2.0, 1.0)]
+  expect positions(Gains(2.0, 1.0, 0.0), samples, weight: 0.25) == [12.0, 10.5]
+  expect positions(Gains(2.0, 1.0, 0.0), samples, weight: 0.0) == [11.0, 9.5]
 }
 
 test "the derivative opposes a moving measurement, and fades through its filter" {

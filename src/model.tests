@@ -9,6 +9,7 @@ pub data Loop {
   kp: F64,
   ki: F64,
   kd: F64,
+  weight: F64 = 1.0,
   filter: F64? = none,  // The derivative's lag, if it isn't the usual one.
   low: F64 = 0.0,
   high: F64 = 100.0,
@@ -123,7 +124,7 @@ pub fn Loop.respond(self, start: F64, target: F64, size: F64, load: F64, seconds
     derivative = (filter * derivative + @kd * (output - last_output)) / (filter + @period)
     last_output = output
 
-    direct = @kp * (target - output) - derivative
+    direct = @kp * (@weight * (target - start) - (output - start)) - derivative
     grown = integral + @ki * (target - output) * @period
     reachable = (direct + grown).clamp(position - @slew * @period, position + @slew * @period)
     next = reachable.clamp(@low, @high)

@@ -73,6 +73,7 @@ fn command_for(machine: model.Loop) -> Text {
   for lag in machine.lags { line.add(" --lag {lag}") }
   line.add(" --min {machine.low} --max {machine.high} --rest {machine.rest}")
   if machine.slew.is_finite() { line.add(" --slew {machine.slew}") }
+  line.add(" --weight {machine.weight}")
   "{line} --band {machine.band} --step 10 --disturbance 3 --uncertainty 25 --overshoot 8"
 }
 
@@ -117,6 +118,7 @@ test "the gains in each ranked row give its figures in the plain model" with sce
       slew: 0.5,
     },
     model.Loop { ..machine_with(0.5, [], 7.0, 2.0), slew: 1.5 },
+    model.Loop { ..machine_with(-3.0, [9.0], 2.5, 4.0), weight: 0.3 },
   )
   with_tool(() => {
     report = run_command(command_for(machine)).stdout
@@ -135,6 +137,37 @@ test "the gains in each ranked row give its figures in the plain model" with sce
       expect -model.allowance <= overshoot - truth.overshoot <= 0.01 + model.allowance
       expect rounded(truth.earliest) <= settling <= rounded(truth.latest)
       faster = settling
+    }
+  })
+}
+
+// The report's row for a candidate, from its gains on.
+fn row_of(report: Str, name: Str) -> List<Text> {
+  rows = report.lines().map(line => cells(line))
+  copy (rows.first_where(row => row.get(1) == name) else panic("no row"))[2..]
+}
+
+fn recommended_settling(report: Str) -> F64 {
+  line = report.lines().first_where(line => line.starts_with("  At worst ")) else panic("no time")
+  line.words().filter_map(word => word.to_float()).last() else panic("no time")
+}
+
+test "a weight leaves textbook gains alone, and lets the oven settle sooner" with scenarios {
+  with_tool(() => {
+    result = run_command("{oven} --weight 0.5")
+    expect result.exit_code == 0 and recommended_settling(result.stdout) < 250.0
+    expect row_of(result.stdout, "SIMC PI")[..8]
+      == ["0.774", "0.0119", "0", "0.00", "2.55", "258", "316", "9.52"]
+    expect_each_candidate_once(result.stdout)
+  })
+}
+
+test "a weight of 1 is the same as none, and a higher one is refused" with scenarios {
+  with_tool(() => {
+    expect run_command("{oven} --sample 10 --weight 1") == run_command("{oven} --sample 10")
+    expect run_command("{oven} --weight 1.5") == CommandResult {
+      exit_code: 2,
+      stderr: "tuner: --weight: must be from 0 to 1 (see --help)\n",
     }
   })
 }

@@ -87,6 +87,18 @@ pub fn exact_text(number: F64) -> Text {
   printed
 }
 
+// Prints a number that wasn't rounded, with as many digits as it takes.
+pub fn unrounded_text(number: F64) -> Text {
+  claim result.to_float() == number
+
+  printed = "{number}"
+  if printed.to_float() != number { panic("a finite number reads back") }
+  printed
+}
+
+expect [0.1, -0.0, 0.99999999, 5e-324].map(number => unrounded_text(number))
+  == ["0.1", "0", "0.99999999", "5e-324"]
+
 test "every rounded number from 1e-60 to 1e60 is printed exactly" {
   sign = each("", "-")
   for exponent in -62..=58 {

@@ -15,6 +15,7 @@ type NonZero = F64
 type Positive = F64 where 1e-12 <= it <= 1e12, "must be from 1e-12 to 1e12"
 type ZeroOrPositive = F64 where it == 0.0 or 1e-12 <= it <= 1e12, "must be 0, or from 1e-12 to 1e12"
 type Uncertainty = F64 where 0.0 <= it < 100.0, "must be at least 0 and less than 100"
+type Share = F64 where 0.0 <= it <= 1.0, "must be from 0 to 1"
 type Band = F64 where 0.01 <= it < 100.0, "must be at least 0.01 and less than 100"
 
 // Tries textbook and searched PID gains on a delayed, saturating process, and recommends the
@@ -35,6 +36,7 @@ pub data Options {
   disturbance: Signed?,  // a load, in the actuator's units (default: worth half of the step)
   noise: ZeroOrPositive?,  // the sensor's standard deviation (default: 0.2% of the step)
   sample: Positive?,  // the controller's sample period (default: to suit the process)
+  weight: Share = 1.0,  // the setpoint weight: how much of a target change Kp acts on, from 0 to 1
   runs: Bool,  // also list every run of every candidate
 }
 
@@ -54,6 +56,7 @@ pub Options is cli.Cli {
   disturbance as "--disturbance LOAD"
   noise as "--noise DEVIATION"
   sample as "--sample SECONDS"
+  weight as "--weight SHARE"
 }
 
 // The ways that options which are each valid can fail to make sense together.
@@ -92,7 +95,10 @@ pub fn Options.bench(self) -> Bench {
   // The bench has the engineer's own limits.
   claim if succeeds { result.limits.low == @min and result.limits.high == @max }
   claim if succeeds and @slew is some(slew) { result.limits.slew == slew }
-  claim if succeeds { result.band == @band and result.step == @step }
+  claim if succeeds {
+    result.band == @band and result.step == @step and result.weight == @weight
+  }
+
   claim if succeeds and @sample is some(sample) { result.period == sample }
 
   process = @process()
@@ -113,7 +119,17 @@ pub fn Options.bench(self) -> Bench {
   if period < 1e-6 * response { fail Problem.sample_too_short }
 
   noise: F64 = @noise else (0.002 * @step.abs())
-  Bench { process, limits, rest, step: @step, disturbance, noise, band: @band, period }
+  Bench {
+    process,
+    limits,
+    rest,
+    step: @step,
+    disturbance,
+    noise,
+    band: @band,
+    period,
+    weight: @weight,
+  }
 }
 
 pub fn Options.goals(self) -> Goals {

@@ -22,7 +22,7 @@ test "what's left out suits the process" {
 
 test "every option reaches the bench, and gains multiply" {
   options = parse(
-    "{oven} --gain -3 --rest 0 --slew 4 --band 1 --max-wear 70 --disturbance -8 --noise 0 --sample 0.3"
+    "{oven} --gain -3 --rest 0 --slew 4 --band 1 --max-wear 70 --disturbance -8 --noise 0 --sample 0.3 --weight 0.25"
   )
   expect options.goals() == Goals { max_overshoot: 5.0, max_wear: 70.0 }
   expect options.bench() == Bench {
@@ -34,6 +34,7 @@ test "every option reaches the bench, and gains multiply" {
     noise: 0.0,
     band: 1.0,
     period: 0.3,
+    weight: 0.25,
   }
 }
 
@@ -101,6 +102,9 @@ test "a number that's out of range is refused" {
     "--uncertainty 100",
     "--noise -1",
     "--sample 0",
+    "--weight -0.1",
+    "--weight 1.0000001",
+    "--weight nan",
   )
   expect parse("{oven} {option}") fails cli.Error { .. }
 }

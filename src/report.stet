@@ -3,7 +3,7 @@ import unicode
 import ./actuator { Limits }
 import ./bench { Bench }
 import ./goals { Goals }
-import ./numbers { exact_text, rounded, text, text_beside }
+import ./numbers { exact_text, rounded, text, text_beside, unrounded_text }
 import ./ranking { Candidate, Entry, Origin, Ranking, Run }
 import ./trials { Misestimate, misestimates }
 
@@ -59,10 +59,15 @@ fn Report.setup(self) -> Text {
   wear = if @goals.max_wear.is_finite() { ", wear at most {text(@goals.max_wear)}" } else { "" }
   others = misestimates(process, @uncertainty).size - 1
   tested = if others == 0 { "" } else { " and {others} misestimates by {text(@uncertainty)}%" }
+  weight = if @bench.weight == 1.0 {
+    ""
+  } else {
+    "\nControl   setpoint weight {unrounded_text(@bench.weight)}"
+  }
 
   """
     Process   gain {text(process.gain)}{lags}, delay {text(process.delay)} s
-    Actuator  {position(limits.low, limits)} to {position(limits.high, limits)}, resting at {position(@bench.rest, limits)}{slew}
+    Actuator  {position(limits.low, limits)} to {position(limits.high, limits)}, resting at {position(@bench.rest, limits)}{slew}{weight}
     Tests     step {text(@bench.step)}, disturbance {text(@bench.disturbance)}, noise {text(@bench.noise)}, on the process as described{tested}
     Limits    overshoot at most {text(@goals.max_overshoot)}%, settling within {text(@bench.band)}%{wear}
 
@@ -95,8 +100,14 @@ fn Report.recommendation(self, entry: Entry) -> Text {
     ", with the derivative of the measurement filtered over {text(gains.filter_time())} s"
   }
 
+  weight = if @bench.weight == 1.0 {
+    ""
+  } else {
+    "\n  These gains need a setpoint weight of {unrounded_text(@bench.weight)}."
+  }
+
   """
-    {headline(entry.candidate)}
+    {headline(entry.candidate)}{weight}
       Sampled every {text(@bench.period)} s{filter}.
       At worst it overshoots by {percentage(worst.overshoot)}% and settles in {figure(worst.settling)} s.
       The actuator stays between {position(lowest, @bench.limits)} and {position(highest, @bench.limits)}.

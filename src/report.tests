@@ -249,3 +249,14 @@ test "the report begins with what was tested" {
     "Limits|overshoot at most 5%, settling within 2%, wear at most 70",
   ]
 }
+
+test "a weight is printed exactly, in the heading and beside the recommended gains" (
+  made: MadeEntry,
+) {
+  (weight, printed) = each((0.0, "0"), (0.123456789, "0.123456789"), (0.9999999, "0.9999999"))
+  usual = report_of([made], [])
+  var expected = read_back(usual.summary())
+  expected.insert(7, "These gains need a setpoint weight of {printed}.")
+  expected.insert(2, "Control|setpoint weight {printed}")
+  expect read_back(Report { ..usual, bench: Bench { ..oven(), weight } }.summary()) == expected
+}

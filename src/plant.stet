@@ -17,7 +17,7 @@ pub type SampledProcess {
   after_arrival: Stretch,
 
   // Most periods need no closer look, and are crossed in one stride. Ramps are then added to it,
-  // and so is a jump at the arrival, by each lag's share of that.
+  // and so is a jump at the arrival, by each level's share of that.
   whole_period: Stride,
   whole_period_ramps: List<RampResponse>,
   arrival_shares: List<F64>,
@@ -27,9 +27,9 @@ pub type SampledProcess {
 // jumps.
 type Stretch { seconds: F64, strides: List<Stride>, ramps: List<RampResponse> }
 
-fn Stretch.new(seconds: F64, lags: [F64], slew: F64) -> Stretch {
-  strides = strides_up_to(seconds, lags)
-  ramps = if slew.is_finite() { ramp_responses(strides, lags.size) } else { [] }
+fn Stretch.new(seconds: F64, process: Process, slew: F64) -> Stretch {
+  strides = strides_up_to(seconds, process.lags, process.integrator)
+  ramps = if slew.is_finite() { ramp_responses(strides, process.level_count()) } else { [] }
   Stretch { seconds, strides, ramps }
 }
 
@@ -43,7 +43,7 @@ pub type Plant {
   pub readonly load: F64,
   in_transit: Deque<F64>,
   unfinished: Ramp = Ramp { end: 0.0 },  // What's left of the latest ramp to arrive.
-  levels: List<F64>,  // Each lag's output.
+  levels: List<F64>,  // Any integrator's output, and then each lag's.
   moves: List<F64>,  // What ramps add to the levels, in the stride that's being looked at.
   periods: Size = 0,
   pub readonly output: F64 = 0.0,
@@ -61,9 +61,9 @@ pub fn SampledProcess.new(process: Process, period: F64, slew: F64) -> SampledPr
     periods.floor().to_int(0, 1 << 40) else panic("the delay is a countable number of periods")
   share = periods - periods.floor()
 
-  whole_period = Stretch(period, process.lags, slew)
-  after_arrival = Stretch((1.0 - share) * period, process.lags, slew)
-  var arrival_shares = List.filled(process.lags.size, 0.0)
+  whole_period = Stretch(period, process, slew)
+  after_arrival = Stretch((1.0 - share) * period, process, slew)
+  var arrival_shares = List.filled(process.level_count(), 0.0)
   after_arrival.strides[after_arrival.longest()].advance(edit arrival_shares, 1.0)
 
   SampledProcess {
@@ -71,7 +71,7 @@ pub fn SampledProcess.new(process: Process, period: F64, slew: F64) -> SampledPr
     period,
     slew,
     delay_periods: whole,
-    before_arrival: if share == 0.0 { none } else { Stretch(share * period, process.lags, slew) },
+    before_arrival: if share == 0.0 { none } else { Stretch(share * period, process, slew) },
     after_arrival,
     whole_period: whole_period.strides[whole_period.longest()],
     whole_period_ramps: whole_period.ramps,
@@ -85,7 +85,7 @@ pub fn Plant.new(sampled: SampledProcess, load: F64) -> Plant {
   var in_transit = Deque<F64>()
   for _ in 0..=sampled.delay_periods { in_transit.push_back(0.0) }
 
-  zeros = List.filled(sampled.process.lags.size, 0.0)
+  zeros = List.filled(sampled.process.level_count(), 0.0)
   Plant { sampled, load, in_transit, levels: zeros, moves: zeros }
 }
 

@@ -41,6 +41,52 @@ test "three equal lags match their formula" {
   })
 }
 
+test "a tank rises by its input over its integrator's time, once its lag has caught up" {
+  (delay, period) = (each(0.0, 0.3, 1.37), each(0.1, 0.7, 20.0))
+  lag = each(1e-6, 5.0)
+  expect_response(Process(-2.0, [lag], delay, integrator: 100.0), period, 1e-12, t => {
+    (t + lag * (-t / lag).expm1()) / 100.0
+  })
+
+  expect_response(Process(-2.0, [], 1.0 + delay, integrator: 100.0), period, 1e-12, t => t / 100.0)
+}
+
+test "a tank feels a valve's travel, and a load all at once" {
+  delay = each(0.0, 4.0, 8.5, 10.0, 29.0)
+  load = each(0.0, -3.0)
+  sampled = SampledProcess(Process(-2.0, [], delay, integrator: 50.0), 10.0, 1.0)
+  var plant = Plant(sampled, load)
+  longest_move = each(F64.infinity(), 0.01)
+  for _ in 0..5 {
+    plant.drive(3.0 + load, (time, output) => {
+      t = max(time - delay, 0.0)
+      poured = load * t + if t < 3.0 { t * t / 2.0 } else { 3.0 * t - 4.5 }
+      expect output.end.is_near(-2.0 * poured / 50.0, 1e-12)
+      if output.distance > longest_move { :closer } else { :enough }
+    })
+  }
+}
+
+// Each move takes the same time, and they end where they began, so their travel cancels out.
+test "a tank keeps all that was poured into it, for good" (is_open: [Bool; 12], size: u8) {
+  lags: List<F64> = each([], [1e-9], [3.0, 3.0, 0.2])
+  integrator = (10.0).powi(Int(size) % 25 - 12)
+  process = Process(2.0, lags, each(0.0, 2.6), integrator)
+  sampled = SampledProcess(process, 2.0, each(F64.infinity(), 0.8))
+  var plant = Plant(sampled, 0.0)
+  for open in is_open {
+    plant.drive(if open { 1.0 } else { 0.0 }, (_, _) => :enough)
+  }
+
+  for _ in 0..100 { plant.drive(0.0, (_, _) => :enough) }
+
+  held = plant.output
+  poured = 4.0 * F64(is_open.count(open => open)) / integrator
+  expect held.is_near(poured, 1e-13 * poured)
+  for _ in 0..1000 { plant.drive(0.0, (_, _) => :enough) }
+  expect plant.output == held
+}
+
 test "a steady state stays steady" {
   sampled = SampledProcess(Process(2.0, [3.0, 1.0], 0.75), 0.5, each(F64.infinity(), 1.0))
   var plant = Plant(sampled, 0.0)
@@ -118,7 +164,8 @@ test "plants that are alike give the same outputs from then on" (
 test "the observer is shown all of each period, however closely it looks" (looks: List<Look>) {
   lags: List<F64> = each([], [3.0], [3.0, 1.0, 0.2])
   slew = each(F64.infinity(), 6.0, 1e6)
-  sampled = SampledProcess(Process(2.0, lags, each(0.0, 0.5, 0.7)), 0.5, slew)
+  process = Process(2.0, lags, each(0.0, 0.5, 0.7), integrator: each(none, some(4.0)))
+  sampled = SampledProcess(process, 0.5, slew)
   var plant = Plant(sampled, 0.0), left = looks
   for input in [1.0, -2.0, 0.0, 3.0, 3.0] {
     var time = plant.time, output = plant.output, closer_looks = 0
@@ -130,7 +177,7 @@ test "the observer is shown all of each period, however closely it looks" (looks
       }
 
       expect end_time >= time
-      expect lags.is_empty() or course.start.is_near(output, 1e-12)
+      expect process.level_count() == 0 or course.start.is_near(output, 1e-12)
       (time, output) = (end_time, course.end)
       :enough
     })

@@ -1,17 +1,29 @@
 // The machine that's being controlled, as the engineer describes it. All times are in seconds.
 
-// The order of a chain's gains, lags and delay doesn't change its response. So the gains are
-// multiplied into one, and the lags are kept longest first.
-pub type Process { pub readonly gain: F64, pub readonly lags: List<F64>, pub readonly delay: F64 }
-
-pub fn Process.new(gain: F64, lags: [F64], delay: F64) -> Process {
-  claim identical(result.gain, gain) and identical(result.delay, delay)
-  claim is_permutation(result.lags, lags)
-
-  Process { gain, lags: lags.sorted_by(lag => -lag), delay }
+// The order of a chain's parts doesn't change its response. So the gains are multiplied into one,
+// and the lags are kept longest first. A process that has an integrator is called a tank.
+pub type Process {
+  pub readonly gain: F64,
+  pub readonly lags: List<F64>,
+  pub readonly delay: F64,
+  pub readonly integrator: F64?,  // Its output changes each second by its input over this.
 }
 
-// The mean time that a change at the input takes to reach the output.
+pub fn Process.new(gain: F64, lags: [F64], delay: F64, integrator: F64? = none) -> Process {
+  claim identical(result.gain, gain) and identical(result.delay, delay)
+  claim is_permutation(result.lags, lags) and identical(result.integrator, integrator)
+
+  Process { gain, lags: lags.sorted_by(lag => -lag), delay, integrator }
+}
+
+pub fn Process.is_tank(self) -> Bool { @integrator is not none }
+
+// The integrator and each lag have a level, which is that part's output.
+pub fn Process.level_count(self) -> Size {
+  @lags.size + if @is_tank() { 1 } else { 0 }
+}
+
+// The mean time that a change at the input takes to reach the output, or a tank's rate of change.
 pub fn Process.response_time(self) -> F64 { @delay + @lags.sum() }
 
 // The longest lag, and half of the next. With `apparent_delay`, this is Skogestad's half rule,

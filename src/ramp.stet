@@ -37,7 +37,7 @@ pub type RampResponse {
 pub inline fn add_ramp(responses: [RampResponse], ramp: Ramp, edit moves: [F64]) -> F64 {
   if ramp.seconds == 0.0 { return 0.0 }
 
-  // With no lags, the output is the input.
+  // With no levels, the output is the input.
   whole = responses[responses.size - 1]
   before = moves.last() else return ramp.rate * min(ramp.seconds, whole.seconds)
 
@@ -59,7 +59,7 @@ pub inline fn add_ramp(responses: [RampResponse], ramp: Ramp, edit moves: [F64])
   moves[moves.size - 1] - before
 }
 
-// A response for each of the strides that `strides_up_to` gave, for a chain of `count` lags.
+// A response for each of the strides that `strides_up_to` gave, for a chain of `count` levels.
 pub fn ramp_responses(strides: [Stride], count: Size) -> List<RampResponse> {
   // A longer chain's response can turn more sharply.
   term_count = 20 + 3 * count.isqrt()

@@ -54,4 +54,26 @@ test "equal lags match their formula, even where a long chain turns sharply" {
   }
 }
 
+// An integrator's step response is a ramp, so a ramp's is the area under `steady_rise`.
+fn area_under_rise(count: Size, t: F64) -> F64 {
+  var area = t * t / 2.0
+  for lag in 1..=count { area -= steady_rise(lag, t) }
+  area
+}
+
+test "a tank with equal lags matches its formula" {
+  count = each(0, 1, 3, 9, 50)
+  t = F64(count + 1) * each(0.7, 2.5)
+  responses = ramp_responses(strides_up_to(t, List.filled(count, 1.0), integrator: 4.0), count + 1)
+  for sixteenths in 1..=20 {
+    travel = t * F64(sixteenths) / 16.0
+    var moves = List.filled(count + 1, 0.0)
+    _ = add_ramp(responses, Ramp(0.0, travel, 1.0), edit moves)
+    for lags, move in moves {
+      expected = area_under_rise(lags, t) - area_under_rise(lags, max(t - travel, 0.0))
+      expect move.is_near(expected / 4.0, 1e-12 * travel * t)
+    }
+  }
+}
+
 test "with no lags, the output is the input" { expect_response([], 3.0, _ => 1.0) }

@@ -2,11 +2,15 @@
 //
 // A lag's gap is how far its level is short of what feeds it. The chain is linear, so each gap acts
 // like a step into that lag, and every level moves by a fixed share of each gap at or before it.
+//
+// A tank's integrator comes first, and its level feeds the lags. It has no gap: the input itself
+// moves every level by a fixed share, and nothing else moves the integrator's. So it can't leak.
 
 pub type Stride {
   pub readonly seconds: F64,
   groups: List<Group>,
   output_shares: List<F64>,  // The last lag's share of each gap.
+  inflow_shares: List<F64>,  // Each level's share of a tank's input. Otherwise there are none.
 }
 
 // Neighboring lags are moved together, since a long chain needs the speed of vector instructions.
@@ -60,7 +64,12 @@ fn are_alike(first: [F64; group_size], second: [F64; group_size]) -> Bool {
 }
 
 // Finds the shares by having `respond` move levels whose only gap is one of 1, at the given lag.
-fn Stride.new(seconds: F64, count: Size, respond: fn(edit [F64], Size)) -> Stride {
+fn Stride.new(
+  seconds: F64,
+  count: Size,
+  inflow_shares: [F64],
+  respond: fn(edit [F64], Size),
+) -> Stride {
   shares = List.filled_by(count, gap => {
     var levels = List.filled_by(count, lag => if lag < gap { 1.0 } else { 0.0 })
     respond(edit levels, gap)
@@ -71,24 +80,37 @@ fn Stride.new(seconds: F64, count: Size, respond: fn(edit [F64], Size)) -> Strid
     seconds,
     groups: List.filled_by(count.ceil_div(group_size), at => Group(at * group_size, shares)),
     output_shares: shares.map(levels => levels[count - 1]),
+    inflow_shares,
   }
 }
 
 // Unlike the formula for a chain's response, this works for lags that are equal, or nearly so.
 fn Stride.doubled(self) -> Stride {
-  Stride(2.0 * @seconds, @output_shares.size, (edit levels, _) => {
-    for _ in 0..2 { @advance(edit levels, 1.0) }
+  var inflow_shares = @inflow_shares
+  if not inflow_shares.is_empty() { @advance(edit inflow_shares, 1.0) }
+
+  Stride(2.0 * @seconds, @output_shares.size, inflow_shares, (edit levels, _) => {
+    for _ in 0..2 { @advance_lags(edit levels, 1.0) }
   })
 }
 
 // Returns strides that are each twice as long as the one before, up to `seconds`. The first is so
 // short that a gap's effect on any lag but its own is negligible. With no lags, it's a negligible
 // part of the whole.
-pub fn strides_up_to(seconds: F64, lags: [F64]) -> List<Stride> {
+pub fn strides_up_to(seconds: F64, lags: [F64], integrator: F64? = none) -> List<Stride> {
   var instant = seconds
   while instant > negligible * (lags.min() else seconds) { instant /= 2.0 }
 
-  shortest = Stride(instant, lags.size, (edit levels, gap) => { levels[gap] = instant / lags[gap] })
+  var inflow_shares = List<F64>()
+  if integrator is some(time) {
+    inflow_shares.push(instant / time)
+    inflow_shares.grow_by(lags.size, 0.0)
+  }
+
+  shortest = Stride(instant, lags.size, inflow_shares, (edit levels, gap) => {
+    levels[gap] = instant / lags[gap]
+  })
+
   var strides: List<Stride> = [shortest]
   while strides.last() is some(longest) and longest.seconds < seconds {
     strides.push(longest.doubled())
@@ -98,8 +120,13 @@ pub fn strides_up_to(seconds: F64, lags: [F64]) -> List<Stride> {
 }
 
 // What the output would do in this stride. A chain's step response never falls, so each gap moves
-// the output only one way, and the sizes of those moves add up to a bound on its travel.
+// the output only one way, as does a tank's input. The sizes of those moves bound its travel.
 pub inline fn Stride.course(self, levels: [F64], input: F64) -> Course {
+  inflow_share = @inflow_shares.last() else return @course_of_lags(levels, input)
+  @course_of_lags(levels[1..], levels[0]).with_move(inflow_share * input)
+}
+
+inline fn Stride.course_of_lags(self, levels: [F64], input: F64) -> Course {
   var feed = input, change = 0.0, distance = 0.0
   for at, level in levels {
     move = @output_shares[at] * (feed - level)
@@ -111,8 +138,16 @@ pub inline fn Stride.course(self, levels: [F64], input: F64) -> Course {
   Course { start: feed, end: feed + change, distance }
 }
 
-// Goes from the last group to the first, so that each gap is read before its levels move.
 pub inline fn Stride.advance(self, edit levels: [F64], input: F64) {
+  if @inflow_shares.is_empty() { return @advance_lags(edit levels, input) }
+
+  held = levels[0]
+  @advance_lags(edit levels[1..], held)
+  for at, share in @inflow_shares { levels[at] += share * input }
+}
+
+// Goes from the last group to the first, so that each gap is read before its levels move.
+inline fn Stride.advance_lags(self, edit levels: [F64], input: F64) {
   for at, group in reverse @groups {
     var moves = [0.0; group_size]
     var feed = input

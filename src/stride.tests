@@ -1,5 +1,5 @@
-fn stride_of(seconds: F64, lags: [F64]) -> Stride {
-  var strides = strides_up_to(seconds, lags)
+fn stride_of(seconds: F64, lags: [F64], integrator: F64? = none) -> Stride {
+  var strides = strides_up_to(seconds, lags, integrator)
   strides.pop() else panic("there's always a shortest stride")
 }
 
@@ -35,9 +35,11 @@ test "the output stays within its course's bounds" (chain: [(u8, i8); 5], count:
   links = chain[..Int(count) % 6]
   lags = links.map(((size, _)) => (1.05).powi(Int(size)) / 100.0).sorted_by(lag => -lag)
   var levels = links.map(((_, level)) => F64(level))
-  course = stride_of(10.0, lags).course(levels, F64(input))
+  integrator = each(none, some(3.0))
+  if integrator is not none { levels.insert(0, F64(count) - 128.0) }
+  course = stride_of(10.0, lags, integrator).course(levels, F64(input))
 
-  short = stride_of(0.01, lags)
+  short = stride_of(0.01, lags, integrator)
   for _ in 0..1000 {
     short.advance(edit levels, F64(input))
     output = levels.last() else F64(input)

@@ -29,11 +29,13 @@ pub fn Misestimate.apply(self, process: Process) -> Process {
   claim identical(result.gain, off_by(@gain, process.gain))
   claim is_permutation(result.lags, process.lags.map(lag => off_by(@lags, lag)))
   claim identical(result.delay, off_by(@delay, process.delay))
+  claim identical(result.integrator, process.integrator)
 
   Process(
     process.gain * (1.0 + @gain / 100.0),
     process.lags.map(lag => lag * (1.0 + @lags / 100.0)),
     process.delay * (1.0 + @delay / 100.0),
+    process.integrator,
   )
 }
 

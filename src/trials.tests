@@ -27,6 +27,13 @@ test "a misestimate scales each part of the process" {
   expect process == Process(-3.0, [4.0, 2.0], 5.0)
 }
 
+test "an integrator is never misestimated, and doesn't count as a lag" {
+  tank = Process(-2.0, [8.0], 4.0, integrator: 100.0)
+  expect Misestimate { gain: 50.0, lags: -50.0, delay: 25.0 }.apply(tank)
+    == Process(-3.0, [4.0], 5.0, integrator: 100.0)
+  expect misestimates(Process(1.0, [], 0.0, integrator: 100.0), 10.0).size == 3
+}
+
 test "gains that suit the described process can overshoot on a misestimated one" {
   gains = Gains(0.5, 0.008, 0.0)
   worse = Misestimate { gain: 20.0, lags: 20.0, delay: 20.0 }

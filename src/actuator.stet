@@ -4,6 +4,9 @@
 // `slew` is the furthest that it can move in a second, or infinity if it has no such limit.
 pub data Limits { low: F64, high: F64, slew: F64 } where low < high, slew > 0.0
 
+// The distance to the nearer limit.
+pub fn Limits.room_at(self, position: F64) -> F64 { min(position - @low, @high - position) }
+
 pub type Actuator {
   pub readonly limits: Limits,
   pub readonly period: F64,  // The time that each move takes.

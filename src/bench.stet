@@ -85,14 +85,44 @@ const noise_scales = 5.0
 // Every candidate meets the same noise, on every run of the program.
 const noise_seed = 1
 
+// How far the actuator has to move for the output to change by `size`. In a tank, that depends on
+// the time that it's given.
+pub fn move_for(process: Process, size: F64, seconds: F64) -> F64 {
+  move = (size / process.gain).abs()
+  if process.integrator is some(integrator) { move * integrator / seconds } else { move }
+}
+
+// How long a tank's step takes with the actuator at the nearer limit. Other processes have none.
+fn fill_time(process: Process, limits: Limits, rest: F64, step: F64) -> F64 {
+  if process.is_tank() { move_for(process, step, 1.0) / limits.room_at(rest) } else { 0.0 }
+}
+
 // How long the process takes to respond, and the actuator to make the move that's asked of it.
-pub fn response_time(process: Process, limits: Limits, step: F64, disturbance: F64) -> F64 {
-  move = min(max((step / process.gain).abs(), disturbance.abs()), limits.high - limits.low)
-  process.response_time() + move / limits.slew
+pub fn response_time(
+  process: Process,
+  limits: Limits,
+  rest: F64,
+  step: F64,
+  disturbance: F64,
+) -> F64 {
+  var step_move = move_for(process, step, 1.0)
+
+  // A tank's actuator goes to its limit, unless it's so slow that it has to turn back before that.
+  if process.is_tank() {
+    step_move = min(limits.room_at(rest), (step_move * limits.slew).sqrt())
+  }
+
+  move = min(max(step_move, disturbance.abs()), limits.high - limits.low)
+  process.response_time() + fill_time(process, limits, rest, step) + move / limits.slew
 }
 
 pub fn Bench.time_scale(self) -> F64 {
-  response_time(@process, @limits, @step, @disturbance) + @period
+  response_time(@process, @limits, @rest, @step, @disturbance) + @period
+}
+
+// How long a loop has to stay still to be at rest.
+fn Bench.rest_time(self, process: Process) -> F64 {
+  process.response_time() + fill_time(process, @limits, @rest, @step) + @period
 }
 
 fn Bench.noise_duration(self) -> F64 { noise_scales * @time_scale() }
@@ -107,11 +137,16 @@ data Setup {
   noise: F64 = 0.0,
 }
 
+// Where the actuator has to be to keep the output steady. A tank's is steady anywhere at `rest`.
+fn Bench.position_for(self, process: Process, output: F64) -> F64 {
+  if process.is_tank() { @rest } else { @rest + output / process.gain }
+}
+
 fn Bench.setup(self, process: Process, scenario: Scenario) -> Setup {
   small = @step * small_step_share
 
   // If the new target is out of reach, the step ends with the actuator at its limit.
-  wanted = @rest + @step / process.gain
+  wanted = @position_for(process, @step)
   held = wanted.clamp(@limits.low, @limits.high)
   output = if held == wanted { @step } else { process.gain * (held - @rest) }
   match scenario {
@@ -126,7 +161,7 @@ fn Bench.setup(self, process: Process, scenario: Scenario) -> Setup {
 // Where the actuator has to end up for the run to settle, which may be beyond its limits.
 pub fn Bench.needed_position(self, process: Process, scenario: Scenario) -> F64 {
   setup = @setup(process, scenario)
-  @rest + setup.target / process.gain - setup.load
+  @position_for(process, setup.target) - setup.load
 }
 
 // No gains can settle if the actuator's limits keep it from where the loop would count as at rest.
@@ -134,6 +169,17 @@ pub fn Bench.is_out_of_reach(self, process: Process, scenario: Scenario) -> Bool
   needed = @needed_position(process, scenario)
   shortfall = needed - needed.clamp(@limits.low, @limits.high)
   (100.0 * process.gain * shortfall / @setup(process, scenario).size).abs() > at_rest_error
+}
+
+// How near to `needed` the actuator has to stay for a run to end.
+fn Bench.final_distance(self, process: Process, setup: Setup, needed: F64) -> F64 {
+  if process.is_tank() {
+    move = move_for(process, setup.size, @time_scale())
+    return final_share * if setup.load == 0.0 { move } else { min(move, setup.load.abs()) }
+  }
+
+  rounding = F64.epsilon() * max(needed.abs(), @rest.abs())
+  max(final_share * (needed - setup.position).abs(), rounding)
 }
 
 // How far a reading is beyond the run's target, as a percentage of the change.
@@ -266,7 +312,10 @@ inline fn Bench.simulate(
   claim if result.settling is some(settled) and scenario is :noise { settled == 0.0 }
   claim if result.settling is not none and scenario is not :noise {
     every reading in result.seen {
-      if result.end_time - reading.time < sampled.process.response_time() + @period {
+      if result.end_time - reading.time
+          < sampled.process.response_time()
+            + fill_time(sampled.process, @limits, @rest, @step)
+            + @period {
         @error_of(reading, sampled.process, scenario).abs() <= 0.01
       }
     }
@@ -330,13 +379,16 @@ inline fn Bench.simulate(
   var rng = random.new(noise_seed)
 
   needed = @needed_position(process, scenario)
-  rounding = F64.epsilon() * max(needed.abs(), @rest.abs())
-  final_distance = max(final_share * (needed - setup.position).abs(), rounding)
+  final_distance = @final_distance(process, setup, needed)
 
   is_noisy = scenario is :noise
   duration = if is_noisy { @noise_duration() } else { deadline_scales * @time_scale() }
-  rest_time = process.response_time() + @period
+  rest_time = @rest_time(process)
   final_time = rest_time + final_periods * @period
+
+  // A position's effect is where it would take the output, which for a tank is in a response time.
+  is_tank = process.is_tank()
+  effect_gain = process.gain * (process.integrator.map(seconds => rest_time / seconds) else 1.0)
   var deadline = duration, wear_tally = Tally {}, unrest_tally = Tally {}
   var is_at_rest = false, last_astray = 0.0, wear_then = 0.0, total_unrest = 0.0
 
@@ -363,7 +415,8 @@ inline fn Bench.simulate(
       if travels and swings_forever { :enough } else { look }
     })
 
-    input_error = (process.gain * input - target) * percent
+    effect = if is_tank { plant.output + effect_gain * input } else { effect_gain * input }
+    input_error = (effect - target) * percent
     total_unrest += input_error.abs() * @period
     if not (input_error.abs() <= at_rest_error) and plant.time > meter.last_unrest {
       meter.last_unrest = plant.time
@@ -392,7 +445,8 @@ inline fn Bench.simulate(
       continue
     }
 
-    to_go = (needed - actuator.position).abs()
+    // A tank adds up even an input that's lost in the position's rounding.
+    to_go = if is_tank { input.abs() } else { (needed - actuator.position).abs() }
     wear = actuator.travel + to_go
     if to_go > final_distance or wear > wear_then + final_distance {
       (last_astray, wear_then) = (plant.time, wear)

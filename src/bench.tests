@@ -1,6 +1,6 @@
 import math { pi }
 import ./model
-import ./samples { bench_for, oven }
+import ./samples { bench_for, oven, tank }
 import ./textbook { Rule }
 
 fn Bench.nominal(self, scenario: Scenario, gains: Gains) -> Outcome {
@@ -93,7 +93,7 @@ test "a tiny disturbance causes wear in proportion" {
 
 fn bench_like(plain: model.Loop, step: F64) -> Bench {
   Bench {
-    ..bench_for(Process(plain.gain, plain.lags, plain.delay), plain.period),
+    ..bench_for(Process(plain.gain, plain.lags, plain.delay, plain.integrator), plain.period),
     limits: Limits { low: plain.low, high: plain.high, slew: plain.slew },
     rest: plain.rest,
     step,
@@ -514,4 +514,65 @@ test "a slow valve that swings forever on a quick process has its true peak, and
   // This one never repeats itself. Its wear, and the model's, changes with the gain's 14th digit.
   is_chaotic = plain.delay == 0.3 and plain.kp == 1.5
   expect is_chaotic or outcome.actuator.travel >= truth.travel * (1.0 - 1e-6)
+}
+
+test "a tank's response time counts its step at the nearer limit, and a slow actuator's move" {
+  expect tank().time_scale() == 27.0 and tank().rest_time(tank().process) == 27.0
+  expect Bench { ..tank(), rest: each(20.0, 80.0), step: each(5.0, -5.0) }.time_scale() == 42.0
+
+  // The faster actuator gets to its limit, and the slower has to turn back after a move of 10.
+  (slew, seconds) = each((10.0, 5.0), (0.2, 50.0))
+  expect Bench { ..tank(), limits: Limits { ..tank().limits, slew } }.time_scale() == 27.0 + seconds
+}
+
+test "a tank's actuator starts every run at rest, and ends there but for the load" {
+  bench = Bench { ..tank(), rest: 30.0, step: each(5.0, 1e4), noise: 0.0 }
+  scenario = each(Scenario.all)
+  expect bench.setup(bench.process, scenario).position == 30.0
+  expect bench.needed_position(bench.process, scenario)
+    == if scenario is :disturbance { 25.0 } else { 30.0 }
+}
+
+test "a tank under a PI controller overshoots by its formula, unless the weight is low enough" {
+  (weight, overshoot) = each((1.0, 100.0 * (-2.0).exp()), (0.5, 0.0), (0.0, 0.0))
+  bench = Bench { ..bench_for(Process(1.0, [], 0.0, integrator: 1.0), 0.001), weight }
+
+  // These gains damp it critically.
+  outcome = bench.nominal(each(:step, :small_step, :step_back), Gains(2.0, 1.0, 0.0))
+  expect outcome.settling is not none and outcome.overshoot.is_near(overshoot, 0.01)
+}
+
+test "a tank matches the model, whether its actuator saturates or travels" {
+  expect_as_modeled(
+    model.Loop {
+      gain: -2.0,
+      lags: each([], [5.0, 2.0]),
+      delay: each(0.0, 7.5),
+      integrator: 300.0,
+      period: 2.0,
+      kp: -6.0,
+      ki: -0.06,
+      kd: -10.0,
+      weight: each(1.0, 0.5),
+      slew: each(F64.infinity(), 2.0),
+      rest: 30.0,
+    },
+    10.0,
+  )
+}
+
+test "a tank whose integral is very slow matches the model" {
+  plain = model.Loop {
+    gain: 1.0,
+    lags: [5.0],
+    delay: 10.0,
+    integrator: 100.0,
+    period: 2.0,
+    kp: 2.5,
+    ki: each(0.002, 0.0005),
+    kd: 0.0,
+  }
+
+  bench = Bench { ..bench_like(plain, 5.0), disturbance: 0.2 }
+  bench.expect_true_figures(plain, each(:step, :disturbance))
 }

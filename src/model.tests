@@ -5,6 +5,7 @@ pub data Loop {
   gain: F64,
   lags: List<F64>,
   delay: F64,
+  integrator: F64? = none,  // It comes last in the chain.
   period: F64,
   kp: F64,
   ki: F64,
@@ -32,8 +33,9 @@ pub data Response {
   travel: F64 = 0.0,
 }
 
-// One step of the classic Runge-Kutta method. Each lag's four stages feed the next lag's.
-fn integrate(lags: [F64], edit levels: [F64], input: F64, rate: F64, tick: F64) {
+// One step of the classic Runge-Kutta method. Each lag's four stages feed the next lag's. Returns
+// the area under what comes out of the lags.
+fn integrate(lags: [F64], edit levels: [F64], input: F64, rate: F64, tick: F64) -> F64 {
   var feed = [input, input + rate * tick / 2.0, input + rate * tick / 2.0, input + rate * tick]
   for i, lag in lags {
     level = levels[i]
@@ -44,9 +46,12 @@ fn integrate(lags: [F64], edit levels: [F64], input: F64, rate: F64, tick: F64) 
     feed = [level, level + a / 2.0, level + b / 2.0, level + c]
     levels[i] += (a + 2.0 * b + 2.0 * c + d) / 6.0
   }
+
+  (feed[0] + 2.0 * feed[1] + 2.0 * feed[2] + feed[3]) * tick / 6.0
 }
 
-// The lags' levels, and the output's `error`, are percentages beyond the target.
+// The lags' levels, and the output's `error`, are percentages beyond the target. Levels that feed
+// an integrator are percentages beyond 0.
 data State { levels: List<F64>, error: F64, time: F64 = 0.0, response: Response }
 
 // The input sets off at a sample, goes steadily for `seconds`, and stays where it arrives.
@@ -66,10 +71,10 @@ fn Loop.drive(self, edit state: State, start: F64, rate: F64, seconds: F64) {
   var left = seconds, input = start
   while left > 0.0 {
     tick = min(left, @longest_tick(state.levels, input, rate))
-    before = state.levels.last() else input
-    integrate(@lags, edit state.levels, input, rate, tick)
+    before = if @integrator is none { state.levels.last() else input } else { state.error }
+    area = integrate(@lags, edit state.levels, input, rate, tick)
     input += rate * tick
-    state.error = state.levels.last() else input
+    state.error = @integrator.map(time => before + area / time) else state.levels.last() else input
     state.time += tick
     left -= tick
 
@@ -85,7 +90,7 @@ fn Loop.drive(self, edit state: State, start: F64, rate: F64, seconds: F64) {
 // A tick is short beside every lag, and so short that the output hardly bends in it.
 fn Loop.longest_tick(self, levels: [F64], input: F64, rate: F64) -> F64 {
   // With no lags it never bends, and a tick only has to show closely when it enters the band.
-  if @lags.is_empty() {
+  if @lags.is_empty() and @integrator is none {
     return max((input.abs() - @band) / 2.0, 10.0 * allowance) / rate.abs()
   }
 
@@ -98,24 +103,30 @@ fn Loop.longest_tick(self, levels: [F64], input: F64, rate: F64) -> F64 {
     (tick, feed, feed_slope) = (min(tick, lag / ticks_per_lag), levels[i], slope)
   }
 
+  if @integrator is some(time) {
+    (tick, bend) = (min(tick, @period / 10.0), feed_slope / time)
+  }
+
   min(tick, (allowance / bend.abs()).sqrt())
 }
 
 // Starts steady at the output `start`. The errors and the band are percentages of `size`.
 pub fn Loop.respond(self, start: F64, target: F64, size: F64, load: F64, seconds: F64) -> Response {
   first_error = 100.0 * (start - target) / size
+  (lags_start, lags_target) = if @integrator is none { (start, target) } else { (0.0, 0.0) }
+  first_level = 100.0 * (lags_start - lags_target) / size
 
   // A delay of 0.3 is three whole periods of 0.1, though the floats' quotient is just under that.
   whole = (@delay / @period + 1e-12).floor().to_int() else panic("the delay is small")
   arrival = max(@delay - F64(whole) * @period, 0.0)
   var state = State {
-    levels: List.filled(@lags.size, first_error),
+    levels: List.filled(@lags.size, first_level),
     error: first_error,
     response: Response { largest_error: first_error.abs() },
   }
 
-  var trips = List.filled(whole + 1, Trip { from: first_error, to: first_error, seconds: 0.0 })
-  var position = @rest + start / @gain
+  var trips = List.filled(whole + 1, Trip { from: first_level, to: first_level, seconds: 0.0 })
+  var position = @rest + lags_start / @gain
   var last_output = start, integral = position, derivative = 0.0
 
   for sample in 0..((seconds / @period).ceil().to_int() else panic("the run is short")) {
@@ -132,7 +143,7 @@ pub fn Loop.respond(self, start: F64, target: F64, size: F64, load: F64, seconds
     state.response.travel += (next - position).abs()
 
     // The load is in both ends of even the first trip, so it arrives all at once.
-    ends = [position, next].map(end => 100.0 * (@gain * (end - @rest + load) - target) / size)
+    ends = [position, next].map(end => 100.0 * (@gain * (end - @rest + load) - lags_target) / size)
     trips.push(Trip { from: ends[0], to: ends[1], seconds: (next - position).abs() / @slew })
     position = next
 

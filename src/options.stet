@@ -114,7 +114,7 @@ pub fn Options.bench(self) -> Bench {
   // This load sends the actuator halfway back to where it rested, so it's never out of reach.
   disturbance: F64 = @disturbance else (move / 2.0)
 
-  response = response_time(process, limits, @step, disturbance)
+  response = response_time(process, limits, rest, @step, disturbance)
   period: F64 = @sample else default_period(process, response)
   if period < 1e-6 * response { fail Problem.sample_too_short }
 

@@ -19,6 +19,15 @@ pub fn bench_for(process: Process, period: F64) -> Bench {
 
 pub fn oven() -> Bench { bench_for(Process(2.0, [60.0, 10.0], 15.0), 2.0) }
 
+// The ticket's tank, whose response time is 27 s.
+pub fn tank() -> Bench {
+  Bench {
+    ..bench_for(Process(1.0, [5.0], 10.0, integrator: 100.0), 2.0),
+    step: 5.0,
+    disturbance: 5.0,
+  }
+}
+
 // Splits a line of a table at its gaps.
 pub fn cells(line: Str) -> List<Text> {
   line.split_text("  ").map(cell => Text(cell.trim())).filter(cell => not cell.is_empty())

@@ -161,12 +161,21 @@ fn Bench.setup(self, process: Process, scenario: Scenario) -> Setup {
 // Where the actuator has to end up for the run to settle, which may be beyond its limits.
 pub fn Bench.needed_position(self, process: Process, scenario: Scenario) -> F64 {
   setup = @setup(process, scenario)
-  @position_for(process, setup.target) - setup.load
+  needed = @position_for(process, setup.target) - setup.load
+  if not process.is_tank() { return needed }
+
+  // Rounding mustn't decide whether a tank's actuator has room to spare.
+  rounding = 2.0 * F64.epsilon() * (@rest.abs() + setup.load.abs())
+  if needed.is_near(@limits.low, rounding) { return @limits.low }
+  if needed.is_near(@limits.high, rounding) { @limits.high } else { needed }
 }
 
 // No gains can settle if the actuator's limits keep it from where the loop would count as at rest.
+// A tank's has to be able to go past that, or it could stop the output but not bring it back.
 pub fn Bench.is_out_of_reach(self, process: Process, scenario: Scenario) -> Bool {
   needed = @needed_position(process, scenario)
+  if process.is_tank() { return not (@limits.low < needed < @limits.high) }
+
   shortfall = needed - needed.clamp(@limits.low, @limits.high)
   (100.0 * process.gain * shortfall / @setup(process, scenario).size).abs() > at_rest_error
 }
@@ -256,6 +265,21 @@ fn Tally.update(edit self, total: F64) -> Trend {
   if final_share * total < growth < 0.99 * previous { :dying_away } else { :steady }
 }
 
+// Follows a tank's error from one deadline to the next. `change` is how far it moved last time.
+type Drift { error: F64 = 0.0, change: F64 = F64.infinity() }
+
+type Heading = harmless | undecided | away
+
+// A change that shows in the figures has to be followed, and so does a drift that may yet turn
+// back.
+fn Drift.update(edit self, error: F64) -> Heading {
+  (change, previous) = (error - @error, @change)
+  (@error, @change) = (error, change)
+  if change.abs() > resolution { return :undecided }
+  if change == 0.0 or (change > 0.0) != (error > 0.0) { return :harmless }
+  if change.abs() < 0.99 * previous.abs() { :undecided } else { :away }
+}
+
 // All that a loop's future depends on, if there's no noise. One that comes back to exactly this
 // without having rested will go round forever.
 type Snapshot { position: F64, controller: Controller, plant: Plant }
@@ -319,6 +343,11 @@ inline fn Bench.simulate(
         @error_of(reading, sampled.process, scenario).abs() <= 0.01
       }
     }
+  }
+
+  // A tank never settles after a load that its actuator can't more than cancel, however small.
+  claim if sampled.process.is_tank() and scenario is :disturbance and result.settling is not none {
+    not (@rest - @disturbance <= @limits.low) and not (@rest - @disturbance >= @limits.high)
   }
 
   // Only a run that had noise can have its failure blamed on that.
@@ -389,7 +418,8 @@ inline fn Bench.simulate(
   // A position's effect is where it would take the output, which for a tank is in a response time.
   is_tank = process.is_tank()
   effect_gain = process.gain * (process.integrator.map(seconds => rest_time / seconds) else 1.0)
-  var deadline = duration, wear_tally = Tally {}, unrest_tally = Tally {}
+  can_rest = not is_noisy and not (is_tank and @is_out_of_reach(process, scenario))
+  var deadline = duration, wear_tally = Tally {}, unrest_tally = Tally {}, drift = Drift {}
   var is_at_rest = false, last_astray = 0.0, wear_then = 0.0, total_unrest = 0.0
 
   // An actuator that travels can swing forever with a peak between every two samples, and looking
@@ -405,7 +435,7 @@ inline fn Bench.simulate(
     invariant identical(controller.weight, weight)
     invariant identical(plant.sampled, sampled) and identical(plant.load, setup.load)
     invariant identical((meter.band, meter.target, meter.percent), (@band, target, percent))
-    invariant if is_at_rest { plant.time - meter.last_unrest >= rest_time }
+    invariant if is_at_rest { can_rest and plant.time - meter.last_unrest >= rest_time }
     invariant meter.seen.size >= actuator.path.size - 1
 
     measured = if is_noisy { plant.output + setup.noise * rng.normal() } else { plant.output }
@@ -422,7 +452,7 @@ inline fn Bench.simulate(
       meter.last_unrest = plant.time
     }
 
-    is_at_rest = not is_noisy and plant.time - meter.last_unrest >= rest_time
+    is_at_rest = can_rest and plant.time - meter.last_unrest >= rest_time
     if travels and not is_noisy and plant.time >= repeats_from {
       if swings_forever {
         is_at_rest = false
@@ -457,10 +487,20 @@ inline fn Bench.simulate(
     // A loop that entered the band in time is followed while it's coming to rest, and then while
     // its swings add to its wear. Steady ones would never end, and rounding alone can cause those.
     if plant.time >= deadline and not is_noisy {
-      needs_time = if is_at_rest {
+      var needs_time = if is_at_rest {
         wear_tally.update(wear) is not :steady
       } else {
         meter.entered_band < duration and unrest_tally.update(total_unrest) is :dying_away
+      }
+
+      // A tank can drift while its actuator is still. To cross where it's needed would have added
+      // twice `to_go` to the wear, so with less than that, the output has moved only one way.
+      if is_tank {
+        heading = drift.update((plant.output - target) * percent)
+        if is_at_rest and not needs_time and wear_tally.growth < 2.0 * to_go {
+          needs_time = heading is :undecided
+          is_at_rest = heading is :harmless
+        }
       }
 
       if needs_time { deadline += duration }

@@ -576,3 +576,74 @@ test "a tank whose integral is very slow matches the model" {
   bench = Bench { ..bench_like(plain, 5.0), disturbance: 0.2 }
   bench.expect_true_figures(plain, each(:step, :disturbance))
 }
+
+test "a tank that drifts away never settles, however slowly it goes" (size: Notch) {
+  bench = Bench { ..tank(), disturbance: each(1.0, -1.0) * between(1e-24, 1.0, size) }
+
+  // These gains do nothing, or far too little, or push the wrong way.
+  gains = each(Gains(0.0, 0.0, 0.0), Gains(1e-6, 1e-15, 0.0), Gains(-1e-3, 0.0, 0.0))
+  expect bench.nominal(:disturbance, gains).settling is none
+}
+
+test "a tank that drifts a little and then comes back has settled" (size: Notch, speed: Notch) {
+  bench = Bench { ..tank(), disturbance: between(1e-24, 1e-6, size) }
+  kp = between(0.01, 3.0, speed)
+  outcome = bench.nominal(:disturbance, Gains(kp, kp * kp * each(1e-3, 1e-6, 1e-12), 0.0))
+  expect outcome.settling == 0.0
+}
+
+test "a tank's overshoot counts, even if it creeps up long after the loop is at rest" {
+  plain = model.Loop {
+    gain: 1.0,
+    lags: [],
+    delay: 0.0,
+    integrator: 1.0,
+    period: 1.0,
+    kp: 0.015,
+    ki: 9e-9,
+    kd: 0.0,
+    band: 10.0,
+  }
+
+  // It's still short of the target at the second deadline, and then goes 0.004% past it.
+  bench = bench_like(plain, 10.0)
+  truth = bench.modeled(plain, :step, 3000.0)
+  outcome = bench.nominal(:step, Gains(plain.kp, plain.ki, plain.kd))
+  expect bench.modeled(plain, :step, 400.0 * bench.time_scale()).overshoot == 0.0
+  expect truth.overshoot > 0.003 and outcome.overshoot.is_near(truth.overshoot, 0.0002)
+  expect outcome.settling is not none
+}
+
+test "a tank settles only if its actuator can more than cancel the load, however small that is" (
+  tenths: u8,
+  size: Notch,
+) {
+  load = F64(Int(tenths) + 1) / (10.0).powi(size + 1)
+  (sign, excess) = (each(1.0, -1.0), each(0.5, 1.0, 1.001))
+
+  // As decimals, the limit is exactly `load` from rest. As floats, it may be to either side.
+  (rest, limit) =
+    (sign * 0.5, sign * F64(5 * (10).pow(size) - Int(tenths) - 1) / (10.0).powi(size + 1))
+  bench = Bench {
+    ..tank(),
+    limits: Limits { low: min(limit, sign), high: max(limit, sign), slew: F64.infinity() },
+    rest,
+    step: 0.1 * min(load, 0.5),
+    disturbance: sign * load * excess,
+  }
+
+  expect bench.is_out_of_reach(bench.process, :disturbance) == (excess >= 1.0)
+  expect (bench.nominal(:disturbance, Gains(3.7, 0.0343, 0.0)).settling is none) == (excess >= 1.0)
+}
+
+test "a load that's only just cancelled doesn't settle, even if the level hardly moved" {
+  bench = Bench {
+    ..bench_for(Process(1.0, [], 0.0, integrator: 1.0), 1.0),
+    step: 1e6,
+    disturbance: each(50.0, -50.0),
+    noise: 0.0,
+  }
+
+  outcome = bench.nominal(:disturbance, Gains(1.0, 0.1, 0.0))
+  expect outcome.largest_error < 0.01 and outcome.settling is none
+}

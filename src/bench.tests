@@ -647,3 +647,46 @@ test "a load that's only just cancelled doesn't settle, even if the level hardly
   outcome = bench.nominal(:disturbance, Gains(1.0, 0.1, 0.0))
   expect outcome.largest_error < 0.01 and outcome.settling is none
 }
+
+// The integrator's time makes the step take from a fraction of the lags' time to several times it.
+fn Draw.plain_tank(self, integrator: Notch, twelfths: Notch) -> model.Loop {
+  drawn = Draw { ..self, lags: [@lags[0], @lags[1], @lags[2], none, none, none] }.plain_loop()
+  seconds = (1.0 + drawn.delay + drawn.lags.sum()) * between(0.5, 30.0, integrator)
+  misjudged = Process(drawn.gain / between(0.4, 1.3, @boldness), drawn.lags, drawn.delay, seconds)
+  gains = @rule.gains(misjudged, drawn.period)
+  model.Loop {
+    ..drawn,
+    integrator: seconds,
+    kp: gains.kp,
+    ki: gains.ki,
+    kd: gains.kd,
+    weight: F64(twelfths) / 12.0,
+  }
+}
+
+test "the figures of any run that settles on a tank are the true ones" (
+  draw: Draw,
+  scenario: Scenario,
+  integrator: Notch,
+  twelfths: Notch,
+) {
+  set_time_limit(120s)
+  plain = draw.plain_tank(integrator, twelfths)
+  bench = Bench {
+    ..bench_like(plain, between(2.0, 80.0, draw.step)),
+    disturbance: between(30.0, 0.001, draw.disturbance),
+  }
+
+  if bench.nominal(scenario, Gains(plain.kp, plain.ki, plain.kd)).settling is not none {
+    bench.expect_true_figures(plain, scenario, allows_chaos: true)
+  }
+}
+
+test "a weight changes nothing about a tank's disturbance or noise" (draw: Draw, twelfths: Notch) {
+  plain = draw.plain_tank(6, twelfths)
+  bench = bench_like(plain, between(2.0, 80.0, draw.step))
+  scenario = each(Scenario.disturbance, Scenario.noise)
+  gains = Gains(plain.kp, plain.ki, plain.kd)
+  expect bench.nominal(scenario, gains).figures()
+    == Bench { ..bench, weight: 1.0 }.nominal(scenario, gains).figures()
+}

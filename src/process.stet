@@ -27,8 +27,11 @@ pub fn Process.level_count(self) -> Size {
 pub fn Process.response_time(self) -> F64 { @delay + @lags.sum() }
 
 // The longest lag, and half of the next. With `apparent_delay`, this is Skogestad's half rule,
-// which stands in for the whole chain with one lag and one delay.
+// which stands in for the whole chain with one lag and one delay. A tank's integrator counts as
+// its longest lag, so it has no apparent lag.
 pub fn Process.apparent_lag(self) -> F64 {
+  require not @is_tank()
+
   match @lags[..] {
     [] => 0.0
     [only] => only
@@ -38,7 +41,9 @@ pub fn Process.apparent_lag(self) -> F64 {
 
 // The delay, and all of the lags that `apparent_lag` leaves out.
 pub fn Process.apparent_delay(self) -> F64 {
-  if @lags.size < 2 { @delay } else { @delay + @lags[1] / 2.0 + @lags[2..].sum() }
+  second = if @is_tank() { 0 } else { 1 }
+  halved = @lags.get(second) else return @delay
+  @delay + halved / 2.0 + @lags[second + 1..].sum()
 }
 
 test "the half rule splits the second longest lag" {
@@ -46,6 +51,11 @@ test "the half rule splits the second longest lag" {
   expect process.apparent_lag() == 12.0
   expect process.apparent_delay() == 6.0
   expect process.response_time() == 18.0
+}
+
+test "the half rule splits a tank's longest lag, however short its integrator's time is" {
+  expect Process(2.0, [1.0, 10.0, 4.0], 3.0, integrator: each(0.1, 100.0)).apparent_delay() == 13.0
+  expect Process(2.0, [], 3.0, integrator: 5.0).apparent_delay() == 3.0
 }
 
 test "a pure delay has no lag, and a single lag has no delay" {

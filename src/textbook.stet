@@ -19,16 +19,17 @@ pub table Rule        | title: Str {
 data Ultimate { gain: F64, period: F64 }
 
 // Bisects for the frequency at which the phase lag is half a turn. The delay alone lags that much
-// at pi / delay.
-fn find_ultimate(lags: [F64], delay: F64) -> Ultimate {
+// at pi / delay. An integrator lags by a quarter of a turn at every frequency.
+fn find_ultimate(lags: [F64], delay: F64, integrator: F64? = none) -> Ultimate {
+  phase_left = if integrator is none { pi } else { pi / 2.0 }
   var low = 0.0, high = pi / delay
   for _ in 0..200 {
     middle = (low + high) / 2.0
     phase = middle * delay + lags.sum(lag => (middle * lag).atan())
-    if phase < pi { low = middle } else { high = middle }
+    if phase < phase_left { low = middle } else { high = middle }
   }
 
-  var gain = 1.0
+  var gain = integrator.map(seconds => high * seconds) else 1.0
   for lag in lags { gain *= (high * lag).hypot(1.0) }
   Ultimate { gain, period: 2.0 * pi / high }
 }
@@ -44,15 +45,26 @@ pub fn Rule.gains(self, process: Process, period: F64) -> Gains {
 
   // Holding each command for a period delays it by half of one, on average.
   hold = period / 2.0
-  lag = process.apparent_lag()
+  lag = process.integrator else process.apparent_lag()
   delay = process.apparent_delay() + hold
-  ultimate = find_ultimate(process.lags, process.delay + hold)
+  ultimate = find_ultimate(process.lags, process.delay + hold, process.integrator)
 
   (kp, ki, kd) = match self {
     :ziegler_nichols_pi => from_times(0.45 * ultimate.gain, ultimate.period / 1.2, 0.0)
     :ziegler_nichols_pid =>
       from_times(0.6 * ultimate.gain, ultimate.period / 2.0, ultimate.period / 8.0)
     :tyreus_luyben_pi => from_times(ultimate.gain / 3.2, 2.2 * ultimate.period, 0.0)
+
+    // For a tank, `lag` is the integrator's time. IMC aims for a closed loop whose lag equals the
+    // delay, and Lambda for three times that. The others are their limits as the lag grows.
+    :cohen_coon_pid if process.is_tank() =>
+      from_times(4.0 * lag / (3.0 * delay), 32.0 * delay / 13.0, 4.0 * delay / 11.0)
+    :amigo_pid if process.is_tank() => from_times(0.45 * lag / delay, 8.0 * delay, 0.5 * delay)
+    :imc_pid if process.is_tank() =>
+      from_times(4.0 * lag / (3.0 * delay), 3.0 * delay, 5.0 * delay / 12.0)
+    :simc_pi if process.is_tank() => from_times(lag / (2.0 * delay), 8.0 * delay, 0.0)
+    :lambda_pi if process.is_tank() => from_times(7.0 * lag / (16.0 * delay), 7.0 * delay, 0.0)
+
     :cohen_coon_pid => from_times(
       4.0 * lag / (3.0 * delay) + 0.25,
       delay * (32.0 * lag + 6.0 * delay) / (13.0 * lag + 8.0 * delay),

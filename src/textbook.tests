@@ -35,3 +35,41 @@ test "every rule acts in the right direction, even with no lag or no delay" {
   gains = each(Rule.all).gains(process, 0.1)
   expect gains.kp * sign >= 0.0 and gains.ki * sign > 0.0 and gains.kd * sign >= 0.0
 }
+
+test "a tank with a delay oscillates with a period of four delays" {
+  ultimate = find_ultimate([], 5.0, integrator: 20.0)
+  expect ultimate.gain.is_near(2.0 * pi, 1e-9) and ultimate.period.is_near(20.0, 1e-9)
+}
+
+test "a tank with two equal lags oscillates at twice its time over theirs" {
+  ultimate = find_ultimate([4.0, 4.0], 1e-9, integrator: 20.0)
+  expect ultimate.gain.is_near(10.0, 1e-6) and ultimate.period.is_near(8.0 * pi, 1e-6)
+}
+
+// These are for a gain of 2, an integrator of 30 and a delay of 2. That process has an ultimate
+// gain of 11.78, and an ultimate period of 8. IMC's Kp is 15 (2λ + θ) / (λ + θ/2)², and Lambda's is
+// 15 (2λ + θ) / (λ + θ)².
+table published_for_tank(rule: Rule) -> (F64, F64, F64) {
+  :ziegler_nichols_pi  => (5.3, 0.795, 0.0)
+  :ziegler_nichols_pid => (7.07, 1.77, 7.07)
+  :tyreus_luyben_pi    => (3.68, 0.209, 0.0)
+  :cohen_coon_pid      => (10.0, 2.03, 7.27)
+  :amigo_pid           => (3.38, 0.211, 3.38)
+  :imc_pid             => (10.0, 1.67, 8.33)
+  :simc_pi             => (3.75, 0.234, 0.0)
+  :lambda_pi           => (3.28, 0.234, 0.0)
+}
+
+test "each rule matches its published formula for a tank" {
+  rule = each(Rule.all)
+  gains = rule.gains(Process(2.0, [], 1.75, integrator: 30.0), 0.5)
+  expect (gains.kp, gains.ki, gains.kd) == published_for_tank(rule)
+}
+
+test "every rule gives a tank an integral term in the right direction, even with nothing else" {
+  sign = each(1.0, -1.0)
+  lags: List<F64> = each([], [1e9, 1e-9])
+  process = Process(sign, lags, each(0.0, 4.0), integrator: each(1e-12, 1e12))
+  gains = each(Rule.all).gains(process, 0.1)
+  expect gains.kp * sign > 0.0 and gains.ki * sign > 0.0 and gains.kd * sign >= 0.0
+}

@@ -2,12 +2,12 @@
 // wrong command line, and 3 if the report couldn't be written.
 import cli
 import io
-import ./options { Options }
+import ./options { Options, read_options }
 import ./report { Report }
 import ./tuner
 
 fn main() -> u8 {
-  options = cli.read<Options>("tuner") catch e { return cli.report(e) }
+  options = read_options() catch e { return cli.report(e) }
   tune_and_print(options)
 }
 

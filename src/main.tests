@@ -7,6 +7,9 @@ import ./textbook { Rule }
 
 const oven = "--gain 2 --lag 60 --lag 10 --delay 15 --min 0 --max 100 --step 10 --overshoot 5"
 
+const tank =
+  "--gain 1 --integrator 100 --lag 5 --delay 10 --min 0 --max 100 --step 5 --sample 2 --overshoot 5"
+
 fn with_tool(scene: fn()) { scenarios.run(main, autostart: false, scene) }
 
 // Each candidate has one row, which has either a rank or a reason below it.
@@ -73,6 +76,7 @@ fn command_for(machine: model.Loop) -> Text {
   for lag in machine.lags { line.add(" --lag {lag}") }
   line.add(" --min {machine.low} --max {machine.high} --rest {machine.rest}")
   if machine.slew.is_finite() { line.add(" --slew {machine.slew}") }
+  if machine.integrator is some(seconds) { line.add(" --integrator {seconds}") }
   line.add(" --weight {machine.weight}")
   "{line} --band {machine.band} --step 10 --disturbance 3 --uncertainty 25 --overshoot 8"
 }
@@ -119,6 +123,7 @@ test "the gains in each ranked row give its figures in the plain model" with sce
     },
     model.Loop { ..machine_with(0.5, [], 7.0, 2.0), slew: 1.5 },
     model.Loop { ..machine_with(-3.0, [9.0], 2.5, 4.0), weight: 0.3 },
+    model.Loop { ..machine_with(2.0, [], 3.0, 4.0), integrator: 60.0, weight: 0.4, slew: 2.0 },
   )
   with_tool(() => {
     report = run_command(command_for(machine)).stdout
@@ -169,6 +174,77 @@ test "a weight of 1 is the same as none, and a higher one is refused" with scena
       exit_code: 2,
       stderr: "tuner: --weight: must be from 0 to 1 (see --help)\n",
     }
+  })
+}
+
+test "a tank is tuned, and SIMC PI's figures are the true ones" with scenarios {
+  set_time_limit(120s)
+  (options, figures) = each(
+    ("{tank} --weight 0", "3.7|0.0343|0|0.00|0.00|334|355|9.72"),
+    (Text(tank), "3.7|0.0343|0|36.34|58.54|260|281|48"),
+    (
+      "--gain -2 --integrator 300 --delay 7.5 --min 0 --max 100 --rest 30 --step 4 --overshoot 2 --slew 2 --sample 2 --weight 0.5",
+      "-8.82|-0.13|0|0.00|0.00|166|182|39",
+    ),
+  )
+  with_tool(() => {
+    result = run_command(options)
+    expect result.exit_code == 0 and row_of(result.stdout, "SIMC PI")[..8].join("|") == figures
+    expect_each_candidate_once(result.stdout)
+  })
+}
+
+test "with no weight on its target, a tank settles soon, and meets a load as before"
+    with scenarios {
+  set_time_limit(120s)
+  with_tool(() => {
+    reports = ["0", "1"].map(weight => run_command("{tank} --weight {weight} --runs").stdout)
+    expect reports[0].starts_with("Process   gain 1, integrator 100 s, lag 5 s, delay 10 s\n")
+    expect recommended_settling(reports[0]) < 250.0 and recommended_settling(reports[1]) > 1000.0
+
+    loads = reports.map(report => {
+      runs = report.cut_text("Runs of SIMC PI\n").1 else panic("it's listed")
+      runs.lines()[1..=45].map(line => cells(line)).filter(row => row[2] == "-")
+    })
+
+    expect loads[0].size == 18 and loads[0] == loads[1]
+    expect loads[0][0][1] == "the disturbance" and loads[0][0][4..6] == ["257", "8.63"]
+  })
+}
+
+test "a tank that gets no recommendation is told why" with scenarios {
+  set_time_limit(120s)
+  (options, words) = each(
+    ("--overshoot 0", "Try a lower --weight, which makes an integrating process overshoot less."),
+    (
+      "--weight 0 --disturbance 50",
+      "With the process as described, the actuator would need to reach 0 to cancel the disturbance, and go further to bring the output back.",
+    ),
+    (
+      "--min 0.1 --rest 0.4 --disturbance 0.3",
+      "With the process as described, the actuator would need to reach 0.1 to cancel the disturbance, and go further to bring the output back.",
+    ),
+  )
+  with_tool(() => {
+    result = run_command("{tank} {options}")
+    expect result.exit_code == 1 and result.stdout.contains("rejected.\n  {words}\n\n")
+    expect_each_candidate_once(result.stdout)
+  })
+}
+
+test "a second integrator is refused, and so is one whose actuator rests at a limit"
+    with scenarios {
+  (options, message) = each(
+    ("--integrator 40", "--integrator can only be given once"),
+    ("--integrator=100", "--integrator can only be given once"),
+    (
+      "--rest 100",
+      "with --integrator, --rest must be strictly between --min and --max, by at least 1e-12",
+    ),
+  )
+  with_tool(() => {
+    expect run_command("{tank} {options}")
+      == CommandResult { exit_code: 2, stderr: "tuner: {message} (see --help)\n" }
   })
 }
 
@@ -300,6 +376,7 @@ test "a wrong command line gets a message and no report" with scenarios {
 
     help = run_command("--help").stdout
     expect help.contains("usage: tuner") and help.contains("delays add up")
+    expect ["--integrator SECONDS", "--weight SHARE", "A tank's"].all(words => help.contains(words))
   })
 }
 

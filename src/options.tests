@@ -38,6 +38,29 @@ test "every option reaches the bench, and gains multiply" {
   }
 }
 
+const tank = "--gain 1 --integrator 100 --min 0 --max 100 --step 5 --overshoot 5"
+
+test "an integrator needs nothing beside it, and what's left out suits a tank" {
+  expect parse("{tank} --min -20 --rest 90").bench() == Bench {
+    process: Process(1.0, [], 0.0, integrator: 100.0),
+    limits: Limits { low: -20.0, high: 100.0, slew: F64.infinity() },
+    rest: 90.0,
+    step: 5.0,
+    disturbance: 11.0,
+    noise: 0.01,
+    band: 2.0,
+    period: 0.2,
+  }
+}
+
+test "a tank's actuator has to rest inside its limits, and move enough to simulate" {
+  expect parse("{tank} --rest {each("0", "100", "5e-324")}").bench() fails :rest_at_limit
+  expect parse("{tank} --rest 1e-12").bench().rest == 1e-12
+  expect parse("{tank} --lag 5 --integrator 1e-8").bench() fails :step_too_small
+  expect parse("{tank} --step 1e-9").bench().step == 1e-9
+  expect parse("{tank} --sample 9e-6").bench() fails :sample_too_short
+}
+
 type Part = gain(u8) | lag(u8) | delay(u32)
 
 // Delays are drawn as whole numbers of a decimal unit, so that their true sum is known.
@@ -92,6 +115,9 @@ test "a number that's out of range is refused" {
     "--gain nan",
     "--lag 0",
     "--lag -1",
+    "--integrator 0",
+    "--integrator -1",
+    "--integrator 1e13",
     "--delay -1",
     "--max inf",
     "--max 1e13",
@@ -130,6 +156,7 @@ table Magnitude | text: Str {
 
 data Machine {
   gain: Magnitude,
+  integrator: Magnitude?,
   lags: [Magnitude?; 3],
   delay: Magnitude?,
   range: Magnitude,
@@ -143,6 +170,7 @@ fn Machine.command_line(self) -> Text {
   var line = "--gain {if @is_reversed { "-" } else { "" }}{@gain.text} --step {@step.text}"
   line.add(" --min -{@range.text} --max {@range.text} --overshoot 5")
   for (option, given) in [
+    ("integrator", @integrator),
     ("lag", @lags[0]),
     ("lag", @lags[1]),
     ("lag", @lags[2]),

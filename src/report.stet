@@ -54,6 +54,7 @@ fn worst_figures(runs: [Run]) -> Figures {
 fn Report.setup(self) -> Text {
   process = @bench.process
   limits = @bench.limits
+  integrator = process.integrator.map(seconds => ", integrator {text(seconds)} s") else ""
   lags = process.lags.map(lag => ", lag {text(lag)} s").join("")
   slew = if limits.slew.is_finite() { ", moving at most {text(limits.slew)} a second" } else { "" }
   wear = if @goals.max_wear.is_finite() { ", wear at most {text(@goals.max_wear)}" } else { "" }
@@ -66,7 +67,7 @@ fn Report.setup(self) -> Text {
   }
 
   """
-    Process   gain {text(process.gain)}{lags}, delay {text(process.delay)} s
+    Process   gain {text(process.gain)}{integrator}{lags}, delay {text(process.delay)} s
     Actuator  {position(limits.low, limits)} to {position(limits.high, limits)}, resting at {position(@bench.rest, limits)}{slew}{weight}
     Tests     step {text(@bench.step)}, disturbance {text(@bench.disturbance)}, noise {text(@bench.noise)}, on the process as described{tested}
     Limits    overshoot at most {text(@goals.max_overshoot)}%, settling within {text(@bench.band)}%{wear}
@@ -119,7 +120,9 @@ fn Report.recommendation(self, entry: Entry) -> Text {
 fn Report.out_of_reach(self) -> Text? {
   entry = try @ranking.rejected.first()
   trial = (try entry.runs.first_where(run => run.trial.is_out_of_reach(@bench))).trial
-  task = if trial.scenario is :disturbance {
+  task = if @bench.process.is_tank() {
+    "cancel the disturbance, and go further to bring the output back"
+  } else if trial.scenario is :disturbance {
     "cancel the disturbance"
   } else {
     "hold the new target"
@@ -127,6 +130,13 @@ fn Report.out_of_reach(self) -> Text? {
 
   needed = position(trial.needed_position(@bench), @bench.limits)
   "With {process_name(trial.misestimate)}, the actuator would need to reach {needed} to {task}."
+}
+
+// With a weight of 1, a tank has to overshoot for the integral to come back to where it began.
+fn Report.suggests_lower_weight(self) -> Bool {
+  @bench.process.is_tank()
+    and @bench.weight > 0.0
+    and @ranking.rejected.any(entry => entry.score.verdict is :overshot)
 }
 
 fn Report.verdict(self) -> Text {
@@ -140,7 +150,13 @@ fn Report.verdict(self) -> Text {
   if @ranking.recommended() is some(entry) { return @recommendation(entry) }
 
   cause = if @out_of_reach() is some(sentence) { "  {sentence}\n" } else { "" }
-  "Nothing is recommended, since every candidate was rejected.\n{cause}"
+  advice = if @suggests_lower_weight() {
+    "  Try a lower --weight, which makes an integrating process overshoot less.\n"
+  } else {
+    ""
+  }
+
+  "Nothing is recommended, since every candidate was rejected.\n{cause}{advice}"
 }
 
 fn reason(entry: Entry, goals: Goals) -> Text {

@@ -4,7 +4,7 @@ import ./actuator { Actuator, Limits }
 import ./bench { Outcome, Scenario }
 import ./controller { Gains }
 import ./goals { Score, Verdict }
-import ./samples { cells, oven }
+import ./samples { cells, oven, tank }
 import ./trials { Trial }
 
 type Whole = Int where 0 <= it <= 50
@@ -259,4 +259,18 @@ test "a weight is printed exactly, in the heading and beside the recommended gai
   expected.insert(7, "These gains need a setpoint weight of {printed}.")
   expected.insert(2, "Control|setpoint weight {printed}")
   expect read_back(Report { ..usual, bench: Bench { ..oven(), weight } }.summary()) == expected
+}
+
+test "a lower weight is suggested only for a tank that gets nothing, and overshot with some weight" (
+  entries: List<MadeEntry>,
+  is_tank: Bool,
+) {
+  (ranked, rejected) = split(entries)
+  weight = each(0.0, 1e-9, 1.0)
+  bench = Bench { ..if is_tank { tank() } else { oven() }, weight }
+  listed = each(ranked, [])
+  verdict = Report { ..report_of(listed, rejected), bench }.verdict()
+  overshot = entries.any(made => made.verdict is :overshot)
+  expect verdict.contains("lower --weight")
+    == (is_tank and listed.is_empty() and overshot and weight != 0.0)
 }

@@ -48,11 +48,12 @@ pub data Reading { time: F64, output: F64 }
 // Ways to end a run early. One that passes `overshoot` or `settling` is abandoned, and doesn't
 // settle. A rough one ends as soon as it has settled, and doesn't look for its largest error
 // between samples. So that, its overshoot and its wear may be a little low. It also gives up on a
-// loop that isn't at rest by the first deadline.
+// loop that isn't at rest by the first deadline, which `patience` multiplies.
 pub data Cutoff {
   overshoot: F64 = F64.infinity(),
   settling: F64 = F64.infinity(),
   is_rough: Bool = false,
+  patience: F64 = 1.0,
 }
 
 const small_step_share = 0.01
@@ -419,7 +420,13 @@ inline fn Bench.simulate(
   is_tank = process.is_tank()
   effect_gain = process.gain * (process.integrator.map(seconds => rest_time / seconds) else 1.0)
   can_rest = not is_noisy and not (is_tank and @is_out_of_reach(process, scenario))
-  var deadline = duration, wear_tally = Tally {}, unrest_tally = Tally {}, drift = Drift {}
+  var deadline = if cutoff.is_rough and not is_noisy {
+    cutoff.patience * duration
+  } else {
+    duration
+  }
+
+  var wear_tally = Tally {}, unrest_tally = Tally {}, drift = Drift {}
   var is_at_rest = false, last_astray = 0.0, wear_then = 0.0, total_unrest = 0.0
 
   // An actuator that travels can swing forever with a peak between every two samples, and looking

@@ -19,6 +19,11 @@ const longest_move = 1.0
 // much. So with a slew, a move that has helped this many times in a row is doubled.
 const long_streak = 5
 
+// A tank's fastest gains often have so slow an integral that they come to rest long after they
+// enter the band. Waiting for that is costly, so it's only done for gains that beat acceptable
+// ones.
+const tank_patience = 4.0
+
 data Move { kp: F64, ki: F64, kd: F64 }
 
 // Twice as far the same way, unless it's a long move already.
@@ -62,9 +67,11 @@ fn cutoff_to_beat(score: Score, goals: Goals) -> Cutoff {
 // Keeps the gains and returns true if they're better. Most aren't, so it stops at the first trial
 // that shows that. This trial moves to the front, since it's likely to stop the next gains too.
 fn Search.offer(edit self, gains: Gains, bench: Bench, goals: Goals) -> Bool {
-  // With no lag the output jumps, so settling time is a staircase, whose treads have to be crossed.
-  may_tie = bench.process.lags.is_empty() and @score.verdict is :acceptable and gains != @best
-  cutoff = Cutoff { ..cutoff_to_beat(@score, goals), is_rough: @is_rough }
+  // A pure delay's output jumps, so settling time is a staircase, whose treads have to be crossed.
+  is_acceptable = @score.verdict is :acceptable
+  may_tie = bench.process.level_count() == 0 and is_acceptable and gains != @best
+  patience = if bench.process.is_tank() and is_acceptable { tank_patience } else { 1.0 }
+  cutoff = Cutoff { ..cutoff_to_beat(@score, goals), is_rough: @is_rough, patience }
   var worst = Score { verdict: :acceptable, amount: 0.0 }
   for at in 0..@trials.size {
     score = goals.score(@trials[at].run(bench, gains, cutoff))

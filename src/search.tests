@@ -1,7 +1,7 @@
 import ./bench { Scenario }
 import ./goals { Verdict }
 import ./process { Process }
-import ./samples { bench_for, oven }
+import ./samples { bench_for, oven, tank }
 import ./trials { Misestimate, all_trials }
 
 const limits = Goals { max_overshoot: 5.0 }
@@ -66,6 +66,17 @@ test "the search keeps to a limit that's finer than a rough run shows" {
     outcome = trial.run(bench, found)
     expect outcome.settling is not none and outcome.overshoot == 0.0
   }
+}
+
+test "the search finds a tank's gains that are in the band soon, though they're slow to rest" {
+  set_time_limit(120s)
+  bench = Bench { ..tank(), disturbance: 0.01, period: 5.0 }
+  start = Gains(2.0, 0.003, 0.0)
+  expect settling(start, bench, 0.0) is none
+  found = refined(start, bench, 0.0)
+  expect settling(found, bench, 0.0) is some(time) and time < 150.0
+  expect Trial(bench, Misestimate {}, :step).run(bench, found, Cutoff { is_rough: true }).settling
+    is none
 }
 
 test "on a pure delay, the search moves to other gains that are just as fast" {

@@ -120,12 +120,14 @@ fn Bench.modeled(self, plain: model.Loop, scenario: Scenario, seconds: F64) -> m
   }
 }
 
-// Runs the model for so long that running it twice as long adds no wear.
+// Runs the model for so long that running it twice as long adds no wear. A tank's actuator can
+// creep too slowly for that to show, so it also has to have arrived.
 fn Bench.modeled_to_the_end(self, plain: model.Loop, scenario: Scenario) -> model.Response {
   var seconds = 20.0 * @time_scale(), travel = 0.0
   loop {
     response = @modeled(plain, scenario, seconds)
-    if response.travel <= travel * (1.0 + 1e-6) { return response }
+    has_arrived = scenario is :noise or response.inflow.abs() <= 5e-7 * response.travel
+    if has_arrived and response.travel <= travel * (1.0 + 1e-6) { return response }
     (seconds, travel) = (2.0 * seconds, response.travel)
   }
 }
@@ -134,7 +136,7 @@ fn Bench.modeled_to_the_end(self, plain: model.Loop, scenario: Scenario) -> mode
 // close as the model gets, so it can't say how such a run goes on after its first swings.
 fn Bench.is_chaotic(self, plain: model.Loop, scenario: Scenario, truth: model.Response) -> Bool {
   nudged = model.Loop { ..plain, gain: plain.gain * (1.0 + 1e-11) }
-  plain.slew.is_finite()
+  (plain.slew.is_finite() or plain.integrator is not none)
     and not @modeled_to_the_end(nudged, scenario).travel.is_near(truth.travel, 1e-6 * truth.travel)
 }
 
@@ -669,9 +671,14 @@ test "the figures of any run that settles on a tank are the true ones" (
   scenario: Scenario,
   integrator: Notch,
   twelfths: Notch,
+  slowness: Notch?,
 ) {
   set_time_limit(120s)
-  plain = draw.plain_tank(integrator, twelfths)
+
+  // The search often ends with a far slower integral than any textbook's.
+  drawn = draw.plain_tank(integrator, twelfths)
+  share = slowness.map(notch => between(0.5, 0.02, notch)) else 1.0
+  plain = model.Loop { ..drawn, ki: Gains(0.0, drawn.ki * share, 0.0).ki }
   bench = Bench {
     ..bench_like(plain, between(2.0, 80.0, draw.step)),
     disturbance: between(30.0, 0.001, draw.disturbance),
@@ -689,4 +696,60 @@ test "a weight changes nothing about a tank's disturbance or noise" (draw: Draw,
   gains = Gains(plain.kp, plain.ki, plain.kd)
   expect bench.nominal(scenario, gains).figures()
     == Bench { ..bench, weight: 1.0 }.nominal(scenario, gains).figures()
+}
+
+test "a tank's wear counts an actuator that creeps back for hundreds of response times" {
+  drawn = Draw {
+    lags: [0, 2, none, none, none, none],
+    delay: none,
+    period: 0,
+    slew: none,
+    step: 0,
+    disturbance: 0,
+    band: 6,
+    rule: :tyreus_luyben_pi,
+    boldness: 2,
+    is_reversed: false,
+  }.plain_tank(0, 12)
+
+  plain = model.Loop { ..drawn, ki: Gains(0.0, 0.02 * drawn.ki, 0.0).ki }
+  bench_like(plain, 2.0).expect_true_figures(plain, :step)
+}
+
+test "a tank with high gains and a tiny load matches the model" {
+  plain = model.Loop {
+    gain: -2.0,
+    lags: [],
+    delay: 0.0,
+    integrator: 21.327599848684322,
+    period: 0.01,
+    kp: -510.0,
+    ki: -3390.0,
+    kd: 0.0,
+    slew: 44.721359549995796,
+  }
+
+  bench = Bench {
+    ..bench_like(plain, between(2.0, 80.0, 11)),
+    disturbance: between(30.0, 0.001, 11),
+  }
+
+  bench.expect_true_figures(plain, :disturbance)
+}
+
+test "a tank's run is told apart if noise makes it chaotic, with no slew" {
+  plain = model.Loop {
+    gain: 2.0,
+    lags: [],
+    delay: 0.0,
+    integrator: 10.779123358892527,
+    period: 0.01,
+    kp: 1040.0,
+    ki: 69100.0,
+    kd: 2.16,
+  }
+
+  bench = bench_like(plain, between(2.0, 80.0, 8))
+  expect bench.is_chaotic(plain, :noise, bench.modeled_to_the_end(plain, :noise))
+  bench.expect_true_figures(plain, :noise, allows_chaos: true)
 }

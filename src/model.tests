@@ -31,6 +31,7 @@ pub data Response {
   earliest: F64 = 0.0,
   latest: F64 = 0.0,
   travel: F64 = 0.0,
+  inflow: F64 = 0.0,  // How far the actuator ends from holding a tank steady.
 }
 
 // One step of the classic Runge-Kutta method. Each lag's four stages feed the next lag's. Returns
@@ -127,16 +128,17 @@ pub fn Loop.respond(self, start: F64, target: F64, size: F64, load: F64, seconds
 
   var trips = List.filled(whole + 1, Trip { from: first_level, to: first_level, seconds: 0.0 })
   var position = @rest + lags_start / @gain
-  var last_output = start, integral = position, derivative = 0.0
+  var last_excess = start - target, integral = position, derivative = 0.0
 
   for sample in 0..((seconds / @period).ceil().to_int() else panic("the run is short")) {
-    output = target + state.error * size / 100.0 + (@noise.get(sample) else 0.0)
+    // Adding the target would round this, and high gains would turn that into endless wear.
+    excess = state.error * size / 100.0 + (@noise.get(sample) else 0.0)
     filter = if @kd == 0.0 { 0.0 } else { @filter else (0.1 * @kd / @kp) }
-    derivative = (filter * derivative + @kd * (output - last_output)) / (filter + @period)
-    last_output = output
+    derivative = (filter * derivative + @kd * (excess - last_excess)) / (filter + @period)
+    last_excess = excess
 
-    direct = @kp * (@weight * (target - start) - (output - start)) - derivative
-    grown = integral + @ki * (target - output) * @period
+    direct = @kp * (@weight * (target - start) - (target - start) - excess) - derivative
+    grown = integral - @ki * excess * @period
     reachable = (direct + grown).clamp(position - @slew * @period, position + @slew * @period)
     next = reachable.clamp(@low, @high)
     integral = (next - direct).clamp(min(integral, grown), max(integral, grown))
@@ -151,5 +153,6 @@ pub fn Loop.respond(self, start: F64, target: F64, size: F64, load: F64, seconds
     @follow(edit state, trips[sample + 1], 0.0, @period - arrival)
   }
 
+  if @integrator is not none { state.response.inflow = position - @rest + load }
   state.response
 }

@@ -20,6 +20,30 @@ The report has a recommendation, and then every candidate's overshoot, settling 
 Repeat `--gain`, `--lag` and `--delay` for each part of your chain, in any order. Gains multiply, and
 delays add up. Each delay has to be 0 or from 1e-12 to 1e12, and so does their sum.
 
+### A tank, and a setpoint weight
+For a process that doesn't level off, such as a tank's level or a motor's position, add one
+`--integrator`. Its output changes each second by its input over that many seconds. Here, holding the
+valve 10 above `--rest` raises the level by 0.1 a second, forever:
+
+    out/tuner --gain 1 --integrator 100 --lag 5 --delay 10 --min 0 --max 100 --step 5 --sample 2 \
+      --overshoot 5 --weight 0
+
+    Recommended: AMIGO PID, refined
+      Kp 6.67, Ki 0.115, Kd 52.2
+      These gains need a setpoint weight of 0.
+      Sampled every 2 s, with the derivative of the measurement filtered over 0.782609 s.
+      At worst it overshoots by 1.99% and settles in 159 s.
+
+The level holds still at `--rest`, which has to be strictly between `--min` and `--max`. The default
+disturbance is a tenth of the way from `--min` to `--rest`, and the actuator has to be able to more
+than cancel it. A misestimated gain changes the rate, and misestimated lags leave the integrator alone.
+
+`--weight` is your controller's setpoint weight, from 0 to 1, and works on any process. It's how much
+of a target change the proportional term acts on, so it does nothing to a disturbance or noise. It
+isn't searched. With the default of 1, a tank overshoots unless its integral is very slow, and this
+one takes 1740 s to settle.
+
+### Other options, and speed
 Give `--sample` your controller's real period, and `--noise` your sensor's real noise. `--slew` gives
 the actuator's speed, `--max-wear` trades speed for a calmer actuator, and `--runs` lists every run.
 `--help` has the rest. It exits with 0 if it recommends a setting, 1 if it rejects every candidate,
@@ -28,12 +52,14 @@ the actuator's speed, `--max-wear` trades speed for a calmer actuator, and `--ru
 It usually takes from under a second to a few seconds. A short `--sample` takes longer in
 proportion: on four cores, the oven takes about 4 s at 0.1 and 45 s at 0.01. Noise that's too loud for any
 gains can keep the search going for a minute or two. With `--slew`, simulating a period takes up to
-twice as long.
+twice as long. A tank with a weight of 1 has long runs, and can take from a second to a minute.
 
 ## What it tries
 - **The controller** adds `Kp × error + Ki × ∫error − Kd × d(measurement)/dt` to the actuator's
   position. The derivative is filtered over `Kd / Kp / 10`, and the integral stops growing while the
-  actuator can't follow. If yours takes times, `Ti = Kp / Ki` and `Td = Kd / Kp`.
+  actuator can't follow. With `--weight`, the first term is `Kp × (weight × the target's change − the
+  measurement's change)`, both counted from the start of the run. If yours takes times,
+  `Ti = Kp / Ki` and `Td = Kd / Kp`.
 - **The actuator** jumps to its new position at each sample. With `--slew`, it sets off at exactly that
   rate, goes no further than it can in a period, and stays where it arrives. So a move of 3 at a slew
   of 1 takes 3 s of a 10 s period. The process feels that travel after its delay. A disturbance
@@ -47,21 +73,39 @@ twice as long.
 
 Candidates are ranked by their slowest run. Wear is the furthest that the actuator travels in a run.
 To settle, a run has to enter the band for good within 200 response times (the delay, the lags, a
-sample period and the actuator's move), and then come to rest. Otherwise its time is "never".
+sample period and the actuator's move), and then come to rest. Otherwise its time is "never". A tank's
+response time also counts how long the step takes with the actuator at the limit nearer to `--rest`,
+and a tank that's drifting away isn't at rest.
 
 Noise rejects a candidate if it shakes the output out of the band. Only one short stretch of noise is
 tried, so other noise may still shake ranked gains out.
 
-## How accurate it is
-The lags are solved exactly, but for rounding, also while the actuator travels. The output counts at
-every moment, also between samples. The overshoot, settling time and wear of a run that settles are
-the true ones, to the digits printed. An error under 0.001 of a percentage point, at a peak or at the
-band's edge, doesn't count. A run that never settles has only the figures that it had reached when it
-was stopped.
+### The rules for an integrator
+`T` is the integrator's seconds over the gain. `θ` is the delay, half of the longest lag, all of the
+other lags and half a sample period. `Ku` and `Pu` are the gain and the period at which the whole
+chain oscillates steadily, with half a sample period added to its delay.
 
-The exception is a wild loop that keeps meeting its slew limit. That can be chaotic, so that rounding
-alone changes its wear, its settling time or its largest error under noise by several percent. They're
-printed as simulated, and aren't marked.
+| Rule | Kp | Ti | Td |
+|-|-|-|-|
+| Ziegler-Nichols PI | 0.45 Ku | Pu / 1.2 | |
+| Ziegler-Nichols PID | 0.6 Ku | Pu / 2 | Pu / 8 |
+| Tyreus-Luyben PI | Ku / 3.2 | 2.2 Pu | |
+| Cohen-Coon PID, as its lag grows without end | 4T / (3θ) | 32θ / 13 | 4θ / 11 |
+| AMIGO PID | 0.45 T / θ | 8θ | θ / 2 |
+| IMC PID, with λ = θ | 4T / (3θ) | 3θ | 5θ / 12 |
+| SIMC PI | T / (2θ) | 8θ | |
+| Lambda PI, with λ = 3θ | 7T / (16θ) | 7θ | |
+
+## How accurate it is
+The lags and the integrator are solved exactly, but for rounding, also while the actuator travels. The
+output counts at every moment, also between samples. The overshoot, settling time and wear of a run
+that settles are the true ones, to the digits printed. An error under 0.001 of a percentage point, at
+a peak or at the band's edge, doesn't count. A run that never settles has only the figures that it had
+reached when it was stopped.
+
+The exception is a wild loop whose actuator keeps meeting its limits or its slew rate. That can be
+chaotic, so that rounding alone changes its wear, its settling time or its largest error under noise by
+several percent. They're printed as simulated, and aren't marked.
 
 ## What's proved, and what's only tested
 Proved, of the simulated runs:
@@ -70,7 +114,10 @@ Proved, of the simulated runs:
 - Each of the 16 candidates is in the ranked list or the rejected list exactly once. A rejected one
   has a run whose figures show the fault that it's rejected for.
 - The tested processes include yours, and every mix of too low and too high. Each run is on the
-  process that it's named for, with its candidate's gains.
+  process that it's named for, with its candidate's gains. No misestimate changes the integrator's time.
+- The controller is given your weight in each target change, and a weight of 1 for the disturbance and
+  the noise.
+- A tank never counts as settled after a disturbance that its actuator can't more than cancel.
 - In every run, each of the actuator's moves ends within your limits, and is no longer than its slew
   rate allows in a sample period. The process's input is sent to how far the actuator has moved from
   its start, give or take one rounding, plus any disturbance. Its travel there is only tested.
@@ -87,7 +134,8 @@ Proved, of the report:
   name and gains. Before they're rounded, a row's worst figures are no better than any of its runs.
   A rejection's reason names a run that has the fault.
 
-Checked each time that a gain is printed: that it reads back as exactly the number that was tested.
+Checked each time that a gain or the weight is printed: that it reads back as exactly the number that
+was tested.
 
 Only tested:
 - That the simulated runs are the true ones, and so that ranked gains truly keep to your limit. That
@@ -97,10 +145,12 @@ Only tested:
   Runs are compared with formulas, and with a separate, slow simulation of chosen and generated loops.
   Peaks and the band's edge have to agree to 0.001 of a percentage point, and wear to a millionth.
   Of a chaotic run, only the overshoot is compared.
+- That an integrator never leaks, that a tank that's drifting away doesn't count as settled, and that
+  a disturbance and noise give exactly the same figures with any weight.
 - That between samples the process feels the actuator travel at exactly its slew rate, and never past
   its limits, and that a disturbance arrives all at once.
 - The rest of the report: its wording, rounding, layout and other figures, and `--runs`. Reports of
-  generated rankings are read back, and six machines' printed gains are tried in the slow simulation.
+  generated rankings are read back, and eight machines' printed gains are tried in the slow simulation.
 - The textbook formulas, and how the command line becomes a process and its defaults. That takes in
   that every delay counts.
 - That the search finds good gains. It may miss faster ones, or miss the only acceptable ones.

@@ -22,3 +22,10 @@ expect_recommendation $oven --slew 1 --sample 10
 expect_recommendation $oven --slew 0.05
 expect_recommendation $oven --slew 1000000
 expect_recommendation --gain 1 --lag 10 --lag 10 --lag 10 --delay 5 --step 20 --overshoot 0 --slew 0.5 --sample 5
+
+# These are tanks.
+tank="--gain 1 --integrator 100 --step 5 --overshoot 5"
+expect_recommendation $tank
+expect_recommendation $tank --lag 5 --delay 10 --sample 2
+expect_recommendation $tank --lag 5 --delay 10 --slew 0.01 --weight 0
+expect_recommendation $tank --lag 5 --delay 10 --rest 95 --uncertainty 50 --weight 0.3

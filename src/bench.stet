@@ -296,14 +296,27 @@ pub simd fn Bench.run(
   require sampled.period == @period and sampled.slew == @limits.slew
 
   // So all that's claimed of a simulation holds of a run.
-  claim identical(result, @simulate(sampled, scenario, gains, cutoff, sampled.slew.is_finite()))
+  claim identical(
+    result,
+    @simulate(
+      sampled,
+      scenario,
+      gains,
+      cutoff,
+      sampled.slew.is_finite(),
+      sampled.process.is_tank(),
+    ),
+  )
 
-  // Each call is compiled separately, with `travels` as a constant all the way down. So an actuator
-  // that jumps doesn't pay for one that travels.
-  if sampled.slew.is_finite() {
-    @simulate(sampled, scenario, gains, cutoff, travels: true)
+  // Each call is compiled separately, with its constants all the way down. So an actuator that
+  // jumps doesn't pay for one that travels, and no other process pays for a tank.
+  travels = sampled.slew.is_finite()
+  if sampled.process.is_tank() {
+    @simulate(sampled, scenario, gains, cutoff, travels, is_tank: true)
+  } else if travels {
+    @simulate(sampled, scenario, gains, cutoff, travels: true, is_tank: false)
   } else {
-    @simulate(sampled, scenario, gains, cutoff, travels: false)
+    @simulate(sampled, scenario, gains, cutoff, travels: false, is_tank: false)
   }
 }
 
@@ -314,9 +327,10 @@ inline fn Bench.simulate(
   gains: Gains,
   cutoff: Cutoff,
   travels: Bool,
+  is_tank: Bool,
 ) -> Outcome {
   require sampled.period == @period and sampled.slew == @limits.slew
-  proved require travels == sampled.slew.is_finite()
+  proved require travels == sampled.slew.is_finite() and is_tank == sampled.process.is_tank()
 
   // No output that it saw went further past the target than the overshoot, but for dust.
   claim if scenario.is_target_change {
@@ -417,7 +431,6 @@ inline fn Bench.simulate(
   final_time = rest_time + final_periods * @period
 
   // A position's effect is where it would take the output, which for a tank is in a response time.
-  is_tank = process.is_tank()
   effect_gain = process.gain * (process.integrator.map(seconds => rest_time / seconds) else 1.0)
   can_rest = not is_noisy and not (is_tank and @is_out_of_reach(process, scenario))
   var deadline = if cutoff.is_rough and not is_noisy {
@@ -447,7 +460,7 @@ inline fn Bench.simulate(
 
     measured = if is_noisy { plant.output + setup.noise * rng.normal() } else { plant.output }
     input = controller.act(edit actuator, target, measured) + setup.load
-    plant.advance(input, travels, (time, output) => {
+    plant.advance(input, travels, is_tank, (time, output) => {
       look = meter.observe(time, output)
       if travels and swings_forever { :enough } else { look }
     })

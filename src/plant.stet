@@ -139,6 +139,7 @@ inline fn Plant.cross_period(
   edit self,
   leaving: Ramp,
   arriving: Ramp,
+  is_tank: Bool,
   observe: fn(F64, Course) -> Look,
 ) {
   sampled = @sampled
@@ -150,7 +151,14 @@ inline fn Plant.cross_period(
   jump = arriving.start() - leaving.end
   output_share = sampled.arrival_shares.last() else 1.0
   travels = leaving.seconds > 0.0 or arriving.seconds > 0.0
-  var course = sampled.whole_period.course(@levels, leaving.start()).with_move(output_share * jump)
+  stride = sampled.whole_period
+  var course = if is_tank {
+    stride.course(@levels, leaving.start())
+  } else {
+    stride.course_of_lags(@levels, leaving.start())
+  }
+
+  course = course.with_move(output_share * jump)
   if travels {
     @clear_moves()
     course = course.with_move(add_ramp(sampled.whole_period_ramps, leaving, edit @moves))
@@ -161,7 +169,12 @@ inline fn Plant.cross_period(
     if sampled.before_arrival is some(before) { @cross(before, before.longest(), leaving, observe) }
     @cross(sampled.after_arrival, sampled.after_arrival.longest(), arriving, observe)
   } else {
-    sampled.whole_period.advance(edit @levels, leaving.start())
+    if is_tank {
+      stride.advance(edit @levels, leaving.start())
+    } else {
+      stride.advance_lags(edit @levels, leaving.start())
+    }
+
     for at, share in sampled.arrival_shares { @levels[at] += share * jump }
     if travels { @make_moves() }
     @output = course.end
@@ -176,9 +189,10 @@ pub inline fn Plant.advance(
   edit self,
   input: F64,
   travels: Bool,
+  is_tank: Bool,
   observe: fn(F64, Course) -> Look,
 ) {
-  proved require travels == @sampled.slew.is_finite()
+  proved require travels == @sampled.slew.is_finite() and is_tank == @sampled.process.is_tank()
 
   sampled = @sampled
   gain = sampled.process.gain
@@ -190,8 +204,8 @@ pub inline fn Plant.advance(
     start = if @periods == sampled.delay_periods { gain * @load } else { leaving }
     ramp = Ramp(start, arriving, gain.abs() * sampled.slew)
     earlier = replace(edit @unfinished, ramp.after(sampled.after_arrival.seconds))
-    @cross_period(earlier, ramp, observe)
+    @cross_period(earlier, ramp, is_tank, observe)
   } else {
-    @cross_period(Ramp { end: leaving }, Ramp { end: arriving }, observe)
+    @cross_period(Ramp { end: leaving }, Ramp { end: arriving }, is_tank, observe)
   }
 }

@@ -1,7 +1,7 @@
 import ./actuator { Actuator, Limits }
 
 fn Plant.drive(edit self, input: F64, observe: fn(F64, Course) -> Look) {
-  @advance(input, @sampled.slew.is_finite(), observe)
+  @advance(input, @sampled.slew.is_finite(), @sampled.process.is_tank(), observe)
 }
 
 // Checks the response to a unit step against a formula, at every moment that's observed.

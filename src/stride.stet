@@ -126,7 +126,8 @@ pub inline fn Stride.course(self, levels: [F64], input: F64) -> Course {
   @course_of_lags(levels[1..], levels[0]).with_move(inflow_share * input)
 }
 
-inline fn Stride.course_of_lags(self, levels: [F64], input: F64) -> Course {
+// This and `advance_lags` are the whole job if there's no integrator.
+pub inline fn Stride.course_of_lags(self, levels: [F64], input: F64) -> Course {
   var feed = input, change = 0.0, distance = 0.0
   for at, level in levels {
     move = @output_shares[at] * (feed - level)
@@ -147,7 +148,7 @@ pub inline fn Stride.advance(self, edit levels: [F64], input: F64) {
 }
 
 // Goes from the last group to the first, so that each gap is read before its levels move.
-inline fn Stride.advance_lags(self, edit levels: [F64], input: F64) {
+pub inline fn Stride.advance_lags(self, edit levels: [F64], input: F64) {
   for at, group in reverse @groups {
     var moves = [0.0; group_size]
     var feed = input

@@ -1,7 +1,10 @@
 # Notes
 
 ## Open questions
-None.
+- Does your panel have a shortest Ti? The standard form can't give an integral term alone, which is
+  what SIMC and Lambda ask for on a pure delay, and where a search can end. Such a setting gets a Ti of
+  a hundredth of the sample period and a Kp to match, and is tested that way. The ticket gives no
+  smallest Kp or Ti, so none is kept to.
 
 ## Rules that must always hold
 1. No ranked setting truly breaks my overshoot limit on any tested process, at any moment of a run.
@@ -9,7 +12,7 @@ None.
 3. At no moment does the process feel the actuator pass its limits, or move faster than its slew rate.
 4. Every candidate appears exactly once, either ranked or rejected with a reason that's true.
 5. No acceptable candidate is faster than the one that I'm recommended.
-6. The gains that I read are exactly the gains that were tested.
+6. The gains that I read are exactly the gains that were tested, in either form.
 7. The overshoot, settling time and wear of a run that settles are the true ones, to the digits printed.
    The exception is a chaotic run, whose wear, settling time and largest error rounding alone can
    change by several percent. They're printed as simulated, unmarked.
@@ -17,10 +20,11 @@ None.
 9. An integrator never leaks, and a run whose output is drifting away never counts as settled.
 10. The weight affects only target changes: the same gains meet a disturbance or noise exactly as they
     do without it.
+11. With `--form standard`, every setting is given as Kp, Ti and Td, and I have nothing left to convert.
 
-These hold with an integrator, and with any weight. With `--slew`, they're about an actuator that
-travels at that rate. In rules 1 and 7, an error under 0.001 of a percentage point, at a peak or at
-the band's edge, doesn't count.
+These hold with an integrator, with any weight, and in either form. With `--slew`, they're about an
+actuator that travels at that rate. In rules 1 and 7, an error under 0.001 of a percentage point, at a
+peak or at the band's edge, doesn't count.
 
 ## Other rules
 - "Fastest" is by the longest settling time of any run, whether a target change or a disturbance, on
@@ -66,6 +70,15 @@ the band's edge, doesn't count.
   simulate.
 - A weight isn't rounded. If the step is out of reach, the step back's change of target is counted
   from where the output got to.
+
+### With `--form standard`
+- It's Kp, Ti and Td that are rounded to three digits before they're tested, from a rule's unrounded
+  values and at each move of the search. Ki and Kd follow from them, unrounded. So a candidate's figures
+  and its place can differ between the forms.
+- Kp is never 0, and has the sign of the process's gain. Ti is always above 0 and finite, and Td is
+  never negative.
+- Where the search would drop Kp, it keeps one with a Ti of a hundredth of the sample period, and may
+  raise it again. A textbook's own Ti is kept however short it is, unless it's 0.
 
 ### With an integrator
 - `--rest` has to be at least 1e-12 inside each limit, like any other size.

@@ -2,16 +2,62 @@
 import ./actuator { Actuator, is_offset_by }
 import ./numbers
 
-// The gains in parallel form, which multiply the error, its integral and its derivative. They're
-// rounded before anything is simulated, so that the gains in the report are the ones tested.
-pub type Gains { pub readonly kp: F64, pub readonly ki: F64, pub readonly kd: F64 }
+// How a controller takes its gains: as Kp, Ki and Kd, or as Kp, Ti and Td.
+pub type Form = parallel | standard
 
+// The standard form's Ti and Td.
+pub data Times { integral: F64, derivative: F64 } where integral > 0.0 and derivative >= 0.0
+
+// The gains multiply the error, its integral and its derivative. The numbers that the engineer
+// enters are rounded before anything is simulated, so that those in the report are the ones tested.
+pub type Gains {
+  pub readonly kp: F64,
+  pub readonly ki: F64,
+  pub readonly kd: F64,
+  pub readonly times: Times? = none,  // Only the standard form has these.
+}
+  // The controller that's simulated is the one that the times describe.
+  claim if @times is some(times) {
+    identical(@ki, @kp / times.integral) and identical(@kd, @kp * times.derivative)
+  }
+
+// Gains in parallel form.
 pub fn Gains.new(kp: F64, ki: F64, kd: F64) -> Gains {
   Gains { kp: numbers.rounded(kp), ki: numbers.rounded(ki), kd: numbers.rounded(kd) }
 }
 
+pub fn Gains.standard(gain: F64, integral_time: F64, derivative_time: F64) -> Gains {
+  require gain != 0.0
+
+  kp = numbers.rounded(gain)
+  times = Times {
+    integral: numbers.rounded(integral_time),
+    derivative: numbers.rounded(derivative_time),
+  }
+
+  Gains { kp, ki: kp / times.integral, kd: kp * times.derivative, times }
+}
+
+// Rounds these gains to ones that can be entered in this form.
+pub fn Form.gains(self, kp: F64, ki: F64, kd: F64, period: F64) -> Gains {
+  claim result.form() == self
+
+  if self is :parallel { return Gains(kp, ki, kd) }
+  if kp != 0.0 { return Gains.standard(kp, kp / ki, kd / kp) }
+
+  // A Kp of 0 would switch off the integral too. So an integral term that stands alone gets a Kp
+  // with a hundredth of its own effect in a sample.
+  integral_time = numbers.rounded(period / 100.0)
+  Gains.standard(ki * integral_time, integral_time, 0.0)
+}
+
+pub fn Gains.form(self) -> Form {
+  if @times is none { :parallel } else { :standard }
+}
+
 // The lag of the filter on the derivative, which is the customary tenth of the derivative time.
 pub fn Gains.filter_time(self) -> F64 {
+  if @times is some(times) { return times.derivative / 10.0 }
   if @kd == 0.0 { 0.0 } else { @kd / @kp / 10.0 }
 }
 

@@ -41,3 +41,27 @@ test "gains are rounded to what the report prints" {
   gains = Gains(1.23456, 0.000987654, 45678.0)
   expect (gains.kp, gains.ki, gains.kd) == (1.23, 0.000988, 45700.0)
 }
+
+test "in standard form, it's Kp, Ti and Td that are rounded, and Ki and Kd follow from them" {
+  sign = each(1.0, -1.0)
+  gains = Form.standard.gains(1.23456 * sign, 0.0987654 * sign, 45.678 * sign, 1.0)
+  expect gains.times == Times { integral: 12.5, derivative: 37.0 } and gains.filter_time() == 3.7
+  expect (gains.kp, gains.ki, gains.kd) == (1.23 * sign, 1.23 * sign / 12.5, 1.23 * sign * 37.0)
+}
+
+test "gains act alike in either form" {
+  samples = [(1.0, 0.0), (1.0, 0.25), (1.0, 0.75)]
+  expect positions(Gains.standard(2.0, 4.0, 1.5), samples)
+    == positions(Gains(2.0, 0.5, 3.0), samples)
+}
+
+test "in standard form, an integral term that stands alone is kept, with a tiny Kp" {
+  sign = each(1.0, -1.0)
+  expect Form.standard.gains(0.0, 0.05 * sign, 0.0, 2.0) == Gains.standard(0.001 * sign, 0.02, 0.0)
+  expect Form.parallel.gains(0.0, 0.05 * sign, 0.0, 2.0) == Gains(0.0, 0.05 * sign, 0.0)
+}
+
+test "rounding gains again doesn't change them" (p: u16, i: u16, d: u16, form: Form) {
+  once = form.gains(F64(p) / 7.0, (1.0 + F64(i)) / 1300.0, F64(d) / 11.0, 0.3)
+  expect form.gains(once.kp, once.ki, once.kd, 0.3) == once
+}

@@ -1,7 +1,7 @@
 // Runs a controller against a process, and measures what happens.
 import random
 import ./actuator { Actuator, Limits, is_offset_by, keeps_to }
-import ./controller { Controller, Gains }
+import ./controller { Controller, Form, Gains }
 import ./plant { Look, Plant, SampledProcess }
 import ./process { Process }
 import ./stride { Course }
@@ -10,13 +10,14 @@ import ./stride { Course }
 pub data Bench {
   process: Process,  // As the engineer described it.
   limits: Limits,
-  rest: F64,          // The actuator's position before the target changes.
-  step: F64,          // The change of target.
-  disturbance: F64,   // A load that's added to the actuator's effect, in the actuator's units.
-  noise: F64,         // The standard deviation of the sensor's noise.
-  band: F64,          // How near the target counts as settled, as a percentage of the change.
-  period: F64,        // The time between the controller's samples.
-  weight: F64 = 1.0,  // The controller's setpoint weight.
+  rest: F64,               // The actuator's position before the target changes.
+  step: F64,               // The change of target.
+  disturbance: F64,        // A load that's added to the actuator's effect, in the actuator's units.
+  noise: F64,              // The standard deviation of the sensor's noise.
+  band: F64,               // How near the target counts as settled, as a percentage of the change.
+  period: F64,             // The time between the controller's samples.
+  weight: F64 = 1.0,       // The controller's setpoint weight.
+  form: Form = :parallel,  // How the controller takes its gains.
 } where limits.low <= rest <= limits.high
 
 // A saturated actuator can hide an overshoot, so a small step is tried as well as the full one.

@@ -1,3 +1,4 @@
+import ./controller { Form }
 import ./textbook { Rule }
 import ./trials { all_trials }
 
@@ -184,11 +185,17 @@ fn Machine.command_line(self) -> Text {
   line
 }
 
-test "any mix of extreme numbers gives finite figures" (machine: Machine, rule: Rule, pick: u8) {
+test "any mix of extreme numbers gives finite figures" (
+  machine: Machine,
+  rule: Rule,
+  pick: u8,
+  form: Form,
+) {
   set_time_limit(120s)
   bench = parse(machine.command_line()).bench() catch Problem(:no_dynamics) { return }
   trials = all_trials(bench, 99.0)
-  outcome = trials[Int(pick) % trials.size].run(bench, rule.gains(bench.process, bench.period))
+  outcome =
+    trials[Int(pick) % trials.size].run(bench, rule.gains(bench.process, bench.period, form))
   figures = [outcome.overshoot, outcome.largest_error, outcome.unrest, outcome.actuator.travel]
   expect figures.all(figure => figure.is_finite() and figure >= 0.0)
 }

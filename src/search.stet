@@ -44,11 +44,14 @@ fn random_move(edit rng: random.Rng) -> Move {
 }
 
 // A term that has shrunk to under a hundredth of the next one's effect in a sample is dropped, so
-// that nobody is told to enter a gain of 1e-16.
+// that nobody is told to enter a gain of 1e-16. The gains stay in their form.
 fn Move.apply(self, gains: Gains, period: F64) -> Gains {
+  claim result.form() == gains.form()
+
+  form = gains.form()
   (kp, ki, kd) = (gains.kp * @kp, gains.ki * @ki, gains.kd * @kd)
-  if kp.abs() < ki.abs() * period / 100.0 { return Gains(0.0, ki, 0.0) }
-  Gains(kp, ki, if kd.abs() < kp.abs() * period / 100.0 { 0.0 } else { kd })
+  if kp.abs() < ki.abs() * period / 100.0 { return form.gains(0.0, ki, 0.0, period) }
+  form.gains(kp, ki, if kd.abs() < kp.abs() * period / 100.0 { 0.0 } else { kd }, period)
 }
 
 // The best gains so far, and the score of their worst trial.
@@ -125,7 +128,8 @@ pub fn refine(start: Gains, seed: Int, bench: Bench, trials: [Trial], goals: Goa
   // have nothing to follow. So the search begins by backing off, a half at a time.
   for halvings in 0..=max_halvings {
     share = (0.5).powi(halvings)
-    _ = search.offer(Gains(start.kp * share, start.ki * share, start.kd * share), bench, goals)
+    gentler = start.form().gains(start.kp * share, start.ki * share, start.kd * share, bench.period)
+    _ = search.offer(gentler, bench, goals)
   }
 
   var rng = random.new(seed)

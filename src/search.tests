@@ -1,4 +1,5 @@
 import ./bench { Scenario }
+import ./controller { Form }
 import ./goals { Verdict }
 import ./process { Process }
 import ./samples { bench_for, oven, tank }
@@ -33,9 +34,12 @@ test "from timid or wild gains, the search does as well as a fine grid of PI set
     }
   }
 
-  found = refined(each(Gains(0.05, 0.001, 0.0), Gains(20.0, 1.0, 0.0)), oven(), 20.0)
-  expect found.kd == 0.0 and best_on_grid.is_finite()
-  expect settling(found, oven(), 20.0) is some(time) and time <= best_on_grid
+  (kp, ki) = each((0.05, 0.001), (20.0, 1.0))
+  for form in Form.all {
+    found = refined(form.gains(kp, ki, 0.0, oven().period), oven(), 20.0)
+    expect found.form() == form and found.kd == 0.0 and best_on_grid.is_finite()
+    expect settling(found, oven(), 20.0) is some(time) and time <= best_on_grid
+  }
 }
 
 test "the search gets away from an actuator that swings from limit to limit" {
@@ -106,6 +110,12 @@ test "a term that's too small to matter is dropped" {
   stay = Move { kp: 1.0, ki: 1.0, kd: 1.0 }
   expect stay.apply(Gains(-2.0, -1.0, -0.001), 1.0) == Gains(-2.0, -1.0, 0.0)
   expect stay.apply(Gains(0.001, 1.0, 0.5), 1.0) == Gains(0.0, 1.0, 0.0)
+}
+
+test "in standard form, a derivative can be dropped, but Kp stops at the shortest Ti" {
+  stay = Move { kp: 1.0, ki: 1.0, kd: 1.0 }
+  expect stay.apply(Gains.standard(-2.0, 2.0, 0.005), 1.0) == Gains.standard(-2.0, 2.0, 0.0)
+  expect stay.apply(Gains.standard(0.001, 0.001, 500.0), 1.0) == Gains.standard(0.01, 0.01, 0.0)
 }
 
 test "a move is lengthened only until it's long, so that it can't overflow" {

@@ -1,6 +1,6 @@
 // The textbook tuning rules.
 import math { pi }
-import ./controller { Gains }
+import ./controller { Form, Gains }
 import ./process { Process }
 
 pub table Rule        | title: Str {
@@ -40,8 +40,9 @@ fn from_times(kp: F64, integral_time: F64, derivative_time: F64) -> (F64, F64, F
 }
 
 // The formulas are arranged so that none divides by the lag, which is 0 for a pure delay.
-pub fn Rule.gains(self, process: Process, period: F64) -> Gains {
+pub fn Rule.gains(self, process: Process, period: F64, form: Form = :parallel) -> Gains {
   require period > 0.0
+  claim result.form() == form
 
   // Holding each command for a period delays it by half of one, on average.
   hold = period / 2.0
@@ -89,5 +90,5 @@ pub fn Rule.gains(self, process: Process, period: F64) -> Gains {
     }
   }
 
-  Gains(kp / process.gain, ki / process.gain, kd / process.gain)
+  form.gains(kp / process.gain, ki / process.gain, kd / process.gain, period)
 }

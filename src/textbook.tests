@@ -36,6 +36,28 @@ test "every rule acts in the right direction, even with no lag or no delay" {
   expect gains.kp * sign >= 0.0 and gains.ki * sign > 0.0 and gains.kd * sign >= 0.0
 }
 
+test "in standard form, a rule's own Ti and Td are rounded, and not those of its rounded gains" {
+  // IMC's rounded gains would give a Td of 1.67 / 3.5, which is 0.477.
+  (rule, gains) = each(
+    (Rule.amigo_pid, Gains.standard(2.35, 4.2, 0.485)),
+    (Rule.imc_pid, Gains.standard(3.5, 10.5, 0.476)),
+    (Rule.simc_pi, Gains.standard(2.5, 8.0, 0.0)),
+  )
+  expect rule.gains(Process(2.0, [10.0], 0.75), 0.5, :standard) == gains
+}
+
+test "in standard form, every rule has a Kp of the right sign, and keeps its integral term" {
+  sign = each(1e-12, -1e12)
+  lags: List<F64> = each([], [1e-12], [4.0], [1e12, 1e-9])
+  integrator: F64? = each(none, 1e-12, 1e12)
+  process = Process(sign, lags, each(1e-12, 4.0, 1e12), integrator)
+  rule = each(Rule.all)
+  (gains, usual) = (rule.gains(process, 0.1, :standard), rule.gains(process, 0.1))
+  expect gains.form() == :standard and gains.kp * sign > 0.0
+  expect gains.ki.is_near(usual.ki, 0.016 * usual.ki.abs())
+  expect gains.kd.is_near(usual.kd, 0.016 * usual.kd.abs())
+}
+
 test "a tank with a delay oscillates with a period of four delays" {
   ultimate = find_ultimate([], 5.0, integrator: 20.0)
   expect ultimate.gain.is_near(2.0 * pi, 1e-9) and ultimate.period.is_near(20.0, 1e-9)

@@ -18,7 +18,7 @@ fn all_origins() -> List<Origin> {
 fn propose(origin: Origin, bench: Bench, trials: [Trial], goals: Goals) -> Candidate {
   claim result.origin == origin
 
-  textbook = origin.rule.gains(bench.process, bench.period)
+  textbook = origin.rule.gains(bench.process, bench.period, bench.form)
   gains = if origin.is_refined {
     search.refine(textbook, Int(origin.rule), bench, trials, goals)
   } else {

@@ -1,5 +1,6 @@
 // These tests run the real main on a simulated machine.
 import server/scenarios { CommandResult, run_command }
+import ./controller { Form }
 import ./model
 import ./numbers { rounded }
 import ./samples { cells }
@@ -125,18 +126,28 @@ test "the gains in each ranked row give its figures in the plain model" with sce
     model.Loop { ..machine_with(-3.0, [9.0], 2.5, 4.0), weight: 0.3 },
     model.Loop { ..machine_with(2.0, [], 3.0, 4.0), integrator: 60.0, weight: 0.4, slew: 2.0 },
   )
+  form = each(Form.all)
   with_tool(() => {
-    report = run_command(command_for(machine)).stdout
+    report = run_command("{command_for(machine)} --form {form.name}").stdout
     expect_each_candidate_once(report)
     rows = report.lines().map(line => cells(line)).filter(row => row.size == 11 and row[0] != "-")
-    expect report.contains(
-      "Recommended: {rows[0][1]}\n  Kp {rows[0][2]}, Ki {rows[0][3]}, Kd {rows[0][4]}\n"
-    )
+    terms = match form {
+      :parallel => "Ki {rows[0][3]}, Kd {rows[0][4]}"
+      :standard => "Ti {rows[0][3]} s, Td {rows[0][4]} s"
+    }
+
+    expect report.contains("Recommended: {rows[0][1]}\n  Kp {rows[0][2]}, {terms}\n")
 
     var faster = 0.0
     for row in rows {
-      [_, kp, ki, kd, _, overshoot, _, settling, _, _] =
+      [_, kp, integral, derivative, _, overshoot, _, settling, _, _] =
         row.filter_map(cell => cell.to_float())[..] else panic("a ranked row has ten numbers")
+      (ki, kd) = if form is :standard {
+        (kp / integral, kp * derivative)
+      } else {
+        (integral, derivative)
+      }
+
       truth = worst_response(model.Loop { ..machine, kp, ki, kd }, 4.0 * settling)
       expect overshoot <= 8.0 and faster <= settling
       expect -model.allowance <= overshoot - truth.overshoot <= 0.01 + model.allowance
@@ -173,6 +184,90 @@ test "a weight of 1 is the same as none, and a higher one is refused" with scena
     expect run_command("{oven} --weight 1.5") == CommandResult {
       exit_code: 2,
       stderr: "tuner: --weight: must be from 0 to 1 (see --help)\n",
+    }
+  })
+}
+
+const kiln = "--lag 40 --delay 9 --step 10 --min 0 --max 100 --overshoot 5 --sample 2"
+
+// Each candidate has a Kp with this sign, a Ti and a Td, all of three digits, and no Ki or Kd.
+fn expect_standard_form(report: Str, sign: F64) {
+  expect_each_candidate_once(report)
+  expect not report.contains("Ki") and not report.contains("Kd")
+  expect report.lines()
+    .any(line => cells(line).first_items(4) == ["Candidate", "Kp", "Ti s", "Td s"])
+
+  for name in Rule.all.flat_map(rule => [Text(rule.title), "{rule.title}, refined"]) {
+    [kp, ti, td] = row_of(report, name)[..3].filter_map(cell => cell.to_float())[..]
+      else panic("there are three numbers")
+    expect kp * sign > 0.0 and ti > 0.0 and td >= 0.0
+    expect [kp, ti, td].all(number => number.is_finite() and rounded(number) == number)
+    if not name.contains("PID") { expect row_of(report, name)[2] == "0" }
+  }
+}
+
+test "in standard form, textbook rows have Kp, Ti and Td, and their true figures" with scenarios {
+  (options, sign, expected): (Text, F64, List<(Str, Bool)>) = each(
+    (
+      "--gain 2 {kiln}",
+      1.0,
+      [
+        ("Lambda PI|0.4|40|0|0.00|1.49|213|256", true),
+        ("SIMC PI|1|40|0|4.11|30.66|122|131", false),
+      ],
+    ),
+    (
+      "--gain 1 --integrator 160 --delay 9 --step 5 --min 0 --max 100 --overshoot 5 --sample 2 --weight 0",
+      1.0,
+      [("AMIGO PID|7.2|80|5|0.03|1.24|203|227", true), ("SIMC PI|8|80|0|0.00|0.00|247|263", true)],
+    ),
+    ("--gain -4 {kiln} --slew 1", -1.0, [("Lambda PI|-0.2|40|0|0.00|1.50|213|259", true)]),
+  )
+  with_tool(() => {
+    result = run_command("{options} --form standard")
+    expect result.exit_code == 0
+    expect_standard_form(result.stdout, sign)
+
+    rows = result.stdout.lines().map(line => cells(line)).filter(row => row.size == 11)
+    for (figures, is_ranked) in expected {
+      expect rows.any(row => row[1..9].join("|") == figures and (row[0] != "-") == is_ranked)
+    }
+  })
+}
+
+test "in standard form, a pure delay's integral controllers get a Kp, and are still ranked"
+    with scenarios {
+  sign = each(1.0, -1.0)
+  with_tool(() => {
+    result = run_command(
+      "--gain {sign} --delay 9 --sample 2 --min 0 --max 100 --step 10 --overshoot 5 --form standard"
+    )
+    expect result.exit_code == 0
+    expect_standard_form(result.stdout, sign)
+
+    // Lambda's Ki is 1 / 40.
+    rejected = result.stdout.cut_text("\nRejected\n").1 else panic("some are rejected")
+    expect row_of(result.stdout, "Lambda PI")[..3] == ["{sign * 0.0005}", "0.02", "0"]
+    expect not rejected.contains("Lambda PI")
+  })
+}
+
+test "in standard form, a table of nothing but rejections has Ti and Td too" with scenarios {
+  with_tool(() => {
+    result = run_command("--gain 2 {kiln} --step 150 --form standard")
+    expect result.exit_code == 1 and result.stdout.contains("Nothing is recommended")
+    expect_standard_form(result.stdout, 1.0)
+  })
+}
+
+test "the parallel form is the same as none, and an unknown form is refused" with scenarios {
+  with_tool(() => {
+    result = run_command("--gain 2 {kiln} --form parallel")
+    expect result.exit_code == 0 and result == run_command("--gain 2 {kiln}")
+    expect row_of(result.stdout, "Lambda PI")[..3] == ["0.4", "0.01", "0"]
+    expect run_command("--gain 2 {kiln} --form series") == CommandResult {
+      exit_code: 2,
+      stderr: "tuner: --form has to be one of parallel, standard (see --help)\n",
     }
   })
 }
@@ -377,6 +472,7 @@ test "a wrong command line gets a message and no report" with scenarios {
     help = run_command("--help").stdout
     expect help.contains("usage: tuner") and help.contains("delays add up")
     expect ["--integrator SECONDS", "--weight SHARE", "A tank's"].all(words => help.contains(words))
+    expect help.contains("--form FORM") and help.contains("standard is Kp, Ti and Td")
   })
 }
 

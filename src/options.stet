@@ -2,6 +2,7 @@
 import cli
 import ./actuator { Limits }
 import ./bench { Bench, move_for, response_time }
+import ./controller { Form }
 import ./goals { Goals }
 import ./numbers
 import ./process { Process }
@@ -43,6 +44,9 @@ pub data Options {
   noise: ZeroOrPositive?,  // the sensor's standard deviation (default: 0.2% of the step)
   sample: Positive?,  // the controller's sample period (default: to suit the process)
   weight: Share = 1.0,  // the setpoint weight: how much of a target change Kp acts on, from 0 to 1
+  // how your controller takes its gains: parallel is Kp, Ki and Kd, and standard is Kp, Ti and Td,
+  // with the times in seconds
+  form: Form = :parallel,
   runs: Bool,  // also list every run of every candidate
 }
 
@@ -64,6 +68,7 @@ pub Options is cli.Cli {
   noise as "--noise DEVIATION"
   sample as "--sample SECONDS"
   weight as "--weight SHARE"
+  form as "--form FORM"
 }
 
 // The last of a repeated option would count, and a chain mustn't lose a part without a word.
@@ -114,7 +119,10 @@ pub fn Options.bench(self) -> Bench {
   claim if succeeds { result.limits.low == @min and result.limits.high == @max }
   claim if succeeds and @slew is some(slew) { result.limits.slew == slew }
   claim if succeeds {
-    result.band == @band and result.step == @step and result.weight == @weight
+    result.band == @band
+      and result.step == @step
+      and result.weight == @weight
+      and result.form == @form
   }
 
   claim if succeeds and @sample is some(sample) { result.period == sample }
@@ -149,6 +157,7 @@ pub fn Options.bench(self) -> Bench {
     band: @band,
     period,
     weight: @weight,
+    form: @form,
   }
 }
 

@@ -1,4 +1,3 @@
-import ./controller { Form }
 import ./textbook { Rule }
 import ./trials { all_trials }
 
@@ -23,7 +22,7 @@ test "what's left out suits the process" {
 
 test "every option reaches the bench, and gains multiply" {
   options = parse(
-    "{oven} --gain -3 --rest 0 --slew 4 --band 1 --max-wear 70 --disturbance -8 --noise 0 --sample 0.3 --weight 0.25"
+    "{oven} --gain -3 --rest 0 --slew 4 --band 1 --max-wear 70 --disturbance -8 --noise 0 --sample 0.3 --weight 0.25 --form standard"
   )
   expect options.goals() == Goals { max_overshoot: 5.0, max_wear: 70.0 }
   expect options.bench() == Bench {
@@ -36,6 +35,7 @@ test "every option reaches the bench, and gains multiply" {
     band: 1.0,
     period: 0.3,
     weight: 0.25,
+    form: :standard,
   }
 }
 

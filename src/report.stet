@@ -2,6 +2,7 @@
 import unicode
 import ./actuator { Limits }
 import ./bench { Bench }
+import ./controller { Form, Gains }
 import ./goals { Goals }
 import ./numbers { exact_text, rounded, text, text_beside, unrounded_text }
 import ./ranking { Candidate, Entry, Origin, Ranking, Run }
@@ -75,17 +76,35 @@ fn Report.setup(self) -> Text {
     """
 }
 
+// Kp, and then Ki and Kd or Ti and Td, as they're entered.
+fn settings(gains: Gains) -> (Text, Text, Text) {
+  (integral, derivative) = match gains.times {
+    none => (gains.ki, gains.kd)
+    some(times) => (times.integral, times.derivative)
+  }
+
+  (exact_text(gains.kp), exact_text(integral), exact_text(derivative))
+}
+
 fn headline(candidate: Candidate) -> Text {
   claim result.starts_with("Recommended: {name(candidate.origin)}\n")
-  claim result.ends_with(
-    "Kp {exact_text(candidate.gains.kp)}, Ki {exact_text(candidate.gains.ki)}, Kd {exact_text(candidate.gains.kd)}"
-  )
+  claim if candidate.gains.times is some(times) {
+    result.ends_with(
+      "Kp {exact_text(candidate.gains.kp)}, Ti {exact_text(times.integral)} s, Td {exact_text(times.derivative)} s"
+    )
+  } else {
+    result.ends_with(
+      "Kp {exact_text(candidate.gains.kp)}, Ki {exact_text(candidate.gains.ki)}, Kd {exact_text(candidate.gains.kd)}"
+    )
+  }
 
-  gains = candidate.gains
-  """
-    Recommended: {name(candidate.origin)}
-      Kp {exact_text(gains.kp)}, Ki {exact_text(gains.ki)}, Kd {exact_text(gains.kd)}
-    """
+  (kp, integral, derivative) = settings(candidate.gains)
+  gains = match candidate.gains.form() {
+    :parallel => "Kp {kp}, Ki {integral}, Kd {derivative}"
+    :standard => "Kp {kp}, Ti {integral} s, Td {derivative} s"
+  }
+
+  "Recommended: {name(candidate.origin)}\n  {gains}"
 }
 
 fn Report.recommendation(self, entry: Entry) -> Text {
@@ -180,28 +199,32 @@ fn reason(entry: Entry, goals: Goals) -> Text {
 }
 
 fn row(place: Str, entry: Entry) -> List<Text> {
-  claim result.size == headings.size
+  claim result.size == headings(entry.candidate.gains.form()).size
   claim result[0] == place and result[1] == name(entry.candidate.origin)
 
   // The gains that are read are exactly the candidate's.
   claim result[2].to_float() == entry.candidate.gains.kp
-    and result[3].to_float() == entry.candidate.gains.ki
-    and result[4].to_float() == entry.candidate.gains.kd
+  claim if entry.candidate.gains.times is some(times) {
+    result[3].to_float() == times.integral and result[4].to_float() == times.derivative
+  } else {
+    result[3].to_float() == entry.candidate.gains.ki
+      and result[4].to_float() == entry.candidate.gains.kd
+  }
 
   // The worst figures are those of all its runs.
   claim result[6] == percentage(worst_figures(entry.runs).overshoot)
     and result[8] == figure(worst_figures(entry.runs).settling)
     and result[10] == figure(worst_figures(entry.runs).wear)
 
-  gains = entry.candidate.gains
+  (kp, integral, derivative) = settings(entry.candidate.gains)
   described = worst_figures(entry.runs.filter(run => run.trial.is_as_described()))
   worst = worst_figures(entry.runs)
   [
     place,
     name(entry.candidate.origin),
-    exact_text(gains.kp),
-    exact_text(gains.ki),
-    exact_text(gains.kd),
+    kp,
+    integral,
+    derivative,
     percentage(described.overshoot),
     percentage(worst.overshoot),
     figure(described.settling),
@@ -211,12 +234,25 @@ fn row(place: Str, entry: Entry) -> List<Text> {
   ]
 }
 
-const headings: List<Text> = [
-  "", "Candidate", "Kp", "Ki", "Kd", "Overshoot %", "worst", "Settling s", "worst", "Wear", "worst",
-]
+fn headings(form: Form) -> List<Text> {
+  (integral, derivative) = if form is :standard { ("Ti s", "Td s") } else { ("Ki", "Kd") }
+  [
+    "",
+    "Candidate",
+    "Kp",
+    integral,
+    derivative,
+    "Overshoot %",
+    "worst",
+    "Settling s",
+    "worst",
+    "Wear",
+    "worst",
+  ]
+}
 
 // One table holds both lists, so that their columns line up.
-fn rows_of(ranking: Ranking) -> List<List<Text>> {
+fn rows_of(ranking: Ranking, form: Form) -> List<List<Text>> {
   // Below the headings, each entry has one row, in order. Only the ranked ones are numbered.
   claim result.size == 1 + ranking.ranked.size + ranking.rejected.size
   claim every at, entry in ranking.ranked { result[1 + at] == row("{at + 1}", entry) }
@@ -224,16 +260,20 @@ fn rows_of(ranking: Ranking) -> List<List<Text>> {
     result[1 + ranking.ranked.size + at] == row("-", entry)
   }
 
-  var rows: List<List<Text>> = [headings]
+  var rows: List<List<Text>> = [headings(form)]
   for at, entry in ranking.ranked { rows.push(row("{at + 1}", entry)) }
   for entry in ranking.rejected { rows.push(row("-", entry)) }
   rows
 }
 
-fn table_lines(ranking: Ranking) -> List<Text> {
-  alignments =
-    List.filled_by(headings.size, column => if column == 1 { unicode.Align.left } else { :right })
-  grid = unicode.format_table(rows_of(ranking), alignments)
+fn table_lines(ranking: Ranking, form: Form) -> List<Text> {
+  alignments = List.filled_by(headings(form).size, column => if column == 1 {
+    unicode.Align.left
+  } else {
+    :right
+  })
+
+  grid = unicode.format_table(rows_of(ranking, form), alignments)
   grid.lines().map(line => "{line}\n")
 }
 
@@ -248,7 +288,7 @@ fn with_reasons(lines: [Text], rejected: [Entry], goals: Goals) -> List<Text> {
 }
 
 fn Report.candidates(self) -> Text {
-  lines = table_lines(@ranking)
+  lines = table_lines(@ranking, @bench.form)
   first_rejected = 1 + @ranking.ranked.size
   rejected = with_reasons(lines[first_rejected..], @ranking.rejected, @goals)
   title = if rejected.is_empty() { "" } else { "\nRejected\n" }

@@ -2,7 +2,6 @@
 // printed is plain. An overshoot is 0.121 more, which has to be rounded up.
 import ./actuator { Actuator, Limits }
 import ./bench { Outcome, Scenario }
-import ./controller { Gains }
 import ./goals { Score, Verdict }
 import ./samples { cells, oven, tank }
 import ./trials { Trial }
@@ -58,8 +57,22 @@ fn MadeRun.run(self) -> Run {
 
 fn MadeEntry.runs(self) -> List<MadeRun> { [@first, @worst, @last] }
 
-fn MadeEntry.entry(self) -> Entry {
-  gains = Gains(1.0 + F64(@gains[0]), -F64(@gains[1]), F64(@gains[2]))
+// Kp, and then Ki and Kd or Ti and Td.
+fn MadeEntry.entered(self, form: Form) -> [Int; 3] {
+  match form {
+    :parallel => [1 + @gains[0], -@gains[1], @gains[2]]
+    :standard => [-1 - @gains[0], 1 + @gains[1], @gains[2]]
+  }
+}
+
+fn MadeEntry.entry(self, form: Form) -> Entry {
+  [kp, integral, derivative] =
+    @entered(form).map(number => F64(number))[..] else panic("there are three")
+  gains = match form {
+    :parallel => Gains(kp, integral, derivative)
+    :standard => Gains.standard(kp, integral, derivative)
+  }
+
   Entry {
     candidate: Candidate { origin: @origin, gains },
     runs: @runs().map(made => made.run()),
@@ -68,13 +81,14 @@ fn MadeEntry.entry(self) -> Entry {
   }
 }
 
-fn report_of(ranked: [MadeEntry], rejected: [MadeEntry]) -> Report {
+fn report_of(ranked: [MadeEntry], rejected: [MadeEntry], form: Form = :parallel) -> Report {
   ranking = Ranking {
-    ranked: ranked.map(made => made.entry()),
-    rejected: rejected.map(made => made.entry()),
+    ranked: ranked.map(made => made.entry(form)),
+    rejected: rejected.map(made => made.entry(form)),
   }
 
-  Report { bench: oven(), uncertainty: 20.0, goals: Goals { max_overshoot: 5.0 }, ranking }
+  bench = Bench { ..oven(), form }
+  Report { bench, uncertainty: 20.0, goals: Goals { max_overshoot: 5.0 }, ranking }
 }
 
 fn split(entries: [MadeEntry]) -> (List<MadeEntry>, List<MadeEntry>) {
@@ -101,11 +115,11 @@ fn MadeEntry.title(self) -> Text {
   if @origin.is_refined { "{@origin.rule.title}, refined" } else { @origin.rule.title }
 }
 
-fn MadeEntry.expected_row(self) -> Text {
+fn MadeEntry.expected_row(self, form: Form) -> Text {
   every_one = @runs()
   described = every_one.filter(run => run.variation is :described)
   [
-    "{@title()}|{1 + @gains[0]}|{-@gains[1]}|{@gains[2]}",
+    "{@title()}|{@entered(form).map(number => "{number}").join("|")}",
     "{overshoot_of(described)}|{overshoot_of(every_one)}",
     "{settling_of(described)}|{settling_of(every_one)}",
     "{wear_of(described)}|{wear_of(every_one)}",
@@ -128,21 +142,23 @@ test "the table has each entry once and in order, with its own figures and reaso
   entries: List<MadeEntry>,
 ) {
   (ranked, rejected) = split(entries)
-  var expected: List<Text> = ["Candidate|Kp|Ki|Kd|Overshoot %|worst|Settling s|worst|Wear|worst"]
-  for at, made in ranked { expected.push("{at + 1}|{made.expected_row()}") }
+  (form, terms) = each((Form.parallel, "Ki|Kd"), (Form.standard, "Ti s|Td s"))
+  var expected: List<Text> = ["Candidate|Kp|{terms}|Overshoot %|worst|Settling s|worst|Wear|worst"]
+  for at, made in ranked { expected.push("{at + 1}|{made.expected_row(form)}") }
   if not rejected.is_empty() { expected += ["", "Rejected"] }
   for made in rejected {
-    expected += ["-|{made.expected_row()}", made.expected_reason()]
+    expected += ["-|{made.expected_row(form)}", made.expected_reason()]
   }
 
-  expect read_back(report_of(ranked, rejected).candidates()) == expected
+  expect read_back(report_of(ranked, rejected, form).candidates()) == expected
 }
 
 test "the recommendation has the first ranked entry's gains and figures" (
   entries: List<MadeEntry>,
 ) {
   (ranked, rejected) = split(entries)
-  lines = read_back(report_of(ranked, rejected).verdict())
+  form = each(Form.all)
+  lines = read_back(report_of(ranked, rejected, form).verdict())
   best = ranked.first() else {
     expect lines == ["Nothing is recommended, since every candidate was rejected."]
     return
@@ -151,7 +167,12 @@ test "the recommendation has the first ranked entry's gains and figures" (
   runs = best.runs()
   positions = runs.flat_map(run => [Int(run.start), run.start + run.wear]).sorted()
   expect lines.size == 5 and lines[0] == "Recommended: {best.title()}"
-  expect lines[1] == "Kp {1 + best.gains[0]}, Ki {-best.gains[1]}, Kd {best.gains[2]}"
+  [kp, integral, derivative] = best.entered(form)
+  expect lines[1] == match form {
+    :parallel => "Kp {kp}, Ki {integral}, Kd {derivative}"
+    :standard => "Kp {kp}, Ti {integral} s, Td {derivative} s"
+  }
+
   expect lines[3]
     == "At worst it overshoots by {overshoot_of(runs)}% and settles in {settling_of(runs)} s."
   expect lines[4] == "The actuator stays between {positions[0]} and {positions[5]}."
@@ -159,7 +180,7 @@ test "the recommendation has the first ranked entry's gains and figures" (
   if best.gains[2] == 0 {
     expect lines[2] == "Sampled every 2 s."
   } else {
-    filter = F64(best.gains[2]) / F64(10 + 10 * best.gains[0])
+    filter = F64(derivative) / if form is :standard { 10.0 } else { F64(10 * kp) }
     times = lines[2].words().filter_map(word => word.to_float())
     expect times.size == 2 and times[0] == 2.0 and times[1].is_near(filter, 5e-6 * filter)
   }

@@ -3,7 +3,7 @@
 ## Open questions
 - Does your panel have a shortest Ti? The standard form can't give an integral term alone, which is
   what SIMC and Lambda ask for on a pure delay, and where a search can end. Such a setting gets a Ti of
-  a hundredth of the sample period and a Kp to match, and is tested that way. The ticket gives no
+  a thousandth of the sample period and a Kp to match, and is tested that way. The ticket gives no
   smallest Kp or Ti, so none is kept to.
 
 ## Rules that must always hold
@@ -77,8 +77,8 @@ peak or at the band's edge, doesn't count.
   and its place can differ between the forms.
 - Kp is never 0, and has the sign of the process's gain. Ti is always above 0 and finite, and Td is
   never negative.
-- Where the search would drop Kp, it keeps one with a Ti of a hundredth of the sample period, and may
-  raise it again. A textbook's own Ti is kept however short it is, unless it's 0.
+- Where the search would drop Kp, it keeps one with a Ti of a thousandth of the sample period. A
+  textbook's own Ti is kept however short it is, unless it's 0.
 
 ### With an integrator
 - `--rest` has to be at least 1e-12 inside each limit, like any other size.

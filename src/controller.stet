@@ -46,8 +46,8 @@ pub fn Form.gains(self, kp: F64, ki: F64, kd: F64, period: F64) -> Gains {
   if kp != 0.0 { return Gains.standard(kp, kp / ki, kd / kp) }
 
   // A Kp of 0 would switch off the integral too. So an integral term that stands alone gets a Kp
-  // with a hundredth of its own effect in a sample.
-  integral_time = numbers.rounded(period / 100.0)
+  // with a thousandth of its own effect in a sample, which is about as much as rounding changes.
+  integral_time = numbers.rounded(period / 1000.0)
   Gains.standard(ki * integral_time, integral_time, 0.0)
 }
 

@@ -57,7 +57,7 @@ test "gains act alike in either form" {
 
 test "in standard form, an integral term that stands alone is kept, with a tiny Kp" {
   sign = each(1.0, -1.0)
-  expect Form.standard.gains(0.0, 0.05 * sign, 0.0, 2.0) == Gains.standard(0.001 * sign, 0.02, 0.0)
+  expect Form.standard.gains(0.0, 0.05 * sign, 0.0, 2.0) == Gains.standard(1e-4 * sign, 0.002, 0.0)
   expect Form.parallel.gains(0.0, 0.05 * sign, 0.0, 2.0) == Gains(0.0, 0.05 * sign, 0.0)
 }
 

@@ -247,8 +247,19 @@ test "in standard form, a pure delay's integral controllers get a Kp, and are st
 
     // Lambda's Ki is 1 / 40.
     rejected = result.stdout.cut_text("\nRejected\n").1 else panic("some are rejected")
-    expect row_of(result.stdout, "Lambda PI")[..3] == ["{sign * 0.0005}", "0.02", "0"]
+    expect row_of(result.stdout, "Lambda PI")[..3]
+      == [if sign > 0.0 { "5e-05" } else { "-5e-05" }, "0.002", "0"]
     expect not rejected.contains("Lambda PI")
+  })
+}
+
+test "the Kp that stands in for none doesn't cost a pure delay a sample" with scenarios {
+  // Only a Ki within a range of 1.5% settles this in two samples.
+  line = "--gain -7.86 --delay 2.82 --sample 32.3 --min 0 --max 100 --step 1.82 --overshoot 20"
+  with_tool(() => {
+    for form in Form.all {
+      expect recommended_settling(run_command("{line} --form {form.name}").stdout) == 68.0
+    }
   })
 }
 

@@ -137,6 +137,11 @@ pub fn rank(candidates: [Candidate], bench: Bench, trials: [Trial], goals: Goals
   claim every entry in result.ranked { entry.score.verdict is :acceptable }
   claim every entry in result.rejected { entry.score.verdict is not :acceptable }
 
+  // Every entry is one of the candidates.
+  claim every entry in result.ranked + result.rejected {
+    any candidate in candidates { identical(entry.candidate, candidate) }
+  }
+
   // No candidate is lost or listed twice.
   claim every origin: Origin {
     times_listed(result.ranked, origin) + times_listed(result.rejected, origin)

@@ -253,6 +253,11 @@ fn headings(form: Form) -> List<Text> {
 
 // One table holds both lists, so that their columns line up.
 fn rows_of(ranking: Ranking, form: Form) -> List<List<Text>> {
+  // The headings name the numbers that this form takes.
+  claim result[0][2] == "Kp"
+    and result[0][3] == (if form is :standard { "Ti s" } else { "Ki" })
+    and result[0][4] == (if form is :standard { "Td s" } else { "Kd" })
+
   // Below the headings, each entry has one row, in order. Only the ranked ones are numbered.
   claim result.size == 1 + ranking.ranked.size + ranking.rejected.size
   claim every at, entry in ranking.ranked { result[1 + at] == row("{at + 1}", entry) }

@@ -70,6 +70,8 @@ fn cutoff_to_beat(score: Score, goals: Goals) -> Cutoff {
 // Keeps the gains and returns true if they're better. Most aren't, so it stops at the first trial
 // that shows that. This trial moves to the front, since it's likely to stop the next gains too.
 fn Search.offer(edit self, gains: Gains, bench: Bench, goals: Goals) -> Bool {
+  claim identical(@best, gains) or identical(@best, old @best)
+
   // A pure delay's output jumps, so settling time is a staircase, whose treads have to be crossed.
   is_acceptable = @score.verdict is :acceptable
   may_tie = bench.process.level_count() == 0 and is_acceptable and gains != @best
@@ -95,6 +97,8 @@ fn Search.offer(edit self, gains: Gains, bench: Bench, goals: Goals) -> Bool {
 // they leave out can break it. This eases the gains off, if need be, until whole runs pass too.
 // That also finds gains that are too slow for a rough run to see settle.
 fn confirm(gains: Gains, bench: Bench, trials: [Trial], goals: Goals) -> Gains {
+  claim result.form() == gains.form()
+
   var search = Search {
     trials,
     is_rough: false,
@@ -115,6 +119,8 @@ fn confirm(gains: Gains, bench: Bench, trials: [Trial], goals: Goals) -> Gains {
 // Looks for gains whose worst trial is better than `start`'s. A gain of 0 stays 0, so a PI
 // controller stays one. The same seed always gives the same answer.
 pub fn refine(start: Gains, seed: Int, bench: Bench, trials: [Trial], goals: Goals) -> Gains {
+  claim result.form() == start.form()
+
   if trials.any(trial => trial.is_out_of_reach(bench)) { return start }
 
   var search = Search {

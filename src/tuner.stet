@@ -16,7 +16,7 @@ fn all_origins() -> List<Origin> {
 }
 
 fn propose(origin: Origin, bench: Bench, trials: [Trial], goals: Goals) -> Candidate {
-  claim result.origin == origin
+  claim result.origin == origin and result.gains.form() == bench.form
 
   textbook = origin.rule.gains(bench.process, bench.period, bench.form)
   gains = if origin.is_refined {
@@ -55,6 +55,11 @@ pub fn tune(bench: Bench, uncertainty: F64, goals: Goals) -> Ranking {
   // In every run of every candidate, the actuator keeps to its limits and its slew rate.
   claim every entry in result.ranked + result.rejected { spares_actuator(entry, bench) }
 
+  // Every candidate's gains are in the form that the engineer's controller takes.
+  claim every entry in result.ranked + result.rejected {
+    entry.candidate.gains.form() == bench.form
+  }
+
   // Each rule's textbook and refined candidates appear exactly once.
   claim every origin: Origin {
     times_listed(result.ranked, origin) + times_listed(result.rejected, origin) == 1
@@ -63,5 +68,11 @@ pub fn tune(bench: Bench, uncertainty: F64, goals: Goals) -> Ranking {
   trials = all_trials(bench, uncertainty)
   origins = all_origins()
   candidates = parallel.map(origins, origin => propose(origin, bench, trials, goals))
+  prove every origin: Origin {
+    candidates.count(candidate => candidate.origin == origin) == 1
+  } by {
+    prove identical(candidates.map(candidate => candidate.origin), origins)
+  }
+
   rank(candidates, bench, trials, goals)
 }

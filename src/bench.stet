@@ -449,6 +449,7 @@ inline fn Bench.simulate(
   repeats_from = 4.0 * @time_scale()
   var snapshot: Snapshot? = none, swings_forever = false
   while plant.time < deadline {
+    // The loop's parts keep their settings, and each period adds one move and at least one reading.
     invariant identical(actuator.limits, @limits) and identical(actuator.period, @period)
     invariant actuator.path.size == 1 + Plant.advance.calls.size
     invariant identical(controller.bias, actuator.path[0])

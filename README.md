@@ -20,6 +20,23 @@ The report has a recommendation, and then every candidate's overshoot, settling 
 Repeat `--gain`, `--lag` and `--delay` for each part of your chain, in any order. Gains multiply, and
 delays add up. Each delay has to be 0 or from 1e-12 to 1e12, and so does their sum.
 
+### Kp, Ti and Td
+If your controller takes a gain, an integral time and a derivative time, add `--form standard`. The
+default, `--form parallel`, gives Kp, Ki and Kd. For the same oven:
+
+    Recommended: IMC PID, refined
+      Kp 0.902, Ti 86.6 s, Td 13.6 s
+      Sampled every 2 s, with the derivative of the measurement filtered over 1.36 s.
+      At worst it overshoots by 4.99% and settles in 301 s.
+
+The table then has `Ti s` and `Td s` columns too. Enter the numbers as they are: each has at most three
+significant digits, and it's those rounded numbers that were tested. So the figures, and the gains that
+the search finds, can differ between the forms. A Td of 0 means no derivative term.
+
+This form can't give an integral term alone, which some rules ask for on a pure delay. That gets a tiny
+Kp, with a Ti of a thousandth of the sample period. If your panel won't take those, choose another
+ranked candidate.
+
 ### A tank, and a setpoint weight
 For a process that doesn't level off, such as a tank's level or a motor's position, add one
 `--integrator`. Its output changes each second by its input over that many seconds. Here, holding the
@@ -58,8 +75,8 @@ twice as long. A tank with a weight of 1 has long runs, and can take from a seco
 - **The controller** adds `Kp × error + Ki × ∫error − Kd × d(measurement)/dt` to the actuator's
   position. The derivative is filtered over `Kd / Kp / 10`, and the integral stops growing while the
   actuator can't follow. With `--weight`, the first term is `Kp × (weight × the target's change − the
-  measurement's change)`, both counted from the start of the run. If yours takes times,
-  `Ti = Kp / Ki` and `Td = Kd / Kp`.
+  measurement's change)`, both counted from the start of the run. With `--form standard`, it's the same
+  controller, whose Ki is `Kp / Ti` and whose Kd is `Kp × Td`. Its filter is a tenth of Td.
 - **The actuator** jumps to its new position at each sample. With `--slew`, it sets off at exactly that
   rate, goes no further than it can in a period, and stays where it arrives. So a move of 3 at a slew
   of 1 takes 3 s of a 10 s period. The process feels that travel after its delay. A disturbance
@@ -115,6 +132,8 @@ Proved, of the simulated runs:
   has a run whose figures show the fault that it's rejected for.
 - The tested processes include yours, and every mix of too low and too high. Each run is on the
   process that it's named for, with its candidate's gains. No misestimate changes the integrator's time.
+- Every candidate's gains are in the form that you ask for. In standard form, the Ki and Kd that are
+  simulated are its `Kp / Ti` and `Kp × Td`, with no rounding but the computer's own.
 - The controller is given your weight in each target change, and a weight of 1 for the disturbance and
   the noise.
 - A tank never counts as settled after a disturbance that its actuator can't more than cancel.
@@ -134,8 +153,9 @@ Proved, of the report:
   name and gains. Before they're rounded, a row's worst figures are no better than any of its runs.
   A rejection's reason names a run that has the fault.
 
-Checked each time that a gain or the weight is printed: that it reads back as exactly the number that
-was tested.
+Checked each time that a gain, a Ti, a Td or the weight is printed: that it reads back as exactly the
+number that was tested. Checked for every setting in standard form: that Kp isn't 0, Ti is above 0, and
+Td isn't negative.
 
 Only tested:
 - That the simulated runs are the true ones, and so that ranked gains truly keep to your limit. That
@@ -151,6 +171,8 @@ Only tested:
   its limits, and that a disturbance arrives all at once.
 - The rest of the report: its wording, rounding, layout and other figures, and `--runs`. Reports of
   generated rankings are read back, and eight machines' printed gains are tried in the slow simulation.
+  Seven of them are tried in standard form too.
+- That Kp has the sign of the process's gain, and that Kp, Ti and Td have at most three digits.
 - The textbook formulas, and how the command line becomes a process and its defaults. That takes in
   that every delay counts.
 - That the search finds good gains. It may miss faster ones, or miss the only acceptable ones.

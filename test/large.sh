@@ -17,5 +17,8 @@ grep -q '^Recommended: .*, refined$' out
 "$PROGRAM" --gain 2 --integrator 100 $lags --delay 15 --slew 0.5 --weight 0 $limits > out
 grep -q '^Recommended: .*, refined$' out
 
+"$PROGRAM" --gain 2 --integrator 100 $lags --delay 15 --slew 0.5 --weight 0 --form standard $limits > out
+grep -q '^  Kp .*, Ti .* s, Td .* s$' out
+
 "$PROGRAM" --gain 2 --integrator 100 --lag 5 --delay 10 --sample 0.1 --weight 0 $limits > out
 grep -q '^Recommended: .*, refined$' out

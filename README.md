@@ -125,33 +125,41 @@ chaotic, so that rounding alone changes its wear, its settling time or its large
 several percent. They're printed as simulated, and aren't marked.
 
 ## What's proved, and what's only tested
+All of this is about the tested processes and step sizes. Nothing is checked between them, and there
+even the recommended gains can pass your overshoot limit. REVIEWS.md has a case where a step a fifth of
+the size overshoots by 25%, for a limit of 5%.
+
 Proved, of the simulated runs:
-- The recommended gains settle, and keep to the overshoot limit, in every run on every tested
+- The recommended gains settle, and keep to your overshoot and wear limits, in every run on every tested
   process. So do all the other ranked gains, and none of them is faster.
 - Each of the 16 candidates is in the ranked list or the rejected list exactly once. A rejected one
   has a run whose figures show the fault that it's rejected for.
-- The tested processes include yours, and every mix of too low and too high. Each run is on the
-  process that it's named for, with its candidate's gains. No misestimate changes the integrator's time.
+- The tested processes include yours, and every mix of its gain, lags and delay being too low or too
+  high. The lags are all too low or all too high together, and the integrator's time never changes.
+- Each run is on the process that it's named for, with its candidate's gains.
 - Every candidate's gains are in the form that you ask for. In standard form, the Ki and Kd that are
   simulated are its `Kp / Ti` and `Kp × Td`, with no rounding but the computer's own.
 - The controller is given your weight in each target change, and a weight of 1 for the disturbance and
   the noise.
-- A tank never counts as settled after a disturbance that its actuator can't more than cancel.
-- In every run, each of the actuator's moves ends within your limits, and is no longer than its slew
-  rate allows in a sample period. The process's input is sent to how far the actuator has moved from
-  its start, give or take one rounding, plus any disturbance. Its travel there is only tested.
-- No output that a target change's run saw is further past the target than its overshoot, by over
-  0.00001 of a percentage point. Every output that a run saw after its settling time is in the band.
-  To count as settled, a noisy run has to stay in the band, and any other has to end with a response
-  time in which all that it saw was within 0.01% of the target.
+- A tank never counts as settled after a disturbance, unless its actuator has room to cancel that and
+  go further.
+- Each of the actuator's moves ends within your limits, and is no longer than its slew rate allows in
+  a sample period. The process is driven by those moves and the disturbance, and by nothing else.
+
+A run reads the output at chosen moments. Proved, of those readings:
+- In a target change, none is further past the target than the run's overshoot, by over 0.00001 of a
+  percentage point.
+- All those after the settling time are in the band.
+- A noisy run counts as settled only if they're all in the band. Any other run counts only if, for its
+  last response time, they're all within 0.01% of the target.
 
 Proved, of the report:
 - It's the report of the ranking for your limits. Once it's written, the exit code is 0 if something
   is ranked, and 1 if not.
 - It recommends the first ranked candidate, by its name and gains, or nothing if none is ranked.
-- The table is made from one row for each candidate, in the ranking's order, with that candidate's
-  name and gains. Before they're rounded, a row's worst figures are no better than any of its runs.
-  A rejection's reason names a run that has the fault.
+- One row is made for each candidate, in the ranking's order, with that candidate's name and gains.
+  Before they're rounded, a row's worst figures are no better than any of its runs.
+- The run that a rejection names is one that has the fault.
 
 Checked each time that a gain, a Ti, a Td or the weight is printed: that it reads back as exactly the
 number that was tested. Checked for every setting in standard form: that Kp isn't 0, Ti is above 0, and
@@ -159,9 +167,10 @@ Td isn't negative.
 
 Only tested:
 - That the simulated runs are the true ones, and so that ranked gains truly keep to your limit. That
-  takes in how each run starts, its noise, the controller's formula, how the process responds to its
-  input, that a run looks closely enough between samples, its wear, and that no figure is too high.
-  It also takes in that a run goes on for long enough to tell whether it settles.
+  takes in each run's start, target, response time and noise, and the change that its percentages are
+  of. It takes in the controller's formula and filter, how the process responds, and how wear is added
+  up. And it takes in that the readings are close enough together, that a run goes on for long enough
+  to tell whether it settles, and that no figure is too high.
   Runs are compared with formulas, and with a separate, slow simulation of chosen and generated loops.
   Peaks and the band's edge have to agree to 0.001 of a percentage point, and wear to a millionth.
   Of a chaotic run, only the overshoot is compared.
@@ -169,13 +178,13 @@ Only tested:
   a disturbance and noise give exactly the same figures with any weight.
 - That between samples the process feels the actuator travel at exactly its slew rate, and never past
   its limits, and that a disturbance arrives all at once.
+- That every row reaches the printed table, under the right headings and with its own reason, and that
+  the reason states the right fault.
 - The rest of the report: its wording, rounding, layout and other figures, and `--runs`. Reports of
   generated rankings are read back, and eight machines' printed gains are tried in the slow simulation.
   Seven of them are tried in standard form too.
 - That Kp has the sign of the process's gain, and that Kp, Ti and Td have at most three digits.
-- The textbook formulas, and how the command line becomes a process and its defaults. That takes in
-  that every delay counts.
+- The textbook formulas, and how the command line becomes a process, a resting position, a disturbance,
+  noise and the defaults. That takes in that every delay counts.
 - That the search finds good gains. It may miss faster ones, or miss the only acceptable ones.
 - That the command finishes without crashing. The proofs are about the runs that finish.
-
-Nothing is checked about processes or step sizes between the tested ones.

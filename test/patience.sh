@@ -1,0 +1,19 @@
+#!/bin/sh
+# A wear limit doesn't keep the built program, $PROGRAM, busy for minutes. It's processor time that's
+# limited, since other scripts share the cores.
+set -e
+
+# Takes a number of seconds, and then options.
+tune_within() {
+  seconds=$1
+  shift
+  (ulimit -t "$seconds" && "$PROGRAM" "$@" --min 0 --max 100 > out) || [ $? = 1 ] || {
+    echo "$*: didn't finish in $seconds s of processor time"
+    exit 1
+  }
+}
+
+# That's a minute on four cores. The fastest gains that are known take 26500 s.
+tune_within 240 --gain 1 --lag 3600 --delay 5 --step 10 --overshoot 5 --sample 1 --max-wear 100
+settling=$(sed -n 's/.* settles in \([0-9]*\) s\.$/\1/p' out)
+[ "$settling" -le 29150 ]

@@ -17,3 +17,14 @@ tune_within() {
 tune_within 240 --gain 1 --lag 3600 --delay 5 --step 10 --overshoot 5 --sample 1 --max-wear 100
 settling=$(sed -n 's/.* settles in \([0-9]*\) s\.$/\1/p' out)
 [ "$settling" -le 29150 ]
+
+# Time goes with the samples in a response time, so 180 of them get a twentieth of what 3600 do. That
+# holds however far the limit makes the search back off, and whatever it is that wears the actuator.
+for wear in 15 30 100; do
+  for machine in \
+    "--gain 1 --lag 3600 --delay 5 --sample 20" \
+    "--gain 2 --lag 600 --lag 120 --sample 4" \
+    "--gain 1 --lag 900 --sample 5 --noise 0.1 --form standard"; do
+    tune_within 12 $machine --step 10 --overshoot 5 --max-wear $wear
+  done
+done

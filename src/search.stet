@@ -7,7 +7,10 @@ import ./goals { Goals, Score }
 import ./trials { Trial }
 
 const max_halvings = 8
-const attempts = 1000
+
+// How many moves each scout tries. The first scouts know few of the trials that matter, and often
+// have to be sent again, so they don't go far.
+const scout_attempts = [50, 50, 100, 200, 300, 300]
 
 // A move multiplies each gain by e to the power of a random number. Its typical size is anywhere
 // in this range, since settling time has cliffs that only a long move crosses, and the best gains
@@ -20,8 +23,8 @@ const longest_move = 1.0
 const long_streak = 5
 
 // A tank's fastest gains often have so slow an integral that they come to rest long after they
-// enter the band. Waiting for that is costly, so it's only done for gains that beat acceptable
-// ones.
+// enter the band. Waiting for that is costly, so a scout only does it for gains that beat
+// acceptable ones.
 const tank_patience = 4.0
 
 data Move { kp: F64, ki: F64, kd: F64 }
@@ -54,8 +57,24 @@ fn Move.apply(self, gains: Gains, period: F64) -> Gains {
   form.gains(kp, ki, if kd.abs() < kp.abs() * period / 100.0 { 0.0 } else { kd }, period)
 }
 
+// The move to try next, and how many times in a row it has helped.
+type Walk { rng: random.Rng, move: Move, streak: Int = 0 }
+
 // The best gains so far, and the score of their worst trial.
-type Search { trials: List<Trial>, is_rough: Bool, best: Gains, score: Score }
+type Search {
+  trials: List<Trial>,
+  suspects: Size = 0,  // The first trials are those that have stopped gains, or been their worst.
+  is_scout: Bool = false,
+  is_rough: Bool,
+  best: Gains,
+  score: Score,
+}
+
+// Moves a trial to the front, since it's likely to stop the next gains too.
+fn Search.suspect(edit self, at: Size) {
+  if at >= @suspects { @suspects += 1 }
+  @trials.insert(0, @trials.remove(at))
+}
 
 // A run that passes this can't be better than `score`, however it goes on.
 fn cutoff_to_beat(score: Score, goals: Goals) -> Cutoff {
@@ -68,29 +87,63 @@ fn cutoff_to_beat(score: Score, goals: Goals) -> Cutoff {
 }
 
 // Keeps the gains and returns true if they're better. Most aren't, so it stops at the first trial
-// that shows that. This trial moves to the front, since it's likely to stop the next gains too.
+// that shows that.
 fn Search.offer(edit self, gains: Gains, bench: Bench, goals: Goals) -> Bool {
   claim identical(@best, gains) or identical(@best, old @best)
 
   // A pure delay's output jumps, so settling time is a staircase, whose treads have to be crossed.
   is_acceptable = @score.verdict is :acceptable
   may_tie = bench.process.level_count() == 0 and is_acceptable and gains != @best
-  patience = if bench.process.is_tank() and is_acceptable { tank_patience } else { 1.0 }
+  patience = if bench.process.is_tank() and (is_acceptable or not @is_scout) {
+    tank_patience
+  } else {
+    1.0
+  }
+
   cutoff = Cutoff { ..cutoff_to_beat(@score, goals), is_rough: @is_rough, patience }
-  var worst = Score { verdict: :acceptable, amount: 0.0 }
+  var worst = Score { verdict: :acceptable, amount: 0.0 }, worst_at = 0
   for at in 0..@trials.size {
     score = goals.score(@trials[at].run(bench, gains, cutoff))
     if not (score.is_better_than(@score) or (may_tie and score == @score)) {
-      @trials.insert(0, @trials.remove(at))
+      @suspect(at)
       return false
     }
 
-    if worst.is_better_than(score) { worst = score }
+    if worst.is_better_than(score) { (worst, worst_at) = (score, at) }
   }
 
+  if worst_at >= @suspects { @suspect(worst_at) }
   @best = gains
   @score = worst
   true
+}
+
+fn Search.wander(edit self, edit walk: Walk, attempts: Int, bench: Bench, goals: Goals) {
+  claim @best.form() == (old @best).form()
+
+  for _ in 0..attempts {
+    // A move that helps is tried again.
+    if @offer(walk.move.apply(@best, bench.period), bench, goals) {
+      walk.streak += 1
+      if bench.limits.slew.is_finite() and walk.streak % long_streak == 0 {
+        walk.move = walk.move.lengthened()
+      }
+    } else {
+      (walk.move, walk.streak) = (random_move(edit walk.rng), 0)
+    }
+  }
+}
+
+// A few trials decide nearly every offer. So `send` gets a scout, which is a search with only the
+// suspects, and only the gains that it ends with face every trial. If a new suspect stops them, the
+// scout is sent again.
+fn Search.explore(edit self, bench: Bench, goals: Goals, send: fn(edit Search)) {
+  loop {
+    known = @suspects
+    var scout = Search { ..self, trials: @trials[..@suspects], is_scout: true }
+    send(edit scout)
+    if scout.best == @best or @offer(scout.best, bench, goals) or @suspects == known { return }
+  }
 }
 
 // Rough runs take half the time or less. But the search ends right at a limit, so the little that
@@ -130,24 +183,29 @@ pub fn refine(start: Gains, seed: Int, bench: Bench, trials: [Trial], goals: Goa
     score: Score { verdict: :unsettled, amount: F64.infinity() },
   }
 
+  _ = search.offer(start, bench, goals)
+
   // Where the actuator swings from limit to limit, nearby gains all look alike, and small moves
   // have nothing to follow. So the search begins by backing off, a half at a time.
-  for halvings in 0..=max_halvings {
-    share = (0.5).powi(halvings)
-    gentler = start.form().gains(start.kp * share, start.ki * share, start.kd * share, bench.period)
-    _ = search.offer(gentler, bench, goals)
-  }
+  search.explore(bench, goals, (edit scout) => {
+    for halvings in 1..=max_halvings {
+      share = (0.5).powi(halvings)
+      gentler =
+        start.form().gains(start.kp * share, start.ki * share, start.kd * share, bench.period)
+      _ = scout.offer(gentler, bench, goals)
+    }
+  })
 
   var rng = random.new(seed)
-  var move = random_move(edit rng), streak = 0
-  for _ in 0..attempts {
-    // A move that helps is tried again.
-    if search.offer(move.apply(search.best, bench.period), bench, goals) {
-      streak += 1
-      if bench.limits.slew.is_finite() and streak % long_streak == 0 { move = move.lengthened() }
-    } else {
-      (move, streak) = (random_move(edit rng), 0)
-    }
+  move = random_move(edit rng)
+  var walk = Walk { rng, move }
+  for attempts in scout_attempts {
+    // A scout that's sent again tries the same moves.
+    outset = copy walk
+    search.explore(bench, goals, (edit scout) => {
+      walk = copy outset
+      scout.wander(edit walk, attempts, bench, goals)
+    })
   }
 
   confirm(search.best, bench, search.trials, goals)

@@ -96,6 +96,21 @@ test "on a pure delay, the search moves to other gains that are just as fast" {
   expect not search.offer(Gains(0.0, 0.99, 0.0), bench, limits)
 }
 
+test "a scout's gains are kept only once they've passed every trial" {
+  trials = all_trials(oven(), 20.0)
+  (safe, bold) = (Gains(0.3, 0.004, 0.0), Gains(0.5, 0.008, 0.0))
+  time = settling(safe, oven(), 20.0) else panic("they're gentle")
+  expect settling(bold, oven(), 0.0) is not none and settling(bold, oven(), 20.0) is none
+
+  // Its only suspect is on the process as described.
+  score = Score { verdict: :acceptable, amount: time }
+  var search = Search { trials, suspects: 1, is_rough: true, best: safe, score }
+  var answers = List<Bool>()
+  search.explore(oven(), limits, (edit scout) => answers.push(scout.offer(bold, oven(), limits)))
+  expect answers == [true, false] and search.suspects == 2
+  expect search.best == safe and search.trials.size == trials.size
+}
+
 test "cutting a run off doesn't change whether it beats a score" (p: u8, i: u8, amount: u8) {
   gains = Gains(F64(p) / 100.0, (1.0 + F64(i)) / 5000.0, 0.0)
   goals = Goals { ..limits, max_wear: 12.0 }

@@ -46,13 +46,14 @@ pub data Outcome {
 // An output that a run looked at, measured from where it was when the run began.
 pub data Reading { time: F64, output: F64 }
 
-// Ways to end a run early. One that passes `overshoot` or `settling` is abandoned, and doesn't
-// settle. A rough one ends as soon as it has settled, and doesn't look for its largest error
-// between samples. So that, its overshoot and its wear may be a little low. It also gives up on a
-// loop that isn't at rest by the first deadline, which `patience` multiplies.
+// Ways to end a run early. One that passes `overshoot`, `settling` or `wear` is abandoned. A rough
+// one ends as soon as it has settled, and doesn't look for its largest error between samples. So
+// that, its overshoot and its wear may be a little low. It also gives up on a loop that isn't at
+// rest by the first deadline, which `patience` multiplies.
 pub data Cutoff {
   overshoot: F64 = F64.infinity(),
   settling: F64 = F64.infinity(),
+  wear: F64 = F64.infinity(),
   is_rough: Bool = false,
   patience: F64 = 1.0,
 }
@@ -488,7 +489,7 @@ inline fn Bench.simulate(
       }
     }
 
-    if meter.entered_band > cutoff.settling { break }
+    if meter.entered_band > cutoff.settling or actuator.travel > cutoff.wear { break }
     if scenario.is_target_change and without_dust(meter.peak) > cutoff.overshoot { break }
 
     // The rest is for whole runs.

@@ -37,7 +37,7 @@ pub spec fn is_true_of(verdict: Verdict, outcome: Outcome, goals: Goals) -> Bool
 }
 
 // A run may reach the wear limit exactly, and rounding can then leave its wear just above that.
-const wear_leeway = 1.00000001
+pub fn Goals.allowed_wear(self) -> F64 { @max_wear * 1.00000001 }
 
 // Each test is written so that a NaN fails it.
 pub fn Goals.score(self, outcome: Outcome) -> Score {
@@ -47,7 +47,7 @@ pub fn Goals.score(self, outcome: Outcome) -> Score {
   match outcome.settling {
     some(time) if time >= 0.0 => if not (outcome.overshoot <= @max_overshoot) {
       Score { verdict: :overshot, amount: outcome.overshoot }
-    } else if not (outcome.actuator.travel <= @max_wear * wear_leeway) {
+    } else if not (outcome.actuator.travel <= @allowed_wear()) {
       Score { verdict: :worn, amount: outcome.actuator.travel }
     } else {
       Score { verdict: :acceptable, amount: time }

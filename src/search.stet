@@ -18,8 +18,9 @@ const scout_attempts = [50, 50, 100, 200, 300, 300]
 const shortest_move = 0.01
 const longest_move = 1.0
 
-// Gains that help cost a run of every trial, and a traveling actuator's runs cost about twice as
-// much. So with a slew, a move that has helped this many times in a row is doubled.
+// Gains that help cost a run of every suspect. A traveling actuator's runs cost about twice as
+// much, and a wear limit can lead far away, to slow gains whose runs are long. So with either, a
+// move that has helped this many times in a row is doubled.
 const long_streak = 5
 
 // A tank's fastest gains often have so slow an integral that they come to rest long after they
@@ -78,9 +79,10 @@ fn Search.suspect(edit self, at: Size) {
 
 // A run that passes this can't be better than `score`, however it goes on.
 fn cutoff_to_beat(score: Score, goals: Goals) -> Cutoff {
+  at_limits = Cutoff { overshoot: goals.max_overshoot, wear: goals.allowed_wear() }
   match score.verdict {
-    :acceptable => Cutoff { overshoot: goals.max_overshoot, settling: score.amount }
-    :worn => Cutoff { overshoot: goals.max_overshoot }
+    :acceptable => Cutoff { ..at_limits, settling: score.amount }
+    :worn => Cutoff { ..at_limits, wear: max(score.amount, at_limits.wear) }
     :overshot => Cutoff { overshoot: score.amount }
     :shaken | :unsettled => Cutoff {}
   }
@@ -121,13 +123,12 @@ fn Search.offer(edit self, gains: Gains, bench: Bench, goals: Goals) -> Bool {
 fn Search.wander(edit self, edit walk: Walk, attempts: Int, bench: Bench, goals: Goals) {
   claim @best.form() == (old @best).form()
 
+  is_costly = bench.limits.slew.is_finite() or goals.max_wear.is_finite()
   for _ in 0..attempts {
     // A move that helps is tried again.
     if @offer(walk.move.apply(@best, bench.period), bench, goals) {
       walk.streak += 1
-      if bench.limits.slew.is_finite() and walk.streak % long_streak == 0 {
-        walk.move = walk.move.lengthened()
-      }
+      if is_costly and walk.streak % long_streak == 0 { walk.move = walk.move.lengthened() }
     } else {
       (walk.move, walk.streak) = (random_move(edit walk.rng), 0)
     }

@@ -354,6 +354,39 @@ test "a second integrator is refused, and so is one whose actuator rests at a li
   })
 }
 
+// Tunes a machine whose actuator goes from 0 to 100, unless the options say otherwise.
+fn tuned(options: Str) -> Text {
+  result = run_command("--min 0 --max 100 {options}")
+  expect result.exit_code == 0
+  expect_each_candidate_once(result.stdout)
+  result.stdout
+}
+
+// It's none if the candidate is ranked.
+fn reason_for(report: Str, name: Str) -> Text? {
+  lines = report.lines().map(line => cells(line))
+  at = lines.find_where(line => line.get(1) == name) else panic("no row")
+  if lines[at][0] == "-" { lines[at + 1][0] } else { none }
+}
+
+test "a valve whose smaller steps overshoot the most is still tuned well" with scenarios {
+  set_time_limit(120s)
+  with_tool(() => {
+    report = tuned("--gain 1 --lag 200 --delay 2 --step 30 --overshoot 5 --slew 2 --sample 1")
+    expect recommended_settling(report) <= 540.0 and reason_for(report, "Lambda PI") is none
+    expect row_of(report, "Lambda PI")[..2] == ["0.988", "0.00494"]
+  })
+}
+
+test "a rejection says which size of step broke the limit" with scenarios {
+  with_tool(() => {
+    report = tuned("--gain 1 --lag 60 --delay 10 --step 30 --overshoot 30 --slew 1 --sample 5")
+    expect row_of(report, "AMIGO PID")[..3] == ["2.36", "0.0659", "13.9"]
+    expect reason_for(report, "AMIGO PID")
+      == "overshoots by 36.35% on the step of a twentieth, with gain +20%, lags -20%, delay +20%"
+  })
+}
+
 test "a rejected candidate's figures and reason are reported" with scenarios {
   with_tool(() => {
     lines = run_command(oven).stdout.lines().map(line => cells(line).join("|"))

@@ -4,6 +4,7 @@ import ./controller { Gains }
 import ./model
 import ./numbers { rounded }
 import ./options { Options }
+import ./ranking { Entry }
 import ./trials { Misestimate }
 
 table Machine  | options: Str {
@@ -20,9 +21,19 @@ table Machine  | options: Str {
   fast_valve   | "--gain 2 --lag 60 --lag 10 --delay 15 --step 10 --overshoot 5 --slew 1000000"
 }
 
-fn Machine.parsed(self) -> Options {
-  line = "{@options} --min 0 --max 100"
+fn parsed(options: Str) -> Options {
+  line = "--min 0 --max 100 {options}"
   cli.parse<Options>("tuner", line.words().list())
+}
+
+fn Machine.parsed(self) -> Options { parsed(@options) }
+
+// What's decided about these gains, as the only candidate.
+fn entry_for(gains: Gains, options: Options) -> Entry {
+  bench = options.bench() catch _ { panic("the options make sense") }
+  candidate = Candidate { origin: Origin { rule: :imc_pid, is_refined: true }, gains }
+  ranking = rank([candidate], bench, all_trials(bench, options.uncertainty), options.goals())
+  (ranking.ranked + ranking.rejected)[0]
 }
 
 fn Machine.trial(self, errors: [F64; 3], scenario: Scenario) -> Trial {
@@ -158,4 +169,10 @@ test "wear that comes after the loop seems to be at rest counts" {
   )
   bench = Bench { ..Machine.oven.parsed().bench(), disturbance }
   expect rounded(Machine.oven.trial(errors, :disturbance).run(bench, gains).actuator.travel) == wear
+}
+
+test "gains that break the limit only on a step of middling size aren't ranked" {
+  options = parsed("--gain 1 --lag 200 --delay 2 --step 30 --overshoot 5 --slew 2 --sample 1")
+  expect entry_for(Gains(21.2, 0.196, 50.4), options).score.verdict == :overshot
+  expect entry_for(Gains(10.0, 0.07, 0.0), options).score.verdict == :acceptable
 }

@@ -161,6 +161,21 @@ fn Bench.setup(self, process: Process, scenario: Scenario) -> Setup {
   }
 }
 
+// Each of the seven sizes of step is a target change that starts from rest, and whose percentages
+// are of its own size.
+pub proof fn tries_every_step_size(bench: Bench, process: Process) {
+  claim every parts in [1.0, 2.0, 5.0, 10.0, 20.0, 50.0, 100.0] {
+    size = bench.step / parts
+    any scenario in Scenario.all {
+      scenario.is_target_change and identical(bench.setup(process, scenario), Setup {
+        position: bench.rest,
+        target: size,
+        size,
+      })
+    }
+  }
+}
+
 // Where the actuator has to end up for the run to settle, which may be beyond its limits.
 pub fn Bench.needed_position(self, process: Process, scenario: Scenario) -> F64 {
   setup = @setup(process, scenario)

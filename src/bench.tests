@@ -1,6 +1,6 @@
 import math { pi }
 import ./model
-import ./samples { bench_for, oven, tank }
+import ./samples { Notch, bench_for, between, oven, tank }
 import ./textbook { Rule }
 
 fn Bench.nominal(self, scenario: Scenario, gains: Gains) -> Outcome {
@@ -164,11 +164,6 @@ fn Bench.expect_true_figures(
 fn expect_as_modeled(plain: model.Loop, step: F64) {
   bench_like(plain, step).expect_true_figures(plain, each(Scenario.all))
 }
-
-// A place in a range, whose notches are a constant ratio apart.
-type Notch = Int where 0 <= it <= 12
-
-fn between(low: F64, high: F64, notch: Notch) -> F64 { low * (high / low).pow(F64(notch) / 12.0) }
 
 data Draw {
   lags: [Notch?; 6],

@@ -28,6 +28,13 @@ pub fn tank() -> Bench {
   }
 }
 
+// A place in a range, whose notches are a constant ratio apart.
+pub type Notch = Int where 0 <= it <= 12
+
+pub fn between(low: F64, high: F64, notch: Notch) -> F64 {
+  low * (high / low).pow(F64(notch) / 12.0)
+}
+
 // Splits a line of a table at its gaps.
 pub fn cells(line: Str) -> List<Text> {
   line.split_text("  ").map(cell => Text(cell.trim())).filter(cell => not cell.is_empty())

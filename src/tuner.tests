@@ -5,6 +5,7 @@ import ./model
 import ./numbers { rounded }
 import ./options { Options }
 import ./ranking { Entry }
+import ./samples { Notch, between }
 import ./trials { Misestimate }
 
 table Machine  | options: Str {
@@ -175,4 +176,48 @@ test "gains that break the limit only on a step of middling size aren't ranked" 
   options = parsed("--gain 1 --lag 200 --delay 2 --step 30 --overshoot 5 --slew 2 --sample 1")
   expect entry_for(Gains(21.2, 0.196, 50.4), options).score.verdict == :overshot
   expect entry_for(Gains(10.0, 0.07, 0.0), options).score.verdict == :acceptable
+}
+
+// A lag and a delay behind a valve that travels. The gains are a textbook's, times a factor.
+data Valve { delay: Notch, slew: Notch, rule: Rule, boldness: Notch, has_weight: Bool }
+
+fn Valve.options(self, others: Str) -> Options {
+  parsed(
+    "--gain 1 --lag 30 --delay {between(0.5, 10.0, @delay)} --slew {between(0.1, 5.0, @slew)}"
+      + " --weight {if @has_weight { 1 } else { 0 }} --step 20 --sample 2 --uncertainty 0 {others}"
+  )
+}
+
+fn Valve.gains(self, bench: Bench) -> Gains {
+  textbook = @rule.gains(bench.process, bench.period)
+  factor = between(0.4, 1.3, @boldness)
+  Gains(factor * textbook.kp, factor * textbook.ki, factor * textbook.kd)
+}
+
+fn plain_loop(bench: Bench, gains: Gains) -> model.Loop {
+  model.Loop {
+    gain: bench.process.gain,
+    lags: bench.process.lags,
+    delay: bench.process.delay,
+    period: bench.period,
+    kp: gains.kp,
+    ki: gains.ki,
+    kd: gains.kd,
+    weight: bench.weight,
+    slew: bench.limits.slew,
+  }
+}
+
+test "gains aren't ranked if any size of step overshoots the limit in the plain model" (
+  valve: Valve,
+) {
+  bench = valve.options("--overshoot 0").bench()
+  gains = valve.gains(bench)
+  for size in [20.0, 10.0, 4.0, 2.0, 1.0, 0.4, 0.2] {
+    truth = plain_loop(bench, gains).respond(0.0, size, size, 0.0, 5.0 * bench.time_scale())
+    limit = truth.overshoot - model.allowance
+    if limit > 0.001 {
+      expect entry_for(gains, valve.options("--overshoot {limit}")).score.verdict is not :acceptable
+    }
+  }
 }

@@ -7,8 +7,9 @@
   smallest Kp or Ti, so none is kept to.
 
 ## Rules that must always hold
-1. No ranked setting truly breaks my overshoot limit on any tested process, at any moment of a run.
-2. No ranked setting fails to settle on any tested process.
+1. No ranked setting truly breaks my overshoot limit at any of the seven step sizes, on any tested
+   process, at any moment of a run.
+2. No ranked setting fails to settle, at any of the seven step sizes, on any tested process.
 3. At no moment does the process feel the actuator pass its limits, or move faster than its slew rate.
 4. Every candidate appears exactly once, either ranked or rejected with a reason that's true.
 5. No acceptable candidate is faster than the one that I'm recommended.

@@ -17,6 +17,9 @@ The report has a recommendation, and then every candidate's overshoot, settling 
       At worst it overshoots by 4.96% and settles in 302 s.
       The actuator stays between 43.2567 and 60.9773.
 
+**Give the largest `--step` and `--disturbance` that you expect.** Larger ones aren't tested, and gains
+that suit yours can swing forever after them.
+
 Repeat `--gain`, `--lag` and `--delay` for each part of your chain, in any order. Gains multiply, and
 delays add up. Each delay has to be 0 or from 1e-12 to 1e12, and so does their sum.
 
@@ -85,8 +88,10 @@ twice as long. A tank with a weight of 1 has long runs, and can take from a seco
   SIMC PI and Lambda PI, each as the textbook gives it and as a search refines it.
 - **Up to 9 processes:** yours, and each mix of its gain, lags and delay being 20% too low or too
   high (`--uncertainty`).
-- **5 runs on each:** your step, the step back, a step a hundredth of the size (since saturation can
-  hide overshoot), a load disturbance, and sensor noise.
+- **10 runs on each:** your step; steps of a half, a fifth, a tenth, a twentieth, a fiftieth and a
+  hundredth of it; the step back; a load disturbance; and sensor noise. Each smaller step starts from
+  rest, and has percentages of its own size. They're tried because saturation can hide an overshoot,
+  and a slew rate can cause one at some sizes only.
 
 Candidates are ranked by their slowest run. Wear is the furthest that the actuator travels in a run.
 To settle, a run has to enter the band for good within 200 response times (the delay, the lags, a
@@ -126,8 +131,8 @@ several percent. They're printed as simulated, and aren't marked.
 
 ## What's proved, and what's only tested
 All of this is about the tested processes and step sizes. Nothing is checked between them, and there
-even the recommended gains can pass your overshoot limit. REVIEWS.md has a case where a step a fifth of
-the size overshoots by 25%, for a limit of 5%.
+even the recommended gains can pass your overshoot limit. REVIEWS.md has a case where a process between
+the tested ones overshoots by 13%, for a limit of 10%.
 
 Proved, of the simulated runs:
 - The recommended gains settle, and keep to your overshoot and wear limits, in every run on every tested

@@ -20,14 +20,20 @@ pub data Bench {
   form: Form = :parallel,  // How the controller takes its gains.
 } where limits.low <= rest <= limits.high
 
-// A saturated actuator can hide an overshoot, so a small step is tried as well as the full one.
+// An actuator's limits can hide an overshoot, and its slew rate can cause one at some sizes only.
+// So smaller steps are tried too, each of which is one of that many `parts` of the full step.
 // The last three scenarios start from the steady state that follows the step.
-pub table Scenario | title: Str        | is_target_change: Bool {
-  step             | "the step"        | true
-  small_step       | "a small step"    | true
-  step_back        | "the step back"   | true
-  disturbance      | "the disturbance" | false
-  noise            | "sensor noise"    | false
+pub table Scenario | title: Str                | parts: F64 | is_target_change: Bool {
+  step             | "the step"                | 1.0        | true
+  half_step        | "the step of a half"      | 2.0        | true
+  fifth_step       | "the step of a fifth"     | 5.0        | true
+  tenth_step       | "the step of a tenth"     | 10.0       | true
+  twentieth_step   | "the step of a twentieth" | 20.0       | true
+  fiftieth_step    | "the step of a fiftieth"  | 50.0       | true
+  hundredth_step   | "the step of a hundredth" | 100.0      | true
+  step_back        | "the step back"           | 1.0        | true
+  disturbance      | "the disturbance"         | 1.0        | false
+  noise            | "sensor noise"            | 1.0        | false
 }
 
 // Errors and overshoot are percentages of the change of target.
@@ -57,8 +63,6 @@ pub data Cutoff {
   is_rough: Bool = false,
   patience: F64 = 1.0,
 }
-
-const small_step_share = 0.01
 
 // Being in the band isn't enough to settle, since the loop may be creeping toward an overshoot,
 // or a long lag may be hiding an actuator that swings from limit to limit. Both the output and the
@@ -146,18 +150,17 @@ fn Bench.position_for(self, process: Process, output: F64) -> F64 {
 }
 
 fn Bench.setup(self, process: Process, scenario: Scenario) -> Setup {
-  small = @step * small_step_share
+  size = @step / scenario.parts
 
   // If the new target is out of reach, the step ends with the actuator at its limit.
   wanted = @position_for(process, @step)
   held = wanted.clamp(@limits.low, @limits.high)
   output = if held == wanted { @step } else { process.gain * (held - @rest) }
   match scenario {
-    :step => Setup { position: @rest, target: @step, size: @step }
-    :small_step => Setup { position: @rest, target: small, size: small }
-    :step_back => Setup { position: held, output, target: 0.0, size: -@step }
-    :disturbance => Setup { position: held, output, target: @step, size: @step, load: @disturbance }
-    :noise => Setup { position: held, output, target: @step, size: @step, noise: @noise }
+    :step_back => Setup { position: held, output, target: 0.0, size: -size }
+    :disturbance => Setup { position: held, output, target: @step, size, load: @disturbance }
+    :noise => Setup { position: held, output, target: @step, size, noise: @noise }
+    else => Setup { position: @rest, target: size, size }
   }
 }
 

@@ -9,7 +9,7 @@ fn Bench.nominal(self, scenario: Scenario, gains: Gains) -> Outcome {
 
 test "cancelling a lag gives a first-order response" {
   bench = bench_for(Process(2.0, [10.0], 0.0), 0.01)
-  outcome = bench.nominal(each(:step, :small_step, :step_back), Gains(1.0, 0.1, 0.0))
+  outcome = bench.nominal(each(:step, :hundredth_step, :step_back), Gains(1.0, 0.1, 0.0))
   expect outcome.overshoot == 0.0
   expect outcome.settling is some(time) and time.is_near(5.0 * (50.0).ln(), 0.05)
 }
@@ -17,7 +17,7 @@ test "cancelling a lag gives a first-order response" {
 test "integral control of a lag gives a second-order overshoot, whatever the signs" {
   sign = each(1.0, -1.0)
   bench = Bench { ..bench_for(Process(sign, [1.0], 0.0), 0.001), step: each(10.0, -10.0) }
-  outcome = bench.nominal(each(:step, :small_step, :step_back), Gains(0.0, sign, 0.0))
+  outcome = bench.nominal(each(:step, :hundredth_step, :step_back), Gains(0.0, sign, 0.0))
 
   // The damping ratio is a half.
   expect outcome.overshoot.is_near(100.0 * (-pi / (3.0).sqrt()).exp(), 0.05)
@@ -47,7 +47,7 @@ test "a small step shows the overshoot that saturation hides" {
   bench = Bench { ..oven(), step: 90.0 }
   gains = Gains(1.5, 0.02, 0.0)
   expect bench.nominal(:step, gains).overshoot < 1.0
-  expect bench.nominal(:small_step, gains).overshoot > 20.0
+  expect bench.nominal(:hundredth_step, gains).overshoot > 20.0
 }
 
 test "noise wears the actuator more with a derivative, and loud noise unsettles the loop" {
@@ -104,8 +104,13 @@ fn bench_like(plain: model.Loop, step: F64) -> Bench {
 
 fn Bench.modeled(self, plain: model.Loop, scenario: Scenario, seconds: F64) -> model.Response {
   match scenario {
-    :step => plain.respond(0.0, @step, @step, 0.0, seconds)
-    :small_step => plain.respond(0.0, @step / 100.0, @step / 100.0, 0.0, seconds)
+    :step => plain.step_by(@step, seconds)
+    :half_step => plain.step_by(0.5 * @step, seconds)
+    :fifth_step => plain.step_by(0.2 * @step, seconds)
+    :tenth_step => plain.step_by(0.1 * @step, seconds)
+    :twentieth_step => plain.step_by(0.05 * @step, seconds)
+    :fiftieth_step => plain.step_by(0.02 * @step, seconds)
+    :hundredth_step => plain.step_by(0.01 * @step, seconds)
     :step_back => plain.respond(@step, 0.0, -@step, 0.0, seconds)
     :disturbance => plain.respond(@step, @step, @step, @disturbance, seconds)
     :noise => {
@@ -274,7 +279,7 @@ test "a loop that nothing disturbs doesn't move" (draw: Draw) {
 test "a loop that goes straight to its target has no error beyond that" (step: Notch, gain: Notch) {
   process = Process(between(0.9, 1.0, gain), [], 0.5)
   bench = Bench { ..bench_for(process, 1.0), step: between(0.01, 40.0, step) }
-  outcome = bench.nominal(each(:step, :small_step, :step_back), Gains(0.0, 1.0, 0.0))
+  outcome = bench.nominal(each(:step, :hundredth_step, :step_back), Gains(0.0, 1.0, 0.0))
   expect outcome.overshoot == 0.0
   expect 100.0 - model.allowance <= outcome.largest_error <= 100.0
 }
@@ -390,7 +395,7 @@ test "a faint swing from sample to sample matches the model" {
     kd: 0.000183,
   }
 
-  bench_like(plain, 2.0).expect_true_figures(plain, :small_step)
+  bench_like(plain, 2.0).expect_true_figures(plain, :hundredth_step)
 }
 
 test "a peak between two slow samples is found" {
@@ -535,7 +540,7 @@ test "a tank under a PI controller overshoots by its formula, unless the weight 
   bench = Bench { ..bench_for(Process(1.0, [], 0.0, integrator: 1.0), 0.001), weight }
 
   // These gains damp it critically.
-  outcome = bench.nominal(each(:step, :small_step, :step_back), Gains(2.0, 1.0, 0.0))
+  outcome = bench.nominal(each(:step, :hundredth_step, :step_back), Gains(2.0, 1.0, 0.0))
   expect outcome.settling is not none and outcome.overshoot.is_near(overshoot, 0.01)
 }
 

@@ -1,5 +1,6 @@
 // These tests run the real main on a simulated machine.
 import server/scenarios { CommandResult, run_command }
+import ./bench { Scenario }
 import ./controller { Form }
 import ./model
 import ./numbers { rounded }
@@ -96,9 +97,8 @@ fn worst_response(machine: model.Loop, seconds: F64) -> model.Response {
       delay: machine.delay * factors[2],
     }
 
-    changes = [(0.0, 10.0), (0.0, 0.1), (10.0, 0.0)].map(
-      ((start, target)) => plain.respond(start, target, target - start, 0.0, seconds)
-    )
+    changes = model.step_shares.map(share => plain.step_by(10.0 * share, seconds))
+      + [plain.respond(10.0, 0.0, -10.0, 0.0, seconds)]
     for response in changes { worst.overshoot = max(worst.overshoot, response.overshoot) }
     for response in changes + [plain.respond(10.0, 10.0, 10.0, 3.0, seconds)] {
       worst.earliest = max(worst.earliest, response.earliest)
@@ -221,7 +221,7 @@ test "in standard form, textbook rows have Kp, Ti and Td, and their true figures
       1.0,
       [("AMIGO PID|7.2|80|5|0.03|1.24|203|227", true), ("SIMC PI|8|80|0|0.00|0.00|247|263", true)],
     ),
-    ("--gain -4 {kiln} --slew 1", -1.0, [("Lambda PI|-0.2|40|0|0.00|1.50|213|259", true)]),
+    ("--gain -4 {kiln} --slew 1", -1.0, [("Lambda PI|-0.2|40|0|0.00|1.60|213|259", true)]),
   )
   with_tool(() => {
     result = run_command("{options} --form standard")
@@ -290,7 +290,7 @@ test "a tank is tuned, and SIMC PI's figures are the true ones" with scenarios {
     (Text(tank), "3.7|0.0343|0|36.34|58.54|260|281|48"),
     (
       "--gain -2 --integrator 300 --delay 7.5 --min 0 --max 100 --rest 30 --step 4 --overshoot 2 --slew 2 --sample 2 --weight 0.5",
-      "-8.82|-0.13|0|0.00|0.00|166|182|39",
+      "-8.82|-0.13|0|0.00|0.01|166|182|39",
     ),
   )
   with_tool(() => {
@@ -310,7 +310,7 @@ test "with no weight on its target, a tank settles soon, and meets a load as bef
 
     loads = reports.map(report => {
       runs = report.cut_text("Runs of SIMC PI\n").1 else panic("it's listed")
-      runs.lines()[1..=45].map(line => cells(line)).filter(row => row[2] == "-")
+      runs.lines()[1..=90].map(line => cells(line)).filter(row => row[2] == "-")
     })
 
     expect loads[0].size == 18 and loads[0] == loads[1]
@@ -392,23 +392,27 @@ test "a rejected candidate's figures and reason are reported" with scenarios {
     lines = run_command(oven).stdout.lines().map(line => cells(line).join("|"))
     at = lines.find("-|SIMC PI|0.774|0.0119|0|11.59|30.97|218|279|17.2|25") else panic("no row")
 
-    // Nothing saturates, so the three target changes tie, and the reason is true of each.
-    expect ["the step", "a small step", "the step back"].any(tied => {
-      lines[at + 1] == "overshoots by 30.97% on {tied}, with gain +20%, lags -20%, delay +20%"
+    // Nothing saturates, so the target changes tie, and the reason is true of each.
+    expect Scenario.all.filter(scenario => scenario.is_target_change).any(tied => {
+      lines[at + 1] == "overshoots by 30.97% on {tied.title}, with gain +20%, lags -20%, delay +20%"
     })
 
     expect lines.any(line => line.starts_with("fails to settle after "))
   })
 }
 
-test "a reason names the one run that's clearly the worst" with scenarios {
+test "a reason names a smaller step if the full ones hide their overshoot" with scenarios {
   with_tool(() => {
     // Both full steps saturate this actuator, which hides most of their overshoot.
     lines =
       run_command("{oven} --min 48 --rest 50 --max 57").stdout.lines().map(line => cells(line))
     at = lines.find_where(line => line.get(1) == "SIMC PI") else panic("no row")
-    expect lines[at + 1]
-      == ["overshoots by 30.97% on a small step, with gain +20%, lags -20%, delay +20%"]
+
+    // The smaller steps don't, so they tie.
+    expect Scenario.all.filter(scenario => scenario.parts > 1.0).any(tied => {
+      lines[at + 1]
+        == ["overshoots by 30.97% on {tied.title}, with gain +20%, lags -20%, delay +20%"]
+    })
   })
 }
 
@@ -516,6 +520,7 @@ test "a wrong command line gets a message and no report" with scenarios {
     help = run_command("--help").stdout
     expect help.contains("usage: tuner") and help.contains("delays add up")
     expect ["--integrator SECONDS", "--weight SHARE", "A tank's"].all(words => help.contains(words))
+    expect help.contains("Give the largest step and load") and help.contains("can swing forever")
     expect help.contains("--form FORM") and help.contains("standard is Kp, Ti and Td")
   })
 }
@@ -529,7 +534,11 @@ test "--runs lists every run, and the actuator is within its limits in each" wit
 
     rows =
       listing.lines().map(line => cells(line)).filter(row => row.size == 8 and row[0] != "Process")
-    expect rows.size == 16 * 9 * 5
+    expect rows.size == 16 * 9 * 10
+    expect rows[1..7].map(row => row[1])
+      == ["half", "fifth", "tenth", "twentieth", "fiftieth", "hundredth"].map(
+        size => "the step of a {size}"
+      )
     expect rows.filter_map(row => row[6].to_float()).min() == 0.0
     expect rows.filter_map(row => row[7].to_float()).max() == 100.0
   })

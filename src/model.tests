@@ -23,6 +23,9 @@ pub data Loop {
 // An error of under this many percentage points, at a peak or at the band's edge, doesn't count.
 pub const allowance = 0.001
 
+// The sizes of step that are tested, as shares of the engineer's.
+pub const step_shares = [1.0, 0.5, 0.2, 0.1, 0.05, 0.02, 0.01]
+
 // With the band's edge moved out by the allowance, the loop settles no sooner than `earliest`. With
 // it moved in, it settles no later than `latest`.
 pub data Response {
@@ -155,4 +158,8 @@ pub fn Loop.respond(self, start: F64, target: F64, size: F64, load: F64, seconds
 
   if @integrator is not none { state.response.inflow = position - @rest + load }
   state.response
+}
+
+pub fn Loop.step_by(self, size: F64, seconds: F64) -> Response {
+  @respond(0.0, size, size, 0.0, seconds)
 }

@@ -21,6 +21,8 @@ type Band = F64 where 0.01 <= it < 100.0, "must be at least 0.01 and less than 1
 
 // Tries textbook and searched PID gains on a delayed, saturating process, and recommends the
 // fastest setting that keeps to an overshoot limit. All times are in seconds.
+// Give the largest step and load that you expect. Smaller steps are tested too, but larger steps
+// and loads aren't, and can swing forever.
 // A tank's level needs an integrator, and settles much sooner with a low weight, as in:
 //   tuner --gain 1 --integrator 100 --delay 10 --min 0 --max 100 --step 5 --overshoot 5 --weight 0
 pub data Options {

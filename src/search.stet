@@ -177,8 +177,10 @@ pub fn refine(start: Gains, seed: Int, bench: Bench, trials: [Trial], goals: Goa
 
   if trials.any(trial => trial.is_out_of_reach(bench)) { return start }
 
+  // With a slew, each smaller step is often a little worse than the last. Going from the smallest
+  // up makes one of them a suspect, and not each in turn.
   var search = Search {
-    trials,
+    trials: trials.sorted_by(trial => -trial.scenario.parts),
     is_rough: true,
     best: start,
     score: Score { verdict: :unsettled, amount: F64.infinity() },

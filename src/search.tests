@@ -34,11 +34,12 @@ test "from timid or wild gains, the search does as well as a fine grid of PI set
     }
   }
 
-  (kp, ki) = each((0.05, 0.001), (20.0, 1.0))
-  for form in Form.all {
-    found = refined(form.gains(kp, ki, 0.0, oven().period), oven(), 20.0)
-    expect found.form() == form and found.kd == 0.0 and best_on_grid.is_finite()
-    expect settling(found, oven(), 20.0) is some(time) and time <= best_on_grid
+  for (kp, ki) in [(0.05, 0.001), (20.0, 1.0)] {
+    for form in Form.all {
+      found = refined(form.gains(kp, ki, 0.0, oven().period), oven(), 20.0)
+      expect found.form() == form and found.kd == 0.0 and best_on_grid.is_finite()
+      expect settling(found, oven(), 20.0) is some(time) and time <= best_on_grid
+    }
   }
 }
 

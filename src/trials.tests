@@ -2,7 +2,7 @@ import ./samples { oven }
 
 test "every scenario is tried once on the described process, and once on each of eight corners" {
   trials = all_trials(oven(), 20.0)
-  expect trials.size == 45
+  expect trials.size == 90
 
   corner = Misestimate {
     gain: each(-20.0, 20.0),

@@ -54,7 +54,7 @@ test "overshoot on a chain of lags is the true one" {
     (Machine.oven, Gains(0.774, 0.0119, 0.0), [0.0, 0.0, 0.0], 11.589),
     (Machine.oven, Gains(0.774, 0.0119, 0.0), [20.0, -20.0, 20.0], 30.969),
   )
-  outcome = machine.trial(errors, :small_step).run(machine.parsed().bench(), gains)
+  outcome = machine.trial(errors, :hundredth_step).run(machine.parsed().bench(), gains)
   expect outcome.overshoot.is_near(overshoot, 0.001)
 }
 
@@ -64,7 +64,7 @@ test "settling time on a chain of lags is the true one" {
       Machine.close_lags,
       Gains(32.0, 0.0824, 431.0),
       [20.0, -20.0, 0.0],
-      Scenario.small_step,
+      Scenario.hundredth_step,
       170.0,
     ),
     (
@@ -96,8 +96,8 @@ test "gains that break the limit on a valve that travels aren't ranked" {
   (machine, gains, errors, scenario, overshoot) = each(
     (Machine.tank_valve, Gains(13.6, 0.0771, 82.3), [20.0, -20.0, 20.0], Scenario.step, 43.53),
     (Machine.oven_valve, Gains(0.661, 0.00856, 9.32), [20.0, -20.0, 20.0], Scenario.step, 9.814),
-    (Machine.slow_valve, Gains(0.865, 0.0101, 11.5), [20.0; 3], Scenario.small_step, 5.315),
-    (Machine.strict_valve, Gains(0.622, 0.0202, 4.99), [20.0; 3], Scenario.small_step, 0.099),
+    (Machine.slow_valve, Gains(0.865, 0.0101, 11.5), [20.0; 3], Scenario.hundredth_step, 5.315),
+    (Machine.strict_valve, Gains(0.622, 0.0202, 4.99), [20.0; 3], Scenario.hundredth_step, 0.099),
   )
   options = machine.parsed()
   bench = options.bench()
@@ -149,7 +149,8 @@ test "refined gains are ranked, and keep to the limit in the plain model on ever
       slew: bench.limits.slew,
     }
 
-    for (start, target) in [(0.0, bench.step), (0.0, bench.step / 100.0), (bench.step, 0.0)] {
+    steps = model.step_shares.map(share => (0.0, share * bench.step))
+    for (start, target) in steps + [(bench.step, 0.0)] {
       truth = plain.respond(start, target, target - start, 0.0, 10.0 * bench.time_scale())
       expect truth.overshoot < goals.max_overshoot + model.allowance
     }
@@ -213,8 +214,8 @@ test "gains aren't ranked if any size of step overshoots the limit in the plain 
 ) {
   bench = valve.options("--overshoot 0").bench()
   gains = valve.gains(bench)
-  for size in [20.0, 10.0, 4.0, 2.0, 1.0, 0.4, 0.2] {
-    truth = plain_loop(bench, gains).respond(0.0, size, size, 0.0, 5.0 * bench.time_scale())
+  for share in model.step_shares {
+    truth = plain_loop(bench, gains).step_by(share * bench.step, 5.0 * bench.time_scale())
     limit = truth.overshoot - model.allowance
     if limit > 0.001 {
       expect entry_for(gains, valve.options("--overshoot {limit}")).score.verdict is not :acceptable

@@ -387,6 +387,17 @@ test "a rejection says which size of step broke the limit" with scenarios {
   })
 }
 
+test "a loop that lasting noise can set swinging is still tuned well, with the same wear"
+    with scenarios {
+  with_tool(() => {
+    report =
+      tuned("--gain 2 --lag 30 --lag 10 --step 10 --overshoot 10 --sample 2 --slew 1 --weight 0")
+    expect recommended_settling(report) <= 110.0 and reason_for(report, "SIMC PI") is none
+    row = row_of(report, "SIMC PI")
+    expect row[..2] == ["1.46", "0.0417"] and row[7..] == ["7.71", "10"]
+  })
+}
+
 test "a rejected candidate's figures and reason are reported" with scenarios {
   with_tool(() => {
     lines = run_command(oven).stdout.lines().map(line => cells(line).join("|"))

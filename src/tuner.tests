@@ -222,3 +222,13 @@ test "gains aren't ranked if any size of step overshoots the limit in the plain 
     }
   }
 }
+
+test "gains that lasting noise sets swinging aren't ranked" {
+  options =
+    parsed("--gain 2 --lag 30 --lag 10 --step 10 --overshoot 10 --sample 2 --slew 1 --weight 0")
+  bench = options.bench()
+  trial = Trial(bench, Misestimate { gain: 20.0, lags: -20.0 }, :noise)
+  outcome = trial.run(bench, Gains(6.67, 0.411, 33.8))
+  expect outcome.settling is none and outcome.largest_error > 25.0
+  expect entry_for(Gains(6.67, 0.411, 33.8), options).score.verdict is not :acceptable
+}

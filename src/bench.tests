@@ -113,16 +113,18 @@ fn Bench.modeled(self, plain: model.Loop, scenario: Scenario, seconds: F64) -> m
     :hundredth_step => plain.step_by(0.01 * @step, seconds)
     :step_back => plain.respond(@step, 0.0, -@step, 0.0, seconds)
     :disturbance => plain.respond(@step, @step, @step, @disturbance, seconds)
-    :noise => {
-      var noisy = plain, rng = random.new(noise_seed)
-      duration = 5.0 * @time_scale()
-      while F64(noisy.noise.size) * @period < duration { noisy.noise.push(@noise * rng.normal()) }
-
-      // The run ends with the noise, even if the duration is a whole number of periods but for
-      // rounding.
-      noisy.respond(@step, @step, @step, 0.0, (F64(noisy.noise.size) - 0.5) * @period)
-    }
+    :noise => @modeled_noise(plain, 50.0)
   }
+}
+
+fn Bench.modeled_noise(self, plain: model.Loop, response_times: F64) -> model.Response {
+  var noisy = plain, rng = random.new(noise_seed)
+  duration = response_times * @time_scale()
+  while F64(noisy.noise.size) * @period < duration { noisy.noise.push(@noise * rng.normal()) }
+
+  // The run ends with the noise, even if the duration is a whole number of periods but for
+  // rounding.
+  noisy.respond(@step, @step, @step, 0.0, (F64(noisy.noise.size) - 0.5) * @period)
 }
 
 // Runs the model for so long that running it twice as long adds no wear. A tank's actuator can
@@ -131,7 +133,9 @@ fn Bench.modeled_to_the_end(self, plain: model.Loop, scenario: Scenario) -> mode
   var seconds = 20.0 * @time_scale(), travel = 0.0
   loop {
     response = @modeled(plain, scenario, seconds)
-    has_arrived = scenario is :noise or response.inflow.abs() <= 5e-7 * response.travel
+    if scenario is :noise { return response }
+
+    has_arrived = response.inflow.abs() <= 5e-7 * response.travel
     if has_arrived and response.travel <= travel * (1.0 + 1e-6) { return response }
     (seconds, travel) = (2.0 * seconds, response.travel)
   }
@@ -251,6 +255,22 @@ test "the figures are true with any weight" (draw: Draw, scenario: Scenario, twe
   bench = bench_like(plain, between(2.0, 80.0, draw.step))
   if bench.nominal(scenario, Gains(plain.kp, plain.ki, plain.kd)).settling is not none {
     bench.expect_true_figures(plain, scenario, allows_chaos: true)
+  }
+}
+
+// The noise is loud enough for many of these loops to stay in the band at first, and leave it
+// later.
+test "a noisy run settles only if the plain model stays in the band for 50 response times" (
+  draw: Draw,
+  loudness: Notch,
+) {
+  set_time_limit(120s)
+  plain = Draw { ..draw, lags: [draw.lags[0], none, none, none, none, none] }.plain_loop()
+  bench = Bench { ..bench_like(plain, 10.0), noise: plain.band * between(0.01, 0.1, loudness) }
+  if bench.nominal(:noise, Gains(plain.kp, plain.ki, plain.kd)).settling is not none {
+    truth = bench.modeled_noise(plain, 50.0)
+    expect truth.largest_error <= plain.band + model.allowance
+      or bench.is_chaotic(plain, :noise, truth)
   }
 }
 

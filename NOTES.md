@@ -9,7 +9,8 @@
 ## Rules that must always hold
 1. No ranked setting truly breaks my overshoot limit at any of the seven step sizes, on any tested
    process, at any moment of a run.
-2. No ranked setting fails to settle, at any of the seven step sizes, on any tested process.
+2. No ranked setting fails to settle, at any of the seven step sizes, on any tested process, or leaves
+   the band in 50 response times of the tested noise.
 3. At no moment does the process feel the actuator pass its limits, or move faster than its slew rate.
 4. Every candidate appears exactly once, either ranked or rejected with a reason that's true.
 5. No acceptable candidate is faster than the one that I'm recommended.
@@ -46,8 +47,10 @@ peak or at the band's edge, doesn't count.
 - Swings within 0.01% of the target that change by under 1% in 200 response times count as rest.
 - The disturbance and the noise arrive while the loop holds the new target, and their band is a
   percentage of `--step`. The disturbance is added at the process's input.
-- The noise is Gaussian, lasts five response times, and is the same for every candidate. The same
-  command always gives the same report.
+- The noise is Gaussian, and is the same for every candidate. The same command always gives the same
+  report.
+- A noisy run's wear is that of its first five response times. Its largest error and the actuator's
+  range are those of all 50.
 - When a run ends at rest, the little that the actuator still has to go counts in its wear and its
   range.
 - A run may reach a limit exactly. To allow for rounding, wear may pass its limit by 1e-8 of it.

@@ -99,8 +99,9 @@ sample period and the actuator's move), and then come to rest. Otherwise its tim
 response time also counts how long the step takes with the actuator at the limit nearer to `--rest`,
 and a tank that's drifting away isn't at rest.
 
-Noise rejects a candidate if it shakes the output out of the band. Only one short stretch of noise is
-tried, so other noise may still shake ranked gains out.
+The noise lasts for 50 response times, and rejects a candidate if it shakes the output out of the band.
+Its wear counts only the first five. Only one stretch of noise is tried, so other noise may still shake
+ranked gains out.
 
 ### The rules for an integrator
 `T` is the integrator's seconds over the gain. `θ` is the delay, half of the longest lag, all of the

@@ -45,6 +45,7 @@ pub data Outcome {
   // The mean error of the actuator's effect, which tells a bad failure from a near one.
   unrest: F64,
   actuator: Actuator,
+  wear: F64,  // How far the actuator traveled. Of a noisy run, only the first part counts.
   seen: ProofOnly<List<Reading>> = proof_only([]),
   end_time: ProofOnly<F64> = proof_only(0.0),
 }
@@ -87,7 +88,10 @@ fn without_dust(percentage: F64) -> F64 { max(percentage - 1e-5, 0.0) }
 
 // How long runs last, in multiples of the bench's time scale.
 const deadline_scales = 200.0
-const noise_scales = 5.0
+const noise_scales = 50.0
+
+// Noise adds wear for as long as it lasts, so only this much of it counts.
+const noise_wear_scales = 5.0
 
 // Every candidate meets the same noise, on every run of the program.
 const noise_seed = 1
@@ -380,6 +384,11 @@ inline fn Bench.simulate(
     }
   }
 
+  // Unless it's cut off, a noisy run goes on for 50 response times.
+  claim if scenario is :noise and identical(cutoff, Cutoff {}) {
+    not (result.end_time < 50.0 * @time_scale())
+  }
+
   // A tank never settles after a load that its actuator can't more than cancel, however small.
   claim if sampled.process.is_tank() and scenario is :disturbance and result.settling is not none {
     not (@rest - @disturbance <= @limits.low) and not (@rest - @disturbance >= @limits.high)
@@ -459,6 +468,8 @@ inline fn Bench.simulate(
     duration
   }
 
+  wear_time = if is_noisy { noise_wear_scales * @time_scale() } else { F64.infinity() }
+  var counted_travel = 0.0
   var wear_tally = Tally {}, unrest_tally = Tally {}, drift = Drift {}
   var is_at_rest = false, last_astray = 0.0, wear_then = 0.0, total_unrest = 0.0
 
@@ -481,6 +492,7 @@ inline fn Bench.simulate(
 
     measured = if is_noisy { plant.output + setup.noise * rng.normal() } else { plant.output }
     input = controller.act(edit actuator, target, measured) + setup.load
+    if plant.time < wear_time { counted_travel = actuator.travel }
     plant.advance(input, travels, is_tank, (time, output) => {
       look = meter.observe(time, output)
       if travels and swings_forever { :enough } else { look }
@@ -507,7 +519,7 @@ inline fn Bench.simulate(
       }
     }
 
-    if meter.entered_band > cutoff.settling or actuator.travel > cutoff.wear { break }
+    if meter.entered_band > cutoff.settling or counted_travel > cutoff.wear { break }
     if scenario.is_target_change and without_dust(meter.peak) > cutoff.overshoot { break }
 
     // The rest is for whole runs.
@@ -572,6 +584,7 @@ inline fn Bench.simulate(
     settling: if is_settled { meter.entered_band } else { none },
     largest_error: without_dust(meter.largest),
     unrest: total_unrest / plant.time,
+    wear: if is_noisy { counted_travel } else { actuator.travel },
     actuator,
     seen: meter.seen,
     end_time: proof_only(plant.time),

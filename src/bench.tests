@@ -163,11 +163,14 @@ fn Bench.expect_true_figures(
   overshoot = if scenario.is_target_change { truth.overshoot } else { 0.0 }
   expect outcome.overshoot.is_near(overshoot, model.allowance)
 
-  has_true_wear = outcome.actuator.travel.is_near(truth.travel, 1e-6 * truth.travel)
-  if allows_chaos and not has_true_wear and @is_chaotic(plain, scenario, truth) { return }
+  has_true_travel = outcome.actuator.travel.is_near(truth.travel, 1e-6 * truth.travel)
+  if allows_chaos and not has_true_travel and @is_chaotic(plain, scenario, truth) { return }
   expect outcome.largest_error.is_near(truth.largest_error, model.allowance)
   expect truth.earliest - 1e-6 <= settling <= truth.latest + 1e-6
   expect outcome.actuator.travel.is_near(truth.travel, 1e-6 * truth.travel)
+
+  wear = if scenario is :noise { @modeled_noise(plain, 5.0).travel } else { truth.travel }
+  expect outcome.wear.is_near(wear, 1e-6 * wear)
 }
 
 fn expect_as_modeled(plain: model.Loop, step: F64) {
@@ -275,7 +278,7 @@ test "a noisy run settles only if the plain model stays in the band for 50 respo
 }
 
 fn Outcome.figures(self) -> List<F64?> {
-  [@settling, @largest_error, @unrest, @actuator.travel, @actuator.lowest, @actuator.highest]
+  [@settling, @largest_error, @unrest, @wear, @actuator.travel, @actuator.lowest, @actuator.highest]
 }
 
 // The largest steps are out of reach, so that these runs start off target.
@@ -507,7 +510,7 @@ test "a run that noise makes chaotic is told apart" {
     ki: gains.ki,
     kd: gains.kd,
     slew: step / 2.0,
-    band: between(0.01, 20.0, 9),
+    band: 20.0,
   }
 
   bench = Bench { ..bench_like(plain, step), disturbance: 0.4 * step }

@@ -18,7 +18,7 @@ pub fn Score.is_better_than(self, other: Score) -> Bool {
 pub spec fn settles(outcome: Outcome) -> Bool { outcome.settling is some(time) and time >= 0.0 }
 
 spec fn meets_wear_limit(outcome: Outcome, goals: Goals) -> Bool {
-  outcome.actuator.travel <= goals.max_wear * 1.00000001
+  outcome.wear <= goals.max_wear * 1.00000001
 }
 
 pub spec fn meets(outcome: Outcome, goals: Goals) -> Bool {
@@ -47,8 +47,8 @@ pub fn Goals.score(self, outcome: Outcome) -> Score {
   match outcome.settling {
     some(time) if time >= 0.0 => if not (outcome.overshoot <= @max_overshoot) {
       Score { verdict: :overshot, amount: outcome.overshoot }
-    } else if not (outcome.actuator.travel <= @allowed_wear()) {
-      Score { verdict: :worn, amount: outcome.actuator.travel }
+    } else if not (outcome.wear <= @allowed_wear()) {
+      Score { verdict: :worn, amount: outcome.wear }
     } else {
       Score { verdict: :acceptable, amount: time }
     }

@@ -82,7 +82,7 @@ fn assess(candidate: Candidate, bench: Bench, trials: [Trial], goals: Goals) -> 
 }
 
 pub fn Entry.wear(self) -> F64 {
-  @runs.map(run => run.outcome.actuator.travel).max() else panic("every entry has runs")
+  @runs.map(run => run.outcome.wear).max() else panic("every entry has runs")
 }
 
 pub spec fn times_listed(entries: [Entry], origin: Origin) -> Int {

@@ -15,7 +15,14 @@ fn run_with(overshoot: F64, settling: F64?, travel: F64) -> Run {
   actuator.move_toward(travel)
   Run {
     trial: Trial(oven(), Misestimate {}, :step),
-    outcome: Outcome { overshoot, settling, largest_error: 100.0, unrest: 1.0, actuator },
+    outcome: Outcome {
+      overshoot,
+      settling,
+      largest_error: 100.0,
+      unrest: 1.0,
+      wear: travel,
+      actuator,
+    },
   }
 }
 

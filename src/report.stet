@@ -39,14 +39,14 @@ fn worst_figures(runs: [Run]) -> Figures {
   claim every run in runs {
     not (run.outcome.overshoot > result.overshoot)
       and not ((run.outcome.settling else F64.infinity()) > result.settling)
-      and not (run.outcome.actuator.travel > result.wear)
+      and not (run.outcome.wear > result.wear)
   }
 
   var worst = Figures {}
   for run in runs {
     worst.overshoot = max(worst.overshoot, run.outcome.overshoot)
     worst.settling = max(worst.settling, run.outcome.settling else F64.infinity())
-    worst.wear = max(worst.wear, run.outcome.actuator.travel)
+    worst.wear = max(worst.wear, run.outcome.wear)
   }
 
   worst
@@ -190,8 +190,7 @@ fn reason(entry: Entry, goals: Goals) -> Text {
     :shaken => "is shaken out of the settling band by"
     :unsettled => "fails to settle after"
     :overshot => "overshoots by {percentage(outcome.overshoot)}% on"
-    :worn =>
-      "passes the wear limit, with {text_beside(outcome.actuator.travel, 0.0, goals.max_wear)}, on"
+    :worn => "passes the wear limit, with {text_beside(outcome.wear, 0.0, goals.max_wear)}, on"
     :acceptable => panic("a rejected candidate has a fault")
   }
 
@@ -320,7 +319,7 @@ fn run_row(run: Run) -> List<Text> {
     if run.trial.scenario.is_target_change { percentage(outcome.overshoot) } else { "-" },
     percentage(outcome.largest_error),
     figure(outcome.settling else F64.infinity()),
-    figure(outcome.actuator.travel),
+    figure(outcome.wear),
     position(outcome.actuator.lowest, outcome.actuator.limits),
     position(outcome.actuator.highest, outcome.actuator.limits),
   ]

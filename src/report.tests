@@ -50,6 +50,7 @@ fn MadeRun.run(self) -> Run {
       settling: @settling.map(time => F64(time)),
       largest_error: F64(@largest_error),
       unrest: 0.0,
+      wear: F64(@wear),
       actuator,
     },
   }
@@ -227,7 +228,14 @@ test "however near a limit it is, a position or a fault is printed on its own si
   actuator.move_toward(high)
   run = Run {
     trial: Trial(bench, Misestimate {}, :step),
-    outcome: Outcome { overshoot: 0.0, settling: 1.0, largest_error: 0.0, unrest: 0.0, actuator },
+    outcome: Outcome {
+      overshoot: 0.0,
+      settling: 1.0,
+      largest_error: 0.0,
+      unrest: 0.0,
+      wear: actuator.travel,
+      actuator,
+    },
   }
 
   origin = Origin { rule: :lambda_pi, is_refined: false }

@@ -60,7 +60,7 @@ test "the search keeps to a limit on wear" {
   trials = all_trials(oven(), 20.0)
   found = refine(Gains(1.2, 0.016, 11.0), 0, oven(), trials, Goals { ..limits, max_wear: 10.0 })
   expect settling(found, oven(), 20.0) is not none
-  expect trials.all(trial => trial.run(oven(), found).actuator.travel <= 10.0)
+  expect trials.all(trial => trial.run(oven(), found).wear <= 10.0)
 }
 
 test "the search keeps to a limit that's finer than a rough run shows" {

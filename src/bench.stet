@@ -56,12 +56,14 @@ pub data Reading { time: F64, output: F64 }
 // Ways to end a run early. One that passes `overshoot`, `settling` or `wear` is abandoned. A rough
 // one ends as soon as it has settled, and doesn't look for its largest error between samples. So
 // that, its overshoot and its wear may be a little low. It also gives up on a loop that isn't at
-// rest by the first deadline, which `patience` multiplies.
+// rest by the first deadline, which `patience` multiplies. Once its wear has been counted, a rough
+// noisy run ends if it has left the band, or if it's brief.
 pub data Cutoff {
   overshoot: F64 = F64.infinity(),
   settling: F64 = F64.infinity(),
   wear: F64 = F64.infinity(),
   is_rough: Bool = false,
+  is_brief: Bool = false,
   patience: F64 = 1.0,
 }
 
@@ -525,6 +527,7 @@ inline fn Bench.simulate(
     // The rest is for whole runs.
     if cutoff.is_rough {
       if is_at_rest { break }
+      if plant.time >= wear_time and (cutoff.is_brief or meter.entered_band > 0.0) { break }
       continue
     }
 

@@ -28,6 +28,9 @@ const long_streak = 5
 // acceptable ones.
 const tank_patience = 4.0
 
+// Where the whole of the noise has to be run, gains have to be this much faster to be worth trying.
+const worthwhile = 0.998
+
 data Move { kp: F64, ki: F64, kd: F64 }
 
 // Twice as far the same way, unless it's a long move already.
@@ -65,16 +68,26 @@ type Walk { rng: random.Rng, move: Move, streak: Int = 0 }
 type Search {
   trials: List<Trial>,
   suspects: Size = 0,  // The first trials are those that have stopped gains, or been their worst.
+  fears_noise: Bool = false,  // Noise has stopped gains, and not for their wear.
   is_scout: Bool = false,
   is_rough: Bool,
   best: Gains,
   score: Score,
 }
 
-// Moves a trial to the front, since it's likely to stop the next gains too.
+// The whole of the noise takes as long as several other runs, and seldom shows anything new. Until
+// it does, a rough search only hears it out on lively processes, and a scout never does.
+fn Search.is_brief_with(self, trial: Trial) -> Bool {
+  @is_rough and not @fears_noise and (@is_scout or not trial.is_lively())
+}
+
+// Moves a trial to the front, since it's likely to stop the next gains too. But the whole of the
+// noise comes after the other suspects, if most gains will be stopped for being slow.
 fn Search.suspect(edit self, at: Size) {
   if at >= @suspects { @suspects += 1 }
-  @trials.insert(0, @trials.remove(at))
+  trial = @trials.remove(at)
+  can_wait = @fears_noise and trial.scenario is :noise and @score.verdict is :acceptable
+  @trials.insert(if can_wait { @suspects - 1 } else { 0 }, trial)
 }
 
 // A run that passes this can't be better than `score`, however it goes on.
@@ -103,10 +116,19 @@ fn Search.offer(edit self, gains: Gains, bench: Bench, goals: Goals) -> Bool {
   }
 
   cutoff = Cutoff { ..cutoff_to_beat(@score, goals), is_rough: @is_rough, patience }
+  bar = if is_acceptable and @fears_noise {
+    Score { ..@score, amount: worthwhile * @score.amount }
+  } else {
+    @score
+  }
+
   var worst = Score { verdict: :acceptable, amount: 0.0 }, worst_at = 0
   for at in 0..@trials.size {
-    score = goals.score(@trials[at].run(bench, gains, cutoff))
-    if not (score.is_better_than(@score) or (may_tie and score == @score)) {
+    trial = @trials[at]
+    score =
+      goals.score(trial.run(bench, gains, Cutoff { ..cutoff, is_brief: @is_brief_with(trial) }))
+    if not (score.is_better_than(bar) or (may_tie and score == @score)) {
+      if score.verdict is :shaken { @fears_noise = true }
       @suspect(at)
       return false
     }
@@ -136,14 +158,15 @@ fn Search.wander(edit self, edit walk: Walk, attempts: Int, bench: Bench, goals:
 }
 
 // A few trials decide nearly every offer. So `send` gets a scout, which is a search with only the
-// suspects, and only the gains that it ends with face every trial. If a new suspect stops them, the
-// scout is sent again.
+// suspects, and only the gains that it ends with face every trial. If they're stopped by something
+// that the scout didn't know of, it's sent again.
 fn Search.explore(edit self, bench: Bench, goals: Goals, send: fn(edit Search)) {
   loop {
-    known = @suspects
+    known = (@suspects, @fears_noise)
     var scout = Search { ..self, trials: @trials[..@suspects], is_scout: true }
     send(edit scout)
-    if scout.best == @best or @offer(scout.best, bench, goals) or @suspects == known { return }
+    if scout.best == @best or @offer(scout.best, bench, goals) { return }
+    if (@suspects, @fears_noise) == known { return }
   }
 }
 

@@ -63,6 +63,13 @@ test "the search keeps to a limit on wear" {
   expect trials.all(trial => trial.run(oven(), found).wear <= 10.0)
 }
 
+test "the search finds fast gains that stay in the band for the whole of a loud noise" {
+  bench = Bench { ..oven(), noise: 0.4 }
+  quiet = refined(Gains(1.2, 0.016, 11.0), oven(), 20.0)
+  expect settling(quiet, bench, 20.0) is none
+  expect settling(refined(quiet, bench, 20.0), bench, 20.0) is some(time) and time < 400.0
+}
+
 test "the search keeps to a limit that's finer than a rough run shows" {
   bench = bench_for(Process(1.15, [102.0, 10.0], 0.0), 20.0)
   trials = all_trials(bench, 0.0)

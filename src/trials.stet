@@ -102,6 +102,11 @@ pub fn all_trials(bench: Bench, percent: F64) -> List<Trial> {
 
 pub fn Trial.is_as_described(self) -> Bool { @misestimate == Misestimate {} }
 
+// Nothing about its process is misestimated in the way that makes a loop calmer.
+pub fn Trial.is_lively(self) -> Bool {
+  @misestimate.gain >= 0.0 and @misestimate.lags <= 0.0 and @misestimate.delay >= 0.0
+}
+
 pub fn Trial.run(self, bench: Bench, gains: Gains, cutoff: Cutoff = Cutoff {}) -> Outcome {
   bench.run(@sampled.value, @scenario, gains, cutoff)
 }

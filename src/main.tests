@@ -398,6 +398,37 @@ test "a loop that lasting noise can set swinging is still tuned well, with the s
   })
 }
 
+test "a slow valve whose fastest gains are chaotic still has gentle ones ranked" with scenarios {
+  set_time_limit(120s)
+  with_tool(() => {
+    report = tuned(
+      "--gain 1 --lag 30 --lag 10 --step 10 --overshoot 5 --sample 2 --slew 0.02 --noise 0.1 --weight 0"
+    )
+    row = row_of(report, "Lambda PI")
+    expect row[..2] == ["0.854", "0.0244"] and row[6] == "697"
+    expect reason_for(report, "Lambda PI") is none
+  })
+}
+
+const wild_valve = "--gain 2 --lag 30 --delay 1 --step 20 --overshoot 10 --sample 1 --slew 0.05 --noise 0.2 --weight 0"
+
+test "chaotic gains are rejected, wherever the actuator's range is" with scenarios {
+  set_time_limit(120s)
+  with_tool(() => {
+    report = tuned("{wild_valve} {each("--min 0 --max 100", "--min -50 --max 50")}")
+    expect row_of(report, "SIMC PI")[..2] == ["5", "0.417"]
+    expect reason_for(report, "SIMC PI") is some(reason) and reason.contains(" sensor noise, with ")
+  })
+}
+
+test "chaotic gains that have no other fault are said to be erratic" with scenarios {
+  set_time_limit(120s)
+  with_tool(() => {
+    reason = reason_for(tuned("{wild_valve} --band 10"), "SIMC PI") else "none"
+    expect reason.starts_with("is erratic, ") and reason.contains(" sensor noise, with ")
+  })
+}
+
 test "a rejected candidate's figures and reason are reported" with scenarios {
   with_tool(() => {
     lines = run_command(oven).stdout.lines().map(line => cells(line).join("|"))

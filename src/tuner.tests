@@ -232,3 +232,11 @@ test "gains that lasting noise sets swinging aren't ranked" {
   expect outcome.settling is none and outcome.largest_error > 25.0
   expect entry_for(Gains(6.67, 0.411, 33.8), options).score.verdict is not :acceptable
 }
+
+test "gains whose noisy run is chaotic aren't ranked, however wide the band is" {
+  options = parsed(
+    "--gain 1 --lag 30 --lag 10 --step 10 --overshoot 5 --sample 2 --slew 0.02 --noise 0.1 --weight 0"
+      + " --band {each(2, 10)}"
+  )
+  expect entry_for(Gains(10.0, 0.596, 47.9), options).score.verdict is not :acceptable
+}

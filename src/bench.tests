@@ -1,7 +1,10 @@
 import math { pi }
+import ./goals { Goals }
 import ./model
+import ./ranking { Candidate, Entry, Origin, rank }
 import ./samples { Notch, bench_for, between, oven, tank }
 import ./textbook { Rule }
+import ./trials { all_trials }
 
 fn Bench.nominal(self, scenario: Scenario, gains: Gains) -> Outcome {
   @run(SampledProcess(@process, @period, @limits.slew), scenario, gains)
@@ -516,6 +519,53 @@ test "a run that noise makes chaotic is told apart" {
   bench = Bench { ..bench_like(plain, step), disturbance: 0.4 * step }
   expect bench.is_chaotic(plain, :noise, bench.modeled_to_the_end(plain, :noise))
   bench.expect_true_figures(plain, :noise, allows_chaos: true)
+}
+
+// How many percentage points a billionth more gain moves the plain model's output, at any sample.
+fn Bench.modeled_sensitivity(self, plain: model.Loop, scenario: Scenario, seconds: F64) -> F64 {
+  errors = @modeled(plain, scenario, seconds).errors
+  nudged =
+    @modeled(model.Loop { ..plain, gain: plain.gain * 1.000000001 }, scenario, seconds).errors
+  List.filled_by(errors.size, at => (errors[at] - nudged[at]).abs()).max() else 0.0
+}
+
+// What's decided about a loop's gains, on the process as described and with a loose limit.
+fn Bench.entry_for(self, plain: model.Loop) -> Entry {
+  gains = Gains(plain.kp, plain.ki, plain.kd)
+  candidate = Candidate { origin: Origin { rule: :simc_pi, is_refined: false }, gains }
+  ranking = rank([candidate], self, all_trials(self, 0.0), Goals { max_overshoot: 1000.0 })
+  (ranking.ranked + ranking.rejected)[0]
+}
+
+// The valve is too slow to follow the noise, and the band is too wide for that to matter.
+test "gains are ranked only if none of their runs is erratic in the plain model" (
+  rule: Rule,
+  slew: Notch,
+  loudness: Notch,
+  boldness: Notch,
+) {
+  set_time_limit(120s)
+  gains = rule.gains(Process(2.0 / between(0.5, 1.3, boldness), [30.0], 1.0), 2.0)
+  plain = model.Loop {
+    gain: 2.0,
+    lags: [30.0],
+    delay: 1.0,
+    period: 2.0,
+    kp: gains.kp,
+    ki: gains.ki,
+    kd: gains.kd,
+    weight: 0.0,
+    slew: between(0.1, 1.0, slew),
+    band: 20.0,
+  }
+
+  bench = Bench { ..bench_like(plain, 10.0), noise: between(0.4, 0.02, loudness) }
+  entry = bench.entry_for(plain)
+  if entry.score.verdict is :acceptable {
+    for scenario in Scenario.all {
+      expect bench.modeled_sensitivity(plain, scenario, 10.0 * bench.time_scale()) <= 0.001
+    }
+  }
 }
 
 test "a slow valve that swings forever on a quick process has its true peak, and wears to the end" {

@@ -34,7 +34,8 @@ pub data Response {
   earliest: F64 = 0.0,
   latest: F64 = 0.0,
   travel: F64 = 0.0,
-  inflow: F64 = 0.0,  // How far the actuator ends from holding a tank steady.
+  errors: List<F64> = [],  // At the end of each period.
+  inflow: F64 = 0.0,       // How far the actuator ends from holding a tank steady.
 }
 
 // One step of the classic Runge-Kutta method. Each lag's four stages feed the next lag's. Returns
@@ -154,6 +155,7 @@ pub fn Loop.respond(self, start: F64, target: F64, size: F64, load: F64, seconds
 
     @follow(edit state, trips[sample], @period - arrival, @period)
     @follow(edit state, trips[sample + 1], 0.0, @period - arrival)
+    state.response.errors.push(state.error)
   }
 
   if @integrator is not none { state.response.inflow = position - @rest + load }

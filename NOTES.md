@@ -16,13 +16,14 @@
 5. No acceptable candidate is faster than the one that I'm recommended.
 6. The gains that I read are exactly the gains that were tested, in either form.
 7. The overshoot, settling time and wear of a run that settles are the true ones, to the digits printed.
-   The exception is a chaotic run, whose wear, settling time and largest error rounding alone can
-   change by several percent. They're printed as simulated, unmarked.
+   The exception is a rejected candidate's chaotic run, whose figures rounding alone can change.
+   They're printed as simulated, and any fault that they show is a true reason.
 8. Every delay that I give counts.
 9. An integrator never leaks, and a run whose output is drifting away never counts as settled.
 10. The weight affects only target changes: the same gains meet a disturbance or noise exactly as they
     do without it.
 11. With `--form standard`, every setting is given as Kp, Ti and Td, and I have nothing left to convert.
+12. No ranked setting has an erratic run.
 
 These hold with an integrator, with any weight, and in either form. With `--slew`, they're about an
 actuator that travels at that rate. In rules 1 and 7, an error under 0.001 of a percentage point, at a
@@ -59,7 +60,10 @@ peak or at the band's edge, doesn't count.
 - A figure that's exactly halfway between two printed ones may be rounded either way.
 - Wear is measured on the actuator's position, so a wear under about 1e-10 of that loses digits.
 - Of two equally fast candidates, the one with less wear ranks higher.
-- A rejection gives the gravest fault: not settling, then noise, then overshoot, then wear.
+- A rejection gives the gravest fault: not settling, then noise, then overshoot, then wear, and
+  last an erratic run. Of several erratic runs, it names the first in `--runs`.
+- To tell whether a run is erratic, the process with the raised gain starts steady at the same output,
+  meets the same noise, and is followed for as many samples as the run lasted.
 - Gains are rounded to three significant digits before they're tested. They're negative for a process
   whose gain is negative. The filter's time follows from them, and is printed to six digits.
 - Candidates that end up with the same gains are still listed separately.

@@ -126,9 +126,11 @@ that settles are the true ones, to the digits printed. An error under 0.001 of a
 a peak or at the band's edge, doesn't count. A run that never settles has only the figures that it had
 reached when it was stopped.
 
-The exception is a wild loop whose actuator keeps meeting its limits or its slew rate. That can be
-chaotic, so that rounding alone changes its wear, its settling time or its largest error under noise by
-several percent. They're printed as simulated, and aren't marked.
+A wild loop whose actuator keeps meeting its limits or its slew rate can be chaotic, so that rounding
+alone changes its figures. Such gains are never ranked. A run is *erratic* if raising its process's gain
+by a billionth of itself moves the output, at any sample, by over 0.001 of a percentage point. A
+candidate that has such a run, and no other fault, is rejected as erratic. So only a rejected
+candidate's figures can be chaotic. They're printed as simulated, and any fault that they show counts.
 
 ## What's proved, and what's only tested
 All of this is about the tested processes and step sizes. Nothing is checked between them, and there

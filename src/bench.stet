@@ -45,7 +45,8 @@ pub data Outcome {
   // The mean error of the actuator's effect, which tells a bad failure from a near one.
   unrest: F64,
   actuator: Actuator,
-  wear: F64,  // How far the actuator traveled. Of a noisy run, only the first part counts.
+  wear: F64,      // How far the actuator traveled. Of a noisy run, only the first part counts.
+  periods: Size,  // How many samples it lasted.
   seen: ProofOnly<List<Reading>> = proof_only([]),
   end_time: ProofOnly<F64> = proof_only(0.0),
 }
@@ -168,6 +169,11 @@ fn Bench.setup(self, process: Process, scenario: Scenario) -> Setup {
     :noise => Setup { position: held, output, target: @step, size, noise: @noise }
     else => Setup { position: @rest, target: size, size }
   }
+}
+
+// A loop that couldn't reach the step starts off target, but that isn't a change of target.
+fn Bench.weight_in(self, scenario: Scenario) -> F64 {
+  if scenario.is_target_change { @weight } else { 1.0 }
 }
 
 // Each of the seven sizes of step is a target change that starts from rest, and whose percentages
@@ -439,9 +445,7 @@ inline fn Bench.simulate(
   target = setup.target - setup.output
   var actuator = Actuator(@limits, @period, setup.position)
   var plant = Plant(sampled, setup.load)
-
-  // A loop that couldn't reach the step starts off target, but that isn't a change of target.
-  weight = if scenario.is_target_change { @weight } else { 1.0 }
+  weight = @weight_in(scenario)
   var controller = Controller(gains, weight, @period, setup.position)
   var meter = Meter {
     band: @band,
@@ -589,7 +593,51 @@ inline fn Bench.simulate(
     unrest: total_unrest / plant.time,
     wear: if is_noisy { counted_travel } else { actuator.travel },
     actuator,
+    periods: plant.periods,
     seen: meter.seen,
     end_time: proof_only(plant.time),
   }
+}
+
+// A loop that's only looked at when it's sampled.
+type Loop { setup: Setup, actuator: Actuator, controller: Controller, plant: Plant }
+
+fn Bench.loop_for(self, sampled: SampledProcess, scenario: Scenario, gains: Gains) -> Loop {
+  setup = @setup(sampled.process, scenario)
+  Loop {
+    setup,
+    actuator: Actuator(@limits, @period, setup.position),
+    controller: Controller(gains, @weight_in(scenario), @period, setup.position),
+    plant: Plant(sampled, setup.load),
+  }
+}
+
+// Goes through a period, and returns the error at its end as a percentage of the change.
+inline fn Loop.advance(edit self, noise: F64) -> F64 {
+  target = @setup.target - @setup.output
+  input = @controller.act(edit @actuator, target, @plant.output + noise) + @setup.load
+  sampled = @plant.sampled
+  @plant.advance(input, sampled.slew.is_finite(), sampled.process.is_tank(), (_, _) => :enough)
+  (@plant.output - target) * (100.0 / @setup.size)
+}
+
+// Runs a scenario on two processes side by side, and says whether their outputs are ever more than
+// `tolerance` percentage points apart at a sample.
+pub simd fn Bench.tells_apart(
+  self,
+  first: SampledProcess,
+  second: SampledProcess,
+  scenario: Scenario,
+  gains: Gains,
+  periods: Size,
+  tolerance: F64,
+) -> Bool {
+  var one = @loop_for(first, scenario, gains), other = @loop_for(second, scenario, gains)
+  var rng = random.new(noise_seed)
+  for _ in 0..periods {
+    noise = if scenario is :noise { @noise * rng.normal() } else { 0.0 }
+    if not ((one.advance(noise) - other.advance(noise)).abs() <= tolerance) { return true }
+  }
+
+  false
 }

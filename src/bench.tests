@@ -1,5 +1,5 @@
 import math { pi }
-import ./goals { Goals }
+import ./goals { Goals, Verdict }
 import ./model
 import ./ranking { Candidate, Entry, Origin, rank }
 import ./samples { Notch, bench_for, between, oven, tank }
@@ -538,7 +538,7 @@ fn Bench.entry_for(self, plain: model.Loop) -> Entry {
 }
 
 // The valve is too slow to follow the noise, and the band is too wide for that to matter.
-test "gains are ranked only if none of their runs is erratic in the plain model" (
+test "gains are ranked, or called erratic, only if that's true of their runs in the plain model" (
   rule: Rule,
   slew: Notch,
   loudness: Notch,
@@ -566,6 +566,33 @@ test "gains are ranked only if none of their runs is erratic in the plain model"
       expect bench.modeled_sensitivity(plain, scenario, 10.0 * bench.time_scale()) <= 0.001
     }
   }
+
+  if entry.score.verdict is :erratic {
+    seconds = F64(entry.worst.outcome.periods) * bench.period
+    expect bench.modeled_sensitivity(plain, entry.worst.trial.scenario, seconds) > 0.001
+  }
+}
+
+// A huge load makes even a calm loop's output move by that much, in proportion to the load.
+test "a run is erratic if a billionth more gain moves it by just over 0.001 of a point" {
+  plain = model.Loop {
+    gain: 2.0,
+    lags: [10.0],
+    delay: 1.3,
+    integrator: each(none, 20.0),
+    period: 1.0,
+    kp: 0.5,
+    ki: 0.012,
+    kd: 0.5,
+    slew: each(F64.infinity(), 0.5),
+  }
+
+  unit = Bench { ..bench_like(plain, 1e-3), disturbance: 10.0, noise: 0.0 }
+  sensitivity = unit.modeled_sensitivity(plain, :disturbance, 20.0 * unit.time_scale())
+  (excess, verdict) = each((0.98, Verdict.acceptable), (1.02, Verdict.erratic))
+  entry = Bench { ..unit, step: sensitivity / excess }.entry_for(plain)
+  expect entry.score.verdict == verdict
+  expect verdict is :acceptable or entry.worst.trial.scenario is :disturbance
 }
 
 test "a slow valve that swings forever on a quick process has its true peak, and wears to the end" {

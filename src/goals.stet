@@ -5,11 +5,14 @@ import ./bench { Outcome }
 pub data Goals { max_overshoot: F64, max_wear: F64 = F64.infinity() }
 
 // From best to worst. `shaken` is a failure to stay settled under noise. It comes before
-// `unsettled`, so that noise isn't blamed for a loop that wouldn't settle anyway.
-pub type Verdict = acceptable | worn | overshot | shaken | unsettled
+// `unsettled`, so that noise isn't blamed for a loop that wouldn't settle anyway. An `erratic` run
+// has acceptable figures, but they can't be trusted. Its outcome alone doesn't show that.
+pub type Verdict = acceptable | erratic | worn | overshot | shaken | unsettled
 
 // `amount` orders scores with the same verdict. For an acceptable run, it's the settling time.
 pub data Score { verdict: Verdict, amount: F64 }
+
+pub const erratic_score = Score { verdict: :erratic, amount: 0.0 }
 
 pub fn Score.is_better_than(self, other: Score) -> Bool {
   Int(@verdict) < Int(other.verdict) or (@verdict == other.verdict and @amount < other.amount)
@@ -28,7 +31,7 @@ pub spec fn meets(outcome: Outcome, goals: Goals) -> Bool {
 // The verdict says something true about this run.
 pub spec fn is_true_of(verdict: Verdict, outcome: Outcome, goals: Goals) -> Bool {
   match verdict {
-    :acceptable => meets(outcome, goals)
+    :acceptable | :erratic => meets(outcome, goals)
     :worn => not meets_wear_limit(outcome, goals)
     :overshot => not (outcome.overshoot <= goals.max_overshoot)
     :shaken => not settles(outcome) and outcome.is_noisy
@@ -41,7 +44,7 @@ pub fn Goals.allowed_wear(self) -> F64 { @max_wear * 1.00000001 }
 
 // Each test is written so that a NaN fails it.
 pub fn Goals.score(self, outcome: Outcome) -> Score {
-  claim is_true_of(result.verdict, outcome, self)
+  claim is_true_of(result.verdict, outcome, self) and result.verdict is not :erratic
   claim if result.verdict is :acceptable { outcome.settling == result.amount }
 
   match outcome.settling {

@@ -45,7 +45,7 @@ pub type Plant {
   unfinished: Ramp = Ramp { end: 0.0 },  // What's left of the latest ramp to arrive.
   levels: List<F64>,  // Any integrator's output, and then each lag's.
   moves: List<F64>,  // What ramps add to the levels, in the stride that's being looked at.
-  periods: Size = 0,
+  pub readonly periods: Size = 0,
   pub readonly output: F64 = 0.0,
   pub readonly time: F64 = 0.0,
 }
@@ -77,6 +77,12 @@ pub fn SampledProcess.new(process: Process, period: F64, slew: F64) -> SampledPr
     whole_period_ramps: whole_period.ramps,
     arrival_shares,
   }
+}
+
+// Nothing that's worked out beforehand depends on the gain.
+pub fn SampledProcess.with_gain(self, gain: F64) -> SampledProcess {
+  process = Process(gain, @process.lags, @process.delay, @process.integrator)
+  SampledProcess { ..self, process }
 }
 
 // Starts in a steady state, from which the input and the output are measured. `load` is the part of

@@ -3,7 +3,7 @@ import parallel
 import ./actuator { keeps_to }
 import ./bench { Bench, Outcome }
 import ./controller { Gains }
-import ./goals { Goals, Score, is_true_of, meets }
+import ./goals { Goals, Score, erratic_score, is_true_of, meets }
 import ./textbook { Rule }
 import ./trials { Trial }
 
@@ -49,9 +49,20 @@ pub spec fn is_fair(entry: Entry, goals: Goals) -> Bool {
     }
 }
 
+// An acceptable entry has no erratic run. An erratic one names such a run, and has no other fault.
+pub spec fn heeds_chaos(entry: Entry, bench: Bench, goals: Goals) -> Bool {
+  gains = entry.candidate.gains
+  match entry.score.verdict {
+    :acceptable => every run in entry.runs { not run.trial.is_erratic(bench, gains, run.outcome) }
+    :erratic => entry.worst.trial.is_erratic(bench, gains, entry.worst.outcome)
+      and every run in entry.runs { meets(run.outcome, goals) }
+    else => true
+  }
+}
+
 fn judge(candidate: Candidate, take runs: List<Run>, goals: Goals) -> Entry {
   require not runs.is_empty()
-  claim is_fair(result, goals)
+  claim is_fair(result, goals) and result.score.verdict is not :erratic
   claim identical(result.candidate, candidate) and identical(result.runs, old runs)
 
   var worst = 0, score = goals.score(runs[0].outcome)
@@ -72,13 +83,16 @@ fn judge(candidate: Candidate, take runs: List<Run>, goals: Goals) -> Entry {
 fn assess(candidate: Candidate, bench: Bench, trials: [Trial], goals: Goals) -> Entry {
   claim identical(result.candidate, candidate)
   claim was_tested(result, bench, trials) and is_fair(result, goals)
-  claim spares_actuator(result, bench)
+  claim spares_actuator(result, bench) and heeds_chaos(result, bench, goals)
 
-  judge(
-    candidate,
-    trials.map(trial => Run { trial, outcome: trial.run(bench, candidate.gains) }),
-    goals,
-  )
+  gains = candidate.gains
+  runs = trials.map(trial => Run { trial, outcome: trial.run(bench, gains) })
+  entry = judge(candidate, runs, goals)
+  if entry.score.verdict is not :acceptable { return entry }
+
+  at = entry.runs.find_where(run => run.trial.is_erratic(bench, gains, run.outcome))
+    else return entry
+  Entry { ..entry, worst: entry.runs[at], score: erratic_score }
 }
 
 pub fn Entry.wear(self) -> F64 {
@@ -133,6 +147,7 @@ pub fn rank(candidates: [Candidate], bench: Bench, trials: [Trial], goals: Goals
     was_tested(entry, bench, trials) and is_fair(entry, goals)
   }
 
+  claim every entry in result.ranked + result.rejected { heeds_chaos(entry, bench, goals) }
   claim every entry in result.ranked + result.rejected { spares_actuator(entry, bench) }
   claim every entry in result.ranked { entry.score.verdict is :acceptable }
   claim every entry in result.rejected { entry.score.verdict is not :acceptable }

@@ -21,6 +21,7 @@ fn run_with(overshoot: F64, settling: F64?, travel: F64) -> Run {
       largest_error: 100.0,
       unrest: 1.0,
       wear: travel,
+      periods: 1,
       actuator,
     },
   }

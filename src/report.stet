@@ -191,6 +191,7 @@ fn reason(entry: Entry, goals: Goals) -> Text {
     :unsettled => "fails to settle after"
     :overshot => "overshoots by {percentage(outcome.overshoot)}% on"
     :worn => "passes the wear limit, with {text_beside(outcome.wear, 0.0, goals.max_wear)}, on"
+    :erratic => "is erratic, so that rounding could change its figures, on"
     :acceptable => panic("a rejected candidate has a fault")
   }
 

@@ -51,6 +51,7 @@ fn MadeRun.run(self) -> Run {
       largest_error: F64(@largest_error),
       unrest: 0.0,
       wear: F64(@wear),
+      periods: 1,
       actuator,
     },
   }
@@ -133,6 +134,7 @@ fn MadeEntry.expected_reason(self) -> Text {
     :overshot => "overshoots by {@worst.overshoot}.13% on"
     :shaken => "is shaken out of the settling band by"
     :unsettled => "fails to settle after"
+    :erratic => "is erratic, so that rounding could change its figures, on"
     :acceptable => panic("it was rejected")
   }
 
@@ -234,6 +236,7 @@ test "however near a limit it is, a position or a fault is printed on its own si
       largest_error: 0.0,
       unrest: 0.0,
       wear: actuator.travel,
+      periods: 1,
       actuator,
     },
   }

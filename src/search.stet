@@ -95,6 +95,7 @@ fn cutoff_to_beat(score: Score, goals: Goals) -> Cutoff {
   at_limits = Cutoff { overshoot: goals.max_overshoot, wear: goals.allowed_wear() }
   match score.verdict {
     :acceptable => Cutoff { ..at_limits, settling: score.amount }
+    :erratic => at_limits
     :worn => Cutoff { ..at_limits, wear: max(score.amount, at_limits.wear) }
     :overshot => Cutoff { overshoot: score.amount }
     :shaken | :unsettled => Cutoff {}

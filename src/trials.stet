@@ -8,11 +8,17 @@ import ./process { Process }
 // How far the real process is from its description, in percent.
 pub data Misestimate { gain: F64 = 0.0, lags: F64 = 0.0, delay: F64 = 0.0 }
 
+// A run is erratic if raising its process's gain by this share moves its output by over this many
+// percentage points.
+const nudge = 1e-9
+const erratic_change = 0.001
+
 // `sampled` is the misestimated process. It takes longer to prepare than to run, so it's kept.
 pub type Trial {
   pub readonly misestimate: Misestimate,
   pub readonly scenario: Scenario,
   sampled: Frozen<SampledProcess>,
+  nudged: Frozen<SampledProcess>,
 }
 
 pub fn Trial.new(bench: Bench, misestimate: Misestimate, scenario: Scenario) -> Trial {
@@ -20,7 +26,8 @@ pub fn Trial.new(bench: Bench, misestimate: Misestimate, scenario: Scenario) -> 
 
   sampled =
     Frozen.of(SampledProcess(misestimate.apply(bench.process), bench.period, bench.limits.slew))
-  Trial { misestimate, scenario, sampled }
+  nudged = Frozen.of(sampled.value.with_gain(sampled.process.gain * (1.0 + nudge)))
+  Trial { misestimate, scenario, sampled, nudged }
 }
 
 spec fn off_by(percent: F64, value: F64) -> F64 { value * (1.0 + percent / 100.0) }
@@ -109,6 +116,13 @@ pub fn Trial.is_lively(self) -> Bool {
 
 pub fn Trial.run(self, bench: Bench, gains: Gains, cutoff: Cutoff = Cutoff {}) -> Outcome {
   bench.run(@sampled.value, @scenario, gains, cutoff)
+}
+
+// Whether the run of these gains that had this outcome is erratic. Finding out costs two more runs.
+pub fn Trial.is_erratic(self, bench: Bench, gains: Gains, outcome: Outcome) -> Bool {
+  bench.tells_apart(
+    @sampled.value, @nudged.value, @scenario, gains, outcome.periods, erratic_change,
+  )
 }
 
 // A trial runs the given gains in its own scenario, on the process that its misestimate names, and

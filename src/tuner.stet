@@ -3,7 +3,7 @@ import parallel
 import ./bench { Bench, Scenario }
 import ./goals { Goals }
 import ./ranking {
-  Candidate, Origin, Ranking, is_fair, rank, spares_actuator, times_listed, was_tested,
+  Candidate, Origin, Ranking, heeds_chaos, is_fair, rank, spares_actuator, times_listed, was_tested,
 }
 import ./search
 import ./textbook { Rule }
@@ -51,6 +51,9 @@ pub fn tune(bench: Bench, uncertainty: F64, goals: Goals) -> Ranking {
   claim every entry in result.ranked + result.rejected {
     was_tested(entry, bench, all_trials(bench, uncertainty)) and is_fair(entry, goals)
   }
+
+  // No ranked candidate has an erratic run, and one that's rejected as erratic has no other fault.
+  claim every entry in result.ranked + result.rejected { heeds_chaos(entry, bench, goals) }
 
   // In every run of every candidate, the actuator keeps to its limits and its slew rate.
   claim every entry in result.ranked + result.rejected { spares_actuator(entry, bench) }

@@ -3,7 +3,7 @@
 import random
 import ./bench { Bench, Cutoff }
 import ./controller { Gains }
-import ./goals { Goals, Score }
+import ./goals { Goals, Score, erratic_score }
 import ./trials { Trial }
 
 const max_halvings = 8
@@ -102,6 +102,23 @@ fn cutoff_to_beat(score: Score, goals: Goals) -> Cutoff {
   }
 }
 
+// Gains that are otherwise fast are nearly always erratic under noise if they are at all, so the
+// other runs are left for the ranking to check.
+fn Search.score_in(
+  self,
+  trial: Trial,
+  gains: Gains,
+  cutoff: Cutoff,
+  bench: Bench,
+  goals: Goals,
+) -> Score {
+  is_brief = @is_brief_with(trial)
+  outcome = trial.run(bench, gains, Cutoff { ..cutoff, is_brief })
+  score = goals.score(outcome)
+  may_be_erratic = score.verdict is :acceptable and outcome.is_noisy and not is_brief
+  if may_be_erratic and trial.is_erratic(bench, gains, outcome) { erratic_score } else { score }
+}
+
 // Keeps the gains and returns true if they're better. Most aren't, so it stops at the first trial
 // that shows that.
 fn Search.offer(edit self, gains: Gains, bench: Bench, goals: Goals) -> Bool {
@@ -125,11 +142,9 @@ fn Search.offer(edit self, gains: Gains, bench: Bench, goals: Goals) -> Bool {
 
   var worst = Score { verdict: :acceptable, amount: 0.0 }, worst_at = 0
   for at in 0..@trials.size {
-    trial = @trials[at]
-    score =
-      goals.score(trial.run(bench, gains, Cutoff { ..cutoff, is_brief: @is_brief_with(trial) }))
+    score = @score_in(@trials[at], gains, cutoff, bench, goals)
     if not (score.is_better_than(bar) or (may_tie and score == @score)) {
-      if score.verdict is :shaken { @fears_noise = true }
+      if score.verdict is :shaken | :erratic { @fears_noise = true }
       @suspect(at)
       return false
     }

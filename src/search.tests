@@ -1,3 +1,4 @@
+import ./actuator { Limits }
 import ./bench { Scenario }
 import ./controller { Form }
 import ./goals { Verdict }
@@ -68,6 +69,24 @@ test "the search finds fast gains that stay in the band for the whole of a loud 
   quiet = refined(Gains(1.2, 0.016, 11.0), oven(), 20.0)
   expect settling(quiet, bench, 20.0) is none
   expect settling(refined(quiet, bench, 20.0), bench, 20.0) is some(time) and time < 400.0
+}
+
+test "the search finds fast gains that aren't erratic, where the fastest are" {
+  set_time_limit(120s)
+  bench = Bench {
+    ..bench_for(Process(2.0, [30.0], 1.0), 1.0),
+    limits: Limits { ..oven().limits, slew: 0.05 },
+    step: 20.0,
+    noise: 0.2,
+    weight: 0.0,
+  }
+
+  trials = all_trials(bench, 0.0)
+  is_erratic = each(true, false)
+  start = Gains(5.0, 0.417, 0.0)
+  gains = if is_erratic { start } else { refined(start, bench, 0.0) }
+  expect trials.any(trial => trial.is_erratic(bench, gains, trial.run(bench, gains))) == is_erratic
+  expect is_erratic or (settling(gains, bench, 0.0) is some(time) and time < 240.0)
 }
 
 test "the search keeps to a limit that's finer than a rough run shows" {

@@ -318,6 +318,16 @@ test "with no weight on its target, a tank settles soon, and meets a load as bef
   })
 }
 
+test "a tank that only needs a slower integral gets one" with scenarios {
+  set_time_limit(120s)
+  (limits, seconds) = each(("--overshoot 2", 6400.0), ("--max-wear 20", 5800.0))
+  with_tool(() => {
+    result = run_command("{tank} {limits}")
+    expect result.exit_code == 0 and recommended_settling(result.stdout) <= seconds
+    expect_each_candidate_once(result.stdout)
+  })
+}
+
 test "a tank that gets no recommendation is told why" with scenarios {
   set_time_limit(120s)
   (options, words) = each(

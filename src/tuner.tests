@@ -240,3 +240,37 @@ test "gains whose noisy run is chaotic aren't ranked, however wide the band is" 
   )
   expect entry_for(Gains(10.0, 0.596, 47.9), options).score.verdict is not :acceptable
 }
+
+// The limits are just above what some textbook gains reach once they're calmed, and their integral
+// is slowed. So acceptable gains are known to exist.
+test "a tank gets a recommendation if it has a slow integral that keeps to the limits" (
+  integrator: Notch,
+  load: Notch,
+  calmness: Notch,
+  slowness: Notch,
+  limits_wear: Bool,
+) {
+  set_time_limit(120s)
+  tank = "--gain 1 --integrator {between(20.0, 300.0, integrator)} --lag 5 --delay 10 --step 5"
+    + " --disturbance {between(0.05, 5.0, load)} --sample 10 --uncertainty 0"
+  loose = parsed("{tank} --overshoot 100")
+  bench = loose.bench()
+  textbook = Rule.simc_pi.gains(bench.process, bench.period)
+  share = between(0.8, 0.3, calmness)
+  ki = textbook.ki * share * share * between(0.02, 0.1, slowness)
+  known = entry_for(Gains(textbook.kp * share, ki, 0.0), loose)
+  if known.score.verdict is not :acceptable { return }
+
+  overshoot = known.runs.map(run => run.outcome.overshoot).max() else panic("it has runs")
+  goals = Goals {
+    max_overshoot: 1.05 * overshoot,
+    max_wear: if limits_wear { 1.1 * known.wear() } else { F64.infinity() },
+  }
+
+  // This is what `tune` does, but for stopping at the first candidate that's ranked.
+  trials = all_trials(bench, 0.0)
+  expect Rule.all.any(rule => {
+    candidate = propose(Origin { rule, is_refined: true }, bench, trials, goals)
+    rank([candidate], bench, trials, goals).recommended() is not none
+  })
+}

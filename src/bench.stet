@@ -41,6 +41,8 @@ pub data Outcome {
   is_noisy: Bool = false,
   overshoot: F64,
   settling: F64?,  // When the output entered the band for good. It's none if it didn't settle.
+  // When it entered the band, if it was left there while it was still creeping to rest.
+  creeps_from: F64? = none,
   largest_error: F64,
   // The mean error of the actuator's effect, which tells a bad failure from a near one.
   unrest: F64,
@@ -55,17 +57,16 @@ pub data Outcome {
 pub data Reading { time: F64, output: F64 }
 
 // Ways to end a run early. One that passes `overshoot`, `settling` or `wear` is abandoned. A rough
-// one ends as soon as it has settled, and doesn't look for its largest error between samples. So
-// that, its overshoot and its wear may be a little low. It also gives up on a loop that isn't at
-// rest by the first deadline, which `patience` multiplies. Once its wear has been counted, a rough
-// noisy run ends if it has left the band, or if it's brief.
+// one ends as soon as it has settled, or is a tank's that's creeping to rest, and doesn't look for
+// its largest error between samples. So that, its overshoot and its wear may be a little low. It
+// also gives up at the first deadline. Once its wear has been counted, a rough noisy run ends if it
+// has left the band, or if it's brief.
 pub data Cutoff {
   overshoot: F64 = F64.infinity(),
   settling: F64 = F64.infinity(),
   wear: F64 = F64.infinity(),
   is_rough: Bool = false,
   is_brief: Bool = false,
-  patience: F64 = 1.0,
 }
 
 // Being in the band isn't enough to settle, since the loop may be creeping toward an overshoot,
@@ -468,16 +469,15 @@ inline fn Bench.simulate(
   // A position's effect is where it would take the output, which for a tank is in a response time.
   effect_gain = process.gain * (process.integrator.map(seconds => rest_time / seconds) else 1.0)
   can_rest = not is_noisy and not (is_tank and @is_out_of_reach(process, scenario))
-  var deadline = if cutoff.is_rough and not is_noisy {
-    cutoff.patience * duration
-  } else {
-    duration
-  }
-
+  var deadline = duration
   wear_time = if is_noisy { noise_wear_scales * @time_scale() } else { F64.infinity() }
   var counted_travel = 0.0
   var wear_tally = Tally {}, unrest_tally = Tally {}, drift = Drift {}
   var is_at_rest = false, last_astray = 0.0, wear_then = 0.0, total_unrest = 0.0
+
+  // By this time, the process and a tank's proportional term have had their say ten times over.
+  creep_time = min(10.0 * rest_time * (1.0 + 1.0 / (effect_gain * gains.kp).abs()), duration)
+  var is_creeping = false, last_off_course = 0.0
 
   // An actuator that travels can swing forever with a peak between every two samples, and looking
   // closely at each would take most of the command's time. Most runs end before this is worth
@@ -532,6 +532,16 @@ inline fn Bench.simulate(
     if cutoff.is_rough {
       if is_at_rest { break }
       if plant.time >= wear_time and (cutoff.is_brief or meter.entered_band > 0.0) { break }
+
+      // A slow integral can take far longer to come to rest than to enter the band. It's creeping
+      // there if the actuator's effect has been between the output and the target for half the run.
+      if is_tank and can_rest {
+        error = (plant.output - target) * percent
+        if not (0.0 < input_error / error < 1.0) { last_off_course = plant.time }
+        is_creeping = error.abs() <= @band and plant.time >= max(creep_time, 2.0 * last_off_course)
+        if is_creeping { break }
+      }
+
       continue
     }
 
@@ -568,7 +578,7 @@ inline fn Bench.simulate(
   }
 
   // However slowly the integral creeps, it takes the actuator the rest of the way.
-  if is_at_rest { actuator.count_creep(needed) }
+  if is_at_rest or is_creeping { actuator.count_creep(needed) }
 
   // The meter's claims still hold once the dust is taken off, and times are counted from the end.
   prove every reading in meter.seen {
@@ -589,6 +599,7 @@ inline fn Bench.simulate(
     is_noisy,
     overshoot: if scenario.is_target_change { without_dust(meter.peak) } else { 0.0 },
     settling: if is_settled { meter.entered_band } else { none },
+    creeps_from: if is_creeping { meter.entered_band } else { none },
     largest_error: without_dust(meter.largest),
     unrest: total_unrest / plant.time,
     wear: if is_noisy { counted_travel } else { actuator.travel },

@@ -679,6 +679,28 @@ test "a tank whose integral is very slow matches the model" {
   bench.expect_true_figures(plain, each(:step, :disturbance))
 }
 
+test "a rough run that's left creeping to rest has a whole run's figures" (
+  draw: Draw,
+  scenario: Scenario,
+  integrator: Notch,
+  slowness: Notch,
+) {
+  set_time_limit(120s)
+  plain = Draw { ..draw, band: 8 }.plain_tank(integrator, 12)
+  bench = Bench { ..bench_like(plain, between(2.0, 80.0, draw.step)), disturbance: 0.1 }
+  gains = Gains(plain.kp, plain.ki * between(0.005, 0.1, slowness), plain.kd)
+  sampled = SampledProcess(bench.process, bench.period, bench.limits.slew)
+  rough = bench.run(sampled, scenario, gains, Cutoff { is_rough: true })
+  if rough.creeps_from is some(time) {
+    whole = bench.run(sampled, scenario, gains)
+    expect rough.settling is none
+      and whole.settling is some(settling)
+      and settling.is_near(time, 0.01 * time)
+    expect whole.overshoot.is_near(rough.overshoot, model.allowance)
+    expect whole.wear.is_near(rough.wear, 0.01 * whole.wear)
+  }
+}
+
 test "a tank that drifts away never settles, however slowly it goes" (size: Notch) {
   bench = Bench { ..tank(), disturbance: each(1.0, -1.0) * between(1e-24, 1.0, size) }
 

@@ -1,7 +1,7 @@
 // Refines gains by simulation. The search only proposes: what it finds is ranked or rejected like
 // any other candidate.
 import random
-import ./bench { Bench, Cutoff }
+import ./bench { Bench, Cutoff, Outcome }
 import ./controller { Gains }
 import ./goals { Goals, Score, erratic_score }
 import ./trials { Trial }
@@ -23,10 +23,11 @@ const longest_move = 1.0
 // move that has helped this many times in a row is doubled.
 const long_streak = 5
 
-// A tank's fastest gains often have so slow an integral that they come to rest long after they
-// enter the band. Waiting for that is costly, so a scout only does it for gains that beat
-// acceptable ones.
-const tank_patience = 4.0
+// Integral times, in multiples of the bench's time scale. A tank may need a very slow integral, but
+// its whole runs take longer in proportion, and past the slowest they fade too slowly to count as
+// settling.
+const slow_integral = 150.0
+const slowest_integral = 10_000.0
 
 // Where the whole of the noise has to be run, gains have to be this much faster to be worth trying.
 const worthwhile = 0.998
@@ -102,6 +103,15 @@ fn cutoff_to_beat(score: Score, goals: Goals) -> Cutoff {
   }
 }
 
+// Counts a run that was creeping to rest as settled. An integral that's more than slow has its time
+// marked up, so that it's only as slow as the limits need.
+fn forecast(take outcome: Outcome, gains: Gains, bench: Bench) -> Outcome {
+  time = outcome.creeps_from else return outcome
+  slowness = gains.kp / gains.ki / bench.time_scale()
+  if slowness > slowest_integral { return outcome }
+  Outcome { ..outcome, settling: time * max(1.0, slowness / slow_integral) }
+}
+
 // Gains that are otherwise fast are nearly always erratic under noise if they are at all, so the
 // other runs are left for the ranking to check.
 fn Search.score_in(
@@ -113,7 +123,7 @@ fn Search.score_in(
   goals: Goals,
 ) -> Score {
   is_brief = @is_brief_with(trial)
-  outcome = trial.run(bench, gains, Cutoff { ..cutoff, is_brief })
+  outcome = forecast(trial.run(bench, gains, Cutoff { ..cutoff, is_brief }), gains, bench)
   score = goals.score(outcome)
   may_be_erratic = score.verdict is :acceptable and outcome.is_noisy and not is_brief
   if may_be_erratic and trial.is_erratic(bench, gains, outcome) { erratic_score } else { score }
@@ -127,13 +137,7 @@ fn Search.offer(edit self, gains: Gains, bench: Bench, goals: Goals) -> Bool {
   // A pure delay's output jumps, so settling time is a staircase, whose treads have to be crossed.
   is_acceptable = @score.verdict is :acceptable
   may_tie = bench.process.level_count() == 0 and is_acceptable and gains != @best
-  patience = if bench.process.is_tank() and (is_acceptable or not @is_scout) {
-    tank_patience
-  } else {
-    1.0
-  }
-
-  cutoff = Cutoff { ..cutoff_to_beat(@score, goals), is_rough: @is_rough, patience }
+  cutoff = Cutoff { ..cutoff_to_beat(@score, goals), is_rough: @is_rough }
   bar = if is_acceptable and @fears_noise {
     Score { ..@score, amount: worthwhile * @score.amount }
   } else {
@@ -238,8 +242,14 @@ pub fn refine(start: Gains, seed: Int, bench: Bench, trials: [Trial], goals: Goa
     }
   })
 
+  // What a tank most often needs is a slower integral.
   var rng = random.new(seed)
-  move = random_move(edit rng)
+  move = if bench.process.is_tank() {
+    Move { kp: 1.0, ki: 0.5, kd: 1.0 }
+  } else {
+    random_move(edit rng)
+  }
+
   var walk = Walk { rng, move }
   for attempts in scout_attempts {
     // A scout that's sent again tries the same moves.

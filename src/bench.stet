@@ -494,6 +494,7 @@ inline fn Bench.simulate(
     invariant identical(plant.sampled, sampled) and identical(plant.load, setup.load)
     invariant identical((meter.band, meter.target, meter.percent), (@band, target, percent))
     invariant if is_at_rest { can_rest and plant.time - meter.last_unrest >= rest_time }
+    invariant if is_noisy { identical(deadline, duration) }
     invariant meter.seen.size >= actuator.path.size - 1
 
     measured = if is_noisy { plant.output + setup.noise * rng.normal() } else { plant.output }

@@ -65,11 +65,16 @@ fn Move.apply(self, gains: Gains, period: F64) -> Gains {
 // The move to try next, and how many times in a row it has helped.
 type Walk { rng: random.Rng, move: Move, streak: Int = 0 }
 
+// What noise has been seen to do to gains. It takes longer to look for each than for the one
+// before.
+type Fear = nothing | shaking | chaos
+
 // The best gains so far, and the score of their worst trial.
 type Search {
   trials: List<Trial>,
   suspects: Size = 0,  // The first trials are those that have stopped gains, or been their worst.
-  fears_noise: Bool = false,  // Noise has stopped gains, and not for their wear.
+  fear: Fear = :nothing,
+  simulated: F64 = 0.0,  // The time that its runs have covered since this was last read.
   is_scout: Bool = false,
   is_rough: Bool,
   best: Gains,
@@ -79,7 +84,7 @@ type Search {
 // The whole of the noise takes as long as several other runs, and seldom shows anything new. Until
 // it does, a rough search only hears it out on lively processes, and a scout never does.
 fn Search.is_brief_with(self, trial: Trial) -> Bool {
-  @is_rough and not @fears_noise and (@is_scout or not trial.is_lively())
+  @is_rough and @fear is :nothing and (@is_scout or not trial.is_lively())
 }
 
 // Moves a trial to the front, since it's likely to stop the next gains too. But the whole of the
@@ -87,7 +92,7 @@ fn Search.is_brief_with(self, trial: Trial) -> Bool {
 fn Search.suspect(edit self, at: Size) {
   if at >= @suspects { @suspects += 1 }
   trial = @trials.remove(at)
-  can_wait = @fears_noise and trial.scenario is :noise and @score.verdict is :acceptable
+  can_wait = @fear is not :nothing and trial.scenario is :noise and @score.verdict is :acceptable
   @trials.insert(if can_wait { @suspects - 1 } else { 0 }, trial)
 }
 
@@ -115,7 +120,7 @@ fn forecast(take outcome: Outcome, gains: Gains, bench: Bench) -> Outcome {
 // Gains that are otherwise fast are nearly always erratic under noise if they are at all, so the
 // other runs are left for the ranking to check.
 fn Search.score_in(
-  self,
+  edit self,
   trial: Trial,
   gains: Gains,
   cutoff: Cutoff,
@@ -125,8 +130,12 @@ fn Search.score_in(
   is_brief = @is_brief_with(trial)
   outcome = forecast(trial.run(bench, gains, Cutoff { ..cutoff, is_brief }), gains, bench)
   score = goals.score(outcome)
-  may_be_erratic = score.verdict is :acceptable and outcome.is_noisy and not is_brief
-  if may_be_erratic and trial.is_erratic(bench, gains, outcome) { erratic_score } else { score }
+  seeks_chaos = score.verdict is :acceptable
+    and outcome.is_noisy
+    and not is_brief
+    and (@fear is :chaos or not @is_scout)
+  @simulated += F64(outcome.periods) * bench.period * if seeks_chaos { 3.0 } else { 1.0 }
+  if seeks_chaos and trial.is_erratic(bench, gains, outcome) { erratic_score } else { score }
 }
 
 // Keeps the gains and returns true if they're better. Most aren't, so it stops at the first trial
@@ -138,7 +147,7 @@ fn Search.offer(edit self, gains: Gains, bench: Bench, goals: Goals) -> Bool {
   is_acceptable = @score.verdict is :acceptable
   may_tie = bench.process.level_count() == 0 and is_acceptable and gains != @best
   cutoff = Cutoff { ..cutoff_to_beat(@score, goals), is_rough: @is_rough }
-  bar = if is_acceptable and @fears_noise {
+  bar = if is_acceptable and @fear is not :nothing {
     Score { ..@score, amount: worthwhile * @score.amount }
   } else {
     @score
@@ -148,7 +157,8 @@ fn Search.offer(edit self, gains: Gains, bench: Bench, goals: Goals) -> Bool {
   for at in 0..@trials.size {
     score = @score_in(@trials[at], gains, cutoff, bench, goals)
     if not (score.is_better_than(bar) or (may_tie and score == @score)) {
-      if score.verdict is :shaken | :erratic { @fears_noise = true }
+      if score.verdict is :shaken and @fear is :nothing { @fear = :shaking }
+      if score.verdict is :erratic { @fear = :chaos }
       @suspect(at)
       return false
     }
@@ -162,11 +172,18 @@ fn Search.offer(edit self, gains: Gains, bench: Bench, goals: Goals) -> Bool {
   true
 }
 
+// About how much time an attempt's runs would cover, if there were no noise to fear.
+fn Search.attempt_time(self, bench: Bench) -> F64 {
+  time = if @score.verdict is :acceptable { 2.5 * @score.amount } else { F64.infinity() }
+  time.clamp(bench.time_scale(), 25.0 * bench.time_scale())
+}
+
 fn Search.wander(edit self, edit walk: Walk, attempts: Int, bench: Bench, goals: Goals) {
   claim @best.form() == (old @best).form()
 
   is_costly = bench.limits.slew.is_finite() or goals.max_wear.is_finite()
-  for _ in 0..attempts {
+  var spent = 0.0
+  while spent < F64(attempts) {
     // A move that helps is tried again.
     if @offer(walk.move.apply(@best, bench.period), bench, goals) {
       walk.streak += 1
@@ -174,6 +191,11 @@ fn Search.wander(edit self, edit walk: Walk, attempts: Int, bench: Bench, goals:
     } else {
       (walk.move, walk.streak) = (random_move(edit walk.rng), 0)
     }
+
+    // Noise makes runs long, and leads to slow gains. So then the attempts are counted by their
+    // time.
+    seconds = replace(edit @simulated, 0.0)
+    spent += if @fear is :nothing { 1.0 } else { max(seconds / @attempt_time(bench), 1.0) }
   }
 }
 
@@ -182,11 +204,11 @@ fn Search.wander(edit self, edit walk: Walk, attempts: Int, bench: Bench, goals:
 // that the scout didn't know of, it's sent again.
 fn Search.explore(edit self, bench: Bench, goals: Goals, send: fn(edit Search)) {
   loop {
-    known = (@suspects, @fears_noise)
-    var scout = Search { ..self, trials: @trials[..@suspects], is_scout: true }
+    known = (@suspects, @fear)
+    var scout = Search { ..self, trials: @trials[..@suspects], is_scout: true, simulated: 0.0 }
     send(edit scout)
     if scout.best == @best or @offer(scout.best, bench, goals) { return }
-    if (@suspects, @fears_noise) == known { return }
+    if (@suspects, @fear) == known { return }
   }
 }
 

@@ -200,14 +200,14 @@ fn Search.wander(edit self, edit walk: Walk, attempts: Int, bench: Bench, goals:
 }
 
 // A few trials decide nearly every offer. So `send` gets a scout, which is a search with only the
-// suspects, and only the gains that it ends with face every trial. If they're stopped by something
-// that the scout didn't know of, it's sent again.
+// suspects, and only the gains that it ends with face every trial. If that shows up something that
+// the scout didn't know of, it's sent again.
 fn Search.explore(edit self, bench: Bench, goals: Goals, send: fn(edit Search)) {
   loop {
     known = (@suspects, @fear)
     var scout = Search { ..self, trials: @trials[..@suspects], is_scout: true, simulated: 0.0 }
     send(edit scout)
-    if scout.best == @best or @offer(scout.best, bench, goals) { return }
+    if scout.best != @best { _ = @offer(scout.best, bench, goals) }
     if (@suspects, @fear) == known { return }
   }
 }

@@ -1,10 +1,9 @@
 # Notes
 
 ## Open questions
-- Does your panel have a shortest Ti? The standard form can't give an integral term alone, which is
-  what SIMC and Lambda ask for on a pure delay, and where a search can end. Such a setting gets a Ti of
-  a thousandth of the sample period and a Kp to match, and is tested that way. The ticket gives no
-  smallest Kp or Ti, so none is kept to.
+- Should a calm loop count as erratic just because its load is huge? If a disturbance moves the output
+  by about 10,000 times `--step` or more, a billionth of that is over 0.001 of a percentage point. Such
+  gains are rejected as erratic, as your definition says, though nothing about them is chaotic.
 
 ## Rules that must always hold
 1. No ranked setting truly breaks my overshoot limit at any of the seven step sizes, on any tested
@@ -83,6 +82,7 @@ peak or at the band's edge, doesn't count.
 - It's Kp, Ti and Td that are rounded to three digits before they're tested, from a rule's unrounded
   values and at each move of the search. Ki and Kd follow from them, unrounded. So a candidate's figures
   and its place can differ between the forms.
+- There's no shortest Ti, and no smallest Kp.
 - Kp is never 0, and has the sign of the process's gain. Ti is always above 0 and finite, and Td is
   never negative.
 - Where the search would drop Kp, it keeps one with a Ti of a thousandth of the sample period. A

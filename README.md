@@ -12,10 +12,10 @@ delay of 15 s and a heater that goes from 0 to 100:
 The report has a recommendation, and then every candidate's overshoot, settling time and wear:
 
     Recommended: Cohen-Coon PID, refined
-      Kp 0.885, Ki 0.0103, Kd 11.6
-      Sampled every 2 s, with the derivative of the measurement filtered over 1.31073 s.
-      At worst it overshoots by 4.96% and settles in 302 s.
-      The actuator stays between 43.2567 and 60.9773.
+      Kp 0.902, Ki 0.0104, Kd 12.4
+      Sampled every 2 s, with the derivative of the measurement filtered over 1.37472 s.
+      At worst it overshoots by 4.99% and settles in 302 s.
+      The actuator stays between 43.0667 and 61.1606.
 
 **Give the largest `--step` and `--disturbance` that you expect.** Larger ones aren't tested, and gains
 that suit yours can swing forever after them.
@@ -27,18 +27,18 @@ delays add up. Each delay has to be 0 or from 1e-12 to 1e12, and so does their s
 If your controller takes a gain, an integral time and a derivative time, add `--form standard`. The
 default, `--form parallel`, gives Kp, Ki and Kd. For the same oven:
 
-    Recommended: IMC PID, refined
-      Kp 0.902, Ti 86.6 s, Td 13.6 s
-      Sampled every 2 s, with the derivative of the measurement filtered over 1.36 s.
-      At worst it overshoots by 4.99% and settles in 301 s.
+    Recommended: Ziegler-Nichols PID, refined
+      Kp 0.909, Ti 87.1 s, Td 13.9 s
+      Sampled every 2 s, with the derivative of the measurement filtered over 1.39 s.
+      At worst it overshoots by 5.00% and settles in 302 s.
 
 The table then has `Ti s` and `Td s` columns too. Enter the numbers as they are: each has at most three
 significant digits, and it's those rounded numbers that were tested. So the figures, and the gains that
 the search finds, can differ between the forms. A Td of 0 means no derivative term.
 
 This form can't give an integral term alone, which some rules ask for on a pure delay. That gets a tiny
-Kp, with a Ti of a thousandth of the sample period. If your panel won't take those, choose another
-ranked candidate.
+Kp, with a Ti of a thousandth of the sample period. There's no shortest Ti, so if your panel won't
+take those, choose another ranked candidate.
 
 ### A tank, and a setpoint weight
 For a process that doesn't level off, such as a tank's level or a motor's position, add one
@@ -48,11 +48,11 @@ valve 10 above `--rest` raises the level by 0.1 a second, forever:
     out/tuner --gain 1 --integrator 100 --lag 5 --delay 10 --min 0 --max 100 --step 5 --sample 2 \
       --overshoot 5 --weight 0
 
-    Recommended: AMIGO PID, refined
-      Kp 6.67, Ki 0.115, Kd 52.2
+    Recommended: Cohen-Coon PID, refined
+      Kp 6.56, Ki 0.11, Kd 53.6
       These gains need a setpoint weight of 0.
-      Sampled every 2 s, with the derivative of the measurement filtered over 0.782609 s.
-      At worst it overshoots by 1.99% and settles in 159 s.
+      Sampled every 2 s, with the derivative of the measurement filtered over 0.817073 s.
+      At worst it overshoots by 2.00% and settles in 158 s.
 
 The level holds still at `--rest`, which has to be strictly between `--min` and `--max`. The default
 disturbance is a tenth of the way from `--min` to `--rest`, and the actuator has to be able to more
@@ -61,7 +61,7 @@ than cancel it. A misestimated gain changes the rate, and misestimated lags leav
 `--weight` is your controller's setpoint weight, from 0 to 1, and works on any process. It's how much
 of a target change the proportional term acts on, so it does nothing to a disturbance or noise. It
 isn't searched. With the default of 1, a tank overshoots unless its integral is very slow, and this
-one takes 1740 s to settle.
+one takes 1760 s to settle.
 
 ### Other options, and speed
 Give `--sample` your controller's real period, and `--noise` your sensor's real noise. `--slew` gives
@@ -69,10 +69,26 @@ the actuator's speed, `--max-wear` trades speed for a calmer actuator, and `--ru
 `--help` has the rest. It exits with 0 if it recommends a setting, 1 if it rejects every candidate,
 2 for a wrong command line, and 3 if the report couldn't be written. A closed pipe ends it with 141.
 
-It usually takes from under a second to a few seconds. A short `--sample` takes longer in
-proportion: on four cores, the oven takes about 4 s at 0.1 and 45 s at 0.01. Noise that's too loud for any
-gains can keep the search going for a minute or two. With `--slew`, simulating a period takes up to
-twice as long. A tank with a weight of 1 has long runs, and can take from a second to a minute.
+It usually takes from under a second to a few seconds. The time goes with the number of samples in a
+response time, and with how many response times the best gains take to settle. On four cores:
+
+| Machine | Samples in a response time | Time |
+|-|-:|-:|
+| The oven | 44 | 0.2 s |
+| with `--sample 0.1` | 850 | 3 s |
+| and `--slew 1` | 900 | 5 s |
+| or noise that's too loud for any gains | 850 | 15 s |
+| The oven with `--sample 0.01` | 8,500 | 30 s |
+| A lag of an hour, with `--sample 1` | 3,600 | 7 s |
+| and `--max-wear 100` | 3,600 | 20 s |
+| or a wear limit that nothing can meet | 3,600 | 45 s |
+| The tank, with a weight of 1 | 14 | 0.4 s |
+| and `--sample 0.1` | 250 | 6 s |
+| and `--max-wear 100` | 250 | 8 s |
+
+A tank with a weight of 1 has long runs, and its response time includes the time that it takes to fill.
+With a few hundred samples in that, it takes up to half a minute, and with thousands, minutes. A tiny
+overshoot limit, if only a very slow integral can meet it, takes up to ten times as long again.
 
 ## What it tries
 - **The controller** adds `Kp × error + Ki × ∫error − Kd × d(measurement)/dt` to the actuator's
@@ -142,6 +158,10 @@ Proved, of the simulated runs:
   process. So do all the other ranked gains, and none of them is faster.
 - Each of the 16 candidates is in the ranked list or the rejected list exactly once. A rejected one
   has a run whose figures show the fault that it's rejected for.
+- No ranked gains have a run that the check for erratic runs picks out. Gains that are rejected as
+  erratic have such a run, and no other fault. That the check picks out the right runs is only tested.
+- All seven sizes of step are among the runs. Each starts from rest, and has percentages of its own size.
+- A noisy run goes on for 50 response times.
 - The tested processes include yours, and every mix of its gain, lags and delay being too low or too
   high. The lags are all too low or all too high together, and the integrator's time never changes.
 - Each run is on the process that it's named for, with its candidate's gains.
@@ -181,7 +201,10 @@ Only tested:
   to tell whether it settles, and that no figure is too high.
   Runs are compared with formulas, and with a separate, slow simulation of chosen and generated loops.
   Peaks and the band's edge have to agree to 0.001 of a percentage point, and wear to a millionth.
-  Of a chaotic run, only the overshoot is compared.
+  Of a run that's chaotic in the slow simulation, only the overshoot is compared.
+- That a noisy run's wear is that of its first five response times.
+- That a run is called erratic just when a billionth more gain moves it by over 0.001 of a point. Drawn
+  loops are compared with the slow simulation, as are runs 2% to either side of that.
 - That an integrator never leaks, that a tank that's drifting away doesn't count as settled, and that
   a disturbance and noise give exactly the same figures with any weight.
 - That between samples the process feels the actuator travel at exactly its slew rate, and never past
@@ -194,5 +217,8 @@ Only tested:
 - That Kp has the sign of the process's gain, and that Kp, Ti and Td have at most three digits.
 - The textbook formulas, and how the command line becomes a process, a resting position, a disturbance,
   noise and the defaults. That takes in that every delay counts.
-- That the search finds good gains. It may miss faster ones, or miss the only acceptable ones.
+- That the search finds good gains, also for tanks that only need a slower integral. It may miss faster
+  ones, or miss the only acceptable ones. It doesn't look for an integral time of over 10,000 response
+  times, which is about the slowest that can count as coming to rest.
+- How long a wear limit takes.
 - That the command finishes without crashing. The proofs are about the runs that finish.

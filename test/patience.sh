@@ -28,3 +28,7 @@ for wear in 15 30 100; do
     tune_within 12 $machine --step 10 --overshoot 5 --max-wear $wear
   done
 done
+
+# README.md gives a tank with a few hundred samples in a response time half a minute on four cores.
+tune_within 120 --gain 1 --integrator 1000 --lag 5 --delay 2 --step 20 --overshoot 5 --sample 2 --max-wear 100
+grep -q '^Recommended: ' out

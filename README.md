@@ -157,7 +157,7 @@ Proved, of the simulated runs:
 - The recommended gains settle, and keep to your overshoot and wear limits, in every run on every tested
   process. So do all the other ranked gains, and none of them is faster.
 - Each of the 16 candidates is in the ranked list or the rejected list exactly once. A rejected one
-  has a run whose figures show the fault that it's rejected for.
+  has a run that shows the fault that it's rejected for.
 - No ranked gains have a run that the check for erratic runs picks out. Gains that are rejected as
   erratic have such a run, and no other fault. That the check picks out the right runs is only tested.
 - All seven sizes of step are among the runs. Each starts from rest, and has percentages of its own size.

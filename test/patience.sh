@@ -7,8 +7,8 @@ set -e
 tune_within() {
   seconds=$1
   shift
-  (ulimit -t "$seconds" && "$PROGRAM" "$@" --min 0 --max 100 > out) || [ $? = 1 ] || {
-    echo "$*: didn't finish in $seconds s of processor time"
+  (ulimit -t "$seconds" && "$PROGRAM" "$@" --min 0 --max 100 > out) || {
+    echo "$*: recommended nothing in $seconds s of processor time"
     exit 1
   }
 }
@@ -31,4 +31,3 @@ done
 
 # README.md gives a tank with a few hundred samples in a response time half a minute on four cores.
 tune_within 120 --gain 1 --integrator 1000 --lag 5 --delay 2 --step 20 --overshoot 5 --sample 2 --max-wear 100
-grep -q '^Recommended: ' out

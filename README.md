@@ -23,6 +23,15 @@ that suit yours can swing forever after them.
 Repeat `--gain`, `--lag` and `--delay` for each part of your chain, in any order. Gains multiply, and
 delays add up. Each delay has to be 0 or from 1e-12 to 1e12, and so does their sum.
 
+### The terms that this page uses
+- The *band* is how near the target counts as settled. It's 2% of the step, unless you give `--band`.
+- *Wear* is how far the actuator travels in a run, both ways. A candidate's is that of its worst run.
+- A *tank* is any process with an integrator. Its *time to fill* is how long the step takes with the
+  actuator at the limit nearer to `--rest`.
+- A *response time* is the delay, the lags and one sample period, added up. It also includes a tank's
+  time to fill and, with `--slew`, the time that the actuator needs to travel as far as the step or the
+  disturbance asks. The oven's is 87 s.
+
 ### Kp, Ti and Td
 If your controller takes a gain, an integral time and a derivative time, add `--form standard`. The
 default, `--form parallel`, gives Kp, Ki and Kd. For the same oven:
@@ -109,15 +118,17 @@ overshoot limit, if only a very slow integral can meet it, takes up to ten times
   rest, and has percentages of its own size. They're tried because saturation can hide an overshoot,
   and a slew rate can cause one at some sizes only.
 
-Candidates are ranked by their slowest run. Wear is the furthest that the actuator travels in a run.
-To settle, a run has to enter the band for good within 200 response times (the delay, the lags, a
-sample period and the actuator's move), and then come to rest. Otherwise its time is "never". A tank's
-response time also counts how long the step takes with the actuator at the limit nearer to `--rest`,
-and a tank that's drifting away isn't at rest.
+A run's settling time is when the output enters the band for good. Candidates are ranked by the longest
+settling time of any run, whether a target change or a disturbance, on any tested process.
 
-The noise lasts for 50 response times, and rejects a candidate if it shakes the output out of the band.
-Its wear counts only the first five. Only one stretch of noise is tried, so other noise may still shake
-ranked gains out.
+To settle, a run has to enter the band for good within 200 response times, and then come to rest.
+Otherwise its time is "never". It's at rest once the output has stayed within 0.01% of the target for a
+*rest time*. That's a response time of the tested process, without the actuator's travel. A tank that's
+drifting away isn't at rest.
+
+The noise lasts for 50 response times, and rejects a candidate if it shakes the real output out of the
+band. Its wear counts only the first five. Only one stretch of noise is tried, so other noise may still
+shake ranked gains out.
 
 ### The rules for an integrator
 `T` is the integrator's seconds over the gain. `θ` is the delay, half of the longest lag, all of the
@@ -148,10 +159,19 @@ by a billionth of itself moves the output, at any sample, by over 0.001 of a per
 candidate that has such a run, and no other fault, is rejected as erratic. So only a rejected
 candidate's figures can be chaotic. They're printed as simulated, and any fault that they show counts.
 
+Even a calm loop is erratic if the disturbance moves its output by about 10,000 times `--step` or more,
+since a billionth of that is over 0.001 of a percentage point. Such gains are rejected, though nothing
+about them is chaotic.
+
 ## What's proved, and what's only tested
 All of this is about the tested processes and step sizes. Nothing is checked between them, and there
-even the recommended gains can pass your overshoot limit. REVIEWS.md has a case where a process between
-the tested ones overshoots by 13%, for a limit of 10%.
+even the recommended gains can pass your overshoot limit. For example:
+
+    out/tuner --gain 2 --lag 5 --delay 18 --min 0 --max 100 --step 10 --overshoot 10 --sample 6
+
+This recommends Kp 0.141, Ki 0.0138 and Kd 1.58, which overshoot by at most 9.52% on the tested
+processes. But if the gain is 20% high, the lag 20% low and the delay just as described, they overshoot
+by 13%.
 
 Proved, of the simulated runs:
 - The recommended gains settle, and keep to your overshoot and wear limits, in every run on every tested

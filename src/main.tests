@@ -12,6 +12,11 @@ const oven = "--gain 2 --lag 60 --lag 10 --delay 15 --min 0 --max 100 --step 10 
 const tank =
   "--gain 1 --integrator 100 --lag 5 --delay 10 --min 0 --max 100 --step 5 --sample 2 --overshoot 5"
 
+const two_gains_report: [u8] = embed "reports/two_gains.txt"
+const wear_limit_report: [u8] = embed "reports/wear_limit.txt"
+const out_of_reach_report: [u8] = embed "reports/out_of_reach.txt"
+const help_page: [u8] = embed "reports/help.txt"
+
 fn with_tool(scene: fn()) { scenarios.run(main, autostart: false, scene) }
 
 // Each candidate has one row, which has either a rank or a reason below it.
@@ -434,8 +439,62 @@ test "chaotic gains are rejected, wherever the actuator's range is" with scenari
 test "chaotic gains that have no other fault are said to be erratic" with scenarios {
   set_time_limit(120s)
   with_tool(() => {
-    reason = reason_for(tuned("{wild_valve} --band 10"), "SIMC PI") else "none"
+    report = tuned("{wild_valve} --band 10")
+    reason = reason_for(report, "SIMC PI") else "none"
     expect reason.starts_with("is erratic, ") and reason.contains(" sensor noise, with ")
+    expect row_of(report, "SIMC PI")[..2] == ["5", "0.417"]
+    expect row_of(report, "Lambda PI")[..2] == ["0.476", "0.0159"]
+    expect reason_for(report, "Lambda PI") is none
+  })
+}
+
+test "a calm loop is erratic if its load is huge beside the step" with scenarios {
+  with_tool(() => {
+    result = run_command(
+      "--gain 2 --lag 10 --delay 1 --step 0.00001 --overshoot 5 --sample 1 --disturbance 10 --min 0 --max 100"
+    )
+    expect result.exit_code == 1 and result.stdout.contains("Nothing is recommended")
+    expect row_of(result.stdout, "Lambda PI")[..2] == ["0.435", "0.0435"]
+    expect reason_for(result.stdout, "Lambda PI")
+      == "is erratic, so that rounding could change its figures, on the disturbance, with the process as described"
+  })
+}
+
+test "these commands print exactly the pages in reports/" with scenarios {
+  valve = "--lag 30 --delay 6 --step 12 --slew 1 --band 5"
+  (options, exit_code, page) = each(
+    ("--gain 2 --gain 1.5 {valve} --overshoot 10", 0, two_gains_report),
+    ("--gain 3 {valve} --overshoot 40 --max-wear 12", 0, wear_limit_report),
+    (
+      "--gain 2 --lag 30 --delay 6 --step 10 --overshoot 5 --disturbance 60",
+      1,
+      out_of_reach_report,
+    ),
+  )
+  with_tool(() => {
+    result = run_command("{options} --sample 2 --uncertainty 0 --min 0 --max 100")
+    expect result.exit_code == exit_code and result.stdout == page.utf8_lossy()
+    expect run_command("--help") == CommandResult { exit_code: 0, stdout: help_page.utf8_lossy() }
+  })
+}
+
+test "a sample period under a millionth of the response time is refused" with scenarios {
+  with_tool(() => {
+    expect run_command("{oven} --sample 0.00001") == CommandResult {
+      exit_code: 2,
+      stderr: "tuner: --sample is under a millionth of the response time, which is too short to simulate (see --help)\n",
+    }
+  })
+}
+
+test "README.md's gains pass their limit on a process between the tested ones" with scenarios {
+  with_tool(() => {
+    report = tuned("--gain 2 --lag 5 --delay 18 --step 10 --overshoot 10 --sample 6")
+    [kp, ki, kd] = recommended_gains(report)[..] else panic("there are three gains")
+    expect (kp, ki, kd) == (0.141, 0.0138, 1.58) and report.contains("overshoots by 9.52% and")
+
+    between = model.Loop { gain: 2.4, lags: [4.0], delay: 18.0, period: 6.0, kp, ki, kd }
+    expect between.step_by(10.0, 500.0).overshoot.is_near(13.0, 0.05)
   })
 }
 

@@ -199,7 +199,7 @@ A run reads the output at chosen moments. Proved, of those readings:
   percentage point.
 - All those after the settling time are in the band.
 - A noisy run counts as settled only if they're all in the band. Any other run counts only if, for its
-  last response time, they're all within 0.01% of the target.
+  last rest time, they're all within 0.01% of the target.
 
 Proved, of the report:
 - It's the report of the ranking for your limits. Once it's written, the exit code is 0 if something

@@ -79,7 +79,7 @@ const at_rest_error = 0.01
 // of the whole move that was needed.
 const final_share = 1e-8
 
-// That takes a response time and this many more periods, since a few samples can miss a faint
+// That takes a rest time and this many more periods, since a few samples can miss a faint
 // swing.
 const final_periods = 20.0
 
@@ -90,12 +90,12 @@ const resolution = 1e-4
 // just above its true value.
 fn without_dust(percentage: F64) -> F64 { max(percentage - 1e-5, 0.0) }
 
-// How long runs last, in multiples of the bench's time scale.
-const deadline_scales = 200.0
-const noise_scales = 50.0
+// How long runs last, in response times.
+const deadline_response_times = 200.0
+const noise_response_times = 50.0
 
 // Noise adds wear for as long as it lasts, so only this much of it counts.
-const noise_wear_scales = 5.0
+const noise_wear_response_times = 5.0
 
 // Every candidate meets the same noise, on every run of the program.
 const noise_seed = 1
@@ -112,8 +112,9 @@ fn fill_time(process: Process, limits: Limits, rest: F64, step: F64) -> F64 {
   if process.is_tank() { move_for(process, step, 1.0) / limits.room_at(rest) } else { 0.0 }
 }
 
-// How long the process takes to respond, and the actuator to make the move that's asked of it.
-pub fn response_time(
+// The machine's part of a response time: how long the process takes to respond, and the actuator
+// to make the move that's asked of it. The default sample period is chosen from this.
+pub fn machine_time(
   process: Process,
   limits: Limits,
   rest: F64,
@@ -128,19 +129,22 @@ pub fn response_time(
   }
 
   move = min(max(step_move, disturbance.abs()), limits.high - limits.low)
-  process.response_time() + fill_time(process, limits, rest, step) + move / limits.slew
+  process.transit_time() + fill_time(process, limits, rest, step) + move / limits.slew
 }
 
-pub fn Bench.time_scale(self) -> F64 {
-  response_time(@process, @limits, @rest, @step, @disturbance) + @period
+// What README.md calls a response time. Runs last for multiples of it. It's that of the process as
+// described, so it's the same in every trial.
+pub fn Bench.response_time(self) -> F64 {
+  machine_time(@process, @limits, @rest, @step, @disturbance) + @period
 }
 
-// How long a loop has to stay still to be at rest.
+// How long a loop has to stay still to be at rest. Unlike a response time, it's that of the tested
+// process, and leaves out the actuator's travel.
 fn Bench.rest_time(self, process: Process) -> F64 {
-  process.response_time() + fill_time(process, @limits, @rest, @step) + @period
+  process.transit_time() + fill_time(process, @limits, @rest, @step) + @period
 }
 
-fn Bench.noise_duration(self) -> F64 { noise_scales * @time_scale() }
+fn Bench.noise_duration(self) -> F64 { noise_response_times * @response_time() }
 
 // How a run starts. `size` is the change that its percentages are of, with its sign.
 data Setup {
@@ -217,7 +221,7 @@ pub fn Bench.is_out_of_reach(self, process: Process, scenario: Scenario) -> Bool
 // How near to `needed` the actuator has to stay for a run to end.
 fn Bench.final_distance(self, process: Process, setup: Setup, needed: F64) -> F64 {
   if process.is_tank() {
-    move = move_for(process, setup.size, @time_scale())
+    move = move_for(process, setup.size, @response_time())
     return final_share * if setup.load == 0.0 { move } else { min(move, setup.load.abs()) }
   }
 
@@ -343,13 +347,13 @@ pub simd fn Bench.run(
 
   // Each call is compiled separately, with its constants all the way down. So an actuator that
   // jumps doesn't pay for one that travels, and no other process pays for a tank.
-  travels = sampled.slew.is_finite()
+  has_slew = sampled.slew.is_finite()
   if sampled.process.is_tank() {
-    @simulate(sampled, scenario, gains, cutoff, travels, is_tank: true)
-  } else if travels {
-    @simulate(sampled, scenario, gains, cutoff, travels: true, is_tank: false)
+    @simulate(sampled, scenario, gains, cutoff, has_slew, is_tank: true)
+  } else if has_slew {
+    @simulate(sampled, scenario, gains, cutoff, has_slew: true, is_tank: false)
   } else {
-    @simulate(sampled, scenario, gains, cutoff, travels: false, is_tank: false)
+    @simulate(sampled, scenario, gains, cutoff, has_slew: false, is_tank: false)
   }
 }
 
@@ -359,11 +363,11 @@ inline fn Bench.simulate(
   scenario: Scenario,
   gains: Gains,
   cutoff: Cutoff,
-  travels: Bool,
+  has_slew: Bool,
   is_tank: Bool,
 ) -> Outcome {
   require sampled.period == @period and sampled.slew == @limits.slew
-  proved require travels == sampled.slew.is_finite() and is_tank == sampled.process.is_tank()
+  proved require has_slew == sampled.slew.is_finite() and is_tank == sampled.process.is_tank()
 
   // No output that it saw went further past the target than the overshoot, but for dust.
   claim if scenario.is_target_change {
@@ -379,13 +383,12 @@ inline fn Bench.simulate(
     }
   }
 
-  // To settle, a noisy run can never leave the band. Any other has to end at rest for a response
-  // time.
+  // To settle, a noisy run can never leave the band. Any other has to end at rest for a rest time.
   claim if result.settling is some(settled) and scenario is :noise { settled == 0.0 }
   claim if result.settling is not none and scenario is not :noise {
     every reading in result.seen {
       if result.end_time - reading.time
-          < sampled.process.response_time()
+          < sampled.process.transit_time()
             + fill_time(sampled.process, @limits, @rest, @step)
             + @period {
         @error_of(reading, sampled.process, scenario).abs() <= 0.01
@@ -395,7 +398,7 @@ inline fn Bench.simulate(
 
   // Unless it's cut off, a noisy run goes on for 50 response times.
   claim if scenario is :noise and identical(cutoff, Cutoff {}) {
-    not (result.end_time < 50.0 * @time_scale())
+    not (result.end_time < 50.0 * @response_time())
   }
 
   // A tank never settles after a load that its actuator can't more than cancel, however small.
@@ -462,15 +465,15 @@ inline fn Bench.simulate(
   final_distance = @final_distance(process, setup, needed)
 
   is_noisy = scenario is :noise
-  duration = if is_noisy { @noise_duration() } else { deadline_scales * @time_scale() }
+  duration = if is_noisy { @noise_duration() } else { deadline_response_times * @response_time() }
   rest_time = @rest_time(process)
   final_time = rest_time + final_periods * @period
 
-  // A position's effect is where it would take the output, which for a tank is in a response time.
+  // A position's effect is where it would take the output, which for a tank is in a rest time.
   effect_gain = process.gain * (process.integrator.map(seconds => rest_time / seconds) else 1.0)
   can_rest = not is_noisy and not (is_tank and @is_out_of_reach(process, scenario))
   var deadline = duration
-  wear_time = if is_noisy { noise_wear_scales * @time_scale() } else { F64.infinity() }
+  wear_time = if is_noisy { noise_wear_response_times * @response_time() } else { F64.infinity() }
   var counted_travel = 0.0
   var wear_tally = Tally {}, unrest_tally = Tally {}, drift = Drift {}
   var is_at_rest = false, last_astray = 0.0, wear_then = 0.0, total_unrest = 0.0
@@ -482,7 +485,7 @@ inline fn Bench.simulate(
   // An actuator that travels can swing forever with a peak between every two samples, and looking
   // closely at each would take most of the command's time. Most runs end before this is worth
   // asking.
-  repeats_from = 4.0 * @time_scale()
+  repeats_from = 4.0 * @response_time()
   var snapshot: Snapshot? = none, swings_forever = false
   while plant.time < deadline {
     // The loop's parts keep their settings, and each period adds one move and at least one reading.
@@ -500,9 +503,9 @@ inline fn Bench.simulate(
     measured = if is_noisy { plant.output + setup.noise * rng.normal() } else { plant.output }
     input = controller.act(edit actuator, target, measured) + setup.load
     if plant.time < wear_time { counted_travel = actuator.travel }
-    plant.advance(input, travels, is_tank, (time, output) => {
+    plant.advance(input, has_slew, is_tank, (time, output) => {
       look = meter.observe(time, output)
-      if travels and swings_forever { :enough } else { look }
+      if has_slew and swings_forever { :enough } else { look }
     })
 
     effect = if is_tank { plant.output + effect_gain * input } else { effect_gain * input }
@@ -513,7 +516,7 @@ inline fn Bench.simulate(
     }
 
     is_at_rest = can_rest and plant.time - meter.last_unrest >= rest_time
-    if travels and not is_noisy and plant.time >= repeats_from {
+    if has_slew and not is_noisy and plant.time >= repeats_from {
       if swings_forever {
         is_at_rest = false
       } else if snapshot is some(then) and plant.time < 2.0 * then.plant.time {

@@ -122,7 +122,7 @@ fn Bench.modeled(self, plain: model.Loop, scenario: Scenario, seconds: F64) -> m
 
 fn Bench.modeled_noise(self, plain: model.Loop, response_times: F64) -> model.Response {
   var noisy = plain, rng = random.new(noise_seed)
-  duration = response_times * @time_scale()
+  duration = response_times * @response_time()
   while F64(noisy.noise.size) * @period < duration { noisy.noise.push(@noise * rng.normal()) }
 
   // The run ends with the noise, even if the duration is a whole number of periods but for
@@ -133,7 +133,7 @@ fn Bench.modeled_noise(self, plain: model.Loop, response_times: F64) -> model.Re
 // Runs the model for so long that running it twice as long adds no wear. A tank's actuator can
 // creep too slowly for that to show, so it also has to have arrived.
 fn Bench.modeled_to_the_end(self, plain: model.Loop, scenario: Scenario) -> model.Response {
-  var seconds = 20.0 * @time_scale(), travel = 0.0
+  var seconds = 20.0 * @response_time(), travel = 0.0
   loop {
     response = @modeled(plain, scenario, seconds)
     if scenario is :noise { return response }
@@ -478,9 +478,9 @@ test "a loop that keeps meeting its slew limit matches the model" {
 
   // These gains would settle if the actuator jumped, but they swing forever.
   wilder = model.Loop { ..plain, kp: 22.4, ki: 11.0 }
-  deadline = 200.0 * bench.time_scale()
+  deadline = 200.0 * bench.response_time()
   expect bench.nominal(:step, Gains(wilder.kp, wilder.ki, wilder.kd)).settling is none
-  expect bench.modeled(wilder, :step, deadline).earliest > deadline - bench.time_scale()
+  expect bench.modeled(wilder, :step, deadline).earliest > deadline - bench.response_time()
 }
 
 test "a chaotic run that settles has its true overshoot" {
@@ -563,7 +563,7 @@ test "gains are ranked, or called erratic, only if that's true of their runs in 
   entry = bench.entry_for(plain)
   if entry.score.verdict is :acceptable {
     for scenario in Scenario.all {
-      expect bench.modeled_sensitivity(plain, scenario, 10.0 * bench.time_scale()) <= 0.001
+      expect bench.modeled_sensitivity(plain, scenario, 10.0 * bench.response_time()) <= 0.001
     }
   }
 
@@ -588,7 +588,7 @@ test "a run is erratic if a billionth more gain moves it by just over 0.001 of a
   }
 
   unit = Bench { ..bench_like(plain, 1e-3), disturbance: 10.0, noise: 0.0 }
-  sensitivity = unit.modeled_sensitivity(plain, :disturbance, 20.0 * unit.time_scale())
+  sensitivity = unit.modeled_sensitivity(plain, :disturbance, 20.0 * unit.response_time())
   (excess, verdict) = each((0.98, Verdict.acceptable), (1.02, Verdict.erratic))
   entry = Bench { ..unit, step: sensitivity / excess }.entry_for(plain)
   expect entry.score.verdict == verdict
@@ -609,8 +609,8 @@ test "a slow valve that swings forever on a quick process has its true peak, and
 
   bench = bench_like(plain, 1.0)
   outcome = bench.nominal(:step, Gains(plain.kp, plain.ki, plain.kd))
-  truth = bench.modeled(plain, :step, 200.0 * bench.time_scale())
-  expect outcome.settling is none and truth.earliest > 199.0 * bench.time_scale()
+  truth = bench.modeled(plain, :step, 200.0 * bench.response_time())
+  expect outcome.settling is none and truth.earliest > 199.0 * bench.response_time()
   expect outcome.overshoot.is_near(truth.overshoot, model.allowance)
 
   // This one never repeats itself. Its wear, and the model's, changes with the gain's 14th digit.
@@ -619,12 +619,13 @@ test "a slow valve that swings forever on a quick process has its true peak, and
 }
 
 test "a tank's response time counts its step at the nearer limit, and a slow actuator's move" {
-  expect tank().time_scale() == 27.0 and tank().rest_time(tank().process) == 27.0
-  expect Bench { ..tank(), rest: each(20.0, 80.0), step: each(5.0, -5.0) }.time_scale() == 42.0
+  expect tank().response_time() == 27.0 and tank().rest_time(tank().process) == 27.0
+  expect Bench { ..tank(), rest: each(20.0, 80.0), step: each(5.0, -5.0) }.response_time() == 42.0
 
   // The faster actuator gets to its limit, and the slower has to turn back after a move of 10.
   (slew, seconds) = each((10.0, 5.0), (0.2, 50.0))
-  expect Bench { ..tank(), limits: Limits { ..tank().limits, slew } }.time_scale() == 27.0 + seconds
+  expect Bench { ..tank(), limits: Limits { ..tank().limits, slew } }.response_time()
+    == 27.0 + seconds
 }
 
 test "a tank's actuator starts every run at rest, and ends there but for the load" {
@@ -733,7 +734,7 @@ test "a tank's overshoot counts, even if it creeps up long after the loop is at 
   bench = bench_like(plain, 10.0)
   truth = bench.modeled(plain, :step, 3000.0)
   outcome = bench.nominal(:step, Gains(plain.kp, plain.ki, plain.kd))
-  expect bench.modeled(plain, :step, 400.0 * bench.time_scale()).overshoot == 0.0
+  expect bench.modeled(plain, :step, 400.0 * bench.response_time()).overshoot == 0.0
   expect truth.overshoot > 0.003 and outcome.overshoot.is_near(truth.overshoot, 0.0002)
   expect outcome.settling is not none
 }

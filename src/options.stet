@@ -1,7 +1,7 @@
 // The command line, and the bench that it describes.
 import cli
 import ./actuator { Limits }
-import ./bench { Bench, move_for, response_time }
+import ./bench { Bench, move_for, machine_time }
 import ./controller { Form }
 import ./goals { Goals }
 import ./numbers
@@ -111,9 +111,9 @@ fn Options.process(self) -> Process {
 }
 
 // A tenth of the apparent delay is the usual advice. A process with hardly any delay is sampled by
-// its response time instead.
-fn default_period(process: Process, response: F64) -> F64 {
-  numbers.round_number_below(max(process.apparent_delay() / 10.0, response / 200.0))
+// how long the machine takes to respond instead.
+fn default_period(process: Process, machine_seconds: F64) -> F64 {
+  numbers.round_number_below(max(process.apparent_delay() / 10.0, machine_seconds / 200.0))
 }
 
 pub fn Options.bench(self) -> Bench {
@@ -142,11 +142,11 @@ pub fn Options.bench(self) -> Bench {
   usual_load = if process.is_tank() { (rest - @min) / 10.0 } else { @step / process.gain / 2.0 }
   disturbance: F64 = @disturbance else usual_load
 
-  response = response_time(process, limits, rest, @step, disturbance)
-  period: F64 = @sample else default_period(process, response)
-  move = move_for(process, @step, response + period)
+  machine_seconds = machine_time(process, limits, rest, @step, disturbance)
+  period: F64 = @sample else default_period(process, machine_seconds)
+  move = move_for(process, @step, machine_seconds + period)
   if move < 1e-9 * rest.abs() { fail Problem.step_too_small }
-  if period < 1e-6 * response { fail Problem.sample_too_short }
+  if period < 1e-6 * machine_seconds { fail Problem.sample_too_short }
 
   noise: F64 = @noise else (0.002 * @step.abs())
   Bench {

@@ -121,9 +121,9 @@ simd fn Plant.cross(
   observe: fn(F64, Course) -> Look,
 ) {
   stride = stretch.strides[at]
-  travels = input.seconds > 0.0
+  is_ramping = input.seconds > 0.0
   var course = stride.course(@levels, input.start())
-  if travels {
+  if is_ramping {
     @clear_moves()
     course = course.with_move(add_ramp(stretch.ramps[..=at], input, edit @moves))
   }
@@ -135,7 +135,7 @@ simd fn Plant.cross(
   }
 
   stride.advance(edit @levels, input.start())
-  if travels { @make_moves() }
+  if is_ramping { @make_moves() }
   @output = course.end
   @time += stride.seconds
 }
@@ -156,7 +156,7 @@ inline fn Plant.cross_period(
 
   jump = arriving.start() - leaving.end
   output_share = sampled.arrival_shares.last() else 1.0
-  travels = leaving.seconds > 0.0 or arriving.seconds > 0.0
+  is_ramping = leaving.seconds > 0.0 or arriving.seconds > 0.0
   stride = sampled.whole_period
   var course = if is_tank {
     stride.course(@levels, leaving.start())
@@ -165,7 +165,7 @@ inline fn Plant.cross_period(
   }
 
   course = course.with_move(output_share * jump)
-  if travels {
+  if is_ramping {
     @clear_moves()
     course = course.with_move(add_ramp(sampled.whole_period_ramps, leaving, edit @moves))
     course = course.with_move(add_ramp(sampled.after_arrival.ramps, arriving, edit @moves))
@@ -182,7 +182,7 @@ inline fn Plant.cross_period(
     }
 
     for at, share in sampled.arrival_shares { @levels[at] += share * jump }
-    if travels { @make_moves() }
+    if is_ramping { @make_moves() }
     @output = course.end
   }
 
@@ -194,11 +194,11 @@ inline fn Plant.cross_period(
 pub inline fn Plant.advance(
   edit self,
   input: F64,
-  travels: Bool,
+  has_slew: Bool,
   is_tank: Bool,
   observe: fn(F64, Course) -> Look,
 ) {
-  proved require travels == @sampled.slew.is_finite() and is_tank == @sampled.process.is_tank()
+  proved require has_slew == @sampled.slew.is_finite() and is_tank == @sampled.process.is_tank()
 
   sampled = @sampled
   gain = sampled.process.gain
@@ -206,7 +206,7 @@ pub inline fn Plant.advance(
   leaving = @in_transit.pop_front() else panic("an input was just added")
   arriving = @in_transit[0]
 
-  if travels {
+  if has_slew {
     start = if @periods == sampled.delay_periods { gain * @load } else { leaving }
     ramp = Ramp(start, arriving, gain.abs() * sampled.slew)
     earlier = replace(edit @unfinished, ramp.after(sampled.after_arrival.seconds))

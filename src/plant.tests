@@ -9,7 +9,7 @@ fn expect_response(process: Process, period: F64, tolerance: F64, formula: fn(F6
   sampled = SampledProcess(process, period, F64.infinity())
   var plant = Plant(sampled, 0.0)
   longest_move = each(F64.infinity(), 0.001)
-  while plant.time < 10.0 * process.response_time() {
+  while plant.time < 10.0 * process.transit_time() {
     plant.drive(1.0, (time, output) => {
       since_arrival = time - process.delay
       expected = if since_arrival < 1e-9 { 0.0 } else { process.gain * formula(since_arrival) }

@@ -24,7 +24,7 @@ pub fn Process.level_count(self) -> Size {
 }
 
 // The mean time that a change at the input takes to reach the output, or a tank's rate of change.
-pub fn Process.response_time(self) -> F64 { @delay + @lags.sum() }
+pub fn Process.transit_time(self) -> F64 { @delay + @lags.sum() }
 
 // The longest lag, and half of the next. With `apparent_delay`, this is Skogestad's half rule,
 // which stands in for the whole chain with one lag and one delay. A tank's integrator counts as
@@ -50,7 +50,7 @@ test "the half rule splits the second longest lag" {
   process = Process(2.0, [1.0, 10.0, 4.0], 3.0)
   expect process.apparent_lag() == 12.0
   expect process.apparent_delay() == 6.0
-  expect process.response_time() == 18.0
+  expect process.transit_time() == 18.0
 }
 
 test "the half rule splits a tank's longest lag, however short its integrator's time is" {

@@ -23,7 +23,7 @@ const longest_move = 1.0
 // move that has helped this many times in a row is doubled.
 const long_streak = 5
 
-// Integral times, in multiples of the bench's time scale. A tank may need a very slow integral, but
+// Integral times, in response times. A tank may need a very slow integral, but
 // its whole runs take longer in proportion, and past the slowest they fade too slowly to count as
 // settling.
 const slow_integral = 150.0
@@ -112,7 +112,7 @@ fn cutoff_to_beat(score: Score, goals: Goals) -> Cutoff {
 // marked up, so that it's only as slow as the limits need.
 fn forecast(take outcome: Outcome, gains: Gains, bench: Bench) -> Outcome {
   time = outcome.creeps_from else return outcome
-  slowness = gains.kp / gains.ki / bench.time_scale()
+  slowness = gains.kp / gains.ki / bench.response_time()
   if slowness > slowest_integral { return outcome }
   Outcome { ..outcome, settling: time * max(1.0, slowness / slow_integral) }
 }
@@ -175,7 +175,7 @@ fn Search.offer(edit self, gains: Gains, bench: Bench, goals: Goals) -> Bool {
 // About how much time an attempt's runs would cover, if there were no noise to fear.
 fn Search.attempt_time(self, bench: Bench) -> F64 {
   time = if @score.verdict is :acceptable { 2.5 * @score.amount } else { F64.infinity() }
-  time.clamp(bench.time_scale(), 25.0 * bench.time_scale())
+  time.clamp(bench.response_time(), 25.0 * bench.response_time())
 }
 
 fn Search.wander(edit self, edit walk: Walk, attempts: Int, bench: Bench, goals: Goals) {

@@ -151,7 +151,7 @@ test "refined gains are ranked, and keep to the limit in the plain model on ever
 
     steps = model.step_shares.map(share => (0.0, share * bench.step))
     for (start, target) in steps + [(bench.step, 0.0)] {
-      truth = plain.respond(start, target, target - start, 0.0, 10.0 * bench.time_scale())
+      truth = plain.respond(start, target, target - start, 0.0, 10.0 * bench.response_time())
       expect truth.overshoot < goals.max_overshoot + model.allowance
     }
   }
@@ -215,7 +215,7 @@ test "gains aren't ranked if any size of step overshoots the limit in the plain 
   bench = valve.options("--overshoot 0").bench()
   gains = valve.gains(bench)
   for share in model.step_shares {
-    truth = plain_loop(bench, gains).step_by(share * bench.step, 5.0 * bench.time_scale())
+    truth = plain_loop(bench, gains).step_by(share * bench.step, 5.0 * bench.response_time())
     limit = truth.overshoot - model.allowance
     if limit > 0.001 {
       expect entry_for(gains, valve.options("--overshoot {limit}")).score.verdict is not :acceptable

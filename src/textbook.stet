@@ -34,38 +34,30 @@ fn find_ultimate(lags: [F64], delay: F64, integrator: F64? = none) -> Ultimate {
   Ultimate { gain, period: 2.0 * pi / high }
 }
 
+// Kp, Ki and Kd for a process whose gain is 1, before they're rounded.
+data Terms { kp: F64, ki: F64, kd: F64 = 0.0 }
+
 // Converts from the standard form, which has an integral time and a derivative time.
-fn from_times(kp: F64, integral_time: F64, derivative_time: F64) -> (F64, F64, F64) {
-  (kp, kp / integral_time, kp * derivative_time)
+fn from_times(kp: F64, integral_time: F64, derivative_time: F64) -> Terms {
+  Terms { kp, ki: kp / integral_time, kd: kp * derivative_time }
 }
 
-// The formulas are arranged so that none divides by the lag, which is 0 for a pure delay.
-pub fn Rule.gains(self, process: Process, period: F64, form: Form = :parallel) -> Gains {
-  require period > 0.0
-  claim result.form() == form
+// These three rules are the same for a tank as for any other process.
+fn Ultimate.ziegler_nichols_pi(self) -> Terms { from_times(0.45 * @gain, @period / 1.2, 0.0) }
 
-  // Holding each command for a period delays it by half of one, on average.
-  hold = period / 2.0
-  lag = process.integrator else process.apparent_lag()
-  delay = process.apparent_delay() + hold
-  ultimate = find_ultimate(process.lags, process.delay + hold, process.integrator)
+fn Ultimate.ziegler_nichols_pid(self) -> Terms {
+  from_times(0.6 * @gain, @period / 2.0, @period / 8.0)
+}
 
-  (kp, ki, kd) = match self {
-    :ziegler_nichols_pi => from_times(0.45 * ultimate.gain, ultimate.period / 1.2, 0.0)
-    :ziegler_nichols_pid =>
-      from_times(0.6 * ultimate.gain, ultimate.period / 2.0, ultimate.period / 8.0)
-    :tyreus_luyben_pi => from_times(ultimate.gain / 3.2, 2.2 * ultimate.period, 0.0)
+fn Ultimate.tyreus_luyben_pi(self) -> Terms { from_times(@gain / 3.2, 2.2 * @period, 0.0) }
 
-    // For a tank, `lag` is the integrator's time. IMC aims for a closed loop whose lag equals the
-    // delay, and Lambda for three times that. The others are their limits as the lag grows.
-    :cohen_coon_pid if process.is_tank() =>
-      from_times(4.0 * lag / (3.0 * delay), 32.0 * delay / 13.0, 4.0 * delay / 11.0)
-    :amigo_pid if process.is_tank() => from_times(0.45 * lag / delay, 8.0 * delay, 0.5 * delay)
-    :imc_pid if process.is_tank() =>
-      from_times(4.0 * lag / (3.0 * delay), 3.0 * delay, 5.0 * delay / 12.0)
-    :simc_pi if process.is_tank() => from_times(lag / (2.0 * delay), 8.0 * delay, 0.0)
-    :lambda_pi if process.is_tank() => from_times(7.0 * lag / (16.0 * delay), 7.0 * delay, 0.0)
-
+// For a process that levels off. The formulas are arranged so that none divides by the lag, which
+// is 0 for a pure delay.
+fn Rule.for_lag(self, lag: F64, delay: F64, ultimate: Ultimate) -> Terms {
+  match self {
+    :ziegler_nichols_pi => ultimate.ziegler_nichols_pi()
+    :ziegler_nichols_pid => ultimate.ziegler_nichols_pid()
+    :tyreus_luyben_pi => ultimate.tyreus_luyben_pi()
     :cohen_coon_pid => from_times(
       4.0 * lag / (3.0 * delay) + 0.25,
       delay * (32.0 * lag + 6.0 * delay) / (13.0 * lag + 8.0 * delay),
@@ -83,12 +75,42 @@ pub fn Rule.gains(self, process: Process, period: F64, form: Form = :parallel) -
       lag + delay / 2.0,
       lag * delay / (2.0 * lag + delay),
     )
-    :simc_pi => (lag / (2.0 * delay), max(1.0, lag / (8.0 * delay)) / (2.0 * delay), 0.0)
+    :simc_pi => Terms { kp: lag / (2.0 * delay), ki: max(1.0, lag / (8.0 * delay)) / (2.0 * delay) }
     :lambda_pi => {
       lambda = max(lag, 3.0 * delay)
-      (lag / (lambda + delay), 1.0 / (lambda + delay), 0.0)
+      Terms { kp: lag / (lambda + delay), ki: 1.0 / (lambda + delay) }
     }
   }
+}
 
-  form.gains(kp / process.gain, ki / process.gain, kd / process.gain, period)
+// Cohen-Coon, AMIGO and SIMC are the formulas above, as the lag grows without end. IMC aims for a
+// closed loop whose lag equals the delay, and Lambda for three times that.
+fn Rule.for_tank(self, integrator: F64, delay: F64, ultimate: Ultimate) -> Terms {
+  match self {
+    :ziegler_nichols_pi => ultimate.ziegler_nichols_pi()
+    :ziegler_nichols_pid => ultimate.ziegler_nichols_pid()
+    :tyreus_luyben_pi => ultimate.tyreus_luyben_pi()
+    :cohen_coon_pid =>
+      from_times(4.0 * integrator / (3.0 * delay), 32.0 * delay / 13.0, 4.0 * delay / 11.0)
+    :amigo_pid => from_times(0.45 * integrator / delay, 8.0 * delay, 0.5 * delay)
+    :imc_pid => from_times(4.0 * integrator / (3.0 * delay), 3.0 * delay, 5.0 * delay / 12.0)
+    :simc_pi => from_times(integrator / (2.0 * delay), 8.0 * delay, 0.0)
+    :lambda_pi => from_times(7.0 * integrator / (16.0 * delay), 7.0 * delay, 0.0)
+  }
+}
+
+pub fn Rule.gains(self, process: Process, period: F64, form: Form = :parallel) -> Gains {
+  require period > 0.0
+  claim result.form() == form
+
+  // Holding each command for a period delays it by half of one, on average.
+  hold = period / 2.0
+  delay = process.apparent_delay() + hold
+  ultimate = find_ultimate(process.lags, process.delay + hold, process.integrator)
+  terms = match process.integrator {
+    none => @for_lag(process.apparent_lag(), delay, ultimate)
+    some(integrator) => @for_tank(integrator, delay, ultimate)
+  }
+
+  form.gains(terms.kp / process.gain, terms.ki / process.gain, terms.kd / process.gain, period)
 }

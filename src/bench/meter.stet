@@ -1,0 +1,67 @@
+// Takes a run's figures.
+part of bench
+
+// Peaks and the band's edge are found to within this many percentage points.
+const resolution = 1e-4
+
+// Percentages are printed rounded up, and a limit may be 0. So a rounding error mustn't leave one
+// just above its true value.
+fn without_dust(percentage: F64) -> F64 { max(percentage - 1e-5, 0.0) }
+
+// Noise adds wear for as long as it lasts, so only this much of it counts.
+const noise_wear_response_times = 5.0
+
+// An output that a run looked at, measured from where it was when the run began.
+pub data Reading { time: F64, output: F64 }
+
+// How far a reading is beyond the run's target, as a percentage of the change.
+pub spec fn Bench.error_of(self, reading: Reading, process: Process, scenario: Scenario) -> F64 {
+  setup = @setup(process, scenario)
+  (reading.output - (setup.target - setup.output)) * (100.0 / setup.size)
+}
+
+// Watches the error, which is a percentage that's positive beyond the target.
+type Meter {
+  band: F64,
+  target: F64,
+  percent: F64,  // The error for each unit of output.
+  seeks_peaks: Bool,
+  peak: F64 = 0.0,
+  largest: F64,
+  entered_band: F64 = 0.0,
+  last_unrest: F64 = 0.0,
+  seen: ProofOnly<List<Reading>> = proof_only([]),
+}
+  // Its figures cover every reading that it has been shown.
+  claim @peak >= 0.0 and @entered_band >= 0.0 and @last_unrest >= 0.0
+  claim every reading in @seen {
+    error = (reading.output - @target) * @percent
+    not (error > @peak)
+      and (if reading.time > @entered_band { error.abs() <= @band })
+      and (if reading.time > @last_unrest { error.abs() <= at_rest_error })
+  }
+
+// Notes where a stride ends, and asks for a closer look if a figure could depend on the way there.
+inline fn Meter.observe(edit self, end_time: F64, output: Course) -> Look {
+  claim identical(@seen, old @seen + [Reading { time: end_time, output: output.end }])
+
+  @seen = proof_only(@seen + [Reading { time: end_time, output: output.end }])
+  error = Course {
+    start: (output.start - @target) * @percent,
+    end: (output.end - @target) * @percent,
+    distance: output.distance * @percent.abs(),
+  }
+
+  // A closer look goes back in time, which mustn't undo what's been seen.
+  ends_in_band = error.end.abs() <= @band
+  if not ends_in_band and end_time > @entered_band { @entered_band = end_time }
+  if not (error.end.abs() <= at_rest_error) and end_time > @last_unrest { @last_unrest = end_time }
+  if error.end > @peak { @peak = error.end }
+  if error.end.abs() > @largest { @largest = error.end.abs() }
+
+  // A huge error's rounding is coarser than the resolution, and no closer look would get past it.
+  slack = resolution + 1e-12 * @largest
+  may_hide_peak = error.ceiling() > @peak + slack or error.extent() > @largest + slack
+  may_enter_band = ends_in_band and error.extent() > @band and error.distance > slack
+  if (@seeks_peaks and may_hide_peak) or may_enter_band { :closer } else { :enough }
+}

@@ -1,0 +1,321 @@
+// Simulates a run from its start to its outcome.
+part of bench
+
+// Errors and overshoot are percentages of the change of target.
+pub data Outcome {
+  is_noisy: Bool = false,
+  overshoot: F64,
+  settling: F64?,  // When the output entered the band for good. It's none if it didn't settle.
+  // When it entered the band, if it was left there while it was still creeping to rest.
+  creeps_from: F64? = none,
+  largest_error: F64,
+  // The mean error of the actuator's effect, which tells a bad failure from a near one.
+  unrest: F64,
+  actuator: Actuator,
+  wear: F64,      // How far the actuator traveled. Of a noisy run, only the first part counts.
+  periods: Size,  // How many samples it lasted.
+  seen: ProofOnly<List<Reading>> = proof_only([]),
+  end_time: ProofOnly<F64> = proof_only(0.0),
+}
+
+// Rounding can't make an earlier moment seem more recent than a later one.
+proof fn is_longer_ago(now: F64, earlier: F64, later: F64) {
+  claim if earlier <= later { not (now - earlier < now - later) }
+}
+
+proof fn dust_keeps_order(error: F64, peak: F64) {
+  require peak >= 0.0, not (error > peak)
+  claim not (error - 1e-5 > without_dust(peak))
+}
+
+// Simulates one scenario on a process that may differ from the one that was described.
+pub simd fn Bench.run(
+  self,
+  sampled: SampledProcess,
+  scenario: Scenario,
+  gains: Gains,
+  cutoff: Cutoff = Cutoff {},
+) -> Outcome {
+  require sampled.period == @period and sampled.slew == @limits.slew
+
+  // So all that's claimed of a simulation holds of a run.
+  claim identical(
+    result,
+    @simulate(
+      sampled,
+      scenario,
+      gains,
+      cutoff,
+      sampled.slew.is_finite(),
+      sampled.process.is_tank(),
+    ),
+  )
+
+  // Each call is compiled separately, with its constants all the way down. So an actuator that
+  // jumps doesn't pay for one that travels, and no other process pays for a tank.
+  has_slew = sampled.slew.is_finite()
+  if sampled.process.is_tank() {
+    @simulate(sampled, scenario, gains, cutoff, has_slew, is_tank: true)
+  } else if has_slew {
+    @simulate(sampled, scenario, gains, cutoff, has_slew: true, is_tank: false)
+  } else {
+    @simulate(sampled, scenario, gains, cutoff, has_slew: false, is_tank: false)
+  }
+}
+
+inline fn Bench.simulate(
+  self,
+  sampled: SampledProcess,
+  scenario: Scenario,
+  gains: Gains,
+  cutoff: Cutoff,
+  has_slew: Bool,
+  is_tank: Bool,
+) -> Outcome {
+  require sampled.period == @period and sampled.slew == @limits.slew
+  proved require has_slew == sampled.slew.is_finite() and is_tank == sampled.process.is_tank()
+
+  // No output that it saw went further past the target than the overshoot, but for dust.
+  claim if scenario.is_target_change {
+    every reading in result.seen {
+      not (@error_of(reading, sampled.process, scenario) - 1e-5 > result.overshoot)
+    }
+  }
+
+  // Every output that it saw after the settling time was in the band.
+  claim if result.settling is some(settled) {
+    every reading in result.seen {
+      if reading.time > settled { @error_of(reading, sampled.process, scenario).abs() <= @band }
+    }
+  }
+
+  // To settle, a noisy run can never leave the band. Any other has to end at rest for a rest time.
+  claim if result.settling is some(settled) and scenario is :noise { settled == 0.0 }
+  claim if result.settling is not none and scenario is not :noise {
+    every reading in result.seen {
+      if result.end_time - reading.time
+          < sampled.process.transit_time()
+            + fill_time(sampled.process, @limits, @rest, @step)
+            + @period {
+        @error_of(reading, sampled.process, scenario).abs() <= 0.01
+      }
+    }
+  }
+
+  // Unless it's cut off, a noisy run goes on for 50 response times.
+  claim if scenario is :noise and identical(cutoff, Cutoff {}) {
+    not (result.end_time < 50.0 * @response_time())
+  }
+
+  // A tank never settles after a load that its actuator can't more than cancel, however small.
+  claim if sampled.process.is_tank() and scenario is :disturbance and result.settling is not none {
+    not (@rest - @disturbance <= @limits.low) and not (@rest - @disturbance >= @limits.high)
+  }
+
+  // Only a run that had noise can have its failure blamed on that.
+  claim result.is_noisy == (scenario is :noise)
+
+  // It saw an output for each period, at least.
+  claim result.seen.size >= result.actuator.path.size - 1
+
+  // The actuator stayed within the bench's limits from the start of the run to its end.
+  claim @limits.low <= result.actuator.lowest and result.actuator.highest <= @limits.high
+  claim keeps_to(result.actuator.path, @limits, @period)
+
+  // It made one move for each period that the process went through.
+  claim result.actuator.path.size == 1 + Plant.advance.calls.size
+
+  // The given process is driven by where the actuator has just got to, and by nothing else but the
+  // disturbance. It's told the actuator's slew rate, and that only the disturbance comes all at
+  // once.
+  claim before Plant.advance(driven, drive) {
+    load = if scenario is :disturbance { @disturbance } else { 0.0 }
+    identical(driven.sampled, sampled)
+      and driven.sampled.slew == @limits.slew
+      and identical(driven.load, load)
+      and last Controller.act(_, moved) returned offset
+      and is_offset_by(moved, offset)
+      and keeps_to(moved.path, @limits, @period)
+      and identical(drive, offset + load)
+  }
+
+  // Every move is made by a controller that has the given gains. It has the bench's weight in a
+  // target change, and meets a disturbance or noise with none.
+  claim before Controller.act(acting) {
+    identical(acting.gains, gains)
+      and identical(acting.period, @period)
+      and identical(acting.weight, if scenario is :disturbance | :noise { 1.0 } else { @weight })
+  }
+
+  process = sampled.process
+  setup = @setup(process, scenario)
+  percent = 100.0 / setup.size
+
+  // The plant is measured from where it starts, so that rounding can't disturb a steady loop.
+  target = setup.target - setup.output
+  var actuator = Actuator(@limits, @period, setup.position)
+  var plant = Plant(sampled, setup.load)
+  weight = @weight_in(scenario)
+  var controller = Controller(gains, weight, @period, setup.position)
+  var meter = Meter {
+    band: @band,
+    target,
+    percent,
+    seeks_peaks: scenario.is_target_change or not cutoff.is_rough,
+    largest: (target * percent).abs(),
+  }
+
+  var rng = random.new(noise_seed)
+
+  needed = @needed_position(process, scenario)
+  final_distance = @final_distance(process, setup, needed)
+
+  is_noisy = scenario is :noise
+  duration = if is_noisy { @noise_duration() } else { deadline_response_times * @response_time() }
+  rest_time = @rest_time(process)
+  final_time = rest_time + final_periods * @period
+
+  // A position's effect is where it would take the output, which for a tank is in a rest time.
+  effect_gain = process.gain * (process.integrator.map(seconds => rest_time / seconds) else 1.0)
+  can_rest = not is_noisy and not (is_tank and @is_out_of_reach(process, scenario))
+  var deadline = duration
+  wear_time = if is_noisy { noise_wear_response_times * @response_time() } else { F64.infinity() }
+  var counted_travel = 0.0
+  var wear_tally = Tally {}, unrest_tally = Tally {}, drift = Drift {}
+  var is_at_rest = false, last_astray = 0.0, wear_then = 0.0, total_unrest = 0.0
+
+  // By this time, the process and a tank's proportional term have had their say ten times over.
+  creep_time = min(10.0 * rest_time * (1.0 + 1.0 / (effect_gain * gains.kp).abs()), duration)
+  var is_creeping = false, last_off_course = 0.0
+
+  // An actuator that travels can swing forever with a peak between every two samples, and looking
+  // closely at each would take most of the command's time. Most runs end before this is worth
+  // asking.
+  repeats_from = 4.0 * @response_time()
+  var snapshot: Snapshot? = none, swings_forever = false
+  while plant.time < deadline {
+    // The loop's parts keep their settings, and each period adds one move and at least one reading.
+    invariant identical(actuator.limits, @limits) and identical(actuator.period, @period)
+    invariant actuator.path.size == 1 + Plant.advance.calls.size
+    invariant identical(controller.bias, actuator.path[0])
+    invariant identical(controller.gains, gains) and identical(controller.period, @period)
+    invariant identical(controller.weight, weight)
+    invariant identical(plant.sampled, sampled) and identical(plant.load, setup.load)
+    invariant identical((meter.band, meter.target, meter.percent), (@band, target, percent))
+    invariant if is_at_rest { can_rest and plant.time - meter.last_unrest >= rest_time }
+    invariant if is_noisy { identical(deadline, duration) }
+    invariant meter.seen.size >= actuator.path.size - 1
+
+    measured = if is_noisy { plant.output + setup.noise * rng.normal() } else { plant.output }
+    input = controller.act(edit actuator, target, measured) + setup.load
+    if plant.time < wear_time { counted_travel = actuator.travel }
+    plant.advance(input, has_slew, is_tank, (time, output) => {
+      look = meter.observe(time, output)
+      if has_slew and swings_forever { :enough } else { look }
+    })
+
+    effect = if is_tank { plant.output + effect_gain * input } else { effect_gain * input }
+    input_error = (effect - target) * percent
+    total_unrest += input_error.abs() * @period
+    if not (input_error.abs() <= at_rest_error) and plant.time > meter.last_unrest {
+      meter.last_unrest = plant.time
+    }
+
+    is_at_rest = can_rest and plant.time - meter.last_unrest >= rest_time
+    if has_slew and not is_noisy and plant.time >= repeats_from {
+      if swings_forever {
+        is_at_rest = false
+      } else if snapshot is some(then) and plant.time < 2.0 * then.plant.time {
+        swings_forever = meter.last_unrest > then.plant.time
+          and actuator.position == then.position
+          and controller == then.controller
+          and plant.is_like(then.plant)
+      } else {
+        snapshot = Snapshot { position: actuator.position, controller, plant }
+      }
+    }
+
+    if meter.entered_band > cutoff.settling or counted_travel > cutoff.wear { break }
+    if scenario.is_target_change and without_dust(meter.peak) > cutoff.overshoot { break }
+
+    // The rest is for whole runs.
+    if cutoff.is_rough {
+      if is_at_rest { break }
+      if plant.time >= wear_time and (cutoff.is_brief or meter.entered_band > 0.0) { break }
+
+      // A slow integral can take far longer to come to rest than to enter the band. It's creeping
+      // there if the actuator's effect has been between the output and the target for half the run.
+      if is_tank and can_rest {
+        error = (plant.output - target) * percent
+        if not (0.0 < input_error / error < 1.0) { last_off_course = plant.time }
+        is_creeping = error.abs() <= @band and plant.time >= max(creep_time, 2.0 * last_off_course)
+        if is_creeping { break }
+      }
+
+      continue
+    }
+
+    // A tank adds up even an input that's lost in the position's rounding.
+    to_go = if is_tank { input.abs() } else { (needed - actuator.position).abs() }
+    wear = actuator.travel + to_go
+    if to_go > final_distance or wear > wear_then + final_distance {
+      (last_astray, wear_then) = (plant.time, wear)
+    }
+
+    if is_at_rest and plant.time - last_astray >= final_time { break }
+
+    // A loop that entered the band in time is followed while it's coming to rest, and then while
+    // its swings add to its wear. Steady ones would never end, and rounding alone can cause those.
+    if plant.time >= deadline and not is_noisy {
+      var needs_time = if is_at_rest {
+        wear_tally.update(wear) is not :steady
+      } else {
+        meter.entered_band < duration and unrest_tally.update(total_unrest) is :dying_away
+      }
+
+      // A tank can drift while its actuator is still. To cross where it's needed would have added
+      // twice `to_go` to the wear, so with less than that, the output has moved only one way.
+      if is_tank {
+        heading = drift.update((plant.output - target) * percent)
+        if is_at_rest and not needs_time and wear_tally.growth < 2.0 * to_go {
+          needs_time = heading is :undecided
+          is_at_rest = heading is :harmless
+        }
+      }
+
+      if needs_time { deadline += duration }
+    }
+  }
+
+  // However slowly the integral creeps, it takes the actuator the rest of the way.
+  if is_at_rest or is_creeping { actuator.count_creep(needed) }
+
+  // The meter's claims still hold once the dust is taken off, and times are counted from the end.
+  prove every reading in meter.seen {
+    not ((reading.output - target) * percent - 1e-5 > without_dust(meter.peak))
+  } by {
+    dust_keeps_order((reading.output - target) * percent, meter.peak)
+  }
+
+  prove every reading in meter.seen {
+    if is_at_rest and plant.time - reading.time < rest_time { reading.time > meter.last_unrest }
+  } by {
+    is_longer_ago(plant.time, reading.time, meter.last_unrest)
+  }
+
+  // A noisy loop is never at rest. It starts settled, and has to stay in the band.
+  is_settled = if is_noisy { meter.entered_band == 0.0 } else { is_at_rest }
+  Outcome {
+    is_noisy,
+    overshoot: if scenario.is_target_change { without_dust(meter.peak) } else { 0.0 },
+    settling: if is_settled { meter.entered_band } else { none },
+    creeps_from: if is_creeping { meter.entered_band } else { none },
+    largest_error: without_dust(meter.largest),
+    unrest: total_unrest / plant.time,
+    wear: if is_noisy { counted_travel } else { actuator.travel },
+    actuator,
+    periods: plant.periods,
+    seen: meter.seen,
+    end_time: proof_only(plant.time),
+  }
+}

@@ -90,14 +90,7 @@ fn Bench.rest_time(self, process: Process) -> F64 {
 }
 
 // How a run starts. `size` is the change that its percentages are of, with its sign.
-data Setup {
-  position: F64,
-  output: F64 = 0.0,
-  target: F64,
-  size: F64,
-  load: F64 = 0.0,
-  noise: F64 = 0.0,
-}
+data Setup { position: F64, output: F64 = 0.0, target: F64, size: F64, load: F64 = 0.0 }
 
 // Where the actuator has to be to keep the output steady. A tank's is steady anywhere at `rest`.
 fn Bench.position_for(self, process: Process, output: F64) -> F64 {
@@ -114,7 +107,7 @@ fn Bench.setup(self, process: Process, scenario: Scenario) -> Setup {
   match scenario {
     :step_back => Setup { position: held, output, target: 0.0, size: -size }
     :disturbance => Setup { position: held, output, target: @step, size, load: @disturbance }
-    :noise => Setup { position: held, output, target: @step, size, noise: @noise }
+    :noise => Setup { position: held, output, target: @step, size }
     else => Setup { position: @rest, target: size, size }
   }
 }

@@ -1,29 +1,64 @@
 // The controller, the actuator and the process, joined in a loop.
+//
+// A run and the check of whether it's erratic have to follow the same loop through the same noise.
+// So both get them from here, and nothing else steps a loop.
 part of bench
 
 // Every candidate meets the same noise, on every run of the program.
 const noise_seed = 1
 
-// A loop that's only looked at when it's sampled.
-type Loop { setup: Setup, actuator: Actuator, controller: Controller, plant: Plant }
+// What the sensor adds to each sample. It has no deviation in a scenario that isn't noisy.
+type Noise { deviation: F64?, rng: random.Rng }
 
-fn Bench.loop_for(self, sampled: SampledProcess, scenario: Scenario, gains: Gains) -> Loop {
+fn Bench.noise_in(self, scenario: Scenario) -> Noise {
+  Noise { deviation: if scenario is :noise { @noise } else { none }, rng: random.new(noise_seed) }
+}
+
+inline fn Noise.next(edit self) -> F64 {
+  if @deviation is some(deviation) { deviation * @rng.normal() } else { 0.0 }
+}
+
+// The output and the target are measured from where the output starts, so that rounding can't
+// disturb a steady loop.
+type ClosedLoop {
+  target: F64,
+  percent: F64,  // The error for each unit of output.
+  actuator: Actuator,
+  controller: Controller,
+  plant: Plant,
+}
+
+fn Bench.loop_for(self, sampled: SampledProcess, scenario: Scenario, gains: Gains) -> ClosedLoop {
   setup = @setup(sampled.process, scenario)
-  Loop {
-    setup,
+  ClosedLoop {
+    target: setup.target - setup.output,
+    percent: 100.0 / setup.size,
     actuator: Actuator(@limits, @period, setup.position),
     controller: Controller(gains, @weight_in(scenario), @period, setup.position),
     plant: Plant(sampled, setup.load),
   }
 }
 
-// Goes through a period, and returns the error at its end as a percentage of the change.
-inline fn Loop.advance(edit self, noise: F64) -> F64 {
-  target = @setup.target - @setup.output
-  input = @controller.act(edit @actuator, target, @plant.output + noise) + @setup.load
+// How far the output is beyond the target, as a percentage of the change.
+inline fn ClosedLoop.error(self) -> F64 { (@plant.output - @target) * @percent }
+
+// Takes a sample and goes through its period, as `Plant.advance` does. Returns the process's input.
+inline fn ClosedLoop.advance(
+  edit self,
+  noise: F64,
+  has_slew: Bool,
+  is_tank: Bool,
+  observe: fn(F64, Course) -> Look,
+) -> F64 {
+  input = @controller.act(edit @actuator, @target, @plant.output + noise) + @plant.load
+  @plant.advance(input, has_slew, is_tank, observe)
+  input
+}
+
+// Goes through a period without looking between its samples.
+inline fn ClosedLoop.advance_unobserved(edit self, noise: F64) {
   sampled = @plant.sampled
-  @plant.advance(input, sampled.slew.is_finite(), sampled.process.is_tank(), (_, _) => :enough)
-  (@plant.output - target) * (100.0 / @setup.size)
+  _ = @advance(noise, sampled.slew.is_finite(), sampled.process.is_tank(), (_, _) => :enough)
 }
 
 // Runs a scenario on two processes side by side, and says whether their outputs are ever more than
@@ -38,10 +73,12 @@ pub simd fn Bench.tells_apart(
   tolerance: F64,
 ) -> Bool {
   var one = @loop_for(first, scenario, gains), other = @loop_for(second, scenario, gains)
-  var rng = random.new(noise_seed)
+  var noise = @noise_in(scenario)
   for _ in 0..periods {
-    noise = if scenario is :noise { @noise * rng.normal() } else { 0.0 }
-    if not ((one.advance(noise) - other.advance(noise)).abs() <= tolerance) { return true }
+    added = noise.next()
+    one.advance_unobserved(added)
+    other.advance_unobserved(added)
+    if not ((one.error() - other.error()).abs() <= tolerance) { return true }
   }
 
   false

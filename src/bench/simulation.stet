@@ -149,14 +149,8 @@ inline fn Bench.simulate(
 
   process = sampled.process
   setup = @setup(process, scenario)
-  percent = 100.0 / setup.size
-
-  // The plant is measured from where it starts, so that rounding can't disturb a steady loop.
-  target = setup.target - setup.output
-  var actuator = Actuator(@limits, @period, setup.position)
-  var plant = Plant(sampled, setup.load)
-  weight = @weight_in(scenario)
-  var controller = Controller(gains, weight, @period, setup.position)
+  var closed = @loop_for(sampled, scenario, gains), noise = @noise_in(scenario)
+  (target, percent) = (closed.target, closed.percent)
   var meter = Meter {
     band: @band,
     target,
@@ -164,8 +158,6 @@ inline fn Bench.simulate(
     seeks_peaks: scenario.is_target_change or not cutoff.is_rough,
     largest: (target * percent).abs(),
   }
-
-  var rng = random.new(noise_seed)
 
   needed = @needed_position(process, scenario)
   final_distance = @final_distance(process, setup, needed)
@@ -193,45 +185,53 @@ inline fn Bench.simulate(
   // asking.
   repeats_from = 4.0 * @response_time()
   var snapshot: Snapshot? = none, swings_forever = false
-  while plant.time < deadline {
+  while closed.plant.time < deadline {
     // The loop's parts keep their settings, and each period adds one move and at least one reading.
-    invariant identical(actuator.limits, @limits) and identical(actuator.period, @period)
-    invariant actuator.path.size == 1 + Plant.advance.calls.size
-    invariant identical(controller.bias, actuator.path[0])
-    invariant identical(controller.gains, gains) and identical(controller.period, @period)
-    invariant identical(controller.weight, weight)
-    invariant identical(plant.sampled, sampled) and identical(plant.load, setup.load)
+    invariant identical(closed.actuator.limits, @limits)
+      and identical(closed.actuator.period, @period)
+    invariant closed.actuator.path.size == 1 + Plant.advance.calls.size
+    invariant identical(closed.controller.bias, closed.actuator.path[0])
+    invariant identical(closed.controller.gains, gains)
+      and identical(closed.controller.period, @period)
+    invariant identical(closed.controller.weight, @weight_in(scenario))
+    invariant identical(closed.plant.sampled, sampled) and identical(closed.plant.load, setup.load)
     invariant identical((meter.band, meter.target, meter.percent), (@band, target, percent))
-    invariant if is_at_rest { can_rest and plant.time - meter.last_unrest >= rest_time }
-    invariant if is_noisy { identical(deadline, duration) }
-    invariant meter.seen.size >= actuator.path.size - 1
+    invariant if is_at_rest {
+      can_rest and closed.plant.time - meter.last_unrest >= rest_time
+    }
 
-    measured = if is_noisy { plant.output + setup.noise * rng.normal() } else { plant.output }
-    input = controller.act(edit actuator, target, measured) + setup.load
-    if plant.time < wear_time { counted_travel = actuator.travel }
-    plant.advance(input, has_slew, is_tank, (time, output) => {
+    invariant if is_noisy { identical(deadline, duration) }
+    invariant meter.seen.size >= closed.actuator.path.size - 1
+
+    start_time = closed.plant.time
+    input = closed.advance(noise.next(), has_slew, is_tank, (time, output) => {
       look = meter.observe(time, output)
       if has_slew and swings_forever { :enough } else { look }
     })
 
-    effect = if is_tank { plant.output + effect_gain * input } else { effect_gain * input }
+    if start_time < wear_time { counted_travel = closed.actuator.travel }
+    effect = if is_tank { closed.plant.output + effect_gain * input } else { effect_gain * input }
     input_error = (effect - target) * percent
     total_unrest += input_error.abs() * @period
-    if not (input_error.abs() <= at_rest_error) and plant.time > meter.last_unrest {
-      meter.last_unrest = plant.time
+    if not (input_error.abs() <= at_rest_error) and closed.plant.time > meter.last_unrest {
+      meter.last_unrest = closed.plant.time
     }
 
-    is_at_rest = can_rest and plant.time - meter.last_unrest >= rest_time
-    if has_slew and not is_noisy and plant.time >= repeats_from {
+    is_at_rest = can_rest and closed.plant.time - meter.last_unrest >= rest_time
+    if has_slew and not is_noisy and closed.plant.time >= repeats_from {
       if swings_forever {
         is_at_rest = false
-      } else if snapshot is some(then) and plant.time < 2.0 * then.plant.time {
+      } else if snapshot is some(then) and closed.plant.time < 2.0 * then.plant.time {
         swings_forever = meter.last_unrest > then.plant.time
-          and actuator.position == then.position
-          and controller == then.controller
-          and plant.is_like(then.plant)
+          and closed.actuator.position == then.position
+          and closed.controller == then.controller
+          and closed.plant.is_like(then.plant)
       } else {
-        snapshot = Snapshot { position: actuator.position, controller, plant }
+        snapshot = Snapshot {
+          position: closed.actuator.position,
+          controller: closed.controller,
+          plant: closed.plant,
+        }
       }
     }
 
@@ -241,14 +241,15 @@ inline fn Bench.simulate(
     // The rest is for whole runs.
     if cutoff.is_rough {
       if is_at_rest { break }
-      if plant.time >= wear_time and (cutoff.is_brief or meter.entered_band > 0.0) { break }
+      if closed.plant.time >= wear_time and (cutoff.is_brief or meter.entered_band > 0.0) { break }
 
       // A slow integral can take far longer to come to rest than to enter the band. It's creeping
       // there if the actuator's effect has been between the output and the target for half the run.
       if is_tank and can_rest {
-        error = (plant.output - target) * percent
-        if not (0.0 < input_error / error < 1.0) { last_off_course = plant.time }
-        is_creeping = error.abs() <= @band and plant.time >= max(creep_time, 2.0 * last_off_course)
+        error = closed.error()
+        if not (0.0 < input_error / error < 1.0) { last_off_course = closed.plant.time }
+        is_creeping =
+          error.abs() <= @band and closed.plant.time >= max(creep_time, 2.0 * last_off_course)
         if is_creeping { break }
       }
 
@@ -256,17 +257,17 @@ inline fn Bench.simulate(
     }
 
     // A tank adds up even an input that's lost in the position's rounding.
-    to_go = if is_tank { input.abs() } else { (needed - actuator.position).abs() }
-    wear = actuator.travel + to_go
+    to_go = if is_tank { input.abs() } else { (needed - closed.actuator.position).abs() }
+    wear = closed.actuator.travel + to_go
     if to_go > final_distance or wear > wear_then + final_distance {
-      (last_astray, wear_then) = (plant.time, wear)
+      (last_astray, wear_then) = (closed.plant.time, wear)
     }
 
-    if is_at_rest and plant.time - last_astray >= final_time { break }
+    if is_at_rest and closed.plant.time - last_astray >= final_time { break }
 
     // A loop that entered the band in time is followed while it's coming to rest, and then while
     // its swings add to its wear. Steady ones would never end, and rounding alone can cause those.
-    if plant.time >= deadline and not is_noisy {
+    if closed.plant.time >= deadline and not is_noisy {
       var needs_time = if is_at_rest {
         wear_tally.update(wear) is not :steady
       } else {
@@ -276,7 +277,7 @@ inline fn Bench.simulate(
       // A tank can drift while its actuator is still. To cross where it's needed would have added
       // twice `to_go` to the wear, so with less than that, the output has moved only one way.
       if is_tank {
-        heading = drift.update((plant.output - target) * percent)
+        heading = drift.update(closed.error())
         if is_at_rest and not needs_time and wear_tally.growth < 2.0 * to_go {
           needs_time = heading is :undecided
           is_at_rest = heading is :harmless
@@ -288,7 +289,7 @@ inline fn Bench.simulate(
   }
 
   // However slowly the integral creeps, it takes the actuator the rest of the way.
-  if is_at_rest or is_creeping { actuator.count_creep(needed) }
+  if is_at_rest or is_creeping { closed.actuator.count_creep(needed) }
 
   // The meter's claims still hold once the dust is taken off, and times are counted from the end.
   prove every reading in meter.seen {
@@ -298,9 +299,11 @@ inline fn Bench.simulate(
   }
 
   prove every reading in meter.seen {
-    if is_at_rest and plant.time - reading.time < rest_time { reading.time > meter.last_unrest }
+    if is_at_rest and closed.plant.time - reading.time < rest_time {
+      reading.time > meter.last_unrest
+    }
   } by {
-    is_longer_ago(plant.time, reading.time, meter.last_unrest)
+    is_longer_ago(closed.plant.time, reading.time, meter.last_unrest)
   }
 
   // A noisy loop is never at rest. It starts settled, and has to stay in the band.
@@ -311,11 +314,11 @@ inline fn Bench.simulate(
     settling: if is_settled { meter.entered_band } else { none },
     creeps_from: if is_creeping { meter.entered_band } else { none },
     largest_error: without_dust(meter.largest),
-    unrest: total_unrest / plant.time,
-    wear: if is_noisy { counted_travel } else { actuator.travel },
-    actuator,
-    periods: plant.periods,
+    unrest: total_unrest / closed.plant.time,
+    wear: if is_noisy { counted_travel } else { closed.actuator.travel },
+    actuator: closed.actuator,
+    periods: closed.plant.periods,
     seen: meter.seen,
-    end_time: proof_only(plant.time),
+    end_time: proof_only(closed.plant.time),
   }
 }

@@ -151,13 +151,7 @@ inline fn Bench.simulate(
   setup = @setup(process, scenario)
   var closed = @loop_for(sampled, scenario, gains), noise = @noise_in(scenario)
   (target, percent) = (closed.target, closed.percent)
-  var meter = Meter {
-    band: @band,
-    target,
-    percent,
-    seeks_peaks: scenario.is_target_change or not cutoff.is_rough,
-    largest: (target * percent).abs(),
-  }
+  var meter = @meter_for(closed, scenario, cutoff)
 
   needed = @needed_position(process, scenario)
   final_distance = @final_distance(process, setup, needed)
@@ -167,17 +161,13 @@ inline fn Bench.simulate(
   rest_time = @rest_time(process)
   final_time = rest_time + final_periods * @period
 
-  // A position's effect is where it would take the output, which for a tank is in a rest time.
-  effect_gain = process.gain * (process.integrator.map(seconds => rest_time / seconds) else 1.0)
   can_rest = not is_noisy and not (is_tank and @is_out_of_reach(process, scenario))
   var deadline = duration
-  wear_time = if is_noisy { noise_wear_response_times * @response_time() } else { F64.infinity() }
-  var counted_travel = 0.0
   var wear_tally = Tally {}, unrest_tally = Tally {}, drift = Drift {}
-  var is_at_rest = false, last_astray = 0.0, wear_then = 0.0, total_unrest = 0.0
+  var is_at_rest = false, last_astray = 0.0, wear_then = 0.0
 
   // By this time, the process and a tank's proportional term have had their say ten times over.
-  creep_time = min(10.0 * rest_time * (1.0 + 1.0 / (effect_gain * gains.kp).abs()), duration)
+  creep_time = min(10.0 * rest_time * (1.0 + 1.0 / (meter.effect_gain * gains.kp).abs()), duration)
   var is_creeping = false, last_off_course = 0.0
 
   // An actuator that travels can swing forever with a peak between every two samples, and looking
@@ -209,14 +199,7 @@ inline fn Bench.simulate(
       if has_slew and swings_forever { :enough } else { look }
     })
 
-    if start_time < wear_time { counted_travel = closed.actuator.travel }
-    effect = if is_tank { closed.plant.output + effect_gain * input } else { effect_gain * input }
-    input_error = (effect - target) * percent
-    total_unrest += input_error.abs() * @period
-    if not (input_error.abs() <= at_rest_error) and closed.plant.time > meter.last_unrest {
-      meter.last_unrest = closed.plant.time
-    }
-
+    meter.observe_move(start_time, closed, input, is_tank)
     is_at_rest = can_rest and closed.plant.time - meter.last_unrest >= rest_time
     if has_slew and not is_noisy and closed.plant.time >= repeats_from {
       if swings_forever {
@@ -235,19 +218,21 @@ inline fn Bench.simulate(
       }
     }
 
-    if meter.entered_band > cutoff.settling or counted_travel > cutoff.wear { break }
+    if meter.entered_band > cutoff.settling or meter.wear > cutoff.wear { break }
     if scenario.is_target_change and without_dust(meter.peak) > cutoff.overshoot { break }
 
     // The rest is for whole runs.
     if cutoff.is_rough {
       if is_at_rest { break }
-      if closed.plant.time >= wear_time and (cutoff.is_brief or meter.entered_band > 0.0) { break }
+      if closed.plant.time >= meter.wear_until and (cutoff.is_brief or meter.entered_band > 0.0) {
+        break
+      }
 
       // A slow integral can take far longer to come to rest than to enter the band. It's creeping
       // there if the actuator's effect has been between the output and the target for half the run.
       if is_tank and can_rest {
         error = closed.error()
-        if not (0.0 < input_error / error < 1.0) { last_off_course = closed.plant.time }
+        if not (0.0 < meter.effect_error / error < 1.0) { last_off_course = closed.plant.time }
         is_creeping =
           error.abs() <= @band and closed.plant.time >= max(creep_time, 2.0 * last_off_course)
         if is_creeping { break }
@@ -271,7 +256,7 @@ inline fn Bench.simulate(
       var needs_time = if is_at_rest {
         wear_tally.update(wear) is not :steady
       } else {
-        meter.entered_band < duration and unrest_tally.update(total_unrest) is :dying_away
+        meter.entered_band < duration and unrest_tally.update(meter.total_unrest) is :dying_away
       }
 
       // A tank can drift while its actuator is still. To cross where it's needed would have added
@@ -314,8 +299,8 @@ inline fn Bench.simulate(
     settling: if is_settled { meter.entered_band } else { none },
     creeps_from: if is_creeping { meter.entered_band } else { none },
     largest_error: without_dust(meter.largest),
-    unrest: total_unrest / closed.plant.time,
-    wear: if is_noisy { counted_travel } else { closed.actuator.travel },
+    unrest: meter.total_unrest / closed.plant.time,
+    wear: if is_noisy { meter.wear } else { closed.actuator.travel },
     actuator: closed.actuator,
     periods: closed.plant.periods,
     seen: meter.seen,

@@ -4,7 +4,7 @@
 import random
 import ./actuator { Actuator, Limits, is_offset_by, keeps_to }
 import ./controller { Controller, Form, Gains }
-import ./plant { Look, Plant, SampledProcess }
+import ./plant { Look, Plant, PlantState, SampledProcess }
 import ./process { Process }
 import ./stride { Course }
 

@@ -95,12 +95,19 @@ pub fn Plant.new(sampled: SampledProcess, load: F64) -> Plant {
   Plant { sampled, load, in_transit, levels: zeros, moves: zeros }
 }
 
-// From here on, the same inputs would give both of them the same outputs.
-pub fn Plant.is_like(self, other: Plant) -> Bool {
-  @levels == other.levels
-    and @unfinished == other.unfinished
-    and @in_transit == other.in_transit
-    and @output == other.output
+// All that a plant's outputs depend on from some moment on, apart from its inputs.
+pub type PlantState { levels: List<F64>, unfinished: Ramp, in_transit: Deque<F64>, output: F64 }
+
+pub fn Plant.state(self) -> PlantState {
+  PlantState { levels: @levels, unfinished: @unfinished, in_transit: @in_transit, output: @output }
+}
+
+// Unlike comparing with `@state()`, this copies nothing.
+pub fn Plant.is_in(self, state: PlantState) -> Bool {
+  @levels == state.levels
+    and @unfinished == state.unfinished
+    and @in_transit == state.in_transit
+    and @output == state.output
 }
 
 inline fn Plant.clear_moves(edit self) {

@@ -152,7 +152,7 @@ test "plants that are alike give the same outputs from then on" (
     plant
   })
 
-  are_alike = plants[0].is_like(plants[1])
+  are_alike = plants[0].is_in(plants[1].state())
   expect are_alike or first != second
   for _ in 0..5 {
     for edit plant in plants { plant.drive(0.5, (_, _) => :enough) }

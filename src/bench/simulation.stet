@@ -147,157 +147,35 @@ inline fn Bench.simulate(
       and identical(acting.weight, if scenario is :disturbance | :noise { 1.0 } else { @weight })
   }
 
-  process = sampled.process
-  setup = @setup(process, scenario)
   var closed = @loop_for(sampled, scenario, gains), noise = @noise_in(scenario)
-  (target, percent) = (closed.target, closed.percent)
   var meter = @meter_for(closed, scenario, cutoff)
-
-  needed = @needed_position(process, scenario)
-  final_distance = @final_distance(process, setup, needed)
-
-  is_noisy = scenario is :noise
-  duration = if is_noisy { @noise_duration() } else { deadline_response_times * @response_time() }
-  rest_time = @rest_time(process)
-  final_time = rest_time + final_periods * @period
-
-  can_rest = not is_noisy and not (is_tank and @is_out_of_reach(process, scenario))
-  var deadline = duration
-  var wear_tally = Tally {}, unrest_tally = Tally {}, drift = Drift {}
-  var is_at_rest = false, last_astray = 0.0, wear_then = 0.0
-
-  // By this time, the process and a tank's proportional term have had their say ten times over.
-  creep_time = min(10.0 * rest_time * (1.0 + 1.0 / (meter.effect_gain * gains.kp).abs()), duration)
-  var is_creeping = false, last_off_course = 0.0
-
-  // An actuator that travels can swing forever with a peak between every two samples, and looking
-  // closely at each would take most of the command's time. Most runs end before this is worth
-  // asking.
-  repeats_from = 4.0 * @response_time()
-  var snapshot: Snapshot? = none, swings_forever = false
-  while closed.plant.time < deadline {
-    // The loop's parts keep their settings, and each period adds one move and at least one reading.
-    invariant identical(closed.actuator.limits, @limits)
-      and identical(closed.actuator.period, @period)
-    invariant closed.actuator.path.size == 1 + Plant.advance.calls.size
-    invariant identical(closed.controller.bias, closed.actuator.path[0])
-    invariant identical(closed.controller.gains, gains)
-      and identical(closed.controller.period, @period)
-    invariant identical(closed.controller.weight, @weight_in(scenario))
-    invariant identical(closed.plant.sampled, sampled) and identical(closed.plant.load, setup.load)
-    invariant identical((meter.band, meter.target, meter.percent), (@band, target, percent))
-    invariant if is_at_rest {
-      can_rest and closed.plant.time - meter.last_unrest >= rest_time
-    }
-
-    invariant if is_noisy { identical(deadline, duration) }
-    invariant meter.seen.size >= closed.actuator.path.size - 1
-
+  var referee = @referee_for(sampled.process, scenario, gains, cutoff)
+  var ending: Ending? = none
+  while ending is none {
     start_time = closed.plant.time
+    swings_forever = has_slew and referee.swings.are_endless
     input = closed.advance(noise.next(), has_slew, is_tank, (time, output) => {
       look = meter.observe(time, output)
       if has_slew and swings_forever { :enough } else { look }
     })
 
     meter.observe_move(start_time, closed, input, is_tank)
-    is_at_rest = can_rest and closed.plant.time - meter.last_unrest >= rest_time
-    if has_slew and not is_noisy and closed.plant.time >= repeats_from {
-      if swings_forever {
-        is_at_rest = false
-      } else if snapshot is some(then) and closed.plant.time < 2.0 * then.plant.time {
-        swings_forever = meter.last_unrest > then.plant.time
-          and closed.actuator.position == then.position
-          and closed.controller == then.controller
-          and closed.plant.is_like(then.plant)
-      } else {
-        snapshot = Snapshot {
-          position: closed.actuator.position,
-          controller: closed.controller,
-          plant: closed.plant,
-        }
-      }
-    }
-
-    if meter.entered_band > cutoff.settling or meter.wear > cutoff.wear { break }
-    if scenario.is_target_change and without_dust(meter.peak) > cutoff.overshoot { break }
-
-    // The rest is for whole runs.
-    if cutoff.is_rough {
-      if is_at_rest { break }
-      if closed.plant.time >= meter.wear_until and (cutoff.is_brief or meter.entered_band > 0.0) {
-        break
-      }
-
-      // A slow integral can take far longer to come to rest than to enter the band. It's creeping
-      // there if the actuator's effect has been between the output and the target for half the run.
-      if is_tank and can_rest {
-        error = closed.error()
-        if not (0.0 < meter.effect_error / error < 1.0) { last_off_course = closed.plant.time }
-        is_creeping =
-          error.abs() <= @band and closed.plant.time >= max(creep_time, 2.0 * last_off_course)
-        if is_creeping { break }
-      }
-
-      continue
-    }
-
-    // A tank adds up even an input that's lost in the position's rounding.
-    to_go = if is_tank { input.abs() } else { (needed - closed.actuator.position).abs() }
-    wear = closed.actuator.travel + to_go
-    if to_go > final_distance or wear > wear_then + final_distance {
-      (last_astray, wear_then) = (closed.plant.time, wear)
-    }
-
-    if is_at_rest and closed.plant.time - last_astray >= final_time { break }
-
-    // A loop that entered the band in time is followed while it's coming to rest, and then while
-    // its swings add to its wear. Steady ones would never end, and rounding alone can cause those.
-    if closed.plant.time >= deadline and not is_noisy {
-      var needs_time = if is_at_rest {
-        wear_tally.update(wear) is not :steady
-      } else {
-        meter.entered_band < duration and unrest_tally.update(meter.total_unrest) is :dying_away
-      }
-
-      // A tank can drift while its actuator is still. To cross where it's needed would have added
-      // twice `to_go` to the wear, so with less than that, the output has moved only one way.
-      if is_tank {
-        heading = drift.update(closed.error())
-        if is_at_rest and not needs_time and wear_tally.growth < 2.0 * to_go {
-          needs_time = heading is :undecided
-          is_at_rest = heading is :harmless
-        }
-      }
-
-      if needs_time { deadline += duration }
-    }
+    ending = referee.review(closed, meter, input, has_slew, is_tank)
   }
 
   // However slowly the integral creeps, it takes the actuator the rest of the way.
-  if is_at_rest or is_creeping { closed.actuator.count_creep(needed) }
-
-  // The meter's claims still hold once the dust is taken off, and times are counted from the end.
-  prove every reading in meter.seen {
-    not ((reading.output - target) * percent - 1e-5 > without_dust(meter.peak))
-  } by {
-    dust_keeps_order((reading.output - target) * percent, meter.peak)
-  }
-
-  prove every reading in meter.seen {
-    if is_at_rest and closed.plant.time - reading.time < rest_time {
-      reading.time > meter.last_unrest
-    }
-  } by {
-    is_longer_ago(closed.plant.time, reading.time, meter.last_unrest)
+  if ending == :at_rest or ending == :creeping {
+    closed.actuator.count_creep(referee.arrival.needed)
   }
 
   // A noisy loop is never at rest. It starts settled, and has to stay in the band.
-  is_settled = if is_noisy { meter.entered_band == 0.0 } else { is_at_rest }
+  is_noisy = scenario is :noise
+  is_settled = if is_noisy { meter.entered_band == 0.0 } else { ending == :at_rest }
   Outcome {
     is_noisy,
     overshoot: if scenario.is_target_change { without_dust(meter.peak) } else { 0.0 },
     settling: if is_settled { meter.entered_band } else { none },
-    creeps_from: if is_creeping { meter.entered_band } else { none },
+    creeps_from: if ending == :creeping { meter.entered_band } else { none },
     largest_error: without_dust(meter.largest),
     unrest: meter.total_unrest / closed.plant.time,
     wear: if is_noisy { meter.wear } else { closed.actuator.travel },

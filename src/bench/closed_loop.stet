@@ -14,9 +14,7 @@ fn Bench.noise_in(self, scenario: Scenario) -> Noise {
   Noise { deviation: if scenario is :noise { @noise } else { none }, rng: random.new(noise_seed) }
 }
 
-inline fn Noise.next(edit self) -> F64 {
-  if @deviation is some(deviation) { deviation * @rng.normal() } else { 0.0 }
-}
+inline fn Noise.next(edit self) -> F64? { (try @deviation) * @rng.normal() }
 
 // The output and the target are measured from where the output starts, so that rounding can't
 // disturb a steady loop.
@@ -45,18 +43,19 @@ inline fn ClosedLoop.error(self) -> F64 { (@plant.output - @target) * @percent }
 // Takes a sample and goes through its period, as `Plant.advance` does. Returns the process's input.
 inline fn ClosedLoop.advance(
   edit self,
-  noise: F64,
+  noise: F64?,
   has_slew: Bool,
   is_tank: Bool,
   observe: fn(F64, Course) -> Look,
 ) -> F64 {
-  input = @controller.act(edit @actuator, @target, @plant.output + noise) + @plant.load
+  measured = if noise is some(added) { @plant.output + added } else { @plant.output }
+  input = @controller.act(edit @actuator, @target, measured) + @plant.load
   @plant.advance(input, has_slew, is_tank, observe)
   input
 }
 
 // Goes through a period without looking between its samples.
-inline fn ClosedLoop.advance_unobserved(edit self, noise: F64) {
+inline fn ClosedLoop.advance_unobserved(edit self, noise: F64?) {
   sampled = @plant.sampled
   _ = @advance(noise, sampled.slew.is_finite(), sampled.process.is_tank(), (_, _) => :enough)
 }

@@ -15,10 +15,8 @@ pub data Cutoff {
   is_brief: Bool = false,
 }
 
-inline fn Cutoff.is_passed_by(self, meter: Meter, scenario: Scenario) -> Bool {
-  meter.entered_band > @settling
-    or meter.wear > @wear
-    or (scenario.is_target_change and without_dust(meter.peak) > @overshoot)
+inline fn Cutoff.is_passed_by(self, meter: Meter) -> Bool {
+  meter.entered_band > @settling or meter.wear > @wear or without_dust(meter.peak) > @overshoot
 }
 
 // Why a run ended. A noisy one is never at rest, and is judged by the band however it ends.
@@ -43,7 +41,7 @@ const final_share = 1e-8
 const final_periods = 20.0
 
 type Referee {
-  scenario: Scenario,
+  is_noisy: Bool,
   cutoff: Cutoff,
   can_rest: Bool,
   rest_time: F64,
@@ -63,8 +61,13 @@ fn Bench.referee_for(
   is_noisy = scenario is :noise
   span = (if is_noisy { noise_response_times } else { deadline_response_times }) * @response_time()
   Referee {
-    scenario,
-    cutoff,
+    is_noisy,
+    // Only a target change has an overshoot.
+    cutoff: if scenario.is_target_change {
+      cutoff
+    } else {
+      Cutoff { ..cutoff, overshoot: F64.infinity() }
+    },
     can_rest: not is_noisy and not (process.is_tank() and @is_out_of_reach(process, scenario)),
     rest_time: @rest_time(process),
     deadline: Deadline { span, time: span },
@@ -86,9 +89,9 @@ inline fn Referee.review(
   is_at_rest = @can_rest
     and closed.plant.time - meter.last_unrest >= @rest_time
     and not (has_slew and @swings.are_endless)
-  if has_slew and @scenario is not :noise { @swings.watch(closed, meter.last_unrest) }
+  if has_slew and not @is_noisy { @swings.watch(closed, meter.last_unrest) }
 
-  if @cutoff.is_passed_by(meter, @scenario) {
+  if @cutoff.is_passed_by(meter) {
     if is_at_rest { :at_rest } else { :abandoned }
   } else if @cutoff.is_rough {
     @review_rough(closed, meter, is_at_rest, is_tank)
@@ -131,7 +134,7 @@ inline fn Referee.review_whole(
   has_arrived = @arrival.watch(time, closed.actuator.travel, to_go)
   if is_at_rest and has_arrived { return :at_rest }
   if time < @deadline.time { return none }
-  if @scenario is :noise { return :out_of_time }
+  if @is_noisy { return :out_of_time }
   @deadline.extend_or_end(closed, meter, to_go, is_at_rest, is_tank)
 }
 

@@ -53,13 +53,11 @@ pub simd fn Bench.run(
 
   // Each call is compiled separately, with its constants all the way down. So an actuator that
   // jumps doesn't pay for one that travels, and no other process pays for a tank.
-  has_slew = sampled.slew.is_finite()
-  if sampled.process.is_tank() {
-    @simulate(sampled, scenario, gains, cutoff, has_slew, is_tank: true)
-  } else if has_slew {
-    @simulate(sampled, scenario, gains, cutoff, has_slew: true, is_tank: false)
-  } else {
-    @simulate(sampled, scenario, gains, cutoff, has_slew: false, is_tank: false)
+  match (sampled.slew.is_finite(), sampled.process.is_tank()) {
+    (false, false) => @simulate(sampled, scenario, gains, cutoff, has_slew: false, is_tank: false)
+    (false, true) => @simulate(sampled, scenario, gains, cutoff, has_slew: false, is_tank: true)
+    (true, false) => @simulate(sampled, scenario, gains, cutoff, has_slew: true, is_tank: false)
+    (true, true) => @simulate(sampled, scenario, gains, cutoff, has_slew: true, is_tank: true)
   }
 }
 

@@ -691,7 +691,7 @@ test "a rough run that's left creeping to rest has a whole run's figures" (
   bench = Bench { ..bench_like(plain, between(2.0, 80.0, draw.step)), disturbance: 0.1 }
   gains = Gains(plain.kp, plain.ki * between(0.005, 0.1, slowness), plain.kd)
   sampled = SampledProcess(bench.process, bench.period, bench.limits.slew)
-  rough = bench.run(sampled, scenario, gains, Cutoff { is_rough: true })
+  rough = bench.run(sampled, scenario, gains, Cutoff { depth: :rough })
   if rough.creeps_from is some(time) {
     whole = bench.run(sampled, scenario, gains)
     expect rough.settling is none

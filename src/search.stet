@@ -1,7 +1,7 @@
 // Refines gains by simulation. The search only proposes: what it finds is ranked or rejected like
 // any other candidate.
 import random
-import ./bench { Bench, Cutoff, Outcome }
+import ./bench { Bench, Cutoff, Depth, Outcome }
 import ./controller { Gains }
 import ./goals { Goals, Score, erratic_score }
 import ./trials { Trial }
@@ -76,15 +76,14 @@ type Search {
   fear: Fear = :nothing,
   simulated: F64 = 0.0,  // The time that its runs have covered since this was last read.
   is_scout: Bool = false,
-  is_rough: Bool,
   best: Gains,
   score: Score,
 }
 
 // The whole of the noise takes as long as several other runs, and seldom shows anything new. Until
-// it does, a rough search only hears it out on lively processes, and a scout never does.
+// it does, the search only hears it out on lively processes, and a scout never does.
 fn Search.is_brief_with(self, trial: Trial) -> Bool {
-  @is_rough and @fear is :nothing and (@is_scout or not trial.is_lively())
+  @fear is :nothing and (@is_scout or not trial.is_lively())
 }
 
 // Moves a trial to the front, since it's likely to stop the next gains too. But the whole of the
@@ -96,9 +95,13 @@ fn Search.suspect(edit self, at: Size) {
   @trials.insert(if can_wait { @suspects - 1 } else { 0 }, trial)
 }
 
+fn cutoff_at_limits(goals: Goals) -> Cutoff {
+  Cutoff { overshoot: goals.max_overshoot, wear: goals.allowed_wear() }
+}
+
 // A run that passes this can't be better than `score`, however it goes on.
 fn cutoff_to_beat(score: Score, goals: Goals) -> Cutoff {
-  at_limits = Cutoff { overshoot: goals.max_overshoot, wear: goals.allowed_wear() }
+  at_limits = cutoff_at_limits(goals)
   match score.verdict {
     :acceptable => Cutoff { ..at_limits, settling: score.amount }
     :erratic => at_limits
@@ -128,7 +131,8 @@ fn Search.score_in(
   goals: Goals,
 ) -> Score {
   is_brief = @is_brief_with(trial)
-  outcome = forecast(trial.run(bench, gains, Cutoff { ..cutoff, is_brief }), gains, bench)
+  depth: Depth = if is_brief { :brief } else { :rough }
+  outcome = forecast(trial.run(bench, gains, Cutoff { ..cutoff, depth }), gains, bench)
   score = goals.score(outcome)
   seeks_chaos = score.verdict is :acceptable
     and outcome.is_noisy
@@ -146,7 +150,7 @@ fn Search.offer(edit self, gains: Gains, bench: Bench, goals: Goals) -> Bool {
   // A pure delay's output jumps, so settling time is a staircase, whose treads have to be crossed.
   is_acceptable = @score.verdict is :acceptable
   may_tie = bench.process.level_count() == 0 and is_acceptable and gains != @best
-  cutoff = Cutoff { ..cutoff_to_beat(@score, goals), is_rough: @is_rough }
+  cutoff = cutoff_to_beat(@score, goals)
   bar = if is_acceptable and @fear is not :nothing {
     Score { ..@score, amount: worthwhile * @score.amount }
   } else {
@@ -212,23 +216,30 @@ fn Search.explore(edit self, bench: Bench, goals: Goals, send: fn(edit Search)) 
   }
 }
 
+// Gains that are otherwise fast are nearly always erratic under noise if they are at all, so the
+// other runs are left for the ranking to check.
+fn passes_whole_run(trial: Trial, gains: Gains, bench: Bench, goals: Goals) -> Bool {
+  outcome = trial.run(bench, gains, cutoff_at_limits(goals))
+  goals.score(outcome).verdict is :acceptable
+    and not (outcome.is_noisy and trial.is_erratic(bench, gains, outcome))
+}
+
 // Rough runs take half the time or less. But the search ends right at a limit, so the little that
 // they leave out can break it. This eases the gains off, if need be, until whole runs pass too.
 // That also finds gains that are too slow for a rough run to see settle.
-fn confirm(gains: Gains, bench: Bench, trials: [Trial], goals: Goals) -> Gains {
+fn confirm(gains: Gains, bench: Bench, take trials: List<Trial>, goals: Goals) -> Gains {
   claim result.form() == gains.form()
-
-  var search = Search {
-    trials,
-    is_rough: false,
-    best: gains,
-    score: Score { verdict: :acceptable, amount: F64.infinity() },
-  }
 
   for share in [1.0, 0.99, 0.98, 0.96, 0.93, 0.9, 0.85, 0.8, 0.7, 0.6, 0.5, 0.35, 0.25, 0.1] {
     // A late overshoot is usually the integral's doing, and any term can cause wear.
     for move in [Move { kp: 1.0, ki: share, kd: 1.0 }, Move { kp: share, ki: share, kd: share }] {
-      if search.offer(move.apply(gains, bench.period), bench, goals) { return search.best }
+      eased = move.apply(gains, bench.period)
+      at = trials.find_where(trial => not passes_whole_run(trial, eased, bench, goals))
+        else return eased
+
+      // The same trial is likely to stop the next gains too.
+      failed = trials.remove(at)
+      trials.insert(0, failed)
     }
   }
 
@@ -246,7 +257,6 @@ pub fn refine(start: Gains, seed: Int, bench: Bench, trials: [Trial], goals: Goa
   // up makes one of them a suspect, and not each in turn.
   var search = Search {
     trials: trials.sorted_by(trial => -trial.scenario.parts),
-    is_rough: true,
     best: start,
     score: Score { verdict: :unsettled, amount: F64.infinity() },
   }

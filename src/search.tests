@@ -106,7 +106,7 @@ test "the search finds a tank's gains that are in the band soon, though they're 
   expect settling(start, bench, 0.0) is none
   found = refined(start, bench, 0.0)
   expect settling(found, bench, 0.0) is some(time) and time < 150.0
-  expect Trial(bench, Misestimate {}, :step).run(bench, found, Cutoff { is_rough: true }).settling
+  expect Trial(bench, Misestimate {}, :step).run(bench, found, Cutoff { depth: :rough }).settling
     is none
 }
 
@@ -114,7 +114,6 @@ test "on a pure delay, the search moves to other gains that are just as fast" {
   bench = bench_for(Process(1.0, [], 0.5), 1.0)
   var search = Search {
     trials: all_trials(bench, 0.0),
-    is_rough: true,
     best: Gains(0.0, 1.0, 0.0),
     score: Score { verdict: :acceptable, amount: 1.5 },
   }
@@ -131,7 +130,7 @@ test "a scout's gains are kept only once they've passed every trial" {
 
   // Its only suspect is on the process as described.
   score = Score { verdict: :acceptable, amount: time }
-  var search = Search { trials, suspects: 1, is_rough: true, best: safe, score }
+  var search = Search { trials, suspects: 1, best: safe, score }
   var answers = List<Bool>()
   search.explore(oven(), limits, (edit scout) => answers.push(scout.offer(bold, oven(), limits)))
   expect answers == [true, false] and search.suspects == 2

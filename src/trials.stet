@@ -140,7 +140,7 @@ pub proof fn runs_as_named(
         bench.period,
         bench.limits.slew,
       ) returns sampled {
-    whole = Cutoff { overshoot: F64.infinity(), settling: F64.infinity(), is_rough: false }
+    whole = Cutoff { overshoot: F64.infinity(), settling: F64.infinity(), depth: :whole }
     if trial.run(bench, gains) returns outcome {
       identical(outcome, bench.run(sampled, scenario, gains, whole))
     }

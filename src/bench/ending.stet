@@ -2,17 +2,19 @@
 // each watch for one thing on its behalf.
 part of bench
 
-// Ways to end a run early. One that passes `overshoot`, `settling` or `wear` is abandoned. A rough
-// one ends as soon as it has settled, or is a tank's that's creeping to rest, and doesn't look for
-// its largest error between samples. So that, its overshoot and its wear may be a little low. It
-// also gives up at the first deadline. Once its wear has been counted, a rough noisy run ends if it
-// has left the band, or if it's brief.
+// How much of a run is simulated. Only the search takes less than the whole, since that can leave
+// the overshoot, the wear and the largest error a little low.
+pub type Depth =
+  | whole  // It goes on until its figures are final.
+  | rough  // It ends as soon as its verdict is plain.
+  | brief  // It's rough, and any noise ends once its wear has been counted.
+
+// Ways to end a run early. One that passes `overshoot`, `settling` or `wear` is abandoned.
 pub data Cutoff {
   overshoot: F64 = F64.infinity(),
   settling: F64 = F64.infinity(),
   wear: F64 = F64.infinity(),
-  is_rough: Bool = false,
-  is_brief: Bool = false,
+  depth: Depth = :whole,
 }
 
 inline fn Cutoff.is_passed_by(self, meter: Meter) -> Bool {
@@ -93,10 +95,10 @@ inline fn Referee.review(
 
   if @cutoff.is_passed_by(meter) {
     if is_at_rest { :at_rest } else { :abandoned }
-  } else if @cutoff.is_rough {
-    @review_rough(closed, meter, is_at_rest, is_tank)
-  } else {
+  } else if @cutoff.depth is :whole {
     @review_whole(closed, meter, input, is_at_rest, is_tank)
+  } else {
+    @review_rough(closed, meter, is_at_rest, is_tank)
   }
 }
 
@@ -113,7 +115,10 @@ inline fn Referee.review_rough(
 
   // Only a noisy run stops counting its wear.
   has_left_band = meter.entered_band > 0.0
-  if time >= meter.wear_until and (@cutoff.is_brief or has_left_band) { return :heard_enough }
+  if time >= meter.wear_until and (@cutoff.depth is :brief or has_left_band) {
+    return :heard_enough
+  }
+
   if is_tank and @can_rest and @creep.watch(closed, meter) { return :creeping }
   if time < @deadline.time { none } else { :out_of_time }
 }

@@ -58,7 +58,7 @@ fn Bench.meter_for(self, closed: ClosedLoop, scenario: Scenario, cutoff: Cutoff)
     target: closed.target,
     percent: closed.percent,
     effect_gain: @effect_gain(closed.plant.sampled.process),
-    seeks_peaks: scenario.is_target_change or not cutoff.is_rough,
+    seeks_peaks: scenario.is_target_change or cutoff.depth is :whole,
     wear_until: if scenario is :noise {
       noise_wear_response_times * @response_time()
     } else {

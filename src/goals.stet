@@ -42,12 +42,17 @@ pub spec fn is_true_of(verdict: Verdict, outcome: Outcome, goals: Goals) -> Bool
 // A run may reach the wear limit exactly, and rounding can then leave its wear just above that.
 pub fn Goals.allowed_wear(self) -> F64 { @max_wear * 1.00000001 }
 
-// Each test is written so that a NaN fails it.
 pub fn Goals.score(self, outcome: Outcome) -> Score {
   claim is_true_of(result.verdict, outcome, self) and result.verdict is not :erratic
   claim if result.verdict is :acceptable { outcome.settling == result.amount }
 
-  match outcome.settling {
+  @score_as_if(outcome, outcome.settling)
+}
+
+// The score that the run would have with this settling time. Each test is written so that a NaN
+// fails it.
+pub fn Goals.score_as_if(self, outcome: Outcome, settling: F64?) -> Score {
+  match settling {
     some(time) if time >= 0.0 => if not (outcome.overshoot <= @max_overshoot) {
       Score { verdict: :overshot, amount: outcome.overshoot }
     } else if not (outcome.wear <= @allowed_wear()) {

@@ -111,13 +111,13 @@ fn cutoff_to_beat(score: Score, goals: Goals) -> Cutoff {
   }
 }
 
-// Counts a run that was creeping to rest as settled. An integral that's more than slow has its time
-// marked up, so that it's only as slow as the limits need.
-fn forecast(take outcome: Outcome, gains: Gains, bench: Bench) -> Outcome {
-  time = outcome.creeps_from else return outcome
+// The settling time that the search goes by. For a run that was creeping to rest, it's a guess, and
+// not a figure to report. That's marked up if the integral is more than slow, so that the integral
+// ends up only as slow as the limits need.
+fn forecast_settling(outcome: Outcome, gains: Gains, bench: Bench) -> F64? {
+  time = outcome.creeps_from else return outcome.settling
   slowness = gains.kp / gains.ki / bench.response_time()
-  if slowness > slowest_integral { return outcome }
-  Outcome { ..outcome, settling: time * max(1.0, slowness / slow_integral) }
+  if slowness > slowest_integral { none } else { time * max(1.0, slowness / slow_integral) }
 }
 
 // Gains that are otherwise fast are nearly always erratic under noise if they are at all, so the
@@ -132,8 +132,8 @@ fn Search.score_in(
 ) -> Score {
   is_brief = @is_brief_with(trial)
   depth: Depth = if is_brief { :brief } else { :rough }
-  outcome = forecast(trial.run(bench, gains, Cutoff { ..cutoff, depth }), gains, bench)
-  score = goals.score(outcome)
+  outcome = trial.run(bench, gains, Cutoff { ..cutoff, depth })
+  score = goals.score_as_if(outcome, forecast_settling(outcome, gains, bench))
   seeks_chaos = score.verdict is :acceptable
     and outcome.is_noisy
     and not is_brief

@@ -3,8 +3,10 @@
 import random
 import ./bench { Bench, Cutoff, Depth, Outcome }
 import ./controller { Gains }
-import ./goals { Goals, Score, erratic_score }
+import ./goals { Goals, Score, Verdict, erratic_score }
 import ./trials { Trial }
+
+part search/fear
 
 const max_halvings = 8
 
@@ -28,9 +30,6 @@ const long_streak = 5
 // settling.
 const slow_integral = 150.0
 const slowest_integral = 10_000.0
-
-// Where the whole of the noise has to be run, gains have to be this much faster to be worth trying.
-const worthwhile = 0.998
 
 data Move { kp: F64, ki: F64, kd: F64 }
 
@@ -65,34 +64,27 @@ fn Move.apply(self, gains: Gains, period: F64) -> Gains {
 // The move to try next, and how many times in a row it has helped.
 type Walk { rng: random.Rng, move: Move, streak: Int = 0 }
 
-// What noise has been seen to do to gains. It takes longer to look for each than for the one
-// before.
-type Fear = nothing | shaking | chaos
+// The leader has every trial, and keeps the gains that the search ends with. A scout has only the
+// suspects, and tries moves for it.
+type Role = leader | scout
 
 // The best gains so far, and the score of their worst trial.
 type Search {
+  bench: Bench,
+  goals: Goals,
+  role: Role = :leader,
   trials: List<Trial>,
   suspects: Size = 0,  // The first trials are those that have stopped gains, or been their worst.
   fear: Fear = :nothing,
-  simulated: F64 = 0.0,  // The time that its runs have covered since this was last read.
-  is_scout: Bool = false,
   best: Gains,
   score: Score,
 }
 
-// The whole of the noise takes as long as several other runs, and seldom shows anything new. Until
-// it does, the search only hears it out on lively processes, and a scout never does.
-fn Search.is_brief_with(self, trial: Trial) -> Bool {
-  @fear is :nothing and (@is_scout or not trial.is_lively())
-}
-
-// Moves a trial to the front, since it's likely to stop the next gains too. But the whole of the
-// noise comes after the other suspects, if most gains will be stopped for being slow.
+// Moves a trial to the front, since it's likely to stop the next gains too.
 fn Search.suspect(edit self, at: Size) {
   if at >= @suspects { @suspects += 1 }
   trial = @trials.remove(at)
-  can_wait = @fear is not :nothing and trial.scenario is :noise and @score.verdict is :acceptable
-  @trials.insert(if can_wait { @suspects - 1 } else { 0 }, trial)
+  @trials.insert(if @fear.defers(trial, @score) { @suspects - 1 } else { 0 }, trial)
 }
 
 fn cutoff_at_limits(goals: Goals) -> Cutoff {
@@ -120,51 +112,45 @@ fn forecast_settling(outcome: Outcome, gains: Gains, bench: Bench) -> F64? {
   if slowness > slowest_integral { none } else { time * max(1.0, slowness / slow_integral) }
 }
 
-// Gains that are otherwise fast are nearly always erratic under noise if they are at all, so the
-// other runs are left for the ranking to check.
-fn Search.score_in(
-  edit self,
-  trial: Trial,
-  gains: Gains,
-  cutoff: Cutoff,
-  bench: Bench,
-  goals: Goals,
-) -> Score {
-  is_brief = @is_brief_with(trial)
-  depth: Depth = if is_brief { :brief } else { :rough }
-  outcome = trial.run(bench, gains, Cutoff { ..cutoff, depth })
-  score = goals.score_as_if(outcome, forecast_settling(outcome, gains, bench))
-  seeks_chaos = score.verdict is :acceptable
-    and outcome.is_noisy
-    and not is_brief
-    and (@fear is :chaos or not @is_scout)
-  @simulated += F64(outcome.periods) * bench.period * if seeks_chaos { 3.0 } else { 1.0 }
-  if seeks_chaos and trial.is_erratic(bench, gains, outcome) { erratic_score } else { score }
+// Looking for chaos takes the run itself, and then two more side by side.
+const runs_to_seek_chaos = 3.0
+
+// Returns the gains' score in a rough run, and the simulated time that it took to find. Gains that
+// are otherwise fast are nearly always erratic under noise if they are at all, so the other runs
+// are left for the ranking to check.
+fn Search.score_in(self, trial: Trial, gains: Gains) -> (Score, F64) {
+  scrutiny = scrutiny_for(@role, @fear, trial.is_lively())
+  cutoff = Cutoff { ..cutoff_to_beat(@score, @goals), depth: scrutiny.depth }
+  outcome = trial.run(@bench, gains, cutoff)
+  score = @goals.score_as_if(outcome, forecast_settling(outcome, gains, @bench))
+  seconds = F64(outcome.periods) * @bench.period
+  if not (scrutiny.seeks_chaos and outcome.is_noisy and score.verdict is :acceptable) {
+    return (score, seconds)
+  }
+
+  is_erratic = trial.is_erratic(@bench, gains, outcome)
+  (if is_erratic { erratic_score } else { score }, runs_to_seek_chaos * seconds)
 }
 
-// Keeps the gains and returns true if they're better. Most aren't, so it stops at the first trial
-// that shows that.
-fn Search.offer(edit self, gains: Gains, bench: Bench, goals: Goals) -> Bool {
+// Whether some gains were kept, and the simulated time that it took to decide.
+data Attempt { is_kept: Bool, seconds: F64 }
+
+// Keeps the gains if they're better. Most aren't, so it stops at the first trial that shows that.
+fn Search.offer(edit self, gains: Gains) -> Attempt {
   claim identical(@best, gains) or identical(@best, old @best)
 
   // A pure delay's output jumps, so settling time is a staircase, whose treads have to be crossed.
-  is_acceptable = @score.verdict is :acceptable
-  may_tie = bench.process.level_count() == 0 and is_acceptable and gains != @best
-  cutoff = cutoff_to_beat(@score, goals)
-  bar = if is_acceptable and @fear is not :nothing {
-    Score { ..@score, amount: worthwhile * @score.amount }
-  } else {
-    @score
-  }
+  may_tie = @bench.process.level_count() == 0 and @score.verdict is :acceptable and gains != @best
+  bar = @fear.bar(@score)
 
-  var worst = Score { verdict: :acceptable, amount: 0.0 }, worst_at = 0
+  var worst = Score { verdict: :acceptable, amount: 0.0 }, worst_at = 0, seconds = 0.0
   for at in 0..@trials.size {
-    score = @score_in(@trials[at], gains, cutoff, bench, goals)
+    (score, run_seconds) = @score_in(@trials[at], gains)
+    seconds += run_seconds
     if not (score.is_better_than(bar) or (may_tie and score == @score)) {
-      if score.verdict is :shaken and @fear is :nothing { @fear = :shaking }
-      if score.verdict is :erratic { @fear = :chaos }
+      @fear = @fear.after(score.verdict)
       @suspect(at)
-      return false
+      return Attempt { is_kept: false, seconds }
     }
 
     if worst.is_better_than(score) { (worst, worst_at) = (score, at) }
@@ -173,51 +159,42 @@ fn Search.offer(edit self, gains: Gains, bench: Bench, goals: Goals) -> Bool {
   if worst_at >= @suspects { @suspect(worst_at) }
   @best = gains
   @score = worst
-  true
+  Attempt { is_kept: true, seconds }
 }
 
-// About how much time an attempt's runs would cover, if there were no noise to fear.
-fn Search.attempt_time(self, bench: Bench) -> F64 {
-  time = if @score.verdict is :acceptable { 2.5 * @score.amount } else { F64.infinity() }
-  time.clamp(bench.response_time(), 25.0 * bench.response_time())
-}
-
-fn Search.wander(edit self, edit walk: Walk, attempts: Int, bench: Bench, goals: Goals) {
+// Tries moves from the best gains, until it has used up its attempts.
+fn Search.wander(edit self, edit walk: Walk, attempts: Int) {
   claim @best.form() == (old @best).form()
 
-  is_costly = bench.limits.slew.is_finite() or goals.max_wear.is_finite()
-  var spent = 0.0
-  while spent < F64(attempts) {
+  is_costly = @bench.limits.slew.is_finite() or @goals.max_wear.is_finite()
+  var used = 0.0
+  while used < F64(attempts) {
+    attempt = @offer(walk.move.apply(@best, @bench.period))
+    used += @fear.attempts_used(attempt.seconds, @score, @bench.response_time())
+
     // A move that helps is tried again.
-    if @offer(walk.move.apply(@best, bench.period), bench, goals) {
+    if attempt.is_kept {
       walk.streak += 1
       if is_costly and walk.streak % long_streak == 0 { walk.move = walk.move.lengthened() }
     } else {
       (walk.move, walk.streak) = (random_move(edit walk.rng), 0)
     }
-
-    // Noise makes runs long, and leads to slow gains. So then the attempts are counted by their
-    // time.
-    seconds = replace(edit @simulated, 0.0)
-    spent += if @fear is :nothing { 1.0 } else { max(seconds / @attempt_time(bench), 1.0) }
   }
 }
 
-// A few trials decide nearly every offer. So `send` gets a scout, which is a search with only the
-// suspects, and only the gains that it ends with face every trial. If that shows up something that
-// the scout didn't know of, it's sent again.
-fn Search.explore(edit self, bench: Bench, goals: Goals, send: fn(edit Search)) {
+// Gives `send` a scout, and then offers the leader the gains that it ends with. If that shows up a
+// suspect or a fear that the scout didn't know of, it's sent again.
+fn Search.explore(edit self, send: fn(edit Search)) {
   loop {
     known = (@suspects, @fear)
-    var scout = Search { ..self, trials: @trials[..@suspects], is_scout: true, simulated: 0.0 }
+    var scout = Search { ..self, role: :scout, trials: @trials[..@suspects] }
     send(edit scout)
-    if scout.best != @best { _ = @offer(scout.best, bench, goals) }
+    if scout.best != @best { _ = @offer(scout.best) }
     if (@suspects, @fear) == known { return }
   }
 }
 
-// Gains that are otherwise fast are nearly always erratic under noise if they are at all, so the
-// other runs are left for the ranking to check.
+// As in `Search.score_in`, only a noisy run is checked for chaos.
 fn passes_whole_run(trial: Trial, gains: Gains, bench: Bench, goals: Goals) -> Bool {
   outcome = trial.run(bench, gains, cutoff_at_limits(goals))
   goals.score(outcome).verdict is :acceptable
@@ -256,21 +233,23 @@ pub fn refine(start: Gains, seed: Int, bench: Bench, trials: [Trial], goals: Goa
   // With a slew, each smaller step is often a little worse than the last. Going from the smallest
   // up makes one of them a suspect, and not each in turn.
   var search = Search {
+    bench,
+    goals,
     trials: trials.sorted_by(trial => -trial.scenario.parts),
     best: start,
     score: Score { verdict: :unsettled, amount: F64.infinity() },
   }
 
-  _ = search.offer(start, bench, goals)
+  _ = search.offer(start)
 
   // Where the actuator swings from limit to limit, nearby gains all look alike, and small moves
   // have nothing to follow. So the search begins by backing off, a half at a time.
-  search.explore(bench, goals, (edit scout) => {
+  search.explore((edit scout) => {
     for halvings in 1..=max_halvings {
       share = (0.5).powi(halvings)
       gentler =
         start.form().gains(start.kp * share, start.ki * share, start.kd * share, bench.period)
-      _ = scout.offer(gentler, bench, goals)
+      _ = scout.offer(gentler)
     }
   })
 
@@ -286,9 +265,9 @@ pub fn refine(start: Gains, seed: Int, bench: Bench, trials: [Trial], goals: Goa
   for attempts in scout_attempts {
     // A scout that's sent again tries the same moves.
     outset = copy walk
-    search.explore(bench, goals, (edit scout) => {
+    search.explore((edit scout) => {
       walk = copy outset
-      scout.wander(edit walk, attempts, bench, goals)
+      scout.wander(edit walk, attempts)
     })
   }
 

@@ -1,7 +1,6 @@
 import ./actuator { Limits }
 import ./bench { Scenario }
 import ./controller { Form }
-import ./goals { Verdict }
 import ./process { Process }
 import ./samples { bench_for, oven, tank }
 import ./trials { Misestimate, all_trials }
@@ -113,13 +112,15 @@ test "the search finds a tank's gains that are in the band soon, though they're 
 test "on a pure delay, the search moves to other gains that are just as fast" {
   bench = bench_for(Process(1.0, [], 0.5), 1.0)
   var search = Search {
+    bench,
+    goals: limits,
     trials: all_trials(bench, 0.0),
     best: Gains(0.0, 1.0, 0.0),
     score: Score { verdict: :acceptable, amount: 1.5 },
   }
 
-  expect search.offer(Gains(0.0, 0.99, 0.0), bench, limits) and search.score.amount == 1.5
-  expect not search.offer(Gains(0.0, 0.99, 0.0), bench, limits)
+  expect search.offer(Gains(0.0, 0.99, 0.0)).is_kept and search.score.amount == 1.5
+  expect not search.offer(Gains(0.0, 0.99, 0.0)).is_kept
 }
 
 test "a scout's gains are kept only once they've passed every trial" {
@@ -130,9 +131,9 @@ test "a scout's gains are kept only once they've passed every trial" {
 
   // Its only suspect is on the process as described.
   score = Score { verdict: :acceptable, amount: time }
-  var search = Search { trials, suspects: 1, best: safe, score }
+  var search = Search { bench: oven(), goals: limits, trials, suspects: 1, best: safe, score }
   var answers = List<Bool>()
-  search.explore(oven(), limits, (edit scout) => answers.push(scout.offer(bold, oven(), limits)))
+  search.explore((edit scout) => answers.push(scout.offer(bold).is_kept))
   expect answers == [true, false] and search.suspects == 2
   expect search.best == safe and search.trials.size == trials.size
 }

@@ -1,12 +1,27 @@
 // Refines gains by simulation. The search only proposes: what it finds is ranked or rejected like
 // any other candidate.
+//
+// Gains are as good as their worst trial. The plan, which `refine` follows, is this:
+// 1. Score the starting gains.
+// 2. Back off, by halving them again and again.
+// 3. Wander from the best gains by random moves (moves.stet), in several rounds.
+// 4. Confirm the best gains with whole runs, and ease them off if they fail (confirm.stet).
+//
+// Running every trial to its end for each move would take far too long, so steps 1 to 3 take these
+// shortcuts:
+// - Runs are rough, and are abandoned once they can't beat the best gains. A tank's is left once
+//   it's creeping to rest, and its settling time is forecast.
+// - A few trials, the suspects, decide nearly every offer, so they're run first.
+// - Moves are tried by a scout, which has only the suspects. The leader then puts the gains that
+//   the scout ends with through every trial.
+// - Noise is brief until it has been seen to stop some gains (fear.stet).
 import random
 import ./bench { Bench, Cutoff, Depth, Outcome }
 import ./controller { Gains }
 import ./goals { Goals, Score, Verdict, erratic_score }
 import ./trials { Trial }
 
-part search/fear
+part search/confirm, search/fear, search/moves
 
 const max_halvings = 8
 
@@ -14,55 +29,38 @@ const max_halvings = 8
 // have to be sent again, so they don't go far.
 const scout_attempts = [50, 50, 100, 200, 300, 300]
 
-// A move multiplies each gain by e to the power of a random number. Its typical size is anywhere
-// in this range, since settling time has cliffs that only a long move crosses, and the best gains
-// are at an edge that only a short one finds.
-const shortest_move = 0.01
-const longest_move = 1.0
+// Looks for gains whose worst trial is better than `start`'s. A gain of 0 stays 0, so a PI
+// controller stays one. The same seed always gives the same answer.
+pub fn refine(start: Gains, seed: Int, bench: Bench, trials: [Trial], goals: Goals) -> Gains {
+  claim result.form() == start.form()
 
-// Gains that help cost a run of every suspect. A traveling actuator's runs cost about twice as
-// much, and a wear limit can lead far away, to slow gains whose runs are long. So with either, a
-// move that has helped this many times in a row is doubled.
-const long_streak = 5
+  if trials.any(trial => trial.is_out_of_reach(bench)) { return start }
 
-// Integral times, in response times. A tank may need a very slow integral, but
-// its whole runs take longer in proportion, and past the slowest they fade too slowly to count as
-// settling.
-const slow_integral = 150.0
-const slowest_integral = 10_000.0
-
-data Move { kp: F64, ki: F64, kd: F64 }
-
-// Twice as far the same way, unless it's a long move already.
-fn Move.lengthened(self) -> Move {
-  if [@kp, @ki, @kd].any(factor => factor.ln().abs() > longest_move) { return self }
-  Move { kp: @kp * @kp, ki: @ki * @ki, kd: @kd * @kd }
-}
-
-// The gains also share a factor, since it often helps to raise or lower them together.
-fn random_move(edit rng: random.Rng) -> Move {
-  size = shortest_move * (longest_move / shortest_move).pow(rng.float())
-  together = rng.normal()
-  Move {
-    kp: (size * (together + rng.normal())).exp(),
-    ki: (size * (together + rng.normal())).exp(),
-    kd: (size * (together + rng.normal())).exp(),
+  // With a slew, each smaller step is often a little worse than the last. Going from the smallest
+  // up makes one of them a suspect, and not each in turn.
+  var leader = Search {
+    bench,
+    goals,
+    trials: trials.sorted_by(trial => -trial.scenario.parts),
+    best: start,
+    score: Score { verdict: :unsettled, amount: F64.infinity() },
   }
+
+  _ = leader.offer(start)
+  leader.explore((edit scout) => scout.back_off(start))
+
+  var walk = Walk(seed, bench.process.is_tank())
+  for attempts in scout_attempts {
+    // A scout that's sent again tries the same moves.
+    outset = copy walk
+    leader.explore((edit scout) => {
+      walk = copy outset
+      scout.wander(edit walk, attempts)
+    })
+  }
+
+  confirm(leader.best, bench, leader.trials, goals)
 }
-
-// A term that has shrunk to under a hundredth of the next one's effect in a sample is dropped, so
-// that nobody is told to enter a gain of 1e-16. The gains stay in their form.
-fn Move.apply(self, gains: Gains, period: F64) -> Gains {
-  claim result.form() == gains.form()
-
-  form = gains.form()
-  (kp, ki, kd) = (gains.kp * @kp, gains.ki * @ki, gains.kd * @kd)
-  if kp.abs() < ki.abs() * period / 100.0 { return form.gains(0.0, ki, 0.0, period) }
-  form.gains(kp, ki, if kd.abs() < kp.abs() * period / 100.0 { 0.0 } else { kd }, period)
-}
-
-// The move to try next, and how many times in a row it has helped.
-type Walk { rng: random.Rng, move: Move, streak: Int = 0 }
 
 // The leader has every trial, and keeps the gains that the search ends with. A scout has only the
 // suspects, and tries moves for it.
@@ -102,6 +100,12 @@ fn cutoff_to_beat(score: Score, goals: Goals) -> Cutoff {
     :shaken | :unsettled => Cutoff {}
   }
 }
+
+// Integral times, in response times. A tank may need a very slow integral, but
+// its whole runs take longer in proportion, and past the slowest they fade too slowly to count as
+// settling.
+const slow_integral = 150.0
+const slowest_integral = 10_000.0
 
 // The settling time that the search goes by. For a run that was creeping to rest, it's a guess, and
 // not a figure to report. That's marked up if the integral is more than slow, so that the integral
@@ -162,6 +166,17 @@ fn Search.offer(edit self, gains: Gains) -> Attempt {
   Attempt { is_kept: true, seconds }
 }
 
+// Where the actuator swings from limit to limit, nearby gains all look alike, and small moves have
+// nothing to follow. So the search begins by backing off, a half at a time.
+fn Search.back_off(edit self, start: Gains) {
+  for halvings in 1..=max_halvings {
+    share = (0.5).powi(halvings)
+    gentler =
+      start.form().gains(start.kp * share, start.ki * share, start.kd * share, @bench.period)
+    _ = @offer(gentler)
+  }
+}
+
 // Tries moves from the best gains, until it has used up its attempts.
 fn Search.wander(edit self, edit walk: Walk, attempts: Int) {
   claim @best.form() == (old @best).form()
@@ -171,14 +186,7 @@ fn Search.wander(edit self, edit walk: Walk, attempts: Int) {
   while used < F64(attempts) {
     attempt = @offer(walk.move.apply(@best, @bench.period))
     used += @fear.attempts_used(attempt.seconds, @score, @bench.response_time())
-
-    // A move that helps is tried again.
-    if attempt.is_kept {
-      walk.streak += 1
-      if is_costly and walk.streak % long_streak == 0 { walk.move = walk.move.lengthened() }
-    } else {
-      (walk.move, walk.streak) = (random_move(edit walk.rng), 0)
-    }
+    walk.go_on(attempt.is_kept, is_costly)
   }
 }
 
@@ -192,84 +200,4 @@ fn Search.explore(edit self, send: fn(edit Search)) {
     if scout.best != @best { _ = @offer(scout.best) }
     if (@suspects, @fear) == known { return }
   }
-}
-
-// As in `Search.score_in`, only a noisy run is checked for chaos.
-fn passes_whole_run(trial: Trial, gains: Gains, bench: Bench, goals: Goals) -> Bool {
-  outcome = trial.run(bench, gains, cutoff_at_limits(goals))
-  goals.score(outcome).verdict is :acceptable
-    and not (outcome.is_noisy and trial.is_erratic(bench, gains, outcome))
-}
-
-// Rough runs take half the time or less. But the search ends right at a limit, so the little that
-// they leave out can break it. This eases the gains off, if need be, until whole runs pass too.
-// That also finds gains that are too slow for a rough run to see settle.
-fn confirm(gains: Gains, bench: Bench, take trials: List<Trial>, goals: Goals) -> Gains {
-  claim result.form() == gains.form()
-
-  for share in [1.0, 0.99, 0.98, 0.96, 0.93, 0.9, 0.85, 0.8, 0.7, 0.6, 0.5, 0.35, 0.25, 0.1] {
-    // A late overshoot is usually the integral's doing, and any term can cause wear.
-    for move in [Move { kp: 1.0, ki: share, kd: 1.0 }, Move { kp: share, ki: share, kd: share }] {
-      eased = move.apply(gains, bench.period)
-      at = trials.find_where(trial => not passes_whole_run(trial, eased, bench, goals))
-        else return eased
-
-      // The same trial is likely to stop the next gains too.
-      failed = trials.remove(at)
-      trials.insert(0, failed)
-    }
-  }
-
-  gains
-}
-
-// Looks for gains whose worst trial is better than `start`'s. A gain of 0 stays 0, so a PI
-// controller stays one. The same seed always gives the same answer.
-pub fn refine(start: Gains, seed: Int, bench: Bench, trials: [Trial], goals: Goals) -> Gains {
-  claim result.form() == start.form()
-
-  if trials.any(trial => trial.is_out_of_reach(bench)) { return start }
-
-  // With a slew, each smaller step is often a little worse than the last. Going from the smallest
-  // up makes one of them a suspect, and not each in turn.
-  var search = Search {
-    bench,
-    goals,
-    trials: trials.sorted_by(trial => -trial.scenario.parts),
-    best: start,
-    score: Score { verdict: :unsettled, amount: F64.infinity() },
-  }
-
-  _ = search.offer(start)
-
-  // Where the actuator swings from limit to limit, nearby gains all look alike, and small moves
-  // have nothing to follow. So the search begins by backing off, a half at a time.
-  search.explore((edit scout) => {
-    for halvings in 1..=max_halvings {
-      share = (0.5).powi(halvings)
-      gentler =
-        start.form().gains(start.kp * share, start.ki * share, start.kd * share, bench.period)
-      _ = scout.offer(gentler)
-    }
-  })
-
-  // What a tank most often needs is a slower integral.
-  var rng = random.new(seed)
-  move = if bench.process.is_tank() {
-    Move { kp: 1.0, ki: 0.5, kd: 1.0 }
-  } else {
-    random_move(edit rng)
-  }
-
-  var walk = Walk { rng, move }
-  for attempts in scout_attempts {
-    // A scout that's sent again tries the same moves.
-    outset = copy walk
-    search.explore((edit scout) => {
-      walk = copy outset
-      scout.wander(edit walk, attempts)
-    })
-  }
-
-  confirm(search.best, bench, search.trials, goals)
 }

@@ -148,23 +148,6 @@ test "cutting a run off doesn't change whether it beats a score" (p: u8, i: u8, 
   expect if whole.is_better_than(best) { cut == whole } else { not cut.is_better_than(best) }
 }
 
-test "a term that's too small to matter is dropped" {
-  stay = Move { kp: 1.0, ki: 1.0, kd: 1.0 }
-  expect stay.apply(Gains(-2.0, -1.0, -0.001), 1.0) == Gains(-2.0, -1.0, 0.0)
-  expect stay.apply(Gains(0.001, 1.0, 0.5), 1.0) == Gains(0.0, 1.0, 0.0)
-}
-
-test "in standard form, a derivative can be dropped, but a dropped Kp leaves a trace" {
-  stay = Move { kp: 1.0, ki: 1.0, kd: 1.0 }
-  expect stay.apply(Gains.standard(-2.0, 2.0, 0.005), 1.0) == Gains.standard(-2.0, 2.0, 0.0)
-  expect stay.apply(Gains.standard(0.005, 0.005, 500.0), 1.0) == Gains.standard(0.001, 0.001, 0.0)
-}
-
-test "a move is lengthened only until it's long, so that it can't overflow" {
-  move = Move { kp: 0.5, ki: 1.0, kd: 1.25 }.lengthened()
-  expect move == Move { kp: 0.25, ki: 1.0, kd: 1.5625 } and move.lengthened() == move
-}
-
 test "there's no search for a target that's out of reach" {
   start = Gains(1.2, 0.016, 11.0)
   expect refined(start, Bench { ..oven(), step: 81.0 }, 20.0) == start

@@ -25,6 +25,8 @@ type ClosedLoop {
   controller: Controller,
   plant: Plant,
 }
+  // The controller took over where the actuator started.
+  claim identical(@controller.bias, @actuator.path[0])
 
 fn Bench.loop_for(self, sampled: SampledProcess, scenario: Scenario, gains: Gains) -> ClosedLoop {
   setup = @setup(sampled.process, scenario)
@@ -48,6 +50,9 @@ inline fn ClosedLoop.advance(
   is_tank: Bool,
   observe: fn(F64, Course) -> Look,
 ) -> F64 {
+  proved require has_slew == @plant.sampled.slew.is_finite()
+  proved require is_tank == @plant.sampled.process.is_tank()
+
   measured = if noise is some(added) { @plant.output + added } else { @plant.output }
   input = @controller.act(edit @actuator, @target, measured) + @plant.load
   @plant.advance(input, has_slew, is_tank, observe)

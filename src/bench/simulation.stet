@@ -149,7 +149,36 @@ inline fn Bench.simulate(
   var meter = @meter_for(closed, scenario, cutoff)
   var referee = @referee_for(sampled.process, scenario, gains, cutoff)
   var ending: Ending? = none
+  spec first = referee
+  spec load = closed.plant.load
+  spec target = closed.target
+  spec percent = closed.percent
   while ending is none {
+    // The loop's parts keep their settings, and each period adds one move and at least one reading.
+    invariant identical(closed.actuator.limits, @limits)
+      and identical(closed.actuator.period, @period)
+    invariant closed.actuator.path.size == 1 + Plant.advance.calls.size
+    invariant identical(closed.controller.gains, gains)
+      and identical(closed.controller.period, @period)
+    invariant identical(closed.controller.weight, @weight_in(scenario))
+    invariant identical(closed.plant.sampled, sampled) and identical(closed.plant.load, load)
+    invariant identical((meter.band, meter.target, meter.percent), (@band, target, percent))
+    invariant meter.seen.size >= closed.actuator.path.size - 1
+
+    // So does the referee, whose ending is true of the run.
+    invariant identical(
+      (referee.is_noisy, referee.can_rest, referee.rest_time, referee.cutoff),
+      (first.is_noisy, first.can_rest, first.rest_time, first.cutoff),
+    )
+    invariant if referee.is_noisy { identical(referee.deadline.time, first.deadline.time) }
+    invariant if ending == :at_rest {
+      referee.can_rest and closed.plant.time - meter.last_unrest >= referee.rest_time
+    }
+
+    invariant if ending is not none and referee.is_noisy and identical(cutoff, Cutoff {}) {
+      not (closed.plant.time < referee.deadline.time)
+    }
+
     start_time = closed.plant.time
     swings_forever = has_slew and referee.swings.are_endless
     input = closed.advance(noise.next(), has_slew, is_tank, (time, output) => {
@@ -164,6 +193,21 @@ inline fn Bench.simulate(
   // However slowly the integral creeps, it takes the actuator the rest of the way.
   if ending == :at_rest or ending == :creeping {
     closed.actuator.count_creep(referee.arrival.needed)
+  }
+
+  // The meter's claims still hold once the dust is taken off, and times are counted from the end.
+  prove every reading in meter.seen {
+    not ((reading.output - target) * percent - 1e-5 > without_dust(meter.peak))
+  } by {
+    dust_keeps_order((reading.output - target) * percent, meter.peak)
+  }
+
+  prove every reading in meter.seen {
+    if ending == :at_rest and closed.plant.time - reading.time < referee.rest_time {
+      reading.time > meter.last_unrest
+    }
+  } by {
+    is_longer_ago(closed.plant.time, reading.time, meter.last_unrest)
   }
 
   // A noisy loop is never at rest. It starts settled, and has to stay in the band.

@@ -1,10 +1,8 @@
 import math { pi }
 import ./goals { Goals, Verdict }
 import ./model
-import ./ranking { Candidate, Entry, Origin, rank }
-import ./samples { Notch, bench_for, between, oven, tank }
+import ./samples { Notch, bench_for, between, entry_for, oven, tank }
 import ./textbook { Rule }
-import ./trials { all_trials }
 
 fn Bench.nominal(self, scenario: Scenario, gains: Gains) -> Outcome {
   @run(SampledProcess(@process, @period, @limits.slew), scenario, gains)
@@ -94,6 +92,8 @@ test "a tiny disturbance causes wear in proportion" {
   expect (1e9 * tiny.actuator.travel).is_near(usual.actuator.travel, 1e-4)
 }
 
+fn gains_of(plain: model.Loop) -> Gains { Gains(plain.kp, plain.ki, plain.kd) }
+
 fn bench_like(plain: model.Loop, step: F64) -> Bench {
   Bench {
     ..bench_for(Process(plain.gain, plain.lags, plain.delay, plain.integrator), plain.period),
@@ -159,7 +159,7 @@ fn Bench.expect_true_figures(
   scenario: Scenario,
   allows_chaos: Bool = false,
 ) {
-  outcome = @nominal(scenario, Gains(plain.kp, plain.ki, plain.kd))
+  outcome = @nominal(scenario, gains_of(plain))
   settling = outcome.settling else panic("the run didn't settle")
   truth = @modeled_to_the_end(plain, scenario)
 
@@ -174,6 +174,13 @@ fn Bench.expect_true_figures(
 
   wear = if scenario is :noise { @modeled_noise(plain, 5.0).travel } else { truth.travel }
   expect outcome.wear.is_near(wear, 1e-6 * wear)
+}
+
+// A drawn loop may be too wild to settle, or chaotic.
+fn Bench.expect_true_figures_if_settled(self, plain: model.Loop, scenario: Scenario) {
+  if @nominal(scenario, gains_of(plain)).settling is not none {
+    @expect_true_figures(plain, scenario, allows_chaos: true)
+  }
 }
 
 fn expect_as_modeled(plain: model.Loop, step: F64) {
@@ -222,9 +229,7 @@ test "the figures of any run that settles are the true ones" (draw: Draw, scenar
     disturbance: between(30.0, 0.001, draw.disturbance),
   }
 
-  if bench.nominal(scenario, Gains(plain.kp, plain.ki, plain.kd)).settling is not none {
-    bench.expect_true_figures(plain, scenario, allows_chaos: true)
-  }
+  bench.expect_true_figures_if_settled(plain, scenario)
 }
 
 // Few of the draws above have a slew, and fewer still have no lags, or a delay of whole periods.
@@ -249,9 +254,7 @@ test "the figures are true however fast the actuator travels" (
 
   disturbance = step * between(0.4, 1e-4, draw.disturbance)
   bench = Bench { ..bench_like(plain, step), disturbance }
-  if bench.nominal(scenario, Gains(plain.kp, plain.ki, plain.kd)).settling is not none {
-    bench.expect_true_figures(plain, scenario, allows_chaos: true)
-  }
+  bench.expect_true_figures_if_settled(plain, scenario)
 }
 
 test "the figures are true with any weight" (draw: Draw, scenario: Scenario, twelfths: Notch) {
@@ -259,9 +262,7 @@ test "the figures are true with any weight" (draw: Draw, scenario: Scenario, twe
   drawn = Draw { ..draw, lags: [draw.lags[0], draw.lags[1], none, none, none, none] }.plain_loop()
   plain = model.Loop { ..drawn, weight: F64(twelfths) / 12.0 }
   bench = bench_like(plain, between(2.0, 80.0, draw.step))
-  if bench.nominal(scenario, Gains(plain.kp, plain.ki, plain.kd)).settling is not none {
-    bench.expect_true_figures(plain, scenario, allows_chaos: true)
-  }
+  bench.expect_true_figures_if_settled(plain, scenario)
 }
 
 // The noise is loud enough for many of these loops to stay in the band at first, and leave it
@@ -273,7 +274,7 @@ test "a noisy run settles only if the plain model stays in the band for 50 respo
   set_time_limit(120s)
   plain = Draw { ..draw, lags: [draw.lags[0], none, none, none, none, none] }.plain_loop()
   bench = Bench { ..bench_like(plain, 10.0), noise: plain.band * between(0.01, 0.1, loudness) }
-  if bench.nominal(:noise, Gains(plain.kp, plain.ki, plain.kd)).settling is not none {
+  if bench.nominal(:noise, gains_of(plain)).settling is not none {
     truth = bench.modeled_noise(plain, 50.0)
     expect truth.largest_error <= plain.band + model.allowance
       or bench.is_chaotic(plain, :noise, truth)
@@ -289,7 +290,7 @@ test "a weight changes nothing about a disturbance or noise" (draw: Draw, twelft
   plain = draw.plain_loop()
   bench = bench_like(plain, between(2.0, 300.0, draw.step))
   scenario = each(Scenario.disturbance, Scenario.noise)
-  gains = Gains(plain.kp, plain.ki, plain.kd)
+  gains = gains_of(plain)
   expect Bench { ..bench, weight: F64(twelfths) / 12.0 }.nominal(scenario, gains).figures()
     == bench.nominal(scenario, gains).figures()
 }
@@ -297,7 +298,7 @@ test "a weight changes nothing about a disturbance or noise" (draw: Draw, twelft
 test "a loop that nothing disturbs doesn't move" (draw: Draw) {
   plain = draw.plain_loop()
   bench = Bench { ..bench_like(plain, between(2.0, 80.0, draw.step)), disturbance: 0.0, noise: 0.0 }
-  outcome = bench.nominal(each(:disturbance, :noise), Gains(plain.kp, plain.ki, plain.kd))
+  outcome = bench.nominal(each(:disturbance, :noise), gains_of(plain))
   expect outcome.settling == 0.0
   expect (outcome.largest_error, outcome.actuator.travel) == (0.0, 0.0)
 }
@@ -479,7 +480,7 @@ test "a loop that keeps meeting its slew limit matches the model" {
   // These gains would settle if the actuator jumped, but they swing forever.
   wilder = model.Loop { ..plain, kp: 22.4, ki: 11.0 }
   deadline = 200.0 * bench.response_time()
-  expect bench.nominal(:step, Gains(wilder.kp, wilder.ki, wilder.kd)).settling is none
+  expect bench.nominal(:step, gains_of(wilder)).settling is none
   expect bench.modeled(wilder, :step, deadline).earliest > deadline - bench.response_time()
 }
 
@@ -529,13 +530,7 @@ fn Bench.modeled_sensitivity(self, plain: model.Loop, scenario: Scenario, second
   List.filled_by(errors.size, at => (errors[at] - nudged[at]).abs()).max() else 0.0
 }
 
-// What's decided about a loop's gains, on the process as described and with a loose limit.
-fn Bench.entry_for(self, plain: model.Loop) -> Entry {
-  gains = Gains(plain.kp, plain.ki, plain.kd)
-  candidate = Candidate { origin: Origin { rule: :simc_pi, is_refined: false }, gains }
-  ranking = rank([candidate], self, all_trials(self, 0.0), Goals { max_overshoot: 1000.0 })
-  (ranking.ranked + ranking.rejected)[0]
-}
+const loose_limit = Goals { max_overshoot: 1000.0 }
 
 // The valve is too slow to follow the noise, and the band is too wide for that to matter.
 test "gains are ranked, or called erratic, only if that's true of their runs in the plain model" (
@@ -560,7 +555,7 @@ test "gains are ranked, or called erratic, only if that's true of their runs in 
   }
 
   bench = Bench { ..bench_like(plain, 10.0), noise: between(0.4, 0.02, loudness) }
-  entry = bench.entry_for(plain)
+  entry = entry_for(gains, bench, 0.0, loose_limit)
   if entry.score.verdict is :acceptable {
     for scenario in Scenario.all {
       expect bench.modeled_sensitivity(plain, scenario, 10.0 * bench.response_time()) <= 0.001
@@ -590,7 +585,7 @@ test "a run is erratic if a billionth more gain moves it by just over 0.001 of a
   unit = Bench { ..bench_like(plain, 1e-3), disturbance: 10.0, noise: 0.0 }
   sensitivity = unit.modeled_sensitivity(plain, :disturbance, 20.0 * unit.response_time())
   (excess, verdict) = each((0.98, Verdict.acceptable), (1.02, Verdict.erratic))
-  entry = Bench { ..unit, step: sensitivity / excess }.entry_for(plain)
+  entry = entry_for(gains_of(plain), Bench { ..unit, step: sensitivity / excess }, 0.0, loose_limit)
   expect entry.score.verdict == verdict
   expect verdict is :acceptable or entry.worst.trial.scenario is :disturbance
 }
@@ -608,7 +603,7 @@ test "a slow valve that swings forever on a quick process has its true peak, and
   }
 
   bench = bench_like(plain, 1.0)
-  outcome = bench.nominal(:step, Gains(plain.kp, plain.ki, plain.kd))
+  outcome = bench.nominal(:step, gains_of(plain))
   truth = bench.modeled(plain, :step, 200.0 * bench.response_time())
   expect outcome.settling is none and truth.earliest > 199.0 * bench.response_time()
   expect outcome.overshoot.is_near(truth.overshoot, model.allowance)
@@ -733,7 +728,7 @@ test "a tank's overshoot counts, even if it creeps up long after the loop is at 
   // It's still short of the target at the second deadline, and then goes 0.004% past it.
   bench = bench_like(plain, 10.0)
   truth = bench.modeled(plain, :step, 3000.0)
-  outcome = bench.nominal(:step, Gains(plain.kp, plain.ki, plain.kd))
+  outcome = bench.nominal(:step, gains_of(plain))
   expect bench.modeled(plain, :step, 400.0 * bench.response_time()).overshoot == 0.0
   expect truth.overshoot > 0.003 and outcome.overshoot.is_near(truth.overshoot, 0.0002)
   expect outcome.settling is not none
@@ -807,16 +802,14 @@ test "the figures of any run that settles on a tank are the true ones" (
     disturbance: between(30.0, 0.001, draw.disturbance),
   }
 
-  if bench.nominal(scenario, Gains(plain.kp, plain.ki, plain.kd)).settling is not none {
-    bench.expect_true_figures(plain, scenario, allows_chaos: true)
-  }
+  bench.expect_true_figures_if_settled(plain, scenario)
 }
 
 test "a weight changes nothing about a tank's disturbance or noise" (draw: Draw, twelfths: Notch) {
   plain = draw.plain_tank(6, twelfths)
   bench = bench_like(plain, between(2.0, 80.0, draw.step))
   scenario = each(Scenario.disturbance, Scenario.noise)
-  gains = Gains(plain.kp, plain.ki, plain.kd)
+  gains = gains_of(plain)
   expect bench.nominal(scenario, gains).figures()
     == Bench { ..bench, weight: 1.0 }.nominal(scenario, gains).figures()
 }

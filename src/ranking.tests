@@ -1,7 +1,6 @@
-import ./actuator { Actuator }
 import ./goals { Verdict }
 import ./process { Process }
-import ./samples { oven }
+import ./samples { made_up_outcome, oven }
 import ./trials { Misestimate, all_trials }
 
 const limits = Goals { max_overshoot: 5.0, max_wear: 20.0 }
@@ -11,19 +10,9 @@ fn candidate_with(rule: Rule, kp: F64, ki: F64) -> Candidate {
 }
 
 fn run_with(overshoot: F64, settling: F64?, travel: F64) -> Run {
-  var actuator = Actuator(oven().limits, 1.0, 0.0)
-  actuator.move_toward(travel)
   Run {
     trial: Trial(oven(), Misestimate {}, :step),
-    outcome: Outcome {
-      overshoot,
-      settling,
-      largest_error: 100.0,
-      unrest: 1.0,
-      wear: travel,
-      periods: 1,
-      actuator,
-    },
+    outcome: made_up_outcome(oven().limits, 0.0, travel, overshoot, settling),
   }
 }
 

@@ -1,9 +1,9 @@
 // Reads back the reports of made-up rankings. Their figures are whole numbers, so what should be
 // printed is plain. An overshoot is 0.121 more, which has to be rounded up.
-import ./actuator { Actuator, Limits }
-import ./bench { Outcome, Scenario }
+import ./actuator { Limits }
+import ./bench { Scenario }
 import ./goals { Score, Verdict }
-import ./samples { cells, oven, tank }
+import ./samples { cells, made_up_outcome, oven, tank }
 import ./trials { Trial }
 
 type Whole = Int where 0 <= it <= 50
@@ -35,8 +35,6 @@ data MadeEntry {
 }
 
 fn MadeRun.run(self) -> Run {
-  var actuator = Actuator(oven().limits, 1.0, F64(@start))
-  actuator.move_toward(F64(@start + @wear))
   misestimate = Misestimate {
     gain: @variation.gain,
     lags: @variation.lags,
@@ -45,15 +43,14 @@ fn MadeRun.run(self) -> Run {
 
   Run {
     trial: Trial(oven(), misestimate, @scenario),
-    outcome: Outcome {
+    outcome: made_up_outcome(
+      oven().limits,
+      start: F64(@start),
+      end: F64(@start + @wear),
       overshoot: F64(@overshoot) + 0.121,
       settling: @settling.map(time => F64(time)),
       largest_error: F64(@largest_error),
-      unrest: 0.0,
-      wear: F64(@wear),
-      periods: 1,
-      actuator,
-    },
+    ),
   }
 }
 
@@ -226,19 +223,9 @@ test "however near a limit it is, a position or a fault is printed on its own si
   goals = Goals { max_overshoot: 5.0, max_wear: 2.0 * high / excess }
 
   // The only run takes the actuator from limit to limit.
-  var actuator = Actuator(limits, 1.0, -high)
-  actuator.move_toward(high)
   run = Run {
     trial: Trial(bench, Misestimate {}, :step),
-    outcome: Outcome {
-      overshoot: 0.0,
-      settling: 1.0,
-      largest_error: 0.0,
-      unrest: 0.0,
-      wear: actuator.travel,
-      periods: 1,
-      actuator,
-    },
+    outcome: made_up_outcome(limits, -high, high, overshoot: 0.0, settling: 1.0),
   }
 
   origin = Origin { rule: :lambda_pi, is_refined: false }

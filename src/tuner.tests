@@ -1,11 +1,11 @@
 // Checks figures against ones that were found by solving the lags exactly.
 import cli
 import ./controller { Gains }
+import ./goals { Verdict }
 import ./model
 import ./numbers { rounded }
 import ./options { Options }
-import ./ranking { Entry }
-import ./samples { Notch, between }
+import ./samples { Notch, between, entry_for }
 import ./trials { Misestimate }
 
 table Machine  | options: Str {
@@ -29,12 +29,8 @@ fn parsed(options: Str) -> Options {
 
 fn Machine.parsed(self) -> Options { parsed(@options) }
 
-// What's decided about these gains, as the only candidate.
-fn entry_for(gains: Gains, options: Options) -> Entry {
-  bench = options.bench() catch _ { panic("the options make sense") }
-  candidate = Candidate { origin: Origin { rule: :imc_pid, is_refined: true }, gains }
-  ranking = rank([candidate], bench, all_trials(bench, options.uncertainty), options.goals())
-  (ranking.ranked + ranking.rejected)[0]
+fn Options.verdict_on(self, gains: Gains) -> Verdict {
+  entry_for(gains, @bench(), @uncertainty, @goals()).score.verdict
 }
 
 fn Machine.trial(self, errors: [F64; 3], scenario: Scenario) -> Trial {
@@ -85,11 +81,7 @@ test "gains that truly pass the limit by a little aren't ranked" {
     (Machine.undelayed, Gains(88.0, 0.0766, 592.0)),
     (Machine.five_lags, Gains(-3.92, -0.00795, -759.0)),
   )
-  options = machine.parsed()
-  bench = options.bench()
-  candidate = Candidate { origin: Origin { rule: :imc_pid, is_refined: true }, gains }
-  ranking = rank([candidate], bench, all_trials(bench, options.uncertainty), options.goals())
-  expect ranking.rejected.map(entry => entry.score.verdict) == [:overshot]
+  expect machine.parsed().verdict_on(gains) == :overshot
 }
 
 test "gains that break the limit on a valve that travels aren't ranked" {
@@ -108,10 +100,7 @@ test "gains that break the limit on a valve that travels aren't ranked" {
   expect outcome.overshoot.is_near(overshoot, if settles { 0.001 } else { 0.005 })
   expect (outcome.settling is not none) == settles
 
-  candidate = Candidate { origin: Origin { rule: :imc_pid, is_refined: true }, gains }
-  ranking = rank([candidate], bench, all_trials(bench, options.uncertainty), options.goals())
-  expect ranking.rejected.map(entry => entry.score.verdict)
-    == [if settles { :overshot } else { :unsettled }]
+  expect options.verdict_on(gains) == if settles { :overshot } else { :unsettled }
 }
 
 test "SIMC PI's overshoot on a valve that travels is the true one" {
@@ -137,18 +126,8 @@ test "refined gains are ranked, and keep to the limit in the plain model on ever
   expect rank([candidate], bench, trials, goals).recommended() is not none
 
   for misestimate in misestimates(bench.process, options.uncertainty) {
-    process = misestimate.apply(bench.process)
-    plain = model.Loop {
-      gain: process.gain,
-      lags: process.lags,
-      delay: process.delay,
-      period: bench.period,
-      kp: candidate.gains.kp,
-      ki: candidate.gains.ki,
-      kd: candidate.gains.kd,
-      slew: bench.limits.slew,
-    }
-
+    plain =
+      plain_loop(Bench { ..bench, process: misestimate.apply(bench.process) }, candidate.gains)
     steps = model.step_shares.map(share => (0.0, share * bench.step))
     for (start, target) in steps + [(bench.step, 0.0)] {
       truth = plain.respond(start, target, target - start, 0.0, 10.0 * bench.response_time())
@@ -175,8 +154,8 @@ test "wear that comes after the loop seems to be at rest counts" {
 
 test "gains that break the limit only on a step of middling size aren't ranked" {
   options = parsed("--gain 1 --lag 200 --delay 2 --step 30 --overshoot 5 --slew 2 --sample 1")
-  expect entry_for(Gains(21.2, 0.196, 50.4), options).score.verdict == :overshot
-  expect entry_for(Gains(10.0, 0.07, 0.0), options).score.verdict == :acceptable
+  expect options.verdict_on(Gains(21.2, 0.196, 50.4)) == :overshot
+  expect options.verdict_on(Gains(10.0, 0.07, 0.0)) == :acceptable
 }
 
 // A lag and a delay behind a valve that travels. The gains are a textbook's, times a factor.
@@ -218,7 +197,7 @@ test "gains aren't ranked if any size of step overshoots the limit in the plain 
     truth = plain_loop(bench, gains).step_by(share * bench.step, 5.0 * bench.response_time())
     limit = truth.overshoot - model.allowance
     if limit > 0.001 {
-      expect entry_for(gains, valve.options("--overshoot {limit}")).score.verdict is not :acceptable
+      expect valve.options("--overshoot {limit}").verdict_on(gains) is not :acceptable
     }
   }
 }
@@ -230,7 +209,7 @@ test "gains that lasting noise sets swinging aren't ranked" {
   trial = Trial(bench, Misestimate { gain: 20.0, lags: -20.0 }, :noise)
   outcome = trial.run(bench, Gains(6.67, 0.411, 33.8))
   expect outcome.settling is none and outcome.largest_error > 25.0
-  expect entry_for(Gains(6.67, 0.411, 33.8), options).score.verdict is not :acceptable
+  expect options.verdict_on(Gains(6.67, 0.411, 33.8)) is not :acceptable
 }
 
 test "gains whose noisy run is chaotic aren't ranked, however wide the band is" {
@@ -238,7 +217,7 @@ test "gains whose noisy run is chaotic aren't ranked, however wide the band is" 
     "--gain 1 --lag 30 --lag 10 --step 10 --overshoot 5 --sample 2 --slew 0.02 --noise 0.1 --weight 0"
       + " --band {each(2, 10)}"
   )
-  expect entry_for(Gains(10.0, 0.596, 47.9), options).score.verdict is not :acceptable
+  expect options.verdict_on(Gains(10.0, 0.596, 47.9)) is not :acceptable
 }
 
 // The limits are just above what some textbook gains reach once they're calmed, and their integral
@@ -258,7 +237,7 @@ test "a tank gets a recommendation if it has a slow integral that keeps to the l
   textbook = Rule.simc_pi.gains(bench.process, bench.period)
   share = between(0.8, 0.3, calmness)
   ki = textbook.ki * share * share * between(0.02, 0.1, slowness)
-  known = entry_for(Gains(textbook.kp * share, ki, 0.0), loose)
+  known = entry_for(Gains(textbook.kp * share, ki, 0.0), bench, 0.0, loose.goals())
   if known.score.verdict is not :acceptable { return }
 
   overshoot = known.runs.map(run => run.outcome.overshoot).max() else panic("it has runs")

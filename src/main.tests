@@ -12,6 +12,10 @@ const oven = "--gain 2 --lag 60 --lag 10 --delay 15 --min 0 --max 100 --step 10 
 const tank =
   "--gain 1 --integrator 100 --lag 5 --delay 10 --min 0 --max 100 --step 5 --sample 2 --overshoot 5"
 
+const kiln = "--lag 40 --delay 9 --step 10 --min 0 --max 100 --overshoot 5 --sample 2"
+
+const wild_valve = "--gain 2 --lag 30 --delay 1 --step 20 --overshoot 10 --sample 1 --slew 0.05 --noise 0.2 --weight 0"
+
 const two_gains_report: [u8] = embed "reports/two_gains.txt"
 const wear_limit_report: [u8] = embed "reports/wear_limit.txt"
 const out_of_reach_report: [u8] = embed "reports/out_of_reach.txt"
@@ -19,59 +23,75 @@ const help_page: [u8] = embed "reports/help.txt"
 
 fn with_tool(scene: fn()) { scenarios.run(main, autostart: false, scene) }
 
+// Tunes a machine whose actuator goes from 0 to 100, unless the options say otherwise.
+fn tuned(options: Str) -> Text {
+  result = run_command("--min 0 --max 100 {options}")
+  expect result.exit_code == 0
+  expect_each_candidate_once(result.stdout)
+  result.stdout
+}
+
+fn candidate_names() -> List<Text> {
+  Rule.all.flat_map(rule => [Text(rule.title), "{rule.title}, refined"])
+}
+
+// The cells of each line.
+fn rows_of(report: Str) -> List<List<Text>> { report.lines().map(line => cells(line)) }
+
+fn find_row(rows: [List<Text>], name: Str) -> Size {
+  rows.find_where(row => row.get(1) == name) else panic("no row")
+}
+
+// The report's row for a candidate, from its gains on.
+fn row_of(report: Str, name: Str) -> List<Text> {
+  rows = rows_of(report)
+  copy rows[find_row(rows, name)][2..]
+}
+
+// It's none if the candidate is ranked.
+fn reason_for(report: Str, name: Str) -> Text? {
+  rows = rows_of(report)
+  at = find_row(rows, name)
+  if rows[at][0] == "-" { rows[at + 1].join("|") } else { none }
+}
+
+// The numbers on the first line that begins this way.
+fn numbers_on(report: Str, start: Str) -> List<F64> {
+  line = report.lines().first_where(line => line.starts_with(start)) else panic("no such line")
+  line.replace(",", "").words().filter_map(word => word.to_float())
+}
+
+fn recommended_gains(report: Str) -> List<F64> { numbers_on(report, "  Kp ") }
+
+fn recommended_settling(report: Str) -> F64 {
+  numbers_on(report, "  At worst ").last() else panic("no time")
+}
+
 // Each candidate has one row, which has either a rank or a reason below it.
 fn expect_each_candidate_once(report: Str) {
   lines = report.lines()
-  for name in Rule.all.flat_map(rule => [Text(rule.title), "{rule.title}, refined"]) {
-    expect lines.count(line => cells(line).get(1) == name) == 1
-    at = lines.find_where(line => cells(line).get(1) == name) else panic("it was counted")
-    is_ranked = cells(lines[at])[0].to_int() is not none
+  rows = rows_of(report)
+  for name in candidate_names() {
+    expect rows.count(row => row.get(1) == name) == 1
+    at = find_row(rows, name)
+    is_ranked = rows[at][0].to_int() is not none
     expect is_ranked != (lines[at + 1].starts_with("      ") and lines[at + 1].contains(", with "))
   }
 }
 
-fn recommended_gains(report: Str) -> List<F64> {
-  line = report.lines().first_where(line => line.starts_with("  Kp ")) else panic("no gains")
-  line.replace(",", "").words().filter_map(word => word.to_float())
-}
+// Each candidate has a Kp with this sign, a Ti and a Td, all of three digits, and no Ki or Kd.
+fn expect_standard_form(report: Str, sign: F64) {
+  expect_each_candidate_once(report)
+  expect not report.contains("Ki") and not report.contains("Kd")
+  expect rows_of(report).any(row => row.first_items(4) == ["Candidate", "Kp", "Ti s", "Td s"])
 
-test "the printed gains keep to the limit in the plain model, on every misestimate" with scenarios {
-  with_tool(() => {
-    result = run_command(oven)
-    expect result.exit_code == 0 and result.stderr == ""
-    expect_each_candidate_once(result.stdout)
-
-    [kp, ki, kd] = recommended_gains(result.stdout)[..] else panic("there are three gains")
-    for corner in 0..8 {
-      factors = [1, 2, 4].map(bit => if (corner & bit) == 0 { 0.8 } else { 1.2 })
-      plain = model.Loop {
-        gain: 2.0 * factors[0],
-        lags: [60.0 * factors[1], 10.0 * factors[1]],
-        delay: 15.0 * factors[2],
-        period: 2.0,
-        kp,
-        ki,
-        kd,
-      }
-
-      response = plain.respond(0.0, 10.0, 10.0, 0.0, 1500.0)
-      expect response.overshoot <= 5.0 and response.latest < 310.0
-    }
-  })
-}
-
-test "the recommendation keeps to the limit with its filter set as printed" with scenarios {
-  with_tool(() => {
-    report = run_command(
-      "--gain 2 --lag 60 --lag 30 --delay 5 --min 0 --max 100 --step 10 --overshoot 13"
-    ).stdout
-    [kp, ki, kd] = recommended_gains(report)[..] else panic("there are three gains")
-    line = report.lines().first_where(line => line.starts_with("  Sampled ")) else panic("no times")
-    [period, filter] = line.words().filter_map(word => word.to_float())[..] else panic("no filter")
-
-    plain = model.Loop { gain: 2.4, lags: [48.0, 24.0], delay: 6.0, period, kp, ki, kd, filter }
-    expect plain.respond(0.0, 10.0, 10.0, 0.0, 1500.0).overshoot <= 13.0 + model.allowance
-  })
+  for name in candidate_names() {
+    [kp, ti, td] = row_of(report, name)[..3].filter_map(cell => cell.to_float())[..]
+      else panic("there are three numbers")
+    expect kp * sign > 0.0 and ti > 0.0 and td >= 0.0
+    expect [kp, ti, td].all(number => number.is_finite() and rounded(number) == number)
+    if not name.contains("PID") { expect row_of(report, name)[2] == "0" }
+  }
 }
 
 fn machine_with(gain: F64, lags: [F64], delay: F64, period: F64) -> model.Loop {
@@ -114,6 +134,44 @@ fn worst_response(machine: model.Loop, seconds: F64) -> model.Response {
   worst
 }
 
+test "the printed gains keep to the limit in the plain model, on every misestimate" with scenarios {
+  with_tool(() => {
+    result = run_command(oven)
+    expect result.exit_code == 0 and result.stderr == ""
+    expect_each_candidate_once(result.stdout)
+
+    [kp, ki, kd] = recommended_gains(result.stdout)[..] else panic("there are three gains")
+    for corner in 0..8 {
+      factors = [1, 2, 4].map(bit => if (corner & bit) == 0 { 0.8 } else { 1.2 })
+      plain = model.Loop {
+        gain: 2.0 * factors[0],
+        lags: [60.0 * factors[1], 10.0 * factors[1]],
+        delay: 15.0 * factors[2],
+        period: 2.0,
+        kp,
+        ki,
+        kd,
+      }
+
+      response = plain.respond(0.0, 10.0, 10.0, 0.0, 1500.0)
+      expect response.overshoot <= 5.0 and response.latest < 310.0
+    }
+  })
+}
+
+test "the recommendation keeps to the limit with its filter set as printed" with scenarios {
+  with_tool(() => {
+    report = run_command(
+      "--gain 2 --lag 60 --lag 30 --delay 5 --min 0 --max 100 --step 10 --overshoot 13"
+    ).stdout
+    [kp, ki, kd] = recommended_gains(report)[..] else panic("there are three gains")
+    [period, filter] = numbers_on(report, "  Sampled ")[..] else panic("no filter")
+
+    plain = model.Loop { gain: 2.4, lags: [48.0, 24.0], delay: 6.0, period, kp, ki, kd, filter }
+    expect plain.respond(0.0, 10.0, 10.0, 0.0, 1500.0).overshoot <= 13.0 + model.allowance
+  })
+}
+
 test "the gains in each ranked row give its figures in the plain model" with scenarios {
   set_time_limit(120s)
   machine = each(
@@ -135,7 +193,7 @@ test "the gains in each ranked row give its figures in the plain model" with sce
   with_tool(() => {
     report = run_command("{command_for(machine)} --form {form.name}").stdout
     expect_each_candidate_once(report)
-    rows = report.lines().map(line => cells(line)).filter(row => row.size == 11 and row[0] != "-")
+    rows = rows_of(report).filter(row => row.size == 11 and row[0] != "-")
     terms = match form {
       :parallel => "Ki {rows[0][3]}, Kd {rows[0][4]}"
       :standard => "Ti {rows[0][3]} s, Td {rows[0][4]} s"
@@ -162,17 +220,6 @@ test "the gains in each ranked row give its figures in the plain model" with sce
   })
 }
 
-// The report's row for a candidate, from its gains on.
-fn row_of(report: Str, name: Str) -> List<Text> {
-  rows = report.lines().map(line => cells(line))
-  copy (rows.first_where(row => row.get(1) == name) else panic("no row"))[2..]
-}
-
-fn recommended_settling(report: Str) -> F64 {
-  line = report.lines().first_where(line => line.starts_with("  At worst ")) else panic("no time")
-  line.words().filter_map(word => word.to_float()).last() else panic("no time")
-}
-
 test "a weight leaves textbook gains alone, and lets the oven settle sooner" with scenarios {
   with_tool(() => {
     result = run_command("{oven} --weight 0.5")
@@ -193,49 +240,34 @@ test "a weight of 1 is the same as none, and a higher one is refused" with scena
   })
 }
 
-const kiln = "--lag 40 --delay 9 --step 10 --min 0 --max 100 --overshoot 5 --sample 2"
-
-// Each candidate has a Kp with this sign, a Ti and a Td, all of three digits, and no Ki or Kd.
-fn expect_standard_form(report: Str, sign: F64) {
-  expect_each_candidate_once(report)
-  expect not report.contains("Ki") and not report.contains("Kd")
-  expect report.lines()
-    .any(line => cells(line).first_items(4) == ["Candidate", "Kp", "Ti s", "Td s"])
-
-  for name in Rule.all.flat_map(rule => [Text(rule.title), "{rule.title}, refined"]) {
-    [kp, ti, td] = row_of(report, name)[..3].filter_map(cell => cell.to_float())[..]
-      else panic("there are three numbers")
-    expect kp * sign > 0.0 and ti > 0.0 and td >= 0.0
-    expect [kp, ti, td].all(number => number.is_finite() and rounded(number) == number)
-    if not name.contains("PID") { expect row_of(report, name)[2] == "0" }
-  }
-}
-
 test "in standard form, textbook rows have Kp, Ti and Td, and their true figures" with scenarios {
-  (options, sign, expected): (Text, F64, List<(Str, Bool)>) = each(
+  (options, sign, expected): (Text, F64, List<(Str, Str, Bool)>) = each(
     (
       "--gain 2 {kiln}",
       1.0,
       [
-        ("Lambda PI|0.4|40|0|0.00|1.49|213|256", true),
-        ("SIMC PI|1|40|0|4.11|30.66|122|131", false),
+        ("Lambda PI", "0.4|40|0|0.00|1.49|213|256", true),
+        ("SIMC PI", "1|40|0|4.11|30.66|122|131", false),
       ],
     ),
     (
       "--gain 1 --integrator 160 --delay 9 --step 5 --min 0 --max 100 --overshoot 5 --sample 2 --weight 0",
       1.0,
-      [("AMIGO PID|7.2|80|5|0.03|1.24|203|227", true), ("SIMC PI|8|80|0|0.00|0.00|247|263", true)],
+      [
+        ("AMIGO PID", "7.2|80|5|0.03|1.24|203|227", true),
+        ("SIMC PI", "8|80|0|0.00|0.00|247|263", true),
+      ],
     ),
-    ("--gain -4 {kiln} --slew 1", -1.0, [("Lambda PI|-0.2|40|0|0.00|1.60|213|259", true)]),
+    ("--gain -4 {kiln} --slew 1", -1.0, [("Lambda PI", "-0.2|40|0|0.00|1.60|213|259", true)]),
   )
   with_tool(() => {
     result = run_command("{options} --form standard")
     expect result.exit_code == 0
     expect_standard_form(result.stdout, sign)
 
-    rows = result.stdout.lines().map(line => cells(line)).filter(row => row.size == 11)
-    for (figures, is_ranked) in expected {
-      expect rows.any(row => row[1..9].join("|") == figures and (row[0] != "-") == is_ranked)
+    for (name, figures, is_ranked) in expected {
+      expect row_of(result.stdout, name)[..7].join("|") == figures
+      expect (reason_for(result.stdout, name) is none) == is_ranked
     }
   })
 }
@@ -251,10 +283,10 @@ test "in standard form, a pure delay's integral controllers get a Kp, and are st
     expect_standard_form(result.stdout, sign)
 
     // Lambda's Ki is 1 / 40.
-    rejected = result.stdout.cut_text("\nRejected\n").1 else panic("some are rejected")
     expect row_of(result.stdout, "Lambda PI")[..3]
       == [if sign > 0.0 { "5e-05" } else { "-5e-05" }, "0.002", "0"]
-    expect not rejected.contains("Lambda PI")
+    expect ["Lambda PI", "Lambda PI, refined"].all(name => reason_for(result.stdout, name) is none)
+    expect result.stdout.contains("\nRejected\n")
   })
 }
 
@@ -315,7 +347,7 @@ test "with no weight on its target, a tank settles soon, and meets a load as bef
 
     loads = reports.map(report => {
       runs = report.cut_text("Runs of SIMC PI\n").1 else panic("it's listed")
-      runs.lines()[1..=90].map(line => cells(line)).filter(row => row[2] == "-")
+      rows_of(runs)[1..=90].filter(row => row[2] == "-")
     })
 
     expect loads[0].size == 18 and loads[0] == loads[1]
@@ -369,21 +401,6 @@ test "a second integrator is refused, and so is one whose actuator rests at a li
   })
 }
 
-// Tunes a machine whose actuator goes from 0 to 100, unless the options say otherwise.
-fn tuned(options: Str) -> Text {
-  result = run_command("--min 0 --max 100 {options}")
-  expect result.exit_code == 0
-  expect_each_candidate_once(result.stdout)
-  result.stdout
-}
-
-// It's none if the candidate is ranked.
-fn reason_for(report: Str, name: Str) -> Text? {
-  lines = report.lines().map(line => cells(line))
-  at = lines.find_where(line => line.get(1) == name) else panic("no row")
-  if lines[at][0] == "-" { lines[at + 1][0] } else { none }
-}
-
 test "a valve whose smaller steps overshoot the most is still tuned well" with scenarios {
   set_time_limit(120s)
   with_tool(() => {
@@ -424,8 +441,6 @@ test "a slow valve whose fastest gains are chaotic still has gentle ones ranked"
     expect reason_for(report, "Lambda PI") is none
   })
 }
-
-const wild_valve = "--gain 2 --lag 30 --delay 1 --step 20 --overshoot 10 --sample 1 --slew 0.05 --noise 0.2 --weight 0"
 
 test "chaotic gains are rejected, wherever the actuator's range is" with scenarios {
   set_time_limit(120s)
@@ -500,29 +515,29 @@ test "README.md's gains pass their limit on a process between the tested ones" w
 
 test "a rejected candidate's figures and reason are reported" with scenarios {
   with_tool(() => {
-    lines = run_command(oven).stdout.lines().map(line => cells(line).join("|"))
-    at = lines.find("-|SIMC PI|0.774|0.0119|0|11.59|30.97|218|279|17.2|25") else panic("no row")
+    report = run_command(oven).stdout
+    expect row_of(report, "SIMC PI").join("|") == "0.774|0.0119|0|11.59|30.97|218|279|17.2|25"
 
     // Nothing saturates, so the target changes tie, and the reason is true of each.
     expect Scenario.all.filter(scenario => scenario.is_target_change).any(tied => {
-      lines[at + 1] == "overshoots by 30.97% on {tied.title}, with gain +20%, lags -20%, delay +20%"
+      reason_for(report, "SIMC PI")
+        == "overshoots by 30.97% on {tied.title}, with gain +20%, lags -20%, delay +20%"
     })
 
-    expect lines.any(line => line.starts_with("fails to settle after "))
+    reasons = candidate_names().filter_map(name => reason_for(report, name))
+    expect reasons.any(reason => reason.starts_with("fails to settle after "))
   })
 }
 
 test "a reason names a smaller step if the full ones hide their overshoot" with scenarios {
   with_tool(() => {
     // Both full steps saturate this actuator, which hides most of their overshoot.
-    lines =
-      run_command("{oven} --min 48 --rest 50 --max 57").stdout.lines().map(line => cells(line))
-    at = lines.find_where(line => line.get(1) == "SIMC PI") else panic("no row")
+    report = run_command("{oven} --min 48 --rest 50 --max 57").stdout
 
     // The smaller steps don't, so they tie.
     expect Scenario.all.filter(scenario => scenario.parts > 1.0).any(tied => {
-      lines[at + 1]
-        == ["overshoots by 30.97% on {tied.title}, with gain +20%, lags -20%, delay +20%"]
+      reason_for(report, "SIMC PI")
+        == "overshoots by 30.97% on {tied.title}, with gain +20%, lags -20%, delay +20%"
     })
   })
 }
@@ -574,9 +589,7 @@ test "a slow loop that settles in time isn't rejected for failing to" with scena
     report = run_command(
       "--gain 1 --delay 10 --min 0 --max 100 --step 1 --overshoot 5 --uncertainty {uncertainty}"
     ).stdout
-    expect report.lines()
-      .map(line => cells(line))
-      .any(row => row.get(1) == candidate and row[0] != "-")
+    expect reason_for(report, candidate) is none
   })
 }
 
@@ -643,8 +656,7 @@ test "--runs lists every run, and the actuator is within its limits in each" wit
       else panic("the summary comes first")
     expect listing.count("Runs of ") == 16
 
-    rows =
-      listing.lines().map(line => cells(line)).filter(row => row.size == 8 and row[0] != "Process")
+    rows = rows_of(listing).filter(row => row.size == 8 and row[0] != "Process")
     expect rows.size == 16 * 9 * 10
     expect rows[1..7].map(row => row[1])
       == ["half", "fifth", "tenth", "twentieth", "fiftieth", "hundredth"].map(

@@ -1,79 +1,47 @@
-// Checks figures against ones that were found by solving the lags exactly.
-import cli
+// Unsafe gains aren't ranked, and refined gains are, on machines that a command line describes.
 import ./controller { Gains }
 import ./goals { Verdict }
+import ./machines { Machine, parsed }
 import ./model
-import ./numbers { rounded }
 import ./options { Options }
 import ./samples { Notch, between, entry_for }
 import ./trials { Misestimate }
-
-table Machine  | options: Str {
-  slow_sampled | "--gain 1 --lag 200 --lag 10 --lag 2 --delay 1 --step 10 --overshoot 10 --sample 5"
-  undelayed    | "--gain 1 --lag 200 --lag 10 --lag 2 --step 10 --overshoot 5"
-  five_lags    | "--gain -0.397 --lag 1.05 --lag 183 --lag 77.9 --lag 199 --lag 4.04 --delay 0.568 --step 5.34 --overshoot 10 --uncertainty 35 --disturbance -12.71 --sample 58"
-  close_lags   | "--gain 1 --lag 100 --lag 20 --lag 5 --step 10 --overshoot 10"
-  equal_lags   | "--gain 1 --lag 10 --lag 10 --lag 10 --delay 60 --step 10 --overshoot 10"
-  oven         | "--gain 2 --lag 60 --lag 10 --delay 15 --step 10 --overshoot 5"
-  tank_valve   | "--gain 1 --lag 200 --delay 2 --step 10 --overshoot 5 --slew 1 --sample 10"
-  oven_valve   | "--gain 2 --lag 60 --lag 10 --delay 15 --step 10 --overshoot 5 --slew 1 --sample 10"
-  slow_valve   | "--gain 2 --lag 60 --lag 10 --delay 15 --step 10 --overshoot 5 --slew 0.05"
-  strict_valve | "--gain 1 --lag 10 --lag 10 --lag 10 --delay 5 --step 20 --overshoot 0 --slew 0.5 --sample 5"
-  fast_valve   | "--gain 2 --lag 60 --lag 10 --delay 15 --step 10 --overshoot 5 --slew 1000000"
-}
-
-fn parsed(options: Str) -> Options {
-  line = "--min 0 --max 100 {options}"
-  cli.parse<Options>("tuner", line.words().list())
-}
-
-fn Machine.parsed(self) -> Options { parsed(@options) }
 
 fn Options.verdict_on(self, gains: Gains) -> Verdict {
   entry_for(gains, @bench(), @uncertainty, @goals()).score.verdict
 }
 
-fn Machine.trial(self, errors: [F64; 3], scenario: Scenario) -> Trial {
-  Trial(
-    @parsed().bench(),
-    Misestimate { gain: errors[0], lags: errors[1], delay: errors[2] },
-    scenario,
+fn plain_loop(bench: Bench, gains: Gains) -> model.Loop {
+  model.Loop {
+    gain: bench.process.gain,
+    lags: bench.process.lags,
+    delay: bench.process.delay,
+    period: bench.period,
+    kp: gains.kp,
+    ki: gains.ki,
+    kd: gains.kd,
+    weight: bench.weight,
+    slew: bench.limits.slew,
+  }
+}
+
+// A lag and a delay behind a valve that travels. The gains are a textbook's, times a factor.
+data Valve { delay: Notch, slew: Notch, rule: Rule, boldness: Notch, has_weight: Bool }
+
+fn Valve.options(self, others: Str) -> Options {
+  parsed(
+    "--gain 1 --lag 30 --delay {between(0.5, 10.0, @delay)} --slew {between(0.1, 5.0, @slew)}"
+      + " --weight {if @has_weight { 1 } else { 0 }} --step 20 --sample 2 --uncertainty 0 {others}"
   )
 }
 
-test "overshoot on a chain of lags is the true one" {
-  (machine, gains, errors, overshoot) = each(
-    (Machine.slow_sampled, Gains(18.1, 0.0782, 165.0), [20.0, -20.0, 20.0], 10.036),
-    (Machine.undelayed, Gains(88.0, 0.0766, 592.0), [20.0, -20.0, 0.0], 5.036),
-    (Machine.five_lags, Gains(-3.92, -0.00795, -759.0), [35.0, -35.0, 35.0], 10.266),
-    (Machine.close_lags, Gains(32.0, 0.0824, 431.0), [20.0, -20.0, 0.0], 6.804),
-    (Machine.oven, Gains(0.774, 0.0119, 0.0), [0.0, 0.0, 0.0], 11.589),
-    (Machine.oven, Gains(0.774, 0.0119, 0.0), [20.0, -20.0, 20.0], 30.969),
-  )
-  outcome = machine.trial(errors, :hundredth_step).run(machine.parsed().bench(), gains)
-  expect outcome.overshoot.is_near(overshoot, 0.001)
+fn Valve.gains(self, bench: Bench) -> Gains {
+  textbook = @rule.gains(bench.process, bench.period)
+  factor = between(0.4, 1.3, @boldness)
+  Gains(factor * textbook.kp, factor * textbook.ki, factor * textbook.kd)
 }
 
-test "settling time on a chain of lags is the true one" {
-  (machine, gains, errors, scenario, settling) = each(
-    (
-      Machine.close_lags,
-      Gains(32.0, 0.0824, 431.0),
-      [20.0, -20.0, 0.0],
-      Scenario.hundredth_step,
-      170.0,
-    ),
-    (
-      Machine.equal_lags,
-      Gains(0.332, 0.0077, 11.6),
-      [20.0, -20.0, 20.0],
-      Scenario.disturbance,
-      546.0,
-    ),
-  )
-  outcome = machine.trial(errors, scenario).run(machine.parsed().bench(), gains)
-  expect outcome.settling.map(time => rounded(time)) == settling
-}
+// ---- Gains that overshoot ----
 
 test "gains that truly pass the limit by a little aren't ranked" {
   (machine, gains) = each(
@@ -103,19 +71,47 @@ test "gains that break the limit on a valve that travels aren't ranked" {
   expect options.verdict_on(gains) == if settles { :overshot } else { :unsettled }
 }
 
-test "SIMC PI's overshoot on a valve that travels is the true one" {
-  (machine, gains, described, worst) = each(
-    (Machine.oven_valve, Gains(0.65, 0.01, 0.0), 13.893, 35.058),
-    (Machine.slow_valve, Gains(0.774, 0.0119, 0.0), 12.277, 32.016),
-    (Machine.fast_valve, Gains(0.774, 0.0119, 0.0), 11.589, 30.969),
-  )
-  bench = machine.parsed().bench()
-  expect Rule.simc_pi.gains(bench.process, bench.period) == gains
-
-  (uncertainty, overshoot) = each((0.0, described), (20.0, worst))
-  highest = all_trials(bench, uncertainty).map(trial => trial.run(bench, gains).overshoot).max()
-  expect highest is some(found) and found.is_near(overshoot, 0.001)
+test "gains that break the limit only on a step of middling size aren't ranked" {
+  options = parsed("--gain 1 --lag 200 --delay 2 --step 30 --overshoot 5 --slew 2 --sample 1")
+  expect options.verdict_on(Gains(21.2, 0.196, 50.4)) == :overshot
+  expect options.verdict_on(Gains(10.0, 0.07, 0.0)) == :acceptable
 }
+
+test "gains aren't ranked if any size of step overshoots the limit in the plain model" (
+  valve: Valve,
+) {
+  bench = valve.options("--overshoot 0").bench()
+  gains = valve.gains(bench)
+  for share in model.step_shares {
+    truth = plain_loop(bench, gains).step_by(share * bench.step, 5.0 * bench.response_time())
+    limit = truth.overshoot - model.allowance
+    if limit > 0.001 {
+      expect valve.options("--overshoot {limit}").verdict_on(gains) is not :acceptable
+    }
+  }
+}
+
+// ---- Gains that noise upsets ----
+
+test "gains that lasting noise sets swinging aren't ranked" {
+  options =
+    parsed("--gain 2 --lag 30 --lag 10 --step 10 --overshoot 10 --sample 2 --slew 1 --weight 0")
+  bench = options.bench()
+  trial = Trial(bench, Misestimate { gain: 20.0, lags: -20.0 }, :noise)
+  outcome = trial.run(bench, Gains(6.67, 0.411, 33.8))
+  expect outcome.settling is none and outcome.largest_error > 25.0
+  expect options.verdict_on(Gains(6.67, 0.411, 33.8)) is not :acceptable
+}
+
+test "gains whose noisy run is chaotic aren't ranked, however wide the band is" {
+  options = parsed(
+    "--gain 1 --lag 30 --lag 10 --step 10 --overshoot 5 --sample 2 --slew 0.02 --noise 0.1 --weight 0"
+      + " --band {each(2, 10)}"
+  )
+  expect options.verdict_on(Gains(10.0, 0.596, 47.9)) is not :acceptable
+}
+
+// ---- Refined gains ----
 
 test "refined gains are ranked, and keep to the limit in the plain model on every process" {
   set_time_limit(120s)
@@ -134,90 +130,6 @@ test "refined gains are ranked, and keep to the limit in the plain model on ever
       expect truth.overshoot < goals.max_overshoot + model.allowance
     }
   }
-}
-
-test "an overshoot that comes after the loop seems to be at rest counts" {
-  machine = Machine.slow_sampled
-  outcome = machine.trial([20.0, 20.0, -20.0], :step)
-    .run(machine.parsed().bench(), Gains(0.0199, 0.00095, 0.0))
-  expect outcome.overshoot.is_near(0.00142, 0.0002)
-}
-
-test "wear that comes after the loop seems to be at rest counts" {
-  (disturbance, gains, errors, wear) = each(
-    (2.5, Gains(0.898, 0.0103, 12.0), [20.0, -20.0, 20.0], 5.28),
-    (0.001, Gains(0.897, 0.0104, 12.1), [0.0, 0.0, 0.0], 0.001),
-  )
-  bench = Bench { ..Machine.oven.parsed().bench(), disturbance }
-  expect rounded(Machine.oven.trial(errors, :disturbance).run(bench, gains).actuator.travel) == wear
-}
-
-test "gains that break the limit only on a step of middling size aren't ranked" {
-  options = parsed("--gain 1 --lag 200 --delay 2 --step 30 --overshoot 5 --slew 2 --sample 1")
-  expect options.verdict_on(Gains(21.2, 0.196, 50.4)) == :overshot
-  expect options.verdict_on(Gains(10.0, 0.07, 0.0)) == :acceptable
-}
-
-// A lag and a delay behind a valve that travels. The gains are a textbook's, times a factor.
-data Valve { delay: Notch, slew: Notch, rule: Rule, boldness: Notch, has_weight: Bool }
-
-fn Valve.options(self, others: Str) -> Options {
-  parsed(
-    "--gain 1 --lag 30 --delay {between(0.5, 10.0, @delay)} --slew {between(0.1, 5.0, @slew)}"
-      + " --weight {if @has_weight { 1 } else { 0 }} --step 20 --sample 2 --uncertainty 0 {others}"
-  )
-}
-
-fn Valve.gains(self, bench: Bench) -> Gains {
-  textbook = @rule.gains(bench.process, bench.period)
-  factor = between(0.4, 1.3, @boldness)
-  Gains(factor * textbook.kp, factor * textbook.ki, factor * textbook.kd)
-}
-
-fn plain_loop(bench: Bench, gains: Gains) -> model.Loop {
-  model.Loop {
-    gain: bench.process.gain,
-    lags: bench.process.lags,
-    delay: bench.process.delay,
-    period: bench.period,
-    kp: gains.kp,
-    ki: gains.ki,
-    kd: gains.kd,
-    weight: bench.weight,
-    slew: bench.limits.slew,
-  }
-}
-
-test "gains aren't ranked if any size of step overshoots the limit in the plain model" (
-  valve: Valve,
-) {
-  bench = valve.options("--overshoot 0").bench()
-  gains = valve.gains(bench)
-  for share in model.step_shares {
-    truth = plain_loop(bench, gains).step_by(share * bench.step, 5.0 * bench.response_time())
-    limit = truth.overshoot - model.allowance
-    if limit > 0.001 {
-      expect valve.options("--overshoot {limit}").verdict_on(gains) is not :acceptable
-    }
-  }
-}
-
-test "gains that lasting noise sets swinging aren't ranked" {
-  options =
-    parsed("--gain 2 --lag 30 --lag 10 --step 10 --overshoot 10 --sample 2 --slew 1 --weight 0")
-  bench = options.bench()
-  trial = Trial(bench, Misestimate { gain: 20.0, lags: -20.0 }, :noise)
-  outcome = trial.run(bench, Gains(6.67, 0.411, 33.8))
-  expect outcome.settling is none and outcome.largest_error > 25.0
-  expect options.verdict_on(Gains(6.67, 0.411, 33.8)) is not :acceptable
-}
-
-test "gains whose noisy run is chaotic aren't ranked, however wide the band is" {
-  options = parsed(
-    "--gain 1 --lag 30 --lag 10 --step 10 --overshoot 5 --sample 2 --slew 0.02 --noise 0.1 --weight 0"
-      + " --band {each(2, 10)}"
-  )
-  expect options.verdict_on(Gains(10.0, 0.596, 47.9)) is not :acceptable
 }
 
 // The limits are just above what some textbook gains reach once they're calmed, and their integral

@@ -76,6 +76,10 @@ pub fn modeled_sensitivity(
 
 // The plain model's own wear changes by a millionth if the gain does in its 11th digit. That's as
 // close as the model gets, so it can't say how such a run goes on after its first swings.
+//
+// The tests call such a run chaotic. That isn't the same as erratic, which is the program's own
+// verdict, from how far a billionth more gain moves the output (erratic.tests). This asks only the
+// model, and only about wear.
 fn Bench.is_chaotic(self, plain: model.Loop, scenario: Scenario, truth: model.Response) -> Bool {
   nudged = model.Loop { ..plain, gain: plain.gain * (1.0 + 1e-11) }
   (plain.slew.is_finite() or plain.integrator is not none)

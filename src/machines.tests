@@ -14,7 +14,7 @@ pub table Machine | options: Str {
   close_lags      | "--gain 1 --lag 100 --lag 20 --lag 5 --step 10 --overshoot 10"
   equal_lags      | "--gain 1 --lag 10 --lag 10 --lag 10 --delay 60 --step 10 --overshoot 10"
   oven            | "--gain 2 --lag 60 --lag 10 --delay 15 --step 10 --overshoot 5"
-  tank_valve      | "--gain 1 --lag 200 --delay 2 --step 10 --overshoot 5 --slew 1 --sample 10"
+  lag_valve       | "--gain 1 --lag 200 --delay 2 --step 10 --overshoot 5 --slew 1 --sample 10"
   oven_valve      | "--gain 2 --lag 60 --lag 10 --delay 15 --step 10 --overshoot 5 --slew 1 --sample 10"
   slow_valve      | "--gain 2 --lag 60 --lag 10 --delay 15 --step 10 --overshoot 5 --slew 0.05"
   strict_valve    | "--gain 1 --lag 10 --lag 10 --lag 10 --delay 5 --step 20 --overshoot 0 --slew 0.5 --sample 5"

@@ -471,7 +471,7 @@ test "a slow loop that settles in time isn't rejected for failing to" with scena
 
 // ---- Valves that travel, noise and erratic runs ----
 
-test "a valve whose smaller steps overshoot the most is still tuned well" with scenarios {
+test "a valve whose smaller steps overshoot the most gets fast gains" with scenarios {
   set_time_limit(120s)
   with_tool(() => {
     report = tuned("--gain 1 --lag 200 --delay 2 --step 30 --overshoot 5 --slew 2 --sample 1")
@@ -480,7 +480,7 @@ test "a valve whose smaller steps overshoot the most is still tuned well" with s
   })
 }
 
-test "a loop that lasting noise can set swinging is still tuned well, with the same wear"
+test "a loop that lasting noise can set swinging gets fast gains, and only early noise counts as wear"
     with scenarios {
   with_tool(() => {
     report =
@@ -491,7 +491,7 @@ test "a loop that lasting noise can set swinging is still tuned well, with the s
   })
 }
 
-test "a slow valve whose fastest gains are chaotic still has gentle ones ranked" with scenarios {
+test "a slow valve whose fastest gains are chaotic has gentle ones ranked" with scenarios {
   set_time_limit(120s)
   with_tool(() => {
     report = tuned(
@@ -585,7 +585,7 @@ test "a tank that gets no recommendation is told why" with scenarios {
   })
 }
 
-test "with no weight on its target, a tank settles soon, and meets a load as before"
+test "with no weight on its target, a tank settles soon, and meets a load as with any weight"
     with scenarios {
   set_time_limit(120s)
   with_tool(() => {
@@ -647,7 +647,7 @@ test "in standard form, textbook rows have Kp, Ti and Td, and their true figures
   })
 }
 
-test "in standard form, a pure delay's integral controllers get a Kp, and are still ranked"
+test "in standard form, a pure delay's integral controllers get a Kp, and are ranked"
     with scenarios {
   sign = each(1.0, -1.0)
   with_tool(() => {

@@ -23,7 +23,7 @@ pub fn bench_for(process: Process, period: F64) -> Bench {
 
 pub fn oven() -> Bench { bench_for(Process(2.0, [60.0, 10.0], 15.0), 2.0) }
 
-// The ticket's tank, whose response time is 27 s.
+// README.md's tank, whose response time is 27 s.
 pub fn tank() -> Bench {
   Bench {
     ..bench_for(Process(1.0, [5.0], 10.0, integrator: 100.0), 2.0),

@@ -54,7 +54,7 @@ test "gains that truly pass the limit by a little aren't ranked" {
 
 test "gains that break the limit on a valve that travels aren't ranked" {
   (machine, gains, errors, scenario, overshoot) = each(
-    (Machine.tank_valve, Gains(13.6, 0.0771, 82.3), [20.0, -20.0, 20.0], Scenario.step, 43.53),
+    (Machine.lag_valve, Gains(13.6, 0.0771, 82.3), [20.0, -20.0, 20.0], Scenario.step, 43.53),
     (Machine.oven_valve, Gains(0.661, 0.00856, 9.32), [20.0, -20.0, 20.0], Scenario.step, 9.814),
     (Machine.slow_valve, Gains(0.865, 0.0101, 11.5), [20.0; 3], Scenario.hundredth_step, 5.315),
     (Machine.strict_valve, Gains(0.622, 0.0202, 4.99), [20.0; 3], Scenario.hundredth_step, 0.099),
@@ -63,7 +63,7 @@ test "gains that break the limit on a valve that travels aren't ranked" {
   bench = options.bench()
 
   // The first loop swings forever, and its overshoot is known to one place fewer.
-  settles = machine is not :tank_valve
+  settles = machine is not :lag_valve
   outcome = machine.trial(errors, scenario).run(bench, gains)
   expect outcome.overshoot.is_near(overshoot, if settles { 0.001 } else { 0.005 })
   expect (outcome.settling is not none) == settles

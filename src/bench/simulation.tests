@@ -291,7 +291,7 @@ test "a chaotic run that settles has its true overshoot" {
   bench.expect_true_figures(plain, :step_back, allows_chaos: true)
 }
 
-test "a run that noise makes chaotic is told apart" {
+test "a run that noise makes chaotic in the model can settle" {
   step = between(2.0, 80.0, 2)
   gains = Rule.ziegler_nichols_pid.gains(Process(5.0, [1.0], 0.0), 0.02)
   plain = model.Loop {
@@ -311,7 +311,7 @@ test "a run that noise makes chaotic is told apart" {
   bench.expect_true_figures(plain, :noise, allows_chaos: true)
 }
 
-test "a tank's run is told apart if noise makes it chaotic, with no slew" {
+test "even with no slew, a tank's run that noise makes chaotic in the model can settle" {
   plain = model.Loop {
     gain: 2.0,
     lags: [],

@@ -1,12 +1,9 @@
 #!/bin/sh
-# The built program, $PROGRAM, finds a setting for each of these chains of lags.
+# The built program, $PROGRAM, finds a setting for each of these machines.
 set -e
+. "$(dirname "$0")/helpers.sh"
 
-expect_recommendation() {
-  "$PROGRAM" "$@" --min 0 --max 100 > out
-  grep -q '^Recommended: ' out
-}
-
+# These are chains of lags, whose actuator jumps.
 expect_recommendation --gain 1 --lag 200 --lag 10 --lag 2 --delay 1 --step 10 --overshoot 10 --sample 5
 expect_recommendation --gain 1 --lag 200 --lag 10 --lag 2 --step 10 --overshoot 5
 expect_recommendation --gain -0.397 --lag 1.05 --lag 183 --lag 77.9 --lag 199 --lag 4.04 --delay 0.568 \

@@ -1,7 +1,7 @@
 // The command line, and the bench that it describes.
 import cli
 import ./actuator { Limits }
-import ./bench { Bench, move_for, machine_time }
+import ./bench { Bench, machine_time, move_for }
 import ./controller { Form }
 import ./goals { Goals }
 import ./numbers

@@ -101,9 +101,8 @@ fn cutoff_to_beat(score: Score, goals: Goals) -> Cutoff {
   }
 }
 
-// Integral times, in response times. A tank may need a very slow integral, but
-// its whole runs take longer in proportion, and past the slowest they fade too slowly to count as
-// settling.
+// Integral times, in response times. A tank may need a very slow integral, but its whole runs take
+// longer in proportion, and past the slowest they fade too slowly to count as settling.
 const slow_integral = 150.0
 const slowest_integral = 10_000.0
 

@@ -165,7 +165,7 @@ inline fn Bench.simulate(
     invariant identical((meter.band, meter.target, meter.percent), (@band, target, percent))
     invariant meter.seen.size >= closed.actuator.path.size - 1
 
-    // So does the referee, whose ending is true of the run.
+    // The referee keeps its settings too, and any ending that it gives is true of the run.
     invariant identical(
       (referee.is_noisy, referee.can_rest, referee.rest_time, referee.cutoff),
       (first.is_noisy, first.can_rest, first.rest_time, first.cutoff),
@@ -180,6 +180,8 @@ inline fn Bench.simulate(
     }
 
     start_time = closed.plant.time
+
+    // Once a run repeats itself, a closer look would show nothing new.
     swings_forever = has_slew and referee.swings.are_endless
     input = closed.advance(noise.next(), has_slew, is_tank, (time, output) => {
       look = meter.observe(time, output)

@@ -48,8 +48,8 @@ fn Fear.bar(self, best: Score) -> Score {
   Score { ..best, amount: worthwhile * best.amount }
 }
 
-// Most attempts are stopped by their first run, which lasts until it's at rest at most. An error
-// that fades steadily takes about this many times as long to reach 0.01% as a band of 2%.
+// An attempt without noise costs about one run to rest, since most are stopped by their first. An
+// error that fades steadily takes roughly this many times as long to reach 0.01% as a band of 2%.
 const settling_times_per_attempt = 2.5
 
 // However slow the gains are, an attempt gets no more than this many response times. That's half

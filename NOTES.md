@@ -77,7 +77,7 @@ README.md explains the terms *response time*, *rest time* and *tank*.
 ### With `--form standard`
 - Kp, Ti and Td are rounded from a rule's unrounded values, and at each move of the search. So a
   candidate's place can differ between the forms.
-- Kp can be as small as you like, and Ti is always finite.
+- There's no smallest Kp, and Ti is always finite.
 - Where the search would drop Kp, it keeps one with a Ti of a thousandth of the sample period. A
   textbook's own Ti is kept however short it is, unless it's 0.
 

@@ -1,21 +1,30 @@
 # Control Loop Tuner
 
-Tries textbook and searched PID gains on a delayed, saturating process, and recommends the fastest
-setting that keeps to your overshoot limit.
+This command finds PID gains for a machine before you touch the real one. You describe the machine as
+a chain of gains, lags and delays, and give its actuator's limits. The command simulates gains from the
+textbook rules and from a search, both on your machine and on misestimates of it. It then recommends
+the fastest setting that keeps to your overshoot limit.
 
 ## Running it
-Build it with `stet release -o out/tuner`. For an oven with a gain of 2, lags of 60 s and 10 s, a
-delay of 15 s and a heater that goes from 0 to 100:
+Build it with `stet release -o out/tuner`. Say that an oven has a gain of 2, lags of 60 s and 10 s, a
+delay of 15 s and a heater that goes from 0 to 100. This tunes it to follow a change of 10 in its
+target, with at most 5% of overshoot:
 
     out/tuner --gain 2 --lag 60 --lag 10 --delay 15 --min 0 --max 100 --step 10 --overshoot 5
 
-The report has a recommendation, and then every candidate's overshoot, settling time and wear:
+The report begins with what was tested, and then gives this recommendation:
 
     Recommended: Cohen-Coon PID, refined
       Kp 0.902, Ki 0.0104, Kd 12.4
       Sampled every 2 s, with the derivative of the measurement filtered over 1.37472 s.
       At worst it overshoots by 4.99% and settles in 302 s.
       The actuator stays between 43.0667 and 61.1606.
+
+A table follows, with every candidate's overshoot, settling time and wear. Each candidate is either
+ranked, or rejected with a reason.
+
+**Enter the filter's time as it's printed, along with the gains.** A large Kd can come with a very long
+filter, and those gains were tested only with that filter.
 
 **Give the largest `--step` and `--disturbance` that you expect.** Larger ones aren't tested, and gains
 that suit yours can swing forever after them.
@@ -34,7 +43,7 @@ delays add up. Each delay has to be 0 or from 1e-12 to 1e12, and so does their s
 
 ### Kp, Ti and Td
 If your controller takes a gain, an integral time and a derivative time, add `--form standard`. The
-default, `--form parallel`, gives Kp, Ki and Kd. For the same oven:
+default, `--form parallel`, gives Kp, Ki and Kd. The same oven then gets this:
 
     Recommended: Ziegler-Nichols PID, refined
       Kp 0.909, Ti 87.1 s, Td 13.9 s
@@ -72,14 +81,16 @@ of a target change the proportional term acts on, so it does nothing to a distur
 isn't searched. With the default of 1, a tank overshoots unless its integral is very slow, and this
 one takes 1760 s to settle.
 
-### Other options, and speed
+### Other options, and exit codes
 Give `--sample` your controller's real period, and `--noise` your sensor's real noise. `--slew` gives
 the actuator's speed, `--max-wear` trades speed for a calmer actuator, and `--runs` lists every run.
 `--help` has the rest. It exits with 0 if it recommends a setting, 1 if it rejects every candidate,
 2 for a wrong command line, and 3 if the report couldn't be written. A closed pipe ends it with 141.
 
+### How long it takes
 It usually takes from under a second to a few seconds. The time goes with the number of samples in a
-response time, and with how many response times the best gains take to settle. On four cores:
+response time, and with how many response times the best gains take to settle. These timings are from
+four cores, and are only rough.
 
 | Machine | Samples in a response time | Time |
 |-|-:|-:|
@@ -109,14 +120,14 @@ overshoot limit, if only a very slow integral can meet it, takes up to ten times
   rate, goes no further than it can in a period, and stays where it arrives. So a move of 3 at a slew
   of 1 takes 3 s of a 10 s period. The process feels that travel after its delay. A disturbance
   arrives all at once.
-- **16 candidates:** Ziegler-Nichols PI and PID, Tyreus-Luyben PI, Cohen-Coon PID, AMIGO PID, IMC PID,
+- **The 16 candidates** are Ziegler-Nichols PI and PID, Tyreus-Luyben PI, Cohen-Coon PID, AMIGO PID, IMC PID,
   SIMC PI and Lambda PI, each as the textbook gives it and as a search refines it.
-- **Up to 9 processes:** yours, and each mix of its gain, lags and delay being 20% too low or too
-  high (`--uncertainty`).
-- **10 runs on each:** your step; steps of a half, a fifth, a tenth, a twentieth, a fiftieth and a
-  hundredth of it; the step back; a load disturbance; and sensor noise. Each smaller step starts from
-  rest, and has percentages of its own size. They're tried because saturation can hide an overshoot,
-  and a slew rate can cause one at some sizes only.
+- **Up to 9 processes** are tested. They're yours, and each mix of its gain, lags and delay being 20%
+  too low or too high (`--uncertainty`).
+- **10 runs** are made on each process. They're your step; steps of a half, a fifth, a tenth, a
+  twentieth, a fiftieth and a hundredth of it; the step back; a load disturbance; and sensor noise.
+  Each smaller step starts from rest, and has percentages of its own size. They're tried because
+  saturation can hide an overshoot, and a slew rate can cause one at some sizes only.
 
 A run's settling time is when the output enters the band for good. Candidates are ranked by the longest
 settling time of any run, whether a target change or a disturbance, on any tested process.
@@ -163,9 +174,9 @@ Even a calm loop is erratic if the disturbance moves its output by about 10,000 
 since a billionth of that is over 0.001 of a percentage point. Such gains are rejected, though nothing
 about them is chaotic.
 
-## What's proved, and what's only tested
-All of this is about the tested processes and step sizes. Nothing is checked between them, and there
-even the recommended gains can pass your overshoot limit. For example:
+## What it can miss
+Only the tested processes and step sizes are checked. Between them, even the recommended gains can
+pass your overshoot limit, as they do for this machine:
 
     out/tuner --gain 2 --lag 5 --delay 18 --min 0 --max 100 --step 10 --overshoot 10 --sample 6
 
@@ -173,35 +184,96 @@ This recommends Kp 0.141, Ki 0.0138 and Kd 1.58, which overshoot by at most 9.52
 processes. But if the gain is 20% high, the lag 20% low and the delay just as described, they overshoot
 by 13%.
 
-Proved, of the simulated runs:
-- The recommended gains settle, and keep to your overshoot and wear limits, in every run on every tested
-  process. So do all the other ranked gains, and none of them is faster.
+The search may miss faster gains, or miss the only acceptable ones. It doesn't look for an integral time
+of over 10,000 response times, which is about the slowest that can count as coming to rest.
+
+## What's proved, and what's only tested
+It's proved that the recommended gains settle and keep to your limits in every simulated run, and that
+no ranked gains are faster. **That the simulated runs are the true ones is only tested,** and so it's
+only tested that ranked gains truly keep to your limit. The proofs are about the runs that finish, and
+it's only tested that the command finishes without crashing.
+
+The rest of this section gives the details, a subject at a time.
+
+### The ranking
+These are proved:
+- All ranked gains settle, and keep to your overshoot and wear limits, in every run on every tested
+  process. None of them is faster than the recommended ones.
 - Each of the 16 candidates is in the ranked list or the rejected list exactly once. A rejected one
   has a run that shows the fault that it's rejected for.
 - No ranked gains have a run that the check for erratic runs picks out. Gains that are rejected as
-  erratic have such a run, and no other fault. That the check picks out the right runs is only tested.
-- All seven sizes of step are among the runs. Each starts from rest, and has percentages of its own size.
-- A noisy run goes on for 50 response times.
+  erratic have such a run, and no other fault.
+
+These are only tested:
+- The check picks out a run just when a billionth more gain moves it by over 0.001 of a point. Drawn
+  loops are compared with a separate, slow simulation, as are runs 2% to either side of that.
+- The textbook formulas are right.
+- The search finds good gains, also for tanks that only need a slower integral, and a wear limit
+  doesn't make it take too long.
+
+### The runs that are made
+These are proved:
 - The tested processes include yours, and every mix of its gain, lags and delay being too low or too
   high. The lags are all too low or all too high together, and the integrator's time never changes.
+- All seven sizes of step are among the runs. Each starts from rest, and has percentages of its own size.
 - Each run is on the process that it's named for, with its candidate's gains.
-- Every candidate's gains are in the form that you ask for. In standard form, the Ki and Kd that are
-  simulated are its `Kp / Ti` and `Kp × Td`, with no rounding but the computer's own.
 - The controller is given your weight in each target change, and a weight of 1 for the disturbance and
   the noise.
+- A noisy run goes on for 50 response times.
+
+These are only tested:
+- The command line becomes the right process, resting position, disturbance, noise and defaults, and
+  every delay counts.
+- Each run has the right start, target, response time, rest time and noise, and its percentages are of
+  the right change.
+- A disturbance and noise give exactly the same figures with any weight.
+
+### The actuator and the process
+These are proved:
+- Each of the actuator's moves ends within your limits, and is no longer than its slew rate allows in
+  a sample period.
+- The process is driven by those moves and the disturbance, and by nothing else.
+
+These are only tested:
+- Between samples, the process feels the actuator travel at exactly its slew rate, and never past its
+  limits. A disturbance arrives all at once.
+- The controller follows its formula and its filter, the process responds as it should, and an
+  integrator never leaks.
+
+### A run's figures
+A run reads the output at chosen moments. These are proved:
+- In a target change, no reading is further past the target than the run's overshoot, by over 0.00001
+  of a percentage point.
+- All the readings after the settling time are in the band.
+- A noisy run counts as settled only if all its readings are in the band. Any other run counts only if
+  those of its last rest time are all within 0.01% of the target.
 - A tank never counts as settled after a disturbance, unless its actuator has room to cancel that and
   go further.
-- Each of the actuator's moves ends within your limits, and is no longer than its slew rate allows in
-  a sample period. The process is driven by those moves and the disturbance, and by nothing else.
 
-A run reads the output at chosen moments. Proved, of those readings:
-- In a target change, none is further past the target than the run's overshoot, by over 0.00001 of a
-  percentage point.
-- All those after the settling time are in the band.
-- A noisy run counts as settled only if they're all in the band. Any other run counts only if, for its
-  last rest time, they're all within 0.01% of the target.
+These are only tested:
+- The readings are close enough together, and no figure is too high.
+- A run goes on for long enough to tell whether it settles, and a tank that's drifting away doesn't
+  count as settled.
+- Wear is added up correctly, and a noisy run's is that of its first five response times.
 
-Proved, of the report:
+The tests compare runs with formulas, and with the slow simulation of chosen and generated loops. Peaks
+and the band's edge have to agree to 0.001 of a percentage point, and wear to a millionth. Of a run
+that's chaotic in the slow simulation, only the overshoot is compared.
+
+### The gains that you read
+It's proved that every candidate's gains are in the form that you ask for. In standard form, the Ki and
+Kd that are simulated are its `Kp / Ti` and `Kp × Td`, with no rounding but the computer's own.
+
+Each time that the program prints a gain, a Ti, a Td or the weight, it checks that this reads back as
+exactly the number that was tested. For every setting in standard form, it checks that Kp isn't 0, Ti
+is above 0, and Td isn't negative.
+
+It's only tested that Kp has the sign of the process's gain, and that Kp, Ti and Td have at most three
+digits. Eight machines' printed gains are tried in the slow simulation, and seven of them in standard
+form too.
+
+### The report
+These are proved:
 - It's the report of the ranking for your limits. Once it's written, the exit code is 0 if something
   is ranked, and 1 if not.
 - It recommends the first ranked candidate, by its name and gains, or nothing if none is ranked.
@@ -209,36 +281,7 @@ Proved, of the report:
   Before they're rounded, a row's worst figures are no better than any of its runs.
 - The run that a rejection names is one that has the fault.
 
-Checked each time that a gain, a Ti, a Td or the weight is printed: that it reads back as exactly the
-number that was tested. Checked for every setting in standard form: that Kp isn't 0, Ti is above 0, and
-Td isn't negative.
-
-Only tested:
-- That the simulated runs are the true ones, and so that ranked gains truly keep to your limit. That
-  takes in each run's start, target, response time and noise, and the change that its percentages are
-  of. It takes in the controller's formula and filter, how the process responds, and how wear is added
-  up. And it takes in that the readings are close enough together, that a run goes on for long enough
-  to tell whether it settles, and that no figure is too high.
-  Runs are compared with formulas, and with a separate, slow simulation of chosen and generated loops.
-  Peaks and the band's edge have to agree to 0.001 of a percentage point, and wear to a millionth.
-  Of a run that's chaotic in the slow simulation, only the overshoot is compared.
-- That a noisy run's wear is that of its first five response times.
-- That a run is called erratic just when a billionth more gain moves it by over 0.001 of a point. Drawn
-  loops are compared with the slow simulation, as are runs 2% to either side of that.
-- That an integrator never leaks, that a tank that's drifting away doesn't count as settled, and that
-  a disturbance and noise give exactly the same figures with any weight.
-- That between samples the process feels the actuator travel at exactly its slew rate, and never past
-  its limits, and that a disturbance arrives all at once.
-- That every row reaches the printed table, under the right headings and with its own reason, and that
-  the reason states the right fault.
-- The rest of the report: its wording, rounding, layout and other figures, and `--runs`. Reports of
-  generated rankings are read back, and eight machines' printed gains are tried in the slow simulation.
-  Seven of them are tried in standard form too.
-- That Kp has the sign of the process's gain, and that Kp, Ti and Td have at most three digits.
-- The textbook formulas, and how the command line becomes a process, a resting position, a disturbance,
-  noise and the defaults. That takes in that every delay counts.
-- That the search finds good gains, also for tanks that only need a slower integral. It may miss faster
-  ones, or miss the only acceptable ones. It doesn't look for an integral time of over 10,000 response
-  times, which is about the slowest that can count as coming to rest.
-- How long a wear limit takes.
-- That the command finishes without crashing. The proofs are about the runs that finish.
+These are only tested, by reading back the reports of generated rankings:
+- Every row reaches the printed table, under the right headings and with its own reason, and the reason
+  states the right fault.
+- The rest of the report is right, including its wording, rounding, layout, other figures and `--runs`.
